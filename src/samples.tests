@@ -1,0 +1,43 @@
+// Inputs that the tests of several modules share.
+import random
+import ./geometry { Element, Vec }
+import ./room { Reflectances, Room }
+
+// Each slope of its roof is 5 m from eave to ridge.
+pub const hall = Room {
+  width: 8.0,
+  length: 12.0,
+  wall_height: 2.0,
+  ridge_height: 5.0,
+  reflectance: Reflectances { floor: 0.2, walls: 0.3, roof: 0.4 },
+}
+
+pub fn between(edit rng: random.Rng, low: F64, high: F64) -> F64 {
+  low + (high - low) * rng.float()
+}
+
+// One in four has a flat ceiling.
+pub fn any_room(edit rng: random.Rng) -> Room {
+  wall_height = between(edit rng, 1.0, 4.0)
+  rise = if rng.below(4) == 0 { 0.0 } else { between(edit rng, 0.0, 4.0) }
+  Room {
+    width: between(edit rng, 2.0, 9.0),
+    length: between(edit rng, 2.0, 14.0),
+    wall_height,
+    ridge_height: wall_height + rise,
+    reflectance: Reflectances {
+      floor: between(edit rng, 0.0, 0.95),
+      walls: between(edit rng, 0.0, 0.95),
+      roof: between(edit rng, 0.0, 0.95),
+    },
+  }
+}
+
+// Returns an element that's at least 5 cm inside the room, and faces any way.
+pub fn any_element(edit rng: random.Rng, room: Room) -> Element {
+  loop {
+    at = Vec(room.width * rng.float(), room.length * rng.float(), room.ridge_height * rng.float())
+    normal = Vec(rng.float() - 0.5, rng.float() - 0.5, rng.float() - 0.5).unit()
+    if room.clearance(at) >= 0.05 { return Element { at, normal } }
+  }
+}
