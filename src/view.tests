@@ -1,0 +1,31 @@
+import random
+import ./plain
+import ./room { Room }
+import ./samples { any_element, any_room, between, hall }
+
+fn expect_plain_view(quads: List<Quad>, from: Element) {
+  var shares = List.filled(quads.size, F32(-1))
+  Targets(quads).view_from(from, edit shares)
+  var error = 0.0
+  for i, quad in quads {
+    error += (F64(shares[i]) - plain.view_factor(from, quad)).abs()
+  }
+
+  expect error < 2e-5
+  expect shares.sum(share => F64(share)).is_near(1.0, 1e-5)
+}
+
+test "the view from a patch, or from mid-air, is the plain one" (seed: u32) {
+  var rng = random.new(seed)
+  room = any_room(edit rng)
+  quads = room.patches(between(edit rng, 0.8, 3.0)).map(patch => patch.quad)
+  expect_plain_view(quads, quads[rng.below(quads.size)].centre())
+  expect_plain_view(quads, any_element(edit rng, room))
+}
+
+test "so is the view in the largest room, even if its roof is nearly flat" {
+  ridge_height = each(50.0, 50.0001, 50.01, 100.0)
+  room = Room { ..hall, width: 100.0, length: 100.0, wall_height: 50.0, ridge_height }
+  quads = room.patches(7.0).map(patch => patch.quad)
+  expect_plain_view(quads, quads[quads.size - 1].centre())
+}
