@@ -1,0 +1,64 @@
+import random
+import ./geometry { Vec }
+import ./plain
+import ./room { Reflectances, Room }
+import ./samples { any_element, any_room, between, hall }
+
+// The tolerance is written out as README.md states it, so that the code can't loosen it.
+fn expect_within_tolerance(fast: [F64], expected: [F64]) {
+  expect fast.size == expected.size
+  for i, total in expected {
+    expect fast[i].is_near(total, total * 0.001 + 0.001 / 1000.0)
+  }
+}
+
+fn expect_plain_totals(scene: Scene) {
+  fast = solve(scene)
+  expect fast.size == scene.sources.size
+  for i, expected in plain.solve(scene) {
+    expect_within_tolerance(fast[i].patches, expected.patches)
+    expect_within_tolerance(fast[i].probes, expected.probes)
+  }
+}
+
+fn any_scene(edit rng: random.Rng, room: Room, side: F64, source_count: Size) -> Scene {
+  sources = List.filled_by(source_count, i => {
+    Source { emitters: List.filled_by(1 + i % 3, _ => any_element(edit rng, room)) }
+  })
+
+  probe_count = rng.below(9)
+  probes = List.filled_by(probe_count, _ => any_element(edit rng, room))
+  Scene { patches: room.patches(side), sources, probes }
+}
+
+test "the totals match the plain calculation's" (seed: u32) {
+  var rng = random.new(seed)
+  room = any_room(edit rng)
+  side = between(edit rng, 1.5, 4.0)
+  expect_plain_totals(any_scene(edit rng, room, side, 2))
+}
+
+test "they match however the sources fill the lanes" {
+  var rng = random.new(1)
+  expect_plain_totals(any_scene(edit rng, hall, 3.0, each(0, 1, 15, 16, 17, 33)))
+}
+
+test "they match in the darkest room, and in the brightest" {
+  var rng = random.new(2)
+  all = each(0.0, 0.95)
+  room = Room { ..hall, reflectance: Reflectances { floor: all, walls: all, roof: all } }
+  expect_plain_totals(any_scene(edit rng, room, 1.0, 2))
+}
+
+test "the room absorbs what a heater radiates, to within 1%" {
+  normal = each(Vec(0.0, 0.0, -1.0), Vec(-1.0, 0.0, 0.0), Vec(0.0, 0.6, 0.8))
+  patches = hall.patches(0.5)
+  source = Source { emitters: [Element { at: Vec(2.0, 4.0, 3.0), normal }] }
+  totals = solve(Scene { patches, sources: [source], probes: [] })
+  var absorbed = 0.0
+  for i, patch in patches {
+    absorbed += totals[0].patches[i] * patch.quad.area() * (1.0 - patch.reflectance)
+  }
+
+  expect absorbed.is_near(1.0, 0.01)
+}
