@@ -1,0 +1,11 @@
+// The quantities that the committee gives, with their ranges.
+
+pub type Name = Text where not it.is_blank(), "can't be blank"
+
+pub type Watts = Int where 1 <= it <= 1_000_000
+
+// Radiant heat, in W/m². It's exact, so that no rounding decides whether a limit is kept. Lists of
+// it hold its `units`, which are hundredths of a W/m².
+pub type Flux = Decimal(2)
+
+pub type Limit = Flux where 0 < it <= 1_000_000, "must be above 0, and at most 1,000,000"
