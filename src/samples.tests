@@ -1,6 +1,7 @@
 // Inputs that the tests of several modules share.
 import random
 import ./geometry { Element, Vec }
+import ./house { House }
 import ./room { Reflectances, Room }
 
 // Each slope of its roof is 5 m from eave to ridge.
@@ -40,4 +41,19 @@ pub fn any_element(edit rng: random.Rng, room: Room) -> Element {
     normal = Vec(rng.float() - 0.5, rng.float() - 0.5, rng.float() - 0.5).unit()
     if room.clearance(at) >= 0.05 { return Element { at, normal } }
   }
+}
+
+const small_bytes: [u8] = embed "../test/small.json"
+
+pub fn small_file() -> Text { small_bytes.utf8_lossy() }
+
+pub fn small_house() -> House {
+  house.parse(small_bytes) catch e { panic("{e.message}") }
+}
+
+// Returns the small house's file with one change.
+pub fn small_file_with(before: Str, after: Str) -> Text {
+  require small_file().count(before) == 1
+
+  small_file().replace(before, after)
 }

@@ -9,3 +9,6 @@ pub type Watts = Int where 1 <= it <= 1_000_000
 pub type Flux = Decimal(2)
 
 pub type Limit = Flux where 0 < it <= 1_000_000, "must be above 0, and at most 1,000,000"
+
+// The search counts hundredths in 16 bits. 600 W/m² is over half of the midday sun's heat.
+pub type Target = Flux where 0 < it <= 600, "must be above 0, and at most 600"

@@ -1,0 +1,163 @@
+// All that the committee supplies, and the reading of its file.
+import json { Json }
+import scan
+import ./geometry { Element, Vec, step_count }
+import ./room { Room }
+import ./scene { Source }
+import ./surface { Span, Surface }
+import ./units { Name, Target, Watts }
+
+// The view factors between this many patches take 4 GB.
+pub const max_patches = 32_000
+
+// The least distance from a heater to any surface, in metres. The heat from a point emitter has no
+// bound as that shrinks.
+const min_clearance = 0.05
+
+// The longest piece of a heater that one emitter stands for, in metres.
+const emitter_spacing = 0.1
+
+pub type Metres = F64 where 0.0 <= it <= 100.0, "must be 0 to 100 metres"
+pub type PatchSize = F64 where 0.01 <= it <= 100.0, "must be 0.01 to 100 metres"
+pub type Share = F64 where 0.0 < it <= 1.0, "must be above 0, and at most 1"
+
+pub data Position { across: Metres, along: Metres, up: Metres }
+
+pub fn Position.vec(self) -> Vec { Vec(@across, @along, @up) }
+
+pub data Heater { name: Name, watts: Watts, radiant_share: Share, length: Metres = 0.0 }
+
+pub fn Heater.radiant_watts(self) -> F64 { F64(@watts) * @radiant_share }
+
+// A mounting place, and the names of the heaters that are allowed there.
+pub data Mount { name: Name, at: Position, aim: Position? = none, heaters: List<Text> }
+
+// Returns a heater at this place as a level row of emitters, which face its aim, or else down.
+pub fn Mount.source(self, heater: Heater) -> Source {
+  normal = if @aim is some(aim) { aim.vec().minus(@at.vec()).unit() } else { Vec(0.0, 0.0, -1.0) }
+  count = step_count(heater.length, emitter_spacing)
+  emitters = List.filled_by(count, i => {
+    offset = heater.length * ((F64(i) + 0.5) / F64(count) - 0.5)
+    Element { at: @at.vec().plus(normal.sideways().times(offset)), normal }
+  })
+
+  Source { emitters }
+}
+
+pub data Area { across: Span, along: Span }
+pub data Sleeping { target: Target, areas: List<Area> }
+
+pub fn Area.holds(self, point: Vec) -> Bool {
+  // A point on an edge is inside, whichever way it was rounded.
+  edge = 1e-9
+  @across.0 - edge <= point.x <= @across.1 + edge and @along.0 - edge <= point.y <= @along.1 + edge
+}
+
+pub data House {
+  name: Name,
+  room: Room,
+  patch_size: PatchSize = 0.25,
+  supply_watts: Watts,
+  sleeping: Sleeping,
+  heaters: List<Heater>,
+  mounts: List<Mount>,
+  protected: List<Surface>,
+}
+
+pub House is Json
+
+// Returns the floor patches that have their centres in a sleeping area.
+pub fn House.sleeping_patches(self) -> List<Size> {
+  var found = List<Size>()
+  for i, patch in @room.floor().pieces(@patch_size) {
+    if @sleeping.areas.any(area => area.holds(patch.centre().at)) { found.push(i) }
+  }
+
+  found
+}
+
+// A mistake in the committee's file.
+pub data Mistake { message: Text }
+
+fn check_names(kind: Str, names: [Text]) {
+  var seen = Set<Text>()
+  for name in names {
+    if seen.has(name) { fail Mistake { message: "two {kind} are named \"{name}\"" } }
+    seen.add(name)
+  }
+}
+
+fn House.check_sleeping_areas(self) {
+  if @sleeping.areas.is_empty() { fail Mistake { message: "there's no sleeping area" } }
+  floor = @room.floor().pieces(@patch_size)
+  for i, area in @sleeping.areas {
+    if area.across.1 > @room.width or area.along.1 > @room.length {
+      fail Mistake { message: "sleeping area {i + 1} reaches outside the room" }
+    }
+
+    if not floor.any(patch => area.holds(patch.centre().at)) {
+      fail Mistake { message: "sleeping area {i + 1} needs a smaller patch_size" }
+    }
+  }
+}
+
+// Returns why a mounting place can't be used as it's described, if it can't.
+fn House.mount_fault(self, mount: Mount) -> Text? {
+  if @room.clearance(mount.at.vec()) < 0.0 { return "is outside the room" }
+  if mount.aim is some(aim) and aim.vec().distance(mount.at.vec()) < 0.001 {
+    return "is aimed at itself"
+  }
+
+  // A heater that's exactly at the least distance mustn't be refused because of rounding.
+  margin = min_clearance - 1e-9
+  for name in mount.heaters {
+    heater = @heaters.first_where(known => known.name == name)
+      else return "allows \"{name}\", which isn't one of the heaters"
+    for emitter in mount.source(heater).emitters {
+      if @room.clearance(emitter.at) < margin {
+        return "puts \"{name}\" within 5 cm of the roof, a wall or the floor"
+      }
+
+      if @protected.first_where(each => each.crowds(@room, emitter.at, margin)) is some(block) {
+        return "puts \"{name}\" within 5 cm of \"{block.name}\""
+      }
+    }
+  }
+
+  none
+}
+
+pub fn House.check(self) {
+  patches = @room.patch_count(@patch_size)
+  if patches > max_patches {
+    fail Mistake {
+      message: "patch_size gives {patches.with_commas()} patches, but the most is {max_patches.with_commas()}",
+    }
+  }
+
+  check_names("heaters", @heaters.map(heater => Text(heater.name)))
+  check_names("mounts", @mounts.map(mount => Text(mount.name)))
+  check_names("protected surfaces", @protected.map(surface => Text(surface.name)))
+  @check_sleeping_areas()
+  for surface in @protected {
+    fault = surface.fault(@room) else continue
+    fail Mistake { message: "protected surface \"{surface.name}\" {fault}" }
+  }
+
+  for mount in @mounts {
+    fault = @mount_fault(mount) else continue
+    fail Mistake { message: "mount \"{mount.name}\" {fault}" }
+  }
+}
+
+// Reads the committee's file. A misspelled field is refused, since it might have held a limit.
+pub fn parse(source: [u8]) -> House {
+  text = source.utf8() else fail Mistake { message: "the file isn't UTF-8 text" }
+  house = json.decode_strict<House>(text) catch e {
+    place = if e.offset is some(offset) { "line {scan.position(text, offset).line}: " } else { "" }
+    fail Mistake { message: "{place}{e}" }
+  }
+
+  house.check()
+  house
+}

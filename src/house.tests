@@ -1,0 +1,62 @@
+import ./samples { small_file, small_file_with, small_house }
+
+fn mistake(before: Str, after: Str) -> Text {
+  _ = parse(small_file_with(before, after)) catch e { return e.message }
+  "accepted"
+}
+
+test "a value that's out of range, misspelled or missing is refused" {
+  expect mistake(`"width": 4`, `"width": 4000`) == `line 4: "room.width": must be 1 to 100 metres`
+  expect mistake(`"watts": 600`, `"watts": 600.5`).contains("heaters[0].watts")
+  expect mistake(`"watts": 600`, `"watts": -600`).contains("heaters[0].watts")
+  expect mistake(`"ridge_height": 3.5`, `"ridge_height": 1.5`).contains("ridge below its walls")
+  expect mistake(`"roof": 0.3`, `"roof": 1`).contains("must be 0 to 0.95")
+  expect mistake(`"roof": 0.3`, `"roof": "NaN"`).contains("room.reflectance.roof")
+  expect mistake(`[3.8, 4.2]`, `[4.2, 3.8]`).contains("must be [from, to]")
+  expect mistake(`"patch_size"`, `"patch_sise"`).contains("patch_sise")
+  expect mistake(`, "limit": 40`, "").contains("protected[0].limit")
+  expect mistake(`, "heaters": ["lamp"]`, "").contains("mounts[2].heaters")
+}
+
+test "parts that don't fit together are refused" {
+  expect mistake(`"name": "back"`, `"name": "front"`) == `two mounts are named "front"`
+  expect mistake(`"name": "strip"`, `"name": "lamp"`) == `two heaters are named "lamp"`
+  expect mistake(`["lamp"]`, `["fan"]`)
+    == `mount "side" allows "fan", which isn't one of the heaters`
+  expect mistake(`[3.8, 4.2]`, `[3.8, 7]`)
+    == `protected surface "Tukutuku" reaches outside the room`
+  expect mistake(`[1, 5]`, `[1, 7]`) == "sleeping area 1 reaches outside the room"
+  expect mistake(`[1, 5]`, `[1, 1.2]`) == "sleeping area 1 needs a smaller patch_size"
+  expect mistake(`"patch_size": 1`, `"patch_size": 0.05`)
+    == "patch_size gives 45,200 patches, but the most is 32,000"
+}
+
+test "a heater has to hang clear of everything" {
+  side = `"across": 3, "along": 3, "up": 2.2`
+  expect mistake(side, `"across": 3, "along": 3, "up": 3`) == `mount "side" is outside the room`
+  expect mistake(side, `"across": 3.95, "along": 3, "up": 1`) == "accepted"
+  expect mistake(side, `"across": 3.96, "along": 3, "up": 1`).contains("within 5 cm of the roof")
+  expect mistake(side, `"across": 2, "along": 5.5, "up": 0.3`).contains(`within 5 cm of "Pou"`)
+  expect mistake(`"across": 1, "along": 3, "up": 0`, side) == `mount "side" is aimed at itself`
+  expect mistake(`"length": 0.3`, `"length": 5`).starts_with(`mount "front" puts "strip" within`)
+}
+
+test "a long heater is a row of emitters, centred on its mount" {
+  small = small_house()
+  emitters = small.mounts[0].source(small.heaters[1]).emitters
+  expect emitters.map(emitter => emitter.at.y.to_fixed(3)) == ["1.900", "2.000", "2.100"]
+  expect emitters.all(emitter => emitter.normal == Vec(0.0, 0.0, -1.0))
+}
+
+test "sleeping areas that overlap count each patch once" {
+  var small = small_house()
+  small.sleeping.areas.push(Area { across: (1.0, 3.0), along: (1.0, 2.0) })
+  expect small.sleeping_patches() == [4, 5, 6, 8, 9, 12, 13, 16, 17]
+}
+
+test "a damaged file never causes a panic" (position: u16, new_byte: u8?) {
+  var source = small_file().into_bytes()
+  index = Int(position) % source.size
+  if new_byte is some(byte) { source[index] = byte } else { source.truncate(index) }
+  _ = parse(source) catch e { expect not e.message.is_empty() }
+}
