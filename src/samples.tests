@@ -1,8 +1,10 @@
-// Inputs that the tests of several modules share.
+// Inputs and helpers that the tests of several modules share.
+import math
 import random
 import ./geometry { Element, Vec }
 import ./house { House }
 import ./room { Reflectances, Room }
+import ./scene { Source }
 
 // Each slope of its roof is 5 m from eave to ridge.
 pub const hall = Room {
@@ -56,4 +58,15 @@ pub fn small_file_with(before: Str, after: Str) -> Text {
   require small_file().count(before) == 1
 
   small_file().replace(before, after)
+}
+
+// Returns the direct heat at one point, in W/m² for each radiant watt, by the inverse-square law.
+pub fn direct_heat(source: Source, point: Element) -> F64 {
+  total = source.emitters.sum(emitter => {
+    ray = point.at.minus(emitter.at)
+    cosines = max(ray.unit().dot(emitter.normal), 0.0) * max(-ray.unit().dot(point.normal), 0.0)
+    cosines / (math.pi * ray.dot(ray))
+  })
+
+  total / F64(source.emitters.size)
 }
