@@ -1,4 +1,4 @@
-// A ceiling on the direct heat that reaches a protected surface.
+// A ceiling on the heat that reaches a protected surface.
 //
 // A patch's average could hide a hot spot, and so could any set of samples. So a surface is cut
 // into tiles, which are smaller near a heater, and each tile has a grid of gauges. A gauge reads
@@ -19,6 +19,16 @@ const sharpness = 0.15
 
 // This covers the rounding of 32-bit floats, even over a thousand emitters.
 const rounding_allowance = 1.0002
+
+// Reflected heat is measured at four probes, which are this share of the way in from a tile's
+// edges. A probe on an edge could lie in the plane of the floor or a wall, and so see nothing of
+// it.
+const probe_inset = 0.2
+pub const probes_per_tile = 4
+
+// Reflected heat comes from the whole room and changes gently. This allows for its bulge between
+// probes. It's a margin that's tested, where the one for direct heat is derived.
+const reflection_allowance = 1.02
 
 type Row = [F32; gauges_per_tile]
 
@@ -73,12 +83,12 @@ pub fn tiles(faces: [Quad], largest: F64, emitters: [Vec]) -> List<Tile> {
   done
 }
 
-// Returns each gauge's reading, in W/m² for each radiant watt.
+// Returns each gauge's reading of direct heat, in W/m² for each radiant watt.
 //
 // An emitter that's h from the tile's plane, and faces along n, gives h (n·d) / π|d|⁴ at the
 // offset d. That has a second derivative of at most M = 12h / π|d|⁵ in any direction, so over a
 // cell of diameter s it exceeds the blend of its corners by at most M s² / 8.
-pub simd fn Tile.readings(self, source: Source) -> [F64; gauges_per_tile] {
+pub simd fn Tile.direct(self, source: Source) -> [F64; gauges_per_tile] {
   var sums = [F32(0); gauges_per_tile]
   spacing = F32(@spacing)
   for emitter in source.emitters {
@@ -104,4 +114,26 @@ pub simd fn Tile.readings(self, source: Source) -> [F64; gauges_per_tile] {
 
   scale = rounding_allowance / (pi * F64(source.emitters.size))
   arrays.map(sums, sum => F64(sum) * scale)
+}
+
+pub fn Tile.probes(self) -> List<Element> {
+  (near, far) = (probe_inset, 1.0 - probe_inset)
+  [(near, near), (far, near), (near, far), (far, far)].map(((u, v)) => {
+    Element { ..@centre, at: @quad.point(u, v) }
+  })
+}
+
+// Returns each gauge's reading of reflected heat, by carrying the slope between a tile's probes out
+// to its edges. No gauge reads less than the lowest probe, so a steep slope can't go below zero.
+pub fn reflected(probes: [F64]) -> List<F64> {
+  [a, b, c, d] = probes else panic("a tile has four probes")
+  lowest = min(min(a, b), min(c, d))
+  List.filled_by(gauges_per_tile, k => {
+    heat = slope(slope(a, b, k % side), slope(c, d, k % side), k / side)
+    max(heat, lowest) * reflection_allowance
+  })
+}
+
+fn slope(near: F64, far: F64, gauge: Int) -> F64 {
+  near + (far - near) * (F64(gauge) / F64(side - 1) - probe_inset) / (1.0 - 2.0 * probe_inset)
 }

@@ -9,7 +9,7 @@ fn panel_tiles(sources: [Source]) -> List<Tile> {
 }
 
 fn ceiling(tile: Tile, sources: [Source]) -> F64 {
-  readings = sources.map(source => tile.readings(source))
+  readings = sources.map(source => tile.direct(source))
   var highest = 0.0
   for k in 0..gauges_per_tile { highest = max(highest, readings.sum(row => row[k])) }
   highest
@@ -48,4 +48,10 @@ test "a surface gets no direct heat from a heater that's behind it, or has its b
   emitter = Element { at: Vec(each(-0.05, 0.05), 0.5, 0.3), normal: Vec(1.0, 0.0, 0.0) }
   sources = [Source { emitters: [emitter] }]
   expect panel_tiles(sources).all(tile => ceiling(tile, sources) == 0.0)
+}
+
+test "reflected heat keeps rising past the last probe, and doesn't fall past the first" {
+  expect reflected([1.0, 7.0, 1.0, 7.0])[4..8].map(heat => heat.to_fixed(2))
+    == ["1.02", "2.38", "5.78", "9.18"]
+  expect reflected([1.0, 1.0, 7.0, 7.0])[12..].all(heat => heat.is_near(9.18, 1e-9))
 }
