@@ -1,0 +1,39 @@
+import ./samples { small_house }
+import ./units { Flux }
+
+// The small house's fittings.
+const front_lamp = 0
+const front_strip = 1
+const back_lamp = 2
+const back_strip = 3
+
+test "a heater needs a mount of its own that allows it" {
+  var study = Study(small_house())
+  expect breach(study, []) is none and breach(study, [back_lamp, front_strip]) is none
+  expect breach(study, [front_lamp, back_lamp, front_strip]) == :not_allowed
+  expect breach(study, [front_lamp, front_lamp]) == :not_allowed
+  expect breach(study, [5]) == :not_allowed
+
+  study.house.mounts[0].heaters = ["lamp"]
+  expect breach(study, [front_strip]) == :not_allowed
+}
+
+test "the supply can be used to the last watt, and no further" {
+  var study = Study(small_house())
+  for edit surface in study.house.protected { surface.limit = 1000 }
+  study.house.supply_watts = 3000
+  expect breach(study, [front_strip, back_strip]) is none
+  study.house.supply_watts = 2999
+  expect breach(study, [front_strip, back_strip]) == :over_supply
+}
+
+test "two heaters that are each safe can break a limit together" {
+  var study = Study(small_house())
+  hottest = peak(study.exposures[1], [front_lamp, back_lamp])
+  study.house.protected[1].limit = Flux.units(hottest.heat)
+  expect breach(study, [front_lamp, back_lamp]) is none
+
+  study.house.protected[1].limit = Flux.units(hottest.heat - 1)
+  expect breach(study, [front_lamp]) is none and breach(study, [back_lamp]) is none
+  expect breach(study, [front_lamp, back_lamp]) == :too_hot(1, hottest.gauge)
+}
