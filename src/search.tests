@@ -1,0 +1,103 @@
+import random
+import ./house { Heater, Mount }
+import ./samples { small_house }
+import ./study { Exposure, Fitting }
+import ./units { Flux }
+
+fn numbers(edit rng: random.Rng, rows: Size, columns: Size, below: Int) -> List<List<Int>> {
+  List.filled_by(rows, _ => List.filled_by(columns, _ => Int(rng.below(below))))
+}
+
+// Returns a study whose heat is made up. A small `scale` gives many ties.
+fn any_study(edit rng: random.Rng, mount_count: Size, scale: Int) -> Study {
+  var house = small_house(), fittings = List<Fitting>()
+  house.heaters = ["a", "b", "c"].map(name => {
+    Heater { name, watts: 100 * (1 + rng.below(5)), radiant_share: 1.0 }
+  })
+
+  house.supply_watts = 1 + rng.below(1500)
+  house.sleeping.target = Flux.units(1 + rng.below(2 * scale))
+  for edit surface in house.protected { surface.limit = Flux.units(1 + rng.below(5 * scale)) }
+
+  at = house.mounts[0].at
+  house.mounts.clear()
+  for mount in 0..mount_count {
+    var heaters = List<Text>()
+    for heater in 0..3 {
+      if rng.below(3) == 0 { continue }
+      heaters.push(house.heaters[heater].name)
+      fittings.push(Fitting { mount, heater })
+    }
+
+    house.mounts.push(Mount { name: "m{mount}", at, heaters })
+  }
+
+  patches = if rng.below(2) == 0 { 2 } else { 37 }
+  floors = numbers(edit rng, fittings.size, patches, scale)
+  exposures = List.filled_by(2, _ => {
+    Exposure { gauge_count: 3, readings: numbers(edit rng, fittings.size, 3, scale), means: [] }
+  })
+
+  Study { house, fittings, floors, sleeping: List.filled_by(patches, i => i), exposures }
+}
+
+// Returns a layout's watts, shortfall and strain, straight from their definitions.
+fn score(study: Study, layout: [Size]) -> (Int, Int, F64) {
+  watts = layout.sum(f => study.house.heaters[study.fittings[f].heater].watts)
+  shortfall = study.sleeping.sum(patch => {
+    max(study.house.sleeping.target.units - layout.sum(f => study.floors[f][patch]), 0)
+  })
+
+  var strain = 0.0
+  for s, exposure in study.exposures {
+    for gauge in 0..exposure.gauge_count {
+      heat = layout.sum(f => exposure.readings[f][gauge])
+      strain = max(strain, F64(heat) / F64(study.house.protected[s].limit.units))
+    }
+  }
+
+  (watts, shortfall, strain)
+}
+
+fn best_scores_of_all(study: Study) -> List<(Int, Int, F64)> {
+  var layouts: List<Layout> = [[]]
+  for f, fitting in study.fittings {
+    open = layouts.filter(layout => layout.all(used => study.fittings[used].mount != fitting.mount))
+    for layout in open { layouts.push(layout + [f]) }
+  }
+
+  var best: List<(Int, Int, F64)> = [score(study, [])]
+  for (watts, shortfall, strain) in layouts.map(layout => score(study, layout)).sorted_by(s => s) {
+    is_safe = watts <= study.house.supply_watts and strain <= 1.0
+    if is_safe and shortfall < best[best.size - 1].1 { best.push((watts, shortfall, strain)) }
+  }
+
+  best[1..].reversed()
+}
+
+fn expect_best_of_all(study: Study) {
+  outcome = recommend(study, 1_000_000)
+  expect outcome.is_complete
+  expect outcome.layouts.map(layout => score(study, layout)) == best_scores_of_all(study)
+}
+
+test "finds what trying every layout finds" (seed: u32) {
+  var rng = random.new(seed)
+  for scale in [2, 5, 30_000] {
+    mount_count = rng.below(7)
+    expect_best_of_all(any_study(edit rng, mount_count, scale))
+  }
+}
+
+test "and does so in a real house" { expect_best_of_all(Study(small_house())) }
+
+test "a search that runs out of trials says so, unless it has the best" (seed: u32, trials: u8) {
+  var rng = random.new(seed)
+  study = any_study(edit rng, 5, 100)
+  outcome = recommend(study, trials)
+  scores = outcome.layouts.map(layout => score(study, layout))
+  expect scores.all(((watts, _, strain)) => watts <= study.house.supply_watts and strain <= 1.0)
+  if outcome.is_complete { expect scores == best_scores_of_all(study) }
+}
+
+expect not recommend(Study(small_house()), 6).is_complete
