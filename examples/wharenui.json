@@ -5,6 +5,7 @@
     "reflectance": {"floor": 0.15, "walls": 0.25, "roof": 0.3}
   },
   "supply_watts": 16000,
+  "running": {"price_per_kwh": 0.32, "hours_per_night": 9, "nights_per_year": 60},
   "sleeping": {
     "target": 40,
     "areas": [

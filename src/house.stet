@@ -5,6 +5,7 @@ import ./geometry { Element, Vec, step_count }
 import ./room { Room }
 import ./scene { Source }
 import ./surface { Span, Surface }
+import ./tariff { Tariff }
 import ./units { Name, Target, Watts }
 
 // The view factors between this many patches take 4 GB.
@@ -58,6 +59,7 @@ pub data House {
   room: Room,
   patch_size: PatchSize = 0.25,
   supply_watts: Watts,
+  running: Tariff,
   sleeping: Sleeping,
   heaters: List<Heater>,
   mounts: List<Mount>,

@@ -6,6 +6,7 @@
   },
   "patch_size": 1,
   "supply_watts": 2400,
+  "running": {"price_per_kwh": 0.32, "hours_per_night": 9, "nights_per_year": 60},
   "sleeping": {"target": 30, "areas": [{"across": [0, 2], "along": [1, 5]}]},
   "heaters": [
     {"name": "lamp", "watts": 600, "radiant_share": 0.8},
