@@ -13,6 +13,7 @@ test "a value that's out of range, misspelled or missing is refused" {
   expect mistake(`"roof": 0.3`, `"roof": 1`).contains("must be 0 to 0.95")
   expect mistake(`"roof": 0.3`, `"roof": "NaN"`).contains("room.reflectance.roof")
   expect mistake(`[3.8, 4.2]`, `[4.2, 3.8]`).contains("must be [from, to]")
+  expect mistake("Whare iti", `\u001b[2J`).contains("control characters")
   expect mistake(`"patch_size"`, `"patch_sise"`).contains("patch_sise")
   expect mistake(`, "limit": 40`, "").contains("protected[0].limit")
   expect mistake(`, "heaters": ["lamp"]`, "").contains("mounts[2].heaters")

@@ -1,6 +1,10 @@
 // The quantities that the committee gives, with their ranges.
 
-pub type Name = Text where not it.is_blank(), "can't be blank"
+pub type Name = Text where is_printable(it), "can't be blank, or have control characters"
+
+fn is_printable(name: Str) -> Bool {
+  not name.is_blank() and not name.chars.any(c => c == '\n' or c.is_unsafe_to_print())
+}
 
 pub type Watts = Int where 1 <= it <= 1_000_000
 

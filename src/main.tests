@@ -1,0 +1,48 @@
+// These tests run the real main on a simulated machine.
+import server/scenarios { CommandResult, run_command }
+import ./samples { small_file, small_file_with }
+
+fn with_tool(scene: fn()) {
+  scenarios.run(main, autostart: false, files: [("small.json", small_file())], scene)
+}
+
+const small_report: [u8] = embed "../test/small.out"
+
+test "the whole report on a small house" with scenarios {
+  with_tool(() => {
+    expect run_command("compare small.json --layouts 2")
+      == CommandResult { stdout: small_report.utf8_lossy() }
+  })
+}
+
+test "a lower limit or supply changes what's recommended" with scenarios {
+  input = each(small_file_with(`"limit": 40`, `"limit": 31`), small_file_with("2400", "1799"))
+  with_tool(() => {
+    printed = run_command("compare -", input: input).stdout
+    expect printed.contains(
+      "Layout 1  1,200   96.1%    25.43  31.22    $3.46  $207.36  recommended"
+    )
+    expect printed.contains("No safe layout reaches the target everywhere.")
+  })
+}
+
+test "if no heater is safe, none is recommended" with scenarios {
+  input = each(small_file_with(`"limit": 40`, `"limit": 0.01`), small_file_with("2400", "599"))
+  with_tool(() => {
+    result = run_command("compare -", input: input)
+    expect result.exit_code == 1 and not result.stdout.contains("recommended")
+    expect result.stdout.ends_with(
+      "No heater can warm the guests within the supply and the limits.\n"
+    )
+  })
+}
+
+test "a bad file or option exits with 2, and says why" with scenarios {
+  with_tool(() => {
+    expect run_command("compare x")
+      == CommandResult { exit_code: 2, stderr: "warmth: \"x\": no such file or folder\n" }
+    expect run_command("compare -", input: small_file_with(`"back"`, `"front"`))
+      == CommandResult { exit_code: 2, stderr: "warmth: two mounts are named \"front\"\n" }
+    expect run_command("compare small.json --layouts 0").exit_code == 2
+  })
+}
