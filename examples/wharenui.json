@@ -55,5 +55,10 @@
     {"name": "Kōwhaiwhai on the heke", "on": "roof", "limit": 40},
     {"name": "Tāhuhu", "on": "block", "across": [3.85, 4.15], "up": [4.6, 5], "limit": 30},
     {"name": "Poutokomanawa", "on": "block", "across": [3.8, 4.2], "along": [4.6, 5], "limit": 30}
+  ],
+  "layouts": [
+    {"name": "Four big strips", "heaters": {
+      "left 2": "strip 1800", "left 5": "strip 1800", "right 2": "strip 1800", "right 5": "strip 1800"
+    }}
   ]
 }

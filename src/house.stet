@@ -54,6 +54,10 @@ pub fn Area.holds(self, point: Vec) -> Bool {
   @across.0 - edge <= point.x <= @across.1 + edge and @along.0 - edge <= point.y <= @along.1 + edge
 }
 
+// A layout of the committee's own. It gives the name of a heater for the name of each mount it
+// uses.
+pub data Proposal { name: Name, heaters: Map<Text, Text> }
+
 pub data House {
   name: Name,
   room: Room,
@@ -64,6 +68,7 @@ pub data House {
   heaters: List<Heater>,
   mounts: List<Mount>,
   protected: List<Surface>,
+  layouts: List<Proposal> = [],
 }
 
 pub House is Json
@@ -129,6 +134,22 @@ fn House.mount_fault(self, mount: Mount) -> Text? {
   none
 }
 
+// Returns why a layout couldn't be installed, if it couldn't. One that's merely too hot is no
+// mistake, since that's what the committee is asking about.
+fn House.proposal_fault(self, proposal: Proposal) -> Text? {
+  var watts = 0
+  for place, name in proposal.heaters {
+    mount = @mounts.first_where(known => known.name == place)
+      else return "uses \"{place}\", which isn't one of the mounts"
+    heater = @heaters.first_where(known => known.name == name and mount.heaters.has(name))
+      else return "puts \"{name}\" at \"{place}\", where it isn't allowed"
+    watts += heater.watts
+  }
+
+  if watts == 0 { return "has no heaters" }
+  if watts > @supply_watts { "draws {watts} W from a supply of {@supply_watts} W" } else { none }
+}
+
 pub fn House.check(self) {
   patches = @room.patch_count(@patch_size)
   if patches > max_patches {
@@ -140,6 +161,7 @@ pub fn House.check(self) {
   check_names("heaters", @heaters.map(heater => Text(heater.name)))
   check_names("mounts", @mounts.map(mount => Text(mount.name)))
   check_names("protected surfaces", @protected.map(surface => Text(surface.name)))
+  check_names("layouts", @layouts.map(proposal => Text(proposal.name)))
   @check_sleeping_areas()
   for surface in @protected {
     fault = surface.fault(@room) else continue
@@ -149,6 +171,11 @@ pub fn House.check(self) {
   for mount in @mounts {
     fault = @mount_fault(mount) else continue
     fail Mistake { message: "mount \"{mount.name}\" {fault}" }
+  }
+
+  for proposal in @layouts {
+    fault = @proposal_fault(proposal) else continue
+    fail Mistake { message: "layout \"{proposal.name}\" {fault}" }
   }
 }
 

@@ -1,4 +1,4 @@
-import ./samples { small_file, small_file_with, small_house }
+import ./samples { small_file, small_file_proposing, small_file_with, small_house }
 
 fn mistake(before: Str, after: Str) -> Text {
   _ = parse(small_file_with(before, after)) catch e { return e.message }
@@ -41,6 +41,24 @@ test "a heater has to hang clear of everything" {
   expect mistake(`"across": 1, "along": 3, "up": 0`, side) == `mount "side" is aimed at itself`
   expect mistake(`"length": 0.3`, `"length": 5`).starts_with(`mount "front" puts "strip" within`)
 }
+
+test "the committee's own layouts are held to its mounts and its supply" {
+  (heaters, fault) = each(
+    (`"porch": "lamp"`, `uses "porch", which isn't one of the mounts`),
+    (`"side": "strip"`, `puts "strip" at "side", where it isn't allowed`),
+    (`"front": "strip", "back": "strip"`, "draws 3000 W from a supply of 2400 W"),
+    ("", "has no heaters"),
+  )
+
+  _ = parse(small_file_proposing(heaters)) catch e {
+    expect e.message == "layout \"Ours\" {fault}"
+    return
+  }
+
+  expect false
+}
+
+expect parse(small_file_proposing(`"front": "lamp", "front": "strip"`)) fails Mistake { .. }
 
 test "a long heater is a row of emitters, centred on its mount" {
   small = small_house()

@@ -1,6 +1,6 @@
 // These tests run the real main on a simulated machine.
 import server/scenarios { CommandResult, run_command }
-import ./samples { small_file, small_file_with }
+import ./samples { small_file, small_file_proposing, small_file_with }
 
 fn with_tool(scene: fn()) {
   scenarios.run(main, autostart: false, files: [("small.json", small_file())], scene)
@@ -34,6 +34,19 @@ test "if no heater is safe, none is recommended" with scenarios {
     expect result.stdout.ends_with(
       "No heater can warm the guests within the supply and the limits.\n"
     )
+  })
+}
+
+test "the committee's own layout is compared, and flagged if it's too hot" with scenarios {
+  with_tool(() => {
+    safe = run_command("compare -", input: small_file_proposing(`"side": "lamp"`)).stdout
+    expect safe.contains("Ours: your own, and safe") and not safe.contains("OVER")
+
+    hot = run_command("compare -", input: small_file_proposing(`"back": "strip", "front": "lamp"`))
+    (before, some(ours)) =
+      hot.stdout.cut_text("Ours: your own, and OVER A LIMIT") else panic("the layout isn't flagged")
+    expect before.contains("Layout 1: recommended") and not before.contains("%  OVER")
+    expect ours.lines().any(line => line.contains("Tukutuku") and line.ends_with("%  OVER"))
   })
 }
 

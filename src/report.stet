@@ -36,9 +36,9 @@ data Comfort { tenths: Int, coldest: Int, mean: Int }
 fn comfort(study: Study, layout: Layout) -> Comfort {
   floor = study.floor_heat(layout)
   heats = study.sleeping.map(patch => floor[patch])
-  target = study.house.sleeping.target.units
+  wanted = study.shortfall([])
   Comfort {
-    tenths: 1000 * heats.sum(heat => min(heat, target)) / (target * heats.size),
+    tenths: 1000 * (wanted - study.shortfall(layout)) / wanted,
     coldest: heats.min() else panic("a house is checked to have a sleeping patch"),
     mean: heats.sum() / heats.size,
   }
@@ -103,6 +103,7 @@ fn exposure_table(study: Study, layout: Layout) -> Text {
       flux(peak),
       flux(limit),
       "{(100 * peak).ceil_div(limit)}%",
+      if peak > limit { "OVER" } else { "" },
     ])
   }
 
@@ -133,12 +134,25 @@ fn cautions(study: Study, outcome: Outcome) -> Text {
   }
 }
 
-// Compares up to `count` of the layouts that the search found.
+fn own_verdict(study: Study, layout: Layout) -> Text {
+  match rules.breach(study, layout) {
+    none => "your own, and safe"
+    some(:too_hot(_, _)) => "your own, and OVER A LIMIT"
+    some(:not_allowed | :over_supply) => panic("such a layout is refused as the file is read")
+  }
+}
+
+// Compares up to `count` of the layouts that the search found, and all of the committee's own.
 pub fn comparison(study: Study, outcome: Outcome, count: Size) -> Text {
   var entries = List<Entry>()
   for i, layout in shortlist(study, outcome.layouts, count) {
     verdict = if i == 0 { "recommended" } else { "safe, and cheaper" }
     entries.push(Entry { title: "Layout {i + 1}", layout, verdict })
+  }
+
+  for proposal in study.house.layouts {
+    layout = study.layout_of(proposal)
+    entries.push(Entry { title: proposal.name, layout, verdict: own_verdict(study, layout) })
   }
 
   overview = if entries.is_empty() { "" } else { summary(study, entries) }

@@ -70,3 +70,11 @@ pub fn direct_heat(source: Source, point: Element) -> F64 {
 
   total / F64(source.emitters.size)
 }
+
+// Returns the small house's file with one layout of the committee's own.
+pub fn small_file_proposing(heaters: Str) -> Text {
+  small_file_with(
+    `"protected"`,
+    `"layouts": [{"name": "Ours", "heaters": {` + heaters + `}}], "protected"`,
+  )
+}

@@ -200,6 +200,12 @@ fn propose(study: Study, max_trials: Size) -> Outcome {
     trials_left: max_trials,
   }
 
+  // The committee's own layouts go in first, so that even a short search does as well as they do.
+  for proposal in study.house.layouts {
+    own = study.layout_of(proposal)
+    search.offer(own, rules.watts(study, own), study.shortfall(own))
+  }
+
   // Narrow rounds come first. They find good layouts early, which lets later rounds skip more, and
   // leaves a good answer if the trials run out.
   var layout = Layout(), detours = 0

@@ -1,6 +1,6 @@
 import random
 import ./house { Heater, Mount }
-import ./samples { small_house }
+import ./samples { small_file_proposing, small_house }
 import ./study { Exposure, Fitting }
 import ./units { Flux }
 
@@ -101,3 +101,11 @@ test "a search that runs out of trials says so, unless it has the best" (seed: u
 }
 
 expect not recommend(Study(small_house()), 6).is_complete
+
+test "with no trials at all, the committee's own layout is recommended only if it's safe" {
+  safe = Study(house.parse(small_file_proposing(`"back": "lamp", "front": "strip"`)))
+  expect recommend(safe, 0).layouts == [[1, 2]]
+
+  too_hot = Study(house.parse(small_file_proposing(`"back": "strip", "front": "lamp"`)))
+  expect recommend(too_hot, 0).layouts.is_empty()
+}

@@ -3,7 +3,7 @@
 import parallel
 import ./exchange
 import ./exposure { Tile, gauges_per_tile, probes_per_tile }
-import ./house { House }
+import ./house { House, Proposal }
 import ./scene { Scene, Source }
 import ./units { Flux }
 
@@ -118,4 +118,19 @@ pub fn Study.new(take house: House) -> Study {
 pub fn Study.floor_heat(self, layout: [Size]) -> List<Int> {
   (columns, rows) = @house.room.floor().grid(@house.patch_size)
   List.filled_by(columns * rows, patch => layout.sum(f => @floors[f][patch]))
+}
+
+pub fn Study.layout_of(self, proposal: Proposal) -> Layout {
+  var layout = Layout()
+  for f, fitting in @fittings {
+    wanted = proposal.heaters.get(@house.mounts[fitting.mount].name) else continue
+    if wanted == @house.heaters[fitting.heater].name { layout.push(f) }
+  }
+
+  layout
+}
+
+// Returns how far the sleeping patches are below the target, added up.
+pub fn Study.shortfall(self, layout: [Size]) -> Int {
+  @sleeping.sum(patch => max(@house.sleeping.target.units - layout.sum(f => @floors[f][patch]), 0))
 }
