@@ -1,14 +1,18 @@
 import cli
 import io
 import system
+import ./audit { Audit }
+import ./exchange
 import ./house { House }
+import ./plain
 import ./report
 import ./search
-import ./study { Study }
+import ./study { Model, Study }
 
 // Compares radiant heater layouts for a meeting house.
 type Command =
   | compare(house: cli.FileOrDash, Compare)  // find the best safe layouts, and compare them
+  | check(house: cli.FileOrDash)  // check the exchange totals against a slow, plain calculation
 
 type Count = Int where 1 <= it <= 1_000_000
 
@@ -34,9 +38,16 @@ fn compare(take supplied: House, options: Compare) -> Answer {
   Answer { text, is_good: not outcome.layouts.is_empty() }
 }
 
+fn check(supplied: House) -> Answer {
+  model = Model(supplied)
+  result = Audit(model.scene, exchange.solve(model.scene), plain.solve(model.scene))
+  Answer { text: result.summary(), is_good: result.outside == 0 }
+}
+
 fn run(command: Command) -> Answer {
   match command {
     :compare(file, options) => compare(read_house(file), options)
+    :check(file) => check(read_house(file))
   }
 }
 

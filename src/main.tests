@@ -50,6 +50,14 @@ test "the committee's own layout is compared, and flagged if it's too hot" with 
   })
 }
 
+test "check states the tolerance, and that the totals are within it" with scenarios {
+  with_tool(() => {
+    result = run_command("check small.json")
+    expect result.stdout.contains("is 0.10%, plus 0.001 W/m² for each radiant kilowatt.")
+    expect result.exit_code == 0 and result.stdout.ends_with("They all match.\n")
+  })
+}
+
 test "a bad file or option exits with 2, and says why" with scenarios {
   with_tool(() => {
     expect run_command("compare x")

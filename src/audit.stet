@@ -1,0 +1,58 @@
+// Sets the fast calculation's totals beside the plain one's, for the committee's own house.
+import ./exchange { absolute_tolerance, relative_tolerance }
+import ./scene { Scene, Totals }
+
+pub data Audit {
+  compared: Int = 0,
+  // How many totals aren't within the tolerance.
+  outside: Int = 0,
+  // The largest difference, as a share of its tolerance.
+  worst: F64 = 0.0,
+  // The most by which the heat that the room absorbs differs from what a source radiates, as a
+  // share.
+  imbalance: F64 = 0.0,
+}
+
+fn Audit.compare(edit self, fast: [F64], plain: [F64]) {
+  require fast.size == plain.size
+
+  for i, expected in plain {
+    used = (fast[i] - expected).abs() / exchange.tolerance(expected)
+    @compared += 1
+    @worst = max(@worst, used)
+    if used > 1.0 or used.is_nan() { @outside += 1 }
+  }
+}
+
+pub fn Audit.new(scene: Scene, fast: [Totals], plain: [Totals]) -> Audit {
+  require fast.size == plain.size
+
+  var audit = Audit {}
+  for source, totals in fast {
+    audit.compare(totals.patches, plain[source].patches)
+    audit.compare(totals.probes, plain[source].probes)
+
+    var absorbed = 0.0
+    for i, patch in scene.patches {
+      absorbed += totals.patches[i] * patch.quad.area() * (1.0 - patch.reflectance)
+    }
+
+    audit.imbalance = max(audit.imbalance, (absorbed - 1.0).abs())
+  }
+
+  audit
+}
+
+fn percent(share: F64) -> Text { "{(100.0 * share).to_fixed(2)}%" }
+
+pub fn Audit.summary(self) -> Text {
+  verdict = if @outside == 0 { "They all match." } else { "MISMATCHES: {@outside.with_commas()}" }
+  """
+    Compared {@compared.with_commas()} exchange totals with the plain calculation's.
+    The tolerance is {percent(relative_tolerance)}, plus {1000.0 * absolute_tolerance} W/m² for each radiant kilowatt.
+    The largest difference is {percent(@worst)} of its tolerance.
+    The room absorbs what each heater radiates to within {percent(@imbalance)}.
+    {verdict}
+
+    """
+}
