@@ -1,7 +1,11 @@
 import random
-import ./house { Heater, Mount }
-import ./samples { small_file_proposing, small_house }
+import ./geometry { Element }
+import ./house { Heater, Mount, Position }
+import ./plain
+import ./samples { any_room, between, direct_heat, small_file_proposing, small_house }
+import ./scene { Scene }
 import ./study { Exposure, Fitting }
+import ./surface { Surface }
 import ./units { Flux }
 
 fn numbers(edit rng: random.Rng, rows: Size, columns: Size, below: Int) -> List<List<Int>> {
@@ -108,4 +112,58 @@ test "with no trials at all, the committee's own layout is recommended only if i
 
   too_hot = Study(house.parse(small_file_proposing(`"back": "strip", "front": "lamp"`)))
   expect recommend(too_hot, 0).layouts.is_empty()
+}
+
+// Returns the hottest of many points on a surface, by the plain calculation. It uses no tile or
+// gauge.
+fn hottest_point(edit rng: random.Rng, study: Study, layout: Layout, surface: Size) -> F64 {
+  house = study.house
+  probes = house.protected[surface].faces(house.room).flat_map(face => {
+    List.filled_by(40, _ => Element { ..face.centre(), at: face.point(rng.float(), rng.float()) })
+  })
+
+  fittings = layout.map(f => study.fittings[f])
+  sources = fittings.map(used => house.mounts[used.mount].source(house.heaters[used.heater]))
+  var heats = List.filled(probes.size, 0.0)
+  for i, totals in plain.solve(Scene {
+    patches: house.room.patches(house.patch_size),
+    sources,
+    probes,
+  }) {
+    heater = house.heaters[fittings[i].heater]
+    for p, probe in probes {
+      per_watt = totals.probes[p] + direct_heat(sources[i], probe)
+      heats[p] += F64(heater.watts) * heater.radiant_share * per_watt
+    }
+  }
+
+  heats.max() else panic("a surface has a face")
+}
+
+test "wherever heaters hang and point, no part of a carving gets more than its limit" {
+  var rng = random.new(each(0..200)), small = small_house()
+  small.room.reflectance = any_room(edit rng).reflectance
+  small.protected[0].up = (0.0, 2.0)
+
+  // These often get nothing but reflections.
+  small.protected.push(Surface { name: "Heke", on: :roof, along: (2.9, 3.2), limit: 1 })
+  small.protected.push(Surface { name: "Papaka", on: :right_wall, up: (0.0, 0.3), limit: 1 })
+  for edit mount in small.mounts {
+    (across, along) = (between(edit rng, 0.3, 3.7), between(edit rng, 2.0, 5.0))
+    mount.at = Position { across, along, up: between(edit rng, 0.5, 2.0) }
+    mount.aim = Position { across: 4.0 * rng.float(), along: 6.0 * rng.float(), up: 0.0 }
+  }
+
+  // Each limit is lowered until the warmest layout only just keeps it.
+  for edit surface in small.protected { surface.limit = 10_000 }
+  var study = Study(small)
+  warmest = recommend(study, 1000).layouts[0]
+  for s, exposure in copy study.exposures {
+    study.house.protected[s].limit = Flux.units(rules.peak(exposure, warmest).heat)
+  }
+
+  expect recommend(study, 1000).layouts[0] == warmest
+  for s, surface in study.house.protected {
+    expect 100.0 * hottest_point(edit rng, study, warmest, s) <= F64(surface.limit.units)
+  }
 }
