@@ -58,7 +58,7 @@
   ],
   "layouts": [
     {"name": "Four big strips", "heaters": {
-      "left 2": "strip 1800", "left 5": "strip 1800", "right 2": "strip 1800", "right 5": "strip 1800"
+      "left 2": "strip 1800", "left 4": "strip 1800", "right 2": "strip 1800", "right 4": "strip 1800"
     }}
   ]
 }
