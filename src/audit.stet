@@ -46,10 +46,11 @@ pub fn Audit.new(scene: Scene, fast: [Totals], plain: [Totals]) -> Audit {
 fn percent(share: F64) -> Text { "{(100.0 * share).to_fixed(2)}%" }
 
 pub fn Audit.summary(self) -> Text {
+  (relative, absolute) = (percent(relative_tolerance), 1000.0 * absolute_tolerance)
   verdict = if @outside == 0 { "They all match." } else { "MISMATCHES: {@outside.with_commas()}" }
   """
     Compared {@compared.with_commas()} exchange totals with the plain calculation's.
-    The tolerance is {percent(relative_tolerance)}, plus {1000.0 * absolute_tolerance} W/m² for each radiant kilowatt.
+    The tolerance is {relative}, plus {absolute} W/m² for each radiant kilowatt.
     The largest difference is {percent(@worst)} of its tolerance.
     The room absorbs what each heater radiates to within {percent(@imbalance)}.
     {verdict}

@@ -7,8 +7,12 @@ fn long_house() -> House {
   house
 }
 
+fn inside(map: Str) -> List<Text> {
+  map.lines()[1..5].map(line => Text(line.trim_suffix("│").trim_end()))
+}
+
 test "the plan shows where guests sleep and where heaters may go" {
-  expect plan(long_house()).lines()[1..5].map(line => line.trim_suffix("│").trim_end()) == [
+  expect inside(plan(long_house())) == [
     "     │  ========",
     "     │  ==1===2=",
     "door │",
@@ -20,13 +24,12 @@ test "each patch is shaded by its share of the target" {
   var heat = List.filled(4 * 28, 0)
   for along, units in [749, 750, 1500, 2999, 3000, 4500] { heat[4 * along] = units }
   heat[3] = 3000
-  expect warmth(long_house(), heat, [1]).lines()[1..5].map(line => line.trim_suffix("│").trim_end())
-    == [
-      "     │  ··░░▒▒▓▓██",
-      "     │        2",
-      "door │",
-      "     │▓▓",
-    ]
+  expect inside(warmth(long_house(), heat, [1])) == [
+    "     │  ··░░▒▒▓▓██",
+    "     │        2",
+    "door │",
+    "     │▓▓",
+  ]
 }
 
 test "numbers stay inside the map, and never run together" {

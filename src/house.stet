@@ -9,7 +9,7 @@ import ./tariff { Tariff }
 import ./units { Name, Target, Watts }
 
 // The view factors between this many patches take 4 GB.
-pub const max_patches = 32_000
+const max_patches = 32_000
 
 // The least distance from a heater to any surface, in metres. The heat from a point emitter has no
 // bound as that shrinks.
@@ -150,12 +150,11 @@ fn House.proposal_fault(self, proposal: Proposal) -> Text? {
   if watts > @supply_watts { "draws {watts} W from a supply of {@supply_watts} W" } else { none }
 }
 
-pub fn House.check(self) {
+fn House.check(self) {
   patches = @room.patch_count(@patch_size)
   if patches > max_patches {
-    fail Mistake {
-      message: "patch_size gives {patches.with_commas()} patches, but the most is {max_patches.with_commas()}",
-    }
+    (asked, most) = (patches.with_commas(), max_patches.with_commas())
+    fail Mistake { message: "patch_size gives {asked} patches, but the most is {most}" }
   }
 
   check_names("heaters", @heaters.map(heater => Text(heater.name)))

@@ -40,13 +40,8 @@ pub fn Targets.new(take quads: List<Quad>) -> Targets {
 
 // Returns θ / sin θ for t = 1 - cos θ, by its power series, whose terms are tⁿ n! / (2n + 1)!!.
 inline fn angle_over_sine(t: F32) -> F32 {
-  t
-    .mul_add(16.0 / 3003.0, 8.0 / 693.0)
-    .mul_add(t, 8.0 / 315.0)
-    .mul_add(t, 2.0 / 35.0)
-    .mul_add(t, 2.0 / 15.0)
-    .mul_add(t, 1.0 / 3.0)
-    .mul_add(t, 1.0)
+  tail = t.mul_add(16.0 / 3003.0, 8.0 / 693.0).mul_add(t, 8.0 / 315.0).mul_add(t, 2.0 / 35.0)
+  tail.mul_add(t, 2.0 / 15.0).mul_add(t, 1.0 / 3.0).mul_add(t, 1.0)
 }
 
 // Sets each of `shares` to the share of the element's view that the matching patch fills.
