@@ -11,5 +11,19 @@
 2. The heaters of a layout never draw more watts than our supply.
 3. No recommended layout puts more heat on any part of a carving or panel than our limit for it.
 4. The fast exchange totals match a plain calculation within the stated tolerance.
-5. No heat is invented or lost: what the heaters radiate is what the room absorbs.
+5. No heat is invented or lost: what the heaters radiate is what the room absorbs, apart from the patches' small error, which `check` prints.
 6. We aren't told to pay more, or sleep colder, than another safe layout would have us, unless the report says that its search was cut short.
+
+## Other rules that a user would notice
+- One layout is warmer than another if the sleeping patches' shortfalls below the target add up to less. Heat above the target earns nothing, and guests have no upper limit.
+- Of equally warm layouts the cheaper wins, and then the one whose most exposed surface gets the smaller share of its limit.
+- Each alternative that's shown is the warmest that costs at least a tenth less than the one before.
+- If no safe layout reaches the target, the warmest is still recommended, the report says so, and the exit code is 0.
+- A layout may use exactly the supply, and reach exactly a limit. Each heater's heat is rounded to 0.01 W/m², up at a protected surface and down on the floor.
+- A layout of the committee's own that's empty, uses a heater where it isn't allowed or exceeds the supply is a mistake in the file. One that breaks a limit is shown and flagged.
+- A floor patch is slept on if its centre is in a sleeping area, and every area has to hold such a centre.
+- A strip heater is a row of points, at most 10 cm apart. It lies level and square to its aim, or along the house if it faces straight down. Each point has to be 5 cm clear of the room's faces and of protected blocks.
+- The part of a protected surface that would be above the roof is cut off.
+- A map leaves out a mount's number if it would run into another.
+- Unknown fields and repeated names are refused.
+- The ranges are: room dimensions of 1 to 100 m, reflectances to 0.95, a target to 600 W/m², watts and limits to a million, a price to $100 a kWh, and at most 32,000 patches.
