@@ -3,7 +3,6 @@
 // The view factors make a square matrix, and one reflection is a product with it. Sixteen sources
 // are followed side by side, one in each lane, so that each view factor is loaded once for them
 // all.
-import arrays
 import parallel
 import ./geometry { Element }
 import ./scene { Scene, Source, Totals }
@@ -80,9 +79,12 @@ fn interleave(patch_count: Size, sources: [List<F64>]) -> Group {
 }
 
 fn reflect(scene: Scene, arriving: Group) -> Group {
-  List.filled_by(arriving.size, i => {
-    arrays.map(arriving[i], heat => heat * F32(scene.patches[i].reflectance))
-  })
+  var leaving = arriving
+  for i, patch in scene.patches {
+    for edit heat in leaving[i] { heat *= F32(patch.reflectance) }
+  }
+
+  leaving
 }
 
 // Each row of the matrix adds up to 1, so no patch receives more than the brightest one sends. That

@@ -5,7 +5,6 @@
 // the heat at its point, plus the most that the heat can bulge between it and its neighbours. The
 // heat at any point is then at most a blend of the four readings around it. The blend is the same
 // for every heater, so the highest total of the readings is a ceiling for any layout.
-import arrays
 import math { pi }
 import ./geometry { Element, Quad, Vec }
 import ./scene { Source }
@@ -113,7 +112,9 @@ pub simd fn Tile.direct(self, source: Source) -> [F64; gauges_per_tile] {
   }
 
   scale = rounding_allowance / (pi * F64(source.emitters.size))
-  arrays.map(sums, sum => F64(sum) * scale)
+  var readings = [0.0; gauges_per_tile]
+  for k in 0..gauges_per_tile { readings[k] = F64(sums[k]) * scale }
+  readings
 }
 
 pub fn Tile.probes(self) -> List<Element> {

@@ -1,6 +1,5 @@
 // The inside of the house: a rectangular floor, under a roof whose ridge runs along the middle.
 // It's convex, so every patch has a clear view of every other.
-import arrays
 import json { Json }
 import ./geometry { Quad, Vec }
 
@@ -47,7 +46,8 @@ fn Room.faces(self) -> List<Patch> {
 
   var faces: List<Patch> = [Patch { quad: @floor(), reflectance: @reflectance.floor }]
   for (quad, reflectance) in left_half {
-    mirrored = Quad { corners: arrays.map(quad.corners, at => Vec(@width - at.x, at.y, at.z)) }
+    var mirrored = copy quad
+    for edit point in mirrored.corners { point.x = @width - point.x }
     faces.push(Patch { quad, reflectance })
     faces.push(Patch { quad: mirrored.flipped(), reflectance })
   }
