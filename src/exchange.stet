@@ -79,7 +79,7 @@ fn interleave(patch_count: Size, sources: [List<F64>]) -> Group {
 }
 
 fn reflect(scene: Scene, arriving: Group) -> Group {
-  var leaving = arriving
+  var leaving = copy arriving
   for i, patch in scene.patches {
     for edit heat in leaving[i] { heat *= F32(patch.reflectance) }
   }
