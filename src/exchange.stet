@@ -5,8 +5,9 @@
 // all.
 import parallel
 import ./geometry { Element }
+import ./rows { Heat, Row, gather_groups, lanes, zeros }
 import ./scene { Scene, Source, Totals }
-import ./view { Targets }
+import ./view { Targets, Viewers }
 
 // The stated tolerance. Each total is within 0.1% of the plain calculation's, plus 0.001 W/m² for
 // each radiant kilowatt.
@@ -15,53 +16,29 @@ pub const absolute_tolerance = 1e-6
 
 pub fn tolerance(total: F64) -> F64 { total * relative_tolerance + absolute_tolerance }
 
-const lanes = 16
-
-// Six rows of sums fill twelve of AVX2's sixteen registers.
-const band_rows = 6
-
-// The heat at one place, from each of sixteen sources.
-type Heat = [F32; lanes]
-
-// The same, for every patch.
+// The heat at every patch, from a group of sixteen sources.
 type Group = List<Heat>
 
-// Returns the view factors from up to `band_rows` elements, a row each. Any spare rows are zero.
-fn band_of_views(targets: Targets, patch_count: Size, elements: [Element]) -> List<F32> {
-  var band = List.filled(band_rows * patch_count, F32(0))
-  for row, element in elements {
-    targets.view_from(element, edit band[row * patch_count..(row + 1) * patch_count])
-  }
-
-  band
+// Returns the view factors from up to sixteen elements, with a row for each patch.
+fn band_of_views(scene: Scene, elements: [Element]) -> List<Row> {
+  viewers = Viewers(elements.list())
+  scene.patches.map(patch => viewers.view_of(patch.quad))
 }
 
-// Returns the heat that arrives at each of a band's elements, given what leaves each patch.
-simd fn gather(band: [F32], leaving: [Heat]) -> [Heat; band_rows] {
-  require band.size == band_rows * leaving.size
-
-  var sums = [[F32(0); lanes]; band_rows]
-  for patch, heat in leaving {
-    for row in 0..band_rows {
-      share = band[row * leaving.size + patch]
-      for k in 0..lanes { sums[row][k] = share.mul_add(heat[k], sums[row][k]) }
-    }
-  }
-
-  // If `sums` itself were returned, it would be written to memory on every pass of the loop.
-  var arriving = [[F32(0); lanes]; band_rows]
-  for row in 0..band_rows {
-    for k in 0..lanes { arriving[row][k] = sums[row][k] }
-  }
-
+// Returns the heat that arrives at each of a band's elements, for each group in turn.
+fn gather_band(band: [Row], leaving: [Group]) -> List<Heat> {
+  var arriving = List.filled(leaving.size * lanes, zeros)
+  gather_groups(band, edit arriving, g => leaving[g][..])
   arriving
 }
 
-fn direct_heat(scene: Scene, targets: Targets, source: Source) -> List<F64> {
-  var heat = List.filled(scene.patches.size, 0.0), shares = List.filled(scene.patches.size, F32(0))
+fn direct_heat(scene: Scene, targets: [Targets], source: Source) -> List<F64> {
+  var heat = List.filled(scene.patches.size, 0.0)
   for emitter in source.emitters {
-    targets.view_from(emitter, edit shares)
-    for i, share in shares { heat[i] += share }
+    for b, block in targets {
+      shares = block.view_from(emitter)
+      for k, edit total in heat.chunk_up_to(b, lanes) { total += shares[k] }
+    }
   }
 
   for i, patch in scene.patches { heat[i] /= F64(source.emitters.size) * patch.quad.area() }
@@ -96,7 +73,7 @@ fn has_died_away(scene: Scene, leaving: [Group]) -> Bool {
 }
 
 // Returns all the heat that arrives at each patch, given the direct heat.
-fn follow_reflections(scene: Scene, matrix: [List<F32>], direct: List<Group>) -> List<Group> {
+fn follow_reflections(scene: Scene, matrix: [List<Row>], direct: List<Group>) -> List<Group> {
   var latest = direct, totals = direct
   loop {
     leaving = latest.map(group => reflect(scene, group))
@@ -104,10 +81,10 @@ fn follow_reflections(scene: Scene, matrix: [List<F32>], direct: List<Group>) ->
 
     // Reading the matrix is what takes the time, so every group uses a band while it's in the
     // cache.
-    bands = parallel.map(matrix, band => leaving.map(group => gather(band, group)))
+    bands = parallel.map(matrix, band => gather_band(band, leaving))
     for g, edit group in latest {
       for i, edit heats in group {
-        heats = bands[i / band_rows][g][i % band_rows]
+        heats = bands[i / lanes][g * lanes + i % lanes]
         for k in 0..lanes { totals[g][i][k] += heats[k] }
       }
     }
@@ -117,11 +94,9 @@ fn follow_reflections(scene: Scene, matrix: [List<F32>], direct: List<Group>) ->
 // Returns the totals for each source.
 pub fn solve(scene: Scene) -> List<Totals> {
   patch_count = scene.patches.size
-  targets = Targets(scene.patches.map(patch => patch.quad))
+  targets = scene.patches.chunks(lanes).map(block => Targets(block.map(patch => patch.quad)))
   centres = scene.patches.map(patch => patch.quad.centre())
-  matrix = parallel.map(centres.chunks(band_rows).list(), elements => {
-    band_of_views(targets, patch_count, elements)
-  })
+  matrix = parallel.map(centres.chunks(lanes).list(), elements => band_of_views(scene, elements))
 
   direct = parallel.map(scene.sources, source => direct_heat(scene, targets, source))
   groups = direct.chunks(lanes).map(sources => interleave(patch_count, sources))
@@ -129,9 +104,8 @@ pub fn solve(scene: Scene) -> List<Totals> {
   leaving = arriving.map(group => reflect(scene, group))
 
   // A probe's view factors are used only once, so they aren't kept.
-  at_probes = parallel.map(scene.probes.chunks(band_rows).list(), elements => {
-    band = band_of_views(targets, patch_count, elements)
-    leaving.map(group => gather(band, group))
+  at_probes = parallel.map(scene.probes.chunks(lanes).list(), elements => {
+    gather_band(band_of_views(scene, elements), leaving)
   })
 
   List.filled_by(scene.sources.size, source => {
@@ -139,7 +113,7 @@ pub fn solve(scene: Scene) -> List<Totals> {
     Totals {
       patches: arriving[group].map(heats => F64(heats[lane])),
       probes: List.filled_by(scene.probes.size, i => {
-        F64(at_probes[i / band_rows][group][i % band_rows][lane])
+        F64(at_probes[i / lanes][group * lanes + i % lanes][lane])
       }),
     }
   })

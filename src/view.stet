@@ -1,111 +1,210 @@
-// View factors from one element to every patch, eight patches at a time.
+// View factors from elements to patches, sixteen pairs at a time.
 //
-// Lambert's formula gives a view factor exactly, as a sum over the patch's edges. Seen from the
-// element, let an edge's ends lie in the unit directions a and b, an angle θ apart. The edge adds
-// (a × b)·normal × θ / sin θ, and the sum is divided by 2π.
+// Lambert's formula gives a view factor exactly, as a sum over the patch's edges. Let an edge's
+// ends be at the offsets a and b from the element, an angle θ apart. The edge adds
+// (b × a)·normal × θ / |a × b|, and the sum is divided by 2π. Since tan θ is |a × b| / a·b, that
+// takes one division and a short series in tan² θ.
+import masks
 import math { tau }
+import cpu/simd512
 import ./geometry { Element, Quad, Vec }
-
-const lanes = 8
+import ./rows { Row, lanes, row_of, zeros }
 
 // A corner that's this close to an element's horizon, in metres, counts as lying on it. That's
 // more than rounding can move a corner in the largest room.
-const horizon = F32(1e-4)
+pub const horizon = F32(1e-4)
 
-// The greatest 1 - cos θ for which `angle_over_sine` is as exact as a 32-bit float.
-const widest_edge = F32(0.2)
+// A point or a direction in each lane.
+pub data Points { x: Row, y: Row, z: Row }
 
-type Row = [F32; lanes]
+const origins = Points { x: zeros, y: zeros, z: zeros }
 
-// Eight patches, with a row for each coordinate of each corner.
-type Block { x: [Row; 4], y: [Row; 4], z: [Row; 4] }
+inline fn points_of(first: Size, count: Size, point: fn(Int) -> Vec) -> Points {
+  Points {
+    x: row_of(first, count, i => point(i).x),
+    y: row_of(first, count, i => point(i).y),
+    z: row_of(first, count, i => point(i).z),
+  }
+}
 
-pub type Targets { quads: List<Quad>, blocks: List<Block> }
+inline fn repeated(point: Vec) -> Points {
+  Points { x: [F32(point.x); lanes], y: [F32(point.y); lanes], z: [F32(point.z); lanes] }
+}
+
+inline fn Points.minus(self, other: Points) -> Points {
+  var offset = origins
+  for k in 0..lanes {
+    offset.x[k] = @x[k] - other.x[k]
+    offset.y[k] = @y[k] - other.y[k]
+    offset.z[k] = @z[k] - other.z[k]
+  }
+
+  offset
+}
+
+inline fn Points.dot(self, other: Points) -> Row {
+  var product = zeros
+  for k in 0..lanes {
+    product[k] = @x[k].mul_add(other.x[k], @y[k].mul_add(other.y[k], @z[k] * other.z[k]))
+  }
+
+  product
+}
+
+inline fn Points.cross(self, other: Points) -> Points {
+  var axis = origins
+  for k in 0..lanes {
+    axis.x[k] = @y[k].mul_add(other.z[k], -(@z[k] * other.y[k]))
+    axis.y[k] = @z[k].mul_add(other.x[k], -(@x[k] * other.z[k]))
+    axis.z[k] = @x[k].mul_add(other.y[k], -(@y[k] * other.x[k]))
+  }
+
+  axis
+}
+
+// Returns θ / tan θ for t = tan² θ, to within 2e-8 for angles up to 45°. It's formula 4.4.49 of
+// Abramowitz and Stegun.
+inline fn angle_over_tangent(t: F32) -> F32 {
+  high = t.mul_add(0.0028662257, -0.0161657367).mul_add(t, 0.0429096138).mul_add(t, -0.0752896400)
+  low = high.mul_add(t, 0.1065626393).mul_add(t, -0.1420889944).mul_add(t, 0.1999355085)
+  low.mul_add(t, -0.3333314528).mul_add(t, 1.0)
+}
+
+// A sum over edges. `widest` is the greatest tan² θ, and is over 1 if any edge was too wide.
+data Outline { total: Row = zeros, widest: Row = zeros }
+
+inline fn Outline.add_edge(edit self, a: Points, b: Points, normal: Points) {
+  // (b - a) × a equals b × a, and loses far fewer digits when the patch is distant.
+  axis = b.minus(a).cross(a)
+  (turn, squared, along) = (axis.dot(normal), axis.dot(axis), a.dot(b))
+  for k in 0..lanes {
+    inverse = 1.0 / along[k]
+    t = if along[k] > 0.0 { squared[k] * inverse * inverse } else { 2.0 }
+    @widest[k] = if t > @widest[k] { t } else { @widest[k] }
+    @total[k] = (turn[k] * inverse).mul_add(angle_over_tangent(t), @total[k])
+  }
+}
+
+inline fn Points.replace_where(edit self, other: Points, is_wanted: fn(Int) -> Bool) {
+  for k in 0..lanes {
+    wanted = is_wanted(k)
+    @x[k] = if wanted { other.x[k] } else { @x[k] }
+    @y[k] = if wanted { other.y[k] } else { @y[k] }
+    @z[k] = if wanted { other.z[k] } else { @z[k] }
+  }
+}
+
+// Follows the part of each patch that's above the horizon. Where its outline sets, an edge along
+// the horizon leads to where it rises again. An edge that isn't needed has its ends together.
+simd fn clipped_outline(corners: [Points; 4], normal: Points) -> Outline {
+  simd512.enable()
+  var outline = Outline {}, sets = corners[0], rises = corners[0]
+  for corner in 0..4 {
+    var a = corners[corner], b = corners[(corner + 1) % 4]
+    (a_height, b_height) = (a.dot(normal), b.dot(normal))
+    var crossing = origins
+    for k in 0..lanes {
+      crosses = (a_height[k] > 0.0) != (b_height[k] > 0.0)
+      share = if crosses { a_height[k] / (a_height[k] - b_height[k]) } else { 0.0 }
+      crossing.x[k] = share.mul_add(b.x[k] - a.x[k], a.x[k])
+      crossing.y[k] = share.mul_add(b.y[k] - a.y[k], a.y[k])
+      crossing.z[k] = share.mul_add(b.z[k] - a.z[k], a.z[k])
+    }
+
+    sets.replace_where(crossing, k => (a_height[k] > 0.0) & (b_height[k] <= 0.0))
+    rises.replace_where(crossing, k => (a_height[k] <= 0.0) & (b_height[k] > 0.0))
+    a.replace_where(crossing, k => a_height[k] <= 0.0)
+    b.replace_where(crossing, k => b_height[k] <= 0.0)
+    outline.add_edge(a, b, normal)
+  }
+
+  outline.add_edge(sets, rises, normal)
+  outline
+}
+
+// Returns each lane's view factor, given the offsets of its patch's corners. A few patches are too
+// near for the series, and `exact` gives theirs.
+inline fn views(corners: [Points; 4], normal: Points, exact: fn(Int) -> F64) -> Row {
+  var lowest = zeros, highest = zeros
+  for corner in 0..4 {
+    height = corners[corner].dot(normal)
+    for k in 0..lanes {
+      lowest[k] = if height[k] < lowest[k] { height[k] } else { lowest[k] }
+      highest[k] = if height[k] > highest[k] { height[k] } else { highest[k] }
+    }
+  }
+
+  visible = masks.bitmask_x16(k => highest[k] > horizon)
+  if visible == 0 { return zeros }
+
+  var outline = Outline {}
+  if visible & masks.bitmask_x16(k => lowest[k] < -horizon) != 0 {
+    outline = clipped_outline([corners[0], corners[1], corners[2], corners[3]], normal)
+  } else {
+    for corner in 0..4 {
+      outline.add_edge(corners[corner], corners[(corner + 1) % 4], normal)
+    }
+  }
+
+  var shares = zeros
+  for k in 0..lanes {
+    shares[k] = if highest[k] > horizon { outline.total[k] * F32(1.0 / tau) } else { 0.0 }
+  }
+
+  var awkward = visible & masks.bitmask_x16(k => outline.widest[k] > 1.0)
+  while awkward != 0 {
+    lane = awkward.trailing_zeros()
+    share = F32(exact(lane))
+    for k in 0..lanes {
+      shares[k] = if k == lane { share } else { shares[k] }
+    }
+
+    awkward &= awkward - 1
+  }
+
+  shares
+}
+
+// Up to sixteen patches. Spare lanes repeat the last.
+pub type Targets { quads: List<Quad>, corners: [Points; 4] }
 
 pub fn Targets.new(take quads: List<Quad>) -> Targets {
-  zeros = [[F32(0); lanes]; 4]
-  var blocks = List.filled(quads.size / lanes, Block { x: zeros, y: zeros, z: zeros })
-  for index, edit block in blocks {
-    for lane in 0..lanes {
-      for corner, at in quads[index * lanes + lane].corners {
-        block.x[corner][lane] = F32(at.x)
-        block.y[corner][lane] = F32(at.y)
-        block.z[corner][lane] = F32(at.z)
-      }
-    }
+  require 1 <= quads.size <= lanes
+
+  var corners = [origins; 4]
+  for c in 0..4 {
+    corners[c] = points_of(0, quads.size, i => quads[i].corners[c])
   }
 
-  Targets { quads, blocks }
+  Targets { quads, corners }
 }
 
-// Returns θ / sin θ for t = 1 - cos θ, by its power series, whose terms are tⁿ n! / (2n + 1)!!.
-inline fn angle_over_sine(t: F32) -> F32 {
-  tail = t.mul_add(16.0 / 3003.0, 8.0 / 693.0).mul_add(t, 8.0 / 315.0).mul_add(t, 2.0 / 35.0)
-  tail.mul_add(t, 2.0 / 15.0).mul_add(t, 1.0 / 3.0).mul_add(t, 1.0)
+// Returns the share of the element's view that each patch fills.
+pub simd fn Targets.view_from(self, from: Element) -> Row {
+  simd512.enable()
+  at = repeated(from.at)
+  var offsets = [origins; 4]
+  for c in 0..4 { offsets[c] = @corners[c].minus(at) }
+  views(offsets, repeated(from.normal), k => clipped_view(from, @quads[min(k, @quads.size - 1)]))
 }
 
-// Sets each of `shares` to the share of the element's view that the matching patch fills.
-pub simd fn Targets.view_from(self, from: Element, edit shares: [F32]) {
-  require shares.size == @quads.size
+// Up to sixteen elements. Spare lanes repeat the last.
+pub type Viewers { elements: List<Element>, pub readonly at: Points, pub readonly normal: Points }
 
-  (at_x, at_y, at_z) = (F32(from.at.x), F32(from.at.y), F32(from.at.z))
-  (normal_x, normal_y, normal_z) = (F32(from.normal.x), F32(from.normal.y), F32(from.normal.z))
-  for index, block in @blocks {
-    // Find the direction of each corner, and how far the patch reaches each side of the horizon.
-    var x = [[F32(0); lanes]; 4], y = [[F32(0); lanes]; 4], z = [[F32(0); lanes]; 4]
-    var lowest = [F32(0); lanes], highest = [F32(0); lanes]
-    for corner in 0..4 {
-      for k in 0..lanes {
-        dx = block.x[corner][k] - at_x
-        dy = block.y[corner][k] - at_y
-        dz = block.z[corner][k] - at_z
-        height = dx.mul_add(normal_x, dy.mul_add(normal_y, dz * normal_z))
-        lowest[k] = if height < lowest[k] { height } else { lowest[k] }
-        highest[k] = if height > highest[k] { height } else { highest[k] }
-        scale = 1.0 / dx.mul_add(dx, dy.mul_add(dy, dz * dz)).sqrt()
-        x[corner][k] = dx * scale
-        y[corner][k] = dy * scale
-        z[corner][k] = dz * scale
-      }
-    }
+pub fn Viewers.new(take elements: List<Element>) -> Viewers {
+  require 1 <= elements.size <= lanes
 
-    // a × (b - a) equals a × b, and loses far fewer digits when the patch is distant.
-    var total = [F32(0); lanes], widest = [F32(0); lanes]
-    for a in 0..4 {
-      b = (a + 1) % 4
-      for k in 0..lanes {
-        (ex, ey, ez) = (x[b][k] - x[a][k], y[b][k] - y[a][k], z[b][k] - z[a][k])
-        cross_x = y[a][k].mul_add(ez, -(z[a][k] * ey))
-        cross_y = z[a][k].mul_add(ex, -(x[a][k] * ez))
-        cross_z = x[a][k].mul_add(ey, -(y[a][k] * ex))
-        turn = cross_x.mul_add(normal_x, cross_y.mul_add(normal_y, cross_z * normal_z))
-        t = 0.5 * ex.mul_add(ex, ey.mul_add(ey, ez * ez))
-        widest[k] = if t > widest[k] { t } else { widest[k] }
-        total[k] = turn.mul_add(angle_over_sine(t), total[k])
-      }
-    }
+  at = points_of(0, elements.size, i => elements[i].at)
+  normal = points_of(0, elements.size, i => elements[i].normal)
+  Viewers { elements, at, normal }
+}
 
-    first = index * lanes
-    edit out = shares[first..first + lanes]
-    for k in 0..lanes {
-      out[k] = if highest[k] > horizon { total[k].abs() * F32(1.0 / tau) } else { 0.0 }
-    }
-
-    // A few patches cross the horizon, or are too near for the series.
-    var awkward: u32 = 0
-    for k in 0..lanes {
-      is_awkward = (highest[k] > horizon) & ((lowest[k] < -horizon) | (widest[k] > widest_edge))
-      awkward |= if is_awkward { u32(1) << k } else { 0 }
-    }
-
-    while awkward != 0 {
-      lane = awkward.trailing_zeros()
-      out[lane] = F32(clipped_view(from, @quads[first + lane]))
-      awkward &= awkward - 1
-    }
-  }
-
-  for i in @blocks.size * lanes..shares.size { shares[i] = F32(clipped_view(from, @quads[i])) }
+// Returns the share of each element's view that the patch fills.
+pub simd fn Viewers.view_of(self, quad: Quad) -> Row {
+  simd512.enable()
+  var offsets = [origins; 4]
+  for c in 0..4 { offsets[c] = repeated(quad.corners[c]).minus(@at) }
+  views(offsets, @normal, k => clipped_view(@elements[min(k, @elements.size - 1)], quad))
 }
 
 fn edge_term(a: Vec, b: Vec, normal: Vec) -> F64 {
@@ -114,8 +213,7 @@ fn edge_term(a: Vec, b: Vec, normal: Vec) -> F64 {
   if sine == 0.0 { 0.0 } else { axis.dot(normal) * sine.atan2(a.dot(b)) / sine }
 }
 
-// Returns the view factor of any one patch. Where its outline sets below the horizon, an edge
-// along the horizon leads to where it rises again.
+// Returns the view factor of any one patch, however near.
 fn clipped_view(from: Element, quad: Quad) -> F64 {
   var total = 0.0, sets = Vec(0.0, 0.0, 0.0), rises = Vec(0.0, 0.0, 0.0)
   for corner in 0..4 {

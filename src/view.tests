@@ -4,8 +4,10 @@ import ./room { Room }
 import ./samples { any_element, any_room, between, hall }
 
 fn expect_plain_view(quads: List<Quad>, from: Element) {
-  var shares = List.filled(quads.size, F32(-1))
-  Targets(quads).view_from(from, edit shares)
+  shares = quads.chunks(lanes)
+    .list()
+    .flat_map(block => { Targets(block.list()).view_from(from)[..block.size].list() })
+
   var error = 0.0
   for i, quad in quads {
     error += (F64(shares[i]) - plain.view_factor(from, quad)).abs()
@@ -28,4 +30,17 @@ test "so is the view in the largest room, even if its roof is nearly flat" {
   room = Room { ..hall, width: 100.0, length: 100.0, wall_height: 50.0, ridge_height }
   quads = room.patches(7.0).map(patch => patch.quad)
   expect_plain_view(quads, quads[quads.size - 1].centre())
+}
+
+test "sixteen elements that look at one patch each get the plain view" (seed: u32) {
+  var rng = random.new(seed)
+  room = any_room(edit rng)
+  elements = List.filled_by(1 + rng.below(lanes), _ => any_element(edit rng, room))
+  viewers = Viewers(elements)
+  for patch in room.patches(3.0) {
+    shares = viewers.view_of(patch.quad)
+    for k, element in elements {
+      expect F64(shares[k]).is_near(plain.view_factor(element, patch.quad), 1e-5)
+    }
+  }
 }
