@@ -3,7 +3,10 @@ import math
 import random
 import ./geometry { Element, Vec }
 import ./house { House }
-import ./room { Reflectances, Room }
+import ./plain
+import ./quarter { Quarter }
+import ./room { Patch, Reflectances, Room }
+import ./rows { Heat, lanes, row_of }
 import ./scene { Source }
 
 // Each slope of its roof is 5 m from eave to ridge.
@@ -77,4 +80,39 @@ pub fn small_file_proposing(heaters: Str) -> Text {
     `"protected"`,
     `"layouts": [{"name": "Ours", "heaters": {` + heaters + `}}], "protected"`,
   )
+}
+
+// Returns random heat for each of the quarter's patches that `is_lit`. A patch that's cut in two
+// has none in a pattern that's odd across the cut.
+pub fn any_pattern(
+  edit rng: random.Rng,
+  quarter: Quarter,
+  pattern: Int,
+  is_lit: fn(Int) -> Bool,
+) -> List<Heat> {
+  List.filled_by(quarter.patches.size, i => {
+    has_heat = is_lit(i) and Int(quarter.patches[i].cut) & pattern == 0
+    row_of(0, lanes, _ => if has_heat { rng.float() - 0.5 } else { 0.0 })
+  })
+}
+
+// Checks what a pattern's reflection brings to an element, against the plain sum over every patch
+// of the whole room.
+pub fn expect_plain_reflection(
+  quarter: Quarter,
+  patches: [Patch],
+  pattern: Int,
+  heat: [Heat],
+  at: Element,
+  arriving: Heat,
+) {
+  var expected = [0.0; lanes]
+  for patch in patches {
+    (image, index) = quarter.locate(patch.quad.centre())
+    sign = if u8(image & pattern).count_ones() == 1 { -1.0 } else { 1.0 }
+    share = sign * patch.reflectance * plain.view_factor(at, patch.quad)
+    for k in 0..lanes { expected[k] += share * F64(heat[index][k]) }
+  }
+
+  for k in 0..lanes { expect F64(arriving[k]).is_near(expected[k], 3e-6) }
 }
