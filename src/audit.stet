@@ -1,6 +1,7 @@
 // Sets the fast calculation's totals beside the plain one's, for the committee's own house.
 import ./exchange { absolute_tolerance, relative_tolerance }
-import ./scene { Scene, Totals }
+import ./room { Patch }
+import ./scene { Totals }
 
 pub data Audit {
   compared: Int = 0,
@@ -24,7 +25,7 @@ fn Audit.compare(edit self, fast: [F64], plain: [F64]) {
   }
 }
 
-pub fn Audit.new(scene: Scene, fast: [Totals], plain: [Totals]) -> Audit {
+pub fn Audit.new(patches: [Patch], fast: [Totals], plain: [Totals]) -> Audit {
   require fast.size == plain.size
 
   var audit = Audit {}
@@ -33,7 +34,7 @@ pub fn Audit.new(scene: Scene, fast: [Totals], plain: [Totals]) -> Audit {
     audit.compare(totals.probes, plain[source].probes)
 
     var absorbed = 0.0
-    for i, patch in scene.patches {
+    for i, patch in patches {
       absorbed += totals.patches[i] * patch.quad.area() * (1.0 - patch.reflectance)
     }
 

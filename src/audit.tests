@@ -1,8 +1,6 @@
-const no_scene = Scene { patches: [], sources: [], probes: [] }
-
 fn audit_of(patch: F64, probe: F64) -> Audit {
   expected = Totals { patches: [1.0], probes: [0.0] }
-  Audit(no_scene, [Totals { patches: [patch], probes: [probe] }], [expected])
+  Audit([], [Totals { patches: [patch], probes: [probe] }], [expected])
 }
 
 test "a total that's outside the tolerance, either way, is counted" {

@@ -1,5 +1,5 @@
 import random
-import ./geometry { Vec }
+import ./geometry { Element, Vec }
 import ./plain
 import ./room { Reflectances, Room }
 import ./samples { any_element, any_room, between, hall }
@@ -28,7 +28,7 @@ fn any_scene(edit rng: random.Rng, room: Room, side: F64, source_count: Size) ->
 
   probe_count = rng.below(9)
   probes = List.filled_by(probe_count, _ => any_element(edit rng, room))
-  Scene { patches: room.patches(side), sources, probes }
+  Scene { room, patch_size: side, sources, probes }
 }
 
 test "the totals match the plain calculation's" (seed: u32) {
@@ -54,7 +54,7 @@ test "the room absorbs what a heater radiates, to within 1%" {
   normal = each(Vec(0.0, 0.0, -1.0), Vec(-1.0, 0.0, 0.0), Vec(0.0, 0.6, 0.8))
   patches = hall.patches(0.5)
   source = Source { emitters: [Element { at: Vec(2.0, 4.0, 3.0), normal }] }
-  totals = solve(Scene { patches, sources: [source], probes: [] })
+  totals = solve(Scene { room: hall, patch_size: 0.5, sources: [source], probes: [] })
   var absorbed = 0.0
   for i, patch in patches {
     absorbed += totals[0].patches[i] * patch.quad.area() * (1.0 - patch.reflectance)

@@ -160,7 +160,7 @@ simd fn view_long_strip(
 const strips_at_once = 2
 
 // Returns what the gables reflect to the band of patches from `first` on, as sixteen sums for each
-// sheet.
+// sheet. `heat` has only the gable's patches.
 pub fn from_gable(quarter: Quarter, heat: Sheets, first: Size) -> List<Heat> {
   gable = quarter.gable()
   (strips, rows) = (gable.strips.count(), gable.rows.count())
@@ -192,7 +192,7 @@ pub fn from_gable(quarter: Quarter, heat: Sheets, first: Size) -> List<Heat> {
     }
 
     count = (end - start) * rows
-    reflect(edit views, count, F32(gable.reflectance), heat, gable.index(start, 0), edit sums)
+    reflect(edit views, count, F32(gable.reflectance), heat, start * rows, edit sums)
   }
 
   sums

@@ -12,7 +12,9 @@ fn expect_sums_over_pairs(edit rng: random.Rng, room: Room, side: F64) {
 
   for i in [0, rng.below(long), long - 1, long, long + rng.below(count - long), count - 1] {
     (pattern, at) = (rng.below(images), quarter.patches[i].centre)
-    arriving = from_gable(quarter, on_gable, i - i % lanes)[pattern * lanes + i % lanes]
+    arriving = from_gable(quarter, on_gable.map(sheet => copy sheet[long..]), i - i % lanes)[pattern
+        * lanes
+      + i % lanes]
     expect_plain_reflection(quarter, patches, pattern, on_gable[pattern], at, arriving)
     if i < long { continue }
 

@@ -40,7 +40,7 @@ fn compare(take supplied: House, options: Compare) -> Answer {
 
 fn check(supplied: House) -> Answer {
   model = Model(supplied)
-  result = Audit(model.scene, exchange.solve(model.scene), plain.solve(model.scene))
+  result = Audit(model.scene.patches(), exchange.solve(model.scene), plain.solve(model.scene))
   Answer { text: result.summary(), is_good: result.outside == 0 }
 }
 

@@ -1,8 +1,9 @@
 // Radiant exchange as a textbook has it: 64-bit floats, a pair at a time. This is the check on
-// view.stet and exchange.stet, so it must share none of their code.
+// exchange.stet and the vector code that it uses, so it must share none of that.
 import math { tau }
 import parallel
 import ./geometry { Element, Quad, Vec }
+import ./room { Patch }
 import ./scene { Scene, Source, Totals }
 
 // Returns the share of an element's view that a quad fills, by Lambert's formula.
@@ -39,20 +40,20 @@ fn weighted_sum(weights: [F64], values: [F64]) -> F64 {
   total
 }
 
-fn reflected(scene: Scene, arriving: [F64]) -> List<F64> {
-  List.filled_by(arriving.size, i => scene.patches[i].reflectance * arriving[i])
+fn reflected(patches: [Patch], arriving: [F64]) -> List<F64> {
+  List.filled_by(arriving.size, i => patches[i].reflectance * arriving[i])
 }
 
 // Repeats "arriving = direct + what's reflected from everywhere else" until it settles.
-fn patch_totals(scene: Scene, views: [List<F64>], source: Source) -> List<F64> {
-  direct = scene.patches.map(patch => {
+fn patch_totals(patches: [Patch], views: [List<F64>], source: Source) -> List<F64> {
+  direct = patches.map(patch => {
     share = source.emitters.sum(emitter => view_factor(emitter, patch.quad))
     share / F64(source.emitters.size) / patch.quad.area()
   })
 
   var arriving = direct
   loop {
-    leaving = reflected(scene, arriving)
+    leaving = reflected(patches, arriving)
     var change = 0.0
     for i, view in views {
       total = direct[i] + weighted_sum(view, leaving)
@@ -66,17 +67,18 @@ fn patch_totals(scene: Scene, views: [List<F64>], source: Source) -> List<F64> {
 
 // Returns the totals for each source.
 pub fn solve(scene: Scene) -> List<Totals> {
-  views = parallel.map(scene.patches, patch => view_from(scene, patch.quad.centre()))
-  arriving = parallel.map(scene.sources, source => patch_totals(scene, views, source))
-  leaving = arriving.map(totals => reflected(scene, totals))
+  patches = scene.patches()
+  views = parallel.map(patches, patch => view_from(patches, patch.quad.centre()))
+  arriving = parallel.map(scene.sources, source => patch_totals(patches, views, source))
+  leaving = arriving.map(totals => reflected(patches, totals))
   probes = parallel.map(scene.probes, probe => {
-    view = view_from(scene, probe)
+    view = view_from(patches, probe)
     leaving.map(heat => weighted_sum(view, heat))
   })
 
   List.filled_by(arriving.size, i => Totals { patches: arriving[i], probes: probes.map(p => p[i]) })
 }
 
-fn view_from(scene: Scene, element: Element) -> List<F64> {
-  scene.patches.map(patch => view_factor(element, patch.quad))
+fn view_from(patches: [Patch], element: Element) -> List<F64> {
+  patches.map(patch => view_factor(element, patch.quad))
 }

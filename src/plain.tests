@@ -32,7 +32,8 @@ test "where half of the heat is reflected, each watt lands twice" {
   room = Room { ..hall, reflectance: Reflectances { floor: 0.5, walls: 0.5, roof: 0.5 } }
   patches = room.patches(1.0)
   emitter = Element { at: Vec(3.0, 5.0, 3.0), normal: Vec(0.0, 0.0, -1.0) }
-  totals = solve(Scene { patches, sources: [Source { emitters: [emitter] }], probes: [] })
+  totals =
+    solve(Scene { room, patch_size: 1.0, sources: [Source { emitters: [emitter] }], probes: [] })
   landed = weighted_sum(patches.map(patch => patch.quad.area()), totals[0].patches)
   expect landed.is_near(2.0, 0.01)
 }

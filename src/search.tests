@@ -126,7 +126,8 @@ fn hottest_point(edit rng: random.Rng, study: Study, layout: Layout, surface: Si
   sources = fittings.map(used => house.mounts[used.mount].source(house.heaters[used.heater]))
   var heats = List.filled(probes.size, 0.0)
   for i, totals in plain.solve(Scene {
-    patches: house.room.patches(house.patch_size),
+    room: house.room,
+    patch_size: house.patch_size,
     sources,
     probes,
   }) {

@@ -53,7 +53,7 @@ pub fn Model.new(house: House) -> Model {
   Model {
     fittings,
     tiles,
-    scene: Scene { patches: house.room.patches(house.patch_size), sources, probes },
+    scene: Scene { room: house.room, patch_size: house.patch_size, sources, probes },
   }
 }
 
