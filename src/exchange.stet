@@ -5,12 +5,14 @@
 // followed side by side, one in each lane, so that each view factor is loaded once for them all.
 import parallel
 import cpu/simd512
+import ./clusters { Reflections }
 import ./gables
 import ./lengthwise { Lengthwise }
+import ./probes
 import ./quarter { Quarter, Sheets, endways, images, sideways }
-import ./rows { Heat, add_scaled, gather_groups, lanes, row_count, row_of, zeros }
+import ./rows { Heat, add_scaled, lanes, row_count, row_of, zeros }
 import ./scene { Scene, Source, Totals }
-import ./view { Targets, Viewers }
+import ./view { Targets }
 
 // The stated tolerance. Each total is within 0.1% of the plain calculation's, plus 0.001 W/m² for
 // each radiant kilowatt.
@@ -224,33 +226,21 @@ pub fn Exchange.heat_at(self, places: [(Size, Size)], source: Size) -> List<F64>
   })
 }
 
+pub fn Exchange.reflections(take self) -> Reflections { Reflections(take @quarter, take @arriving) }
+
 // Returns the totals for each source.
 pub fn solve(scene: Scene) -> List<Totals> {
   exchange = Exchange(scene)
-  (quarter, groups) = (exchange.quarter, row_count(scene.sources.size))
-  places = scene.patches().map(patch => quarter.locate(patch.quad.centre()))
-  at_probes = parallel.map(scene.probes.chunks(lanes).list(), elements => {
-    var sums = List.filled(groups * lanes, zeros)
-    for image in 0..images {
-      viewers = Viewers(elements.map(element => quarter.mirror(element, image)))
-      shares = quarter.patches.map(piece => {
-        var share = zeros
-        add_scaled(edit share, viewers.view_of(piece.quad), piece.reflectance)
-        share
-      })
-
-      gather_groups(shares, edit sums, g => exchange.arriving[image * groups + g][..])
-    }
-
-    sums
-  })
-
+  places = scene.patches().map(patch => exchange.quarter.locate(patch.quad.centre()))
+  at_patches = parallel.filled_by(scene.sources.size, source => exchange.heat_at(places, source))
+  reflections = exchange.reflections()
+  at_probes = parallel.map(scene.probes, batch => probes.measure(reflections, batch)).flatten()
+  groups = reflections.groups()
   List.filled_by(scene.sources.size, source => {
-    (group, lane) = (source / lanes, source % lanes)
     Totals {
-      patches: exchange.heat_at(places, source),
-      probes: List.filled_by(scene.probes.size, i => {
-        F64(at_probes[i / lanes][group * lanes + i % lanes][lane])
+      patches: at_patches[source],
+      probes: List.filled_by(at_probes.size / groups, i => {
+        F64(at_probes[i * groups + source / lanes][source % lanes])
       }),
     }
   })

@@ -28,7 +28,7 @@ fn any_scene(edit rng: random.Rng, room: Room, side: F64, source_count: Size) ->
 
   probe_count = rng.below(9)
   probes = List.filled_by(probe_count, _ => any_element(edit rng, room))
-  Scene { room, patch_size: side, sources, probes }
+  Scene { room, patch_size: side, sources, probes: [probes] }
 }
 
 test "the totals match the plain calculation's" (seed: u32) {

@@ -71,7 +71,7 @@ pub fn solve(scene: Scene) -> List<Totals> {
   views = parallel.map(patches, patch => view_from(patches, patch.quad.centre()))
   arriving = parallel.map(scene.sources, source => patch_totals(patches, views, source))
   leaving = arriving.map(totals => reflected(patches, totals))
-  probes = parallel.map(scene.probes, probe => {
+  probes = parallel.map(scene.probes.flatten(), probe => {
     view = view_from(patches, probe)
     leaving.map(heat => weighted_sum(view, heat))
   })

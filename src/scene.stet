@@ -5,8 +5,9 @@ import ./room { Patch, Room }
 // Emitters that share one radiant watt equally. Each spreads its share by the cosine law.
 pub data Source { emitters: List<Element> }
 
-// A probe measures the reflected heat at a point, and neither blocks nor reflects any.
-pub data Scene { room: Room, patch_size: F64, sources: List<Source>, probes: List<Element> }
+// A probe measures the reflected heat at a point, and neither blocks nor reflects any. Probes
+// come in batches, such as one for each protected surface, and their totals are in that order.
+pub data Scene { room: Room, patch_size: F64, sources: List<Source>, probes: List<List<Element>> }
 
 pub fn Scene.patches(self) -> List<Patch> { @room.patches(@patch_size) }
 

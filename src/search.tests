@@ -129,7 +129,7 @@ fn hottest_point(edit rng: random.Rng, study: Study, layout: Layout, surface: Si
     room: house.room,
     patch_size: house.patch_size,
     sources,
-    probes,
+    probes: [probes],
   }) {
     heater = house.heaters[fittings[i].heater]
     for p, probe in probes {

@@ -49,7 +49,7 @@ pub fn Model.new(house: House) -> Model {
     exposure.tiles(surface.faces(house.room), house.patch_size, emitters)
   })
 
-  probes = tiles.flat_map(covering => covering.flat_map(tile => tile.probes()))
+  probes = tiles.map(covering => covering.flat_map(tile => tile.probes()))
   Model {
     fittings,
     tiles,

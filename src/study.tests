@@ -29,7 +29,7 @@ test "each surface's readings cover the plain calculation's heat, reflections in
       List.filled_by(30, _ => Element { ..face.centre(), at: face.point(rng.float(), rng.float()) })
     })
 
-    for f, totals in plain.solve(Scene { ..model.scene, probes }) {
+    for f, totals in plain.solve(Scene { ..model.scene, probes: [probes] }) {
       watts = [480.0, 900.0, 480.0, 900.0, 480.0][f]
       heats = List.filled_by(probes.size, i => {
         100.0 * watts * (totals.probes[i] + direct_heat(model.scene.sources[f], probes[i]))

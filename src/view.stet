@@ -231,5 +231,5 @@ fn clipped_view(from: Element, quad: Quad) -> F64 {
   }
 
   is_visible = quad.corners.any(corner => corner.minus(from.at).dot(from.normal) > horizon)
-  if is_visible { (total + edge_term(sets, rises, from.normal)).abs() / tau } else { 0.0 }
+  if is_visible { -(total + edge_term(sets, rises, from.normal)) / tau } else { 0.0 }
 }

@@ -1,0 +1,260 @@
+// Measures the reflected heat at many probes that lie in a few planes.
+//
+// Heat from far away varies smoothly over a rectangle of probes. So it's measured at a grid of
+// nodes, and handed down to each half of the rectangle, which adds what's far from it in turn. Only
+// what's near is left for each probe to look at. The error is about a hundredth of the stated
+// tolerance.
+import parallel
+import cpu/simd512
+import ./clusters { Bounds, Cluster, Reflections }
+import ./curves { Nodes, chebyshev, max_nodes }
+import ./geometry { Element, Vec }
+import ./quarter { images }
+import ./rows { Heat, Row, gather_groups, lanes, row_count, row_of, zeros }
+import ./view { Viewers, horizon }
+
+// Heat is far from a rectangle if it comes from this many times the longer side away.
+const far_enough = 1.0
+
+// Nodes are added until the error of the curve through them has shrunk to this share.
+const node_error = 1e-5
+
+// So few probes are measured themselves, since a grid of nodes would save nothing.
+const few_probes = 128
+
+// The most probes that one core takes at a time.
+const max_run = 4096
+
+// The plane of some probes, with two directions in it.
+data Plane { origin: Element, u: Vec, v: Vec }
+
+fn Plane.new(origin: Element) -> Plane {
+  u = origin.normal.sideways()
+  Plane { origin, u, v: origin.normal.cross(u) }
+}
+
+fn Plane.holds(self, probe: Element) -> Bool {
+  turn = probe.normal.minus(@origin.normal)
+  turn.dot(turn) < 1e-16 and probe.at.minus(@origin.at).dot(@origin.normal).abs() < 1e-8
+}
+
+// A probe's number, or a node's, and where it is in its plane.
+data Spot { number: Size, u: F64, v: F64 }
+
+fn Plane.element(self, u: F64, v: F64) -> Element {
+  Element { ..@origin, at: @origin.at.plus(@u.times(u)).plus(@v.times(v)) }
+}
+
+// One direction of a rectangle.
+data Span { middle: F64, half: F64 }
+
+inline fn span_of(spots: [Spot], position: fn(Spot) -> F64) -> Span {
+  var low = F64.infinity(), high = -F64.infinity()
+  for spot in spots {
+    (low, high) = (min(low, position(spot)), max(high, position(spot)))
+  }
+
+  // A single line of probes still needs a width to divide by.
+  Span { middle: (low + high) / 2.0, half: max((high - low) / 2.0, 1e-9) }
+}
+
+fn Span.at(self, share: F64) -> F64 { @middle + @half * share }
+fn Span.share(self, position: F64) -> F64 { (position - @middle) / @half }
+
+// Returns the nodes that it takes for heat which comes from at least this far away.
+fn Span.nodes(self, distance: F64) -> read Nodes {
+  ratio = distance / @half
+  count = (-node_error.ln() / (ratio + ratio.hypot(1.0)).ln()).ceil()
+  chebyshev[count.to_int_clamped(1, max_nodes) - 1]
+}
+
+// The heat that has been measured over a rectangle. `heats` has each group's nodes in turn.
+data Grid { u: Span, v: Span, u_nodes: read Nodes, v_nodes: read Nodes, heats: List<Heat> }
+
+// Adds the grid's heat at up to sixteen spots within it.
+simd fn Grid.add_heat(self, spots: [Spot], edit sums: [Heat]) {
+  simd512.enable()
+  us = row_of(0, spots.size, k => @u.share(spots[k].u))
+  vs = row_of(0, spots.size, k => @v.share(spots[k].v))
+  (columns, rows) = (@u_nodes.at.size, @v_nodes.at.size)
+  var along = [zeros; max_nodes], shares = [zeros; max_nodes * max_nodes]
+  for b in 0..rows { along[b] = @v_nodes.weights(b, vs) }
+  for a in 0..columns {
+    across = @u_nodes.weights(a, us)
+    for b in 0..rows {
+      for k in 0..lanes { shares[a * rows + b][k] = across[k] * along[b][k] }
+    }
+  }
+
+  gather_groups(shares[..columns * rows], edit sums, g => @heats.chunk(g, columns * rows))
+}
+
+// One image of a cluster.
+data Seen { cluster: Size, image: Size }
+
+// The clusters that are measured over a rectangle, by their nodes or patch by patch, and those that
+// are too near for that.
+data Sorted { by_nodes: List<Seen> = [], by_patches: List<Seen> = [], near: List<Seen> = [] }
+
+// A rectangle as one image of the room sees it. Clusters within `reach` of it are near.
+data Outlook { image: Size, origin: Element, bounds: Bounds, reach: F64 }
+
+fn Sorted.add(edit self, all: [Cluster], number: Size, from: Outlook) {
+  cluster = all[number]
+  var lowest = 0.0, highest = 0.0
+  for corner in cluster.quad.corners {
+    height = corner.minus(from.origin.at).dot(from.origin.normal)
+    (lowest, highest) = (min(lowest, height), max(highest, height))
+  }
+
+  if highest <= F64(horizon) { return }
+  seen = Seen { cluster: number, image: from.image }
+  distance = cluster.bounds.distance(from.bounds)
+  is_leaf = cluster.children.is_empty()
+  if distance < from.reach and (is_leaf or cluster.longest_edge < from.reach / 2.0) {
+    @near.push(seen)
+  } else if is_leaf {
+    @by_patches.push(seen)
+  } else if distance >= max(from.reach, clusters.far_enough * cluster.longest_edge)
+      and lowest >= -F64(horizon) {
+    @by_nodes.push(seen)
+  } else {
+    for child in cluster.children { @add(all, child, from) }
+  }
+}
+
+type Survey { reflections: read Reflections, plane: Plane }
+
+fn Survey.sort(self, waiting: [Seen], u: Span, v: Span, reach: F64) -> Sorted {
+  quarter = @reflections.quarter
+  corners = [(-1.0, -1.0), (-1.0, 1.0), (1.0, -1.0), (1.0, 1.0)].map(((a, b)) => {
+    @plane.element(u.at(a), v.at(b))
+  })
+
+  outlooks = List.filled_by(images, image => {
+    bounds = Bounds.around(corners.map(corner => quarter.mirror(corner, image).at))
+    Outlook { image, origin: quarter.mirror(@plane.origin, image), bounds, reach }
+  })
+
+  var sorted = Sorted {}
+  for seen in waiting {
+    sorted.add(@reflections.clusters, seen.cluster, outlooks[seen.image])
+  }
+
+  sorted
+}
+
+// Gives `put` each spot's number, each group, and the heat there from the grid and the far
+// clusters.
+inline fn Survey.measure(
+  self,
+  spots: [Spot],
+  sorted: Sorted,
+  above: Grid?,
+  put: fn(Size, Size, Heat),
+) {
+  groups = @reflections.groups()
+  var sums = List.filled(groups * lanes, zeros)
+  for band in spots.chunks(lanes) {
+    sums.fill(zeros)
+    if above is some(grid) { grid.add_heat(band, edit sums) }
+    @add_clusters(band, sorted, edit sums)
+    for k, spot in band {
+      for g in 0..groups { put(spot.number, g, sums[g * lanes + k]) }
+    }
+  }
+}
+
+fn Survey.add_clusters(self, band: [Spot], sorted: Sorted, edit sums: [Heat]) {
+  for image in 0..images {
+    is_seen = sorted.by_nodes.any(seen => seen.image == image)
+      or sorted.by_patches.any(seen => seen.image == image)
+    if not is_seen { continue }
+
+    from =
+      Viewers(band.map(spot => @reflections.quarter.mirror(@plane.element(spot.u, spot.v), image)))
+    for seen in sorted.by_nodes {
+      if seen.image != image { continue }
+      @reflections.add_nodes(@reflections.clusters[seen.cluster], image, from, edit sums)
+    }
+
+    for seen in sorted.by_patches {
+      if seen.image != image { continue }
+      @reflections.add_patches(@reflections.clusters[seen.cluster], image, from, edit sums)
+    }
+  }
+}
+
+// Sets the heat at some probes to that of the grid above them, plus that of the waiting clusters.
+fn Survey.cover(self, edit spots: [Spot], waiting: [Seen], above: Grid?, edit heats: [Heat]) {
+  groups = @reflections.groups()
+  (u, v) = (span_of(spots, spot => spot.u), span_of(spots, spot => spot.v))
+  reach = 2.0 * max(u.half, v.half) * far_enough
+  if spots.size <= few_probes or waiting.is_empty() or reach < 1e-6 {
+    @measure(spots, @sort(waiting, u, v, 0.0), above, (number, g, heat) => {
+      heats[number * groups + g] = heat
+    })
+
+    return
+  }
+
+  sorted = @sort(waiting, u, v, reach)
+  (u_nodes, v_nodes) = (u.nodes(reach), v.nodes(reach))
+  var nodes = List<Spot>()
+  for a in u_nodes.at {
+    for b in v_nodes.at {
+      nodes.push(Spot { number: nodes.size, u: u.at(a), v: v.at(b) })
+    }
+  }
+
+  var at_nodes = List.filled(groups * nodes.size, zeros)
+  @measure(nodes, sorted, above, (number, g, heat) => { at_nodes[g * nodes.size + number] = heat })
+  grid: Grid? = Grid { u, v, u_nodes, v_nodes, heats: at_nodes }
+
+  var lower = 0
+  for i in 0..spots.size {
+    if if u.half > v.half { spots[i].u < u.middle } else { spots[i].v < v.middle } {
+      spots.swap(i, lower)
+      lower += 1
+    }
+  }
+
+  @cover(edit spots[..lower], sorted.near, grid, edit heats)
+  @cover(edit spots[lower..], sorted.near, grid, edit heats)
+}
+
+// Returns the reflected heat at each probe, for each group of sources in turn. It's quickest if
+// probes in the same plane come together.
+pub fn measure(reflections: Reflections, probes: [Element]) -> List<Heat> {
+  var starts = List<Int>(), planes = List<Plane>()
+  for i, probe in probes {
+    if planes.last() is some(plane)
+        and plane.holds(probe)
+        and i - starts[starts.size - 1] < max_run {
+      continue
+    }
+
+    starts.push(i)
+    planes.push(Plane(probe))
+  }
+
+  starts.push(probes.size)
+  var everything = List<Seen>()
+  for image in 0..images {
+    for cluster in reflections.roots { everything.push(Seen { cluster, image }) }
+  }
+
+  groups = reflections.groups()
+  var heats = List.filled(probes.size * groups, zeros)
+  parallel.parts(edit heats, starts.map(start => start * groups), (run, edit part) => {
+    plane = planes[run]
+    var spots = List.filled_by(starts[run + 1] - starts[run], number => {
+      offset = probes[starts[run] + number].at.minus(plane.origin.at)
+      Spot { number, u: offset.dot(plane.u), v: offset.dot(plane.v) }
+    })
+
+    Survey { reflections, plane }.cover(edit spots, everything, none, edit part)
+  })
+
+  heats
+}
