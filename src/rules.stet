@@ -1,4 +1,5 @@
 // The committee's rules for a layout, and the proved check of them. The search only proposes.
+import ./readings { block_size }
 import ./study { Exposure, Study }
 
 // Each heater is at a mount that allows it, and no mount has two.
@@ -18,7 +19,7 @@ pub spec fn is_within_supply(study: Study, layout: [Size]) -> Bool {
 pub spec fn is_within_limits(study: Study, layout: [Size]) -> Bool {
   every s, exposure in study.exposures {
     every gauge in 0..exposure.gauge_count {
-      layout.sum(f => exposure.readings[f][gauge]) <= study.house.protected[s].limit.units
+      layout.sum(f => exposure.readings[f].at(gauge)) <= study.house.protected[s].limit.units
     }
   }
 }
@@ -36,29 +37,64 @@ pub fn watts(study: Study, layout: [Size]) -> Int {
 
 pub data Peak { gauge: Size, heat: Int }
 
-// Returns a surface's hottest gauge.
-pub fn peak(exposure: Exposure, layout: [Size]) -> Peak {
+// Returns a surface's hottest gauge, if that reads more than `floor`.
+pub fn peak_above(exposure: Exposure, layout: [Size], floor: Int) -> Peak? {
   require layout.all(f => f < exposure.readings.size)
-  claim result.gauge < exposure.gauge_count
-  claim result.heat == layout.sum(f => exposure.readings[f][result.gauge])
-  claim every gauge in 0..exposure.gauge_count {
-    layout.sum(f => exposure.readings[f][gauge]) <= result.heat
-  }
 
-  var hottest = Peak { gauge: 0, heat: layout.sum(f => exposure.readings[f][0]) }
-  for gauge in 1..exposure.gauge_count {
-    heat = layout.sum(f => exposure.readings[f][gauge])
-    if heat > hottest.heat { hottest = Peak { gauge, heat } }
+  var hottest: Peak? = none, most = floor
+  for block, ceiling in ceilings(exposure, layout) {
+    if ceiling <= most { continue }
+    drops = total_drops(exposure, layout, block)
+    first = block * block_size
+    for k in 0..min(block_size, exposure.gauge_count - first) {
+      if ceiling - drops[k] > most {
+        most = ceiling - drops[k]
+        hottest = Peak { gauge: first + k, heat: most }
+      }
+    }
   }
 
   hottest
+}
+
+// Returns a bound for each block of gauges.
+simd fn ceilings(exposure: Exposure, layout: [Size]) -> List<Int> {
+  var sums = List.filled(exposure.gauge_count.ceil_div(block_size), 0)
+  for f in layout {
+    for block, top in exposure.readings[f].tops[..sums.size] { sums[block] += top }
+  }
+
+  sums
+}
+
+simd fn total_drops(exposure: Exposure, layout: [Size], block: Size) -> [Int; block_size] {
+  var sums = [0; block_size]
+  for f in layout {
+    drops = exposure.readings[f].drops(block)
+    for k in 0..block_size { sums[k] += drops[k] }
+  }
+
+  sums
+}
+
+// Returns a surface's hottest gauge.
+pub fn peak(exposure: Exposure, layout: [Size]) -> Peak {
+  require layout.all(f => f < exposure.readings.size)
+  tested claim result.gauge < exposure.gauge_count
+  tested claim result.heat == layout.sum(f => exposure.readings[f].at(result.gauge))
+  tested claim every gauge in 0..exposure.gauge_count {
+    layout.sum(f => exposure.readings[f].at(gauge)) <= result.heat
+  }
+
+  first = Peak { gauge: 0, heat: layout.sum(f => exposure.readings[f].at(0)) }
+  peak_above(exposure, layout, first.heat) else first
 }
 
 pub type Breach = not_allowed | over_supply | too_hot(surface: Size, gauge: Size)
 
 // Returns the first rule that a layout breaks.
 pub fn breach(study: Study, layout: [Size]) -> Breach? {
-  claim (result is none) == is_safe(study, layout)
+  tested claim (result is none) == is_safe(study, layout)
 
   house = study.house
   if not layout.all(f => f < study.fittings.size) { return :not_allowed }
@@ -75,8 +111,7 @@ pub fn breach(study: Study, layout: [Size]) -> Breach? {
 
   if watts(study, layout) > house.supply_watts { return :over_supply }
   for surface, exposure in study.exposures {
-    hottest = peak(exposure, layout)
-    if hottest.heat > house.protected[surface].limit.units {
+    if peak_above(exposure, layout, house.protected[surface].limit.units) is some(hottest) {
       return :too_hot(surface, hottest.gauge)
     }
   }

@@ -1,3 +1,5 @@
+import random
+import ./readings { Reading, Readings }
 import ./samples { small_house }
 import ./units { Flux }
 
@@ -36,4 +38,16 @@ test "two heaters that are each safe can break a limit together" {
   study.house.protected[1].limit = Flux.units(hottest.heat - 1)
   expect breach(study, [front_lamp]) is none and breach(study, [back_lamp]) is none
   expect breach(study, [front_lamp, back_lamp]) == :too_hot(1, hottest.gauge)
+}
+
+test "the peak is the first gauge with the highest total" (seed: u32) {
+  var rng = random.new(seed)
+  (gauge_count, scale) = (1 + rng.below(300), 1 << rng.below(40))
+  all = List.filled_by(3, _ => List.filled_by(gauge_count, _ => Reading(rng.below(scale))))
+  exposure = Exposure { gauge_count, readings: all.map(row => Readings.of(row)), means: [] }
+  totals = List.filled_by(gauge_count, gauge => all[0][gauge] + all[2][gauge])
+  hottest = peak(exposure, [0, 2])
+  expect hottest.heat == totals.max() and hottest.gauge == totals.find(hottest.heat)
+  expect peak_above(exposure, [0, 2], hottest.heat) is none
+  expect peak_above(exposure, [0, 2], hottest.heat - 1) == hottest
 }

@@ -58,7 +58,11 @@ fn Search.strain(edit self, layout: [Size], to_beat: F64) -> F64? {
     limit = @study.house.protected[s].limit.units
     peak = rules.peak(exposure, layout)
     if is_ruled_out(peak.heat, limit, to_beat) {
-      @watched.push(Watch { limit, readings: exposure.readings.map(gauges => gauges[peak.gauge]) })
+      @watched.push(Watch {
+        limit,
+        readings: exposure.readings.map(gauges => gauges.at(peak.gauge)),
+      })
+
       return none
     }
 

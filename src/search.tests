@@ -2,6 +2,7 @@ import random
 import ./geometry { Element }
 import ./house { Heater, Mount, Position }
 import ./plain
+import ./readings { Reading, Readings }
 import ./samples { any_room, between, direct_heat, small_file_proposing, small_house }
 import ./scene { Scene }
 import ./study { Exposure, Fitting }
@@ -39,7 +40,9 @@ fn any_study(edit rng: random.Rng, mount_count: Size, scale: Int) -> Study {
   patches = if rng.below(2) == 0 { 2 } else { 37 }
   floors = numbers(edit rng, fittings.size, patches, scale)
   exposures = List.filled_by(2, _ => {
-    Exposure { gauge_count: 3, readings: numbers(edit rng, fittings.size, 3, scale), means: [] }
+    readings =
+      numbers(edit rng, fittings.size, 3, scale).map(row => Readings.of(row.map(n => Reading(n))))
+    Exposure { gauge_count: 3, readings, means: [] }
   })
 
   Study { house, fittings, floors, sleeping: List.filled_by(patches, i => i), exposures }
@@ -55,7 +58,7 @@ fn score(study: Study, layout: [Size]) -> (Int, Int, F64) {
   var strain = 0.0
   for s, exposure in study.exposures {
     for gauge in 0..exposure.gauge_count {
-      heat = layout.sum(f => exposure.readings[f][gauge])
+      heat = layout.sum(f => exposure.readings[f].at(gauge))
       strain = max(strain, F64(heat) / F64(study.house.protected[s].limit.units))
     }
   }

@@ -4,6 +4,7 @@ import parallel
 import ./exchange
 import ./exposure { Tile, gauges_per_tile, probes_per_tile }
 import ./house { House, Proposal }
+import ./readings { Reading, Readings, block_size }
 import ./scene { Scene, Source }
 import ./units { Flux }
 
@@ -14,8 +15,9 @@ pub data Fitting { mount: Size, heater: Size }
 pub type Layout = List<Size>
 
 // The heat at one protected surface. Both lists have an item for each fitting.
-pub data Exposure { gauge_count: Size, readings: List<List<Int>>, means: List<Int> }
-  where gauge_count > 0 and every gauges in readings { gauges.size == gauge_count }
+pub data Exposure { gauge_count: Size, readings: List<Readings>, means: List<Int> }
+  where gauge_count > 0
+    and every gauges in readings { gauges.tops.size == gauge_count.ceil_div(block_size) }
 
 pub data Study {
   house: House,
@@ -67,8 +69,8 @@ fn units_below(heat: F64) -> Int { -units_above(-heat) }
 
 // Returns one heater's readings at a surface's gauges, and their mean by area. Every doubt counts
 // against the heater: the reflected heat gets the whole tolerance, and each reading is rounded up.
-fn read_gauges(tiles: [Tile], probes: [F64], source: Source, watts: F64) -> (List<Int>, Int) {
-  var readings = List<Int>(), power = 0.0, area = 0.0
+fn read_gauges(tiles: [Tile], probes: [F64], source: Source, watts: F64) -> (Readings, Int) {
+  var readings = List<Reading>(), power = 0.0, area = 0.0
   for i, tile in tiles {
     measured = probes[i * probes_per_tile..(i + 1) * probes_per_tile]
     reflected = exposure.reflected(measured.map(heat => heat + exchange.tolerance(heat)))
@@ -81,7 +83,7 @@ fn read_gauges(tiles: [Tile], probes: [F64], source: Source, watts: F64) -> (Lis
     }
   }
 
-  (readings, units_above(power / area))
+  (Readings.of(readings), units_above(power / area))
 }
 
 pub fn Study.new(take house: House) -> Study {

@@ -2,6 +2,7 @@ import random
 import ./geometry { Element, Vec }
 import ./plain
 import ./room { Reflectances }
+import ./rules
 import ./samples { direct_heat, small_house }
 
 test "there's a fitting for each heater that a mount allows, and for no other" {
@@ -36,7 +37,7 @@ test "each surface's readings cover the plain calculation's heat, reflections in
       })
 
       hottest = heats.max() else panic("no probes")
-      ceiling = study.exposures[s].readings[f].max() else panic("no gauges")
+      ceiling = rules.peak(study.exposures[s], [f]).heat
       expect hottest <= F64(ceiling) < hottest * 1.1
 
       // The panel has one face, so its probes are spread evenly.

@@ -1,0 +1,74 @@
+// One heater's readings at a surface's gauges, packed without loss.
+//
+// Neighbouring gauges read nearly the same. So a block of them keeps its highest reading, and how
+// far each is below that, in as few bits as it takes. The highest readings also show which blocks
+// can't hold a layout's peak.
+import masks
+import cpu/simd512
+
+pub const block_size = 64
+
+pub type Reading = Int where 0 <= it < 1 << 48
+pub type Block = [Reading; block_size]
+
+pub type Readings {
+  pub readonly tops: List<Reading> = [],
+  // A plane has one bit of each gauge's drop below the top. A block's planes end where this says.
+  ends: List<u32> = [],
+  planes: List<u64> = [],
+}
+
+pub fn Readings.new() -> Readings { Readings {} }
+
+// Any gauges that are left over in the last block repeat the last reading.
+pub fn Readings.of(all: [Reading]) -> Readings {
+  var readings = Readings()
+  for part in all.chunks(block_size) {
+    var block: Block = [0; block_size]
+    for k in 0..block_size { block[k] = part[min(k, part.size - 1)] }
+    readings.push(block)
+  }
+
+  readings
+}
+
+pub simd fn Readings.push(edit self, block: Block) {
+  simd512.enable()
+  var top: Reading = 0, bottom = block[0]
+  for k in 0..block_size { (top, bottom) = (max(top, block[k]), min(bottom, block[k])) }
+
+  var bit = 1
+  while bit <= top - bottom {
+    @planes.push(masks.bitmask_x64(k => (top - block[k]) & bit != 0))
+    bit *= 2
+  }
+
+  @tops.push(top)
+  @ends.push(u32(@planes.size))
+}
+
+// Returns how far each of a block's gauges is below its top.
+pub simd fn Readings.drops(self, block: Size) -> Block {
+  simd512.enable()
+  var drops = [u64(0); block_size]
+  start = if block == 0 { 0 } else { Int(@ends[block - 1]) }
+  for plane in reverse @planes[start..Int(@ends[block])] {
+    for k in 0..block_size { drops[k] = (drops[k] <<% 1) | ((plane >> k) & 1) }
+  }
+
+  var result: Block = [0; block_size]
+  for k in 0..block_size { result[k] = Int(drops[k] & 0xffff_ffff_ffff) }  // A reading has 48 bits.
+  result
+}
+
+pub fn Readings.at(self, gauge: Size) -> Int {
+  @tops[gauge / block_size] - @drops(gauge / block_size)[gauge % block_size]
+}
+
+test "every reading comes back as it went in" (all: List<Reading>, small: List<u8>) {
+  given = small.map(n => Reading(n)).repeat(9) + all
+  readings = Readings.of(given)
+  for gauge, reading in given { expect readings.at(gauge) == reading }
+}
+
+expect Readings.of([7, 7, 7]).planes.is_empty()
