@@ -5,8 +5,11 @@
 // the heat at its point, plus the most that the heat can bulge between it and its neighbours. The
 // heat at any point is then at most a blend of the four readings around it. The blend is the same
 // for every heater, so the highest total of the readings is a ceiling for any layout.
+import masks
 import math { pi }
+import ./clusters { Bounds }
 import ./geometry { Element, Quad, Vec }
+import ./rows { Row, add_scaled, lanes, row_of, zeros }
 import ./scene { Source }
 
 const side = 4
@@ -29,46 +32,87 @@ pub const probes_per_tile = 4
 // probes. It's a margin that's tested, where the one for direct heat is derived.
 const reflection_allowance = 1.02
 
-type Row = [F32; gauges_per_tile]
+// Returns, for each gauge, its blend of four values that are this far in from a tile's corners.
+// They go round the tile in the order of a quad's corners.
+fn blends(inset: F64) -> List<Row> {
+  [(false, false), (true, false), (true, true), (false, true)].map(((is_far_u, is_far_v)) => {
+    row_of(
+      0,
+      gauges_per_tile,
+      k => blend(k % side, inset, is_far_u) * blend(k / side, inset, is_far_v),
+    )
+  })
+}
+
+fn blend(gauge: Int, inset: F64, is_far: Bool) -> F64 {
+  share = (F64(gauge) / F64(side - 1) - inset) / (1.0 - 2.0 * inset)
+  if is_far { share } else { 1.0 - share }
+}
+
+const corner_blends = blends(0.0)
+const probe_blends = blends(probe_inset)
 
 pub type Tile {
   pub readonly quad: Quad,
   pub readonly centre: Element,
+  pub readonly area: F64,
   // The gauges' offsets from the centre.
   x: Row,
   y: Row,
   z: Row,
   // Each cell of the grid fits in a circle of this diameter.
-  spacing: F64,
+  spacing: F32,
 }
 
-fn Tile.new(quad: Quad) -> Tile {
+simd fn Tile.new(quad: Quad) -> Tile {
   centre = quad.centre()
-  zeros = [F32(0); gauges_per_tile]
-  var tile = Tile { quad, centre, x: zeros, y: zeros, z: zeros, spacing: 0.0 }
-  for k in 0..gauges_per_tile {
-    (u, v) = (F64(k % side) / F64(side - 1), F64(k / side) / F64(side - 1))
-    offset = quad.point(u, v).minus(centre.at)
-    (tile.x[k], tile.y[k], tile.z[k]) = (F32(offset.x), F32(offset.y), F32(offset.z))
+  var x = zeros, y = zeros, z = zeros
+  for c in 0..4 {
+    offset = quad.corners[c].minus(centre.at)
+    add_scaled(edit x, corner_blends[c], F32(offset.x))
+    add_scaled(edit y, corner_blends[c], F32(offset.y))
+    add_scaled(edit z, corner_blends[c], F32(offset.z))
   }
 
-  for cell in quad.split(side - 1, side - 1) {
-    middle = cell.point(0.5, 0.5)
-    for corner in cell.corners {
-      tile.spacing = max(tile.spacing, 2.0 * corner.distance(middle))
+  // The cells change steadily across the tile, so the largest is in one of its corners.
+  var squared = F32(0)
+  for first in [0, side - 2, side * (side - 2), side * (side - 1) - 2] {
+    cell = [first, first + 1, first + side, first + side + 1]
+    (mid_x, mid_y, mid_z) =
+      (cell.sum(k => x[k]) / 4.0, cell.sum(k => y[k]) / 4.0, cell.sum(k => z[k]) / 4.0)
+    for k in cell {
+      (dx, dy, dz) = (x[k] - mid_x, y[k] - mid_y, z[k] - mid_z)
+      squared = max(squared, dx * dx + dy * dy + dz * dz)
     }
   }
 
-  tile
+  Tile { quad, centre, area: quad.area(), x, y, z, spacing: 2.0 * squared.sqrt() }
 }
 
 // Covers the faces with tiles of at most `largest` metres each way.
 pub fn tiles(faces: [Quad], largest: F64, emitters: [Vec]) -> List<Tile> {
-  var done = List<Tile>(), waiting = faces.flat_map(face => face.pieces(largest))
+  var done = List<Tile>()
+  for face in reverse faces {
+    // No emitter that's farther than this can make a tile too large.
+    (bounds, reach) = (Bounds.around(face.corners), 1.01 * largest / sharpness)
+    near = emitters.filter(at => bounds.distance(Bounds { low: at, high: at }) <= reach)
+    cover(face.pieces(largest), near, edit done)
+  }
+
+  done
+}
+
+fn cover(take pieces: List<Quad>, emitters: [Vec], edit done: List<Tile>) {
+  var waiting = pieces
   while waiting.pop() is some(quad) {
     middle = quad.point(0.5, 0.5)
-    var nearest = F64.infinity()
-    for emitter in emitters { nearest = min(nearest, emitter.distance(middle)) }
+    var squared = F64.infinity()
+    for emitter in emitters {
+      offset = emitter.minus(middle)
+      if offset.dot(offset) < squared { squared = offset.dot(offset) }
+    }
+
+    nearest = squared.sqrt()
     if nearest < 0.001 { panic("heaters are checked to be clear of every surface") }
 
     (wide, high) = quad.extent()
@@ -78,63 +122,128 @@ pub fn tiles(faces: [Quad], largest: F64, emitters: [Vec]) -> List<Tile> {
       waiting.append(if wide > high { quad.split(2, 1) } else { quad.split(1, 2) })
     }
   }
-
-  done
 }
 
-// Returns each gauge's reading of direct heat, in W/m² for each radiant watt.
+type Wide = [F64; lanes]
+
+// Up to sixteen emitters. `present` has a bit for each.
+data Bank { x: Wide, y: Wide, z: Wide, nx: Row, ny: Row, nz: Row, present: u16 }
+
+// A source, with an emitter in each lane.
+pub type Emitters { banks: List<Bank>, count: Size }
+
+pub fn Emitters.new(source: Source) -> Emitters {
+  banks = source.emitters.chunks(lanes).map(part => {
+    var x = [0.0; lanes], y = [0.0; lanes], z = [0.0; lanes]
+    for k in 0..lanes {
+      at = part[min(k, part.size - 1)].at
+      (x[k], y[k], z[k]) = (at.x, at.y, at.z)
+    }
+
+    Bank {
+      x,
+      y,
+      z,
+      nx: row_of(0, part.size, k => part[k].normal.x),
+      ny: row_of(0, part.size, k => part[k].normal.y),
+      nz: row_of(0, part.size, k => part[k].normal.z),
+      present: u16((1 << part.size) - 1),
+    }
+  })
+
+  Emitters { banks, count: source.emitters.size }
+}
+
+// Returns the square root of a number from 0.7 to 1.35, to within 0.0002.
+inline fn root_near_one(square: F32) -> F32 {
+  tail = square.mul_add(-0.0390625, 0.21875).mul_add(square, -0.546875)
+  tail.mul_add(square, 1.09375).mul_add(square, 0.2734375)
+}
+
+// Returns each gauge's reading of direct heat, in W/m² for each radiant watt. The tile has to have
+// been sized for these emitters.
 //
 // An emitter that's h from the tile's plane, and faces along n, gives h (n·d) / π|d|⁴ at the
 // offset d. That has a second derivative of at most M = 12h / π|d|⁵ in any direction, so over a
 // cell of diameter s it exceeds the blend of its corners by at most M s² / 8.
-pub simd fn Tile.direct(self, source: Source) -> [F64; gauges_per_tile] {
-  var sums = [F32(0); gauges_per_tile]
-  spacing = F32(@spacing)
-  for emitter in source.emitters {
-    offset = @centre.at.minus(emitter.at)
-    height = F32(-offset.dot(@centre.normal))
-    if height <= 0.0 { continue }
+pub inline fn Tile.direct(self, emitters: Emitters) -> Row {
+  (ux, uy, uz) = (F32(@centre.normal.x), F32(@centre.normal.y), F32(@centre.normal.z))
+  bulge = 1.5 * @spacing * @spacing
+  var sums = zeros
+  for bank in emitters.banks {
+    // First, each lane has an emitter, and works with the tile's centre.
+    var x = zeros, y = zeros, z = zeros, height = zeros, unlit = zeros, ahead = zeros
+    for k in 0..lanes {
+      x[k] = F32(@centre.at.x - bank.x[k])
+      y[k] = F32(@centre.at.y - bank.y[k])
+      z[k] = F32(@centre.at.z - bank.z[k])
+      height[k] = -x[k].mul_add(ux, y[k].mul_add(uy, z[k] * uz))
+      ahead[k] = x[k].mul_add(bank.nx[k], y[k].mul_add(bank.ny[k], z[k] * bank.nz[k]))
+    }
 
-    // If a gauge is this far behind the emitter, no heat reaches any of its cells.
-    unlit = F32(-@spacing * emitter.normal.cross(@centre.normal).length())
-    (x, y, z) = (F32(offset.x), F32(offset.y), F32(offset.z))
-    (nx, ny, nz) = (F32(emitter.normal.x), F32(emitter.normal.y), F32(emitter.normal.z))
-    for k in 0..gauges_per_tile {
-      (dx, dy, dz) = (x + @x[k], y + @y[k], z + @z[k])
-      squared = dx * dx + dy * dy + dz * dz
-      ahead = dx * nx + dy * ny + dz * nz
-      near = squared.sqrt() - spacing
-      heat = ahead / (squared * squared)
-      bulge = 1.5 * spacing * spacing / (near * near * near * near * near)
-      lit = if ahead > 0.0 { heat } else { 0.0 }
-      sums[k] += height * (lit + if ahead > unlit { bulge } else { 0.0 })
+    // No gauge is more than two cells from the centre, or has a cell that reaches a fourth.
+    var shining =
+      bank.present & masks.bitmask_x16(k => (height[k] > 0.0) & (ahead[k] > -4.0 * @spacing))
+    if shining == 0 { continue }
+
+    var distance = zeros, per_squared = zeros
+    for k in 0..lanes {
+      squared = x[k].mul_add(x[k], y[k].mul_add(y[k], z[k] * z[k]))
+      (distance[k], per_squared[k]) = (squared.sqrt(), 1.0 / squared)
+
+      // If a gauge is this far behind the emitter, no heat reaches any of its cells.
+      (nx, ny, nz) = (bank.nx[k], bank.ny[k], bank.nz[k])
+      (cx, cy, cz) = (ny * uz - nz * uy, nz * ux - nx * uz, nx * uy - ny * ux)
+      unlit[k] = -@spacing * cx.mul_add(cx, cy.mul_add(cy, cz * cz)).sqrt()
+    }
+
+    // Then each lane has a gauge.
+    while shining != 0 {
+      e = shining.trailing_zeros()
+      shining &= shining - 1
+      for k in 0..lanes {
+        (dx, dy, dz) = (x[e] + @x[k], y[e] + @y[k], z[e] + @z[k])
+        squared = dx.mul_add(dx, dy.mul_add(dy, dz * dz))
+        forward = dx.mul_add(bank.nx[e], dy.mul_add(bank.ny[e], dz * bank.nz[e]))
+        near = root_near_one(squared * per_squared[e]).mul_add(distance[e], -@spacing)
+        (fourth, near_fifth) = (squared * squared, (near * near) * (near * near) * near)
+        lit = if forward > 0.0 { forward } else { 0.0 }
+        both = lit.mul_add(near_fifth, if forward > unlit[e] { bulge * fourth } else { 0.0 })
+        sums[k] = (both / (fourth * near_fifth)).mul_add(height[e], sums[k])
+      }
     }
   }
 
-  scale = rounding_allowance / (pi * F64(source.emitters.size))
-  var readings = [0.0; gauges_per_tile]
-  for k in 0..gauges_per_tile { readings[k] = F64(sums[k]) * scale }
-  readings
+  scale = F32(rounding_allowance / pi) / F32(emitters.count)
+  for k in 0..lanes { sums[k] *= scale }
+  sums
 }
 
-pub fn Tile.probes(self) -> List<Element> {
+// The probes go round the tile as its corners do.
+pub fn probes(covering: [Tile]) -> List<Element> {
   (near, far) = (probe_inset, 1.0 - probe_inset)
-  [(near, near), (far, near), (near, far), (far, far)].map(((u, v)) => {
-    Element { ..@centre, at: @quad.point(u, v) }
-  })
+  var all = List<Element>()
+  for tile in covering {
+    for (u, v) in [(near, near), (far, near), (far, far), (near, far)] {
+      all.push(Element { ..tile.centre, at: tile.quad.point(u, v) })
+    }
+  }
+
+  all
 }
 
 // Returns each gauge's reading of reflected heat, by carrying the slope between a tile's probes out
 // to its edges. No gauge reads less than the lowest probe, so a steep slope can't go below zero.
-pub fn reflected(probes: [F64]) -> List<F64> {
-  [a, b, c, d] = probes else panic("a tile has four probes")
-  lowest = min(min(a, b), min(c, d))
-  List.filled_by(gauges_per_tile, k => {
-    heat = slope(slope(a, b, k % side), slope(c, d, k % side), k / side)
-    max(heat, lowest) * reflection_allowance
-  })
-}
+pub inline fn reflected(at_probes: [F32; probes_per_tile]) -> Row {
+  var heat = zeros, lowest = at_probes[0]
+  for p in 0..probes_per_tile {
+    add_scaled(edit heat, probe_blends[p], at_probes[p])
+    lowest = if at_probes[p] < lowest { at_probes[p] } else { lowest }
+  }
 
-fn slope(near: F64, far: F64, gauge: Int) -> F64 {
-  near + (far - near) * (F64(gauge) / F64(side - 1) - probe_inset) / (1.0 - 2.0 * probe_inset)
+  for k in 0..lanes {
+    heat[k] = (if heat[k] > lowest { heat[k] } else { lowest }) * reflection_allowance
+  }
+
+  heat
 }

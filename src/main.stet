@@ -39,8 +39,8 @@ fn compare(take supplied: House, options: Compare) -> Answer {
 }
 
 fn check(supplied: House) -> Answer {
-  model = Model(supplied)
-  result = Audit(model.scene.patches(), exchange.solve(model.scene), plain.solve(model.scene))
+  scene = Model(supplied).probing(supplied.protected)
+  result = Audit(scene.patches(), exchange.solve(scene), plain.solve(scene))
   Answer { text: result.summary(), is_good: result.outside == 0 }
 }
 

@@ -8,7 +8,10 @@ import cpu/simd512
 
 pub const block_size = 64
 
-pub type Reading = Int where 0 <= it < 1 << 48
+// A megawatt heater at 5 cm gives under a ten-thousandth of this.
+pub const max_reading = (1 << 48) - 1
+
+pub type Reading = Int where 0 <= it <= max_reading
 pub type Block = [Reading; block_size]
 
 pub type Readings {
@@ -57,7 +60,7 @@ pub simd fn Readings.drops(self, block: Size) -> Block {
   }
 
   var result: Block = [0; block_size]
-  for k in 0..block_size { result[k] = Int(drops[k] & 0xffff_ffff_ffff) }  // A reading has 48 bits.
+  for k in 0..block_size { result[k] = Int(drops[k] & max_reading) }  // A reading has 48 bits.
   result
 }
 

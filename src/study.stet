@@ -1,11 +1,16 @@
 // What each allowed heater would do alone at each mounting place. Radiant heat adds up, so any
 // layout is a sum of these. All heat here is in hundredths of a W/m².
 import parallel
-import ./exchange
-import ./exposure { Tile, gauges_per_tile, probes_per_tile }
+import cpu/simd512
+import ./exchange { Exchange, absolute_tolerance, relative_tolerance }
+import ./exposure { Emitters, Tile, gauges_per_tile, probes_per_tile }
+import ./geometry { Vec }
 import ./house { House, Proposal }
-import ./readings { Reading, Readings, block_size }
+import ./probes
+import ./readings { Block, Readings, block_size, max_reading }
+import ./rows { Heat, lanes }
 import ./scene { Scene, Source }
+import ./surface { Surface }
 import ./units { Flux }
 
 // One of the house's heaters at one of its mounts.
@@ -32,9 +37,9 @@ pub data Study {
       fitting.mount < house.mounts.size and fitting.heater < house.heaters.size
     }
 
-// A house as the calculation of exchange sees it. The scene has a source for each fitting, and the
-// probes of each tile of each protected surface.
-pub data Model { fittings: List<Fitting>, tiles: List<List<Tile>>, scene: Scene }
+// A house as the calculation of exchange sees it, with a source for each fitting. The scene has no
+// probes, since they take less memory if they're made for one surface at a time.
+pub data Model { fittings: List<Fitting>, scene: Scene, emitters: List<Vec> }
 
 pub fn Model.new(house: House) -> Model {
   var fittings = List<Fitting>(), sources = List<Source>()
@@ -47,16 +52,17 @@ pub fn Model.new(house: House) -> Model {
   }
 
   emitters = sources.flat_map(source => source.emitters.map(emitter => emitter.at))
-  tiles = parallel.map(house.protected, surface => {
-    exposure.tiles(surface.faces(house.room), house.patch_size, emitters)
-  })
+  scene = Scene { room: house.room, patch_size: house.patch_size, sources, probes: [] }
+  Model { fittings, scene, emitters }
+}
 
-  probes = tiles.map(covering => covering.flat_map(tile => tile.probes()))
-  Model {
-    fittings,
-    tiles,
-    scene: Scene { room: house.room, patch_size: house.patch_size, sources, probes },
-  }
+fn Model.tiles(self, surface: Surface) -> List<Tile> {
+  exposure.tiles(surface.faces(@scene.room), @scene.patch_size, @emitters)
+}
+
+// Returns the scene with the probes of each of these surfaces.
+pub fn Model.probing(self, surfaces: [Surface]) -> Scene {
+  Scene { ..@scene, probes: surfaces.map(surface => exposure.probes(@tiles(surface))) }
 }
 
 const units_per_watt = F64(Flux(1).units)
@@ -67,50 +73,72 @@ fn units_above(heat: F64) -> Int {
 
 fn units_below(heat: F64) -> Int { -units_above(-heat) }
 
+const tiles_per_block = block_size / gauges_per_tile
+
 // Returns one heater's readings at a surface's gauges, and their mean by area. Every doubt counts
 // against the heater: the reflected heat gets the whole tolerance, and each reading is rounded up.
-fn read_gauges(tiles: [Tile], probes: [F64], source: Source, watts: F64) -> (Readings, Int) {
-  var readings = List<Reading>(), power = 0.0, area = 0.0
+// `at_probes` has every group's heat at each probe, and `source` says which is this heater's.
+simd fn read_gauges(
+  tiles: [Tile],
+  at_probes: [Heat],
+  source: Size,
+  emitters: Emitters,
+  watts: F64,
+) -> (Readings, Int) {
+  simd512.enable()
+  groups = at_probes.size / (tiles.size * probes_per_tile)
+  scale = F32(watts * units_per_watt)
+  var readings = Readings(), powers = [0.0; gauges_per_tile], area = 0.0
+  var block: Block = [0; block_size]
   for i, tile in tiles {
-    measured = probes[i * probes_per_tile..(i + 1) * probes_per_tile]
-    reflected = exposure.reflected(measured.map(heat => heat + exchange.tolerance(heat)))
-    gauge_area = tile.quad.area() / F64(gauges_per_tile)
-    for k, direct in tile.direct(source) {
-      heat = (direct + reflected[k]) * watts
-      readings.push(units_above(heat))
-      power += heat * gauge_area
-      area += gauge_area
+    var measured = [F32(0); probes_per_tile]
+    for p in 0..probes_per_tile {
+      heat = at_probes[(i * probes_per_tile + p) * groups + source / lanes][source % lanes]
+      measured[p] = heat.mul_add(F32(1.0 + relative_tolerance), F32(absolute_tolerance))
+    }
+
+    (direct, reflected) = (tile.direct(emitters), exposure.reflected(measured))
+    place = i % tiles_per_block * gauges_per_tile
+    for k in 0..gauges_per_tile {
+      heat = direct[k] + reflected[k]
+      powers[k] = F64(heat).mul_add(tile.area, powers[k])
+
+      // No heat is out of this range, and one that wasn't finite would stop the mean below.
+      block[place + k] = (heat * scale).ceil().to_int_clamped(0, max_reading)
+    }
+
+    area += tile.area
+    if place + gauges_per_tile == block_size or i == tiles.size - 1 {
+      for k in place + gauges_per_tile..block_size { block[k] = block[0] }
+      readings.push(block)
     }
   }
 
-  (Readings.of(readings), units_above(power / area))
+  (readings, units_above(powers.sum() / F64(gauges_per_tile) / area * watts))
 }
 
 pub fn Study.new(take house: House) -> Study {
   model = Model(house)
-  totals = exchange.solve(model.scene)
   watts = model.fittings.map(fitting => house.heaters[fitting.heater].radiant_watts())
-
-  (columns, rows) = house.room.floor().grid(house.patch_size)
-  floors = List.filled_by(totals.size, f => {
-    totals[f].patches[..columns * rows].map(heat => units_below(heat * watts[f]))
+  solved = Exchange(model.scene)
+  places =
+    house.room.floor().pieces(house.patch_size).map(quad => solved.quarter.locate(quad.centre()))
+  floors = parallel.filled_by(watts.size, f => {
+    solved.heat_at(places, f).map(heat => units_below(heat * watts[f]))
   })
 
-  var exposures = List<Exposure>(), first_probe = 0
-  for tiles in model.tiles {
-    end = first_probe + tiles.size * probes_per_tile
-    results = parallel.filled_by(totals.size, f => {
-      read_gauges(tiles, totals[f].probes[first_probe..end], model.scene.sources[f], watts[f])
-    })
-
-    exposures.push(Exposure {
-      gauge_count: tiles.size * gauges_per_tile,
-      readings: results.map(result => result.0),
-      means: results.map(result => result.1),
-    })
-
-    first_probe = end
-  }
+  reflections = solved.reflections()
+  heaters = model.scene.sources.map(source => Emitters(source))
+  exposures = parallel.map(house.protected, surface => {
+    tiles = model.tiles(surface)
+    at_probes = probes.measure(reflections, exposure.probes(tiles))
+    results =
+      parallel.filled_by(watts.size, f => read_gauges(tiles, at_probes, f, heaters[f], watts[f]))
+    means = results.map(result => result.1)
+    var readings = List<Readings>()
+    for (packed, _) in take results { readings.push(packed) }
+    Exposure { gauge_count: tiles.size * gauges_per_tile, readings, means }
+  })
 
   sleeping = house.sleeping_patches()
   Study { house, fittings: model.fittings, floors, sleeping, exposures }
