@@ -2,51 +2,11 @@ import random
 import ./geometry { Element }
 import ./house { Heater, Mount, Position }
 import ./plain
-import ./readings { Reading, Readings }
-import ./samples { any_room, between, direct_heat, small_file_proposing, small_house }
+import ./samples { any_room, any_study, between, direct_heat, small_file_proposing, small_house }
 import ./scene { Scene }
 import ./study { Exposure, Fitting }
 import ./surface { Surface }
 import ./units { Flux }
-
-fn numbers(edit rng: random.Rng, rows: Size, columns: Size, below: Int) -> List<List<Int>> {
-  List.filled_by(rows, _ => List.filled_by(columns, _ => Int(rng.below(below))))
-}
-
-// Returns a study whose heat is made up. A small `scale` gives many ties.
-fn any_study(edit rng: random.Rng, mount_count: Size, scale: Int) -> Study {
-  var house = small_house(), fittings = List<Fitting>()
-  house.heaters = ["a", "b", "c"].map(name => {
-    Heater { name, watts: 100 * (1 + rng.below(5)), radiant_share: 1.0 }
-  })
-
-  house.supply_watts = 1 + rng.below(1500)
-  house.sleeping.target = Flux.units(1 + rng.below(2 * scale))
-  for edit surface in house.protected { surface.limit = Flux.units(1 + rng.below(5 * scale)) }
-
-  at = house.mounts[0].at
-  house.mounts.clear()
-  for mount in 0..mount_count {
-    var heaters = List<Text>()
-    for heater in 0..3 {
-      if rng.below(3) == 0 { continue }
-      heaters.push(house.heaters[heater].name)
-      fittings.push(Fitting { mount, heater })
-    }
-
-    house.mounts.push(Mount { name: "m{mount}", at, heaters })
-  }
-
-  patches = if rng.below(2) == 0 { 2 } else { 37 }
-  floors = numbers(edit rng, fittings.size, patches, scale)
-  exposures = List.filled_by(2, _ => {
-    readings =
-      numbers(edit rng, fittings.size, 3, scale).map(row => Readings.of(row.map(n => Reading(n))))
-    Exposure { gauge_count: 3, readings, means: [] }
-  })
-
-  Study { house, fittings, floors, sleeping: List.filled_by(patches, i => i), exposures }
-}
 
 // Returns a layout's watts, shortfall and strain, straight from their definitions.
 fn score(study: Study, layout: [Size]) -> (Int, Int, F64) {

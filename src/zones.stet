@@ -1,0 +1,202 @@
+// The search's view of a house: a few zones of neighbouring mounts, each with a list of every way
+// to fill it. A layout is one arrangement from each zone.
+//
+// The sleeping patches are gathered into cells, and each cell belongs to the zone that warms it
+// most. A cell's shortfall lets its warm patches make up for its cold ones, and its heat is rounded
+// up, so it's never more than its patches' shortfall.
+import math
+import parallel
+import ./rules
+import ./study { Layout, Study }
+
+// Mounts are joined into a zone while it has no more arrangements than this.
+const max_arrangements = 1024
+
+// About this many bundles of cells are shared among the zones.
+const wanted_bundles = 10
+
+pub const bundle_size = 32
+
+// Values for 32 cells, or for 32 gauges.
+pub type Bundle = [u16; bundle_size]
+
+pub const empty_bundle = [u16(0); bundle_size]
+
+// An arrangement adds a fitting to an earlier one. A zone's first is empty.
+pub data Arrangement { earlier: Size, fitting: Size, watts: Int }
+
+pub data Zone {
+  arrangements: List<Arrangement>,
+  // Each arrangement's heat at every cell of the house. No cell needs more than a u16 holds.
+  heat: List<Bundle>,
+}
+
+pub fn Zone.fittings(self, arrangement: Size) -> Layout {
+  var fittings = Layout(), at = arrangement
+  while at != 0 {
+    fittings.push(@arrangements[at].fitting)
+    at = @arrangements[at].earlier
+  }
+
+  fittings
+}
+
+pub data Zones {
+  all: List<Zone>,
+  // For each fitting, the heat at each sleeping patch, as far as the target.
+  warmth: List<List<u16>>,
+  // The heat that each cell needs. Each zone in turn owns the same number of bundles.
+  need: List<Bundle>,
+  // A cell's heat is its patches' total, in units of this many hundredths of a W/m².
+  unit: Int,
+}
+
+pub fn Zones.bundles_each(self) -> Size { @need.size / @all.size }
+
+// A mount, with the fittings that would give some warmth, and the most that they give each patch.
+data Place { fittings: List<Size>, warmth: List<F32> }
+
+fn places_of(study: Study, warmth: [List<u16>]) -> List<Place> {
+  var places = List<Place>()
+  useful = List.filled_by(warmth.size, f => Size(f)).filter(f => warmth[f].any(heat => heat > 0))
+  for _, fittings in useful.group_by(f => study.fittings[f].mount) {
+    var most = List.filled(study.sleeping.size, F32(0))
+    for f in fittings {
+      for p, heat in warmth[f] { most[p] = max(most[p], F32(heat)) }
+    }
+
+    places.push(Place { fittings, warmth: most })
+  }
+
+  places
+}
+
+// Joins places into zones, starting with those that warm the most nearly the same patches.
+fn join(places: [Place]) -> List<List<Size>> {
+  sizes = places.map(place => math.dot(place.warmth, place.warmth).sqrt())
+  var likeness = parallel.filled_by(places.size, a => {
+    List.filled_by(
+      places.size,
+      b => math.dot(places[a].warmth, places[b].warmth) / (sizes[a] * sizes[b]),
+    )
+  })
+
+  var members = List.filled_by(places.size, a => List.filled(1, Size(a)))
+  var counts = places.map(place => place.fittings.size + 1)
+  loop {
+    var best: (Int, Int)? = none, closest = F32(-1)
+    for a, one in members {
+      for b, other in members[..a] {
+        if one.is_empty() or other.is_empty() or counts[a] * counts[b] > max_arrangements {
+          continue
+        }
+
+        mean = likeness[a][b] / F32(one.size * other.size)
+        if mean > closest { (best, closest) = ((a, b), mean) }
+      }
+    }
+
+    (from, to) = best else return members.filter(zone => not zone.is_empty())
+    moved = replace(edit members[from], [])
+    members[to].append(moved)
+    counts[to] *= counts[from]
+    for other in 0..places.size {
+      likeness[to][other] += likeness[from][other]
+      likeness[other][to] = likeness[to][other]
+    }
+  }
+}
+
+// Cuts some patches into `count` cells, in halves by the place whose heat varies most among them.
+fn add_cells(places: [Place], edit patches: [Size], count: Size, edit cells: List<List<Size>>) {
+  if count == 1 {
+    cells.push(patches.list())
+    return
+  }
+
+  if places.max_by(place => spread(place.warmth, patches)) is some(place) {
+    patches.sort_by(p => place.warmth[p])
+  }
+
+  middle = patches.size * (count / 2) / count
+  add_cells(places, edit patches[..middle], count / 2, edit cells)
+  add_cells(places, edit patches[middle..], count - count / 2, edit cells)
+}
+
+fn spread(warmth: [F32], patches: [Size]) -> F32 {
+  var low = F32.infinity(), high = F32(0)
+  for p in patches {
+    low = if warmth[p] < low { warmth[p] } else { low }
+    high = if warmth[p] > high { warmth[p] } else { high }
+  }
+
+  high - low
+}
+
+inline fn bundled(cells: [List<Size>], value: fn([Size]) -> Int) -> List<Bundle> {
+  cells.chunks(bundle_size).map(part => {
+    var bundle = empty_bundle
+    for k, cell in part { bundle[k] = u16(value(cell)) }
+    bundle
+  })
+}
+
+// Lists every way to fill some places within the supply. `heat` is each fitting's.
+simd fn arrange(study: Study, places: [Place], heat: [List<Bundle>], bundles: Size) -> Zone {
+  var arrangements: List<Arrangement> = [Arrangement { earlier: 0, fitting: 0, watts: 0 }]
+  for place in places {
+    for earlier in 0..arrangements.size {
+      for fitting in place.fittings {
+        watts = arrangements[earlier].watts + rules.watts(study, [fitting])
+        if watts <= study.house.supply_watts {
+          arrangements.push(Arrangement { earlier, fitting, watts })
+        }
+      }
+    }
+  }
+
+  var sums = List.filled(arrangements.size * bundles, empty_bundle)
+  for a in 1..arrangements.size {
+    for b, added in heat[arrangements[a].fitting] {
+      before = sums[arrangements[a].earlier * bundles + b]
+      edit after = sums[a * bundles + b]
+      for k in 0..bundle_size { after[k] = before[k].saturating_add(added[k]) }
+    }
+  }
+
+  Zone { arrangements, heat: sums }
+}
+
+pub fn Zones.new(study: Study) -> Zones {
+  target = study.house.sleeping.target.units
+  warmth =
+    parallel.map(study.floors, floor => study.sleeping.map(patch => u16(min(floor[patch], target))))
+  places = places_of(study, warmth)
+
+  // If nothing gives any warmth, there's one zone with no mounts.
+  members = if places.is_empty() { List.filled(1, List<Size>()) } else { join(places) }
+  var owned = List.filled(members.size, List<Size>())
+  for p in 0..study.sleeping.size {
+    warmest = places.find_max_by(place => place.warmth[p]) else 0
+    owned[members.find_where(zone => zone.has(warmest)) else 0].push(p)
+  }
+
+  count = bundle_size * max(wanted_bundles / members.size, 1)
+  cells = parallel
+    .map(owned, patches => {
+      var order = copy patches, found = List<List<Size>>()
+      add_cells(places, edit order, count, edit found)
+      found
+    })
+    .flatten()
+
+  largest = cells.map(cell => cell.size).max() else panic("there's always a zone")
+  unit = max((largest * target).ceil_div(0xffff), 1)
+  need = bundled(cells, cell => cell.size * target / unit)
+  heat = parallel.map(warmth, patches => {
+    bundled(cells, cell => cell.sum(p => Int(patches[p])).ceil_div(unit))
+  })
+
+  all = parallel.map(members, zone => arrange(study, zone.map(p => places[p]), heat, need.size))
+  Zones { all, warmth, need, unit }
+}
