@@ -18,7 +18,7 @@ type Count = Int where 1 <= it <= 1_000_000
 
 data Compare {
   layouts: Count = 3,  // show up to N of the layouts that are found
-  effort: Count = 50,  // cut the search short after N million trials
+  effort: Count = 50,  // cut the search for each layout short after N million trials
 }
 
 Command is cli.Cli
@@ -33,8 +33,8 @@ fn read_house(file: cli.FileOrDash) -> House {
 
 fn compare(take supplied: House, options: Compare) -> Answer {
   study = Study(supplied)
-  outcome = search.recommend(study, options.effort * 1_000_000)
-  text = report.comparison(study, outcome, options.layouts)
+  outcome = search.recommend(study, options.layouts, options.effort * 1_000_000)
+  text = report.comparison(study, outcome)
   Answer { text, is_good: not outcome.layouts.is_empty() }
 }
 

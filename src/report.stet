@@ -8,24 +8,6 @@ import ./units { Flux }
 
 data Entry { title: Text, layout: Layout, verdict: Text }
 
-// Returns the warmest layout, and then each time the warmest that saves a tenth or more. Layouts
-// that are closer in cost than that are hardly different choices.
-fn shortlist(study: Study, layouts: [Layout], count: Size) -> List<Layout> {
-  claim every layout in result { layouts.has(layout) }
-
-  var chosen = List<Layout>()
-  for layout in layouts {
-    if chosen.size == count { break }
-    if chosen.last() is some(dearer) {
-      if 10 * rules.watts(study, layout) > 9 * rules.watts(study, dearer) { continue }
-    }
-
-    chosen.push(layout)
-  }
-
-  chosen
-}
-
 fn flux(units: Int) -> Text { Flux.units(units).text() }
 
 fn indented(text: Str) -> Text { text.lines().map(line => "     {line}\n").join("") }
@@ -142,10 +124,10 @@ fn own_verdict(study: Study, layout: Layout) -> Text {
   }
 }
 
-// Compares up to `count` of the layouts that the search found, and all of the committee's own.
-pub fn comparison(study: Study, outcome: Outcome, count: Size) -> Text {
+// Compares the layouts that the search found, and all of the committee's own.
+pub fn comparison(study: Study, outcome: Outcome) -> Text {
   var entries = List<Entry>()
-  for i, layout in shortlist(study, outcome.layouts, count) {
+  for i, layout in outcome.layouts {
     verdict = if i == 0 { "recommended" } else { "safe, and cheaper" }
     entries.push(Entry { title: "Layout {i + 1}", layout, verdict })
   }

@@ -1,236 +1,265 @@
-// Finds the warmest safe layout for each running cost, by branch and bound.
+// Finds the warmest safe layout for a number of watts, by branch and bound.
 //
-// A layout's shortfall is how far the sleeping patches are below the target, added up. Two facts
-// let the search skip most layouts. Adding a heater never mends a broken rule. And a heater takes
-// no more off the shortfall in a layout than it would in any part of that layout.
-import ./rules
+// A layout's shortfall is how far the sleeping patches are below the target, added up. Of equally
+// warm layouts the cheaper is better, and then the one with less *strain*, which is the largest
+// share of its limit that any surface gets.
+import cpu/simd512
+import ./branch { Branch, Goal, Watched, full_load }
+import ./rules { Peak }
 import ./study { Layout, Study }
+import ./zones { Zones }
 
-// `strain` is the largest share of its limit that any surface gets. It settles ties.
-data Found { layout: Layout, watts: Int, shortfall: Int, strain: F64 }
+// `picks` has the layout's arrangement in each zone.
+data Found { layout: Layout, picks: List<Size>, watts: Int, shortfall: Int, is_own: Bool = false }
 
-// A heater that could be added next, and what it would take off the shortfall.
-data Choice { fitting: Size, mount: Size, watts: Int, gain: Int }
+// Watts are compared in at most this many steps.
+const max_watt_steps = 255
 
-// A gauge that has ruled a layout out, with its reading for each fitting. A few of these rule out
-// nearly all that the rest would, so the rest are read only for a layout that's about to be kept.
-data Watch { limit: Int, readings: List<Int> }
-
-fn Watch.heat(self, layout: [Size]) -> Int { layout.sum(f => @readings[f]) }
+// When a layout is too hot, its worst gauge on this many surfaces is watched.
+const watched_at_once = 3
 
 type Search {
   study: read Study,
-  // For each fitting, the heat at each sleeping patch, as far as the target.
-  warmth: List<List<u16>>,
-  // Every layout's watts are a multiple of this.
+  zones: Zones,
+  watched: Watched,
   watt_step: Int,
-  watched: List<Watch> = [],
-  // Each takes more watts than the one before, and is warmer. The first has no heaters.
-  best: List<Found>,
-  trials_left: Int,
-  is_complete: Bool = true,
+  // The rest are for one number of watts.
+  budget: Int = 0,
+  best: Found,
+  // Once the best layout reaches the target, cheaper ones are sought first, and then its equals.
+  strain_to_match: F64? = none,
+  trials_left: Int = 0,
+  // This counts the changes to the goal and the gauges, after which a branch may narrow further.
+  changes: Int = 0,
 }
 
-simd fn gain_from(need: [u16], warmth: [u16]) -> Int {
-  require need.size == warmth.size, need.size <= 1 << 16
-
-  var gain: u32 = 0
-  for i, missing in need { gain = gain +% u32(min(missing, warmth[i])) }  // So few can't overflow.
-  gain
+fn no_heaters(study: Study, zones: Zones) -> Found {
+  Found {
+    layout: [],
+    picks: List.filled(zones.all.size, 0),
+    watts: 0,
+    shortfall: study.shortfall([]),
+  }
 }
 
-simd fn still_needed(need: [u16], warmth: [u16]) -> List<u16> {
-  require need.size == warmth.size
-
-  var left = copy need
-  for i, edit missing in left { missing -= min(missing, warmth[i]) }
-  left
-}
-
-fn share(heat: Int, limit: Int) -> F64 { F64(heat) / F64(limit) }
-
-// Returns a layout's strain, or none if it breaks a limit or has no less strain than `to_beat`.
-fn Search.strain(edit self, layout: [Size], to_beat: F64) -> F64? {
-  if @watched.any(watch => is_ruled_out(watch.heat(layout), watch.limit, to_beat)) { return none }
-
-  var strain = 0.0
-  for s, exposure in @study.exposures {
-    limit = @study.house.protected[s].limit.units
-    peak = rules.peak(exposure, layout)
-    if is_ruled_out(peak.heat, limit, to_beat) {
-      @watched.push(Watch {
-        limit,
-        readings: exposure.readings.map(gauges => gauges.at(peak.gauge)),
-      })
-
-      return none
-    }
-
-    strain = max(strain, share(peak.heat, limit))
+fn Search.new(study: Study, take zones: Zones) -> Search {
+  var common = 0, dearest = 0
+  for zone in zones.all {
+    for arrangement in zone.arrangements { common = common.gcd(arrangement.watts) }
+    dearest += zone.arrangements.map(arrangement => arrangement.watts).max() else 0
   }
 
-  if strain < to_beat { strain } else { none }
+  watt_step = max(max(common, 1), min(dearest, study.house.supply_watts).ceil_div(max_watt_steps))
+  (watched, best) = (Watched(zones), no_heaters(study, zones))
+  Search { study, zones, watched, watt_step, best }
 }
 
-fn is_ruled_out(heat: Int, limit: Int, to_beat: F64) -> Bool {
-  heat > limit or share(heat, limit) >= to_beat
+fn Search.goal(self) -> Goal {
+  var goal = Goal {
+    watts: if @best.shortfall == 0 { @best.watts - 1 } else { @budget },
+    shortfall: @best.shortfall / @zones.unit,
+    load: full_load,
+    watt_step: @watt_step,
+  }
+
+  if @strain_to_match is some(strain) {
+    goal.watts = @best.watts
+    goal.load = u16((strain * F64(full_load)).ceil().to_int() else panic("a strain is a share"))
+  }
+
+  goal
 }
 
-// Keeps a layout if it's safe, and none that's kept is as cheap and as good.
-fn Search.offer(edit self, layout: [Size], watts: Int, shortfall: Int) {
-  rival = @best[@best.partition_point(found => found.watts <= watts) - 1]
-  is_tie = rival.watts == watts and rival.shortfall == shortfall
-  if rival.shortfall <= shortfall and not is_tie { return }
+simd fn shortfall(zones: Zones, target: u16, patches: Size, layout: [Size]) -> Int {
+  require patches <= 1 << 16
 
-  to_beat = if is_tie { rival.strain } else { F64.infinity() }
-  strain = @strain(layout, to_beat) else return
-  @best.retain(found => found.watts < watts or found.shortfall < shortfall)
-  position = @best.partition_point(found => found.watts < watts)
-  @best.insert(position, Found { layout: layout.sorted(), watts, shortfall, strain })
+  simd512.enable()
+  var need = List.filled(patches, target)
+  for f in layout {
+    for p, heat in zones.warmth[f][..patches] { need[p] = need[p].saturating_sub(heat) }
+  }
+
+  var total: u32 = 0
+  for missing in need { total = total +% u32(missing) }  // So few can't overflow.
+  total
 }
 
-// Returns the candidates that would help this layout and may be safe in it, best value first.
-fn Search.choices(
-  edit self,
-  layout: [Size],
-  watts: Int,
-  need: [u16],
-  candidates: [Choice],
-) -> List<Choice> {
-  @trials_left -= candidates.size
-  var choices = candidates.filter(choice => {
-    watts + choice.watts <= @study.house.supply_watts
-      and layout.all(f => @study.fittings[f].mount != choice.mount)
+// A surface's hottest gauge, and the share of its limit that it reads.
+data Spot { surface: Size, gauge: Size, share: F64 }
+
+fn spot(study: Study, surface: Size, peak: Peak) -> Spot {
+  limit = study.house.protected[surface].limit.units
+  Spot { surface, gauge: peak.gauge, share: F64(peak.heat) / F64(limit) }
+}
+
+fn Search.watch(edit self, hot: Spot) {
+  readings = @study.exposures[hot.surface].readings
+  limit = @study.house.protected[hot.surface].limit.units
+  @watched.add(@zones, (hot.surface, hot.gauge), limit, f => readings[f].at(hot.gauge))
+  @changes += 1
+}
+
+fn Search.keeps_limits(edit self, layout: [Size]) -> Bool {
+  var too_hot = List<Spot>()
+  for s, exposure in @study.exposures {
+    peak = rules.peak_above(exposure, layout, @study.house.protected[s].limit.units) else continue
+    too_hot.push(spot(@study, s, peak))
+  }
+
+  too_hot.sort_by(hot => -hot.share)
+  for hot in too_hot.first_items(watched_at_once) { @watch(hot) }
+  too_hot.is_empty()
+}
+
+fn Search.strain(edit self, layout: [Size]) -> F64 {
+  spots = List.filled_by(@study.exposures.size, s => {
+    spot(@study, s, rules.peak(@study.exposures[s], layout))
   })
 
-  for watch in @watched {
-    if choices.is_empty() { break }
-    headroom = watch.limit - watch.heat(layout)
-    choices.retain(choice => watch.readings[choice.fitting] <= headroom)
-  }
-
-  for edit choice in choices { choice.gain = gain_from(need, @warmth[choice.fitting]) }
-  choices.retain(choice => choice.gain > 0)
-  choices.sort_with((a, b) => a.gain * b.watts > b.gain * a.watts)
-  choices
+  hottest = spots.max_by(hot => hot.share) else return 0.0
+  @watch(hottest)
+  hottest.share
 }
 
-// Returns false if nothing that adds some of these choices to a layout could be kept.
-//
-// It supposes that gains add up and that part of a heater can be bought. A second choice at a mount
-// counts only for what it gains beyond the first. For each kept layout, it then asks whether that's
-// enough to match it, with fewer watts than the next one takes.
-fn Search.has_hope(self, watts: Int, shortfall: Int, choices: [Choice]) -> Bool {
-  var counted = List.filled(@study.house.mounts.size, 0), next = 0, spent = watts, gained = 0
-  for i, rival in @best {
-    budget = if @best.get(i + 1) is some(dearer) {
-      dearer.watts - @watt_step
-    } else if rival.shortfall == 0 {
-      rival.watts
-    } else {
-      @study.house.supply_watts
-    }
+// Keeps a layout if it's safe, and better than the best so far. Of two that are just as good, the
+// committee's own stays, or else the one whose fittings come first.
+fn Search.offer(edit self, take layout: Layout, take picks: List<Size>, is_own: Bool) {
+  layout.sort()
+  watts = rules.watts(@study, layout)
+  if watts > @budget or layout == @best.layout { return }
 
-    if budget <= watts { continue }
-    var partial = 0
-    while choices.get(next) is some(choice) {
-      extra = max(choice.gain - counted[choice.mount], 0)
-      price = extra * choice.watts / choice.gain
-      if spent + price > budget {
-        partial = ((budget - spent) * choice.gain).ceil_div(choice.watts)
-        break
-      }
-
-      counted[choice.mount] += extra
-      gained += extra
-      spent += price
-      next += 1
-    }
-
-    if shortfall - gained - partial <= rival.shortfall { return true }
+  target = u16(@study.house.sleeping.target.units)
+  found = Found {
+    layout,
+    picks,
+    watts,
+    is_own,
+    shortfall: shortfall(@zones, target, @study.sleeping.size, layout),
   }
 
-  false
-}
-
-// Offers the layouts that add some of the candidates to this one. Passing over the best choice
-// that's left takes one of the `detours`.
-fn Search.explore(
-  edit self,
-  edit layout: Layout,
-  watts: Int,
-  shortfall: Int,
-  need: [u16],
-  candidates: [Choice],
-  detours: Int,
-) {
-  choices = @choices(layout, watts, need, candidates)
-  for i, choice in choices {
-    if not @has_hope(watts, shortfall, choices[i..]) { return }
-    if i > detours or @trials_left < 0 {
-      @is_complete = false
+  merit = (found.shortfall, watts)
+  to_beat = (@best.shortfall, @best.watts)
+  if merit > to_beat or not @keeps_limits(found.layout) { return }
+  if merit == to_beat {
+    (strain, rival) = (@strain(found.layout), @strain(@best.layout))
+    if strain > rival or strain == rival and (@best.is_own or found.layout > @best.layout) {
       return
     }
 
-    layout.push(choice.fitting)
-    (more_watts, less_short) = (watts + choice.watts, shortfall - choice.gain)
-    @offer(layout, more_watts, less_short)
-    left = still_needed(need, @warmth[choice.fitting])
-    @explore(edit layout, more_watts, less_short, left, choices[i + 1..], detours - i)
-    _ = layout.pop()
+    if @strain_to_match is not none { @strain_to_match = strain }
   }
+
+  @best = found
+  @changes += 1
 }
 
-// The first layout is the warmest, and each of the others is cheaper and cooler than the one
-// before.
-pub data Outcome { layouts: List<Layout>, is_complete: Bool }
+fn Search.offer_own(edit self, layout: Layout) {
+  picks: List<Size> = @zones.all.map(zone => {
+    // The zone's part of the layout is the last arrangement that has nothing else.
+    var pick: Size = 0
+    for a, arrangement in zone.arrangements {
+      if a > 0 and arrangement.earlier == pick and layout.has(arrangement.fitting) { pick = a }
+    }
 
-fn propose(study: Study, max_trials: Size) -> Outcome {
-  target = study.house.sleeping.target.units
-  need = List.filled(study.sleeping.size, u16(target))
-  shortfall = target * need.size
-  candidates = List.filled_by(study.fittings.size, f => {
-    Choice { fitting: f, mount: study.fittings[f].mount, watts: rules.watts(study, [f]), gain: 0 }
+    pick
   })
 
-  var watt_step = 0
-  for choice in candidates { watt_step = watt_step.gcd(choice.watts) }
-
-  var search = Search {
-    study,
-    warmth: study.floors.map(floor => study.sleeping.map(patch => u16(min(floor[patch], target)))),
-    watt_step,
-    best: [Found { layout: [], watts: 0, shortfall, strain: 0.0 }],
-    trials_left: max_trials,
-  }
-
-  // The committee's own layouts go in first, so that even a short search does as well as they do.
-  for proposal in study.house.layouts {
-    own = study.layout_of(proposal)
-    search.offer(own, rules.watts(study, own), study.shortfall(own))
-  }
-
-  // Narrow rounds come first. They find good layouts early, which lets later rounds skip more, and
-  // leaves a good answer if the trials run out.
-  var layout = Layout(), detours = 0
-  loop {
-    search.is_complete = true
-    search.explore(edit layout, 0, shortfall, need, candidates, detours)
-    if search.is_complete or search.trials_left < 0 { break }
-    detours = detours * 2 + 1
-  }
-
-  Outcome {
-    layouts: search.best[1..].map(found => found.layout).reversed(),
-    is_complete: search.is_complete,
-  }
+  @offer(layout, picks, true)
 }
 
-// A trial is one heater that's considered for one layout. The search stops after `max_trials`.
-pub fn recommend(study: Study, max_trials: Size) -> Outcome {
-  claim every layout in result.layouts { rules.is_safe(study, layout) }
+fn Search.narrow(edit self, edit branch: Branch, first: Size) -> Bool {
+  branch.narrow(first, @zones, @watched, @goal(), edit @trials_left)
+}
 
-  outcome = propose(study, max_trials)
+// Offers every layout of a branch that might be better, unless the trials run out. The branch was
+// last narrowed after this many `changes`.
+fn Search.explore(edit self, take branch: Branch, changes: Int) {
+  if changes != @changes and not @narrow(edit branch, 0) { return }
+  if @trials_left < 0 { return }
+
+  z = branch.undecided() else {
+    picks: List<Size> = branch.open.map(open => open.arrangements[0])
+    var layout = Layout()
+    for i, zone in @zones.all { layout.append(zone.fittings(picks[i])) }
+    @offer(layout, picks, false)
+    return
+  }
+
+  var other = branch.split_off(z, @zones)
+  var is_open = @narrow(edit branch, z), is_other_open = @narrow(edit other, z)
+  if other.bound < branch.bound {
+    swap(edit branch, edit other)
+    swap(edit is_open, edit is_other_open)
+  }
+
+  narrowed_at = @changes
+  if is_open { @explore(branch, narrowed_at) }
+  if is_other_open { @explore(other, narrowed_at) }
+}
+
+// Explores the layouts that differ from the best only in the zones that are free.
+fn Search.vary(edit self, is_free: fn(Int) -> Bool) {
+  branch = Branch(@zones, z => if is_free(z) { none } else { @best.picks[z] })
+  @explore(branch, -1)
+}
+
+// Returns whether the search was complete.
+fn Search.find_warmest(edit self, budget: Int, max_trials: Size) -> Bool {
+  (@budget, @trials_left, @strain_to_match) = (budget, max_trials, none)
+  @best = no_heaters(@study, @zones)
+
+  // The committee's own layouts go in first, so that even a short search does as well as they do.
+  for proposal in @study.house.layouts { @offer_own(@study.layout_of(proposal)) }
+
+  // Changing two zones at a time finds a good layout early, which lets the whole search skip more,
+  // and leaves a good answer if the trials run out.
+  count = @zones.all.size
+  while count > 2 and @trials_left >= 0 {
+    before = (@best.shortfall, @best.watts)
+    for one in 0..count {
+      for other in 0..one {
+        if @trials_left >= 0 { @vary(z => z == one or z == other) }
+      }
+    }
+
+    if (@best.shortfall, @best.watts) == before { break }
+  }
+
+  @vary(_ => true)
+  if @best.shortfall == 0 {
+    @strain_to_match = @strain(@best.layout)
+    @vary(_ => true)
+  }
+
+  @trials_left >= 0
+}
+
+// The first layout is the warmest, and each of the others is the warmest that saves a tenth or more
+// on the one before. Layouts that are closer in cost than that are hardly different choices.
+pub data Outcome { layouts: List<Layout>, is_complete: Bool }
+
+fn propose(study: Study, count: Size, max_trials: Size) -> Outcome {
+  var search = Search(study, Zones(study)), chosen = List<Found>(), is_complete = true
+  var budget = study.house.supply_watts
+  while chosen.size < count {
+    if not search.find_warmest(budget, max_trials) { is_complete = false }
+    if search.best.layout.is_empty() { break }
+
+    // A search that was cut short can be beaten by the next, cheaper one.
+    chosen.retain(dearer => dearer.shortfall < search.best.shortfall)
+    chosen.push(search.best)
+    budget = search.best.watts * 9 / 10
+  }
+
+  Outcome { layouts: chosen.map(found => found.layout), is_complete }
+}
+
+// Finds up to `count` layouts. A trial is one way of filling a few neighbouring mounts that's
+// considered for some layouts. The search for each layout stops after `max_trials`.
+pub fn recommend(study: Study, count: Size, max_trials: Size) -> Outcome {
+  tested claim every layout in result.layouts { rules.is_safe(study, layout) }
+
+  outcome = propose(study, count, max_trials)
   for layout in outcome.layouts {
     if rules.breach(study, layout) is not none { panic("the search proposed an unsafe layout") }
   }

@@ -42,10 +42,33 @@ fn best_scores_of_all(study: Study) -> List<(Int, Int, F64)> {
   best[1..].reversed()
 }
 
+// Returns the first, and then each time the next that saves a tenth or more.
+fn shortlist(scores: [(Int, Int, F64)]) -> List<(Int, Int, F64)> {
+  var chosen = List<(Int, Int, F64)>()
+  for each in scores {
+    if chosen.last() is some(dearer) and 10 * each.0 > 9 * dearer.0 { continue }
+    chosen.push(each)
+  }
+
+  chosen
+}
+
 fn expect_best_of_all(study: Study) {
-  outcome = recommend(study, 1_000_000)
+  best = best_scores_of_all(study)
+  outcome = recommend(study, 1000, 1_000_000)
   expect outcome.is_complete
-  expect outcome.layouts.map(layout => score(study, layout)) == best_scores_of_all(study)
+  expect outcome.layouts.map(layout => score(study, layout)) == shortlist(best)
+
+  // The layouts between those are found too, when they're asked for. Small zones make these few
+  // mounts take the paths that a large house does.
+  for max_arrangements in [1, 16] {
+    var search = Search(study, Zones(study, max_arrangements)), budget = study.house.supply_watts
+    for expected in best {
+      expect search.find_warmest(budget, 1_000_000)
+      expect score(study, search.best.layout) == expected
+      budget = expected.0 - 1
+    }
+  }
 }
 
 test "finds what trying every layout finds" (seed: u32) {
@@ -56,25 +79,50 @@ test "finds what trying every layout finds" (seed: u32) {
   }
 }
 
+test "and with watts that have no common step, and more gauges than are watched together" (
+  seed: u32,
+) {
+  var rng = random.new(seed)
+  var study = any_study(edit rng, 5, 1000)
+  for edit heater in study.house.heaters { heater.watts += rng.below(100) }
+  var search = Search(study, Zones(study, 4))
+  for gauge in 0..40 { search.watched.add(search.zones, (9, gauge), 1, _ => 0) }
+
+  expect search.find_warmest(study.house.supply_watts, 1_000_000)
+  expect score(study, search.best.layout)
+    == (best_scores_of_all(study).first() else score(study, []))
+}
+
 test "and does so in a real house" { expect_best_of_all(Study(small_house())) }
+
+test "each layout that's shown saves at least a tenth on the one before" {
+  var study = Study(small_house())
+  for edit surface in study.house.protected { surface.limit = 1000 }
+  study.house.supply_watts = 1500
+  study.house.heaters[0].watts = 1351
+  expect recommend(study, 3, 1000).layouts.map(layout => rules.watts(study, layout)) == [1500]
+  study.house.heaters[0].watts = 1350
+  expect recommend(study, 3, 1000).layouts.map(layout => rules.watts(study, layout)) == [1500, 1350]
+  expect recommend(study, 1, 1000).layouts.size == 1
+}
 
 test "a search that runs out of trials says so, unless it has the best" (seed: u32, trials: u8) {
   var rng = random.new(seed)
   study = any_study(edit rng, 5, 100)
-  outcome = recommend(study, trials)
+  outcome = recommend(study, 1000, trials)
   scores = outcome.layouts.map(layout => score(study, layout))
   expect scores.all(((watts, _, strain)) => watts <= study.house.supply_watts and strain <= 1.0)
-  if outcome.is_complete { expect scores == best_scores_of_all(study) }
+  if outcome.is_complete { expect scores == shortlist(best_scores_of_all(study)) }
 }
 
-expect not recommend(Study(small_house()), 6).is_complete
+expect not recommend(Study(small_house()), 3, 6).is_complete
 
 test "with no trials at all, the committee's own layout is recommended only if it's safe" {
   safe = Study(house.parse(small_file_proposing(`"back": "lamp", "front": "strip"`)))
-  expect recommend(safe, 0).layouts == [[1, 2]]
+  expect recommend(safe, 3, 0).layouts == [[1, 2]]
 
   too_hot = Study(house.parse(small_file_proposing(`"back": "strip", "front": "lamp"`)))
-  expect recommend(too_hot, 0).layouts.is_empty()
+  expect recommend(too_hot, 3, 0).layouts.is_empty()
 }
 
 // Returns the hottest of many points on a surface, by the plain calculation. It uses no tile or
@@ -121,12 +169,12 @@ test "wherever heaters hang and point, no part of a carving gets more than its l
   // Each limit is lowered until the warmest layout only just keeps it.
   for edit surface in small.protected { surface.limit = 10_000 }
   var study = Study(small)
-  warmest = recommend(study, 1000).layouts[0]
+  warmest = recommend(study, 1, 1000).layouts[0]
   for s, exposure in copy study.exposures {
     study.house.protected[s].limit = Flux.units(rules.peak(exposure, warmest).heat)
   }
 
-  expect recommend(study, 1000).layouts[0] == warmest
+  expect recommend(study, 1, 1000).layouts[0] == warmest
   for s, surface in study.house.protected {
     expect 100.0 * hottest_point(edit rng, study, warmest, s) <= F64(surface.limit.units)
   }

@@ -9,9 +9,6 @@ import parallel
 import ./rules
 import ./study { Layout, Study }
 
-// Mounts are joined into a zone while it has no more arrangements than this.
-const max_arrangements = 1024
-
 // About this many bundles of cells are shared among the zones.
 const wanted_bundles = 10
 
@@ -72,7 +69,7 @@ fn places_of(study: Study, warmth: [List<u16>]) -> List<Place> {
 }
 
 // Joins places into zones, starting with those that warm the most nearly the same patches.
-fn join(places: [Place]) -> List<List<Size>> {
+fn join(places: [Place], max_arrangements: Size) -> List<List<Size>> {
   sizes = places.map(place => math.dot(place.warmth, place.warmth).sqrt())
   var likeness = parallel.filled_by(places.size, a => {
     List.filled_by(
@@ -167,14 +164,20 @@ simd fn arrange(study: Study, places: [Place], heat: [List<Bundle>], bundles: Si
   Zone { arrangements, heat: sums }
 }
 
-pub fn Zones.new(study: Study) -> Zones {
+// Mounts are joined into a zone while it has no more than `max_arrangements`.
+pub fn Zones.new(study: Study, max_arrangements: Size = 1024) -> Zones {
   target = study.house.sleeping.target.units
   warmth =
     parallel.map(study.floors, floor => study.sleeping.map(patch => u16(min(floor[patch], target))))
   places = places_of(study, warmth)
 
   // If nothing gives any warmth, there's one zone with no mounts.
-  members = if places.is_empty() { List.filled(1, List<Size>()) } else { join(places) }
+  members = if places.is_empty() {
+    List.filled(1, List<Size>())
+  } else {
+    join(places, max_arrangements)
+  }
+
   var owned = List.filled(members.size, List<Size>())
   for p in 0..study.sleeping.size {
     warmest = places.find_max_by(place => place.warmth[p]) else 0
