@@ -2,8 +2,13 @@
 // of it.
 //
 // An arrangement is closed if it fails even with the best that's open elsewhere: the most heat at
-// every cell, the least at every watched gauge, and the least shortfall in the other zones' own
-// cells for the watts that are left. Closing some makes that best less good, which closes more.
+// every cell, the least at every watched gauge, and the least cost for the watts that are left.
+// Closing some makes that best less good, which closes more.
+//
+// A layout's shortfall is at least the sum of its zones' costs. At most cells, the owner is charged
+// with the shortfall, as if the other zones gave their most. At a cell that's likely to be cold,
+// the shortfall is instead taken as the need less the heat, so each zone earns what it gives. Any
+// choice of such cells gives a true bound, and those of the best layout so far give a close one.
 import masks
 import cpu/simd512
 import ./zones { Bundle, Zones, bundle_size, empty_bundle }
@@ -64,55 +69,98 @@ pub type Open {
   least_heat: List<Bundle>,
   least_load: List<Bundle> = [],
   fewest_watts: Int = 0,
-  // The least shortfall in the zone's own cells, for up to each number of steps above the fewest
-  // watts. The last holds for any more.
-  shortfalls: List<u32> = [0],
+  costs: Costs,
 }
+
+// The least cost is `base` plus one of `extra`, for up to each number of steps above the fewest
+// watts. The last is 0, and holds for any more.
+data Costs { base: Int, extra: List<u32> = [0] }
+
+// A house's cells need less than this in all. Counting no more than it only lowers a bound.
+const max_extra: u32 = 1 << 30
 
 pub type Branch {
   pub readonly open: List<Open>,
+  // The cells' need where they're taken as cold, and 0 elsewhere.
+  cold: List<Bundle>,
+  // Whether every zone's costs have been worked out for those.
+  is_costed: Bool = false,
   // No layout here has a smaller shortfall, in the cells' units.
   pub readonly bound: Int = 0,
 }
 
-// Opens the one arrangement that `fixed` gives for a zone, or else all of them.
-pub fn Branch.new(zones: Zones, fixed: fn(Int) -> Size?) -> Branch {
-  bundles = zones.need.size
-  open = List.filled_by(zones.all.size, z => {
-    if fixed(z) is some(a) {
-      heat = zones.all[z].heat.chunk(a, bundles)
-      fewest_watts = zones.all[z].arrangements[a].watts
-      Open { arrangements: [u32(a)], most_heat: heat.list(), least_heat: heat.list(), fewest_watts }
-    } else {
-      Open {
-        arrangements: List.filled_by(zones.all[z].arrangements.size, a => u32(a)),
-        most_heat: zones.need,
-        least_heat: List.filled(bundles, empty_bundle),
-      }
-    }
+// Returns the branch that has every layout.
+pub fn Branch.new(zones: Zones) -> Branch {
+  nothing = List.filled(zones.need.size, empty_bundle)
+  open = zones.all.map(zone => Open {
+    arrangements: List.filled_by(zone.arrangements.size, a => u32(a)),
+    most_heat: zones.need,
+    least_heat: nothing,
+    costs: Costs { base: 0 },
   })
 
-  Branch { open }
+  Branch { open, cold: nothing }
 }
 
-// Returns the least shortfall of two sets of zones together, for up to `steps` steps between them.
+// Leaves a zone with just one arrangement, which needn't have been open.
+pub fn Branch.fix(edit self, z: Size, zones: Zones, arrangement: Size) {
+  heat = zones.all[z].heat.chunk(arrangement, zones.need.size)
+  @open[z] = Open {
+    arrangements: [u32(arrangement)],
+    most_heat: heat.list(),
+    least_heat: heat.list(),
+    fewest_watts: zones.all[z].arrangements[arrangement].watts,
+    costs: Costs { base: 0 },
+  }
+
+  @forget_costs()
+}
+
+// Takes the cells that a layout leaves short as the cold ones. `picks` has its arrangements.
+pub simd fn Branch.expect_cold_as_in(edit self, zones: Zones, picks: [Size]) {
+  var cold = copy zones.need
+  for z, zone in zones.all { subtract(edit cold, zone.heat.chunk(picks[z], cold.size)) }
+  for b, need in zones.need {
+    edit bundle = cold[b]
+    for k in 0..bundle_size {
+      bundle[k] = if bundle[k] > 0 { need[k] } else { 0 }
+    }
+  }
+
+  if cold == @cold { return }
+  @cold = cold
+  @forget_costs()
+}
+
+fn Branch.forget_costs(edit self) {
+  for edit open in @open { open.costs = Costs { base: -Int(max_extra) } }
+  @is_costed = false
+}
+
+// Returns the least extra cost of two sets of zones together, for up to `steps` steps between them.
 simd fn combine(one: [u32], other: [u32], steps: Size) -> List<u32> {
   size = min(one.size + other.size - 1, steps + 1)
-  var both = List.filled(size, one[0] + other[0])
-  for i, shortfall in other.first_items(size) {
-    if i > 0 and shortfall == other[i - 1] { continue }
+  var both = List.filled(size, max_extra)
+  for i, cost in other.first_items(size) {
+    if i > 0 and cost == other[i - 1] { continue }
     part = one.first_items(size - i)
 
-    // A house's cells need less than 2^31 in all.
-    for j, edit least in both[i..i + part.size] { least = min(least, part[j] +% shortfall) }
+    // Neither is over `max_extra`, so this can't overflow.
+    for j, edit least in both[i..i + part.size] { least = min(least, part[j] +% cost) }
   }
 
   for i in 1..size { both[i] = min(both[i], both[i - 1]) }
   both
 }
 
-// What the other zones, at their best, leave to one zone.
-data Left { need: List<Bundle>, room: List<Bundle>, watts: Int, shortfalls: List<u32> }
+// What the other zones leave to one zone.
+data Left {
+  need: List<Bundle>,
+  need_at_worst: List<Bundle>,
+  room: List<Bundle>,
+  watts: Int,
+  costs: Costs,
+}
 
 inline fn subtract(edit from: [Bundle], amounts: [Bundle]) {
   for b, amount in amounts {
@@ -123,26 +171,51 @@ inline fn subtract(edit from: [Bundle], amounts: [Bundle]) {
 
 inline fn Branch.left_to(self, zone: Size, zones: Zones, watched: Watched, goal: Goal) -> Left? {
   var need = copy zones.need, room = List.filled(watched.bundles, [goal.load; bundle_size])
-  var watts = goal.watts
+  var need_at_worst = copy zones.need, watts = goal.watts
   for z, open in @open {
     if z == zone { continue }
     subtract(edit need, open.most_heat)
+    subtract(edit need_at_worst, open.least_heat)
     subtract(edit room, open.least_load)
     watts -= open.fewest_watts
   }
 
   steps = try Size.of((watts - @open[zone].fewest_watts).floor_div(goal.watt_step))
-  var shortfalls: List<u32> = [0]
+  var costs = Costs { base: 0 }
   for z, open in @open {
     if z == zone { continue }
-    if open.shortfalls.size == 1 {
-      for edit shortfall in shortfalls { shortfall += open.shortfalls[0] }
+    costs.base += open.costs.base
+    if open.costs.extra.size > 1 { costs.extra = combine(costs.extra, open.costs.extra, steps) }
+  }
+
+  Left { need, need_at_worst, room, watts, costs }
+}
+
+// A zone's cost is a fixed amount, plus its shortfall below some heat at each cell. Returns both.
+inline fn Branch.charges(self, z: Size, zones: Zones, left: Left) -> (Int, List<Bundle>) {
+  var wanted = copy @cold, earned = 0
+  (start, end) = zones.owned_by(z)
+  for b, edit bundle in wanted {
+    var total: u32 = 0
+    if start <= b < end {
+      // The owner earns nothing for heat that the others are sure to make needless.
+      (at_best, at_worst) = (left.need[b], left.need_at_worst[b])
+      for k in 0..bundle_size {
+        total = total +% if bundle[k] > 0 { u32(bundle[k].saturating_sub(at_worst[k])) } else { 0 }
+      }
+
+      for k in 0..bundle_size {
+        bundle[k] = if bundle[k] > 0 { at_worst[k] } else { at_best[k] }
+      }
+
+      earned -= total
     } else {
-      shortfalls = combine(shortfalls, open.shortfalls, steps)
+      for k in 0..bundle_size { total = total +% u32(bundle[k]) }
+      earned += total
     }
   }
 
-  Left { need, room, watts, shortfalls }
+  (-earned, wanted)
 }
 
 inline fn shortfall_of(need: [Bundle], heat: [Bundle]) -> u32 {
@@ -184,7 +257,8 @@ inline fn raise_to(edit most: [Bundle], values: [Bundle]) {
 simd fn Branch.sift(edit self, z: Size, zones: Zones, watched: Watched, goal: Goal) -> Bool {
   simd512.enable()
   left = @left_to(z, zones, watched, goal) else return false
-  (zone, loads, each) = (zones.all[z], watched.loads[z], zones.bundles_each())
+  (zone, loads) = (zones.all[z], watched.loads[z])
+  (fixed, wanted) = @charges(z, zones, left)
   edit open = @open[z]
   open.most_heat.fill(empty_bundle)
   open.least_heat.fill([0xffff; bundle_size])
@@ -199,9 +273,9 @@ simd fn Branch.sift(edit self, z: Size, zones: Zones, watched: Watched, goal: Go
     if watts > left.watts or not fits(load, left.room) { continue }
 
     heat = zone.heat.chunk(a, left.need.size)
-    own = shortfall_of(left.need.chunk(z, each), heat.chunk(z, each))
-    steps = min((left.watts - watts) / goal.watt_step, left.shortfalls.size - 1)
-    with_others = Int(own) + Int(left.shortfalls[steps])
+    own = shortfall_of(wanted, heat)
+    steps = min((left.watts - watts) / goal.watt_step, left.costs.extra.size - 1)
+    with_others = fixed + Int(own) + left.costs.base + Int(left.costs.extra[steps])
     if with_others > goal.shortfall { continue }
     shortfall = max(with_others, Int(shortfall_of(left.need, heat)))
     if shortfall > goal.shortfall { continue }
@@ -217,19 +291,19 @@ simd fn Branch.sift(edit self, z: Size, zones: Zones, watched: Watched, goal: Go
   open.arrangements.truncate(kept.size)
   (fewest, first) = kept.min() else return false
   open.fewest_watts = fewest
-  open.shortfalls.clear()
-  open.shortfalls.push(first)
+  cheapest = kept.min_by(((_, own)) => own)?.1 else first
+  open.costs.base = fixed + Int(cheapest)
+  edit extra = open.costs.extra
+  extra.clear()
+  extra.push(first - cheapest)
   for (watts, own) in kept {
-    steps = (watts - fewest) / goal.watt_step
     if own >= first { continue }
-    open.shortfalls.grow_to(steps + 1, first)
-    open.shortfalls[steps] = min(open.shortfalls[steps], own)
+    steps = (watts - fewest) / goal.watt_step
+    extra.grow_to(steps + 1, first - cheapest)
+    extra[steps] = min(extra[steps], own - cheapest)
   }
 
-  for i in 1..open.shortfalls.size {
-    open.shortfalls[i] = min(open.shortfalls[i], open.shortfalls[i - 1])
-  }
-
+  for i in 1..extra.size { extra[i] = min(extra[i], extra[i - 1]) }
   @bound = max(@bound, bound)
   true
 }
@@ -254,7 +328,7 @@ pub fn Branch.narrow(
       share_left *= F64(@open[z].arrangements.size) / F64(before)
     }
 
-    if share_left > 0.5 { return true }
+    if replace(edit @is_costed, true) and share_left > 0.5 { return true }
   }
 }
 
@@ -280,7 +354,7 @@ pub fn Branch.split_off(edit self, z: Size, zones: Zones) -> Branch {
   edit open = @open[z]
   var widest = (0, 0), spread = -1
   for b, most in open.most_heat {
-    if b / zones.bundles_each() == z and @open.size > 1 { continue }
+    if b / zones.bundles_each == z and zones.need.size > zones.bundles_each { continue }
     for k in 0..bundle_size {
       gap = Int(most[k]) - Int(open.least_heat[b][k])
       if gap > spread { (widest, spread) = ((b, k), gap) }

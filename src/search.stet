@@ -3,6 +3,7 @@
 // A layout's shortfall is how far the sleeping patches are below the target, added up. Of equally
 // warm layouts the cheaper is better, and then the one with less *strain*, which is the largest
 // share of its limit that any surface gets.
+import random
 import cpu/simd512
 import ./branch { Branch, Goal, Watched, full_load }
 import ./rules { Peak }
@@ -174,7 +175,11 @@ fn Search.narrow(edit self, edit branch: Branch, first: Size) -> Bool {
 // Offers every layout of a branch that might be better, unless the trials run out. The branch was
 // last narrowed after this many `changes`.
 fn Search.explore(edit self, take branch: Branch, changes: Int) {
-  if changes != @changes and not @narrow(edit branch, 0) { return }
+  if changes != @changes {
+    branch.expect_cold_as_in(@zones, @best.picks)
+    if not @narrow(edit branch, 0) { return }
+  }
+
   if @trials_left < 0 { return }
 
   z = branch.undecided() else {
@@ -197,10 +202,59 @@ fn Search.explore(edit self, take branch: Branch, changes: Int) {
   if is_other_open { @explore(other, narrowed_at) }
 }
 
-// Explores the layouts that differ from the best only in the zones that are free.
-fn Search.vary(edit self, is_free: fn(Int) -> Bool) {
-  branch = Branch(@zones, z => if is_free(z) { none } else { @best.picks[z] })
+// Explores the layouts that differ from the best only in some zones, for up to `max_trials`.
+fn Search.vary(edit self, whole: Branch, free: [Size], max_trials: Int) {
+  var branch = copy whole
+  for z, pick in @best.picks {
+    if not free.has(z) { branch.fix(z, @zones, pick) }
+  }
+
+  saved = max(@trials_left - max_trials, 0)
+  @trials_left -= saved
   @explore(branch, -1)
+  @trials_left += saved
+}
+
+// Improves the best layout by varying `width` zones at a time, until that stops helping.
+fn Search.polish(edit self, width: Size) {
+  count = @zones.all.size
+  var whole = Branch(@zones), rng = random.new(1), order = List.filled_by(count, z => Size(z))
+  var idle = 0, allowance = @trials_left / 64
+  loop {
+    for one in 1..count {
+      for other in 0..one {
+        if idle == count * (count - 1) / 2 or @trials_left < 0 { return }
+        rng.shuffle(edit order)
+        var free: List<Size> = [one, other]
+        free.extend(order.filter(z => z != one and z != other).first_items(width - 2))
+        before = (@best.shortfall, @best.watts)
+        @vary(whole, free, allowance)
+        idle += 1
+        if (@best.shortfall, @best.watts) == before { continue }
+
+        idle = 1
+        if not @narrow(edit whole, 0) { return }
+      }
+    }
+  }
+}
+
+// Once the target is met, no cheaper layout counts unless it's met too, which leaves little to
+// guide the way. So this warms up a cheaper one, and keeps it if that gets there.
+fn Search.economize(edit self, width: Size) {
+  budget = @budget
+  while @best.shortfall == 0 and @trials_left >= 0 {
+    met = copy @best
+    @budget = met.watts - 1
+    @best = Found { ..no_heaters(@study, @zones), picks: met.picks }
+    @polish(width)
+    if @best.shortfall > 0 {
+      @best = met
+      break
+    }
+  }
+
+  @budget = budget
 }
 
 // Returns whether the search was complete.
@@ -211,24 +265,19 @@ fn Search.find_warmest(edit self, budget: Int, max_trials: Size) -> Bool {
   // The committee's own layouts go in first, so that even a short search does as well as they do.
   for proposal in @study.house.layouts { @offer_own(@study.layout_of(proposal)) }
 
-  // Changing two zones at a time finds a good layout early, which lets the whole search skip more,
-  // and leaves a good answer if the trials run out.
-  count = @zones.all.size
-  while count > 2 and @trials_left >= 0 {
-    before = (@best.shortfall, @best.watts)
-    for one in 0..count {
-      for other in 0..one {
-        if @trials_left >= 0 { @vary(z => z == one or z == other) }
-      }
-    }
-
-    if (@best.shortfall, @best.watts) == before { break }
+  // Changing a few zones at a time finds a good layout early. That lets the
+  // whole search skip more, and leaves a good answer if the trials run out.
+  var width = 2
+  while width + width / 2 <= @zones.all.size {
+    @polish(width)
+    @economize(width)
+    width *= 2
   }
 
-  @vary(_ => true)
+  @explore(Branch(@zones), -1)
   if @best.shortfall == 0 {
     @strain_to_match = @strain(@best.layout)
-    @vary(_ => true)
+    @explore(Branch(@zones), -1)
   }
 
   @trials_left >= 0
@@ -240,9 +289,12 @@ pub data Outcome { layouts: List<Layout>, is_complete: Bool }
 
 fn propose(study: Study, count: Size, max_trials: Size) -> Outcome {
   var search = Search(study, Zones(study)), chosen = List<Found>(), is_complete = true
-  var budget = study.house.supply_watts
+  var budget = study.house.supply_watts, trials: Int = max_trials
   while chosen.size < count {
-    if not search.find_warmest(budget, max_trials) { is_complete = false }
+    // Half of the trials are held back for any layouts that come after.
+    allowed = if chosen.size + 1 < count { trials.ceil_div(2) } else { trials }
+    if not search.find_warmest(budget, allowed) { is_complete = false }
+    trials -= allowed - max(search.trials_left, 0)
     if search.best.layout.is_empty() { break }
 
     // A search that was cut short can be beaten by the next, cheaper one.
@@ -255,7 +307,7 @@ fn propose(study: Study, count: Size, max_trials: Size) -> Outcome {
 }
 
 // Finds up to `count` layouts. A trial is one way of filling a few neighbouring mounts that's
-// considered for some layouts. The search for each layout stops after `max_trials`.
+// considered for some layouts. The search stops after `max_trials`.
 pub fn recommend(study: Study, count: Size, max_trials: Size) -> Outcome {
   tested claim every layout in result.layouts { rules.is_safe(study, layout) }
 

@@ -42,13 +42,12 @@ pub data Zones {
   all: List<Zone>,
   // For each fitting, the heat at each sleeping patch, as far as the target.
   warmth: List<List<u16>>,
-  // The heat that each cell needs. Each zone in turn owns the same number of bundles.
+  // The heat that each cell needs. Each of the first zones in turn owns some bundles.
   need: List<Bundle>,
+  bundles_each: Size,
   // A cell's heat is its patches' total, in units of this many hundredths of a W/m².
   unit: Int,
 }
-
-pub fn Zones.bundles_each(self) -> Size { @need.size / @all.size }
 
 // A mount, with the fittings that would give some warmth, and the most that they give each patch.
 data Place { fittings: List<Size>, warmth: List<F32> }
@@ -68,40 +67,52 @@ fn places_of(study: Study, warmth: [List<u16>]) -> List<Place> {
   places
 }
 
-// Joins places into zones, starting with those that warm the most nearly the same patches.
+// Returns the place that gives each patch the most heat.
+simd fn warmest_places(places: [Place], patch_count: Size) -> List<u32> {
+  var warmest = List.filled(patch_count, u32(0)), most = List.filled(patch_count, F32(0))
+  for number, place in places {
+    for p, heat in place.warmth[..patch_count] {
+      (warmest[p], most[p]) = if heat > most[p] {
+        (u32(number), heat)
+      } else {
+        (warmest[p], most[p])
+      }
+    }
+  }
+
+  warmest
+}
+
+// A zone doesn't take a place whose tie to it is less than this share of its last one's.
+const weakest_tie = F32(0.4)
+
+// Divides places among zones. Each zone starts from the place that has least to do with the rest,
+// and grows by the one that warms the most nearly the same patches as it does.
 fn join(places: [Place], max_arrangements: Size) -> List<List<Size>> {
   sizes = places.map(place => math.dot(place.warmth, place.warmth).sqrt())
-  var likeness = parallel.filled_by(places.size, a => {
+  ties = parallel.filled_by(places.size, a => {
     List.filled_by(
       places.size,
       b => math.dot(places[a].warmth, places[b].warmth) / (sizes[a] * sizes[b]),
     )
   })
 
-  var members = List.filled_by(places.size, a => List.filled(1, Size(a)))
-  var counts = places.map(place => place.fittings.size + 1)
-  loop {
-    var best: (Int, Int)? = none, closest = F32(-1)
-    for a, one in members {
-      for b, other in members[..a] {
-        if one.is_empty() or other.is_empty() or counts[a] * counts[b] > max_arrangements {
-          continue
-        }
-
-        mean = likeness[a][b] / F32(one.size * other.size)
-        if mean > closest { (best, closest) = ((a, b), mean) }
-      }
+  var zones = List<List<Size>>(), waiting = List.filled_by(places.size, p => Size(p))
+  while waiting.find_min_by(p => waiting.sum(other => ties[p][other])) is some(start) {
+    var zone: List<Size> = [waiting.remove(start)], last_tie = F32(0)
+    var count = places[zone[0]].fittings.size + 1
+    while waiting.find_max_by(p => zone.sum(member => ties[p][member])) is some(next) {
+      tie = zone.sum(member => ties[waiting[next]][member])
+      count *= places[waiting[next]].fittings.size + 1
+      if count > max_arrangements or tie < weakest_tie * last_tie { break }
+      zone.push(waiting.remove(next))
+      last_tie = tie
     }
 
-    (from, to) = best else return members.filter(zone => not zone.is_empty())
-    moved = replace(edit members[from], [])
-    members[to].append(moved)
-    counts[to] *= counts[from]
-    for other in 0..places.size {
-      likeness[to][other] += likeness[from][other]
-      likeness[other][to] = likeness[to][other]
-    }
+    zones.push(zone)
   }
+
+  zones
 }
 
 // Cuts some patches into `count` cells, in halves by the place whose heat varies most among them.
@@ -170,25 +181,34 @@ pub fn Zones.new(study: Study, max_arrangements: Size = 1024) -> Zones {
   warmth =
     parallel.map(study.floors, floor => study.sleeping.map(patch => u16(min(floor[patch], target))))
   places = places_of(study, warmth)
+  place_count = places.size
+
+  // A place that's the warmest for few patches or none spreads its heat over several zones' cells.
+  // Such places get zones of their own, which have no cells.
+  warmest = warmest_places(places, study.sleeping.size)
+  var main = List<Place>(), minor = List<Place>()
+  for number, place in take places {
+    is_main = 4 * place_count * warmest.count(p => p == number) >= warmest.size
+    if is_main { main.push(place) } else { minor.push(place) }
+  }
 
   // If nothing gives any warmth, there's one zone with no mounts.
-  members = if places.is_empty() {
+  members = if main.is_empty() {
     List.filled(1, List<Size>())
   } else {
-    join(places, max_arrangements)
+    join(main, max_arrangements)
   }
 
   var owned = List.filled(members.size, List<Size>())
-  for p in 0..study.sleeping.size {
-    warmest = places.find_max_by(place => place.warmth[p]) else 0
-    owned[members.find_where(zone => zone.has(warmest)) else 0].push(p)
+  for p, place in warmest_places(main, study.sleeping.size) {
+    owned[members.find_where(zone => zone.has(place)) else 0].push(p)
   }
 
-  count = bundle_size * max(wanted_bundles / members.size, 1)
+  bundles_each = max(wanted_bundles / members.size, 1)
   cells = parallel
     .map(owned, patches => {
       var order = copy patches, found = List<List<Size>>()
-      add_cells(places, edit order, count, edit found)
+      add_cells(main, edit order, bundles_each * bundle_size, edit found)
       found
     })
     .flatten()
@@ -200,6 +220,13 @@ pub fn Zones.new(study: Study, max_arrangements: Size = 1024) -> Zones {
     bundled(cells, cell => cell.sum(p => Int(patches[p])).ceil_div(unit))
   })
 
-  all = parallel.map(members, zone => arrange(study, zone.map(p => places[p]), heat, need.size))
-  Zones { all, warmth, need, unit }
+  lists = members.map(zone => zone.map(p => main[p]))
+    + join(minor, max_arrangements).map(zone => zone.map(p => minor[p]))
+  all = parallel.map(lists, list => arrange(study, list, heat, need.size))
+  Zones { all, warmth, need, bundles_each, unit }
+}
+
+// Returns where a zone's own bundles start and end.
+pub fn Zones.owned_by(self, zone: Size) -> (Size, Size) {
+  (min(zone * @bundles_each, @need.size), min((zone + 1) * @bundles_each, @need.size))
 }
