@@ -9,7 +9,7 @@ import ./curves { Nodes }
 import ./geometry { Element, Quad, Vec }
 import ./quarter { Face, Quarter, Sheets, Steps, images }
 import ./rows { Heat, add_scaled, gather_groups, lanes, zeros }
-import ./view { Viewers }
+import ./view { Corners, Viewers }
 
 // Gauss's nodes, with which heat that's smooth too leaves far less error.
 const side = 6
@@ -28,8 +28,8 @@ pub data Bounds { low: Vec, high: Vec }
 pub fn Bounds.around(points: [Vec]) -> Bounds {
   var low = copy points[0], high = copy points[0]
   for at in points {
-    low = Vec(min(low.x, at.x), min(low.y, at.y), min(low.z, at.z))
-    high = Vec(max(high.x, at.x), max(high.y, at.y), max(high.z, at.z))
+    low = Vec(lesser(low.x, at.x), lesser(low.y, at.y), lesser(low.z, at.z))
+    high = Vec(greater(high.x, at.x), greater(high.y, at.y), greater(high.z, at.z))
   }
 
   Bounds { low, high }
@@ -40,7 +40,16 @@ pub fn Bounds.distance(self, other: Bounds) -> F64 {
   Vec(gap(below.x, above.x), gap(below.y, above.y), gap(below.z, above.z)).length()
 }
 
-fn gap(below: F64, above: F64) -> F64 { max(max(below, above), 0.0) }
+fn gap(below: F64, above: F64) -> F64 { greater(greater(below, above), 0.0) }
+
+// These are quicker than min and max, which look out for NaN.
+fn lesser(a: F64, b: F64) -> F64 {
+  if a < b { a } else { b }
+}
+
+fn greater(a: F64, b: F64) -> F64 {
+  if a > b { a } else { b }
+}
 
 // `area` is what the node stands for, for each unit of the heat that's shared to it.
 data Node { x: F32, y: F32, z: F32, area: F32 }
@@ -190,28 +199,52 @@ pub simd fn Reflections.add_nodes(
   gather_groups(shares, edit sums, g => cluster.heats.chunk(image * @groups() + g, side * side))
 }
 
-// Adds the same, patch by patch, for a cluster that has no children.
+// Returns the numbers of a cluster's patches.
+pub fn Reflections.patches_of(self, cluster: Cluster) -> List<Size> {
+  face = @quarter.faces[cluster.face]
+  var numbers = List<Size>()
+  for strip in cluster.strips.0..cluster.strips.1 {
+    first = face.index(strip, 0)
+    for row in cluster.rows.0..cluster.rows.1 { numbers.push(first + row) }
+  }
+
+  numbers
+}
+
+// The heat of this many patches fits the first cache.
+const patches_at_once = 64
+
+// Adds what one image of some patches reflects to each band of elements. `sums` has each band's in
+// turn.
 pub simd fn Reflections.add_patches(
   self,
-  cluster: Cluster,
+  patches: [Size],
   image: Size,
-  from: Viewers,
+  bands: [Viewers],
   edit sums: [Heat],
 ) {
   simd512.enable()
-  face = @quarter.faces[cluster.face]
-  var shares = [zeros; side * side]
-  for strip in cluster.strips.0..cluster.strips.1 {
-    (first, end) = (face.index(strip, cluster.rows.0), face.index(strip, cluster.rows.1))
-    for i, piece in @quarter.patches[first..end] {
-      view = from.view_of(piece.quad)
-      for k in 0..lanes { shares[i][k] = view[k] * piece.reflectance }
+  groups = @groups()
+  var shares = [zeros; patches_at_once]
+  var heats = List.filled(groups * min(patches_at_once, patches.size), zeros)
+  for part in patches.chunks(patches_at_once) {
+    for g in 0..groups {
+      arriving = @arriving[image * groups + g]
+      for i, patch in part {
+        reflectance = @quarter.patches[patch].reflectance
+        edit leaving = heats[g * part.size + i]
+        for k in 0..lanes { leaving[k] = arriving[patch][k] * reflectance }
+      }
     }
 
-    gather_groups(
-      shares[..end - first],
-      edit sums,
-      g => @arriving[image * @groups() + g][first..end],
-    )
+    outlines = part.map(patch => Corners(@quarter.patches[patch].quad))
+    for b, from in bands {
+      from.view_each(outlines, edit shares[..part.size], i => @quarter.patches[part[i]].quad)
+      gather_groups(
+        shares[..part.size],
+        edit sums.chunk(b, groups * lanes),
+        g => heats.chunk(g, part.size),
+      )
+    }
   }
 }

@@ -1,13 +1,6 @@
 import random
 import ./samples { any_element, hall }
 
-fn add_every_patch(reflections: Reflections, cluster: Cluster, from: Viewers, edit sums: [Heat]) {
-  if cluster.children.is_empty() { reflections.add_patches(cluster, 0, from, edit sums) }
-  for child in cluster.children {
-    add_every_patch(reflections, reflections.clusters[child], from, edit sums)
-  }
-}
-
 test "from far enough, a cluster's nodes give its patches' heat, even if one has it all" {
   var rng = random.new(each(0..10))
   quarter = Quarter(hall, 0.3)
@@ -27,7 +20,7 @@ test "from far enough, a cluster's nodes give its patches' heat, even if one has
     from = Viewers([Element { at, normal: cluster.quad.centre().at.minus(at).unit() }])
     var by_nodes = [zeros; lanes], by_patches = [zeros; lanes]
     reflections.add_nodes(cluster, 0, from, edit by_nodes)
-    add_every_patch(reflections, cluster, from, edit by_patches)
+    reflections.add_patches(reflections.patches_of(cluster), 0, [from], edit by_patches)
     expect by_nodes[0][0].is_near(by_patches[0][0], 1e-5 * by_patches[0][0] + 1e-8)
     expect by_nodes[0][1].is_near(by_patches[0][1], 1e-4 * by_patches[0][1] + 1e-9)
   }

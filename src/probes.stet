@@ -6,9 +6,9 @@
 // tolerance.
 import parallel
 import cpu/simd512
-import ./clusters { Bounds, Cluster, Reflections }
+import ./clusters { Bounds, Reflections }
 import ./curves { Nodes, chebyshev, max_nodes }
-import ./geometry { Element, Vec }
+import ./geometry { Element, Quad, Vec }
 import ./quarter { images }
 import ./rows { Heat, Row, gather_groups, lanes, row_count, row_of, zeros }
 import ./view { Viewers, horizon }
@@ -89,116 +89,147 @@ simd fn Grid.add_heat(self, spots: [Spot], edit sums: [Heat]) {
   gather_groups(shares[..columns * rows], edit sums, g => @heats.chunk(g, columns * rows))
 }
 
-// One image of a cluster.
-data Seen { cluster: Size, image: Size }
+// Some clusters and some single patches, from one image of the room.
+data Parts { clusters: List<Size> = [], patches: List<Size> = [] }
 
-// The clusters that are measured over a rectangle, by their nodes or patch by patch, and those that
-// are too near for that.
-data Sorted { by_nodes: List<Seen> = [], by_patches: List<Seen> = [], near: List<Seen> = [] }
+// One image's parts, sorted by whether they can be measured over a rectangle. Those within `reach`
+// of it can't. `origin` and `bounds` are the rectangle's, as that image sees it.
+data Sorting {
+  reflections: read Reflections,
+  origin: Element,
+  bounds: Bounds,
+  reach: F64,
+  far: Parts = Parts {},
+  near: Parts = Parts {},
+}
 
-// A rectangle as one image of the room sees it. Clusters within `reach` of it are near.
-data Outlook { image: Size, origin: Element, bounds: Bounds, reach: F64 }
-
-fn Sorted.add(edit self, all: [Cluster], number: Size, from: Outlook) {
-  cluster = all[number]
+// Returns how far a quad reaches below the horizon, and above it.
+inline fn Sorting.heights(self, quad: Quad) -> (F64, F64) {
   var lowest = 0.0, highest = 0.0
-  for corner in cluster.quad.corners {
-    height = corner.minus(from.origin.at).dot(from.origin.normal)
-    (lowest, highest) = (min(lowest, height), max(highest, height))
+  for corner in quad.corners {
+    height = corner.minus(@origin.at).dot(@origin.normal)
+    lowest = if height < lowest { height } else { lowest }
+    highest = if height > highest { height } else { highest }
   }
 
+  (lowest, highest)
+}
+
+fn Sorting.add_patch(edit self, number: Size) {
+  is_near =
+    Bounds.around(@reflections.quarter.patches[number].quad.corners).distance(@bounds) < @reach
+  if is_near { @near.patches.push(number) } else { @far.patches.push(number) }
+}
+
+fn Sorting.add_cluster(edit self, number: Size) {
+  reflections = @reflections
+  cluster = reflections.clusters[number]
+  (lowest, highest) = @heights(cluster.quad)
   if highest <= F64(horizon) { return }
-  seen = Seen { cluster: number, image: from.image }
-  distance = cluster.bounds.distance(from.bounds)
-  is_leaf = cluster.children.is_empty()
-  if distance < from.reach and (is_leaf or cluster.longest_edge < from.reach / 2.0) {
-    @near.push(seen)
-  } else if is_leaf {
-    @by_patches.push(seen)
-  } else if distance >= max(from.reach, clusters.far_enough * cluster.longest_edge)
-      and lowest >= -F64(horizon) {
-    @by_nodes.push(seen)
+
+  is_whole = lowest >= -F64(horizon)
+  distance = cluster.bounds.distance(@bounds)
+  if cluster.children.is_empty() {
+    for patch in reflections.patches_of(cluster) {
+      if not is_whole and @heights(reflections.quarter.patches[patch].quad).1 <= F64(horizon) {
+        continue
+      }
+
+      if distance >= @reach { @far.patches.push(patch) } else { @add_patch(patch) }
+    }
+  } else if distance < @reach and cluster.longest_edge < @reach / 2.0 {
+    @near.clusters.push(number)
+  } else if is_whole and distance >= max(@reach, clusters.far_enough * cluster.longest_edge) {
+    @far.clusters.push(number)
   } else {
-    for child in cluster.children { @add(all, child, from) }
+    for child in cluster.children { @add_cluster(child) }
   }
 }
 
 type Survey { reflections: read Reflections, plane: Plane }
 
-fn Survey.sort(self, waiting: [Seen], u: Span, v: Span, reach: F64) -> Sorted {
+// Returns each image's far parts, and its near ones.
+fn Survey.sort(self, waiting: [Parts], u: Span, v: Span, reach: F64) -> (List<Parts>, List<Parts>) {
   quarter = @reflections.quarter
   corners = [(-1.0, -1.0), (-1.0, 1.0), (1.0, -1.0), (1.0, 1.0)].map(((a, b)) => {
     @plane.element(u.at(a), v.at(b))
   })
 
-  outlooks = List.filled_by(images, image => {
+  var far = List<Parts>(), near = List<Parts>()
+  for image, parts in waiting {
     bounds = Bounds.around(corners.map(corner => quarter.mirror(corner, image).at))
-    Outlook { image, origin: quarter.mirror(@plane.origin, image), bounds, reach }
-  })
+    origin = quarter.mirror(@plane.origin, image)
+    var sorting = Sorting { reflections: @reflections, origin, bounds, reach }
+    for cluster in parts.clusters { sorting.add_cluster(cluster) }
+    if reach == 0.0 {
+      sorting.far.patches.extend(parts.patches)
+    } else {
+      for patch in parts.patches { sorting.add_patch(patch) }
+    }
 
-  var sorted = Sorted {}
-  for seen in waiting {
-    sorted.add(@reflections.clusters, seen.cluster, outlooks[seen.image])
+    far.push(take sorting.far)
+    near.push(take sorting.near)
   }
 
-  sorted
+  (far, near)
 }
 
-// Gives `put` each spot's number, each group, and the heat there from the grid and the far
-// clusters.
+// Gives `put` each spot's number, each group, and the heat there from the grid and the parts.
 inline fn Survey.measure(
   self,
   spots: [Spot],
-  sorted: Sorted,
+  far: [Parts],
   above: Grid?,
   put: fn(Size, Size, Heat),
 ) {
   groups = @reflections.groups()
-  var sums = List.filled(groups * lanes, zeros)
-  for band in spots.chunks(lanes) {
-    sums.fill(zeros)
-    if above is some(grid) { grid.add_heat(band, edit sums) }
-    @add_clusters(band, sorted, edit sums)
-    for k, spot in band {
-      for g in 0..groups { put(spot.number, g, sums[g * lanes + k]) }
+  var sums = List.filled(row_count(spots.size) * groups * lanes, zeros)
+  if above is some(grid) {
+    for b, band in spots.chunks(lanes) { grid.add_heat(band, edit sums.chunk(b, groups * lanes)) }
+  }
+
+  for image, parts in far {
+    if not parts.is_empty() { @add_parts(spots, image, parts, edit sums) }
+  }
+
+  for i, spot in spots {
+    for g in 0..groups {
+      put(spot.number, g, sums[(i / lanes * groups + g) * lanes + i % lanes])
     }
   }
 }
 
-fn Survey.add_clusters(self, band: [Spot], sorted: Sorted, edit sums: [Heat]) {
-  for image in 0..images {
-    is_seen = sorted.by_nodes.any(seen => seen.image == image)
-      or sorted.by_patches.any(seen => seen.image == image)
-    if not is_seen { continue }
+fn Parts.is_empty(self) -> Bool { @clusters.is_empty() and @patches.is_empty() }
 
-    from =
-      Viewers(band.map(spot => @reflections.quarter.mirror(@plane.element(spot.u, spot.v), image)))
-    for seen in sorted.by_nodes {
-      if seen.image != image { continue }
-      @reflections.add_nodes(@reflections.clusters[seen.cluster], image, from, edit sums)
-    }
+fn Survey.add_parts(self, spots: [Spot], image: Size, parts: Parts, edit sums: [Heat]) {
+  bands = spots.chunks(lanes).map(band => {
+    Viewers(band.map(spot => @reflections.quarter.mirror(@plane.element(spot.u, spot.v), image)))
+  })
 
-    for seen in sorted.by_patches {
-      if seen.image != image { continue }
-      @reflections.add_patches(@reflections.clusters[seen.cluster], image, from, edit sums)
+  for cluster in parts.clusters {
+    for b, from in bands {
+      edit band_sums = sums.chunk(b, @reflections.groups() * lanes)
+      @reflections.add_nodes(@reflections.clusters[cluster], image, from, edit band_sums)
     }
   }
+
+  @reflections.add_patches(parts.patches, image, bands, edit sums)
 }
 
-// Sets the heat at some probes to that of the grid above them, plus that of the waiting clusters.
-fn Survey.cover(self, edit spots: [Spot], waiting: [Seen], above: Grid?, edit heats: [Heat]) {
+// Sets the heat at some probes to that of the grid above them, plus that of the waiting parts.
+fn Survey.cover(self, edit spots: [Spot], waiting: [Parts], above: Grid?, edit heats: [Heat]) {
   groups = @reflections.groups()
   (u, v) = (span_of(spots, spot => spot.u), span_of(spots, spot => spot.v))
   reach = 2.0 * max(u.half, v.half) * far_enough
-  if spots.size <= few_probes or waiting.is_empty() or reach < 1e-6 {
-    @measure(spots, @sort(waiting, u, v, 0.0), above, (number, g, heat) => {
+  if spots.size <= few_probes or waiting.all(parts => parts.is_empty()) or reach < 1e-6 {
+    @measure(spots, @sort(waiting, u, v, 0.0).0, above, (number, g, heat) => {
       heats[number * groups + g] = heat
     })
 
     return
   }
 
-  sorted = @sort(waiting, u, v, reach)
+  (far, near) = @sort(waiting, u, v, reach)
   (u_nodes, v_nodes) = (u.nodes(reach), v.nodes(reach))
   var nodes = List<Spot>()
   for a in u_nodes.at {
@@ -208,7 +239,7 @@ fn Survey.cover(self, edit spots: [Spot], waiting: [Seen], above: Grid?, edit he
   }
 
   var at_nodes = List.filled(groups * nodes.size, zeros)
-  @measure(nodes, sorted, above, (number, g, heat) => { at_nodes[g * nodes.size + number] = heat })
+  @measure(nodes, far, above, (number, g, heat) => { at_nodes[g * nodes.size + number] = heat })
   grid: Grid? = Grid { u, v, u_nodes, v_nodes, heats: at_nodes }
 
   var lower = 0
@@ -219,8 +250,8 @@ fn Survey.cover(self, edit spots: [Spot], waiting: [Seen], above: Grid?, edit he
     }
   }
 
-  @cover(edit spots[..lower], sorted.near, grid, edit heats)
-  @cover(edit spots[lower..], sorted.near, grid, edit heats)
+  @cover(edit spots[..lower], near, grid, edit heats)
+  @cover(edit spots[lower..], near, grid, edit heats)
 }
 
 // Returns the reflected heat at each probe, for each group of sources in turn. It's quickest if
@@ -239,11 +270,7 @@ pub fn measure(reflections: Reflections, probes: [Element]) -> List<Heat> {
   }
 
   starts.push(probes.size)
-  var everything = List<Seen>()
-  for image in 0..images {
-    for cluster in reflections.roots { everything.push(Seen { cluster, image }) }
-  }
-
+  everything = List.filled(images, Parts { clusters: reflections.roots })
   groups = reflections.groups()
   var heats = List.filled(probes.size * groups, zeros)
   parallel.parts(edit heats, starts.map(start => start * groups), (run, edit part) => {

@@ -207,6 +207,34 @@ pub simd fn Viewers.view_of(self, quad: Quad) -> Row {
   views(offsets, @normal, k => clipped_view(@elements[min(k, @elements.size - 1)], quad))
 }
 
+// A patch's corners, as the vector code takes them.
+pub type Corners { x: [F32; 4], y: [F32; 4], z: [F32; 4] }
+
+pub fn Corners.new(quad: Quad) -> Corners {
+  var x = [F32(0); 4], y = [F32(0); 4], z = [F32(0); 4]
+  for c, at in quad.corners { (x[c], y[c], z[c]) = (F32(at.x), F32(at.y), F32(at.z)) }
+  Corners { x, y, z }
+}
+
+// Does `view_of` for each of some patches. `quad_of` gives one's exact corners.
+pub inline fn Viewers.view_each(
+  self,
+  patches: [Corners],
+  edit shares: [Row],
+  quad_of: fn(Int) -> Quad,
+) {
+  for i, patch in patches {
+    var offsets = [origins; 4]
+    for c in 0..4 {
+      corner = Points { x: [patch.x[c]; lanes], y: [patch.y[c]; lanes], z: [patch.z[c]; lanes] }
+      offsets[c] = corner.minus(@at)
+    }
+
+    shares[i] =
+      views(offsets, @normal, k => clipped_view(@elements[min(k, @elements.size - 1)], quad_of(i)))
+  }
+}
+
 fn edge_term(a: Vec, b: Vec, normal: Vec) -> F64 {
   axis = a.cross(b)
   sine = axis.length()
