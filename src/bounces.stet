@@ -26,7 +26,7 @@ inline fn raise(edit most: Row, heat: Heat, reflectance: F32) {
 }
 
 // Returns the most that any patch reflects from each source. The heat starts at the patch `first`.
-simd fn brightest(quarter: Quarter, heats: [Heat], first: Size = 0) -> Row {
+pub simd fn brightest(quarter: Quarter, heats: [Heat], first: Size = 0) -> Row {
   simd512.enable()
   var most = zeros
   for i, heat in heats {

@@ -167,6 +167,24 @@ simd fn Cluster.share_heat(edit self, face: Face, arriving: Sheets) {
 
 pub fn Reflections.groups(self) -> Size { @arriving.size / images }
 
+// Returns one source's heat at each of some patches, as `Quarter.locate` gives them.
+pub fn Reflections.heat_at(self, places: [(Size, Size)], source: Size) -> List<F64> {
+  groups = @groups()
+  places.map(((image, index)) => {
+    // Rounding can leave a patch that gets no heat a hair below zero.
+    greater(F64(@arriving[image * groups + source / lanes][index][source % lanes]), 0.0)
+  })
+}
+
+// Replaces the heat at a band of patches. The change has to be too small for the nodes to notice.
+pub fn Reflections.correct(edit self, image: Size, patches: [Size], sums: [Heat]) {
+  for g in 0..@groups() {
+    for k, patch in patches {
+      @arriving[image * @groups() + g][patch] = sums[g * lanes + k]
+    }
+  }
+}
+
 // Adds what one image of a cluster reflects to sixteen elements, by way of its nodes. `from` is
 // that image of the elements, and the whole cluster has to be above their horizon.
 pub simd fn Reflections.add_nodes(

@@ -62,3 +62,27 @@ test "the room absorbs what a heater radiates, to within 1%" {
 
   expect absorbed.is_near(1.0, 0.01)
 }
+
+// A patch and its mirror image are added up together, and here they differ by seven orders of
+// magnitude.
+test "they match at the far end of a passage, from a lamp that's 5 cm from a corner" {
+  set_time_limit(120s)
+  reflectance = Reflectances { floor: 0.9, walls: 0.1, roof: 0.1 }
+  room = Room { width: 1.0, length: 12.0, wall_height: 1.0, ridge_height: 1.0, reflectance }
+  emitter = Element { at: Vec(0.05, 0.05, 0.05), normal: Vec(-1.0, -1.0, -2.0).unit() }
+  scene = Scene { room, patch_size: 0.2, sources: [Source { emitters: [emitter] }], probes: [] }
+  expect_plain_totals(scene)
+
+  // It takes finer patches than a test can afford to leave the tolerance, so the remedy is tried
+  // too.
+  reflections = follow(scene)
+  (image, patch) = reflections.quarter.locate(room.patches(0.2)[0].quad.centre())
+  mirrored = List.filled_by(images, m => List.filled(1, Source {
+    emitters: [reflections.quarter.mirror(emitter, m)],
+  }))
+
+  for m in 0..images {
+    again = F64(add_up_again(reflections, mirrored, image ^ m, [patch])[0][0])
+    expect_within_tolerance([again], reflections.heat_at([(image ^ m, patch)], 0))
+  }
+}

@@ -58,8 +58,11 @@ pub fn Lengthwise.new(quarter: Quarter) -> Lengthwise {
     }
   })
 
-  // A view factor is the same forward and back, so each gap but 0 counts twice.
-  spectrum = matrix_of(waves, length, (wave, gap) => {
+  // A view factor is the same forward and back, so each gap but 0 counts twice. The widest gaps
+  // come first, since their tiny view factors would be rounded away if they were added to the
+  // others.
+  spectrum = matrix_of(waves, length, (wave, i) => {
+    gap = length - 1 - i
     cosines[2 * wave * gap % turn] * if gap == 0 { 1.0 } else { 2.0 }
   })
 
@@ -77,20 +80,21 @@ simd fn couple(quarter: Quarter, spectrum: Matrix, first: Size) -> Coupling {
   (left, right) = (Viewers(centres), Viewers(centres.map(each => quarter.mirror(each, sideways))))
 
   var even = List.filled((length + 1) * strips, zeros), odd = List.filled(even.size, zeros)
-  var sums = List.filled(length, zeros), gaps = List.filled(length, zeros)
+  var sums = List.filled(length, zeros), differences = List.filled(length, zeros)
   for strip in 0..strips {
     piece = quarter.patches[strip * rows]
-    for gap in 0..length {
+    for i in 0..length {
+      gap = length - 1 - i
       quad = stretched(piece.quad, F64(gap) * step, F64(gap + 1) * step)
       (own, other) = (left.view_of(quad), right.view_of(quad))
       for k in 0..lanes {
-        sums[gap][k] = (own[k] + other[k]) * piece.reflectance
-        gaps[gap][k] = (own[k] - other[k]) * piece.reflectance
+        sums[i][k] = (own[k] + other[k]) * piece.reflectance
+        differences[i][k] = (own[k] - other[k]) * piece.reflectance
       }
     }
 
     apply(spectrum, sums, length + 1, (wave, row) => { even[wave * strips + strip] = row })
-    apply(spectrum, gaps, length + 1, (wave, row) => { odd[wave * strips + strip] = row })
+    apply(spectrum, differences, length + 1, (wave, row) => { odd[wave * strips + strip] = row })
   }
 
   Coupling { even, odd }

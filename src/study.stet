@@ -2,7 +2,7 @@
 // layout is a sum of these. All heat here is in hundredths of a W/m².
 import parallel
 import cpu/simd512
-import ./exchange { Exchange, absolute_tolerance, relative_tolerance }
+import ./exchange { absolute_tolerance, relative_tolerance }
 import ./exposure { Emitters, Tile, gauges_per_tile, probes_per_tile }
 import ./geometry { Vec }
 import ./house { House, Proposal }
@@ -120,14 +120,14 @@ simd fn read_gauges(
 pub fn Study.new(take house: House) -> Study {
   model = Model(house)
   watts = model.fittings.map(fitting => house.heaters[fitting.heater].radiant_watts())
-  solved = Exchange(model.scene)
-  places =
-    house.room.floor().pieces(house.patch_size).map(quad => solved.quarter.locate(quad.centre()))
+  reflections = exchange.follow(model.scene)
+  places = house.room.floor()
+    .pieces(house.patch_size)
+    .map(quad => reflections.quarter.locate(quad.centre()))
   floors = parallel.filled_by(watts.size, f => {
-    solved.heat_at(places, f).map(heat => units_below(heat * watts[f]))
+    reflections.heat_at(places, f).map(heat => units_below(heat * watts[f]))
   })
 
-  reflections = solved.reflections()
   heaters = model.scene.sources.map(source => Emitters(source))
   exposures = parallel.map(house.protected, surface => {
     tiles = model.tiles(surface)
