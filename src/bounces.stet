@@ -15,8 +15,15 @@ import ./shortcut { Blend, find_changes }
 // In a round, reflections between the long faces are followed until they've shrunk to this share.
 const long_decay = F32(0.02)
 
+// The first round does less, since the second has to follow the gables' direct heat anyway.
+const first_decay = F32(0.3)
+
+// A shortcut has to leave less than this share of what the last one did. In a bright room, a round
+// can leave more waiting than it found, and the best blend would then undo every round.
+const shortcut_gain = F32(0.7)
+
 // This many bands of the gable share each pass over the long faces.
-const bands_together = 5
+const bands_together = 4
 
 inline fn raise(edit most: Row, heat: Heat, reflectance: F32) {
   for k in 0..lanes {
@@ -25,12 +32,16 @@ inline fn raise(edit most: Row, heat: Heat, reflectance: F32) {
   }
 }
 
-// Returns the most that any patch reflects from each source. The heat starts at the patch `first`.
+// Returns the most that any patch reflects from each source. The heat is for whole faces, from the
+// patch `first` on.
 pub simd fn brightest(quarter: Quarter, heats: [Heat], first: Size = 0) -> Row {
   simd512.enable()
   var most = zeros
-  for i, heat in heats {
-    raise(edit most, heat, quarter.patches[first + i].reflectance)
+  for face in quarter.faces {
+    if face.first < first or face.first >= first + heats.size { continue }
+    for heat in heats[face.first - first..face.index(face.strips.count(), 0) - first] {
+      raise(edit most, heat, F32(face.reflectance))
+    }
   }
 
   most
@@ -56,6 +67,8 @@ type Bounces {
   waiting: Waiting,
   // What the long faces have received in this round. They have yet to reflect it to the gables.
   received: Sheets,
+  // For each sheet, how bright its last shortcut left it.
+  records: List<F32>,
 }
 
 fn Bounces.is_negligible(self, long: Sheets) -> Bool {
@@ -63,10 +76,9 @@ fn Bounces.is_negligible(self, long: Sheets) -> Bool {
   over_all_images(peaks) <= @negligible
 }
 
-fn Bounces.from_gables(edit self) {
+// Adds what `leaving` reflects from the gables.
+fn Bounces.from_gables(edit self, leaving: Sheets) {
   (quarter, long) = (@quarter, @quarter.long_patch_count())
-  blank = sheets.blank(@received.size / images, quarter.patches.size - long)
-  leaving = replace(edit @waiting.gable, blank)
   each_band(
     long,
     first => gables.from_gable(quarter, leaving, first),
@@ -83,14 +95,14 @@ fn Bounces.from_gables(edit self) {
   )
 }
 
-fn Bounces.between_long_faces(edit self) {
+fn Bounces.between_long_faces(edit self, decay: F32) {
   (quarter, lengthwise, floor) = (@quarter, @lengthwise, @negligible / F32(2 * images))
   edit waiting = @waiting.long[..]
   edit received = @received[..]
   groups = waiting.size / images
   parallel.each_index(waiting.size, s => {
     var scratch = lengthwise.scratch(), peak = largest(brightest(quarter, waiting[s]))
-    enough = max(peak * long_decay, floor)
+    enough = max(peak * decay, floor)
     while peak > enough {
       lengthwise.reflect(s / groups, edit waiting[s], edit scratch)
       add_heat(edit received[s], waiting[s])
@@ -99,24 +111,24 @@ fn Bounces.between_long_faces(edit self) {
   })
 }
 
-// Returns what the long faces' heat brings to each band of the gable.
-fn to_gables(quarter: Quarter, heat: Sheets) -> List<List<Heat>> {
-  long = quarter.long_patch_count()
+// Adds what the long faces have received, and now reflect, to what's waiting on the gables.
+fn Bounces.to_gables(edit self) {
+  (quarter, received, long) = (@quarter, @received, @quarter.long_patch_count())
   count = row_count(quarter.patches.size - long)
-  parallel
-    .filled_by(count.ceil_div(bands_together), part => {
-      first = part * bands_together
-      gables.to_gable(quarter, heat, long + first * lanes, min(bands_together, count - first))
-    })
-    .flatten()
+  parts = parallel.filled_by(count.ceil_div(bands_together), part => {
+    first = part * bands_together
+    gables.to_gable(quarter, received, long + first * lanes, min(bands_together, count - first))
+  })
+
+  var bands = List<List<Heat>>()
+  for part in take parts { bands.append(part) }
+  add_bands(edit @waiting.gable, 0, bands)
 }
 
-// Adds all that has arrived in a round to the totals, and clears `received` for the next.
-fn Bounces.deliver(edit self, at_gables: Sheets, edit totals: Sheets) {
-  long = @quarter.long_patch_count()
-  add_mixed(edit totals, 0, @received, long, 1.0)
-  add_mixed(edit totals, long, at_gables, @quarter.patches.size - long, 1.0)
-  @received.parallel_each((_, edit sheet) => sheet.fill(zeros))
+// Adds what the long faces have received to the totals, and clears it.
+fn Bounces.deliver(edit self, edit totals: Sheets) {
+  add_mixed(edit totals, 0, @received, 0, 1.0)
+  sheets.clear(edit @received)
 }
 
 // Returns a bound on what any patch receives from each source's next reflection.
@@ -137,11 +149,12 @@ fn next_arrival(quarter: Quarter, long: [Heat], gable: [Heat]) -> Row {
 // all that has arrived at the gables.
 fn Bounces.take_shortcut(edit self, take before: Waiting) -> Sheets {
   quarter = @quarter
-  Waiting { long: long_before, gable: gable_before } = take before
-  var long_left = long_before, gable_left = gable_before, at_gables = copy @waiting.gable
+  var long_left = take before.long, gable_left = take before.gable
+  var at_gables = sheets.copy_of(@waiting.gable)
   edit long = @waiting.long[..]
   edit gable = @waiting.gable[..]
   edit received = @received[..]
+  edit records = @records[..]
   parallel.each_index(long.size, s => {
     find_changes(long[s], edit long_left[s])
     find_changes(gable[s], edit gable_left[s])
@@ -149,7 +162,8 @@ fn Bounces.take_shortcut(edit self, take before: Waiting) -> Sheets {
     blend.leave(long[s], edit long_left[s])
     blend.leave(gable[s], edit gable_left[s])
     left = largest(next_arrival(quarter, long_left[s], gable_left[s]))
-    if left < largest(next_arrival(quarter, long[s], gable[s])) {
+    if left < min(largest(next_arrival(quarter, long[s], gable[s])), shortcut_gain * records[s]) {
+      records[s] = left
       blend.repeat(edit received[s])
       blend.repeat(edit at_gables[s])
       swap(edit long[s], edit long_left[s])
@@ -158,6 +172,46 @@ fn Bounces.take_shortcut(edit self, take before: Waiting) -> Sheets {
   })
 
   at_gables
+}
+
+// The first round starts with the long faces, since they pass on most of the direct heat. That's
+// already in the totals, so it's reflected without being delivered.
+fn Bounces.first_round(edit self, edit totals: Sheets) {
+  long = @quarter.long_patch_count()
+  add_mixed(edit @waiting.long, 0, totals, 0, 0.25)
+  @between_long_faces(first_decay)
+  @deliver(edit totals)
+
+  add_mixed(edit @received, 0, totals, 0, 0.25)
+  @to_gables()
+  sheets.clear(edit @received)
+
+  add_mixed(edit totals, long, @waiting.gable, 0, 1.0)
+  sheets.clear(edit @waiting.gable)
+  add_mixed(edit @waiting.gable, 0, totals, long, 0.25)
+}
+
+// Returns false if it stopped halfway, because nothing was left to follow.
+fn Bounces.round(edit self, edit totals: Sheets) -> Bool {
+  long = @quarter.long_patch_count()
+  blank = sheets.blank(totals.size / images, @quarter.patches.size - long)
+  before = Waiting {
+    long: sheets.copy_of(@waiting.long),
+    gable: replace(edit @waiting.gable, blank),
+  }
+
+  @from_gables(before.gable)
+  @between_long_faces(long_decay)
+  goes_on = not (@is_negligible(@received) and @is_negligible(@waiting.long))
+  if goes_on {
+    @to_gables()
+    add_mixed(edit totals, long, @take_shortcut(before), 0, 1.0)
+  } else {
+    add_mixed(edit totals, long, @waiting.gable, 0, 1.0)
+  }
+
+  @deliver(edit totals)
+  goes_on
 }
 
 // Adds the reflected heat to each image of the direct heat. What's left out is under `allowance`.
@@ -174,34 +228,11 @@ pub fn follow(quarter: Quarter, edit totals: Sheets, allowance: F64) {
     negligible: F32(allowance * (1.0 - reflectance)),
     waiting: Waiting { long: sheets.blank(groups, long), gable: sheets.blank(groups, on_gable) },
     received: sheets.blank(groups, long),
+    records: List.filled(totals.size, F32.infinity()),
   }
 
-  // The first round starts with the long faces, which then owe the gables their direct heat too.
-  add_mixed(edit bounces.waiting.long, 0, totals, long, 0.25)
-  bounces.between_long_faces()
-  bounces.deliver(copy bounces.waiting.gable, edit totals)
-  add_mixed(edit bounces.received, 0, totals, long, 0.25)
-  direct = totals.map(sheet => copy sheet[long..])
-  add_bands(edit bounces.waiting.gable, 0, to_gables(quarter, bounces.received))
-  add_mixed(edit totals, long, bounces.waiting.gable, on_gable, 1.0)
-  add_mixed(edit bounces.waiting.gable, 0, direct, on_gable, 0.25)
-
-  bounces.received.parallel_each((_, edit sheet) => sheet.fill(zeros))
+  bounces.first_round(edit totals)
   while not bounces.is_negligible(bounces.waiting.long) {
-    before = Waiting {
-      long: parallel.map(bounces.waiting.long, sheet => copy sheet),
-      gable: bounces.waiting.gable,
-    }
-
-    bounces.from_gables()
-    bounces.between_long_faces()
-    if bounces.is_negligible(bounces.received) and bounces.is_negligible(bounces.waiting.long) {
-      bounces.deliver(copy bounces.waiting.gable, edit totals)
-      return
-    }
-
-    add_bands(edit bounces.waiting.gable, 0, to_gables(quarter, bounces.received))
-    at_gables = bounces.take_shortcut(before)
-    bounces.deliver(at_gables, edit totals)
+    if not bounces.round(edit totals) { return }
   }
 }

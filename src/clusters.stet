@@ -8,7 +8,7 @@ import cpu/simd512
 import ./curves { Nodes }
 import ./geometry { Element, Quad, Vec }
 import ./quarter { Face, Quarter, Sheets, Steps, images }
-import ./rows { Heat, add_scaled, gather_groups, lanes, zeros }
+import ./rows { Heat, add_scaled, gather_groups, lanes, scaled, zeros }
 import ./view { Corners, Viewers }
 
 // Gauss's nodes, with which heat that's smooth too leaves far less error.
@@ -249,9 +249,7 @@ pub simd fn Reflections.add_patches(
     for g in 0..groups {
       arriving = @arriving[image * groups + g]
       for i, patch in part {
-        reflectance = @quarter.patches[patch].reflectance
-        edit leaving = heats[g * part.size + i]
-        for k in 0..lanes { leaving[k] = arriving[patch][k] * reflectance }
+        heats[g * part.size + i] = scaled(arriving[patch], @quarter.patches[patch].reflectance)
       }
     }
 

@@ -9,7 +9,7 @@ import math { tau }
 import cpu/simd512
 import ./geometry { Quad }
 import ./quarter { Piece, Quarter, Sheets, images, mix }
-import ./rows { Heat, Row, gather_groups, lanes, zeros }
+import ./rows { Heat, Row, gather_groups, lanes, scaled, zeros }
 import ./view { Viewers }
 
 // An edge that's this many times its length away is narrow enough for `series`. Nearer patches are
@@ -60,9 +60,7 @@ simd fn reflect(
   simd512.enable()
   for i in 0..count {
     mixed = mix([views[0][i], views[1][i], views[2][i], views[3][i]])
-    for pattern in 0..images {
-      for k in 0..lanes { views[pattern][i][k] = mixed[pattern][k] * reflectance }
-    }
+    for pattern in 0..images { views[pattern][i] = scaled(mixed[pattern], reflectance) }
   }
 
   groups = heat.size / images
@@ -198,6 +196,10 @@ pub fn from_gable(quarter: Quarter, heat: Sheets, first: Size) -> List<Heat> {
   sums
 }
 
+inline fn outside(at: F32, low: F32, high: F32) -> F32 {
+  if at < low { low - at } else if at > high { at - high } else { 0.0 }
+}
+
 // Returns whether the box around a part of the front gable is within reach of any element that
 // isn't on that gable itself.
 simd fn is_near(from: Viewers, part: Quad, reach: F32) -> Bool {
@@ -206,8 +208,7 @@ simd fn is_near(from: Viewers, part: Quad, reach: F32) -> Bool {
   (left, right) = (F32(outer_foot.x), F32(inner_foot.x))
   (bottom, top) = (F32(outer_foot.z), F32(inner_top.z))
   near = masks.bitmask_x16(k => {
-    x = max(max(left - from.at.x[k], from.at.x[k] - right), 0.0)
-    z = max(max(bottom - from.at.z[k], from.at.z[k] - top), 0.0)
+    (x, z) = (outside(from.at.x[k], left, right), outside(from.at.z[k], bottom, top))
     (from.at.y[k] > 0.0) & (x * x + from.at.y[k] * from.at.y[k] + z * z < reach * reach)
   })
 
@@ -220,6 +221,11 @@ simd fn view_gable_strip(from: Viewers, strip: Quad, edit uprights: [Row], edit 
   require uprights.size == views.size
 
   simd512.enable()
+  if masks.bitmask_x16(k => from.at.y[k] > 0.0) == 0 {
+    views.fill(zeros)
+    return
+  }
+
   [start, end, end_top, start_top] = strip.corners
   (start_rise, end_rise) = (F32(start_top.z / F64(views.size)), F32(end_top.z / F64(views.size)))
   ex = F32(end.x - start.x)
@@ -245,15 +251,16 @@ simd fn view_gable_strip(from: Viewers, strip: Quad, edit uprights: [Row], edit 
     below[k] = turn_y[k].mul_add(-z * ex, turn_z[k]) * inverse * series(squared * inverse * inverse)
   }
 
-  var low = zeros
-  for k in 0..lanes { low[k] = -from.at.z[k] }
+  var floor = zeros
+  for k in 0..lanes { floor[k] = -from.at.z[k] }
+  var low = copy floor
   for r in 0..views.size {
     (start_z, end_z) = (start_rise * F32(r + 1), end_rise * F32(r + 1))
     ez = end_z - start_z
     length = ex * ex + ez * ez
-    var shares = zeros, upright = zeros
+    var shares = zeros, upright = uprights[r]
     for k in 0..lanes {
-      (z, high) = (start_z - from.at.z[k], end_z - from.at.z[k])
+      (z, high) = (start_z + floor[k], end_z + floor[k])
       cross = x[k].mul_add(ez, -(z * ex))
       (above, beside) = terms(
         Edge {
@@ -264,8 +271,10 @@ simd fn view_gable_strip(from: Viewers, strip: Quad, edit uprights: [Row], edit 
         Edge { turn: side_turn[k], squared: side_squared[k], along: low[k].mul_add(high, side[k]) },
       )
 
+      share = (below[k] - above) + (beside - upright[k])
+
       // A patch of this gable sees nothing of it.
-      shares[k] = if depth[k] > 0.0 { (below[k] - above) + (beside - uprights[r][k]) } else { 0.0 }
+      shares[k] = if depth[k] > 0.0 { share } else { 0.0 }
       (below[k], low[k], upright[k]) = (above, high, beside)
     }
 

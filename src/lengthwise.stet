@@ -8,7 +8,7 @@ import math { pi }
 import parallel
 import ./geometry { Element, Quad, Vec }
 import ./quarter { Quarter, endways, sideways }
-import ./rows { Heat, Row, gather, lanes, row_count, row_of, zeros }
+import ./rows { Heat, Row, gather, gather_two, lanes, row_count, row_of, zeros }
 import ./view { Viewers }
 
 // A matrix, as the shares that `gather` takes for each sixteen of its outputs.
@@ -80,7 +80,9 @@ simd fn couple(quarter: Quarter, spectrum: Matrix, first: Size) -> Coupling {
   (left, right) = (Viewers(centres), Viewers(centres.map(each => quarter.mirror(each, sideways))))
 
   var even = List.filled((length + 1) * strips, zeros), odd = List.filled(even.size, zeros)
-  var sums = List.filled(length, zeros), differences = List.filled(length, zeros)
+
+  // The two sides' sum at each gap, and then their difference.
+  var both = List.filled(2 * length, zeros)
   for strip in 0..strips {
     piece = quarter.patches[strip * rows]
     for i in 0..length {
@@ -88,13 +90,14 @@ simd fn couple(quarter: Quarter, spectrum: Matrix, first: Size) -> Coupling {
       quad = stretched(piece.quad, F64(gap) * step, F64(gap + 1) * step)
       (own, other) = (left.view_of(quad), right.view_of(quad))
       for k in 0..lanes {
-        sums[i][k] = (own[k] + other[k]) * piece.reflectance
-        differences[i][k] = (own[k] - other[k]) * piece.reflectance
+        both[i][k] = (own[k] + other[k]) * piece.reflectance
+        both[length + i][k] = (own[k] - other[k]) * piece.reflectance
       }
     }
 
-    apply(spectrum, sums, length + 1, (wave, row) => { even[wave * strips + strip] = row })
-    apply(spectrum, differences, length + 1, (wave, row) => { odd[wave * strips + strip] = row })
+    apply_to_each(spectrum, both, 2, length + 1, (part, wave, row) => {
+      if part == 0 { even[wave * strips + strip] = row } else { odd[wave * strips + strip] = row }
+    })
   }
 
   Coupling { even, odd }
@@ -106,11 +109,26 @@ fn stretched(patch: Quad, front: F64, back: F64) -> Quad {
   Quad(Vec { ..a, y: front }, Vec { ..b, y: front }, Vec { ..b, y: back }, Vec { ..a, y: back })
 }
 
-inline fn apply(matrix: Matrix, inputs: [Row], outputs: Size, put: fn(Int, Row)) {
-  for band, shares in matrix {
-    var sums = [zeros; lanes]
-    gather(shares, inputs, edit sums)
-    for k in 0..min(lanes, outputs - band * lanes) { put(band * lanes + k, sums[k]) }
+// Applies a matrix to each of `count` lists of inputs, which come one after another. `put` gets
+// each list's number, and each of its outputs with that one's number.
+inline fn apply_to_each(
+  matrix: Matrix,
+  inputs: [Row],
+  count: Size,
+  outputs: Size,
+  put: fn(Int, Int, Row),
+) {
+  size = inputs.size / count
+  for first in 0..count by 2 {
+    second = min(first + 1, count - 1)
+    for band, shares in matrix {
+      var sums = [zeros; 2 * lanes]
+      gather_two(shares, inputs.chunk(first, size), inputs.chunk(second, size), edit sums)
+      for k in 0..min(lanes, outputs - band * lanes) {
+        put(first, band * lanes + k, sums[k])
+        put(second, band * lanes + k, sums[lanes + k])
+      }
+    }
   }
 }
 
@@ -129,11 +147,9 @@ pub simd fn Lengthwise.reflect(self, pattern: Int, edit heat: [Heat], edit scrat
   require heat.size == @strips * @rows
 
   transform = if pattern & endways == 0 { @even } else { @odd }
-  for strip in 0..@strips {
-    apply(transform.to_waves, heat.chunk(strip, @rows), @waves, (wave, amount) => {
-      scratch.leaving[wave * @strips + strip] = amount
-    })
-  }
+  apply_to_each(transform.to_waves, heat, @strips, @waves, (strip, wave, amount) => {
+    scratch.leaving[wave * @strips + strip] = amount
+  })
 
   for band, coupling in @couplings {
     shares = if pattern & sideways == 0 { coupling.even[..] } else { coupling.odd[..] }
@@ -143,10 +159,13 @@ pub simd fn Lengthwise.reflect(self, pattern: Int, edit heat: [Heat], edit scrat
       for k in 0..lanes { scratch.arriving[k * @waves + wave] = sums[k] }
     }
 
-    for k in 0..min(lanes, @strips - band * lanes) {
-      apply(transform.to_rows, scratch.arriving.chunk(k, @waves), @rows, (row, amount) => {
-        heat[(band * lanes + k) * @rows + row] = amount
-      })
-    }
+    count = min(lanes, @strips - band * lanes)
+    apply_to_each(
+      transform.to_rows,
+      scratch.arriving[..count * @waves],
+      count,
+      @rows,
+      (k, row, amount) => { heat[(band * lanes + k) * @rows + row] = amount },
+    )
   }
 }

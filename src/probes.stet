@@ -20,7 +20,7 @@ const far_enough = 1.0
 const node_error = 1e-5
 
 // So few probes are measured themselves, since a grid of nodes would save nothing.
-const few_probes = 128
+const few_probes = 80
 
 // The most probes that one core takes at a time.
 const max_run = 4096

@@ -40,10 +40,15 @@ pub simd fn Readings.push(edit self, block: Block) {
   var top: Reading = 0, bottom = block[0]
   for k in 0..block_size { (top, bottom) = (max(top, block[k]), min(bottom, block[k])) }
 
-  var bit = 1
-  while bit <= top - bottom {
-    @planes.push(masks.bitmask_x64(k => (top - block[k]) & bit != 0))
-    bit *= 2
+  // The planes are found a byte's worth at a time, since 64 bytes make one vector.
+  depth = u64(top - bottom).bit_width()
+  for shift in 0..min(depth, 48) by 8 {
+    var bytes = [u8(0); block_size]
+    for k in 0..block_size { bytes[k] = u8.wrap((top - block[k]) >> shift) }
+    for bit in 0..min(depth - shift, 8) {
+      mask = u8(1) << bit
+      @planes.push(masks.bitmask_x64(k => bytes[k] & mask != 0))
+    }
   }
 
   @tops.push(top)
@@ -53,15 +58,25 @@ pub simd fn Readings.push(edit self, block: Block) {
 // Returns how far each of a block's gauges is below its top.
 pub simd fn Readings.drops(self, block: Size) -> Block {
   simd512.enable()
-  var drops = [u64(0); block_size]
+  var drops: Block = [0; block_size]
   start = if block == 0 { 0 } else { Int(@ends[block - 1]) }
-  for plane in reverse @planes[start..Int(@ends[block])] {
-    for k in 0..block_size { drops[k] = (drops[k] <<% 1) | ((plane >> k) & 1) }
+  planes = @planes[start..Int(@ends[block])]
+  for shift in 0..min(planes.size, 48) by 8 {
+    var bytes = [u8(0); block_size]
+    for bit, plane in planes[shift..].first_items(8) {
+      mask = u8(1) << bit
+      for k in 0..block_size {
+        bytes[k] |= if (plane >> k) & 1 != 0 { mask } else { 0 }
+      }
+    }
+
+    // A reading has 48 bits.
+    for k in 0..block_size {
+      drops[k] = (drops[k] | (Int(bytes[k]) <<% shift)) & max_reading
+    }
   }
 
-  var result: Block = [0; block_size]
-  for k in 0..block_size { result[k] = Int(drops[k] & max_reading) }  // A reading has 48 bits.
-  result
+  drops
 }
 
 pub fn Readings.at(self, gauge: Size) -> Int {

@@ -1,4 +1,5 @@
 // The comparison that the committee reads.
+import parallel
 import unicode
 import ./floor_map
 import ./rules
@@ -139,6 +140,6 @@ pub fn comparison(study: Study, outcome: Outcome) -> Text {
 
   overview = if entries.is_empty() { "" } else { summary(study, entries) }
   var sections: List<Text> = [introduction(study), overview + cautions(study, outcome)]
-  for entry in entries { sections.push(details(study, entry)) }
+  sections.append(parallel.map(entries, entry => details(study, entry)))
   sections.join("\n")
 }

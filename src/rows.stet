@@ -22,6 +22,12 @@ pub inline fn row_of(first: Size, count: Size, value: fn(Int) -> F64) -> Row {
   row
 }
 
+pub inline fn scaled(row: Row, scale: F32) -> Row {
+  var product = zeros
+  for k in 0..lanes { product[k] = row[k] * scale }
+  product
+}
+
 pub inline fn add_scaled(edit sum: Row, row: Row, scale: F32) {
   for k in 0..lanes { sum[k] = row[k].mul_add(scale, sum[k]) }
 }

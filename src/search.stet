@@ -3,6 +3,7 @@
 // A layout's shortfall is how far the sleeping patches are below the target, added up. Of equally
 // warm layouts the cheaper is better, and then the one with less *strain*, which is the largest
 // share of its limit that any surface gets.
+import parallel
 import random
 import cpu/simd512
 import ./branch { Branch, Goal, Watched, full_load }
@@ -101,10 +102,14 @@ fn Search.watch(edit self, hot: Spot) {
 }
 
 fn Search.keeps_limits(edit self, layout: [Size]) -> Bool {
+  study = @study
+  peaks = parallel.filled_by(study.exposures.size, s => {
+    rules.peak_above(study.exposures[s], layout, study.house.protected[s].limit.units)
+  })
+
   var too_hot = List<Spot>()
-  for s, exposure in @study.exposures {
-    peak = rules.peak_above(exposure, layout, @study.house.protected[s].limit.units) else continue
-    too_hot.push(spot(@study, s, peak))
+  for s, peak in peaks {
+    if peak is some(hottest) { too_hot.push(spot(study, s, hottest)) }
   }
 
   too_hot.sort_by(hot => -hot.share)

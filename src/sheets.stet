@@ -8,6 +8,10 @@ pub fn blank(groups: Size, patch_count: Size) -> Sheets {
   parallel.filled_by(images * groups, _ => List.filled(patch_count, zeros))
 }
 
+pub fn copy_of(sheets: Sheets) -> Sheets { parallel.map(sheets, sheet => copy sheet) }
+
+pub fn clear(edit sheets: Sheets) { sheets.parallel_each((_, edit sheet) => sheet.fill(zeros)) }
+
 pub simd fn add_heat(edit totals: [Heat], heats: [Heat]) {
   require totals.size == heats.size
 
@@ -42,23 +46,24 @@ pub inline fn each_band(
   }
 }
 
-// Adds the images of some patterns to `sums`, from the patch `first` on. With a `scale` of a
-// quarter, it adds the patterns of some images. It takes `count` patches from the start of
-// `sheets`.
-pub fn add_mixed(edit sums: Sheets, first: Size, sheets: Sheets, count: Size, scale: F32) {
+// Adds the images of some patterns to `sums`. With a `scale` of a quarter, it adds the patterns of
+// some images. It starts at the patch `to` of one and `from` of the other, and goes on until either
+// ends.
+pub fn add_mixed(edit sums: Sheets, to: Size, sheets: Sheets, from: Size, scale: F32) {
   groups = sheets.size / images
   sums.parallel_each((s, edit sum) => {
     (g, image) = (s % groups, s / groups)
+    count = min(sum.size - to, sheets[g].size - from)
     (side, end) = (
       if image & sideways == 0 { scale } else { -scale },
       if image & endways == 0 { F32(1) } else { -1.0 },
     )
     add_blend(
-      edit sum[first..first + count],
-      sheets[g][..count],
-      sheets[groups + g][..count],
-      sheets[2 * groups + g][..count],
-      sheets[3 * groups + g][..count],
+      edit sum[to..to + count],
+      sheets[g][from..from + count],
+      sheets[groups + g][from..from + count],
+      sheets[2 * groups + g][from..from + count],
+      sheets[3 * groups + g][from..from + count],
       [scale, side, scale * end, side * end],
     )
   })

@@ -57,7 +57,11 @@ inline fn Blend.of(self, heat: Heat) -> Heat {
 // Adds its own blend to what a round delivered.
 pub simd fn Blend.repeat(self, edit delivered: [Heat]) {
   simd512.enable()
-  for edit heat in delivered { add_scaled(edit heat, @of(heat), 1.0) }
+  for edit heat in delivered {
+    var sum = @of(heat)
+    add_scaled(edit sum, heat, 1.0)
+    heat = sum
+  }
 }
 
 // Replaces a round's changes by what's waiting once their blend has been added.
@@ -66,8 +70,9 @@ pub simd fn Blend.leave(self, waiting: [Heat], edit changes: [Heat]) {
 
   simd512.enable()
   for i, edit change in changes {
-    change = @of(change)
-    add_scaled(edit change, waiting[i], 1.0)
+    var sum = @of(change)
+    add_scaled(edit sum, waiting[i], 1.0)
+    change = sum
   }
 }
 

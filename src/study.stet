@@ -117,6 +117,19 @@ simd fn read_gauges(
   (readings, units_above(powers.sum() / F64(gauges_per_tile) / area * watts))
 }
 
+// Blocks take the longest, so they go first, and no core is left with one at the end.
+inline fn each_surface(
+  surfaces: [Surface],
+  expose: pure fn(Surface) -> Exposure,
+) -> List<Exposure> {
+  order = surfaces.sorted_indexes((a, b) => a.on is :block and b.on is not :block)
+  var numbered = parallel.map(order, s => (s, expose(surfaces[s])))
+  numbered.sort_by(((s, _)) => s)
+  var exposures = List<Exposure>()
+  for (_, exposure) in take numbered { exposures.push(exposure) }
+  exposures
+}
+
 pub fn Study.new(take house: House) -> Study {
   model = Model(house)
   watts = model.fittings.map(fitting => house.heaters[fitting.heater].radiant_watts())
@@ -129,7 +142,7 @@ pub fn Study.new(take house: House) -> Study {
   })
 
   heaters = model.scene.sources.map(source => Emitters(source))
-  exposures = parallel.map(house.protected, surface => {
+  exposures = each_surface(house.protected, surface => {
     tiles = model.tiles(surface)
     at_probes = probes.measure(reflections, exposure.probes(tiles))
     results =
