@@ -308,7 +308,7 @@ simd fn Branch.sift(edit self, z: Size, zones: Zones, watched: Watched, goal: Go
   true
 }
 
-// Sifts each zone, starting with `first`, until little more is being closed. Returns false if no
+// Sifts each zone, starting with `first`. Returns false if no
 // layout is left. Each arrangement that's looked at takes one of the `trials`.
 pub fn Branch.narrow(
   edit self,
@@ -318,18 +318,15 @@ pub fn Branch.narrow(
   goal: Goal,
   edit trials: Int,
 ) -> Bool {
-  loop {
-    var share_left = 1.0
-    for step in 0..@open.size {
-      z = (first + step) % @open.size
-      before = @open[z].arrangements.size
-      trials -= before + @open.size
-      if not @sift(z, zones, watched, goal) { return false }
-      share_left *= F64(@open[z].arrangements.size) / F64(before)
-    }
-
-    if replace(edit @is_costed, true) and share_left > 0.5 { return true }
+  // The first time round, the zones that come later have no costs yet.
+  rounds = if replace(edit @is_costed, true) { 1 } else { 2 }
+  for step in 0..rounds * @open.size {
+    z = (first + step) % @open.size
+    trials -= @open[z].arrangements.size + @open.size
+    if not @sift(z, zones, watched, goal) { return false }
   }
+
+  true
 }
 
 // Returns the zone to divide next, or none if only one layout is left.
