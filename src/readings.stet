@@ -20,6 +20,10 @@ pub type Readings {
   ends: List<u32> = [],
   planes: List<u64> = [],
 }
+  claim @ends.size == @tops.size
+  claim every block, end in @ends {
+    end <= @planes.size and (block == 0 or @ends[block - 1] <= end)
+  }
 
 pub fn Readings.new() -> Readings { Readings {} }
 
@@ -57,6 +61,9 @@ pub simd fn Readings.push(edit self, block: Block) {
 
 // Returns how far each of a block's gauges is below its top.
 pub simd fn Readings.drops(self, block: Size) -> Block {
+  require block < @tops.size
+  claim never panics
+
   simd512.enable()
   var drops: Block = [0; block_size]
   start = if block == 0 { 0 } else { Int(@ends[block - 1]) }
@@ -80,6 +87,9 @@ pub simd fn Readings.drops(self, block: Size) -> Block {
 }
 
 pub fn Readings.at(self, gauge: Size) -> Int {
+  require gauge / block_size < @tops.size
+  claim never panics
+
   @tops[gauge / block_size] - @drops(gauge / block_size)[gauge % block_size]
 }
 

@@ -1,5 +1,5 @@
 // The committee's rules for a layout, and the proved check of them. The search only proposes.
-import ./readings { block_size }
+import ./readings { Reading, block_size }
 import ./study { Exposure, Study }
 
 // Each heater is at a mount that allows it, and no mount has two.
@@ -15,11 +15,16 @@ pub spec fn is_within_supply(study: Study, layout: [Size]) -> Bool {
   layout.sum(f => study.house.heaters[study.fittings[f].heater].watts) <= study.house.supply_watts
 }
 
+// A layout's total at a gauge.
+pub spec fn heat_at(exposure: Exposure, layout: [Size], gauge: Size) -> Int {
+  layout.sum(f => exposure.readings[f].at(gauge))
+}
+
 // At every gauge of every protected surface, the heaters together stay within its limit.
 pub spec fn is_within_limits(study: Study, layout: [Size]) -> Bool {
   every s, exposure in study.exposures {
     every gauge in 0..exposure.gauge_count {
-      layout.sum(f => exposure.readings[f].at(gauge)) <= study.house.protected[s].limit.units
+      heat_at(exposure, layout, gauge) <= study.house.protected[s].limit.units
     }
   }
 }
@@ -40,49 +45,124 @@ pub data Peak { gauge: Size, heat: Int }
 // Returns a surface's hottest gauge, if that reads more than `floor`.
 pub fn peak_above(exposure: Exposure, layout: [Size], floor: Int) -> Peak? {
   require layout.all(f => f < exposure.readings.size)
+  claim if result is some(hottest) {
+    hottest.gauge < exposure.gauge_count
+      and hottest.heat == heat_at(exposure, layout, hottest.gauge)
+      and hottest.heat > floor
+  }
+
+  claim every gauge in 0..exposure.gauge_count {
+    heat_at(exposure, layout, gauge) <= (result?.heat else floor)
+  }
 
   var hottest: Peak? = none, most = floor
   for block, ceiling in ceilings(exposure, layout) {
-    if ceiling <= most { continue }
-    drops = total_drops(exposure, layout, block)
-    first = block * block_size
-    for k in 0..min(block_size, exposure.gauge_count - first) {
-      if ceiling - drops[k] > most {
-        most = ceiling - drops[k]
-        hottest = Peak { gauge: first + k, heat: most }
-      }
+    invariant most == (hottest?.heat else floor)
+    invariant if hottest is some(found) {
+      found.gauge < exposure.gauge_count
+        and found.heat == heat_at(exposure, layout, found.gauge)
+        and found.heat > floor
     }
+
+    invariant every gauge in 0..min(block * block_size, exposure.gauge_count) {
+      heat_at(exposure, layout, gauge) <= most
+    }
+
+    prove every gauge in block * block_size..(block + 1) * block_size {
+      heat_at(exposure, layout, gauge) <= ceiling
+    } by {
+      below_ceiling(exposure, layout, block, gauge)
+    }
+
+    if ceiling <= most { continue }
+    peak = block_peak(exposure, layout, block, ceiling)
+    if peak.heat > most { (hottest, most) = (peak, peak.heat) }
   }
 
   hottest
 }
 
+// A total is its block's ceiling, less the total of its drops.
+proof fn below_ceiling(exposure: Exposure, layout: [Size], block: Size, gauge: Size) {
+  require layout.all(f => f < exposure.readings.size), gauge / block_size == block
+  require block < exposure.gauge_count.ceil_div(block_size)
+  claim heat_at(exposure, layout, gauge)
+    == layout.sum(f => exposure.readings[f].tops[block])
+      - layout.sum(f => exposure.readings[f].drops(block)[gauge % block_size])
+  claim heat_at(exposure, layout, gauge) <= layout.sum(f => exposure.readings[f].tops[block])
+}
+
 // Returns a bound for each block of gauges.
 simd fn ceilings(exposure: Exposure, layout: [Size]) -> List<Int> {
-  var sums = List.filled(exposure.gauge_count.ceil_div(block_size), 0)
-  for f in layout {
-    for block, top in exposure.readings[f].tops[..sums.size] { sums[block] += top }
+  require layout.all(f => f < exposure.readings.size)
+  claim result.size == exposure.gauge_count.ceil_div(block_size)
+  claim every block, ceiling in result {
+    ceiling == layout.sum(f => exposure.readings[f].tops[block])
+  }
+
+  count = exposure.gauge_count.ceil_div(block_size)
+  var sums = List.filled(count, 0)
+  for i, f in layout {
+    invariant sums.size == count
+    invariant every block in 0..count {
+      sums[block] == layout[..i].sum(g => exposure.readings[g].tops[block])
+    }
+
+    add_each(edit sums, exposure.readings[f].tops)
   }
 
   sums
 }
 
-simd fn total_drops(exposure: Exposure, layout: [Size], block: Size) -> [Int; block_size] {
-  var sums = [0; block_size]
-  for f in layout {
-    drops = exposure.readings[f].drops(block)
-    for k in 0..block_size { sums[k] += drops[k] }
+inline fn add_each(edit sums: [Int], values: [Reading]) {
+  require sums.size == values.size
+  claim every k in 0..sums.size { sums[k] == (old sums)[k] + values[k] }
+
+  for k, value in values { sums[k] += value }
+}
+
+// Returns the hottest gauge of the block that has this ceiling.
+simd fn block_peak(exposure: Exposure, layout: [Size], block: Size, ceiling: Int) -> Peak {
+  require layout.all(f => f < exposure.readings.size), block * block_size < exposure.gauge_count
+  proved require ceiling == layout.sum(f => exposure.readings[f].tops[block])
+  claim result.gauge < exposure.gauge_count
+  claim result.heat == heat_at(exposure, layout, result.gauge)
+  claim every gauge in block * block_size..min((block + 1) * block_size, exposure.gauge_count) {
+    heat_at(exposure, layout, gauge) <= result.heat
   }
 
-  sums
+  var drops = [0; block_size]
+  for i, f in layout {
+    invariant every k in 0..block_size {
+      drops[k] == layout[..i].sum(g => exposure.readings[g].drops(block)[k])
+    }
+
+    add_each(edit drops, exposure.readings[f].drops(block))
+  }
+
+  first = block * block_size
+  prove every gauge in first..first + block_size {
+    heat_at(exposure, layout, gauge) == ceiling - drops[gauge - first]
+  } by {
+    below_ceiling(exposure, layout, block, gauge)
+  }
+
+  var least: Size = 0
+  for k in 1..min(block_size, exposure.gauge_count - first) {
+    invariant least < k and every earlier in 0..k { drops[least] <= drops[earlier] }
+
+    if drops[k] < drops[least] { least = k }
+  }
+
+  Peak { gauge: first + least, heat: ceiling - drops[least] }
 }
 
 // Returns a surface's hottest gauge.
 pub fn peak(exposure: Exposure, layout: [Size]) -> Peak {
   require layout.all(f => f < exposure.readings.size)
-  tested claim result.gauge < exposure.gauge_count
-  tested claim result.heat == layout.sum(f => exposure.readings[f].at(result.gauge))
-  tested claim every gauge in 0..exposure.gauge_count {
+  claim result.gauge < exposure.gauge_count
+  claim result.heat == layout.sum(f => exposure.readings[f].at(result.gauge))
+  claim every gauge in 0..exposure.gauge_count {
     layout.sum(f => exposure.readings[f].at(gauge)) <= result.heat
   }
 
@@ -94,7 +174,7 @@ pub type Breach = not_allowed | over_supply | too_hot(surface: Size, gauge: Size
 
 // Returns the first rule that a layout breaks.
 pub fn breach(study: Study, layout: [Size]) -> Breach? {
-  tested claim (result is none) == is_safe(study, layout)
+  claim (result is none) == is_safe(study, layout)
 
   house = study.house
   if not layout.all(f => f < study.fittings.size) { return :not_allowed }
@@ -112,6 +192,8 @@ pub fn breach(study: Study, layout: [Size]) -> Breach? {
   if watts(study, layout) > house.supply_watts { return :over_supply }
   for surface, exposure in study.exposures {
     if peak_above(exposure, layout, house.protected[surface].limit.units) is some(hottest) {
+      prove heat_at(exposure, layout, hottest.gauge) > house.protected[surface].limit.units
+      prove not is_within_limits(study, layout)
       return :too_hot(surface, hottest.gauge)
     }
   }

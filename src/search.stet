@@ -314,7 +314,7 @@ fn propose(study: Study, count: Size, max_trials: Size) -> Outcome {
 // Finds up to `count` layouts. A trial is one way of filling a few neighbouring mounts that's
 // considered for some layouts. The search stops after `max_trials`.
 pub fn recommend(study: Study, count: Size, max_trials: Size) -> Outcome {
-  tested claim every layout in result.layouts { rules.is_safe(study, layout) }
+  claim every layout in result.layouts { rules.is_safe(study, layout) }
 
   outcome = propose(study, count, max_trials)
   for layout in outcome.layouts {
