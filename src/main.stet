@@ -18,7 +18,7 @@ type Count = Int where 1 <= it <= 1_000_000
 
 data Compare {
   layouts: Count = 3,  // show up to N of the layouts that are found
-  effort: Count = 50,  // cut the search short after N million trials
+  effort: Count = 50,  // cut each search short after N million trials
 }
 
 Command is cli.Cli

@@ -3,8 +3,7 @@ import parallel
 import unicode
 import ./floor_map
 import ./rules
-import ./search { Outcome }
-import ./study { Layout, Study }
+import ./study { Layout, Outcome, Study }
 import ./units { Flux }
 
 data Entry { title: Text, layout: Layout, verdict: Text }

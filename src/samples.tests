@@ -4,7 +4,7 @@ import random
 import ./geometry { Element, Vec }
 import ./house { Heater, House, Mount }
 import ./readings { Reading, Readings }
-import ./study { Exposure, Fitting, Study }
+import ./study { Exposure, Fitting, Layout, Study }
 import ./units { Flux }
 import ./plain
 import ./quarter { Quarter }
@@ -157,4 +157,38 @@ pub fn any_study(edit rng: random.Rng, mount_count: Size, scale: Int) -> Study {
   })
 
   Study { house, fittings, floors, sleeping: List.filled_by(patches, i => i), exposures }
+}
+
+// Returns a layout's watts, shortfall and strain, straight from their definitions.
+pub fn score(study: Study, layout: [Size]) -> (Int, Int, F64) {
+  watts = layout.sum(f => study.house.heaters[study.fittings[f].heater].watts)
+  shortfall = study.sleeping.sum(patch => {
+    max(study.house.sleeping.target.units - layout.sum(f => study.floors[f][patch]), 0)
+  })
+
+  var strain = 0.0
+  for s, exposure in study.exposures {
+    for gauge in 0..exposure.gauge_count {
+      heat = layout.sum(f => exposure.readings[f].at(gauge))
+      strain = max(strain, F64(heat) / F64(study.house.protected[s].limit.units))
+    }
+  }
+
+  (watts, shortfall, strain)
+}
+
+pub fn best_scores_of_all(study: Study) -> List<(Int, Int, F64)> {
+  var layouts: List<Layout> = [[]]
+  for f, fitting in study.fittings {
+    open = layouts.filter(layout => layout.all(used => study.fittings[used].mount != fitting.mount))
+    for layout in open { layouts.push(layout + [f]) }
+  }
+
+  var best: List<(Int, Int, F64)> = [score(study, [])]
+  for (watts, shortfall, strain) in layouts.map(layout => score(study, layout)).sorted_by(s => s) {
+    is_safe = watts <= study.house.supply_watts and strain <= 1.0
+    if is_safe and shortfall < best[best.size - 1].1 { best.push((watts, shortfall, strain)) }
+  }
+
+  best[1..].reversed()
 }

@@ -1,322 +1,65 @@
-// Finds the warmest safe layout for a number of watts, by branch and bound.
+// Finds the layouts to recommend, by one of two searches.
 //
-// A layout's shortfall is how far the sleeping patches are below the target, added up. Of equally
-// warm layouts the cheaper is better, and then the one with less *strain*, which is the largest
-// share of its limit that any surface gets.
-import parallel
-import random
-import cpu/simd512
-import ./branch { Branch, Goal, Watched, full_load }
-import ./rules { Peak }
-import ./study { Layout, Study }
-import ./zones { Zones }
+// The zoned search is far quicker, unless the supply allows only a few heaters among very many
+// mounts. The stepwise one suits those houses. If one is cut short, the other is tried too.
+import ./rules
+import ./stepwise
+import ./study { Layout, Outcome, Study }
+import ./zoned
 
-// `picks` has the layout's arrangement in each zone.
-data Found { layout: Layout, picks: List<Size>, watts: Int, shortfall: Int, is_own: Bool = false }
+// With this many mounts for each heater that the supply could run, the stepwise search goes first.
+const sparse = 8
 
-// Watts are compared in at most this many steps.
-const max_watt_steps = 255
+// Returns the warmest layout, and then each time the warmest that saves a tenth or more. Layouts
+// that are closer in cost than that are hardly different choices.
+fn shortlist(study: Study, layouts: [Layout], count: Size) -> List<Layout> {
+  claim every layout in result { layouts.has(layout) }
 
-// When a layout is too hot, its worst gauge on this many surfaces is watched.
-const watched_at_once = 3
-
-type Search {
-  study: read Study,
-  zones: Zones,
-  watched: Watched,
-  watt_step: Int,
-  // The rest are for one number of watts.
-  budget: Int = 0,
-  best: Found,
-  // Once the best layout reaches the target, cheaper ones are sought first, and then its equals.
-  strain_to_match: F64? = none,
-  trials_left: Int = 0,
-  // This counts the changes to the goal and the gauges, after which a branch may narrow further.
-  changes: Int = 0,
-}
-
-fn no_heaters(study: Study, zones: Zones) -> Found {
-  Found {
-    layout: [],
-    picks: List.filled(zones.all.size, 0),
-    watts: 0,
-    shortfall: study.shortfall([]),
-  }
-}
-
-fn Search.new(study: Study, take zones: Zones) -> Search {
-  var common = 0, dearest = 0
-  for zone in zones.all {
-    for arrangement in zone.arrangements { common = common.gcd(arrangement.watts) }
-    dearest += zone.arrangements.map(arrangement => arrangement.watts).max() else 0
-  }
-
-  watt_step = max(max(common, 1), min(dearest, study.house.supply_watts).ceil_div(max_watt_steps))
-  (watched, best) = (Watched(zones), no_heaters(study, zones))
-  Search { study, zones, watched, watt_step, best }
-}
-
-fn Search.goal(self) -> Goal {
-  var goal = Goal {
-    watts: if @best.shortfall == 0 { @best.watts - 1 } else { @budget },
-    shortfall: @best.shortfall / @zones.unit,
-    load: full_load,
-    watt_step: @watt_step,
-  }
-
-  if @strain_to_match is some(strain) {
-    goal.watts = @best.watts
-    goal.load = u16((strain * F64(full_load)).ceil().to_int() else panic("a strain is a share"))
-  }
-
-  goal
-}
-
-simd fn shortfall(zones: Zones, target: u16, patches: Size, layout: [Size]) -> Int {
-  require patches <= 1 << 16
-
-  simd512.enable()
-  var need = List.filled(patches, target)
-  for f in layout {
-    for p, heat in zones.warmth[f][..patches] { need[p] = need[p].saturating_sub(heat) }
-  }
-
-  var total: u32 = 0
-  for missing in need { total = total +% u32(missing) }  // So few can't overflow.
-  total
-}
-
-// A surface's hottest gauge, and the share of its limit that it reads.
-data Spot { surface: Size, gauge: Size, share: F64 }
-
-fn spot(study: Study, surface: Size, peak: Peak) -> Spot {
-  limit = study.house.protected[surface].limit.units
-  Spot { surface, gauge: peak.gauge, share: F64(peak.heat) / F64(limit) }
-}
-
-fn Search.watch(edit self, hot: Spot) {
-  readings = @study.exposures[hot.surface].readings
-  limit = @study.house.protected[hot.surface].limit.units
-  @watched.add(@zones, (hot.surface, hot.gauge), limit, f => readings[f].at(hot.gauge))
-  @changes += 1
-}
-
-fn Search.keeps_limits(edit self, layout: [Size]) -> Bool {
-  study = @study
-  peaks = parallel.filled_by(study.exposures.size, s => {
-    rules.peak_above(study.exposures[s], layout, study.house.protected[s].limit.units)
-  })
-
-  var too_hot = List<Spot>()
-  for s, peak in peaks {
-    if peak is some(hottest) { too_hot.push(spot(study, s, hottest)) }
-  }
-
-  too_hot.sort_by(hot => -hot.share)
-  for hot in too_hot.first_items(watched_at_once) { @watch(hot) }
-  too_hot.is_empty()
-}
-
-fn Search.strain(edit self, layout: [Size]) -> F64 {
-  spots = List.filled_by(@study.exposures.size, s => {
-    spot(@study, s, rules.peak(@study.exposures[s], layout))
-  })
-
-  hottest = spots.max_by(hot => hot.share) else return 0.0
-  @watch(hottest)
-  hottest.share
-}
-
-// Keeps a layout if it's safe, and better than the best so far. Of two that are just as good, the
-// committee's own stays, or else the one whose fittings come first.
-fn Search.offer(edit self, take layout: Layout, take picks: List<Size>, is_own: Bool) {
-  layout.sort()
-  watts = rules.watts(@study, layout)
-  if watts > @budget or layout == @best.layout { return }
-
-  target = u16(@study.house.sleeping.target.units)
-  found = Found {
-    layout,
-    picks,
-    watts,
-    is_own,
-    shortfall: shortfall(@zones, target, @study.sleeping.size, layout),
-  }
-
-  merit = (found.shortfall, watts)
-  to_beat = (@best.shortfall, @best.watts)
-  if merit > to_beat or not @keeps_limits(found.layout) { return }
-  if merit == to_beat {
-    (strain, rival) = (@strain(found.layout), @strain(@best.layout))
-    if strain > rival or strain == rival and (@best.is_own or found.layout > @best.layout) {
-      return
+  var chosen = List<Layout>()
+  for layout in layouts {
+    if chosen.size == count { break }
+    if chosen.last() is some(dearer) {
+      if 10 * rules.watts(study, layout) > 9 * rules.watts(study, dearer) { continue }
     }
 
-    if @strain_to_match is not none { @strain_to_match = strain }
+    chosen.push(layout)
   }
 
-  @best = found
-  @changes += 1
+  chosen
 }
 
-fn Search.offer_own(edit self, layout: Layout) {
-  picks: List<Size> = @zones.all.map(zone => {
-    // The zone's part of the layout is the last arrangement that has nothing else.
-    var pick: Size = 0
-    for a, arrangement in zone.arrangements {
-      if a > 0 and arrangement.earlier == pick and layout.has(arrangement.fitting) { pick = a }
-    }
-
-    pick
-  })
-
-  @offer(layout, picks, true)
+// With nothing protected, no strain settles ties, and the stepwise search's order of trying does.
+fn suits_stepwise(study: Study) -> Bool {
+  house = study.house
+  house.protected.is_empty()
+    or house.heaters.all(
+      heater => sparse * (house.supply_watts / heater.watts) <= house.mounts.size
+    )
 }
-
-fn Search.narrow(edit self, edit branch: Branch, first: Size) -> Bool {
-  branch.narrow(first, @zones, @watched, @goal(), edit @trials_left)
-}
-
-// Offers every layout of a branch that might be better, unless the trials run out. The branch was
-// last narrowed after this many `changes`.
-fn Search.explore(edit self, take branch: Branch, changes: Int) {
-  if changes != @changes {
-    branch.expect_cold_as_in(@zones, @best.picks)
-    if not @narrow(edit branch, 0) { return }
-  }
-
-  if @trials_left < 0 { return }
-
-  z = branch.undecided() else {
-    picks: List<Size> = branch.open.map(open => open.arrangements[0])
-    var layout = Layout()
-    for i, zone in @zones.all { layout.append(zone.fittings(picks[i])) }
-    @offer(layout, picks, false)
-    return
-  }
-
-  var other = branch.split_off(z, @zones)
-  var is_open = @narrow(edit branch, z), is_other_open = @narrow(edit other, z)
-  if other.bound < branch.bound {
-    swap(edit branch, edit other)
-    swap(edit is_open, edit is_other_open)
-  }
-
-  narrowed_at = @changes
-  if is_open { @explore(branch, narrowed_at) }
-  if is_other_open { @explore(other, narrowed_at) }
-}
-
-// Explores the layouts that differ from the best only in some zones, for up to `max_trials`.
-fn Search.vary(edit self, whole: Branch, free: [Size], max_trials: Int) {
-  var branch = copy whole
-  for z, pick in @best.picks {
-    if not free.has(z) { branch.fix(z, @zones, pick) }
-  }
-
-  saved = max(@trials_left - max_trials, 0)
-  @trials_left -= saved
-  @explore(branch, -1)
-  @trials_left += saved
-}
-
-// Improves the best layout by varying `width` zones at a time, until that stops helping.
-fn Search.polish(edit self, width: Size) {
-  count = @zones.all.size
-  var whole = Branch(@zones), rng = random.new(1), order = List.filled_by(count, z => Size(z))
-  var idle = 0, allowance = @trials_left / 64
-  loop {
-    for one in 1..count {
-      for other in 0..one {
-        if idle == count * (count - 1) / 2 or @trials_left < 0 { return }
-        rng.shuffle(edit order)
-        var free: List<Size> = [one, other]
-        free.extend(order.filter(z => z != one and z != other).first_items(width - 2))
-        before = (@best.shortfall, @best.watts)
-        @vary(whole, free, allowance)
-        idle += 1
-        if (@best.shortfall, @best.watts) == before { continue }
-
-        idle = 1
-        if not @narrow(edit whole, 0) { return }
-      }
-    }
-  }
-}
-
-// Once the target is met, no cheaper layout counts unless it's met too, which leaves little to
-// guide the way. So this warms up a cheaper one, and keeps it if that gets there.
-fn Search.economize(edit self, width: Size) {
-  budget = @budget
-  while @best.shortfall == 0 and @trials_left >= 0 {
-    met = copy @best
-    @budget = met.watts - 1
-    @best = Found { ..no_heaters(@study, @zones), picks: met.picks }
-    @polish(width)
-    if @best.shortfall > 0 {
-      @best = met
-      break
-    }
-  }
-
-  @budget = budget
-}
-
-// Returns whether the search was complete.
-fn Search.find_warmest(edit self, budget: Int, max_trials: Size) -> Bool {
-  (@budget, @trials_left, @strain_to_match) = (budget, max_trials, none)
-  @best = no_heaters(@study, @zones)
-
-  // The committee's own layouts go in first, so that even a short search does as well as they do.
-  for proposal in @study.house.layouts { @offer_own(@study.layout_of(proposal)) }
-
-  // Changing a few zones at a time finds a good layout early. That lets the
-  // whole search skip more, and leaves a good answer if the trials run out.
-  var width = 2
-  while width + width / 2 <= @zones.all.size {
-    @polish(width)
-    @economize(width)
-    width *= 2
-  }
-
-  @explore(Branch(@zones), -1)
-  if @best.shortfall == 0 {
-    @strain_to_match = @strain(@best.layout)
-    @explore(Branch(@zones), -1)
-  }
-
-  @trials_left >= 0
-}
-
-// The first layout is the warmest, and each of the others is the warmest that saves a tenth or more
-// on the one before. Layouts that are closer in cost than that are hardly different choices.
-pub data Outcome { layouts: List<Layout>, is_complete: Bool }
 
 fn propose(study: Study, count: Size, max_trials: Size) -> Outcome {
-  var search = Search(study, Zones(study)), chosen = List<Found>(), is_complete = true
-  var budget = study.house.supply_watts, trials: Int = max_trials
-  while chosen.size < count {
-    // Half of the trials are held back for any layouts that come after.
-    allowed = if chosen.size + 1 < count { trials.ceil_div(2) } else { trials }
-    if not search.find_warmest(budget, allowed) { is_complete = false }
-    trials -= allowed - max(search.trials_left, 0)
-    if search.best.layout.is_empty() { break }
+  var known = List<Layout>()
+  for is_stepwise in [suits_stepwise(study), not suits_stepwise(study)] {
+    found = if is_stepwise {
+      stepwise.propose(study, [], max_trials)
+    } else {
+      zoned.propose(study, count, max_trials)
+    }
 
-    // A search that was cut short can be beaten by the next, cheaper one.
-    chosen.retain(dearer => dearer.shortfall < search.best.shortfall)
-    chosen.push(search.best)
-    budget = search.best.watts * 9 / 10
+    if found.is_complete { return found }
+    known.extend(found.layouts)
   }
 
-  Outcome { layouts: chosen.map(found => found.layout), is_complete }
+  // With no trials, this only keeps the best of what both found.
+  Outcome { layouts: stepwise.propose(study, known, 0).layouts, is_complete: false }
 }
 
-// Finds up to `count` layouts. A trial is one way of filling a few neighbouring mounts that's
-// considered for some layouts. The search stops after `max_trials`.
+// Finds up to `count` layouts. Each search stops after `max_trials`.
 pub fn recommend(study: Study, count: Size, max_trials: Size) -> Outcome {
   claim every layout in result.layouts { rules.is_safe(study, layout) }
 
-  outcome = propose(study, count, max_trials)
+  found = propose(study, count, max_trials)
+  outcome = Outcome { ..found, layouts: shortlist(study, found.layouts, count) }
   for layout in outcome.layouts {
     if rules.breach(study, layout) is not none { panic("the search proposed an unsafe layout") }
   }

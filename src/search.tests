@@ -2,48 +2,17 @@ import random
 import ./geometry { Element }
 import ./house { Heater, Mount, Position }
 import ./plain
-import ./samples { any_room, any_study, between, direct_heat, small_file_proposing, small_house }
+import ./samples {
+  any_room, any_study, best_scores_of_all, between, score, direct_heat, small_file_proposing,
+  small_house,
+}
 import ./scene { Scene }
 import ./study { Exposure, Fitting }
 import ./surface { Surface }
 import ./units { Flux }
 
-// Returns a layout's watts, shortfall and strain, straight from their definitions.
-fn score(study: Study, layout: [Size]) -> (Int, Int, F64) {
-  watts = layout.sum(f => study.house.heaters[study.fittings[f].heater].watts)
-  shortfall = study.sleeping.sum(patch => {
-    max(study.house.sleeping.target.units - layout.sum(f => study.floors[f][patch]), 0)
-  })
-
-  var strain = 0.0
-  for s, exposure in study.exposures {
-    for gauge in 0..exposure.gauge_count {
-      heat = layout.sum(f => exposure.readings[f].at(gauge))
-      strain = max(strain, F64(heat) / F64(study.house.protected[s].limit.units))
-    }
-  }
-
-  (watts, shortfall, strain)
-}
-
-fn best_scores_of_all(study: Study) -> List<(Int, Int, F64)> {
-  var layouts: List<Layout> = [[]]
-  for f, fitting in study.fittings {
-    open = layouts.filter(layout => layout.all(used => study.fittings[used].mount != fitting.mount))
-    for layout in open { layouts.push(layout + [f]) }
-  }
-
-  var best: List<(Int, Int, F64)> = [score(study, [])]
-  for (watts, shortfall, strain) in layouts.map(layout => score(study, layout)).sorted_by(s => s) {
-    is_safe = watts <= study.house.supply_watts and strain <= 1.0
-    if is_safe and shortfall < best[best.size - 1].1 { best.push((watts, shortfall, strain)) }
-  }
-
-  best[1..].reversed()
-}
-
 // Returns the first, and then each time the next that saves a tenth or more.
-fn shortlist(scores: [(Int, Int, F64)]) -> List<(Int, Int, F64)> {
+fn spaced(scores: [(Int, Int, F64)]) -> List<(Int, Int, F64)> {
   var chosen = List<(Int, Int, F64)>()
   for each in scores {
     if chosen.last() is some(dearer) and 10 * each.0 > 9 * dearer.0 { continue }
@@ -57,18 +26,9 @@ fn expect_best_of_all(study: Study) {
   best = best_scores_of_all(study)
   outcome = recommend(study, 1000, 1_000_000)
   expect outcome.is_complete
-  expect outcome.layouts.map(layout => score(study, layout)) == shortlist(best)
+  expect outcome.layouts.map(layout => score(study, layout)) == spaced(best)
 
-  // The layouts between those are found too, when they're asked for. Small zones make these few
-  // mounts take the paths that a large house does.
-  for max_arrangements in [1, 16] {
-    var search = Search(study, Zones(study, max_arrangements)), budget = study.house.supply_watts
-    for expected in best {
-      expect search.find_warmest(budget, 1_000_000)
-      expect score(study, search.best.layout) == expected
-      budget = expected.0 - 1
-    }
-  }
+  expect stepwise.propose(study, [], 1_000_000).layouts.map(layout => score(study, layout)) == best
 }
 
 test "finds what trying every layout finds" (seed: u32) {
@@ -79,21 +39,26 @@ test "finds what trying every layout finds" (seed: u32) {
   }
 }
 
-test "and with watts that have no common step, and more gauges than are watched together" (
-  seed: u32,
-) {
-  var rng = random.new(seed)
-  var study = any_study(edit rng, 5, 1000)
-  for edit heater in study.house.heaters { heater.watts += rng.below(100) }
-  var search = Search(study, Zones(study, 4))
-  for gauge in 0..40 { search.watched.add(search.zones, (9, gauge), 1, _ => 0) }
+test "and does so in a real house" { expect_best_of_all(Study(small_house())) }
 
-  expect search.find_warmest(study.house.supply_watts, 1_000_000)
-  expect score(study, search.best.layout)
-    == (best_scores_of_all(study).first() else score(study, []))
+test "the two searches agree on houses with too many layouts to try" (seed: u32) {
+  var rng = random.new(seed)
+  var study = any_study(edit rng, 16, 3000)
+  study.house.supply_watts += 200
+  (by_zones, by_steps) =
+    (zoned.propose(study, 3, 10_000_000), stepwise.propose(study, [], 10_000_000))
+  expect by_zones.is_complete and by_steps.is_complete
+  expect by_zones.layouts.map(layout => score(study, layout))
+    == shortlist(study, by_steps.layouts, 3).map(layout => score(study, layout))
 }
 
-test "and does so in a real house" { expect_best_of_all(Study(small_house())) }
+test "a few heaters among very many mounts take few trials" {
+  var rng = random.new(1)
+  var study = any_study(edit rng, 100, 3000)
+  for edit heater in study.house.heaters { heater.watts = 100 }
+  study.house.supply_watts = 200
+  expect recommend(study, 3, 100_000).is_complete
+}
 
 test "each layout that's shown saves at least a tenth on the one before" {
   var study = Study(small_house())
@@ -112,7 +77,7 @@ test "a search that runs out of trials says so, unless it has the best" (seed: u
   outcome = recommend(study, 1000, trials)
   scores = outcome.layouts.map(layout => score(study, layout))
   expect scores.all(((watts, _, strain)) => watts <= study.house.supply_watts and strain <= 1.0)
-  if outcome.is_complete { expect scores == shortlist(best_scores_of_all(study)) }
+  if outcome.is_complete { expect scores == spaced(best_scores_of_all(study)) }
 }
 
 expect not recommend(Study(small_house()), 3, 6).is_complete

@@ -19,6 +19,9 @@ pub data Fitting { mount: Size, heater: Size }
 // Positions in a study's `fittings`.
 pub type Layout = List<Size>
 
+// What a search found, warmest first, and whether it was sure to find the best.
+pub data Outcome { layouts: List<Layout>, is_complete: Bool }
+
 // The heat at one protected surface. Both lists have an item for each fitting.
 pub data Exposure { gauge_count: Size, readings: List<Readings>, means: List<Int> }
   where gauge_count > 0

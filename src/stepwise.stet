@@ -1,0 +1,226 @@
+// Finds the warmest safe layout for each running cost, by adding one heater at a time.
+//
+// A layout's shortfall is how far the sleeping patches are below the target, added up. Two facts
+// let the search skip most layouts. Adding a heater never mends a broken rule. And a heater takes
+// no more off the shortfall in a layout than it would in any part of that layout.
+import cpu/simd512
+import ./rules
+import ./study { Layout, Outcome, Study }
+
+// `strain` is the largest share of its limit that any surface gets. It settles ties.
+data Found { layout: Layout, watts: Int, shortfall: Int, strain: F64 }
+
+// A heater that could be added next, and what it would take off the shortfall.
+data Choice { fitting: Size, mount: Size, watts: Int, gain: Int }
+
+// A gauge that has ruled a layout out, with its reading for each fitting. A few of these rule out
+// nearly all that the rest would, so the rest are read only for a layout that's about to be kept.
+data Watch { limit: Int, readings: List<Int> }
+
+fn Watch.heat(self, layout: [Size]) -> Int { layout.sum(f => @readings[f]) }
+
+type Search {
+  study: read Study,
+  // For each fitting, the heat at each sleeping patch, as far as the target.
+  warmth: List<List<u16>>,
+  // Every layout's watts are a multiple of this.
+  watt_step: Int,
+  watched: List<Watch> = [],
+  // Each takes more watts than the one before, and is warmer. The first has no heaters.
+  best: List<Found>,
+  trials_left: Int,
+  is_complete: Bool = true,
+}
+
+simd fn gain_from(need: [u16], warmth: [u16]) -> Int {
+  require need.size == warmth.size, need.size <= 1 << 16
+
+  simd512.enable()
+  var gain: u32 = 0
+  for i, missing in need { gain = gain +% u32(min(missing, warmth[i])) }  // So few can't overflow.
+  gain
+}
+
+simd fn still_needed(need: [u16], warmth: [u16]) -> List<u16> {
+  require need.size == warmth.size
+
+  var left = copy need
+  for i, edit missing in left { missing -= min(missing, warmth[i]) }
+  left
+}
+
+fn share(heat: Int, limit: Int) -> F64 { F64(heat) / F64(limit) }
+
+// Returns a layout's strain, or none if it breaks a limit or has no less strain than `to_beat`.
+fn Search.strain(edit self, layout: [Size], to_beat: F64) -> F64? {
+  if @watched.any(watch => is_ruled_out(watch.heat(layout), watch.limit, to_beat)) { return none }
+
+  var strain = 0.0
+  for s, exposure in @study.exposures {
+    limit = @study.house.protected[s].limit.units
+    peak = rules.peak(exposure, layout)
+    if is_ruled_out(peak.heat, limit, to_beat) {
+      @watched.push(Watch {
+        limit,
+        readings: exposure.readings.map(gauges => gauges.at(peak.gauge)),
+      })
+
+      return none
+    }
+
+    strain = max(strain, share(peak.heat, limit))
+  }
+
+  if strain < to_beat { strain } else { none }
+}
+
+fn is_ruled_out(heat: Int, limit: Int, to_beat: F64) -> Bool {
+  heat > limit or share(heat, limit) >= to_beat
+}
+
+// Keeps a layout if it's safe, and none that's kept is as cheap and as good.
+fn Search.offer(edit self, layout: [Size], watts: Int, shortfall: Int) {
+  rival = @best[@best.partition_point(found => found.watts <= watts) - 1]
+  is_tie = rival.watts == watts and rival.shortfall == shortfall
+  if rival.shortfall <= shortfall and not is_tie { return }
+
+  to_beat = if is_tie { rival.strain } else { F64.infinity() }
+  strain = @strain(layout, to_beat) else return
+  @best.retain(found => found.watts < watts or found.shortfall < shortfall)
+  position = @best.partition_point(found => found.watts < watts)
+  @best.insert(position, Found { layout: layout.sorted(), watts, shortfall, strain })
+}
+
+// Returns the candidates that would help this layout and may be safe in it, best value first.
+fn Search.choices(
+  edit self,
+  layout: [Size],
+  watts: Int,
+  need: [u16],
+  candidates: [Choice],
+) -> List<Choice> {
+  @trials_left -= candidates.size
+  var choices = candidates.filter(choice => {
+    watts + choice.watts <= @study.house.supply_watts
+      and layout.all(f => @study.fittings[f].mount != choice.mount)
+  })
+
+  for watch in @watched {
+    if choices.is_empty() { break }
+    headroom = watch.limit - watch.heat(layout)
+    choices.retain(choice => watch.readings[choice.fitting] <= headroom)
+  }
+
+  for edit choice in choices { choice.gain = gain_from(need, @warmth[choice.fitting]) }
+  choices.retain(choice => choice.gain > 0)
+  choices.sort_with((a, b) => a.gain * b.watts > b.gain * a.watts)
+  choices
+}
+
+// Returns false if nothing that adds some of these choices to a layout could be kept.
+//
+// It supposes that gains add up and that part of a heater can be bought. A second choice at a mount
+// counts only for what it gains beyond the first. For each kept layout, it then asks whether that's
+// enough to match it, with fewer watts than the next one takes.
+fn Search.has_hope(self, watts: Int, shortfall: Int, choices: [Choice]) -> Bool {
+  var counted = List.filled(@study.house.mounts.size, 0), next = 0, spent = watts, gained = 0
+  for i, rival in @best {
+    budget = if @best.get(i + 1) is some(dearer) {
+      dearer.watts - @watt_step
+    } else if rival.shortfall == 0 {
+      rival.watts
+    } else {
+      @study.house.supply_watts
+    }
+
+    if budget <= watts { continue }
+    var partial = 0
+    while choices.get(next) is some(choice) {
+      extra = max(choice.gain - counted[choice.mount], 0)
+      price = extra * choice.watts / choice.gain
+      if spent + price > budget {
+        partial = ((budget - spent) * choice.gain).ceil_div(choice.watts)
+        break
+      }
+
+      counted[choice.mount] += extra
+      gained += extra
+      spent += price
+      next += 1
+    }
+
+    if shortfall - gained - partial <= rival.shortfall { return true }
+  }
+
+  false
+}
+
+// Offers the layouts that add some of the candidates to this one. Passing over the best choice
+// that's left takes one of the `detours`.
+fn Search.explore(
+  edit self,
+  edit layout: Layout,
+  watts: Int,
+  shortfall: Int,
+  need: [u16],
+  candidates: [Choice],
+  detours: Int,
+) {
+  choices = @choices(layout, watts, need, candidates)
+  for i, choice in choices {
+    if not @has_hope(watts, shortfall, choices[i..]) { return }
+    if i > detours or @trials_left < 0 {
+      @is_complete = false
+      return
+    }
+
+    layout.push(choice.fitting)
+    (more_watts, less_short) = (watts + choice.watts, shortfall - choice.gain)
+    @offer(layout, more_watts, less_short)
+    left = still_needed(need, @warmth[choice.fitting])
+    @explore(edit layout, more_watts, less_short, left, choices[i + 1..], detours - i)
+    _ = layout.pop()
+  }
+}
+
+// Each layout is cheaper and cooler than the one before, and none is worse than one that's `known`.
+// A trial is one heater that's considered for one layout.
+pub fn propose(study: Study, known: [Layout], max_trials: Size) -> Outcome {
+  target = study.house.sleeping.target.units
+  need = List.filled(study.sleeping.size, u16(target))
+  shortfall = target * need.size
+  candidates = List.filled_by(study.fittings.size, f => {
+    Choice { fitting: f, mount: study.fittings[f].mount, watts: rules.watts(study, [f]), gain: 0 }
+  })
+
+  var watt_step = 0
+  for choice in candidates { watt_step = watt_step.gcd(choice.watts) }
+
+  var search = Search {
+    study,
+    warmth: study.floors.map(floor => study.sleeping.map(patch => u16(min(floor[patch], target)))),
+    watt_step,
+    best: [Found { layout: [], watts: 0, shortfall, strain: 0.0 }],
+    trials_left: max_trials,
+  }
+
+  // The committee's own layouts go in first, so that even a short search does as well as they do.
+  for layout in study.house.layouts.map(proposal => study.layout_of(proposal)) + known {
+    search.offer(layout, rules.watts(study, layout), study.shortfall(layout))
+  }
+
+  // Narrow rounds come first. They find good layouts early, which lets later rounds skip more, and
+  // leaves a good answer if the trials run out.
+  var layout = Layout(), detours = 0
+  loop {
+    search.is_complete = true
+    search.explore(edit layout, 0, shortfall, need, candidates, detours)
+    if search.is_complete or search.trials_left < 0 { break }
+    detours = detours * 2 + 1
+  }
+
+  Outcome {
+    layouts: search.best[1..].map(found => found.layout).reversed(),
+    is_complete: search.is_complete,
+  }
+}

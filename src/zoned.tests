@@ -1,0 +1,33 @@
+import ./samples { any_study, best_scores_of_all, score }
+
+// Small zones make these few mounts take the paths that a large house does.
+test "for every number of watts, it finds what trying every layout finds" (seed: u32) {
+  var rng = random.new(seed)
+  for scale in [2, 5, 30_000] {
+    mount_count = rng.below(7)
+    study = any_study(edit rng, mount_count, scale)
+    best = best_scores_of_all(study)
+    for max_arrangements in [1, 16] {
+      var search = Search(study, Zones(study, max_arrangements)), budget = study.house.supply_watts
+      for expected in best {
+        expect search.find_warmest(budget, 1_000_000)
+        expect score(study, search.best.layout) == expected
+        budget = expected.0 - 1
+      }
+    }
+  }
+}
+
+test "so it does with watts that have no common step, and more gauges than are watched together" (
+  seed: u32,
+) {
+  var rng = random.new(seed)
+  var study = any_study(edit rng, 5, 1000)
+  for edit heater in study.house.heaters { heater.watts += rng.below(100) }
+  var search = Search(study, Zones(study, 4))
+  for gauge in 0..40 { search.watched.add(search.zones, (9, gauge), 1, _ => 0) }
+
+  expect search.find_warmest(study.house.supply_watts, 1_000_000)
+  expect score(study, search.best.layout)
+    == (best_scores_of_all(study).first() else score(study, []))
+}
