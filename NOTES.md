@@ -16,8 +16,9 @@
 
 ## Other rules that a user would notice
 - One layout is warmer than another if the sleeping patches' shortfalls below the target add up to less. Heat above the target earns nothing, and guests have no upper limit.
-- Of equally warm layouts the cheaper wins, and then the one whose most exposed surface gets the smaller share of its limit.
+- Of equally warm layouts the cheaper wins, and then the one whose most exposed surface gets the smaller share of its limit. If that ties too, as mirror images can, either may be shown, but the same file always gives the same report.
 - Each alternative that's shown is the warmest that costs at least a tenth less than the one before.
+- `--effort` limits each of two searches. If both are cut short, the report has the best that either found.
 - If no safe layout reaches the target, the warmest is still recommended, the report says so, and the exit code is 0.
 - A layout may use exactly the supply, and reach exactly a limit. Each heater's heat is rounded to 0.01 W/m², up at a protected surface and down on the floor.
 - A layout of the committee's own that's empty, uses a heater where it isn't allowed or exceeds the supply is a mistake in the file. One that breaks a limit is shown and flagged.

@@ -14,7 +14,7 @@ Layout 3          8,700   90.9%    16.93  38.92   $25.06  $1,503.36  safe, and c
 Four big strips   7,200   81.1%     7.05  37.27   $20.74  $1,244.16  your own, and OVER A LIMIT
 ```
 
-- `compare` shows three layouts, or `--layouts N`, and any of the committee's own. [test/small.out](test/small.out) is a whole report. With more than about 15 mounting places the search may be cut short. The report then says so, and `--effort 500` searches ten times as long.
+- `compare` shows three layouts, or `--layouts N`, and any of the committee's own. [test/small.out](test/small.out) is a whole report. With more than about 25 mounting places the search may be cut short. The report then says so, and `--effort 500` searches ten times as long.
 - `check` repeats the radiant exchange by a slow, plain calculation. **The tolerance is 0.1% of each total, plus 0.001 W/m² for each radiant kilowatt.**
 
 The exit code is 1 if no layout can be recommended or the check fails, 2 for a bad file or option, and 3 if output was lost.
@@ -42,7 +42,12 @@ Heaters and surfaces spread heat by the cosine law, so a heater with a focusing 
 
 A surface's peak is a ceiling for all of it, with a small margin for the heat between the points where it's calculated.
 
-On four cores, the example (6,640 patches, 15 mounts) takes 1 s to compare and 19 s to check. At 31,480 patches, comparing takes 7 s and over 4 GB, and a check needs 8 GB.
+## Speed
+On four cores with AVX-512, the example (6,640 patches, 15 mounts) takes 0.06 s to compare and 19 s to check. [examples/large.json](examples/large.json) (30,650 patches, 22 mounts, 70 surfaces) takes about 0.22 s and 55 MB to compare, or 0.35 s with AVX2. A check at that size needs 8 GB.
+
+- **Between patches,** every pair is exchanged with its own view factor, but no matrix is kept. The room's symmetry leaves a quarter of the pairs (src/quarter.stet). Those on the floor, side walls and roof repeat along the house, and are summed as waves (src/lengthwise.stet). The gables' are worked out as they're needed (src/gables.stet).
+- **At a protected surface,** the heat that distant patches reflect is interpolated, well within the tolerance (src/probes.stet). `check` covers this too.
+- **The search** groups neighbouring mounts into zones, and rules out ways of filling each (src/branch.stet). A second search, which adds a heater at a time, takes the houses that suit it and any that the first can't finish.
 
 ## What's proved, and what's tested
 **Proved**
@@ -55,5 +60,6 @@ On four cores, the example (6,640 patches, 15 mounts) takes 1 s to compare and 1
 **Only tested**
 - The heat itself. The SIMD totals are compared with the plain calculation's in generated rooms, and the plain one with published formulas. In a sample room, the heat absorbed is within 1% of the heat radiated.
 - That the ceiling covers the heat between the calculated points.
-- That a complete search finds the best layouts. It's compared with trying every one, in small generated cases.
+- Packing the calculated heat into the form that the safety check reads.
+- That a complete search finds the best layouts. Both searches are compared with trying every one, in small generated cases, and with each other in larger ones.
 - Reading the file, placing surfaces in the room, and printing the report.

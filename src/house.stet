@@ -8,7 +8,7 @@ import ./surface { Span, Surface }
 import ./tariff { Tariff }
 import ./units { Name, Target, Watts }
 
-// The view factors between this many patches take 4 GB.
+// The plain calculation's view factors between this many patches take 8 GB.
 const max_patches = 32_000
 
 // The least distance from a heater to any surface, in metres. The heat from a point emitter has no

@@ -1,5 +1,5 @@
 #!/bin/sh
-# Runs the example house with nearly the most patches that are allowed, which takes about 4 GB.
+# Runs the example house with nearly the most patches that are allowed.
 set -eu
 house="$(dirname "$0")/../examples/wharenui.json"
 
