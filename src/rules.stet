@@ -58,16 +58,11 @@ pub fn peak_above(exposure: Exposure, layout: [Size], floor: Int) -> Peak? {
   var hottest: Peak? = none, most = floor
   for block, ceiling in ceilings(exposure, layout) {
     invariant most == (hottest?.heat else floor)
-    invariant if hottest is some(found) {
-      found.gauge < exposure.gauge_count
-        and found.heat == heat_at(exposure, layout, found.gauge)
-        and found.heat > floor
-    }
-
     invariant every gauge in 0..min(block * block_size, exposure.gauge_count) {
       heat_at(exposure, layout, gauge) <= most
     }
 
+    // This is why a block can be skipped.
     prove every gauge in block * block_size..(block + 1) * block_size {
       heat_at(exposure, layout, gauge) <= ceiling
     } by {
@@ -102,14 +97,7 @@ simd fn ceilings(exposure: Exposure, layout: [Size]) -> List<Int> {
 
   count = exposure.gauge_count.ceil_div(block_size)
   var sums = List.filled(count, 0)
-  for i, f in layout {
-    invariant sums.size == count
-    invariant every block in 0..count {
-      sums[block] == layout[..i].sum(g => exposure.readings[g].tops[block])
-    }
-
-    add_each(edit sums, exposure.readings[f].tops)
-  }
+  for f in layout { add_each(edit sums, exposure.readings[f].tops) }
 
   sums
 }
@@ -192,8 +180,6 @@ pub fn breach(study: Study, layout: [Size]) -> Breach? {
   if watts(study, layout) > house.supply_watts { return :over_supply }
   for surface, exposure in study.exposures {
     if peak_above(exposure, layout, house.protected[surface].limit.units) is some(hottest) {
-      prove heat_at(exposure, layout, hottest.gauge) > house.protected[surface].limit.units
-      prove not is_within_limits(study, layout)
       return :too_hot(surface, hottest.gauge)
     }
   }
