@@ -43,7 +43,7 @@ Heaters and surfaces spread heat by the cosine law, so a heater with a focusing 
 A surface's peak is a ceiling for all of it, with a small margin for the heat between the points where it's calculated.
 
 ## Speed
-On four cores with AVX-512, the example (6,640 patches, 15 mounts) takes 0.06 s to compare and 19 s to check. [examples/large.json](examples/large.json) (30,650 patches, 22 mounts, 70 surfaces) takes about 0.22 s and 55 MB to compare, or 0.35 s with AVX2. A check at that size needs 8 GB.
+On four cores with AVX-512, the example (6,640 patches, 15 mounts) takes 0.07 s to compare and about 25 s to check. [examples/large.json](examples/large.json) (30,650 patches, 22 mounts, 70 surfaces) takes about 0.25 s and 55 MB to compare, or 0.4 s with AVX2. A check at that size needs 8 GB.
 
 - **Between patches,** every pair is exchanged with its own view factor, but no matrix is kept. The room's symmetry leaves a quarter of the pairs (src/quarter.stet). Those on the floor, side walls and roof repeat along the house, and are summed as waves (src/lengthwise.stet). The gables' are worked out as they're needed (src/gables.stet).
 - **At a protected surface,** the heat that distant patches reflect is interpolated, well within the tolerance (src/probes.stet). `check` covers this too.
