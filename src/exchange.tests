@@ -50,6 +50,37 @@ test "they match in the darkest room, and in the brightest" {
   expect_plain_totals(any_scene(edit rng, room, 1.0, 2))
 }
 
+// Returns a scene in which a lamp shines up at the roof, with one probe.
+fn probing(room: Room, patch_size: F64, probe: Element) -> Scene {
+  lamp = Element { at: Vec(room.width / 2.0, 0.5, probe.at.z - 0.5), normal: Vec(0.0, 0.0, 1.0) }
+  Scene { room, patch_size, sources: [Source { emitters: [lamp] }], probes: [[probe]] }
+}
+
+// The patch that fills the probe's view rises only 0.08 mm above the plane of the beam's side.
+test "they match on the side of a beam, just below where a very steep roof cuts it" {
+  room = Room { ..hall, width: 1.0, length: 1.0, wall_height: 1.0, ridge_height: 61.0 }
+  probe = Element { at: Vec(0.25008, 0.5, 31.005), normal: Vec(-1.0, 0.0, 0.0) }
+  expect_plain_totals(probing(room, 31.0, probe))
+}
+
+test "they match on the side of a post, however narrow its gap to a wall" {
+  gap = each(0.0, 1e-12, 1e-8, 1e-6, 5e-5, 1e-4, 2e-4, 0.01)
+  probe = Element { at: Vec(hall.width - gap, 3.3, 1.5), normal: Vec(1.0, 0.0, 0.0) }
+  expect_plain_totals(probing(hall, 3.0, probe))
+}
+
+test "they match at a patch of which a lamp lights only a sliver" {
+  room = Room { ..hall, width: 1.0, length: 1.0, wall_height: 1.0, ridge_height: 1.0 }
+  black = Room { ..room, reflectance: Reflectances { floor: 0.0, walls: 0.0, roof: 0.0 } }
+  lamp = Element { at: Vec(0.05, 0.55, 0.50009), normal: Vec(0.0, 0.0, -1.0) }
+  expect_plain_totals(Scene {
+    room: black,
+    patch_size: 0.25,
+    sources: [Source { emitters: [lamp] }],
+    probes: [],
+  })
+}
+
 test "the room absorbs what a heater radiates, to within 1%" {
   normal = each(Vec(0.0, 0.0, -1.0), Vec(-1.0, 0.0, 0.0), Vec(0.0, 0.6, 0.8))
   patches = hall.patches(0.5)

@@ -11,7 +11,7 @@ import ./curves { Nodes, chebyshev, max_nodes }
 import ./geometry { Element, Quad, Vec }
 import ./quarter { images }
 import ./rows { Heat, Row, gather_groups, lanes, row_count, row_of, zeros }
-import ./view { Viewers, horizon }
+import ./view { Viewers, flush, horizon }
 
 // Heat is far from a rectangle if it comes from this many times the longer side away.
 const far_enough = 1.0
@@ -125,15 +125,13 @@ fn Sorting.add_cluster(edit self, number: Size) {
   reflections = @reflections
   cluster = reflections.clusters[number]
   (lowest, highest) = @heights(cluster.quad)
-  if highest <= F64(horizon) { return }
+  if highest < flush { return }
 
   is_whole = lowest >= -F64(horizon)
   distance = cluster.bounds.distance(@bounds)
   if cluster.children.is_empty() {
     for patch in reflections.patches_of(cluster) {
-      if not is_whole and @heights(reflections.quarter.patches[patch].quad).1 <= F64(horizon) {
-        continue
-      }
+      if not is_whole and @heights(reflections.quarter.patches[patch].quad).1 < flush { continue }
 
       if distance >= @reach { @far.patches.push(patch) } else { @add_patch(patch) }
     }

@@ -10,9 +10,12 @@ import cpu/simd512
 import ./geometry { Element, Quad, Vec }
 import ./rows { Row, lanes, row_of, zeros }
 
-// A corner that's this close to an element's horizon, in metres, counts as lying on it. That's
-// more than rounding can move a corner in the largest room.
+// A 32-bit float can't be trusted to say which side of an element's horizon a corner is on, if it's
+// this close, in metres. That's more than rounding can move a corner in the largest room.
 pub const horizon = F32(1e-4)
+
+// In 64-bit floats, a point that's this close to a plane lies in it.
+pub const flush = 1e-9
 
 // A point or a direction in each lane.
 pub data Points { x: Row, y: Row, z: Row }
@@ -123,9 +126,10 @@ simd fn clipped_outline(corners: [Points; 4], normal: Points) -> Outline {
 }
 
 // Returns each lane's view factor, given the offsets of its patch's corners. A few patches are too
-// near for the series, and `exact` gives theirs.
+// near for the series, or barely reach the horizon, and `exact` gives theirs. One that barely
+// reaches it can't be left out, since across a narrow gap it fills the whole view.
 inline fn views(corners: [Points; 4], normal: Points, exact: fn(Int) -> F64) -> Row {
-  var lowest = zeros, highest = zeros
+  var lowest = zeros, highest = [-horizon; lanes]
   for corner in 0..4 {
     height = corners[corner].dot(normal)
     for k in 0..lanes {
@@ -135,12 +139,13 @@ inline fn views(corners: [Points; 4], normal: Points, exact: fn(Int) -> F64) -> 
   }
 
   visible = masks.bitmask_x16(k => highest[k] > horizon)
-  if visible == 0 { return zeros }
+  grazing = masks.bitmask_x16(k => highest[k] > -horizon) & ~visible
+  if visible | grazing == 0 { return zeros }
 
   var outline = Outline {}
   if visible & masks.bitmask_x16(k => lowest[k] < -horizon) != 0 {
     outline = clipped_outline([corners[0], corners[1], corners[2], corners[3]], normal)
-  } else {
+  } else if visible != 0 {
     for corner in 0..4 {
       outline.add_edge(corners[corner], corners[(corner + 1) % 4], normal)
     }
@@ -151,7 +156,7 @@ inline fn views(corners: [Points; 4], normal: Points, exact: fn(Int) -> F64) -> 
     shares[k] = if highest[k] > horizon { outline.total[k] * F32(1.0 / tau) } else { 0.0 }
   }
 
-  var awkward = visible & masks.bitmask_x16(k => outline.widest[k] > 1.0)
+  var awkward = grazing | (visible & masks.bitmask_x16(k => outline.widest[k] > 1.0))
   while awkward != 0 {
     lane = awkward.trailing_zeros()
     share = F32(exact(lane))
@@ -241,8 +246,14 @@ fn edge_term(a: Vec, b: Vec, normal: Vec) -> F64 {
   if sine == 0.0 { 0.0 } else { axis.dot(normal) * sine.atan2(a.dot(b)) / sine }
 }
 
-// Returns the view factor of any one patch, however near.
+// Returns the view factor of any one patch, however near. From behind it's negative, as the vector
+// code's is, so that it stays smooth for a grid of nodes that reaches outside the room.
 fn clipped_view(from: Element, quad: Quad) -> F64 {
+  if quad.corners.all(corner => corner.minus(from.at).dot(from.normal) < flush) { return 0.0 }
+
+  // An element doesn't see the patch that it lies on, even if rounding has tilted it.
+  if from.at.minus(quad.corners[0]).dot(quad.centre().normal).abs() < 1e-12 { return 0.0 }
+
   var total = 0.0, sets = Vec(0.0, 0.0, 0.0), rises = Vec(0.0, 0.0, 0.0)
   for corner in 0..4 {
     (a, b) = (quad.corners[corner].minus(from.at), quad.corners[(corner + 1) % 4].minus(from.at))
@@ -258,6 +269,5 @@ fn clipped_view(from: Element, quad: Quad) -> F64 {
     }
   }
 
-  is_visible = quad.corners.any(corner => corner.minus(from.at).dot(from.normal) > horizon)
-  if is_visible { -(total + edge_term(sets, rises, from.normal)) / tau } else { 0.0 }
+  -(total + edge_term(sets, rises, from.normal)) / tau
 }

@@ -44,3 +44,10 @@ test "sixteen elements that look at one patch each get the plain view" (seed: u3
     }
   }
 }
+
+test "the view from behind a patch is the negative of that from in front, however near" {
+  quad = Quad(Vec(0.0, 0.0, 0.0), Vec(1.0, 0.0, 0.0), Vec(1.0, 1.0, 0.0), Vec(0.0, 1.0, 0.0))
+  (x, normal) = (each(-0.01, -3.0), Vec(1.0, 0.0, 0.0))
+  shares = Viewers([0.1, -0.1].map(z => Element { at: Vec(x, 0.5, z), normal })).view_of(quad)
+  expect shares[0] > 0.0 and shares[1].is_near(-shares[0], 1e-7)
+}
