@@ -5,12 +5,19 @@
 // the heat at its point, plus the most that the heat can bulge between it and its neighbours. The
 // heat at any point is then at most a blend of the four readings around it. The blend is the same
 // for every heater, so the highest total of the readings is a ceiling for any layout.
+//
+// The bulge of direct heat is derived. The allowances for reflected heat are only tested.
 import masks
 import math { pi }
+import cpu/simd512
 import ./clusters { Bounds }
+import ./exchange { absolute_tolerance, relative_tolerance }
 import ./geometry { Element, Quad, Vec }
-import ./rows { Row, add_scaled, lanes, row_of, zeros }
+import ./room { Room }
+import ./rows { Heat, Row, add_scaled, lanes, row_of, zeros }
 import ./scene { Source }
+import ./seams { Seams }
+import ./spots { Spot }
 
 const side = 4
 pub const gauges_per_tile = side * side
@@ -23,14 +30,15 @@ const sharpness = 0.15
 const rounding_allowance = 1.0002
 
 // Reflected heat is measured at four probes, which are this share of the way in from a tile's
-// edges. A probe on an edge could lie in the plane of the floor or a wall, and so see nothing of
-// it.
+// edges. A tile that's near another face of the room has more (spots.stet).
 const probe_inset = 0.2
-pub const probes_per_tile = 4
+const inner_probes = 4
 
-// Reflected heat comes from the whole room and changes gently. This allows for its bulge between
-// probes. It's a margin that's tested, where the one for direct heat is derived.
+// These allow for the reflected heat's bulge between probes. Heat that changes fast also bends
+// fast: if it grows exponentially, and the four probes spread over a share s of it, their slope
+// falls short at an edge by about 0.22 s² of it.
 const reflection_allowance = 1.02
+const bend_allowance = 0.5
 
 // Returns, for each gauge, its blend of four values that are this far in from a tile's corners.
 // They go round the tile in the order of a quad's corners.
@@ -52,6 +60,16 @@ fn blend(gauge: Int, inset: F64, is_far: Bool) -> F64 {
 const corner_blends = blends(0.0)
 const probe_blends = blends(probe_inset)
 
+// The probe at a spot. `gauges` has a bit for each corner of each cell that the spot touches.
+data SpotProbe { at: Vec, gauges: u16 }
+
+fn SpotProbe.new(quad: Quad, spot: Spot) -> SpotProbe {
+  gauges = masks.bitmask_x16(k => is_beside(k % side, spot.u) & is_beside(k / side, spot.v))
+  SpotProbe { at: spot.on(quad), gauges }
+}
+
+fn is_beside(gauge: Int, share: F64) -> Bool { (share * F64(side - 1) - F64(gauge)).abs() < 1.001 }
+
 pub type Tile {
   pub readonly quad: Quad,
   pub readonly centre: Element,
@@ -62,9 +80,10 @@ pub type Tile {
   z: Row,
   // Each cell of the grid fits in a circle of this diameter.
   spacing: F32,
+  spot_probes: List<SpotProbe>,
 }
 
-simd fn Tile.new(quad: Quad) -> Tile {
+simd fn Tile.new(quad: Quad, take spot_probes: List<SpotProbe>) -> Tile {
   centre = quad.centre()
   var x = zeros, y = zeros, z = zeros
   for c in 0..4 {
@@ -86,23 +105,30 @@ simd fn Tile.new(quad: Quad) -> Tile {
     }
   }
 
-  Tile { quad, centre, area: quad.area(), x, y, z, spacing: 2.0 * squared.sqrt() }
+  Tile { quad, centre, area: quad.area(), x, y, z, spacing: 2.0 * squared.sqrt(), spot_probes }
 }
 
-// Covers the faces with tiles of at most `largest` metres each way.
-pub fn tiles(faces: [Quad], largest: F64, emitters: [Vec]) -> List<Tile> {
+fn probes_near(seams: Seams, quad: Quad) -> List<SpotProbe> {
+  chosen = spots.choose(quad, side - 1, seams)
+  if chosen.is_empty() { return [] }
+  inner = spots.inset(quad)
+  chosen.map(spot => SpotProbe(inner, spot))
+}
+
+// Covers the faces with tiles that are no larger than the room's patches may be.
+pub fn tiles(faces: [Quad], room: Room, patch_size: F64, emitters: [Vec]) -> List<Tile> {
   var done = List<Tile>()
   for face in reverse faces {
     // No emitter that's farther than this can make a tile too large.
-    (bounds, reach) = (Bounds.around(face.corners), 1.01 * largest / sharpness)
+    (bounds, reach) = (Bounds.around(face.corners), 1.01 * patch_size / sharpness)
     near = emitters.filter(at => bounds.distance(Bounds { low: at, high: at }) <= reach)
-    cover(face.pieces(largest), near, edit done)
+    cover(face.pieces(patch_size), near, Seams(room, patch_size, face), edit done)
   }
 
   done
 }
 
-fn cover(take pieces: List<Quad>, emitters: [Vec], edit done: List<Tile>) {
+fn cover(take pieces: List<Quad>, emitters: [Vec], seams: Seams, edit done: List<Tile>) {
   var waiting = pieces
   while waiting.pop() is some(quad) {
     middle = quad.point(0.5, 0.5)
@@ -117,7 +143,7 @@ fn cover(take pieces: List<Quad>, emitters: [Vec], edit done: List<Tile>) {
 
     (wide, high) = quad.extent()
     if max(wide, high) <= sharpness * nearest {
-      done.push(Tile(quad))
+      done.push(Tile(quad, probes_near(seams, quad)))
     } else {
       waiting.append(if wide > high { quad.split(2, 1) } else { quad.split(1, 2) })
     }
@@ -219,7 +245,7 @@ pub inline fn Tile.direct(self, emitters: Emitters) -> Row {
   sums
 }
 
-// The probes go round the tile as its corners do.
+// A tile's inner probes go round it as its corners do, and those at its spots follow.
 pub fn probes(covering: [Tile]) -> List<Element> {
   (near, far) = (probe_inset, 1.0 - probe_inset)
   var all = List<Element>()
@@ -227,16 +253,18 @@ pub fn probes(covering: [Tile]) -> List<Element> {
     for (u, v) in [(near, near), (far, near), (far, far), (near, far)] {
       all.push(Element { ..tile.centre, at: tile.quad.point(u, v) })
     }
+
+    for probe in tile.spot_probes { all.push(Element { ..tile.centre, at: probe.at }) }
   }
 
   all
 }
 
-// Returns each gauge's reading of reflected heat, by carrying the slope between a tile's probes out
-// to its edges. No gauge reads less than the lowest probe, so a steep slope can't go below zero.
-pub inline fn reflected(at_probes: [F32; probes_per_tile]) -> Row {
+// Returns each gauge's estimate of reflected heat, by carrying the slope between the inner probes
+// out to the edges. None is less than the lowest probe, so a steep slope can't go below zero.
+inline fn reflected(at_probes: [F32; inner_probes]) -> Row {
   var heat = zeros, lowest = at_probes[0]
-  for p in 0..probes_per_tile {
+  for p in 0..inner_probes {
     add_scaled(edit heat, probe_blends[p], at_probes[p])
     lowest = if at_probes[p] < lowest { at_probes[p] } else { lowest }
   }
@@ -246,4 +274,90 @@ pub inline fn reflected(at_probes: [F32; probes_per_tile]) -> Row {
   }
 
   heat
+}
+
+// Returns, for each source, the most that's measured in the cells around each gauge. `at_spots` has
+// every group's heat at each of the tile's spots.
+simd fn Tile.highest_around(self, at_spots: [Heat], groups: Size) -> List<Row> {
+  simd512.enable()
+  var rows = List.filled(groups * lanes, zeros)
+  for g in 0..groups {
+    var highest = [zeros; gauges_per_tile]
+    for i, probe in @spot_probes {
+      heat = at_spots[i * groups + g]
+      var gauges = probe.gauges
+      while gauges != 0 {
+        edit most = highest[gauges.trailing_zeros()]
+        gauges &= gauges - 1
+        for k in 0..lanes {
+          most[k] = if heat[k] > most[k] { heat[k] } else { most[k] }
+        }
+      }
+    }
+
+    for source, edit row in rows.chunk(g, lanes) {
+      for k in 0..gauges_per_tile { row[k] = highest[k][source] }
+    }
+  }
+
+  rows
+}
+
+// The reflected heat that was measured over some tiles.
+pub type Measured {
+  groups: Size,
+  at_probes: List<Heat>,
+  // For each tile, where its heat starts, and its `highest_around` if it has spots.
+  starts: List<Int>,
+  highest: List<List<Row>>,
+}
+
+// `at_probes` has every group's heat at each of the tiles' `probes`.
+pub fn Measured.new(covering: [Tile], take at_probes: List<Heat>, groups: Size) -> Measured {
+  var starts = List<Int>(), highest = List<List<Row>>(), start = 0
+  for tile in covering {
+    at_spots = at_probes[start + inner_probes * groups..][..tile.spot_probes.size * groups]
+    highest.push(if at_spots.is_empty() { [] } else { tile.highest_around(at_spots, groups) })
+    starts.push(start)
+    start += inner_probes * groups + at_spots.size
+  }
+
+  Measured { groups, at_probes, starts, highest }
+}
+
+// Every doubt counts against the heater, so a measurement gets the whole tolerance.
+inline fn at_most(heat: F32) -> F32 {
+  heat.mul_add(F32(1.0 + relative_tolerance), F32(absolute_tolerance))
+}
+
+inline fn bend(at_probes: [F32; inner_probes]) -> F32 {
+  var lowest = at_probes[0], highest = at_probes[0]
+  for heat in at_probes {
+    lowest = if heat < lowest { heat } else { lowest }
+    highest = if heat > highest { heat } else { highest }
+  }
+
+  spread = highest - lowest
+  if highest > 0.0 { bend_allowance * spread * spread / highest } else { 0.0 }
+}
+
+// The reflected heat at each of a tile's gauges, and a ceiling that covers the cells around it too.
+pub data Reflected { estimate: Row, ceiling: Row }
+
+pub inline fn Measured.at_gauges(self, tile: Size, source: Size) -> Reflected {
+  var inner = [F32(0); inner_probes], ceiling = zeros
+  for p in 0..inner_probes {
+    inner[p] = at_most(@at_probes[@starts[tile] + p * @groups + source / lanes][source % lanes])
+  }
+
+  estimate = reflected(inner)
+  if @highest[tile].is_empty() {
+    extra = bend(inner)
+    for k in 0..lanes { ceiling[k] = estimate[k] + extra }
+  } else {
+    highest = @highest[tile][source]
+    for k in 0..lanes { ceiling[k] = at_most(highest[k]) * reflection_allowance }
+  }
+
+  Reflected { estimate, ceiling }
 }

@@ -1,11 +1,11 @@
 import random
-import ./samples { between, direct_heat }
+import ./samples { between, direct_heat, hall }
 
 // A panel on the left wall, with a sloping top.
 const panel = Quad(Vec(0.0, 0.0, 0.0), Vec(0.0, 1.0, 0.0), Vec(0.0, 1.0, 0.4), Vec(0.0, 0.0, 1.0))
 
 fn panel_tiles(sources: [Source]) -> List<Tile> {
-  tiles([panel], 1.0, sources.flat_map(source => source.emitters.map(emitter => emitter.at)))
+  tiles([panel], hall, 1.0, sources.flat_map(source => source.emitters.map(emitter => emitter.at)))
 }
 
 fn ceiling(tile: Tile, sources: [Source]) -> F64 {

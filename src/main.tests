@@ -37,6 +37,23 @@ test "if no heater is safe, none is recommended" with scenarios {
   })
 }
 
+const drawn_file: [u8] = embed "../test/drawn.json"
+
+// The panel ends 1 cm past a seam of the floor, beyond which the floor is brighter.
+test "a panel's peak covers its own bottom corner" with scenarios {
+  set_time_limit(120s)
+  input = drawn_file.utf8_lossy()
+    .replace(`"protected"`, `"layouts": [{"name": "Ours", "heaters": {"m0": "h0"}}], "protected"`)
+  with_tool(() => {
+    result = run_command("compare -", input: input)
+    expect result.exit_code == 1 and not result.stdout.contains("recommended")
+    expect result.stdout.lines().last_items(2) == [
+      "     Panel              3.80  10.11    9.90      103%  OVER",
+      "     Its corner         9.97  10.02  900.00        2%",
+    ]
+  })
+}
+
 test "the committee's own layout is compared, and flagged if it's too hot" with scenarios {
   with_tool(() => {
     safe = run_command("compare -", input: small_file_proposing(`"side": "lamp"`)).stdout

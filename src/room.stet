@@ -33,7 +33,7 @@ pub fn Room.floor(self) -> Quad {
 
 // Returns the floor, and then the other faces. Each gable wall is two faces, which meet below the
 // ridge.
-fn Room.faces(self) -> List<Patch> {
+pub fn Room.faces(self) -> List<Patch> {
   back = Vec(0.0, @length, 0.0)
   (corner, middle) = (Vec(0.0, 0.0, 0.0), Vec(@width / 2.0, 0.0, 0.0))
   (eave, ridge) = (Vec(0.0, 0.0, @wall_height), Vec(@width / 2.0, 0.0, @ridge_height))

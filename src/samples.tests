@@ -11,6 +11,7 @@ import ./quarter { Quarter }
 import ./room { Patch, Reflectances, Room }
 import ./rows { Heat, lanes, row_of }
 import ./scene { Source }
+import ./surface { Site, Span, Surface }
 
 // Each slope of its roof is 5 m from eave to ridge.
 pub const hall = Room {
@@ -48,6 +49,27 @@ pub fn any_element(edit rng: random.Rng, room: Room) -> Element {
     at = Vec(room.width * rng.float(), room.length * rng.float(), room.ridge_height * rng.float())
     normal = Vec(rng.float() - 0.5, rng.float() - 0.5, rng.float() - 0.5).unit()
     if room.clearance(at) >= 0.05 { return Element { at, normal } }
+  }
+}
+
+// Returns part of a length. Half are at one end of it, or a little short of one.
+fn any_span(edit rng: random.Rng, whole: F64) -> Span {
+  size = between(edit rng, 0.002, 0.7)
+  gap = if rng.below(2) == 0 { 0.0 } else { between(edit rng, -9.0, -1.3).exp() }
+  anywhere = between(edit rng, 0.0, whole - size)
+  start = [gap, whole - gap - size, anywhere, anywhere][rng.below(4)]
+  (start, min(start + size, whole))
+}
+
+// Returns a small surface, which is often at an edge of the room, or nearly.
+pub fn any_surface(edit rng: random.Rng, room: Room, on: Site) -> Surface {
+  loop {
+    var surface = Surface { name: on.name, on, limit: 1 }
+    height = if rng.below(2) == 0 { room.wall_height } else { room.ridge_height }
+    if on.has_across { surface.across = any_span(edit rng, room.width) }
+    if on.has_along { surface.along = any_span(edit rng, room.length) }
+    if on.has_up { surface.up = any_span(edit rng, height) }
+    if surface.fault(room) is none { return surface }
   }
 }
 

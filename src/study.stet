@@ -2,13 +2,12 @@
 // layout is a sum of these. All heat here is in hundredths of a W/m².
 import parallel
 import cpu/simd512
-import ./exchange { absolute_tolerance, relative_tolerance }
-import ./exposure { Emitters, Tile, gauges_per_tile, probes_per_tile }
+import ./exchange
+import ./exposure { Emitters, Measured, Tile, gauges_per_tile }
 import ./geometry { Vec }
 import ./house { House, Proposal }
 import ./probes
 import ./readings { Block, Readings, block_size, max_reading }
-import ./rows { Heat, lanes }
 import ./scene { Scene, Source }
 import ./surface { Surface }
 import ./units { Flux }
@@ -60,7 +59,7 @@ pub fn Model.new(house: House) -> Model {
 }
 
 fn Model.tiles(self, surface: Surface) -> List<Tile> {
-  exposure.tiles(surface.faces(@scene.room), @scene.patch_size, @emitters)
+  exposure.tiles(surface.faces(@scene.room), @scene.room, @scene.patch_size, @emitters)
 }
 
 // Returns the scene with the probes of each of these surfaces.
@@ -78,33 +77,25 @@ fn units_below(heat: F64) -> Int { -units_above(-heat) }
 
 const tiles_per_block = block_size / gauges_per_tile
 
-// Returns one heater's readings at a surface's gauges, and their mean by area. Every doubt counts
-// against the heater: the reflected heat gets the whole tolerance, and each reading is rounded up.
-// `at_probes` has every group's heat at each probe, and `source` says which is this heater's.
+// Returns one heater's readings at a surface's gauges, and its mean heat there. Both are rounded
+// up. `source` says which of the measured heat is this heater's.
 simd fn read_gauges(
   tiles: [Tile],
-  at_probes: [Heat],
+  measured: Measured,
   source: Size,
   emitters: Emitters,
   watts: F64,
 ) -> (Readings, Int) {
   simd512.enable()
-  groups = at_probes.size / (tiles.size * probes_per_tile)
   scale = F32(watts * units_per_watt)
   var readings = Readings(), powers = [0.0; gauges_per_tile], area = 0.0
   var block: Block = [0; block_size]
   for i, tile in tiles {
-    var measured = [F32(0); probes_per_tile]
-    for p in 0..probes_per_tile {
-      heat = at_probes[(i * probes_per_tile + p) * groups + source / lanes][source % lanes]
-      measured[p] = heat.mul_add(F32(1.0 + relative_tolerance), F32(absolute_tolerance))
-    }
-
-    (direct, reflected) = (tile.direct(emitters), exposure.reflected(measured))
+    (direct, reflected) = (tile.direct(emitters), measured.at_gauges(i, source))
     place = i % tiles_per_block * gauges_per_tile
     for k in 0..gauges_per_tile {
-      heat = direct[k] + reflected[k]
-      powers[k] = F64(heat).mul_add(tile.area, powers[k])
+      heat = direct[k] + reflected.ceiling[k]
+      powers[k] = F64(direct[k] + reflected.estimate[k]).mul_add(tile.area, powers[k])
 
       // No heat is out of this range, and one that wasn't finite would stop the mean below.
       block[place + k] = (heat * scale).ceil().to_int_clamped(0, max_reading)
@@ -148,8 +139,9 @@ pub fn Study.new(take house: House) -> Study {
   exposures = each_surface(house.protected, surface => {
     tiles = model.tiles(surface)
     at_probes = probes.measure(reflections, exposure.probes(tiles))
+    measured = Measured(tiles, at_probes, reflections.groups())
     results =
-      parallel.filled_by(watts.size, f => read_gauges(tiles, at_probes, f, heaters[f], watts[f]))
+      parallel.filled_by(watts.size, f => read_gauges(tiles, measured, f, heaters[f], watts[f]))
     means = results.map(result => result.1)
     var readings = List<Readings>()
     for (packed, _) in take results { readings.push(packed) }

@@ -1,9 +1,11 @@
 import random
-import ./geometry { Element, Vec }
+import ./geometry { Element, Quad, Vec }
+import ./house { Mount, Position }
 import ./plain
 import ./room { Reflectances }
 import ./rules
-import ./samples { direct_heat, small_house }
+import ./samples { any_element, any_room, any_surface, between, direct_heat, small_house }
+import ./surface { Site }
 
 test "there's a fitting for each heater that a mount allows, and for no other" {
   pairs = Model(small_house()).fittings.map(fitting => (fitting.mount, fitting.heater))
@@ -46,5 +48,63 @@ test "each surface's readings cover the plain calculation's heat, reflections in
         expect F64(study.exposures[s].means[f]).is_near(mean, mean * 0.05)
       }
     }
+  }
+}
+
+// Returns points all round a face's edge, which crowd toward its corners, and some within it.
+fn points_on(edit rng: random.Rng, face: Quad) -> List<Element> {
+  var places = List<(F64, F64)>()
+  for i in 0..6 {
+    for along in [between(edit rng, -1.0, 0.0).exp() / F64(4).powi(i), rng.float()] {
+      for edge in [1e-4, 1.0 - 1e-4] {
+        places.extend([(along, edge), (1.0 - along, edge), (edge, along), (edge, 1.0 - along)])
+      }
+
+      places.push((rng.float(), rng.float()))
+    }
+  }
+
+  places.map(((u, v)) => Element { ..face.centre(), at: face.point(u, v) })
+}
+
+// Returns a house with two lamps, which hang and point anywhere, and one protected surface.
+fn any_house(edit rng: random.Rng, on: Site) -> House {
+  room = any_room(edit rng)
+  surface = any_surface(edit rng, room, on)
+  var drawn = House { ..small_house(), room, mounts: [], protected: [surface] }
+  drawn.heaters[0].watts = 100_000  // So that rounding up to 0.01 W/m² hides nothing.
+  drawn.patch_size = between(edit rng, 0.5, 2.0)
+  while room.patch_count(drawn.patch_size) > 150 { drawn.patch_size *= 1.2 }
+  while drawn.mounts.size < 2 {
+    (at, aim) = (any_element(edit rng, room).at, any_element(edit rng, room).at)
+    if surface.crowds(room, at, 0.05) { continue }
+    drawn.mounts.push(Mount {
+      name: "m{drawn.mounts.size}",
+      at: Position { across: at.x, along: at.y, up: at.z },
+      aim: Position { across: aim.x, along: aim.y, up: aim.z },
+      heaters: ["lamp"],
+    })
+  }
+
+  drawn
+}
+
+test "a peak covers every point of its surface, right to the edges, with little to spare" {
+  set_time_limit(120s)
+  seed = each(0..140)
+  var rng = random.new(seed)
+  drawn = any_house(edit rng, Site.all[seed % Site.all.size])
+  (study, scene) = (Study(drawn), Model(drawn).scene)
+  points = drawn.protected[0].faces(drawn.room).flat_map(face => points_on(edit rng, face))
+  totals = plain.solve(Scene { ..scene, probes: [points] })
+  layouts: List<Layout> = [[0], [1], [0, 1]]
+  for layout in layouts {
+    var hottest = 0.0
+    for p, point in points {
+      per_watt = layout.sum(f => totals[f].probes[p] + direct_heat(scene.sources[f], point))
+      hottest = max(hottest, 100.0 * 80_000.0 * per_watt)
+    }
+
+    expect hottest <= F64(rules.peak(study.exposures[0], layout).heat) < hottest * 1.15 + 20.0
   }
 }
