@@ -40,6 +40,9 @@ const inner_probes = 4
 const reflection_allowance = 1.02
 const bend_allowance = 0.5
 
+// Spots are close enough together that even one bright patch needs no more for bending than this.
+const max_spot_bend = 0.08
+
 // Returns, for each gauge, its blend of four values that are this far in from a tile's corners.
 // They go round the tile in the order of a quad's corners.
 fn blends(inset: F64) -> List<Row> {
@@ -266,32 +269,49 @@ inline fn reflected(at_probes: [F32; inner_probes]) -> Row {
   var heat = zeros, lowest = at_probes[0]
   for p in 0..inner_probes {
     add_scaled(edit heat, probe_blends[p], at_probes[p])
-    lowest = if at_probes[p] < lowest { at_probes[p] } else { lowest }
+    lowest = lower(at_probes[p], lowest)
   }
 
-  for k in 0..lanes {
-    heat[k] = (if heat[k] > lowest { heat[k] } else { lowest }) * reflection_allowance
-  }
+  for k in 0..lanes { heat[k] = higher(heat[k], lowest) * reflection_allowance }
 
   heat
 }
 
-// Returns, for each source, the most that's measured in the cells around each gauge. `at_spots` has
-// every group's heat at each of the tile's spots.
+// These are quicker than min and max, which look out for NaN.
+inline fn lower(a: F32, b: F32) -> F32 {
+  if a < b { a } else { b }
+}
+
+inline fn higher(a: F32, b: F32) -> F32 {
+  if a > b { a } else { b }
+}
+
+inline fn bend(lowest: F32, highest: F32) -> F32 {
+  spread = highest - lowest
+  if highest > 0.0 { bend_allowance * spread * spread / highest } else { 0.0 }
+}
+
+// Returns, for each source, the most that's measured in the cells around each gauge, with its
+// allowance for bending. `at_spots` has every group's heat at each of the tile's spots.
 simd fn Tile.highest_around(self, at_spots: [Heat], groups: Size) -> List<Row> {
   simd512.enable()
   var rows = List.filled(groups * lanes, zeros)
   for g in 0..groups {
-    var highest = [zeros; gauges_per_tile]
+    var highest = [zeros; gauges_per_tile], lowest = at_spots[g]
     for i, probe in @spot_probes {
       heat = at_spots[i * groups + g]
+      for k in 0..lanes { lowest[k] = lower(heat[k], lowest[k]) }
       var gauges = probe.gauges
       while gauges != 0 {
         edit most = highest[gauges.trailing_zeros()]
         gauges &= gauges - 1
-        for k in 0..lanes {
-          most[k] = if heat[k] > most[k] { heat[k] } else { most[k] }
-        }
+        for k in 0..lanes { most[k] = higher(heat[k], most[k]) }
+      }
+    }
+
+    for edit most in highest {
+      for k in 0..lanes {
+        most[k] += lower(bend(lowest[k], most[k]), max_spot_bend * most[k])
       }
     }
 
@@ -330,17 +350,6 @@ inline fn at_most(heat: F32) -> F32 {
   heat.mul_add(F32(1.0 + relative_tolerance), F32(absolute_tolerance))
 }
 
-inline fn bend(at_probes: [F32; inner_probes]) -> F32 {
-  var lowest = at_probes[0], highest = at_probes[0]
-  for heat in at_probes {
-    lowest = if heat < lowest { heat } else { lowest }
-    highest = if heat > highest { heat } else { highest }
-  }
-
-  spread = highest - lowest
-  if highest > 0.0 { bend_allowance * spread * spread / highest } else { 0.0 }
-}
-
 // The reflected heat at each of a tile's gauges, and a ceiling that covers the cells around it too.
 pub data Reflected { estimate: Row, ceiling: Row }
 
@@ -352,7 +361,8 @@ pub inline fn Measured.at_gauges(self, tile: Size, source: Size) -> Reflected {
 
   estimate = reflected(inner)
   if @highest[tile].is_empty() {
-    extra = bend(inner)
+    [a, b, c, d] = inner
+    extra = bend(lower(lower(a, b), lower(c, d)), higher(higher(a, b), higher(c, d)))
     for k in 0..lanes { ceiling[k] = estimate[k] + extra }
   } else {
     highest = @highest[tile][source]

@@ -1,4 +1,5 @@
 import random
+import ./plain
 import ./samples { between, direct_heat, hall }
 
 // A panel on the left wall, with a sloping top.
@@ -54,4 +55,70 @@ test "reflected heat keeps rising past the last probe, and doesn't fall past the
   expect reflected([1.0, 7.0, 7.0, 1.0])[4..8].map(heat => heat.to_fixed(2))
     == ["1.02", "2.38", "5.78", "9.18"]
   expect reflected([1.0, 1.0, 7.0, 7.0])[12..].all(heat => heat.is_near(9.18, 2e-6))
+}
+
+// Lights just one of the hall's patches, which is the hardest contrast for the probes. The face's
+// ceiling is compared with the plain heat at points of every distance from `focus`.
+fn expect_tight_ceiling(face: Quad, lit_near: Vec, focus: Spot) {
+  lit = hall.patches(1.0)
+    .map(patch => patch.quad)
+    .sorted_by(quad => quad.centre().at.distance(lit_near))[0]
+  covering = tiles([face], hall, 1.0, [])
+  heats = probes(covering).map(probe => [F32(plain.view_factor(probe, lit)); lanes])
+  measured = Measured(covering, heats, 1)
+  var highest = 0.0, hottest = 0.0, rng = random.new(1)
+  for tile in 0..covering.size {
+    for heat in measured.at_gauges(tile, 0).ceiling { highest = max(highest, F64(heat)) }
+  }
+
+  for _ in 0..4000 {
+    reach = between(edit rng, -11.0, 0.0).exp()
+    u = between(edit rng, focus.u - reach, focus.u + reach).clamp(1e-6, 1.0 - 1e-6)
+    v = between(edit rng, focus.v - reach, focus.v + reach).clamp(1e-6, 1.0 - 1e-6)
+    hottest =
+      max(hottest, plain.view_factor(Element { ..face.centre(), at: face.point(u, v) }, lit))
+  }
+
+  expect hottest <= highest < hottest * 1.15
+}
+
+// Returns the side of a block that looks toward the right wall.
+fn side_at(across: F64, along: (F64, F64), up: (F64, F64)) -> Quad {
+  Quad(
+    Vec(across, along.0, up.0),
+    Vec(across, along.1, up.0),
+    Vec(across, along.1, up.1),
+    Vec(across, along.0, up.1),
+  )
+}
+
+test "the ceiling covers the foot of a panel that ends near a bright patch of floor" {
+  foot = side_at(0.0, (2.3, each(2.8, 2.99, 3.0, 3.001, 3.05)), (each(0.0, 0.02), 0.9))
+  expect_tight_ceiling(foot, Vec(0.5, 3.5, 0.0), Spot { u: 1.0, v: 0.0 })
+}
+
+test "it covers the middle of a face that looks at a bright patch from nearby" {
+  face = side_at(hall.width - 0.001 - 0.1 * F64(each(0..25)), (3.0, 4.0), (1.0, 2.0))
+  expect_tight_ceiling(face, Vec(hall.width, 3.5, 1.5), Spot { u: 0.5, v: 0.5 })
+}
+
+test "it covers the corner of a post that sees only a thin strip of a bright patch" {
+  short = each(0.0001, 0.001, 0.004)
+  face = side_at(3.0 - short, (2.3, 3.0 - short), (0.0, 0.9))
+  expect_tight_ceiling(face, Vec(2.5, 3.5, 0.0), Spot { u: 1.0, v: 0.0 })
+}
+
+test "it covers the end of a beam, where the tip of a gable's bright patch shows above it" {
+  top = Quad(Vec(1.2, 0.0, 1.917), Vec(2.2, 0.0, 1.917), Vec(2.2, 1.0, 1.917), Vec(1.2, 1.0, 1.917))
+  expect_tight_ceiling(top, Vec(1.2, 0.0, 1.45), Spot { u: 0.397, v: 0.0 })
+}
+
+test "it covers heat that curves upward, on a tile that's too far from the seams to have spots" {
+  face = side_at(0.0, (5.3, 5.7), (0.7, 1.1))
+  (covering, rate) = (tiles([face], hall, 1.0, []), each(-2.0, 0.5, 2.0))
+  heats = probes(covering).map(probe => [F32((rate * (probe.at.y - 5.5)).exp()); lanes])
+  expect heats.size == 4
+  for k, heat in Measured(covering, heats, 1).at_gauges(0, 0).ceiling {
+    expect F64(heat) >= (rate * (0.4 * F64(k % 4) / 3.0 - 0.2)).exp()
+  }
 }

@@ -48,7 +48,7 @@ test "a panel's peak covers its own bottom corner" with scenarios {
     result = run_command("compare -", input: input)
     expect result.exit_code == 1 and not result.stdout.contains("recommended")
     expect result.stdout.lines().last_items(2) == [
-      "     Panel              3.80  10.11    9.90      103%  OVER",
+      "     Panel              3.80  10.40    9.90      106%  OVER",
       "     Its corner         9.97  10.02  900.00        2%",
     ]
   })

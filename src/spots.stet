@@ -86,7 +86,7 @@ fn needs_fan(corner: Vec, seams: Seams, step: F64) -> Bool {
 
 // Adds arcs of spots around a corner, from `radius` inward.
 fn add_fan(quad: Quad, corner: Spot, radius: F64, edit spots: List<Spot>) {
-  if radius < hair { return }
+  if radius < 10.0 * hair { return }
 
   (wide, high) = quad.extent()
   for degrees in 0..=90 by 18 {
@@ -95,7 +95,7 @@ fn add_fan(quad: Quad, corner: Spot, radius: F64, edit spots: List<Spot>) {
     spots.push(Spot { u: (corner.u - u).abs(), v: (corner.v - v).abs() })
   }
 
-  add_fan(quad, corner, radius / 2.0, edit spots)
+  add_fan(quad, corner, radius / 1.4, edit spots)
 }
 
 // Returns the spots for a tile that has this many cells each way. One that's far from every seam

@@ -61,7 +61,7 @@ door │▒▒▒▒▒▒▒▒▒▓▓▓▓▓▓▓▓▓▓█████
 
      Protected surface   Mean   Peak  Limit  Of limit
      Tukutuku           34.20  36.43  40.00       92%
-     Pou                11.13  25.00  30.00       84%
+     Pou                11.13  25.01  30.00       84%
 
 Layout 2: safe, and cheaper
 
