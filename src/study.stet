@@ -7,7 +7,8 @@ import ./exposure { Emitters, Measured, Tile, gauges_per_tile }
 import ./geometry { Vec }
 import ./house { House, Proposal }
 import ./probes
-import ./readings { Block, Readings, block_size, max_reading }
+import ./readings { Block, Reading, Readings, block_size, max_reading }
+import ./rows { Row, zeros }
 import ./scene { Scene, Source }
 import ./surface { Surface }
 import ./units { Flux }
@@ -77,38 +78,88 @@ fn units_below(heat: F64) -> Int { -units_above(-heat) }
 
 const tiles_per_block = block_size / gauges_per_tile
 
-// Returns one heater's readings at a surface's gauges, and its mean heat there. Both are rounded
-// up. `source` says which of the measured heat is this heater's.
-simd fn read_gauges(
-  tiles: [Tile],
-  measured: Measured,
-  source: Size,
-  emitters: Emitters,
-  watts: F64,
-) -> (Readings, Int) {
+// One heater's heat at a tile's gauges. The `estimates` are for each radiant watt.
+data TileHeat { readings: [Reading; gauges_per_tile], estimates: Row }
+
+// A heater, as the surfaces see it. `source` says which of the measured heat is its own.
+data Radiator { source: Size, emitters: Emitters, watts: F64 }
+
+// This is where the proofs start: they take a reading as it's calculated here, rounded up.
+inline fn Radiator.heat_at(self, tiles: [Tile], measured: Measured, tile: Size) -> TileHeat {
+  (direct, reflected) = (tiles[tile].direct(@emitters), measured.at_gauges(tile, @source))
+  scale = F32(@watts * units_per_watt)
+  var readings: [Reading; gauges_per_tile] = [0; gauges_per_tile], estimates = zeros
+  for k in 0..gauges_per_tile {
+    estimates[k] = direct[k] + reflected.estimate[k]
+
+    // No heat is out of this range, and an estimate that wasn't finite would stop the mean.
+    heat = direct[k] + reflected.ceiling[k]
+    readings[k] = (heat * scale).ceil().to_int_clamped(0, max_reading)
+  }
+
+  TileHeat { readings, estimates }
+}
+
+// Returns one heater's readings at a surface's gauges, and its mean heat there.
+simd fn read_gauges(tiles: [Tile], measured: Measured, heater: Radiator) -> (Readings, Int) {
+  claim result.0.tops.size == (tiles.size * gauges_per_tile).ceil_div(block_size)
+  claim every gauge in 0..tiles.size * gauges_per_tile {
+    result.0.at(gauge)
+      == heater.heat_at(tiles, measured, gauge / gauges_per_tile).readings[gauge % gauges_per_tile]
+  }
+
   simd512.enable()
-  scale = F32(watts * units_per_watt)
   var readings = Readings(), powers = [0.0; gauges_per_tile], area = 0.0
   var block: Block = [0; block_size]
   for i, tile in tiles {
-    (direct, reflected) = (tile.direct(emitters), measured.at_gauges(i, source))
-    place = i % tiles_per_block * gauges_per_tile
-    for k in 0..gauges_per_tile {
-      heat = direct[k] + reflected.ceiling[k]
-      powers[k] = F64(direct[k] + reflected.estimate[k]).mul_add(tile.area, powers[k])
+    invariant readings.tops.size
+      == if i == tiles.size { i.ceil_div(tiles_per_block) } else { i / tiles_per_block }
+    invariant every gauge in 0..i * gauges_per_tile {
+      kept = if gauge < readings.tops.size * block_size {
+        readings.at(gauge)
+      } else {
+        block[gauge % block_size]
+      }
 
-      // No heat is out of this range, and one that wasn't finite would stop the mean below.
-      block[place + k] = (heat * scale).ceil().to_int_clamped(0, max_reading)
+      kept
+        == heater.heat_at(tiles, measured, gauge / gauges_per_tile).readings[gauge
+          % gauges_per_tile]
+    }
+
+    heat = heater.heat_at(tiles, measured, i)
+    for k in 0..gauges_per_tile {
+      powers[k] = F64(heat.estimates[k]).mul_add(tile.area, powers[k])
     }
 
     area += tile.area
+
+    place = i % tiles_per_block * gauges_per_tile
+    for k in 0..gauges_per_tile { block[place + k] = heat.readings[k] }
     if place + gauges_per_tile == block_size or i == tiles.size - 1 {
       for k in place + gauges_per_tile..block_size { block[k] = block[0] }
       readings.push(block)
     }
   }
 
-  (readings, units_above(powers.sum() / F64(gauges_per_tile) / area * watts))
+  (readings, units_above(powers.sum() / F64(gauges_per_tile) / area * heater.watts))
+}
+
+fn Exposure.new(tiles: [Tile], measured: Measured, heaters: [Radiator]) -> Exposure {
+  // No gauge of any tile is left out, and each has the reading that was calculated for its heater.
+  claim result.gauge_count == tiles.size * gauges_per_tile and result.readings.size == heaters.size
+  claim every f, heater in heaters {
+    every gauge in 0..result.gauge_count {
+      result.readings[f].at(gauge)
+        == heater.heat_at(tiles, measured, gauge / gauges_per_tile).readings[gauge
+          % gauges_per_tile]
+    }
+  }
+
+  results = parallel.map(heaters, heater => read_gauges(tiles, measured, heater))
+  means = results.map(result => result.1)
+  var readings = List<Readings>()
+  for (packed, _) in take results { readings.push(packed) }
+  Exposure { gauge_count: tiles.size * gauges_per_tile, readings, means }
 }
 
 // Blocks take the longest, so they go first, and no core is left with one at the end.
@@ -116,12 +167,30 @@ inline fn each_surface(
   surfaces: [Surface],
   expose: pure fn(Surface) -> Exposure,
 ) -> List<Exposure> {
+  // Each surface still gets its own exposure, and so is held to its own limit.
+  claim result.size == surfaces.size
+  claim every s, surface in surfaces { identical(result[s], expose(surface)) }
+
   order = surfaces.sorted_indexes((a, b) => a.on is :block and b.on is not :block)
-  var numbered = parallel.map(order, s => (s, expose(surfaces[s])))
-  numbered.sort_by(((s, _)) => s)
-  var exposures = List<Exposure>()
-  for (_, exposure) in take numbered { exposures.push(exposure) }
-  exposures
+  put_back(parallel.map(order, s => expose(surfaces[s])), order)
+}
+
+// Undoes a reordering. `order` says where each of the exposures belongs.
+fn put_back(take exposures: List<Exposure>, order: [Int]) -> List<Exposure> {
+  require order.size == exposures.size
+  proved require order.all_distinct(s => s) and every s in order { 0 <= s < order.size }
+  claim result.size == order.size
+  claim every i, s in order { identical(result[s], (old exposures)[i]) }
+
+  var placed = List.filled(order.size, Exposure { gauge_count: 1, readings: [], means: [] })
+  for i, exposure in take exposures {
+    invariant placed.size == order.size
+    invariant every j in 0..i { identical(placed[order[j]], (old exposures)[j]) }
+
+    placed[order[i]] = exposure
+  }
+
+  placed
 }
 
 pub fn Study.new(take house: House) -> Study {
@@ -135,17 +204,14 @@ pub fn Study.new(take house: House) -> Study {
     reflections.heat_at(places, f).map(heat => units_below(heat * watts[f]))
   })
 
-  heaters = model.scene.sources.map(source => Emitters(source))
+  heaters = List.filled_by(watts.size, f => {
+    Radiator { source: f, emitters: Emitters(model.scene.sources[f]), watts: watts[f] }
+  })
+
   exposures = each_surface(house.protected, surface => {
     tiles = model.tiles(surface)
     at_probes = probes.measure(reflections, exposure.probes(tiles))
-    measured = Measured(tiles, at_probes, reflections.groups())
-    results =
-      parallel.filled_by(watts.size, f => read_gauges(tiles, measured, f, heaters[f], watts[f]))
-    means = results.map(result => result.1)
-    var readings = List<Readings>()
-    for (packed, _) in take results { readings.push(packed) }
-    Exposure { gauge_count: tiles.size * gauges_per_tile, readings, means }
+    Exposure(tiles, Measured(tiles, at_probes, reflections.groups()), heaters)
   })
 
   sleeping = house.sleeping_patches()
