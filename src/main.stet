@@ -27,11 +27,19 @@ Compare is cli.Cli
 // What a command prints, and whether that's good news.
 data Answer { text: Text, is_good: Bool }
 
+// Standard output gets a command's answer as it is, and nothing else but the help.
+claim before io.write_stdout(printed) { last run returned answer and printed == answer.text }
+claim never uses Stdout except [io.write_stdout, cli.read, cli.report]
+
 fn read_house(file: cli.FileOrDash) -> House {
   house.parse(io.reader_or_stdin(file.path()).read_all())
 }
 
 fn compare(take supplied: House, options: Compare) -> Answer {
+  claim last report.comparison(_, outcome) returned text
+    and result.text == text
+    and result.is_good == not outcome.layouts.is_empty()
+
   study = Study(supplied)
   outcome = search.recommend(study, options.layouts, options.effort * 1_000_000)
   text = report.comparison(study, outcome)

@@ -4,9 +4,26 @@ import unicode
 import ./floor_map
 import ./rules
 import ./study { Layout, Outcome, Study }
+import ./tariff { Dollars }
 import ./units { Flux }
 
-data Entry { title: Text, layout: Layout, verdict: Text }
+table Verdict | words: Str {
+  recommended | "recommended"
+  cheaper     | "safe, and cheaper"
+  own_safe    | "your own, and safe"
+  own_too_hot | "your own, and OVER A LIMIT"
+}
+
+data Entry { title: Text, layout: Layout, verdict: Verdict }
+
+// These words are only true of a layout that breaks a limit, and any others only of a safe one.
+spec fn is_true_of(study: Study, layout: [Size], words: [u8]) -> Bool {
+  if words == "your own, and OVER A LIMIT" {
+    layout.all(f => f < study.fittings.size) and not rules.is_within_limits(study, layout)
+  } else {
+    rules.is_safe(study, layout)
+  }
+}
 
 fn flux(units: Int) -> Text { Flux.units(units).text() }
 
@@ -39,29 +56,61 @@ fn introduction(study: Study) -> Text {
     """
 }
 
-fn summary(study: Study, entries: [Entry]) -> Text {
+fn dollars(amount: Dollars) -> Text { "${amount.text().with_commas()}" }
+
+fn summary_row(study: Study, entry: Entry) -> List<Text> {
+  proved require is_true_of(study, entry.layout, entry.verdict.words)
+
+  // The row has the layout's own watts, their costs and a true verdict.
+  spec total = rules.total_watts(study, entry.layout)
+  spec running = study.house.running
+  claim result.size == 8 and result[0] == entry.title
+  claim result[1] == decimal_with_commas(total)
+  claim result[5] == dollars(running.cost(total, 1))
+  claim result[6] == dollars(running.cost(total, running.nights_per_year))
+  claim is_true_of(study, entry.layout, result[7])
+
   tariff = study.house.running
-  var rows: List<List<Text>> = [["", "Watts", "Warmth", "Coldest", "Mean", "A night", "A year"]]
-  for entry in entries {
-    watts = rules.watts(study, entry.layout)
-    felt = comfort(study, entry.layout)
-    rows.push([
-      entry.title,
-      watts.with_commas(),
-      "{felt.tenths / 10}.{felt.tenths % 10}%",
-      flux(felt.coldest),
-      flux(felt.mean),
-      "${tariff.cost(watts, 1).text().with_commas()}",
-      "${tariff.cost(watts, tariff.nights_per_year).text().with_commas()}",
-      entry.verdict,
-    ])
+  watts = rules.watts(study, entry.layout)
+  felt = comfort(study, entry.layout)
+  [
+    entry.title,
+    watts.with_commas(),
+    "{felt.tenths / 10}.{felt.tenths % 10}%",
+    flux(felt.coldest),
+    flux(felt.mean),
+    dollars(tariff.cost(watts, 1)),
+    dollars(tariff.cost(watts, tariff.nights_per_year)),
+    entry.verdict.words,
+  ]
+}
+
+fn summary(study: Study, entries: [Entry]) -> Text {
+  proved require every entry in entries { is_true_of(study, entry.layout, entry.verdict.words) }
+  claim before unicode.format_table(rows, _) {
+    rows.size == entries.size + 1
+      and every i, entry in entries { rows[i + 1] == summary_row(study, entry) }
   }
 
+  var rows: List<List<Text>> = [["", "Watts", "Warmth", "Coldest", "Mean", "A night", "A year"]]
+  for entry in entries { rows.push(summary_row(study, entry)) }
   unicode.format_table(rows, [:left, :right, :right, :right, :right, :right, :right])
     + "Warmth is how much of the target the sleeping areas get. At 100%, all of them reach it.\n"
 }
 
 fn heater_table(study: Study, layout: Layout) -> Text {
+  // The heaters that an installer is told to hang are the layout's, each at its own mount.
+  claim before unicode.format_table(rows, _) {
+    rows.size == layout.size + 1 and every i, f in layout {
+      (row, fitting) = (rows[i + 1], study.fittings[f])
+      row.size == 4
+        and row[0] == signed_decimal(fitting.mount + 1)
+        and row[1] == study.house.mounts[fitting.mount].name
+        and row[2] == study.house.heaters[fitting.heater].name
+        and row[3] == decimal_with_commas(study.house.heaters[fitting.heater].watts)
+    }
+  }
+
   var rows: List<List<Text>> = [["", "Mounting place", "Heater", "Watts"]]
   for f in layout {
     fitting = study.fittings[f]
@@ -73,29 +122,66 @@ fn heater_table(study: Study, layout: Layout) -> Text {
   unicode.format_table(rows, [:right, :left, :left, :right])
 }
 
+// A surface's row has its name, the total at its hottest gauge and its limit. It says OVER exactly
+// when that total is over the limit.
+spec fn shows_peak(study: Study, layout: [Size], s: Int, row: [Text]) -> Bool {
+  require 0 <= s < study.exposures.size, layout.all(f => f < study.fittings.size)
+
+  (surface, exposure) = (study.house.protected[s], study.exposures[s])
+  row.size == 6
+    and row[0] == surface.name
+    and row[3] == fixed_point_text(surface.limit.units, 2)
+    and any hottest in 0..exposure.gauge_count {
+      peak = rules.heat_at(exposure, layout, hottest)
+      row[2] == fixed_point_text(peak, 2)
+        and (row[5] == "OVER") == (peak > surface.limit.units)
+        and every gauge in 0..exposure.gauge_count {
+          rules.heat_at(exposure, layout, gauge) <= peak
+        }
+    }
+}
+
+fn exposure_row(study: Study, layout: Layout, s: Size) -> List<Text> {
+  require s < study.exposures.size, layout.all(f => f < study.fittings.size)
+  claim shows_peak(study, layout, s, result)
+
+  (surface, exposure) = (study.house.protected[s], study.exposures[s])
+  (peak, limit) = (rules.peak(exposure, layout), surface.limit.units)
+  prove peak.heat == rules.heat_at(exposure, layout, peak.gauge)
+  [
+    surface.name,
+    flux(layout.sum(f => exposure.means[f])),
+    flux(peak.heat),
+    flux(limit),
+    "{(100 * peak.heat).ceil_div(limit)}%",
+    if peak.heat > limit { "OVER" } else { "" },
+  ]
+}
+
 fn exposure_table(study: Study, layout: Layout) -> Text {
-  var rows: List<List<Text>> = [["Protected surface", "Mean", "Peak", "Limit", "Of limit"]]
-  for s, surface in study.house.protected {
-    exposure = study.exposures[s]
-    (peak, limit) = (rules.peak(exposure, layout).heat, surface.limit.units)
-    mean = layout.sum(f => exposure.means[f])
-    rows.push([
-      surface.name,
-      flux(mean),
-      flux(peak),
-      flux(limit),
-      "{(100 * peak).ceil_div(limit)}%",
-      if peak > limit { "OVER" } else { "" },
-    ])
+  require layout.all(f => f < study.fittings.size)
+  claim before unicode.format_table(rows, _) {
+    rows.size == study.house.protected.size + 1
+      and every s in 0..study.house.protected.size { shows_peak(study, layout, s, rows[s + 1]) }
   }
 
+  var rows: List<List<Text>> = [["Protected surface", "Mean", "Peak", "Limit", "Of limit"]]
+  for s in 0..study.house.protected.size { rows.push(exposure_row(study, layout, s)) }
   unicode.format_table(rows, [:left, :right, :right, :right, :right])
 }
 
 fn details(study: Study, entry: Entry) -> Text {
+  proved require is_true_of(study, entry.layout, entry.verdict.words)
+
+  // The tables are of the layout that the heading's verdict is about.
+  claim result.starts_with("{entry.title}: {entry.verdict.words}\n")
+  claim heater_table called and exposure_table called
+  claim before heater_table(_, layout) { layout == entry.layout }
+  claim before exposure_table(_, layout) { layout == entry.layout }
+
   mounts = entry.layout.map(f => study.fittings[f].mount)
   [
-    "{entry.title}: {entry.verdict}\n",
+    "{entry.title}: {entry.verdict.words}\n",
     floor_map.warmth(study.house, study.floor_heat(entry.layout), mounts),
     indented(heater_table(study, entry.layout)),
     indented(exposure_table(study, entry.layout)),
@@ -116,19 +202,34 @@ fn cautions(study: Study, outcome: Outcome) -> Text {
   }
 }
 
-fn own_verdict(study: Study, layout: Layout) -> Text {
+fn own_verdict(study: Study, layout: Layout) -> Verdict {
+  claim result is :own_safe | :own_too_hot
+  claim is_true_of(study, layout, result.words)
+
   match rules.breach(study, layout) {
-    none => "your own, and safe"
-    some(:too_hot(_, _)) => "your own, and OVER A LIMIT"
+    none => :own_safe
+    some(:too_hot(_, _)) => :own_too_hot
     some(:not_allowed | :over_supply) => panic("such a layout is refused as the file is read")
   }
 }
 
-// Compares the layouts that the search found, and all of the committee's own.
-pub fn comparison(study: Study, outcome: Outcome) -> Text {
+// Returns the layouts that the search found, and then all of the committee's own.
+fn entries_for(study: Study, found: [Layout]) -> List<Entry> {
+  proved require every layout in found { rules.is_safe(study, layout) }
+  claim every entry in result { is_true_of(study, entry.layout, entry.verdict.words) }
+  claim result.size == found.size + study.house.layouts.size
+  claim every i, layout in found {
+    result[i].layout == layout and (result[i].verdict is :recommended) == (i == 0)
+  }
+
+  claim every i, proposal in study.house.layouts {
+    own = result[found.size + i]
+    own.title == proposal.name and study.is_proposed(proposal, own.layout)
+  }
+
   var entries = List<Entry>()
-  for i, layout in outcome.layouts {
-    verdict = if i == 0 { "recommended" } else { "safe, and cheaper" }
+  for i, layout in found {
+    verdict: Verdict = if i == 0 { :recommended } else { :cheaper }
     entries.push(Entry { title: "Layout {i + 1}", layout, verdict })
   }
 
@@ -137,6 +238,14 @@ pub fn comparison(study: Study, outcome: Outcome) -> Text {
     entries.push(Entry { title: proposal.name, layout, verdict: own_verdict(study, layout) })
   }
 
+  entries
+}
+
+// Compares the layouts that the search found, and all of the committee's own.
+pub fn comparison(study: Study, outcome: Outcome) -> Text {
+  proved require every layout in outcome.layouts { rules.is_safe(study, layout) }
+
+  entries = entries_for(study, outcome.layouts)
   overview = if entries.is_empty() { "" } else { summary(study, entries) }
   var sections: List<Text> = [introduction(study), overview + cautions(study, outcome)]
   sections.append(parallel.map(entries, entry => details(study, entry)))

@@ -11,8 +11,12 @@ pub spec fn is_allowed(study: Study, layout: [Size]) -> Bool {
   }
 }
 
+pub spec fn total_watts(study: Study, layout: [Size]) -> Int {
+  layout.sum(f => study.house.heaters[study.fittings[f].heater].watts)
+}
+
 pub spec fn is_within_supply(study: Study, layout: [Size]) -> Bool {
-  layout.sum(f => study.house.heaters[study.fittings[f].heater].watts) <= study.house.supply_watts
+  total_watts(study, layout) <= study.house.supply_watts
 }
 
 // A layout's total at a gauge.
@@ -163,6 +167,9 @@ pub type Breach = not_allowed | over_supply | too_hot(surface: Size, gauge: Size
 // Returns the first rule that a layout breaks.
 pub fn breach(study: Study, layout: [Size]) -> Breach? {
   claim (result is none) == is_safe(study, layout)
+  claim if result is some(:too_hot(_, _)) {
+    layout.all(f => f < study.fittings.size) and not is_within_limits(study, layout)
+  }
 
   house = study.house
   if not layout.all(f => f < study.fittings.size) { return :not_allowed }

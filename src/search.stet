@@ -10,10 +10,19 @@ import ./zoned
 // With this many mounts for each heater that the supply could run, the stepwise search goes first.
 const sparse = 8
 
+// Each layout draws at least a tenth less than the one before.
+spec fn get_cheaper(study: Study, layouts: [Layout]) -> Bool {
+  every i in 1..layouts.size {
+    10 * rules.total_watts(study, layouts[i]) <= 9 * rules.total_watts(study, layouts[i - 1])
+  }
+}
+
 // Returns the warmest layout, and then each time the warmest that saves a tenth or more. Layouts
 // that are closer in cost than that are hardly different choices.
 fn shortlist(study: Study, layouts: [Layout], count: Size) -> List<Layout> {
+  require layouts.all(layout => layout.all(f => f < study.fittings.size))
   claim every layout in result { layouts.has(layout) }
+  claim get_cheaper(study, result)
 
   var chosen = List<Layout>()
   for layout in layouts {
@@ -57,6 +66,7 @@ fn propose(study: Study, count: Size, max_trials: Size) -> Outcome {
 // Finds up to `count` layouts. Each search stops after `max_trials`.
 pub fn recommend(study: Study, count: Size, max_trials: Size) -> Outcome {
   claim every layout in result.layouts { rules.is_safe(study, layout) }
+  claim get_cheaper(study, result.layouts)
 
   found = propose(study, count, max_trials)
   outcome = Outcome { ..found, layouts: shortlist(study, found.layouts, count) }

@@ -45,6 +45,22 @@ pub data Study {
 pub data Model { fittings: List<Fitting>, scene: Scene, emitters: List<Vec> }
 
 pub fn Model.new(house: House) -> Model {
+  // Every heater that a mount allows has a fitting, so no layout loses one.
+  claim every m, mount in house.mounts {
+    every h, heater in house.heaters {
+      if mount.heaters.has(heater.name) { result.fittings.has(Fitting { mount: m, heater: h }) }
+    }
+  }
+
+  // Each fitting's source is its own heater, at its own mount.
+  claim result.scene.sources.size == result.fittings.size
+  claim every f, fitting in result.fittings {
+    identical(
+      result.scene.sources[f],
+      house.mounts[fitting.mount].source(house.heaters[fitting.heater]),
+    )
+  }
+
   var fittings = List<Fitting>(), sources = List<Source>()
   for m, mount in house.mounts {
     for h, heater in house.heaters {
@@ -224,7 +240,21 @@ pub fn Study.floor_heat(self, layout: [Size]) -> List<Int> {
   List.filled_by(columns * rows, patch => layout.sum(f => @floors[f][patch]))
 }
 
+spec fn Study.is_named_in(self, proposal: Proposal, f: Int) -> Bool {
+  require 0 <= f < @fittings.size
+
+  proposal.heaters.get(@house.mounts[@fittings[f].mount].name) is some(name)
+    and name == @house.heaters[@fittings[f].heater].name
+}
+
+// Whether a layout has just the fittings that one of the committee's own names, and each once.
+pub spec fn Study.is_proposed(self, proposal: Proposal, layout: [Size]) -> Bool {
+  layout.map(f => Int(f)) == range_list(0, @fittings.size).filter(f => @is_named_in(proposal, f))
+}
+
 pub fn Study.layout_of(self, proposal: Proposal) -> Layout {
+  claim @is_proposed(proposal, result)
+
   var layout = Layout()
   for f, fitting in @fittings {
     wanted = proposal.heaters.get(@house.mounts[fitting.mount].name) else continue
