@@ -145,10 +145,10 @@ fn next_arrival(quarter: Quarter, long: [Heat], gable: [Heat]) -> Row {
   most
 }
 
-// Takes a shortcut from the end of a round, on each sheet where that leaves less waiting. Returns
-// all that has arrived at the gables.
+// Takes a shortcut from the end of a round, on each sheet where that leaves less waiting and
+// its rounding is negligible. Returns all that has arrived at the gables.
 fn Bounces.take_shortcut(edit self, take before: Waiting) -> Sheets {
-  quarter = @quarter
+  (quarter, max_rounding) = (@quarter, @negligible / F32(images))
   var long_left = take before.long, gable_left = take before.gable
   var at_gables = sheets.copy_of(@waiting.gable)
   edit long = @waiting.long[..]
@@ -159,6 +159,8 @@ fn Bounces.take_shortcut(edit self, take before: Waiting) -> Sheets {
     find_changes(long[s], edit long_left[s])
     find_changes(gable[s], edit gable_left[s])
     blend = Blend.cancelling([long[s][..], gable[s][..]], [long_left[s][..], gable_left[s][..]])
+    if blend.rounding(next_arrival(quarter, received[s], gable[s])) > max_rounding { return }
+
     blend.leave(long[s], edit long_left[s])
     blend.leave(gable[s], edit gable_left[s])
     left = largest(next_arrival(quarter, long_left[s], gable_left[s]))

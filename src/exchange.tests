@@ -117,3 +117,13 @@ test "they match at the far end of a passage, from a lamp that's 5 cm from a cor
     expect_within_tolerance([again], reflections.heat_at([(image ^ m, patch)], 0))
   }
 }
+
+// With so few patches, every lane's heat soon has the same shape, and the best shortcut through the
+// reflections is a large difference between lanes, which magnifies their rounding.
+test "they match in a bright passage that has only a few long patches" {
+  var rng = random.new(each(0..20))
+  reflectance = Reflectances { floor: 0.95, walls: 0.95, roof: 0.95 }
+  room = Room { width: 1.0, length: 100.0, wall_height: 1.0, ridge_height: 1.0, reflectance }
+  side = between(edit rng, 10.0, 30.0)
+  expect_plain_totals(any_scene(edit rng, room, side, 3))
+}

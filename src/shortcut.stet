@@ -4,7 +4,7 @@
 // deliver some heat on the way, any blend of that round's lanes is known too, with no view factors.
 // Each round leaves heat of nearly the same shapes as the last, so there's a blend that takes away
 // nearly all that's waiting. Nothing is lost by a poor blend, since what it leaves is still
-// followed.
+// followed. But a large one magnifies the round's rounding.
 import cpu/simd512
 import ./rows { Heat, Row, add_scaled, gather, lanes, zeros }
 
@@ -52,6 +52,19 @@ inline fn Blend.of(self, heat: Heat) -> Heat {
   for i in 0..lanes { add_scaled(edit halves[i % 2], @rows[i], heat[i]) }
   add_scaled(edit halves[0], halves[1], 1.0)
   halves[0]
+}
+
+// Returns about the most by which rounding puts out a blend of heat that's this bright in each
+// lane.
+pub fn Blend.rounding(self, brightest: Row) -> F32 {
+  var most = F32(0)
+  for k in 0..lanes {
+    var magnified = F32(0)
+    for i in 0..lanes { magnified += @rows[i][k].abs() * brightest[i] }
+    most = max(most, magnified)
+  }
+
+  most * F32.epsilon()
 }
 
 // Adds its own blend to what a round delivered.
