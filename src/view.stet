@@ -240,15 +240,10 @@ pub inline fn Viewers.view_each(
   }
 }
 
-// Only the offsets need 64 bits. The series gives the angle, or what it lacks of a right angle.
 fn edge_term(a: Vec, b: Vec, normal: Vec) -> F64 {
   axis = a.cross(b)
-  (sine, cosine) = (axis.length(), a.dot(b))
-  if sine == 0.0 { return 0.0 }
-
-  tangent = if sine > cosine.abs() { -cosine / sine } else { sine / cosine }
-  start = if sine > cosine.abs() { tau / 4.0 } else if cosine < 0.0 { tau / 2.0 } else { 0.0 }
-  axis.dot(normal) / sine * (start + tangent * F64(angle_over_tangent(F32(tangent * tangent))))
+  sine = axis.length()
+  if sine == 0.0 { 0.0 } else { axis.dot(normal) * sine.atan2(a.dot(b)) / sine }
 }
 
 // Returns the view factor of any one patch, however near. From behind it's negative, as the vector
