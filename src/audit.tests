@@ -1,3 +1,5 @@
+import ./samples { hall }
+
 fn audit_of(patch: F64, probe: F64) -> Audit {
   expected = Totals { patches: [1.0], probes: [0.0] }
   Audit([], [Totals { patches: [patch], probes: [probe] }], [expected])
@@ -8,4 +10,11 @@ test "a total that's outside the tolerance, either way, is counted" {
   expect audit_of(1.0011, 0.0).outside == 1 and audit_of(0.9989, 1.1e-6).outside == 2
   expect audit_of(F64.nan(), 0.0).summary().ends_with("MISMATCHES: 1\n")
   expect audit_of(1.0, 0.5e-6).summary().contains("is 50.00% of its tolerance")
+}
+
+test "heat that's lost or invented is reported, for the source that's furthest out" {
+  // The floor has 96 m², and absorbs three quarters of what reaches it.
+  floor = Patch { quad: hall.floor(), reflectance: 0.25 }
+  totals = [each(0.9, 1.1), 1.02].map(absorbed => Totals { patches: [absorbed / 72.0], probes: [] })
+  expect Audit([floor], totals, totals).summary().contains("radiates to within 10.00%.")
 }

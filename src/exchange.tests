@@ -94,6 +94,22 @@ test "the room absorbs what a heater radiates, to within 1%" {
   expect absorbed.is_near(1.0, 0.01)
 }
 
+test "in a black room of any shape, the patches get all that a heater radiates" (seed: u32) {
+  var rng = random.new(seed)
+  room = Room {
+    ..any_room(edit rng),
+    reflectance: Reflectances { floor: 0.0, walls: 0.0, roof: 0.0 },
+  }
+
+  side = between(edit rng, 1.0, 4.0)
+  scene = any_scene(edit rng, room, side, 3)
+  for totals in solve(scene) {
+    var absorbed = 0.0
+    for i, patch in scene.patches() { absorbed += totals.patches[i] * patch.quad.area() }
+    expect absorbed.is_near(1.0, 1e-4)
+  }
+}
+
 // A patch and its mirror image are added up together, and here they differ by seven orders of
 // magnitude.
 test "they match at the far end of a passage, from a lamp that's 5 cm from a corner" {

@@ -36,6 +36,35 @@ test "no point of a tile is hotter than its highest gauge" (seed: u32) {
   }
 }
 
+// The totals of several heaters' readings are only a ceiling if this holds for each of them.
+test "a strip of any length gives no point more than the blend of the gauges around it" (
+  seed: u32,
+) {
+  var rng = random.new(seed)
+  at = Vec(between(edit rng, 0.1, 2.0), between(edit rng, -2.0, 1.0), rng.float())
+  normal = Vec(rng.float() - 0.7, 0.0, rng.float() - 0.5).unit()
+  count = [2, 15, 16, 17, 33][rng.below(5)]
+  source = Source {
+    emitters: List.filled_by(count, i => Element {
+      at: Vec { ..at, y: at.y + 0.1 * F64(i) },
+      normal,
+    }),
+  }
+
+  emitters = Emitters(source)
+  for tile in panel_tiles([source]) {
+    (u, v) =
+      (between(edit rng, -0.2, 1.2).clamp(0.0, 1.0), between(edit rng, -0.2, 1.2).clamp(0.0, 1.0))
+    var blended = 0.0
+    for k, reading in tile.direct(emitters) {
+      (across, up) = ((3.0 * u - F64(k % 4)).abs(), (3.0 * v - F64(k / 4)).abs())
+      blended += F64(reading) * max(1.0 - across, 0.0) * max(1.0 - up, 0.0)
+    }
+
+    expect direct_heat(source, Element { ..tile.centre, at: tile.quad.point(u, v) }) <= blended
+  }
+}
+
 test "a hot spot between gauges is caught, and overstated by under 2%" (seed: u32) {
   var rng = random.new(seed)
   at = Vec(between(edit rng, 0.05, 3.0), rng.float(), between(edit rng, 0.0, 0.4))

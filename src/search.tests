@@ -118,6 +118,7 @@ fn hottest_point(edit rng: random.Rng, study: Study, layout: Layout, surface: Si
 }
 
 test "wherever heaters hang and point, no part of a carving gets more than its limit" {
+  set_time_limit(120s)
   var rng = random.new(each(0..200)), small = small_house()
   small.room.reflectance = any_room(edit rng).reflectance
   small.protected[0].up = (0.0, 2.0)

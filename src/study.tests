@@ -1,4 +1,5 @@
 import random
+import ./audit { Audit }
 import ./geometry { Element, Quad, Vec }
 import ./house { Mount, Position }
 import ./plain
@@ -67,15 +68,15 @@ fn points_on(edit rng: random.Rng, face: Quad) -> List<Element> {
   places.map(((u, v)) => Element { ..face.centre(), at: face.point(u, v) })
 }
 
-// Returns a house with two lamps, which hang and point anywhere, and one protected surface.
-fn any_house(edit rng: random.Rng, on: Site) -> House {
+// Returns a house with some lamps, which hang and point anywhere, and one protected surface.
+fn any_house(edit rng: random.Rng, on: Site, lamps: Size) -> House {
   room = any_room(edit rng)
   surface = any_surface(edit rng, room, on)
   var drawn = House { ..small_house(), room, mounts: [], protected: [surface] }
   drawn.heaters[0].watts = 100_000  // So that rounding up to 0.01 W/m² hides nothing.
   drawn.patch_size = between(edit rng, 0.5, 2.0)
   while room.patch_count(drawn.patch_size) > 150 { drawn.patch_size *= 1.2 }
-  while drawn.mounts.size < 2 {
+  while drawn.mounts.size < lamps {
     (at, aim) = (any_element(edit rng, room).at, any_element(edit rng, room).at)
     if surface.crowds(room, at, 0.05) { continue }
     drawn.mounts.push(Mount {
@@ -89,15 +90,10 @@ fn any_house(edit rng: random.Rng, on: Site) -> House {
   drawn
 }
 
-test "a peak covers every point of its surface, right to the edges, with little to spare" {
-  set_time_limit(120s)
-  seed = each(0..140)
-  var rng = random.new(seed)
-  drawn = any_house(edit rng, Site.all[seed % Site.all.size])
+fn expect_tight_peaks(edit rng: random.Rng, drawn: House, layouts: [Layout]) {
   (study, scene) = (Study(drawn), Model(drawn).scene)
   points = drawn.protected[0].faces(drawn.room).flat_map(face => points_on(edit rng, face))
   totals = plain.solve(Scene { ..scene, probes: [points] })
-  layouts: List<Layout> = [[0], [1], [0, 1]]
   for layout in layouts {
     var hottest = 0.0
     for p, point in points {
@@ -107,4 +103,34 @@ test "a peak covers every point of its surface, right to the edges, with little 
 
     expect hottest <= F64(rules.peak(study.exposures[0], layout).heat) < hottest * 1.15 + 20.0
   }
+}
+
+test "a peak covers every point of its surface, right to the edges, with little to spare" {
+  set_time_limit(120s)
+  seed = each(0..140)
+  var rng = random.new(seed)
+  drawn = any_house(edit rng, Site.all[seed % Site.all.size], 2)
+  expect_tight_peaks(edit rng, drawn, [[0], [1], [0, 1]])
+}
+
+test "so it does for each of more heaters than there are lanes" {
+  set_time_limit(120s)
+  var rng = random.new(1)
+  var drawn = any_house(edit rng, :floor, 35)
+  drawn.protected = [Surface { name: "Poupou", on: :left_wall, along: (0.0, 0.5), limit: 1 }]
+  expect_tight_peaks(edit rng, drawn, List.filled_by(35, f => List.filled(1, Size(f))))
+}
+
+test "the probes at a surface's very edges are within the tolerance too" {
+  set_time_limit(120s)
+  on = each(Site.all)
+  var small = small_house(), surface = Surface { name: "In a corner", on, limit: 1 }
+  if on.has_across {
+    surface.across = (3.3, if on is :block { 3.99995 } else { 4.0 })
+  }
+
+  if on.has_along { surface.along = (5.5, 6.0) }
+  small.mounts.truncate(1)
+  scene = Model(small).probing([surface])
+  expect Audit(scene.patches(), exchange.solve(scene), plain.solve(scene)).outside == 0
 }
