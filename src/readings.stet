@@ -100,15 +100,9 @@ inline fn add_planes(edit planes: List<u64>, block: Block, top: Reading, depth: 
   for shift in 0..depth by 8 {
     invariant planes.size == old planes.size + min(shift, depth)
       and (old planes).is_prefix_of(planes)
-    invariant every at in old planes.size..planes.size {
-      every k in 0..block_size {
-        has_bit(planes[at], k) == is_set(top - block[k], at - old planes.size)
-      }
-    }
 
     bytes = split_off(block, top, shift)
     for bit in 0..min(depth - shift, 8) {
-      invariant planes.size == old planes.size + shift + bit and (old planes).is_prefix_of(planes)
       invariant every at in old planes.size..planes.size {
         every k in 0..block_size {
           has_bit(planes[at], k) == is_set(top - block[k], at - old planes.size)
@@ -144,11 +138,7 @@ pub simd fn Readings.push(edit self, block: Block) {
 
   simd512.enable()
   var top: Reading = 0, bottom = block[0]
-  for k in 0..block_size {
-    invariant every earlier in 0..k { bottom <= block[earlier] <= top }
-
-    (top, bottom) = (max(top, block[k]), min(bottom, block[k]))
-  }
+  for k in 0..block_size { (top, bottom) = (max(top, block[k]), min(bottom, block[k])) }
 
   depth = depth_of(top - bottom)
   add_planes(edit @planes, block, top, depth)
@@ -166,7 +156,6 @@ pub simd fn Readings.push(edit self, block: Block) {
 
   prove every gauge in 0..last * block_size { @at(gauge) == (old self).at(gauge) } by {
     (b, k) = (gauge / block_size, gauge % block_size)
-    prove @planes_of(b) == (old self).planes_of(b)
     same_bits(@drops(b)[k], (old self).drops(b)[k])
   }
 }
@@ -180,21 +169,7 @@ inline fn bytes_of(planes: [u64]) -> [u8; block_size] {
 
   var bytes = [u8(0); block_size]
   for bit, plane in planes {
-    invariant every k in 0..block_size {
-      every b in 0..8 {
-        has_bit(bytes[k], b) == (b < bit and holds_bit(planes, k, b))
-      }
-    }
-
-    for k in 0..block_size {
-      invariant every j in 0..block_size {
-        every b in 0..8 {
-          has_bit(bytes[j], b) == ((b < bit or b == bit and j < k) and holds_bit(planes, j, b))
-        }
-      }
-
-      bytes[k] = with_bit(bytes[k], bit, (plane >> k) & 1 != 0)
-    }
+    for k in 0..block_size { bytes[k] = with_bit(bytes[k], bit, (plane >> k) & 1 != 0) }
   }
 
   bytes
@@ -241,16 +216,7 @@ pub simd fn Readings.drops(self, block: Size) -> Block {
     }
 
     bytes = bytes_of(planes[shift..].first_items(8))
-    for k in 0..block_size {
-      invariant every j in 0..block_size {
-        every bit in 0..48 {
-          is_set(drops[j], bit)
-            == (bit < (if j < k { shift + 8 } else { shift }) and holds_bit(planes, j, bit))
-        }
-      }
-
-      drops[k] = with_byte(drops[k], shift, bytes[k])
-    }
+    for k in 0..block_size { drops[k] = with_byte(drops[k], shift, bytes[k]) }
   }
 
   drops

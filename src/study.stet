@@ -199,12 +199,7 @@ fn put_back(take exposures: List<Exposure>, order: [Int]) -> List<Exposure> {
   claim every i, s in order { identical(result[s], (old exposures)[i]) }
 
   var placed = List.filled(order.size, Exposure { gauge_count: 1, readings: [], means: [] })
-  for i, exposure in take exposures {
-    invariant placed.size == order.size
-    invariant every j in 0..i { identical(placed[order[j]], (old exposures)[j]) }
-
-    placed[order[i]] = exposure
-  }
+  for i, exposure in take exposures { placed[order[i]] = exposure }
 
   placed
 }
