@@ -40,10 +40,10 @@ Lengths are in metres. Looking in from the door, `across` is measured from the l
 ## The model
 Heaters and surfaces spread heat by the cosine law, so a heater with a focusing reflector will be hotter in its beam than is shown. Every patch exchanges heat with every other, and reflections are followed until they die away. Air temperature, humidity, and heat that's absorbed and later given off are left out. Posts, beams and guests cast no shadows and reflect nothing. Fire clearances are for the installer to check.
 
-A surface's peak is a ceiling for all of it, with a small margin for the heat between the points where it's calculated.
+A surface's peak is meant as a ceiling for all of it, edges included, so it has a margin for the heat between the points where it's calculated. That's about 1% of the direct heat and 2% of the reflected. Where the reflected heat changes fast, as it can near another face of the room, there are more points (src/spots.stet), and its margin grows to about 10%, or now and then more with large patches.
 
 ## Speed
-On four cores with AVX-512, the example (6,640 patches, 15 mounts) takes 0.07 s to compare and about 25 s to check. [examples/large.json](examples/large.json) (30,650 patches, 22 mounts, 70 surfaces) takes about 0.25 s and 55 MB to compare, or 0.4 s with AVX2. A check at that size needs 8 GB.
+On four cores with AVX-512, the example (6,640 patches, 15 mounts) takes about 0.12 s to compare and 45 s to check. [examples/large.json](examples/large.json) (30,650 patches, 22 mounts, 70 surfaces) takes about 0.3 s and 65 MB to compare. A check at that size needs 8 GB.
 
 - **Between patches,** every pair is exchanged with its own view factor, but no matrix is kept. The room's symmetry leaves a quarter of the pairs (src/quarter.stet). Those on the floor, side walls and roof repeat along the house, and are summed as waves (src/lengthwise.stet). The gables' are worked out as they're needed (src/gables.stet).
 - **At a protected surface,** the heat that distant patches reflect is interpolated, well within the tolerance (src/probes.stet). `check` covers this too.
@@ -51,15 +51,20 @@ On four cores with AVX-512, the example (6,640 patches, 15 mounts) takes 0.07 s 
 
 ## What's proved, and what's tested
 **Proved**
-- The safety check accepts a layout exactly when each heater has a mount of its own that allows it, the watts are within the supply, and the heaters' calculated heat adds up to no more than the limit at each calculated point of each protected surface.
-- Given a layout's watts, its cost is right to the nearest cent.
+
+The proofs start from the house as it was read, and from each heater's *readings*: its calculated heat, margin included, at the points of each protected surface.
+- The safety check accepts a layout exactly when each heater has a mount of its own that allows it, the watts are within the supply, and the heaters' readings add up to no more than the limit at each point of each protected surface.
+- Packing gives back every reading as it was calculated. No point is left out, and each surface's readings are held to its own limit.
+- A layout that the report recommends, or calls safe, passes that check. One that it calls over a limit is over one.
+- The cells of the report's tables are those of the layout that was checked: its heaters and their mounts, its watts, its costs to the nearest cent, and each surface's peak, limit and `OVER`. A peak is the highest total of the surface's readings. This stops at the cells: setting them out on the page is only tested.
+- Each alternative draws at least a tenth less than the layout before it.
 
 **Checked on every run**
-- Each layout that the search returns passes that safety check, or the program stops. It's proved that none skips the check.
+- The search isn't proved to propose only safe layouts. Each one that's to be shown goes through the safety check, and the program stops if one fails. It's proved that none skips the check.
 
 **Only tested**
-- The heat itself. The SIMD totals are compared with the plain calculation's in generated rooms, and the plain one with published formulas. In a sample room, the heat absorbed is within 1% of the heat radiated.
-- That the ceiling covers the heat between the calculated points.
-- Packing the calculated heat into the form that the safety check reads.
+- The heat itself. The SIMD totals are compared with the plain calculation's in generated rooms, in bright passages and across narrow gaps, and the plain one with published formulas. The heat absorbed is within 1% of the heat radiated in a sample room, and within 0.01% in generated rooms that reflect nothing.
+- That a peak covers the heat between the points. The margin on direct heat is derived by hand, and the one on reflected heat was set by trial, so it's no guarantee. Peaks are compared with the plain calculation along the edges of generated surfaces, and beside a single bright patch. The margin is weakest for a post or a beam that stands less than a millimetre from a wall, under a steep roof with large patches.
 - That a complete search finds the best layouts. Both searches are compared with trying every one, in small generated cases, and with each other in larger ones.
-- Reading the file, placing surfaces in the room, and printing the report.
+- Reading the file, and placing surfaces in the room.
+- The rest of the report: its maps, its cautions, and the figures for warmth, means and shares of a limit. A test reads the printed tables back, and works each figure out again.
