@@ -121,6 +121,26 @@ test "so it does for each of more heaters than there are lanes" {
   expect_tight_peaks(edit rng, drawn, List.filled_by(35, f => List.filled(1, Size(f))))
 }
 
+test "it covers the very end of a long, thin border, in a corner of the room" {
+  var small = small_house()
+  small.room.reflectance = Reflectances { floor: 0.0, walls: 0.5, roof: 0.0 }
+  small.heaters[0].watts = 100_000
+  small.mounts = [
+    Mount {
+      name: "side",
+      at: Position { across: 2.0, along: 3.0, up: 1.4 },
+      aim: Position { across: 4.0, along: 2.9, up: 1.5 },
+      heaters: ["lamp"],
+    },
+  ]
+
+  small.protected = [Surface { name: "Border", on: :back_wall, up: (0.0, 0.001), limit: 1 }]
+  end = Element { at: Vec(3.99999, 6.0, 0.00099), normal: Vec(0.0, -1.0, 0.0) }
+  scene = Scene { ..Model(small).scene, probes: [[end]] }
+  heat = plain.solve(scene)[0].probes[0] + direct_heat(scene.sources[0], end)
+  expect 100.0 * 80_000.0 * heat <= F64(rules.peak(Study(small).exposures[0], [0]).heat)
+}
+
 test "the probes at a surface's very edges are within the tolerance too" {
   set_time_limit(120s)
   on = each(Site.all)
