@@ -126,6 +126,14 @@ test "the ceiling covers the foot of a panel that ends near a bright patch of fl
   expect_tight_ceiling(foot, Vec(0.5, 3.5, 0.0), Spot { u: 1.0, v: 0.0 })
 }
 
+test "it covers a face of any proportions, right into the corner where it meets a bright patch" {
+  set_time_limit(120s)
+  sizes = [0.001, 0.003, 0.03, 1.0]
+  face = side_at(0.0, (0.0, sizes[each(0..4)]), (0.0, sizes[each(0..4)]))
+  expect_tight_ceiling(face, Vec(0.5, 0.0, 0.4), Spot { u: 0.0, v: 1.0 })
+  expect_tight_ceiling(face, Vec(0.5, 0.5, 0.0), Spot { u: 1.0, v: 0.0 })
+}
+
 test "it covers the middle of a face that looks at a bright patch from nearby" {
   face = side_at(hall.width - 0.001 - 0.1 * F64(each(0..25)), (3.0, 4.0), (1.0, 2.0))
   expect_tight_ceiling(face, Vec(hall.width, 3.5, 1.5), Spot { u: 0.5, v: 0.5 })
