@@ -118,12 +118,24 @@ pub fn choose(quad: Quad, cells: Size, seams: Seams) -> List<Spot> {
 
 // Returns a tile less a hair all round, for its spots to go on.
 pub fn inset(quad: Quad) -> Quad {
-  (wide, high) = quad.extent()
-  (centre, thickness) = (quad.point(0.5, 0.5), quad.area() / max(wide, high))
   var inner = copy quad
-  for edit corner in inner.corners {
-    corner = corner.toward(centre, min(2.0 * hair / thickness, 0.5))
+  for c, edit corner in inner.corners { corner = inset_corner(quad, c) }
+  inner
+}
+
+// Returns the point that's a hair from both of the edges at a corner.
+fn inset_corner(quad: Quad, c: Size) -> Vec {
+  corner = quad.corners[c]
+  (ahead, behind) =
+    (quad.corners[(c + 1) % 4].minus(corner), quad.corners[(c + 3) % 4].minus(corner))
+  area = ahead.cross(behind).length()
+  if area > 4.0 * hair * max(ahead.length(), behind.length()) {
+    step = ahead.times(behind.length()).plus(behind.times(ahead.length()))
+    return corner.plus(step.times(hair / area))
   }
 
-  inner
+  // There's no room for that at a tip, so this goes back to where the tile is wide enough.
+  (wide, high) = quad.extent()
+  thickness = quad.area() / max(wide, high)
+  corner.toward(quad.point(0.5, 0.5), min(2.0 * hair / thickness, 0.5))
 }
