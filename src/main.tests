@@ -54,6 +54,19 @@ test "a panel's peak covers its own bottom corner" with scenarios {
   })
 }
 
+// The lamps face straight down, so the beam gets only what the room reflects.
+test "a beam that's just above the heaters doesn't rule them out" with scenarios {
+  set_time_limit(120s)
+  beam = `{"name": "Beam", "on": "block", "along": [2.25, 2.45], "up": [2.5, 2.8], "limit": 12},`
+  with_tool(() => {
+    result =
+      run_command("compare -", input: small_file_with(`"protected": [`, `"protected": [` + beam))
+    expect result.stdout.contains(
+      "Layout 1  2,100  100.0%    31.05  44.87    $6.05  $362.88  recommended"
+    )
+  })
+}
+
 test "the committee's own layout is compared, and flagged if it's too hot" with scenarios {
   with_tool(() => {
     safe = run_command("compare -", input: small_file_proposing(`"side": "lamp"`)).stdout
