@@ -36,6 +36,16 @@ test "no point of a tile is hotter than its highest gauge" (seed: u32) {
   }
 }
 
+fn blend_at(readings: Row, u: F64, v: F64) -> F64 {
+  var blended = 0.0
+  for k, reading in readings {
+    (across, up) = ((3.0 * u - F64(k % 4)).abs(), (3.0 * v - F64(k / 4)).abs())
+    blended += F64(reading) * max(1.0 - across, 0.0) * max(1.0 - up, 0.0)
+  }
+
+  blended
+}
+
 // The totals of several heaters' readings are only a ceiling if this holds for each of them.
 test "a strip of any length gives no point more than the blend of the gauges around it" (
   seed: u32,
@@ -55,13 +65,8 @@ test "a strip of any length gives no point more than the blend of the gauges aro
   for tile in panel_tiles([source]) {
     (u, v) =
       (between(edit rng, -0.2, 1.2).clamp(0.0, 1.0), between(edit rng, -0.2, 1.2).clamp(0.0, 1.0))
-    var blended = 0.0
-    for k, reading in tile.direct(emitters) {
-      (across, up) = ((3.0 * u - F64(k % 4)).abs(), (3.0 * v - F64(k / 4)).abs())
-      blended += F64(reading) * max(1.0 - across, 0.0) * max(1.0 - up, 0.0)
-    }
-
-    expect direct_heat(source, Element { ..tile.centre, at: tile.quad.point(u, v) }) <= blended
+    expect direct_heat(source, Element { ..tile.centre, at: tile.quad.point(u, v) })
+      <= blend_at(tile.direct(emitters), u, v)
   }
 }
 
@@ -72,6 +77,30 @@ test "a hot spot between gauges is caught, and overstated by under 2%" (seed: u3
   peak = 1.0 / (pi * at.x * at.x)
   highest = panel_tiles(sources).map(tile => ceiling(tile, sources)).max() else panic("no tiles")
   expect peak <= highest < peak * 1.02
+}
+
+// The heater faces down or away from the panel, so the edge of its light often crosses that.
+test "at the edge of a heater's light, a tile's ceiling stays in proportion to its heat" (
+  seed: u32,
+) {
+  var rng = random.new(seed)
+  at = Vec(between(edit rng, 0.05, 0.5), rng.float(), between(edit rng, -0.1, 1.1))
+  tilted = Vec(4.0 * rng.float(), rng.float() - 0.5, rng.float() - 0.5).unit()
+  normal = [Vec(0.0, 0.0, -1.0), tilted][rng.below(2)]
+  source = Source { emitters: [Element { at, normal }] }
+  for tile in panel_tiles([source]) {
+    readings = tile.direct(Emitters(source))
+    var hottest = 0.0
+    for i in 0..100 {
+      (u, v) = (F64(i % 10) / 9.0, F64(i / 10) / 9.0)
+      heat = direct_heat(source, Element { ..tile.centre, at: tile.quad.point(u, v) })
+      expect heat <= blend_at(readings, u, v)
+      hottest = max(hottest, heat)
+    }
+
+    // The allowance for rounding is at most a few millionths of the heat straight ahead.
+    expect ceiling(tile, [source]) <= 1.5 * hottest + 1e-6 / (at.x * at.x)
+  }
 }
 
 test "a surface gets no direct heat from a heater that's behind it, or has its back to it" {
