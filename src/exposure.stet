@@ -21,6 +21,7 @@ import ./spots { Spot }
 
 const side = 4
 pub const gauges_per_tile = side * side
+const corner_gauges = [0, side - 1, gauges_per_tile - side, gauges_per_tile - 1]
 
 // The longest edge of a tile, as a share of its distance from the nearest emitter. At this size the
 // allowance for a bulge is about 1% of the heat straight in front of a heater.
@@ -28,6 +29,13 @@ const sharpness = 0.15
 
 // This covers the rounding of 32-bit floats, even over a thousand emitters.
 const rounding_allowance = 1.0002
+
+// Rounding puts out how far a gauge is in front of an emitter by less than this share of their
+// offset, added up over the three directions.
+const offset_error = 5e-7
+
+// An emitter grazes a tile that reaches less than this share of a cell in front of it.
+const grazing = 0.5
 
 // Reflected heat is measured at four probes, which are this share of the way in from a tile's
 // edges. A tile that's near another face of the room has more (spots.stet).
@@ -195,6 +203,10 @@ inline fn root_near_one(square: F32) -> F32 {
 // An emitter that's h from the tile's plane, and faces along n, gives h (n·d) / π|d|⁴ at the
 // offset d. That has a second derivative of at most M = 12h / π|d|⁵ in any direction, so over a
 // cell of diameter s it exceeds the blend of its corners by at most M s² / 8.
+//
+// That allowance would dwarf the heat of an emitter that only grazes the tile. There, a gauge reads
+// its own n·d, but at the least distance of any point in its cells. That's a ceiling too, since the
+// positive part of n·d is convex, and so is at most the blend of the corners'.
 pub inline fn Tile.direct(self, emitters: Emitters) -> Row {
   (ux, uy, uz) = (F32(@centre.normal.x), F32(@centre.normal.y), F32(@centre.normal.z))
   bulge = 1.5 * @spacing * @spacing
@@ -210,9 +222,20 @@ pub inline fn Tile.direct(self, emitters: Emitters) -> Row {
       ahead[k] = x[k].mul_add(bank.nx[k], y[k].mul_add(bank.ny[k], z[k] * bank.nz[k]))
     }
 
-    // No gauge is more than two cells from the centre, or has a cell that reaches a fourth.
-    var shining =
-      bank.present & masks.bitmask_x16(k => (height[k] > 0.0) & (ahead[k] > -4.0 * @spacing))
+    // The point of the tile that's farthest in front of an emitter is one of its corners.
+    var front = [-F32.infinity(); lanes], doubt = zeros
+    for c in corner_gauges {
+      for k in 0..lanes {
+        offset = @x[c].mul_add(bank.nx[k], @y[c].mul_add(bank.ny[k], @z[c] * bank.nz[k]))
+        front[k] = higher(ahead[k] + offset, front[k])
+      }
+    }
+
+    for k in 0..lanes {
+      doubt[k] = offset_error * (x[k].abs() + y[k].abs() + z[k].abs())
+    }
+
+    var shining = bank.present & masks.bitmask_x16(k => (height[k] > 0.0) & (front[k] > -doubt[k]))
     if shining == 0 { continue }
 
     var distance = zeros, per_squared = zeros
@@ -230,14 +253,20 @@ pub inline fn Tile.direct(self, emitters: Emitters) -> Row {
     while shining != 0 {
       e = shining.trailing_zeros()
       shining &= shining - 1
+      is_grazing = front[e] < grazing * @spacing
       for k in 0..lanes {
         (dx, dy, dz) = (x[e] + @x[k], y[e] + @y[k], z[e] + @z[k])
         squared = dx.mul_add(dx, dy.mul_add(dy, dz * dz))
         forward = dx.mul_add(bank.nx[e], dy.mul_add(bank.ny[e], dz * bank.nz[e]))
         near = root_near_one(squared * per_squared[e]).mul_add(distance[e], -@spacing)
         (fourth, near_fifth) = (squared * squared, (near * near) * (near * near) * near)
-        lit = if forward > 0.0 { forward } else { 0.0 }
-        both = lit.mul_add(near_fifth, if forward > unlit[e] { bulge * fourth } else { 0.0 })
+        both = if is_grazing {
+          higher(forward + doubt[e], 0.0) * near * fourth
+        } else {
+          higher(forward, 0.0)
+            .mul_add(near_fifth, if forward > unlit[e] { bulge * fourth } else { 0.0 })
+        }
+
         sums[k] = (both / (fourth * near_fifth)).mul_add(height[e], sums[k])
       }
     }
