@@ -80,6 +80,16 @@ test "the committee's own layout is compared, and flagged if it's too hot" with 
   })
 }
 
+test "a layout of our own that's named Layout 1 can't be taken for the recommended one"
+    with scenarios {
+  input = small_file_proposing(`"back": "strip", "front": "lamp"`).replace("Ours", "Layout 1")
+  with_tool(() => {
+    printed = run_command("compare -", input: input).stdout
+    expect printed.contains("\nLayout 1: your own, and OVER A LIMIT\n")
+    expect printed.count("\nLayout 1") == 2 and printed.contains("\nLayout 2: recommended\n")
+  })
+}
+
 test "check states the tolerance, and that the totals are within it" with scenarios {
   with_tool(() => {
     result = run_command("check small.json")
