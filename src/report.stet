@@ -227,6 +227,13 @@ fn entries_for(study: Study, found: [Layout]) -> List<Entry> {
     own.title == proposal.name and study.is_proposed(proposal, own.layout)
   }
 
+  // None that the search found can be taken for one of the committee's, whatever those are named.
+  claim every i in 0..found.size {
+    every proposal in study.house.layouts {
+      unicode.name_key(result[i].title) != unicode.name_key(proposal.name)
+    }
+  }
+
   var entries = List<Entry>()
   for i, layout in found {
     verdict: Verdict = if i == 0 { :recommended } else { :cheaper }
