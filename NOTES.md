@@ -24,6 +24,7 @@
 - A surface's mean includes the usual margins on direct and reflected heat, but not the larger one that its peak gets where the heat changes fast.
 - A block's face that's flush with the room's gets no heat. Across any gap, however narrow, it gets what the room's face reflects there, since blocks cast no shadows.
 - A layout of the committee's own that's empty, uses a heater where it isn't allowed or exceeds the supply is a mistake in the file. One that breaks a limit is shown and flagged.
+- The layouts that are found are numbered in order, but skip any number that the committee has used in a name such as "Layout 1".
 - A floor patch is slept on if its centre is in a sleeping area, and every area has to hold such a centre.
 - A strip heater is a row of points, at most 10 cm apart. It lies level and square to its aim, or along the house if it faces straight down. Each point has to be 5 cm clear of the room's faces and of protected blocks.
 - The part of a protected surface that would be above the roof is cut off.

@@ -213,6 +213,21 @@ fn own_verdict(study: Study, layout: Layout) -> Verdict {
   }
 }
 
+fn numbered(number: Int) -> Text { "Layout {number}" }
+
+fn is_own_name(study: Study, title: Str) -> Bool {
+  study.house.layouts.any(own => unicode.name_key(own.name) == unicode.name_key(title))
+}
+
+// Skips any number that the committee has named a layout of its own by.
+fn next_number(study: Study, last: Int) -> Int {
+  claim result > last and not is_own_name(study, numbered(result))
+
+  var number = last + 1
+  while is_own_name(study, numbered(number)) { number += 1 }
+  number
+}
+
 // Returns the layouts that the search found, and then all of the committee's own.
 fn entries_for(study: Study, found: [Layout]) -> List<Entry> {
   proved require every layout in found { rules.is_safe(study, layout) }
@@ -234,10 +249,11 @@ fn entries_for(study: Study, found: [Layout]) -> List<Entry> {
     }
   }
 
-  var entries = List<Entry>()
+  var entries = List<Entry>(), number = 0
   for i, layout in found {
     verdict: Verdict = if i == 0 { :recommended } else { :cheaper }
-    entries.push(Entry { title: "Layout {i + 1}", layout, verdict })
+    number = next_number(study, number)
+    entries.push(Entry { title: numbered(number), layout, verdict })
   }
 
   for proposal in study.house.layouts {
