@@ -60,6 +60,18 @@ test "a few heaters among very many mounts take few trials" {
   expect recommend(study, 3, 100_000).is_complete
 }
 
+test "three brands of the same lamp don't cut the search short" {
+  var small = small_house()
+  small.heaters = ["a", "b", "c"].map(name => Heater { name, watts: 300, radiant_share: 0.8 })
+  small.mounts = List.filled_by(8, i => Mount {
+    name: "m{i}",
+    at: Position { across: 1.5, along: 1.0 + 0.5 * F64(i), up: 2.5 },
+    heaters: ["a", "b", "c"],
+  })
+
+  expect recommend(Study(small), 3, 10_000).is_complete
+}
+
 test "each layout that's shown saves at least a tenth on the one before" {
   var study = Study(small_house())
   for edit surface in study.house.protected { surface.limit = 1000 }
