@@ -149,8 +149,8 @@ fn numbers(edit rng: random.Rng, rows: Size, columns: Size, below: Int) -> List<
 // Returns a study whose heat is made up. A small `scale` gives many ties.
 pub fn any_study(edit rng: random.Rng, mount_count: Size, scale: Int) -> Study {
   var house = small_house(), fittings = List<Fitting>()
-  house.heaters = ["a", "b", "c"].map(name => {
-    Heater { name, watts: 100 * (1 + rng.below(5)), radiant_share: 1.0 }
+  house.heaters = [("a", 0.0), ("b", 0.5), ("c", 1.0)].map(((name, length)) => {
+    Heater { name, watts: 100 * (1 + rng.below(5)), radiant_share: 1.0, length }
   })
 
   house.supply_watts = 1 + rng.below(1500)

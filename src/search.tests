@@ -72,6 +72,35 @@ test "three brands of the same lamp don't cut the search short" {
   expect recommend(Study(small), 3, 10_000).is_complete
 }
 
+// Allows one of the heaters under a second name too, at about half of its mounts.
+fn with_brand(edit rng: random.Rng, study: Study) -> Study {
+  var house = copy study.house, fittings = copy study.fittings, floors = copy study.floors
+  var exposures = copy study.exposures
+  (original, heater) = (rng.below(3), house.heaters.size)
+  name = "brand {heater}"
+  house.heaters.push(Heater { ..house.heaters[original], name })
+  for f, fitting in study.fittings {
+    if fitting.heater != original or rng.below(2) == 0 { continue }
+    house.mounts[fitting.mount].heaters.push(name)
+    fittings.push(Fitting { ..fitting, heater })
+    floors.push(floors[f])
+    for edit exposure in exposures { exposure.readings.push(exposure.readings[f]) }
+  }
+
+  Study { house, fittings, floors, sleeping: study.sleeping, exposures }
+}
+
+test "other names for the same heaters change neither search's answer, nor its trials" (seed: u32) {
+  var rng = random.new(seed)
+  study = any_study(edit rng, 8, 3000)
+  var branded = copy study
+  for _ in 0..4 { branded = with_brand(edit rng, branded) }
+  for trials in [30, 300, 3000, 30_000] {
+    expect zoned.propose(branded, 3, trials) == zoned.propose(study, 3, trials)
+    expect stepwise.propose(branded, [], trials) == stepwise.propose(study, [], trials)
+  }
+}
+
 test "each layout that's shown saves at least a tenth on the one before" {
   var study = Study(small_house())
   for edit surface in study.house.protected { surface.limit = 1000 }
