@@ -17,6 +17,7 @@
 ## Other rules that a user would notice
 - One layout is warmer than another if the sleeping patches' shortfalls below the target add up to less. Heat above the target earns nothing, and guests have no upper limit.
 - Of equally warm layouts the cheaper wins, and then the one whose most exposed surface gets the smaller share of its limit. If that ties too, as mirror images can, either may be shown, but the same file always gives the same report.
+- Of heaters that differ only in name, the search uses the first in `heaters` that the mount allows.
 - Each alternative that's shown is the warmest that costs at least a tenth less than the one before.
 - `--effort` limits each of two searches. If both are cut short, the report has the best that either found.
 - If no safe layout reaches the target, the warmest is still recommended, the report says so, and the exit code is 0.

@@ -30,6 +30,9 @@ pub data Heater { name: Name, watts: Watts, radiant_share: Share, length: Metres
 
 pub fn Heater.radiant_watts(self) -> F64 { F64(@watts) * @radiant_share }
 
+// Returns whether two heaters differ in nothing but their names.
+pub fn Heater.is_like(self, other: Heater) -> Bool { Heater { ..other, name: @name } == self }
+
 // A mounting place, and the names of the heaters that are allowed there.
 pub data Mount { name: Name, at: Position, aim: Position? = none, heaters: List<Text> }
 

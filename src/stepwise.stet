@@ -189,7 +189,7 @@ pub fn propose(study: Study, known: [Layout], max_trials: Size) -> Outcome {
   target = study.house.sleeping.target.units
   need = List.filled(study.sleeping.size, u16(target))
   shortfall = target * need.size
-  candidates = List.filled_by(study.fittings.size, f => {
+  candidates = study.distinct_fittings().map(f => {
     Choice { fitting: f, mount: study.fittings[f].mount, watts: rules.watts(study, [f]), gain: 0 }
   })
 

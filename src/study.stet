@@ -229,6 +229,17 @@ pub fn Study.new(take house: House) -> Study {
   Study { house, fittings: model.fittings, floors, sleeping, exposures }
 }
 
+// Returns the fittings that a search has to choose among. Of heaters that are alike, it needs only
+// the first at each mount.
+pub fn Study.distinct_fittings(self) -> List<Size> {
+  List.filled_by(@fittings.size, f => Size(f)).filter(f => {
+    Fitting { mount, heater } = @fittings[f]
+    not @fittings[..f].any(earlier => {
+      earlier.mount == mount and @house.heaters[earlier.heater].is_like(@house.heaters[heater])
+    })
+  })
+}
+
 // Returns the heat at each floor patch.
 pub fn Study.floor_heat(self, layout: [Size]) -> List<Int> {
   (columns, rows) = @house.room.floor().grid(@house.patch_size)

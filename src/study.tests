@@ -1,7 +1,7 @@
 import random
 import ./audit { Audit }
 import ./geometry { Element, Quad, Vec }
-import ./house { Mount, Position }
+import ./house { Heater, Mount, Position }
 import ./plain
 import ./room { Reflectances }
 import ./rules
@@ -11,6 +11,23 @@ import ./surface { Site }
 test "there's a fitting for each heater that a mount allows, and for no other" {
   pairs = Model(small_house()).fittings.map(fitting => (fitting.mount, fitting.heater))
   expect pairs == [(0, 0), (0, 1), (1, 0), (1, 1), (2, 0)]
+}
+
+test "a search passes over a heater only where one just like it is allowed too" {
+  var small = small_house()
+  lamp = copy small.heaters[0]
+  small.heaters = [
+    lamp,
+    Heater { ..lamp, name: "same" },
+    Heater { ..lamp, name: "watts", watts: 601 },
+    Heater { ..lamp, name: "share", radiant_share: 0.81 },
+    Heater { ..lamp, name: "length", length: 0.2 },
+  ]
+
+  small.mounts.truncate(2)
+  small.mounts[0].heaters = ["lamp", "same", "watts", "share", "length"]
+  small.mounts[1].heaters = ["same"]
+  expect Study(small).distinct_fittings() == [0, 2, 3, 4, 5]
 }
 
 test "in a black room, the floor below a lamp gets what the inverse-square law says" {

@@ -54,7 +54,7 @@ data Place { fittings: List<Size>, warmth: List<F32> }
 
 fn places_of(study: Study, warmth: [List<u16>]) -> List<Place> {
   var places = List<Place>()
-  useful = List.filled_by(warmth.size, f => Size(f)).filter(f => warmth[f].any(heat => heat > 0))
+  useful = study.distinct_fittings().filter(f => warmth[f].any(heat => heat > 0))
   for _, fittings in useful.group_by(f => study.fittings[f].mount) {
     var most = List.filled(study.sleeping.size, F32(0))
     for f in fittings {
