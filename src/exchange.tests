@@ -63,6 +63,24 @@ test "they match on the side of a beam, just below where a very steep roof cuts 
   expect_plain_totals(probing(room, 31.0, probe))
 }
 
+// This is nearer to the corner of one of the gable's patches than a 32-bit float can tell.
+test "they match on a tall roof, a micrometre from where two patches meet it" {
+  room = Room { ..hall, width: 93.2, length: 5.2, wall_height: 8.2, ridge_height: 64.5 }
+  normal = Vec(56.3, 0.0, -46.6).unit()
+  probe = Element {
+    at: Vec(23.3, 1e-6, 36.35).plus(Vec(46.6, 0.0, 56.3).unit().times(1e-6)),
+    normal,
+  }
+
+  lamp = Element { at: Vec(27.4, 2.1, 40.8), normal: Vec(0.0, 0.0, -1.0) }
+  expect_plain_totals(Scene {
+    room,
+    patch_size: 7.71,
+    sources: [Source { emitters: [lamp] }],
+    probes: [[probe]],
+  })
+}
+
 test "they match on the side of a post, however narrow its gap to a wall" {
   gap = each(0.0, 1e-12, 1e-8, 1e-6, 5e-5, 1e-4, 2e-4, 0.01)
   probe = Element { at: Vec(hall.width - gap, 3.3, 1.5), normal: Vec(1.0, 0.0, 0.0) }
