@@ -3,7 +3,7 @@ import ./audit { Audit }
 import ./geometry { Element, Quad, Vec }
 import ./house { Heater, Mount, Position }
 import ./plain
-import ./room { Reflectances }
+import ./room { Reflectances, Room }
 import ./rules
 import ./samples { any_element, any_room, any_surface, between, direct_heat, small_house }
 import ./surface { Site }
@@ -169,5 +169,23 @@ test "the probes at a surface's very edges are within the tolerance too" {
   if on.has_along { surface.along = (5.5, 6.0) }
   small.mounts.truncate(1)
   scene = Model(small).probing([surface])
+  expect Audit(scene.patches(), exchange.solve(scene), plain.solve(scene)).outside == 0
+}
+
+test "so are those at the tips of a beam that a low-pitched roof cuts off" {
+  set_time_limit(120s)
+  var small = small_house()
+  small.room = Room {
+    width: 7.16,
+    length: 3.87,
+    wall_height: 16.42,
+    ridge_height: 17.05,
+    reflectance: Reflectances { floor: 0.3, walls: 0.39, roof: 0.0 },
+  }
+
+  at = Position { across: 3.58, along: 3.74, up: 13.62 }
+  small.mounts = [Mount { name: "m", at, aim: Position { ..at, along: 0.13 }, heaters: ["lamp"] }]
+  beam = Surface { name: "Beam", on: :block, along: (0.0, 0.11), up: (16.876, 17.016), limit: 1 }
+  scene = Model(small).probing([beam])
   expect Audit(scene.patches(), exchange.solve(scene), plain.solve(scene)).outside == 0
 }
