@@ -14,6 +14,9 @@ import ./rows { Row, lanes, row_of, zeros }
 // this close, in metres. That's more than rounding can move a corner in the largest room.
 pub const horizon = F32(1e-4)
 
+// Nor can it be trusted with the direction to the end of an edge that's this close.
+const close = F32(0.05)
+
 // In 64-bit floats, a point that's this close to a plane lies in it.
 pub const flush = 1e-9
 
@@ -73,16 +76,22 @@ inline fn angle_over_tangent(t: F32) -> F32 {
   low.mul_add(t, -0.3333314528).mul_add(t, 1.0)
 }
 
-// A sum over edges. `widest` is the greatest tan² θ, and is over 1 if any edge was too wide.
+// A sum over edges. `widest` is the greatest tan² θ, and is over 1 if any edge was too wide, or
+// started too close.
 data Outline { total: Row = zeros, widest: Row = zeros }
 
 inline fn Outline.add_edge(edit self, a: Points, b: Points, normal: Points) {
   // (b - a) × a equals b × a, and loses far fewer digits when the patch is distant.
   axis = b.minus(a).cross(a)
-  (turn, squared, along) = (axis.dot(normal), axis.dot(axis), a.dot(b))
+  (turn, squared, along, start) = (axis.dot(normal), axis.dot(axis), a.dot(b), a.dot(a))
   for k in 0..lanes {
     inverse = 1.0 / along[k]
-    t = if along[k] > 0.0 { squared[k] * inverse * inverse } else { 2.0 }
+    t = if (along[k] > 0.0) & (start[k] > close * close) {
+      squared[k] * inverse * inverse
+    } else {
+      2.0
+    }
+
     @widest[k] = if t > @widest[k] { t } else { @widest[k] }
     @total[k] = (turn[k] * inverse).mul_add(angle_over_tangent(t), @total[k])
   }
