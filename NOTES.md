@@ -5,6 +5,9 @@
 - **What is sleeping warmly?** The committee gives a target in W/m² for the floor where guests sleep. The warmth of the air isn't modelled.
 - **Who proposes the layouts?** The command searches those that the committee's mounting places allow, and also compares any that the committee lists.
 - **What are "whole watts"?** Both readings hold: ratings are whole numbers, and all of a rating counts against the supply, not just the radiant part.
+- **May two heaters take up the same space?** Each mount counts as a place of its own, so two at the same position, or strips that overlap, can be recommended together. A strip's end may touch a carving, since only its points keep 5 cm clear. The program could refuse these, or treat such mounts as alternatives.
+- **Should patches that are too large be refused?** They're accepted with no warning. In a bright room 1.2 m high, 2.4 m patches invent 16% of the heat, and in the first example 2 m patches put the coldest sleeper at 38 W/m² where it's 26. The spec gives no figure at which to warn.
+- **Is the model close enough?** Blocks cast no shadows, so guests under a beam are shown as warm as if it weren't there. A heater with a focusing reflector can put more on a carving than is shown, and the file can't describe one.
 
 ## Rules that must always hold
 1. A heater goes only at a mounting place where we allow that heater, and no place gets two.

@@ -14,7 +14,7 @@ Layout 3          8,700   90.9%    16.93  38.92   $25.06  $1,503.36  safe, and c
 Four big strips   7,200   81.1%     7.05  37.27   $20.74  $1,244.16  your own, and OVER A LIMIT
 ```
 
-- `compare` shows three layouts, or `--layouts N`, and any of the committee's own. [test/small.out](test/small.out) is a whole report. With more than about 25 mounting places the search may be cut short. The report then says so, and `--effort 500` searches ten times as long.
+- `compare` shows three layouts, or `--layouts N`, and any of the committee's own. [test/small.out](test/small.out) is a whole report. With more than about 25 mounting places, or with heaters that are nearly alike, the search may be cut short. The report then says so, and `--effort 500` searches ten times as long.
 - `check` repeats the radiant exchange by a slow, plain calculation. **The tolerance is 0.1% of each total, plus 0.001 W/m² for each radiant kilowatt.**
 
 The exit code is 1 if no layout can be recommended or the check fails, 2 for a bad file or option, and 3 if output was lost.
@@ -35,12 +35,12 @@ Lengths are in metres. Looking in from the door, `across` is measured from the l
 | `mounts` | Each permitted place's `name`, where it's `at`, the `heaters` allowed there, and a point to `aim` at, unless it faces straight down |
 | `protected` | Each surface's `name`, its `limit`, and what it's `on`: `left_wall`, `right_wall`, `front_wall`, `back_wall`, `roof`, `floor`, or `block` for a post or beam. `across`, `along` and `up` are each `[from, to]`, or the whole room if left out |
 | `layouts` | Optional. Layouts of your own, each with a `name`, and `heaters` that gives a heater for each mount it uses |
-| `patch_size` | Optional. The longest side of a patch, 0.25 by default. Larger patches can hide cold spots |
+| `patch_size` | Optional. The longest side of a patch, 0.25 by default. Larger patches can hide cold spots, and misjudge the reflected heat |
 
 ## The model
 Heaters and surfaces spread heat by the cosine law, so a heater with a focusing reflector will be hotter in its beam than is shown. Every patch exchanges heat with every other, and reflections are followed until they die away. Air temperature, humidity, and heat that's absorbed and later given off are left out. Posts, beams and guests cast no shadows and reflect nothing. Fire clearances are for the installer to check.
 
-A surface's peak is meant as a ceiling for all of it, edges included, so it has a margin for the heat between the points where it's calculated. That's about 1% of the direct heat and 2% of the reflected. Where the reflected heat changes fast, as it can near another face of the room, there are more points (src/spots.stet), and its margin grows to about 10%, or now and then more with large patches.
+A surface's peak is meant as a ceiling for all of it, edges included, so it has a margin for the heat between the points where it's calculated. That's about 2% of the reflected heat, and about 1% of the direct heat where a heater faces the surface. Toward the edge of a heater's light it grows, to as much as half of the little direct heat there. Where the reflected heat changes fast, as it can near another face of the room, there are more points (src/spots.stet), and its margin grows to about 10%, or now and then more with large patches.
 
 ## Speed
 On four cores with AVX-512, the example (6,640 patches, 15 mounts) takes about 0.12 s to compare and 45 s to check. [examples/large.json](examples/large.json) (30,650 patches, 22 mounts, 70 surfaces) takes about 0.3 s and 65 MB to compare. A check at that size needs 8 GB.
@@ -55,7 +55,7 @@ On four cores with AVX-512, the example (6,640 patches, 15 mounts) takes about 0
 The proofs start from the house as it was read, and from each heater's *readings*: its calculated heat, margin included, at the points of each protected surface.
 - The safety check accepts a layout exactly when each heater has a mount of its own that allows it, the watts are within the supply, and the heaters' readings add up to no more than the limit at each point of each protected surface.
 - Packing gives back every reading as it was calculated. No point is left out, and each surface's readings are held to its own limit.
-- A layout that the report recommends, or calls safe, passes that check. One that it calls over a limit is over one.
+- A layout that the report recommends, or calls safe, passes that check. One that it calls over a limit has readings that are over one.
 - The cells of the report's tables are those of the layout that was checked: its heaters and their mounts, its watts, its costs to the nearest cent, and each surface's peak, limit and `OVER`. A peak is the highest total of the surface's readings. This stops at the cells: setting them out on the page is only tested.
 - Each alternative draws at least a tenth less than the layout before it.
 
@@ -63,8 +63,8 @@ The proofs start from the house as it was read, and from each heater's *readings
 - The search isn't proved to propose only safe layouts. Each one that's to be shown goes through the safety check, and the program stops if one fails. It's proved that none skips the check.
 
 **Only tested**
-- The heat itself. The SIMD totals are compared with the plain calculation's in generated rooms, in bright passages and across narrow gaps, and the plain one with published formulas. The heat absorbed is within 1% of the heat radiated in a sample room, and within 0.01% in generated rooms that reflect nothing.
-- That a peak covers the heat between the points. The margin on direct heat is derived by hand, and the one on reflected heat was set by trial, so it's no guarantee. Peaks are compared with the plain calculation along the edges of generated surfaces, and beside a single bright patch. The margin is weakest for a post or a beam that stands less than a millimetre from a wall, under a steep roof with large patches.
-- That a complete search finds the best layouts. Both searches are compared with trying every one, in small generated cases, and with each other in larger ones.
-- Reading the file, and placing surfaces in the room.
+- The heat itself. The SIMD totals are compared with the plain calculation's in generated rooms, in bright passages and across narrow gaps, and the plain one with published formulas. The heat absorbed is within 1% of the heat radiated in a sample room, and within 0.01% in generated rooms that reflect nothing. It can be out by 6% in a bright room with a heater in a corner, and by far more if the patches are longer than the room is high or wide. `check` prints that figure, but doesn't fail for it.
+- That a peak covers the heat between the points. The margin on direct heat is derived by hand, and the one on reflected heat was set by trial, so it's no guarantee. Peaks are compared with the plain calculation along the edges of generated surfaces, and beside a single bright patch. A peak can fall short in the last micrometre of a post or a beam that stands a few micrometres from a wall or the floor.
+- That a complete search finds the best layouts, or finds one whenever there is one. Both searches are compared with trying every one, in small generated cases, and with each other in larger ones.
+- Reading the file, placing surfaces in the room, and working out each heater's readings from its own rating and place.
 - The rest of the report: its maps, its cautions, and the figures for warmth, means and shares of a limit. A test reads the printed tables back, and works each figure out again.
