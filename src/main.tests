@@ -1,6 +1,8 @@
 // These tests run the real main on a simulated machine.
+import json
 import server/scenarios { CommandResult, run_command }
-import ./samples { small_file, small_file_proposing, small_file_with }
+import ./house { Heater, Mount, Position, Proposal }
+import ./samples { small_file, small_file_proposing, small_file_with, small_house }
 
 fn with_tool(scene: fn()) {
   scenarios.run(main, autostart: false, files: [("small.json", small_file())], scene)
@@ -106,4 +108,82 @@ test "a bad file or option exits with 2, and says why" with scenarios {
       == CommandResult { exit_code: 2, stderr: "warmth: two mounts are named \"front\"\n" }
     expect run_command("compare small.json --layouts 0").exit_code == 2
   })
+}
+
+// Returns the small house with other mounts, two lengths of strip, and a need for more heat.
+fn house_with(take mounts: List<Mount>) -> House {
+  var small = House { ..small_house(), mounts }
+  small.heaters[1] = Heater { name: "short", watts: 500, radiant_share: 0.7, length: 0.6 }
+  small.heaters.push(Heater { name: "long", watts: 900, radiant_share: 0.7, length: 1.4 })
+  small.sleeping.target = 40
+  small.protected.truncate(1)
+  small.protected[0].limit = 60
+  small
+}
+
+fn overhead(name: Str, along: F64, take heaters: List<Text>) -> Mount {
+  Mount { name, at: Position { across: 1.5, along, up: 2.5 }, heaters }
+}
+
+fn run_on(command: Str, given: House) -> CommandResult {
+  run_command("{command} -", input: json.encode(given))
+}
+
+fn expect_layouts(given: House, rows: [Str]) {
+  result = run_on("compare", given)
+  expect result.exit_code == 0
+  expect result.stdout.lines().filter(line => line.contains("$")) == rows
+}
+
+test "of two aims at one place, only the better is recommended" with scenarios {
+  var given = house_with([
+    overhead("front down", 2.0, ["lamp"]),
+    overhead("front tilted", 2.0, ["lamp"]),
+    overhead("back", 4.4, ["lamp"]),
+  ])
+
+  given.mounts[1].aim = Position { across: 1.0, along: 2.5, up: 0.0 }
+  with_tool(() => expect_layouts(given, [
+    "Layout 1  1,200   76.4%    24.07  30.58    $3.46  $207.36  recommended",
+    "Layout 2    600   41.0%     7.93  16.40    $1.73  $103.68  safe, and cheaper",
+  ]))
+}
+
+test "short strips are recommended where long ones would overlap" with scenarios {
+  places = [("front", 1.8), ("middle", 2.8), ("back", 3.9)]
+  given = house_with(places.map(((name, along)) => overhead(name, along, ["short", "long"])))
+  with_tool(() => expect_layouts(given, [
+    "Layout 1  1,900   96.6%    33.71  43.88    $5.47  $328.32  recommended",
+    "Layout 2  1,500   85.0%    25.49  34.88    $4.32  $259.20  safe, and cheaper",
+    "Layout 3  1,000   60.0%    15.05  24.01    $2.88  $172.80  safe, and cheaper",
+  ]))
+}
+
+test "strips may be exactly 5 cm from each other, and from a wall" with scenarios {
+  given = house_with([overhead("front", 0.75, ["long"]), overhead("back", 2.2, ["long"])])
+  with_tool(() => expect_layouts(given, [
+    "Layout 1  1,800   76.4%    13.97  34.48    $5.18  $311.04  recommended",
+    "Layout 2    900   52.2%     9.96  20.91    $2.59  $155.52  safe, and cheaper",
+  ]))
+}
+
+fn expect_refusal(given: House, message: Str) {
+  for command in ["compare", "check"] {
+    expect run_on(command, given) == CommandResult { exit_code: 2, stderr: "warmth: {message}\n" }
+  }
+}
+
+test "a layout of our own whose strips cross is a mistake" with scenarios {
+  var given = house_with([
+    Mount { name: "front", at: Position { across: 2.0, along: 2.0, up: 2.2 }, heaters: ["long"] },
+    Mount { name: "back", at: Position { across: 2.3, along: 2.5, up: 2.24 }, heaters: ["long"] },
+  ])
+
+  given.mounts[1].aim = Position { across: 2.3, along: 4.0, up: 0.0 }
+  given.layouts = [
+    Proposal { name: "Ours", heaters: Map.of_pairs([("back", "long"), ("front", "long")]) },
+  ]
+
+  message = `layout "Ours" puts the heaters at "front" and "back" within 5 cm of each other`
+  with_tool(() => expect_refusal(given, message))
 }
