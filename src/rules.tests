@@ -1,6 +1,6 @@
 import random
 import ./readings { Reading, Readings }
-import ./samples { small_house }
+import ./samples { any_study, crowd, go_together, small_house }
 import ./units { Flux }
 
 // The small house's fittings.
@@ -18,6 +18,18 @@ test "a heater needs a mount of its own that allows it" {
 
   study.house.mounts[0].heaters = ["lamp"]
   expect breach(study, [front_strip]) == :not_allowed
+}
+
+test "two heaters pass exactly when their lines are 5 cm or more apart" (seed: u32) {
+  var rng = random.new(seed)
+  var study = any_study(edit rng, 6, 1)
+  study.house.supply_watts = 1000
+  crowd(edit rng, edit study.house.mounts)
+  for f in 0..study.fittings.size {
+    for g in 0..study.fittings.size {
+      expect (breach(study, [f, g]) is none) == go_together(study, f, g)
+    }
+  }
 }
 
 test "the supply can be used to the last watt, and no further" {

@@ -2,7 +2,7 @@
 import math
 import random
 import ./geometry { Element, Vec }
-import ./house { Heater, House, Mount }
+import ./house { Heater, House, Mount, Position }
 import ./readings { Reading, Readings }
 import ./study { Exposure, Fitting, Layout, Study }
 import ./units { Flux }
@@ -146,7 +146,7 @@ fn numbers(edit rng: random.Rng, rows: Size, columns: Size, below: Int) -> List<
   List.filled_by(rows, _ => List.filled_by(columns, _ => Int(rng.below(below))))
 }
 
-// Returns a study whose heat is made up. A small `scale` gives many ties.
+// Returns a study whose heat is made up, and has no clashes. A small `scale` gives many ties.
 pub fn any_study(edit rng: random.Rng, mount_count: Size, scale: Int) -> Study {
   var house = small_house(), fittings = List<Fitting>()
   house.heaters = [("a", 0.0), ("b", 0.5), ("c", 1.0)].map(((name, length)) => {
@@ -157,7 +157,6 @@ pub fn any_study(edit rng: random.Rng, mount_count: Size, scale: Int) -> Study {
   house.sleeping.target = Flux.units(1 + rng.below(2 * scale))
   for edit surface in house.protected { surface.limit = Flux.units(1 + rng.below(5 * scale)) }
 
-  at = house.mounts[0].at
   house.mounts.clear()
   for mount in 0..mount_count {
     var heaters = List<Text>()
@@ -165,6 +164,12 @@ pub fn any_study(edit rng: random.Rng, mount_count: Size, scale: Int) -> Study {
       if rng.below(3) == 0 { continue }
       heaters.push(house.heaters[heater].name)
       fittings.push(Fitting { mount, heater })
+    }
+
+    at = Position {
+      across: 1.0 + 0.1 * F64(mount % 20),
+      along: 2.0,
+      up: 1.0 + 0.1 * F64(mount / 20),
     }
 
     house.mounts.push(Mount { name: "m{mount}", at, heaters })
@@ -179,6 +184,69 @@ pub fn any_study(edit rng: random.Rng, mount_count: Size, scale: Int) -> Study {
   })
 
   Study { house, fittings, floors, sleeping: List.filled_by(patches, i => i), exposures }
+}
+
+// Moves the mounts close together, and turns some. They're on a grid, so that many heaters touch,
+// or are exactly 5 cm apart.
+pub fn crowd(edit rng: random.Rng, edit mounts: [Mount]) {
+  for edit mount in mounts {
+    mount.at = Position {
+      across: 1.5 + 0.05 * F64(rng.below(2)),
+      along: 2.0 + 0.05 * F64(rng.below(2)) + 0.25 * F64(rng.below(6)),
+      up: 2.0 + 0.025 * F64(rng.below(3)),
+    }
+
+    anywhere = Position { across: 4.0 * rng.float(), along: 6.0 * rng.float(), up: 0.0 }
+    mount.aim = match rng.below(4) {
+      0 => anywhere
+      1 => Position { ..anywhere, across: mount.at.across }
+      else => none
+    }
+  }
+}
+
+// Returns a heater's ends. It lies level and square to its aim, or else along the house.
+pub fn ends(mount: Mount, heater: Heater) -> (Vec, Vec) {
+  aim = mount.aim else mount.at
+  bearing = (aim.along - mount.at.along).atan2(aim.across - mount.at.across)
+  half = Vec(-bearing.sin(), bearing.cos(), 0.0).times(heater.length / 2.0)
+  (mount.at.vec().minus(half), mount.at.vec().plus(half))
+}
+
+fn gap_to(point: Vec, line: (Vec, Vec)) -> F64 {
+  (start, end) = line
+  way = end.minus(start)
+  if point.minus(start).dot(way) <= 0.0 { return point.distance(start) }
+  if point.minus(end).dot(way) >= 0.0 { return point.distance(end) }
+  point.minus(start).cross(way).length() / way.length()
+}
+
+// Returns whether, seen from above, one line's ends are plainly on opposite sides of the other.
+fn straddles(one: (Vec, Vec), other: (Vec, Vec)) -> Bool {
+  way = other.1.minus(other.0)
+  way.cross(one.0.minus(other.0)).z * way.cross(one.1.minus(other.0)).z < -1e-20
+}
+
+// Two level lines are nearest where one passes over the other, or else at an end.
+pub fn are_too_close(one: (Vec, Vec), other: (Vec, Vec)) -> Bool {
+  var gaps: List<F64> = [
+    gap_to(one.0, other),
+    gap_to(one.1, other),
+    gap_to(other.0, one),
+    gap_to(other.1, one),
+  ]
+  if straddles(one, other) and straddles(other, one) { gaps.push((one.0.z - other.0.z).abs()) }
+  gaps.any(gap => gap < 0.05 - 1e-9)
+}
+
+// Returns whether two fittings can be in one layout.
+pub fn go_together(study: Study, f: Size, g: Size) -> Bool {
+  (house, one, other) = (study.house, study.fittings[f], study.fittings[g])
+  one.mount != other.mount
+    and not are_too_close(
+      ends(house.mounts[one.mount], house.heaters[one.heater]),
+      ends(house.mounts[other.mount], house.heaters[other.heater]),
+    )
 }
 
 // Returns a layout's watts, shortfall and strain, straight from their definitions.
@@ -201,8 +269,8 @@ pub fn score(study: Study, layout: [Size]) -> (Int, Int, F64) {
 
 pub fn best_scores_of_all(study: Study) -> List<(Int, Int, F64)> {
   var layouts: List<Layout> = [[]]
-  for f, fitting in study.fittings {
-    open = layouts.filter(layout => layout.all(used => study.fittings[used].mount != fitting.mount))
+  for f in 0..study.fittings.size {
+    open = layouts.filter(layout => layout.all(used => go_together(study, used, f)))
     for layout in open { layouts.push(layout + [f]) }
   }
 

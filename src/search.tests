@@ -3,7 +3,7 @@ import ./geometry { Element }
 import ./house { Heater, Mount, Position }
 import ./plain
 import ./samples {
-  any_room, any_study, best_scores_of_all, between, score, direct_heat, small_file_proposing,
+  any_room, any_study, best_scores_of_all, between, crowd, score, direct_heat, small_file_proposing,
   small_house,
 }
 import ./scene { Scene }
@@ -41,9 +41,19 @@ test "finds what trying every layout finds" (seed: u32) {
 
 test "and does so in a real house" { expect_best_of_all(Study(small_house())) }
 
+test "and where many of the heaters clash" (seed: u32) {
+  var rng = random.new(seed)
+  for scale in [2, 5, 30_000] {
+    var study = any_study(edit rng, 6, scale)
+    crowd(edit rng, edit study.house.mounts)
+    expect_best_of_all(study)
+  }
+}
+
 test "the two searches agree on houses with too many layouts to try" (seed: u32) {
   var rng = random.new(seed)
   var study = any_study(edit rng, 16, 3000)
+  if each(false, true) { crowd(edit rng, edit study.house.mounts) }
   study.house.supply_watts += 200
   (by_zones, by_steps) =
     (zoned.propose(study, 3, 10_000_000), stepwise.propose(study, [], 10_000_000))
@@ -114,7 +124,8 @@ test "each layout that's shown saves at least a tenth on the one before" {
 
 test "a search that runs out of trials says so, unless it has the best" (seed: u32, trials: u8) {
   var rng = random.new(seed)
-  study = any_study(edit rng, 5, 100)
+  var study = any_study(edit rng, 5, 100)
+  if each(false, true) { crowd(edit rng, edit study.house.mounts) }
   outcome = recommend(study, 1000, trials)
   scores = outcome.layouts.map(layout => score(study, layout))
   expect scores.all(((watts, _, strain)) => watts <= study.house.supply_watts and strain <= 1.0)

@@ -1,11 +1,13 @@
-import ./samples { any_study, best_scores_of_all, score }
+import ./samples { any_study, best_scores_of_all, crowd, score }
 
 // Small zones make these few mounts take the paths that a large house does.
 test "for every number of watts, it finds what trying every layout finds" (seed: u32) {
   var rng = random.new(seed)
+  is_crowded = each(false, true)
   for scale in [2, 5, 30_000] {
     mount_count = rng.below(7)
-    study = any_study(edit rng, mount_count, scale)
+    var study = any_study(edit rng, mount_count, scale)
+    if is_crowded { crowd(edit rng, edit study.house.mounts) }
     best = best_scores_of_all(study)
     for max_arrangements in [1, 16] {
       var search = Search(study, Zones(study, max_arrangements)), budget = study.house.supply_watts
