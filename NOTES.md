@@ -5,7 +5,7 @@
 - **What is sleeping warmly?** The committee gives a target in W/m² for the floor where guests sleep. The warmth of the air isn't modelled.
 - **Who proposes the layouts?** The command searches those that the committee's mounting places allow, and also compares any that the committee lists.
 - **What are "whole watts"?** Both readings hold: ratings are whole numbers, and all of a rating counts against the supply, not just the radiant part.
-- **May two heaters take up the same space?** Each mount counts as a place of its own, so two at the same position, or strips that overlap, can be recommended together. A strip's end may touch a carving, since only its points keep 5 cm clear. The program could refuse these, or treat such mounts as alternatives.
+- **May a strip's end touch a carving?** It can, since only its points keep 5 cm clear.
 - **Should patches that are too large be refused?** They're accepted with no warning. In a bright room 1.2 m high, 2.4 m patches invent 16% of the heat, and in the first example 2 m patches put the coldest sleeper at 38 W/m² where it's 26. The spec gives no figure at which to warn.
 - **Is the model close enough?** Blocks cast no shadows, so guests under a beam are shown as warm as if it weren't there. A heater with a focusing reflector can put more on a carving than is shown, and the file can't describe one.
 
@@ -15,7 +15,8 @@
 3. No recommended layout puts more heat on any part of a carving or panel than our limit for it.
 4. The fast exchange totals match a plain calculation within the stated tolerance.
 5. No heat is invented or lost: what the heaters radiate is what the room absorbs, apart from the patches' small error, which `check` prints.
-6. We aren't told to pay more, or sleep colder, than another safe layout would have us, unless the report says that its search was cut short.
+6. We aren't told to pay more, or sleep colder, than another safe layout that can be hung would have us, unless the report says that its search was cut short.
+7. No layout that's recommended or called safe has a heater less than 5 cm from another.
 
 ## Other rules that a user would notice
 - One layout is warmer than another if the sleeping patches' shortfalls below the target add up to less. Heat above the target earns nothing, and guests have no upper limit.
@@ -31,6 +32,8 @@
 - The layouts that are found are numbered in order, but skip any number that the committee has used in a name such as "Layout 1".
 - A floor patch is slept on if its centre is in a sleeping area, and every area has to hold such a centre.
 - A strip heater is a row of points, at most 10 cm apart. It lies level and square to its aim, or along the house if it faces straight down. Each point has to be 5 cm clear of the room's faces and of protected blocks.
+- Two heaters clash if the lines that they take up come less than 5 cm apart anywhere. Exactly 5 cm is allowed, give or take a nanometre for rounding. Mounts may be close, or share a position.
+- A clash in a layout of the committee's own is a mistake in the file, which is reported after any other in that layout. It names the first mount in `mounts` that has a clash, and the first that it clashes with.
 - The part of a protected surface that would be above the roof is cut off.
 - A map leaves out a mount's number if it would run into another.
 - Unknown fields and repeated names are refused.

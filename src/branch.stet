@@ -17,20 +17,46 @@ import ./zones { Bundle, Zones, bundle_size, empty_bundle }
 pub const full_load = 60_000
 
 // The gauges that have ruled a layout out. A few of them rule out nearly all that the rest would.
+//
+// Clashes between zones are watched in the same way, in the first lanes. A fitting fills a lane of
+// its own, which leaves no room for the slight load of any that it clashes with.
 pub type Watched {
+  clash_lanes: Size = 0,
   gauges: Set<(Size, Size)> = Set(),
   bundles: Size = 0,
   // For each zone, each arrangement's load at each gauge.
   loads: List<List<Bundle>>,
 }
 
-pub fn Watched.new(zones: Zones) -> Watched { Watched { loads: List.filled(zones.all.size, []) } }
+pub fn Watched.new(zones: Zones) -> Watched {
+  var watched = Watched { loads: List.filled(zones.all.size, []) }
+  for own, others in zones.clashes {
+    if others.is_empty() { continue }
+    watched.fill_next_lane(zones, f => if f == own {
+      full_load
+    } else if others.has(f) {
+      1
+    } else {
+      0
+    })
+
+    watched.clash_lanes += 1
+  }
+
+  watched
+}
 
 // Starts to watch a surface's gauge. `heat` gives a fitting's reading there.
 pub fn Watched.add(edit self, zones: Zones, gauge: (Size, Size), limit: Int, heat: fn(Int) -> Int) {
   if @gauges.has(gauge) { return }
-  (bundle, lane) = (@gauges.size / bundle_size, @gauges.size % bundle_size)
+  @fill_next_lane(zones, f => u16(min(min(heat(f), 2 * limit) * full_load / limit, 0xffff)))
   @gauges.add(gauge)
+}
+
+// `load` gives a fitting's load in that lane.
+fn Watched.fill_next_lane(edit self, zones: Zones, load: fn(Int) -> u16) {
+  used = @clash_lanes + @gauges.size
+  (bundle, lane) = (used / bundle_size, used % bundle_size)
   if bundle == @bundles {
     @bundles += 1
     for z, zone in zones.all {
@@ -44,10 +70,7 @@ pub fn Watched.add(edit self, zones: Zones, gauge: (Size, Size), limit: Int, hea
     }
   }
 
-  added = List.filled_by(
-    zones.warmth.size,
-    f => u16(min(min(heat(f), 2 * limit) * full_load / limit, 0xffff)),
-  )
+  added = List.filled_by(zones.warmth.size, load)
   for z, zone in zones.all {
     edit loads = @loads[z]
     for a in 1..zone.arrangements.size {
@@ -56,6 +79,13 @@ pub fn Watched.add(edit self, zones: Zones, gauge: (Size, Size), limit: Int, hea
       loads[a * @bundles + bundle][lane] = before.saturating_add(added[arrangement.fitting])
     }
   }
+}
+
+// Returns the most that a layout may have in each lane, if it may have `load` at a gauge.
+inline fn Watched.room(self, load: u16) -> List<Bundle> {
+  var room = List.filled(@bundles, [load; bundle_size])
+  for lane in 0..@clash_lanes { room[lane / bundle_size][lane % bundle_size] = full_load }
+  room
 }
 
 // What a layout mustn't exceed. The shortfall is in the cells' units. Watts are compared in steps,
@@ -170,7 +200,7 @@ inline fn subtract(edit from: [Bundle], amounts: [Bundle]) {
 }
 
 inline fn Branch.left_to(self, zone: Size, zones: Zones, watched: Watched, goal: Goal) -> Left? {
-  var need = copy zones.need, room = List.filled(watched.bundles, [goal.load; bundle_size])
+  var need = copy zones.need, room = watched.room(goal.load)
   var need_at_worst = copy zones.need, watts = goal.watts
   for z, open in @open {
     if z == zone { continue }

@@ -26,6 +26,30 @@ pub fn Vec.sideways(self) -> Vec {
   if level.length() < 1e-9 { Vec(0.0, 1.0, 0.0) } else { level.unit() }
 }
 
+// A straight line, which runs `reach` each way from its centre along the unit vector `direction`.
+pub data Line { centre: Vec, direction: Vec, reach: F64 }
+
+pub fn Line.point(self, offset: F64) -> Vec { @centre.plus(@direction.times(offset)) }
+
+pub fn Line.nearest_to(self, point: Vec) -> Vec {
+  @point(point.minus(@centre).dot(@direction).clamp(-@reach, @reach))
+}
+
+// Returns whether any of the line is less than `margin` from a convex shape. `nearest` gives the
+// shape's nearest point to any other.
+pub fn Line.comes_within(self, margin: F64, nearest: fn(Vec) -> Vec) -> Bool {
+  var part = self
+  loop {
+    gap = nearest(part.centre).minus(part.centre)
+    if gap.length() < margin { return true }
+    if gap.length() - part.reach >= margin { return false }
+
+    // Since the shape is convex, the half that leads away from it comes no closer.
+    part.reach /= 2.0
+    part.centre = part.point(if gap.dot(@direction) > 0.0 { part.reach } else { -part.reach })
+  }
+}
+
 // A very small piece of a surface, which faces along the unit vector `normal`.
 pub data Element { at: Vec, normal: Vec }
 

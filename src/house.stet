@@ -1,7 +1,7 @@
 // All that the committee supplies, and the reading of its file.
 import json { Json }
 import scan
-import ./geometry { Element, Vec, step_count }
+import ./geometry { Element, Line, Vec, step_count }
 import ./room { Room }
 import ./scene { Source }
 import ./surface { Span, Surface }
@@ -11,9 +11,9 @@ import ./units { Name, Target, Watts }
 // The plain calculation's view factors between this many patches take 8 GB.
 const max_patches = 32_000
 
-// The least distance from a heater to any surface, in metres. The heat from a point emitter has no
-// bound as that shrinks.
-const min_clearance = 0.05
+// The least distance from a heater to another, or to any surface, in metres. One that's at exactly
+// 5 cm mustn't be refused because of rounding.
+const min_clearance = 0.05 - 1e-9
 
 // The longest piece of a heater that one emitter stands for, in metres.
 const emitter_spacing = 0.1
@@ -36,13 +36,29 @@ pub fn Heater.is_like(self, other: Heater) -> Bool { Heater { ..other, name: @na
 // A mounting place, and the names of the heaters that are allowed there.
 pub data Mount { name: Name, at: Position, aim: Position? = none, heaters: List<Text> }
 
-// Returns a heater at this place as a level row of emitters, which face its aim, or else down.
+fn Mount.facing(self) -> Vec {
+  if @aim is some(aim) { aim.vec().minus(@at.vec()).unit() } else { Vec(0.0, 0.0, -1.0) }
+}
+
+// Returns the level line that a heater takes up at this place.
+pub fn Mount.line(self, heater: Heater) -> Line {
+  Line { centre: @at.vec(), direction: @facing().sideways(), reach: heater.length / 2.0 }
+}
+
+// Returns whether two heaters' lines are too close for both to be hung. It asks both ways round, so
+// that rounding can't make the answer depend on their order.
+pub fn clash(one: Line, other: Line) -> Bool {
+  one.comes_within(min_clearance, point => other.nearest_to(point))
+    and other.comes_within(min_clearance, point => one.nearest_to(point))
+}
+
+// Returns a heater at this place as a row of emitters along its line.
 pub fn Mount.source(self, heater: Heater) -> Source {
-  normal = if @aim is some(aim) { aim.vec().minus(@at.vec()).unit() } else { Vec(0.0, 0.0, -1.0) }
+  (line, normal) = (@line(heater), @facing())
   count = step_count(heater.length, emitter_spacing)
   emitters = List.filled_by(count, i => {
     offset = heater.length * ((F64(i) + 0.5) / F64(count) - 0.5)
-    Element { at: @at.vec().plus(normal.sideways().times(offset)), normal }
+    Element { at: line.point(offset), normal }
   })
 
   Source { emitters }
@@ -118,17 +134,16 @@ fn House.mount_fault(self, mount: Mount) -> Text? {
     return "is aimed at itself"
   }
 
-  // A heater that's exactly at the least distance mustn't be refused because of rounding.
-  margin = min_clearance - 1e-9
   for name in mount.heaters {
     heater = @heaters.first_where(known => known.name == name)
       else return "allows \"{name}\", which isn't one of the heaters"
     for emitter in mount.source(heater).emitters {
-      if @room.clearance(emitter.at) < margin {
+      if @room.clearance(emitter.at) < min_clearance {
         return "puts \"{name}\" within 5 cm of the roof, a wall or the floor"
       }
 
-      if @protected.first_where(each => each.crowds(@room, emitter.at, margin)) is some(block) {
+      if @protected.first_where(each => each.crowds(@room, emitter.at, min_clearance))
+          is some(block) {
         return "puts \"{name}\" within 5 cm of \"{block.name}\""
       }
     }
@@ -150,7 +165,29 @@ fn House.proposal_fault(self, proposal: Proposal) -> Text? {
   }
 
   if watts == 0 { return "has no heaters" }
-  if watts > @supply_watts { "draws {watts} W from a supply of {@supply_watts} W" } else { none }
+  if watts > @supply_watts { return "draws {watts} W from a supply of {@supply_watts} W" }
+  (one, other) = try @first_clash(proposal)
+  "puts the heaters at \"{one}\" and \"{other}\" within 5 cm of each other"
+}
+
+// Returns the names of the first two mounts whose heaters clash, in the order of `mounts`.
+fn House.first_clash(self, proposal: Proposal) -> (Text, Text)? {
+  var hung = List<(Text, Line)>()
+  for mount in @mounts {
+    for heater in @heaters {
+      if proposal.heaters.get(mount.name) == heater.name {
+        hung.push((mount.name, mount.line(heater)))
+      }
+    }
+  }
+
+  for i, (name, line) in hung {
+    for (later, other) in hung[i + 1..] {
+      if clash(line, other) { return (name, later) }
+    }
+  }
+
+  none
 }
 
 fn House.check(self) {

@@ -60,6 +60,21 @@ test "the committee's own layouts are held to its mounts and its supply" {
 
 expect parse(small_file_proposing(`"front": "lamp", "front": "strip"`)) fails Mistake { .. }
 
+test "a layout's first clash is named, in the order of the mounts" {
+  var small = small_house()
+  small.mounts = [("a", 2.0), ("b", 4.0), ("c", 4.049), ("d", 2.0)].map(((name, along)) => {
+    Mount { name, at: Position { across: 1.5, along, up: 2.5 }, heaters: ["lamp"] }
+  })
+
+  (used, pair) = each(("d c b a", `"a" and "d"`), ("d c b", `"b" and "c"`))
+  ours = Proposal {
+    name: "Ours",
+    heaters: Map.of_pairs(used.words().map(name => (Text(name), Text("lamp")))),
+  }
+
+  expect small.proposal_fault(ours) == "puts the heaters at {pair} within 5 cm of each other"
+}
+
 test "a long heater is a row of emitters, centred on its mount" {
   small = small_house()
   emitters = small.mounts[0].source(small.heaters[1]).emitters

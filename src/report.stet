@@ -209,7 +209,8 @@ fn own_verdict(study: Study, layout: Layout) -> Verdict {
   match rules.breach(study, layout) {
     none => :own_safe
     some(:too_hot(_, _)) => :own_too_hot
-    some(:not_allowed | :over_supply) => panic("such a layout is refused as the file is read")
+    some(:not_allowed | :too_close | :over_supply) =>
+      panic("such a layout is refused as the file is read")
   }
 }
 

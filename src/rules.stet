@@ -1,4 +1,5 @@
 // The committee's rules for a layout, and the proved check of them. The search only proposes.
+import ./house { clash }
 import ./readings { Reading, block_size }
 import ./study { Exposure, Study }
 
@@ -8,6 +9,13 @@ pub spec fn is_allowed(study: Study, layout: [Size]) -> Bool {
     fitting = study.fittings[f]
     study.house.mounts[fitting.mount].heaters.has(study.house.heaters[fitting.heater].name)
       and every j in 0..i { study.fittings[layout[j]].mount != fitting.mount }
+  }
+}
+
+// No heater is within 5 cm of another.
+pub spec fn is_spaced(study: Study, layout: [Size]) -> Bool {
+  every i, f in layout {
+    every j in 0..i { not clash(study.line(layout[j]), study.line(f)) }
   }
 }
 
@@ -36,6 +44,7 @@ pub spec fn is_within_limits(study: Study, layout: [Size]) -> Bool {
 pub spec fn is_safe(study: Study, layout: [Size]) -> Bool {
   layout.all(f => f < study.fittings.size)
     and is_allowed(study, layout)
+    and is_spaced(study, layout)
     and is_within_supply(study, layout)
     and is_within_limits(study, layout)
 }
@@ -162,7 +171,20 @@ pub fn peak(exposure: Exposure, layout: [Size]) -> Peak {
   peak_above(exposure, layout, first.heat) else first
 }
 
-pub type Breach = not_allowed | over_supply | too_hot(surface: Size, gauge: Size)
+fn has_clash(study: Study, layout: [Size]) -> Bool {
+  require layout.all(f => f < study.fittings.size)
+  claim result == not is_spaced(study, layout)
+
+  for i, f in layout {
+    for j in 0..i {
+      if clash(study.line(layout[j]), study.line(f)) { return true }
+    }
+  }
+
+  false
+}
+
+pub type Breach = not_allowed | too_close | over_supply | too_hot(surface: Size, gauge: Size)
 
 // Returns the first rule that a layout breaks.
 pub fn breach(study: Study, layout: [Size]) -> Breach? {
@@ -184,6 +206,7 @@ pub fn breach(study: Study, layout: [Size]) -> Breach? {
     }
   }
 
+  if has_clash(study, layout) { return :too_close }
   if watts(study, layout) > house.supply_watts { return :over_supply }
   for surface, exposure in study.exposures {
     if peak_above(exposure, layout, house.protected[surface].limit.units) is some(hottest) {

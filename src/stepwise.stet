@@ -23,6 +23,7 @@ type Search {
   study: read Study,
   // For each fitting, the heat at each sleeping patch, as far as the target.
   warmth: List<List<u16>>,
+  clashes: List<Set<Size>>,
   // Every layout's watts are a multiple of this.
   watt_step: Int,
   watched: List<Watch> = [],
@@ -104,6 +105,11 @@ fn Search.choices(
     watts + choice.watts <= @study.house.supply_watts
       and layout.all(f => @study.fittings[f].mount != choice.mount)
   })
+
+  // The candidates are already clear of the earlier heaters.
+  if layout.last() is some(newest) and not @clashes[newest].is_empty() {
+    choices.retain(choice => not @clashes[newest].has(choice.fitting))
+  }
 
   for watch in @watched {
     if choices.is_empty() { break }
@@ -199,6 +205,7 @@ pub fn propose(study: Study, known: [Layout], max_trials: Size) -> Outcome {
   var search = Search {
     study,
     warmth: study.floors.map(floor => study.sleeping.map(patch => u16(min(floor[patch], target)))),
+    clashes: study.clashes(),
     watt_step,
     best: [Found { layout: [], watts: 0, shortfall, strain: 0.0 }],
     trials_left: max_trials,

@@ -4,8 +4,8 @@ import parallel
 import cpu/simd512
 import ./exchange
 import ./exposure { Emitters, Measured, Tile, gauges_per_tile }
-import ./geometry { Vec }
-import ./house { House, Proposal }
+import ./geometry { Line, Vec }
+import ./house { House, Proposal, clash }
 import ./probes
 import ./readings { Block, Reading, Readings, block_size, max_reading }
 import ./rows { Row, zeros }
@@ -238,6 +238,25 @@ pub fn Study.distinct_fittings(self) -> List<Size> {
       earlier.mount == mount and @house.heaters[earlier.heater].is_like(@house.heaters[heater])
     })
   })
+}
+
+pub fn Study.line(self, f: Size) -> Line {
+  @house.mounts[@fittings[f].mount].line(@house.heaters[@fittings[f].heater])
+}
+
+// Returns, for each fitting, those at other mounts that it clashes with.
+pub fn Study.clashes(self) -> List<Set<Size>> {
+  lines = List.filled_by(@fittings.size, f => @line(f))
+  var clashes = List.filled(lines.size, Set<Size>())
+  for f, line in lines {
+    for g, other in lines[..f] {
+      if @fittings[f].mount == @fittings[g].mount or not clash(line, other) { continue }
+      clashes[f].add(g)
+      clashes[g].add(f)
+    }
+  }
+
+  clashes
 }
 
 // Returns the heat at each floor patch.

@@ -22,6 +22,13 @@ pub const empty_bundle = [u16(0); bundle_size]
 // An arrangement adds a fitting to an earlier one. A zone's first is empty.
 pub data Arrangement { earlier: Size, fitting: Size, watts: Int }
 
+fn has_any(arrangements: [Arrangement], arrangement: Size, fittings: Set<Size>) -> Bool {
+  if fittings.is_empty() { return false }
+  var at = arrangement
+  while at != 0 and not fittings.has(arrangements[at].fitting) { at = arrangements[at].earlier }
+  at != 0
+}
+
 pub data Zone {
   arrangements: List<Arrangement>,
   // Each arrangement's heat at every cell of the house. No cell needs more than a u16 holds.
@@ -42,6 +49,8 @@ pub data Zones {
   all: List<Zone>,
   // For each fitting, the heat at each sleeping patch, as far as the target.
   warmth: List<List<u16>>,
+  // For each fitting, those in other zones that it clashes with. No arrangement has a clash.
+  clashes: List<Set<Size>>,
   // The heat that each cell needs. Each of the first zones in turn owns some bundles.
   need: List<Bundle>,
   bundles_each: Size,
@@ -149,12 +158,19 @@ inline fn bundled(cells: [List<Size>], value: fn([Size]) -> Int) -> List<Bundle>
   })
 }
 
-// Lists every way to fill some places within the supply. `heat` is each fitting's.
-simd fn arrange(study: Study, places: [Place], heat: [List<Bundle>], bundles: Size) -> Zone {
+// Lists every way to fill some places within the supply, with no clash. `heat` is each fitting's.
+simd fn arrange(
+  study: Study,
+  places: [Place],
+  clashes: [Set<Size>],
+  heat: [List<Bundle>],
+  bundles: Size,
+) -> Zone {
   var arrangements: List<Arrangement> = [Arrangement { earlier: 0, fitting: 0, watts: 0 }]
   for place in places {
     for earlier in 0..arrangements.size {
       for fitting in place.fittings {
+        if has_any(arrangements, earlier, clashes[fitting]) { continue }
         watts = arrangements[earlier].watts + rules.watts(study, [fitting])
         if watts <= study.house.supply_watts {
           arrangements.push(Arrangement { earlier, fitting, watts })
@@ -173,6 +189,21 @@ simd fn arrange(study: Study, places: [Place], heat: [List<Bundle>], bundles: Si
   }
 
   Zone { arrangements, heat: sums }
+}
+
+// Keeps just the clashes of a fitting in one zone with a fitting in another.
+fn between_zones(clashes: [Set<Size>], zones: [List<Place>]) -> List<Set<Size>> {
+  members = zones.map(zone => Set.of(zone.flat_map(place => place.fittings)))
+  var found = List.filled(clashes.size, Set<Size>())
+  for own in members {
+    for f in own {
+      for g in clashes[f] {
+        if not own.has(g) and members.any(other => other.has(g)) { found[f].add(g) }
+      }
+    }
+  }
+
+  found
 }
 
 // Mounts are joined into a zone while it has no more than `max_arrangements`.
@@ -222,8 +253,9 @@ pub fn Zones.new(study: Study, max_arrangements: Size = 1024) -> Zones {
 
   lists = members.map(zone => zone.map(p => main[p]))
     + join(minor, max_arrangements).map(zone => zone.map(p => minor[p]))
-  all = parallel.map(lists, list => arrange(study, list, heat, need.size))
-  Zones { all, warmth, need, bundles_each, unit }
+  clashes = study.clashes()
+  all = parallel.map(lists, list => arrange(study, list, clashes, heat, need.size))
+  Zones { all, warmth, clashes: between_zones(clashes, lists), need, bundles_each, unit }
 }
 
 // Returns where a zone's own bundles start and end.
