@@ -3,6 +3,7 @@ import json
 import server/scenarios { CommandResult, run_command }
 import ./house { Heater, Mount, Position, Proposal }
 import ./samples { small_file, small_file_proposing, small_file_with, small_house }
+import ./surface { Surface }
 
 fn with_tool(scene: fn()) {
   scenarios.run(main, autostart: false, files: [("small.json", small_file())], scene)
@@ -185,5 +186,19 @@ test "a layout of our own whose strips cross is a mistake" with scenarios {
   ]
 
   message = `layout "Ours" puts the heaters at "front" and "back" within 5 cm of each other`
+  with_tool(() => expect_refusal(given, message))
+}
+
+test "a strip whose end touches a beam is refused" with scenarios {
+  var given = house_with([overhead("front", 2.0, ["long"])])
+  given.protected = [
+    Surface { name: "Beam", on: :block, along: (2.7, 3.0), up: (2.5, 2.8), limit: 30 },
+  ]
+  with_tool(() => expect_refusal(given, `mount "front" puts "long" within 5 cm of "Beam"`))
+}
+
+test "so is one whose end is 4 cm from a wall" with scenarios {
+  given = house_with([overhead("front", each(0.74, 5.26), ["long"])])
+  message = `mount "front" puts "long" within 5 cm of the roof, a wall or the floor`
   with_tool(() => expect_refusal(given, message))
 }
