@@ -1,4 +1,8 @@
-import ./samples { small_file, small_file_proposing, small_file_with, small_house }
+import random
+import ./samples {
+  any_element, any_room, any_surface, between, ends, small_file, small_file_proposing,
+  small_file_with, small_house,
+}
 
 fn mistake(before: Str, after: Str) -> Text {
   _ = parse(small_file_with(before, after)) catch e { return e.message }
@@ -40,6 +44,55 @@ test "a heater has to hang clear of everything" {
   expect mistake(side, `"across": 2, "along": 5.5, "up": 0.3`).contains(`within 5 cm of "Pou"`)
   expect mistake(`"across": 1, "along": 3, "up": 0`, side) == `mount "side" is aimed at itself`
   expect mistake(`"length": 0.3`, `"length": 5`).starts_with(`mount "front" puts "strip" within`)
+}
+
+// Returns how far a point is from the room's faces or a block, whichever is nearer.
+fn gap_at(point: Vec, room: Room, spans: [Span; 3]) -> F64 {
+  var squares = 0.0
+  for axis, at in [point.x, point.y, point.z] {
+    squares += max(max(spans[axis].0 - at, at - spans[axis].1), 0.0).powi(2)
+  }
+
+  min(squares.sqrt(), room.clearance(point))
+}
+
+fn near(edit rng: random.Rng, span: Span, spread: F64) -> F64 {
+  between(edit rng, max(span.0 - spread, 0.0), span.1 + spread)
+}
+
+test "a strip is refused as soon as it's long enough to come within 5 cm of anything" (seed: u32) {
+  var rng = random.new(seed)
+  room = any_room(edit rng)
+  block = any_surface(edit rng, room, :block)
+  (some(across), some(along), some(up)) =
+    (block.across, block.along, block.up) else panic("a block has every span")
+  at = Position {
+    across: near(edit rng, across, 0.4),
+    along: near(edit rng, along, 0.4),
+    up: near(edit rng, up, 0.06),
+  }
+
+  aim = any_element(edit rng, room).at
+  mount = Mount {
+    name: "m",
+    at,
+    aim: Position { across: aim.x, along: aim.y, up: aim.z },
+    heaters: ["strip"],
+  }
+
+  var drawn = House { ..small_house(), room, protected: [block] }, least = F64.infinity()
+
+  // Each end moves 2 mm at a time, so no point of the line is 1 mm nearer than they've been.
+  for step in 0..300 {
+    drawn.heaters[1].length = 0.004 * F64(step)
+    (start, end) = ends(mount, drawn.heaters[1])
+    for point in [start, end] { least = min(least, gap_at(point, room, [across, along, up])) }
+    if drawn.mount_fault(mount) is none {
+      expect least >= 0.05 - 1e-9
+    } else {
+      expect least < 0.051
+    }
+  }
 }
 
 test "the committee's own layouts are held to its mounts and its supply" {
