@@ -5,7 +5,6 @@
 - **What is sleeping warmly?** The committee gives a target in W/m² for the floor where guests sleep. The warmth of the air isn't modelled.
 - **Who proposes the layouts?** The command searches those that the committee's mounting places allow, and also compares any that the committee lists.
 - **What are "whole watts"?** Both readings hold: ratings are whole numbers, and all of a rating counts against the supply, not just the radiant part.
-- **May a strip's end touch a carving?** It can, since only its points keep 5 cm clear.
 - **Should patches that are too large be refused?** They're accepted with no warning. In a bright room 1.2 m high, 2.4 m patches invent 16% of the heat, and in the first example 2 m patches put the coldest sleeper at 38 W/m² where it's 26. The spec gives no figure at which to warn.
 - **Is the model close enough?** Blocks cast no shadows, so guests under a beam are shown as warm as if it weren't there. A heater with a focusing reflector can put more on a carving than is shown, and the file can't describe one.
 
@@ -16,7 +15,7 @@
 4. The fast exchange totals match a plain calculation within the stated tolerance.
 5. No heat is invented or lost: what the heaters radiate is what the room absorbs, apart from the patches' small error, which `check` prints.
 6. We aren't told to pay more, or sleep colder, than another safe layout that can be hung would have us, unless the report says that its search was cut short.
-7. No layout that's recommended or called safe has a heater less than 5 cm from another.
+7. No layout that's recommended or called safe has a heater less than 5 cm from another, from the room's faces or from a protected block.
 
 ## Other rules that a user would notice
 - One layout is warmer than another if the sleeping patches' shortfalls below the target add up to less. Heat above the target earns nothing, and guests have no upper limit.
@@ -31,7 +30,8 @@
 - A layout of the committee's own that's empty, uses a heater where it isn't allowed or exceeds the supply is a mistake in the file. One that breaks a limit is shown and flagged.
 - The layouts that are found are numbered in order, but skip any number that the committee has used in a name such as "Layout 1".
 - A floor patch is slept on if its centre is in a sleeping area, and every area has to hold such a centre.
-- A strip heater is a row of points, at most 10 cm apart. It lies level and square to its aim, or along the house if it faces straight down. Each point has to be 5 cm clear of the room's faces and of protected blocks.
+- A heater takes up a straight line of its whole length, centred on its mount, or a point if it has no length. It lies level and square to its aim, or along the house if it faces straight down. Its heat comes from a row of points, at most 10 cm apart.
+- The whole line of every heater that a mount allows has to be 5 cm clear of the room's faces and of protected blocks, or the file is refused. If it's too near several, the message names the room's faces, or else the first such block in `protected`.
 - Two heaters clash if the lines that they take up come less than 5 cm apart anywhere. Exactly 5 cm is allowed, give or take a nanometre for rounding. Mounts may be close, or share a position.
 - A clash in a layout of the committee's own is a mistake in the file, which is reported after any other in that layout. It names the first mount in `mounts` that has a clash, and the first that it clashes with.
 - The part of a protected surface that would be above the roof is cut off.

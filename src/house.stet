@@ -13,7 +13,7 @@ const max_patches = 32_000
 
 // The least distance from a heater to another, or to any surface, in metres. One that's at exactly
 // 5 cm mustn't be refused because of rounding.
-const min_clearance = 0.05 - 1e-9
+pub const min_clearance = 0.05 - 1e-9
 
 // The longest piece of a heater that one emitter stands for, in metres.
 const emitter_spacing = 0.1
@@ -137,15 +137,13 @@ fn House.mount_fault(self, mount: Mount) -> Text? {
   for name in mount.heaters {
     heater = @heaters.first_where(known => known.name == name)
       else return "allows \"{name}\", which isn't one of the heaters"
-    for emitter in mount.source(heater).emitters {
-      if @room.clearance(emitter.at) < min_clearance {
-        return "puts \"{name}\" within 5 cm of the roof, a wall or the floor"
-      }
+    line = mount.line(heater)
+    if @room.crowds(line, min_clearance) {
+      return "puts \"{name}\" within 5 cm of the roof, a wall or the floor"
+    }
 
-      if @protected.first_where(each => each.crowds(@room, emitter.at, min_clearance))
-          is some(block) {
-        return "puts \"{name}\" within 5 cm of \"{block.name}\""
-      }
+    if @protected.first_where(each => each.crowds(@room, line, min_clearance)) is some(block) {
+      return "puts \"{name}\" within 5 cm of \"{block.name}\""
     }
   }
 

@@ -1,7 +1,7 @@
 // The inside of the house: a rectangular floor, under a roof whose ridge runs along the middle.
 // It's convex, so every patch has a clear view of every other.
 import json { Json }
-import ./geometry { Quad, Vec }
+import ./geometry { Line, Quad, Vec }
 
 // The vector code's 32-bit floats place a corner to a hundredth of a millimetre in this range.
 pub type Dimension = F64 where 1.0 <= it <= 100.0, "must be 1 to 100 metres"
@@ -76,4 +76,9 @@ pub fn Room.clearance(self, point: Vec) -> F64 {
   }
 
   nearest
+}
+
+// Returns whether any of a line is outside, or within `margin` of a face. It's nearest at an end.
+pub fn Room.crowds(self, line: Line, margin: F64) -> Bool {
+  min(@clearance(line.point(-line.reach)), @clearance(line.point(line.reach))) < margin
 }

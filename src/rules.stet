@@ -1,5 +1,5 @@
 // The committee's rules for a layout, and the proved check of them. The search only proposes.
-import ./house { clash }
+import ./house { clash, min_clearance }
 import ./readings { Reading, block_size }
 import ./study { Exposure, Study }
 
@@ -12,10 +12,14 @@ pub spec fn is_allowed(study: Study, layout: [Size]) -> Bool {
   }
 }
 
-// No heater is within 5 cm of another.
+// No heater is within 5 cm of the room's faces, a protected block or another heater.
 pub spec fn is_spaced(study: Study, layout: [Size]) -> Bool {
+  opaque
   every i, f in layout {
-    every j in 0..i { not clash(study.line(layout[j]), study.line(f)) }
+    (room, line) = (study.house.room, study.line(f))
+    not room.crowds(line, min_clearance)
+      and every surface in study.house.protected { not surface.crowds(room, line, min_clearance) }
+      and every j in 0..i { not clash(study.line(layout[j]), line) }
   }
 }
 
@@ -171,13 +175,19 @@ pub fn peak(exposure: Exposure, layout: [Size]) -> Peak {
   peak_above(exposure, layout, first.heat) else first
 }
 
-fn has_clash(study: Study, layout: [Size]) -> Bool {
+fn is_crowded(study: Study, layout: [Size]) -> Bool {
   require layout.all(f => f < study.fittings.size)
   claim result == not is_spaced(study, layout)
 
   for i, f in layout {
+    (room, line) = (study.house.room, study.line(f))
+    if room.crowds(line, min_clearance) { return true }
+    if study.house.protected.any(surface => surface.crowds(room, line, min_clearance)) {
+      return true
+    }
+
     for j in 0..i {
-      if clash(study.line(layout[j]), study.line(f)) { return true }
+      if clash(study.line(layout[j]), line) { return true }
     }
   }
 
@@ -206,7 +216,7 @@ pub fn breach(study: Study, layout: [Size]) -> Breach? {
     }
   }
 
-  if has_clash(study, layout) { return :too_close }
+  if is_crowded(study, layout) { return :too_close }
   if watts(study, layout) > house.supply_watts { return :over_supply }
   for surface, exposure in study.exposures {
     if peak_above(exposure, layout, house.protected[surface].limit.units) is some(hottest) {

@@ -1,4 +1,5 @@
 import random
+import ./house { Position }
 import ./readings { Reading, Readings }
 import ./samples { any_study, crowd, go_together, small_house }
 import ./units { Flux }
@@ -30,6 +31,12 @@ test "two heaters pass exactly when their lines are 5 cm or more apart" (seed: u
       expect (breach(study, [f, g]) is none) == go_together(study, f, g)
     }
   }
+}
+
+test "a strip fails where its end is too near a wall or a block, though a lamp passes" {
+  var study = Study(small_house())
+  study.house.mounts[0].at = Position { across: 2.0, along: each(0.19, 5.21), up: 0.3 }
+  expect breach(study, [front_strip]) == :too_close and breach(study, [front_lamp]) is none
 }
 
 test "the supply can be used to the last watt, and no further" {

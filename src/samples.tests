@@ -1,7 +1,7 @@
 // Inputs and helpers that the tests of several modules share.
 import math
 import random
-import ./geometry { Element, Vec }
+import ./geometry { Element, Line, Vec }
 import ./house { Heater, House, Mount, Position }
 import ./readings { Reading, Readings }
 import ./study { Exposure, Fitting, Layout, Study }
@@ -25,6 +25,9 @@ pub const hall = Room {
 pub fn between(edit rng: random.Rng, low: F64, high: F64) -> F64 {
   low + (high - low) * rng.float()
 }
+
+// Returns the line of a heater that has no length.
+pub fn lamp_at(centre: Vec) -> Line { Line { centre, direction: Vec(0.0, 1.0, 0.0), reach: 0.0 } }
 
 // One in four has a flat ceiling.
 pub fn any_room(edit rng: random.Rng) -> Room {

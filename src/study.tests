@@ -5,7 +5,7 @@ import ./house { Heater, Mount, Position }
 import ./plain
 import ./room { Reflectances, Room }
 import ./rules
-import ./samples { any_element, any_room, any_surface, between, direct_heat, small_house }
+import ./samples { any_element, any_room, any_surface, between, direct_heat, lamp_at, small_house }
 import ./surface { Site }
 
 test "there's a fitting for each heater that a mount allows, and for no other" {
@@ -95,7 +95,7 @@ fn any_house(edit rng: random.Rng, on: Site, lamps: Size) -> House {
   while room.patch_count(drawn.patch_size) > 150 { drawn.patch_size *= 1.2 }
   while drawn.mounts.size < lamps {
     (at, aim) = (any_element(edit rng, room).at, any_element(edit rng, room).at)
-    if surface.crowds(room, at, 0.05) { continue }
+    if surface.crowds(room, lamp_at(at), 0.05) { continue }
     drawn.mounts.push(Mount {
       name: "m{drawn.mounts.size}",
       at: Position { across: at.x, along: at.y, up: at.z },

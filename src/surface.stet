@@ -1,6 +1,6 @@
 // A carving or a woven panel that the committee protects, and its shape in the room.
 import json { Json }
-import ./geometry { Quad, Vec }
+import ./geometry { Line, Quad, Vec }
 import ./room { Room }
 import ./units { Limit, Name }
 
@@ -139,10 +139,10 @@ pub fn Surface.fault(self, room: Room) -> Text? {
   if @faces(room).is_empty() { "is wholly above the roof" } else { none }
 }
 
-// Returns whether this is a block that holds the point, or comes within `margin` of it.
-pub fn Surface.crowds(self, room: Room, point: Vec, margin: F64) -> Bool {
+// Returns whether this is a block that holds any of the line, or comes within `margin` of it.
+pub fn Surface.crowds(self, room: Room, line: Line, margin: F64) -> Bool {
   (low, high) = @bounds(room)
-  nearest =
+  @on is :block and line.comes_within(margin, point => {
     Vec(point.x.clamp(low.x, high.x), point.y.clamp(low.y, high.y), point.z.clamp(low.z, high.z))
-  @on is :block and nearest.distance(point) < margin
+  })
 }

@@ -1,4 +1,4 @@
-import ./samples { hall }
+import ./samples { hall, lamp_at }
 
 fn whole(on: Site) -> Surface { Surface { name: "taonga", on, limit: 10 } }
 
@@ -47,9 +47,9 @@ test "a post has four sides, and a beam has six, which all look outward" {
     expect face.centre().at.minus(Vec(4.0, 5.5, 3.2)).dot(face.centre().normal) > 0.0
   }
 
-  expect post.crowds(hall, Vec(4.0, 5.5, 2.0), 0.05)
-    and post.crowds(hall, Vec(4.44, 5.5, 2.0), 0.05)
-  expect not beam.crowds(hall, Vec(4.0, 5.5, 2.0), 0.05)
+  expect post.crowds(hall, lamp_at(Vec(4.0, 5.5, 2.0)), 0.05)
+    and post.crowds(hall, lamp_at(Vec(4.44, 5.5, 2.0)), 0.05)
+  expect not beam.crowds(hall, lamp_at(Vec(4.0, 5.5, 2.0)), 0.05)
 }
 
 expect Surface { ..whole(:roof), up: (1.0, 2.0) }.fault(hall) == "is on the roof, so it has no up"
