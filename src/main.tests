@@ -2,7 +2,8 @@
 import json
 import server/scenarios { CommandResult, run_command }
 import ./house { Heater, Mount, Position, Proposal }
-import ./samples { small_file, small_file_proposing, small_file_with, small_house }
+import ./room { Reflectances }
+import ./samples { patch_warning, small_file, small_file_proposing, small_file_with, small_house }
 import ./surface { Surface }
 
 fn with_tool(scene: fn()) {
@@ -201,4 +202,33 @@ test "so is one whose end is 4 cm from a wall" with scenarios {
   given = house_with([overhead("front", each(0.74, 5.26), ["long"])])
   message = `mount "front" puts "long" within 5 cm of the roof, a wall or the floor`
   with_tool(() => expect_refusal(given, message))
+}
+
+test "compare warns of 2 m patches" with scenarios {
+  given = House { ..house_with([overhead("front", 2.0, ["lamp"])]), patch_size: 2.0 }
+  with_tool(() => {
+    expect_layouts(given, [
+      "Layout 1    600   33.2%     5.21  13.31    $1.73  $103.68  recommended",
+    ])
+    expect run_on("compare", given).stdout.contains("everywhere.\n{patch_warning}\nLayout 1:")
+  })
+}
+
+test "check warns of 1 m patches that misjudge a bright corner, and still passes" with scenarios {
+  var given = house_with([
+    Mount {
+      name: "corner",
+      at: Position { across: 0.1, along: 0.1, up: 1.9 },
+      aim: Position { across: 0.0, along: 0.0, up: 2.0 },
+      heaters: ["lamp"],
+    },
+  ])
+
+  given.room.reflectance = Reflectances { floor: 0.9, walls: 0.9, roof: 0.9 }
+  given.protected.clear()
+  with_tool(() => {
+    result = run_on("check", given)
+    expect result.exit_code == 0
+    expect result.stdout.ends_with("to within 6.40%.\n{patch_warning}They all match.\n")
+  })
 }
