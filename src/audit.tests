@@ -1,4 +1,4 @@
-import ./samples { hall }
+import ./samples { hall, patch_warning }
 
 fn audit_of(patch: F64, probe: F64) -> Audit {
   expected = Totals { patches: [1.0], probes: [0.0] }
@@ -17,4 +17,12 @@ test "heat that's lost or invented is reported, for the source that's furthest o
   floor = Patch { quad: hall.floor(), reflectance: 0.25 }
   totals = [each(0.9, 1.1), 1.02].map(absorbed => Totals { patches: [absorbed / 72.0], probes: [] })
   expect Audit([floor], totals, totals).summary().contains("radiates to within 10.00%.")
+}
+
+test "there's a warning exactly when the printed figure is above 5.00%" {
+  imbalance = F64(each(4980..5020)) / 100_000.0
+  printed = Audit { imbalance, outside: each(0, 1) }.summary()
+  is_small = printed.contains("within 4.") or printed.contains("within 5.00%")
+  expect printed.lines().size == if is_small { 5 } else { 6 }
+  expect is_small or "{printed.lines()[4]}\n" == patch_warning
 }

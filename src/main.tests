@@ -232,3 +232,11 @@ test "check warns of 1 m patches that misjudge a bright corner, and still passes
     expect result.stdout.ends_with("to within 6.40%.\n{patch_warning}They all match.\n")
   })
 }
+
+test "check warns once of patches above 1 m, however well the heat adds up" {
+  var given = House { ..small_house(), patch_size: each(1.000001, 2.5), protected: [] }
+  share = each(0.0, 0.95)
+  given.room.reflectance = Reflectances { floor: share, walls: share, roof: share }
+  answer = check(given)
+  expect answer.is_good and answer.text.ends_with("%.\n{patch_warning}They all match.\n")
+}

@@ -1,11 +1,31 @@
 import random
-import ./house { Proposal }
-import ./samples { small_house }
+import ./house { House, Proposal }
+import ./samples { patch_warning, small_house }
 import ./search
 
 test "a search that was cut short doesn't say that nothing better exists" {
   printed = comparison(Study(small_house()), Outcome { layouts: [[0]], is_complete: false })
   expect printed.contains("The search was cut short") and not printed.contains("No safe layout")
+}
+
+test "patches above 1 m get a warning after any other caution, whatever the search found" {
+  (patch_size, warning) =
+    each((0.99, ""), (1.0, ""), (1.000001, patch_warning), (2.0, patch_warning))
+  var study = Study(House { ..small_house(), patch_size })
+  study.house.sleeping.target = 15  // The first layout reaches this with any of these patches.
+  outcomes = [
+    (Outcome { layouts: [[1, 2]], is_complete: true }, "all of them reach it."),
+    (Outcome { layouts: [[0]], is_complete: true }, "reaches the target everywhere."),
+    (Outcome { layouts: [], is_complete: true }, "the supply and the limits."),
+    (Outcome { layouts: [[0]], is_complete: false }, "a higher --effort."),
+    (Outcome { layouts: [], is_complete: false }, "a higher --effort."),
+  ]
+
+  for (outcome, before) in outcomes {
+    printed = comparison(study, outcome)
+    expect "{printed}\n".contains("{before}\n{warning}\n")
+    expect printed.count(patch_warning) == warning.count(patch_warning)
+  }
 }
 
 fn cells(line: Str) -> List<Text> {
