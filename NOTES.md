@@ -5,7 +5,6 @@
 - **What is sleeping warmly?** The committee gives a target in W/m² for the floor where guests sleep. The warmth of the air isn't modelled.
 - **Who proposes the layouts?** The command searches those that the committee's mounting places allow, and also compares any that the committee lists.
 - **What are "whole watts"?** Both readings hold: ratings are whole numbers, and all of a rating counts against the supply, not just the radiant part.
-- **Should patches that are too large be refused?** They're accepted with no warning. In a bright room 1.2 m high, 2.4 m patches invent 16% of the heat, and in the first example 2 m patches put the coldest sleeper at 38 W/m² where it's 26. The spec gives no figure at which to warn.
 - **Is the model close enough?** Blocks cast no shadows, so guests under a beam are shown as warm as if it weren't there. A heater with a focusing reflector can put more on a carving than is shown, and the file can't describe one.
 
 ## Rules that must always hold
@@ -13,7 +12,7 @@
 2. The heaters of a layout never draw more watts than our supply.
 3. No recommended layout puts more heat on any part of a carving or panel than our limit for it.
 4. The fast exchange totals match a plain calculation within the stated tolerance.
-5. No heat is invented or lost: what the heaters radiate is what the room absorbs, apart from the patches' small error, which `check` prints.
+5. No heat is invented or lost: what the heaters radiate is what the room absorbs, apart from the patches' small error, which `check` prints. Small means a printed figure of at most 5.00%, and `check` warns of any more.
 6. We aren't told to pay more, or sleep colder, than another safe layout that can be hung would have us, unless the report says that its search was cut short.
 7. No layout that's recommended or called safe has a heater less than 5 cm from another, from the room's faces or from a protected block.
 

@@ -16,6 +16,7 @@ Four big strips   7,200   81.1%     7.05  37.27   $20.74  $1,244.16  your own, a
 
 - `compare` shows three layouts, or `--layouts N`, and any of the committee's own. [test/small.out](test/small.out) is a whole report. With more than about 25 mounting places, or with heaters that are nearly alike, the search may be cut short. The report then says so, and `--effort 500` searches ten times as long.
 - `check` repeats the radiant exchange by a slow, plain calculation. **The tolerance is 0.1% of each total, plus 0.001 W/m² for each radiant kilowatt.**
+- Both warn that the patches are too large to trust if `patch_size` is **above 1**. `check` also warns if its printed figure for the absorbed heat is **above 5.00%**. The warning changes no exit code.
 
 The exit code is 1 if no layout can be recommended or the check fails, 2 for a bad file or option, and 3 if output was lost.
 
@@ -63,7 +64,7 @@ The proofs start from the house as it was read, and from each heater's *readings
 - The search isn't proved to propose only safe layouts. Each one that's to be shown goes through the safety check, and the program stops if one fails. It's proved that none skips the check.
 
 **Only tested**
-- The heat itself. The SIMD totals are compared with the plain calculation's in generated rooms, in bright passages and across narrow gaps, and the plain one with published formulas. The heat absorbed is within 1% of the heat radiated in a sample room, and within 0.01% in generated rooms that reflect nothing. It can be out by 6% in a bright room with a heater in a corner, and by far more if the patches are longer than the room is high or wide. `check` prints that figure, but doesn't fail for it.
+- The heat itself. The SIMD totals are compared with the plain calculation's in generated rooms, in bright passages and across narrow gaps, and the plain one with published formulas. The heat absorbed is within 1% of the heat radiated in a sample room, and within 0.01% in generated rooms that reflect nothing. It can be out by 6% in a bright room with a heater in a corner, and by far more if the patches are longer than the room is high or wide. `check` prints that figure, and warns above 5.00%, but doesn't fail for it.
 - That a peak covers the heat between the points. The margin on direct heat is derived by hand, and the one on reflected heat was set by trial, so it's no guarantee. Peaks are compared with the plain calculation along the edges of generated surfaces, and beside a single bright patch. A peak can fall short in the last micrometre of a post or a beam that stands a few micrometres from a wall or the floor.
 - That a complete search finds the best layouts, or finds one whenever there is one. Both searches are compared with trying every one, in small generated cases, and with each other in larger ones.
 - Reading the file, placing surfaces in the room, and working out each heater's readings from its own rating and place.

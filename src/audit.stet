@@ -1,5 +1,6 @@
 // Sets the fast calculation's totals beside the plain one's, for the committee's own house.
 import ./exchange { absolute_tolerance, relative_tolerance }
+import ./house { large_patch_warning }
 import ./room { Patch }
 import ./scene { Totals }
 
@@ -46,15 +47,21 @@ pub fn Audit.new(patches: [Patch], fast: [Totals], plain: [Totals]) -> Audit {
 
 fn percent(share: F64) -> Text { "{(100.0 * share).to_fixed(2)}%" }
 
-pub fn Audit.summary(self) -> Text {
+// This goes by the figure as it's printed, so that 5.00% never comes with a warning.
+fn Audit.is_out_of_balance(self) -> Bool {
+  percent(@imbalance).trim_suffix("%").to_float() is some(printed) and printed > 5.0
+}
+
+pub fn Audit.summary(self, has_large_patches: Bool) -> Text {
   (relative, absolute) = (percent(relative_tolerance), 1000.0 * absolute_tolerance)
+  warning = if has_large_patches or @is_out_of_balance() { large_patch_warning } else { "" }
   verdict = if @outside == 0 { "They all match." } else { "MISMATCHES: {@outside.with_commas()}" }
   """
     Compared {@compared.with_commas()} exchange totals with the plain calculation's.
     The tolerance is {relative}, plus {absolute} W/m² for each radiant kilowatt.
     The largest difference is {percent(@worst)} of its tolerance.
     The room absorbs what each heater radiates to within {percent(@imbalance)}.
-    {verdict}
+    {warning}{verdict}
 
     """
 }

@@ -92,6 +92,11 @@ pub data House {
 
 pub House is Json
 
+pub const large_patch_warning =
+  "The patches are too large to trust these figures. Try a smaller patch_size.\n"
+
+pub fn House.has_large_patches(self) -> Bool { @patch_size > 1.0 }
+
 // Returns the floor patches that have their centres in a sleeping area.
 pub fn House.sleeping_patches(self) -> List<Size> {
   var found = List<Size>()

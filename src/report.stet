@@ -2,6 +2,7 @@
 import parallel
 import unicode
 import ./floor_map
+import ./house { large_patch_warning }
 import ./rules
 import ./study { Layout, Outcome, Study }
 import ./tariff { Dollars }
@@ -188,7 +189,7 @@ fn details(study: Study, entry: Entry) -> Text {
   ].join("\n")
 }
 
-fn cautions(study: Study, outcome: Outcome) -> Text {
+fn search_caution(study: Study, outcome: Outcome) -> Text {
   if not outcome.is_complete {
     return "The search was cut short, so there may be better layouts. Try a higher --effort.\n"
   }
@@ -200,6 +201,11 @@ fn cautions(study: Study, outcome: Outcome) -> Text {
   } else {
     ""
   }
+}
+
+fn cautions(study: Study, outcome: Outcome) -> Text {
+  warning = if study.house.has_large_patches() { large_patch_warning } else { "" }
+  search_caution(study, outcome) + warning
 }
 
 fn own_verdict(study: Study, layout: Layout) -> Verdict {
