@@ -5,7 +5,7 @@ import cpu/simd512
 import ./exchange
 import ./exposure { Emitters, Measured, Tile, gauges_per_tile }
 import ./geometry { Line, Vec }
-import ./house { House, Proposal, clash }
+import ./house { House, Proposal, clash, min_clearance }
 import ./probes
 import ./readings { Block, Reading, Readings, block_size, max_reading }
 import ./rows { Row, zeros }
@@ -248,9 +248,15 @@ pub fn Study.line(self, f: Size) -> Line {
 pub fn Study.clashes(self) -> List<Set<Size>> {
   lines = List.filled_by(@fittings.size, f => @line(f))
   var clashes = List.filled(lines.size, Set<Size>())
-  for f, line in lines {
-    for g, other in lines[..f] {
-      if @fittings[f].mount == @fittings[g].mount or not clash(line, other) { continue }
+
+  // Going from the front of the house, a line is compared only with those that may start beside it.
+  fronts = lines.map(line => line.centre.y - line.reach)
+  order = fronts.sorted_indexes((a, b) => a < b)
+  for i, f in order {
+    line = lines[f]
+    for g in order[i + 1..] {
+      if fronts[g] > line.centre.y + line.reach + 2.0 * min_clearance { break }
+      if @fittings[f].mount == @fittings[g].mount or not clash(line, lines[g]) { continue }
       clashes[f].add(g)
       clashes[g].add(f)
     }
