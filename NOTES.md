@@ -1,11 +1,7 @@
 # Notes
 
 ## Open questions about the spec
-- **What is a surface's limit?** It's taken as the most radiant heat, in W/m², that the heaters may add at any point of the surface. It isn't a temperature, a humidity or a dose over the night.
-- **What is sleeping warmly?** The committee gives a target in W/m² for the floor where guests sleep. The warmth of the air isn't modelled.
-- **Who proposes the layouts?** The command searches those that the committee's mounting places allow, and also compares any that the committee lists.
-- **What are "whole watts"?** Both readings hold: ratings are whole numbers, and all of a rating counts against the supply, not just the radiant part.
-- **Is the model close enough?** Blocks cast no shadows, so guests under a beam are shown as warm as if it weren't there. A heater with a focusing reflector can put more on a carving than is shown, and the file can't describe one.
+None.
 
 ## Rules that must always hold
 1. A heater goes only at a mounting place where we allow that heater, and no place gets two.
@@ -17,6 +13,8 @@
 7. No layout that's recommended or called safe has a heater less than 5 cm from another, from the room's faces or from a protected block.
 
 ## Other rules that a user would notice
+- A surface's limit is the most radiant heat, in W/m², that the heaters may add at any point of it. It isn't a temperature, a humidity or a dose over the night.
+- Ratings are whole numbers of watts, and all of a rating counts against the supply, not just the radiant part.
 - One layout is warmer than another if the sleeping patches' shortfalls below the target add up to less. Heat above the target earns nothing, and guests have no upper limit.
 - Of equally warm layouts the cheaper wins, and then the one whose most exposed surface gets the smaller share of its limit. If that ties too, as mirror images can, either may be shown, but the same file always gives the same report.
 - Of heaters that differ only in name, the search uses the first in `heaters` that the mount allows.

@@ -38,8 +38,10 @@ Lengths are in metres. Looking in from the door, `across` is measured from the l
 | `layouts` | Optional. Layouts of your own, each with a `name`, and `heaters` that gives a heater for each mount it uses |
 | `patch_size` | Optional. The longest side of a patch, 0.25 by default. Larger patches can hide cold spots, and misjudge the reflected heat |
 
+A heater takes up a straight line of its whole length, centred on its mount. All of that line has to be at least 5 cm from the room's faces and from protected blocks, or the file is refused. Mounts may be close or share a position, so to let the command choose an aim, list the mount once for each. Two heaters whose lines come less than 5 cm apart *clash*. No layout that's found has a clash, and one in a layout of your own is a mistake in the file.
+
 ## The model
-Heaters and surfaces spread heat by the cosine law, so a heater with a focusing reflector will be hotter in its beam than is shown. Every patch exchanges heat with every other, and reflections are followed until they die away. Air temperature, humidity, and heat that's absorbed and later given off are left out. Posts, beams and guests cast no shadows and reflect nothing. Fire clearances are for the installer to check.
+Heaters and surfaces spread heat by the cosine law, so a heater with a focusing reflector will be hotter in its beam than is shown. Every patch exchanges heat with every other, and reflections are followed until they die away. Air temperature, humidity, and heat that's absorbed and later given off are left out. Posts, beams and guests cast no shadows and reflect nothing. A heater's width and its fire clearances are for the installer to check.
 
 A surface's peak is meant as a ceiling for all of it, edges included, so it has a margin for the heat between the points where it's calculated. That's about 2% of the reflected heat, and about 1% of the direct heat where a heater faces the surface. Toward the edge of a heater's light it grows, to as much as half of the little direct heat there. Where the reflected heat changes fast, as it can near another face of the room, there are more points (src/spots.stet), and its margin grows to about 10%, or now and then more with large patches.
 
@@ -53,8 +55,8 @@ On four cores with AVX-512, the example (6,640 patches, 15 mounts) takes about 0
 ## What's proved, and what's tested
 **Proved**
 
-The proofs start from the house as it was read, and from each heater's *readings*: its calculated heat, margin included, at the points of each protected surface.
-- The safety check accepts a layout exactly when each heater has a mount of its own that allows it, the watts are within the supply, and the heaters' readings add up to no more than the limit at each point of each protected surface.
+The proofs start from the house as it was read, and from each heater's *readings*: its calculated heat, margin included, at the points of each protected surface. They also take the measuring of distances as given.
+- The safety check accepts a layout exactly when each heater has a mount of its own that allows it, none is measured as less than 5 cm from another, from the room's faces or from a protected block, the watts are within the supply, and the heaters' readings add up to no more than the limit at each point of each protected surface.
 - Packing gives back every reading as it was calculated. No point is left out, and each surface's readings are held to its own limit.
 - A layout that the report recommends, or calls safe, passes that check. One that it calls over a limit has readings that are over one.
 - The cells of the report's tables are those of the layout that was checked: its heaters and their mounts, its watts, its costs to the nearest cent, and each surface's peak, limit and `OVER`. A peak is the highest total of the surface's readings. This stops at the cells: setting them out on the page is only tested.
@@ -66,6 +68,7 @@ The proofs start from the house as it was read, and from each heater's *readings
 **Only tested**
 - The heat itself. The SIMD totals are compared with the plain calculation's in generated rooms, in bright passages and across narrow gaps, and the plain one with published formulas. The heat absorbed is within 1% of the heat radiated in a sample room, and within 0.01% in generated rooms that reflect nothing. It can be out by 6% in a bright room with a heater in a corner, and by far more if the patches are longer than the room is high or wide. `check` prints that figure, and warns above 5.00%, but doesn't fail for it.
 - That a peak covers the heat between the points. The margin on direct heat is derived by hand, and the one on reflected heat was set by trial, so it's no guarantee. Peaks are compared with the plain calculation along the edges of generated surfaces, and beside a single bright patch. A peak can fall short in the last micrometre of a post or a beam that stands a few micrometres from a wall or the floor.
-- That a complete search finds the best layouts, or finds one whenever there is one. Both searches are compared with trying every one, in small generated cases, and with each other in larger ones.
+- That a complete search finds the best layouts, or finds one whenever there is one. Both searches are compared with trying every one, in small generated cases, and with each other in larger ones, with and without clashes.
+- Measuring the 5 cm, and refusing a file for it. Clashes are compared with a separate formula among crowded mounts, and clearances with points all along generated strips.
 - Reading the file, placing surfaces in the room, and working out each heater's readings from its own rating and place.
-- The rest of the report: its maps, its cautions, and the figures for warmth, means and shares of a limit. A test reads the printed tables back, and works each figure out again.
+- The rest of the report: its maps, its cautions, the warning about patches, and the figures for warmth, means and shares of a limit. A test reads the printed tables back, and works each figure out again.
