@@ -11,6 +11,9 @@ None.
 5. No heat is invented or lost: what the heaters radiate is what the room absorbs, apart from the patches' small error, which `check` prints. Small means a printed figure of at most 5.00%, and `check` warns of any more.
 6. We aren't told to pay more, or sleep colder, than another safe layout that can be hung would have us, unless the report says that its search was cut short.
 7. No layout that's recommended or called safe has a heater less than 5 cm from another, from the room's faces or from a protected block.
+8. Whatever we're told to switch on belongs to that layout and keeps every surface within its limit, even if the whole layout doesn't.
+9. No guest gets less than that night's `keep_percent` promises, unless its row says `falls short`. The promise is that share of the lesser of the night's target and what the whole layout gives the guest's patch.
+10. No safe choice of heaters that's warm enough draws fewer watts than the one we're given, unless the report says that its search was cut short.
 
 ## Other rules that a user would notice
 - A surface's limit is the most radiant heat, in W/m², that the heaters may add at any point of it. It isn't a temperature, a humidity or a dose over the night.
@@ -18,8 +21,11 @@ None.
 - One layout is warmer than another if the sleeping patches' shortfalls below the target add up to less. Heat above the target earns nothing, and guests have no upper limit.
 - Of equally warm layouts the cheaper wins, and then the one whose most exposed surface gets the smaller share of its limit. If that ties too, as mirror images can, either may be shown, but the same file always gives the same report.
 - Of heaters that differ only in name, the search uses the first in `heaters` that the mount allows.
-- Each alternative that's shown is the warmest that costs at least a tenth less than the one before.
+- Each alternative that's shown is the warmest that costs at least a tenth less than the one before, for a full house with everything on.
 - `--effort` limits each of two searches. If both are cut short, the report has the best that either found.
+- Of a night's choices that are warm enough and draw the same watts, the warmer wins, by that night's patches and target, and then the one whose most exposed surface gets the smaller share of its limit. A choice that falls short is ranked as layouts are, by that night's patches and target.
+- Each layout's search for each night gets the whole `--effort`, and so do the two searches for a choice that falls short. However many are cut short, the caution appears once, and a safe layout's choices are still warm enough. With a layout that's over a limit, a cut-short search may miss a choice that's warm enough.
+- If only a night's search is cut short, the report still says when no safe layout reaches the target, or none can be recommended.
 - If no safe layout reaches the target, the warmest is still recommended, the report says so, and the exit code is 0.
 - A layout may use exactly the supply, and reach exactly a limit. Each heater's heat is rounded to 0.01 W/m², up at a protected surface and down on the floor.
 - A surface's mean includes the usual margins on direct and reflected heat, but not the larger one that its peak gets where the heat changes fast.
@@ -33,5 +39,6 @@ None.
 - A clash in a layout of the committee's own is a mistake in the file, which is reported after any other in that layout. It names the first mount in `mounts` that has a clash, and the first that it clashes with.
 - The part of a protected surface that would be above the roof is cut off.
 - A map leaves out a mount's number if it would run into another.
-- Unknown fields and repeated names are refused.
+- Unknown fields and repeated names are refused. Any number of sleeping areas may have no name.
+- A night's areas, and `--night`, have to match a name exactly. A mistake in one night is reported before a wrong total of nights.
 - The ranges are: room dimensions of 1 to 100 m, reflectances to 0.95, a target to 600 W/m², watts and limits to a million, a price to $100 a kWh, and at most 32,000 patches.
