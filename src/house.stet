@@ -5,7 +5,7 @@ import ./geometry { Element, Line, Vec, step_count }
 import ./room { Room }
 import ./scene { Source }
 import ./surface { Span, Surface }
-import ./tariff { Tariff }
+import ./tariff { Nights, Tariff }
 import ./units { Name, Target, Watts }
 
 // The plain calculation's view factors between this many patches take 8 GB.
@@ -21,6 +21,7 @@ const emitter_spacing = 0.1
 pub type Metres = F64 where 0.0 <= it <= 100.0, "must be 0 to 100 metres"
 pub type PatchSize = F64 where 0.01 <= it <= 100.0, "must be 0.01 to 100 metres"
 pub type Share = F64 where 0.0 < it <= 1.0, "must be above 0, and at most 1"
+pub type Percent = Int where 1 <= it <= 100, "must be 1 to 100"
 
 pub data Position { across: Metres, along: Metres, up: Metres }
 
@@ -64,13 +65,22 @@ pub fn Mount.source(self, heater: Heater) -> Source {
   Source { emitters }
 }
 
-pub data Area { across: Span, along: Span }
+pub data Area { name: Name? = none, across: Span, along: Span }
 pub data Sleeping { target: Target, areas: List<Area> }
 
 pub fn Area.holds(self, point: Vec) -> Bool {
   // A point on an edge is inside, whichever way it was rounded.
   edge = 1e-9
   @across.0 - edge <= point.x <= @across.1 + edge and @along.0 - edge <= point.y <= @along.1 + edge
+}
+
+// A kind of night, how many of them a year has, and the names of the areas that are slept in.
+pub data Night {
+  name: Name,
+  count: Nights,
+  areas: List<Text>,
+  target: Target? = none,
+  keep_percent: Percent = 90,
 }
 
 // A layout of the committee's own. It gives the name of a heater for the name of each mount it
@@ -88,6 +98,7 @@ pub data House {
   mounts: List<Mount>,
   protected: List<Surface>,
   layouts: List<Proposal> = [],
+  nights: List<Night> = [],
 }
 
 pub House is Json
@@ -129,6 +140,31 @@ fn House.check_sleeping_areas(self) {
     if not floor.any(patch => area.holds(patch.centre().at)) {
       fail Mistake { message: "sleeping area {i + 1} needs a smaller patch_size" }
     }
+  }
+}
+
+fn House.night_fault(self, night: Night) -> Text? {
+  if night.areas.is_empty() { return "has no areas" }
+  for i, name in night.areas {
+    if not @sleeping.areas.any(area => area.name == name) {
+      return "uses \"{name}\", which isn't one of the sleeping areas"
+    }
+
+    if night.areas[..i].has(name) { return "uses \"{name}\" twice" }
+  }
+
+  none
+}
+
+fn House.check_nights(self) {
+  for night in @nights {
+    fault = @night_fault(night) else continue
+    fail Mistake { message: "night \"{night.name}\" {fault}" }
+  }
+
+  (total, stated) = (@nights.sum(night => night.count), @running.nights_per_year)
+  if not @nights.is_empty() and total != stated {
+    fail Mistake { message: "the nights add up to {total}, but nights_per_year is {stated}" }
   }
 }
 
@@ -204,7 +240,13 @@ fn House.check(self) {
   check_names("mounts", @mounts.map(mount => Text(mount.name)))
   check_names("protected surfaces", @protected.map(surface => Text(surface.name)))
   check_names("layouts", @layouts.map(proposal => Text(proposal.name)))
+  check_names(
+    "sleeping areas",
+    @sleeping.areas.filter_map(area => area.name.map(name => Text(name))),
+  )
+  check_names("nights", @nights.map(night => Text(night.name)))
   @check_sleeping_areas()
+  @check_nights()
   for surface in @protected {
     fault = surface.fault(@room) else continue
     fail Mistake { message: "protected surface \"{surface.name}\" {fault}" }

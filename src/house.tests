@@ -1,7 +1,7 @@
 import random
 import ./samples {
-  any_element, any_room, any_surface, between, ends, small_file, small_file_proposing,
-  small_file_with, small_house,
+  any_element, any_room, any_surface, between, ends, nights_file_with, small_file,
+  small_file_proposing, small_file_with, small_house,
 }
 
 fn mistake(before: Str, after: Str) -> Text {
@@ -139,6 +139,49 @@ test "sleeping areas that overlap count each patch once" {
   var small = small_house()
   small.sleeping.areas.push(Area { across: (1.0, 3.0), along: (1.0, 2.0) })
   expect small.sleeping_patches() == [4, 5, 6, 8, 9, 12, 13, 16, 17]
+}
+
+fn night_mistake(before: Str, after: Str) -> Text {
+  _ = parse(nights_file_with(before, after)) catch e { return e.message }
+  "accepted"
+}
+
+test "a night's count, target and share have their ranges" {
+  for count in ["-1", "367", "7.5"] {
+    expect night_mistake(`"count": 7`, `"count": ` + count).contains("nights[0].count")
+  }
+
+  for target in ["0", "600.01"] {
+    expect night_mistake("22", target).contains("nights[2].target")
+  }
+
+  for share in ["0", "101", "80.5"] {
+    expect night_mistake("80", share).contains("nights[3].keep_percent")
+  }
+
+  for (before, after) in [("22", "0.01"), ("22", "600"), ("80", "1"), ("80", "100")] {
+    expect night_mistake(before, after) == "accepted"
+  }
+
+  expect night_mistake("keep_percent", "keep").contains("keep")
+}
+
+test "nights that don't fit the house are refused" {
+  expect night_mistake(`["back corner"]`, "[]") == `night "Whānau" has no areas`
+  expect night_mistake(`["right", "left"]`, `["right", "left", "right"]`)
+    == `night "Mild hui" uses "right" twice`
+  expect night_mistake(`"name": "right", `, "")
+    == `night "Tangihanga" uses "right", which isn't one of the sleeping areas`
+  expect night_mistake("Whānau", "Wānanga") == `two nights are named "Wānanga"`
+  expect night_mistake(`"name": "right"`, `"name": "left"`) == `two sleeping areas are named "left"`
+  expect night_mistake(`"count": 7`, `"count": 366`)
+    == "the nights add up to 419, but nights_per_year is 60"
+}
+
+test "areas need no names, and an empty list of nights needn't add up" {
+  area = `{"across": [0, 2], "along": [1, 5]}`
+  expect mistake(area, "{area}, {area}") == "accepted"
+  expect mistake(`"protected"`, `"nights": [], "protected"`) == "accepted"
 }
 
 test "a damaged file never causes a panic" (position: u16, new_byte: u8?) {

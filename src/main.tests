@@ -3,7 +3,9 @@ import json
 import server/scenarios { CommandResult, run_command }
 import ./house { Heater, Mount, Position, Proposal }
 import ./room { Reflectances }
-import ./samples { patch_warning, small_file, small_file_proposing, small_file_with, small_house }
+import ./samples {
+  nights_house, patch_warning, small_file, small_file_proposing, small_file_with, small_house,
+}
 import ./surface { Surface }
 
 fn with_tool(scene: fn()) {
@@ -239,4 +241,15 @@ test "check warns once of patches above 1 m, however well the heat adds up" {
   given.room.reflectance = Reflectances { floor: share, walls: share, roof: share }
   answer = check(given)
   expect answer.is_good and answer.text.ends_with("%.\n{patch_warning}They all match.\n")
+}
+
+test "both commands refuse a night in an unknown area, and nights that don't add up"
+    with scenarios {
+  var porch = nights_house(), too_few = nights_house()
+  porch.nights[1].areas[1] = "porch"
+  too_few.nights[1].count = 21
+  with_tool(() => {
+    expect_refusal(porch, `night "Wānanga" uses "porch", which isn't one of the sleeping areas`)
+    expect_refusal(too_few, "the nights add up to 50, but nights_per_year is 60")
+  })
 }

@@ -94,6 +94,20 @@ pub fn small_file_with(before: Str, after: Str) -> Text {
   small_file().replace(before, after)
 }
 
+const nights_bytes: [u8] = embed "../examples/nights.json"
+
+// Returns a house with five mounts, and four kinds of night.
+pub fn nights_house() -> House {
+  house.parse(nights_bytes) catch e { panic("{e.message}") }
+}
+
+// Returns that house's file with one change.
+pub fn nights_file_with(before: Str, after: Str) -> Text {
+  require nights_bytes.utf8_lossy().count(before) == 1
+
+  nights_bytes.utf8_lossy().replace(before, after)
+}
+
 // Returns the direct heat at one point, in W/m² for each radiant watt, by the inverse-square law.
 pub fn direct_heat(source: Source, point: Element) -> F64 {
   total = source.emitters.sum(emitter => {
