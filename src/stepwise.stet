@@ -6,18 +6,13 @@
 import cpu/simd512
 import ./rules
 import ./study { Layout, Outcome, Study }
+import ./watchlist { Watchlist }
 
 // `strain` is the largest share of its limit that any surface gets. It settles ties.
 data Found { layout: Layout, watts: Int, shortfall: Int, strain: F64 }
 
 // A heater that could be added next, and what it would take off the shortfall.
 data Choice { fitting: Size, mount: Size, watts: Int, gain: Int }
-
-// A gauge that has ruled a layout out, with its reading for each fitting. A few of these rule out
-// nearly all that the rest would, so the rest are read only for a layout that's about to be kept.
-data Watch { limit: Int, readings: List<Int> }
-
-fn Watch.heat(self, layout: [Size]) -> Int { layout.sum(f => @readings[f]) }
 
 type Search {
   study: read Study,
@@ -26,7 +21,7 @@ type Search {
   clashes: List<Set<Size>>,
   // Every layout's watts are a multiple of this.
   watt_step: Int,
-  watched: List<Watch> = [],
+  watchlist: Watchlist = Watchlist(),
   // Each takes more watts than the one before, and is warmer. The first has no heaters.
   best: List<Found>,
   trials_left: Int,
@@ -50,35 +45,6 @@ simd fn still_needed(need: [u16], warmth: [u16]) -> List<u16> {
   left
 }
 
-fn share(heat: Int, limit: Int) -> F64 { F64(heat) / F64(limit) }
-
-// Returns a layout's strain, or none if it breaks a limit or has no less strain than `to_beat`.
-fn Search.strain(edit self, layout: [Size], to_beat: F64) -> F64? {
-  if @watched.any(watch => is_ruled_out(watch.heat(layout), watch.limit, to_beat)) { return none }
-
-  var strain = 0.0
-  for s, exposure in @study.exposures {
-    limit = @study.house.protected[s].limit.units
-    peak = rules.peak(exposure, layout)
-    if is_ruled_out(peak.heat, limit, to_beat) {
-      @watched.push(Watch {
-        limit,
-        readings: exposure.readings.map(gauges => gauges.at(peak.gauge)),
-      })
-
-      return none
-    }
-
-    strain = max(strain, share(peak.heat, limit))
-  }
-
-  if strain < to_beat { strain } else { none }
-}
-
-fn is_ruled_out(heat: Int, limit: Int, to_beat: F64) -> Bool {
-  heat > limit or share(heat, limit) >= to_beat
-}
-
 // Keeps a layout if it's safe, and none that's kept is as cheap and as good.
 fn Search.offer(edit self, layout: [Size], watts: Int, shortfall: Int) {
   rival = @best[@best.partition_point(found => found.watts <= watts) - 1]
@@ -86,7 +52,7 @@ fn Search.offer(edit self, layout: [Size], watts: Int, shortfall: Int) {
   if rival.shortfall <= shortfall and not is_tie { return }
 
   to_beat = if is_tie { rival.strain } else { F64.infinity() }
-  strain = @strain(layout, to_beat) else return
+  strain = @watchlist.strain(@study, layout, to_beat) else return
   @best.retain(found => found.watts < watts or found.shortfall < shortfall)
   position = @best.partition_point(found => found.watts < watts)
   @best.insert(position, Found { layout: layout.sorted(), watts, shortfall, strain })
@@ -111,12 +77,7 @@ fn Search.choices(
     choices.retain(choice => not @clashes[newest].has(choice.fitting))
   }
 
-  for watch in @watched {
-    if choices.is_empty() { break }
-    headroom = watch.limit - watch.heat(layout)
-    choices.retain(choice => watch.readings[choice.fitting] <= headroom)
-  }
-
+  @watchlist.keep_possible(layout, edit choices, choice => choice.fitting)
   for edit choice in choices { choice.gain = gain_from(need, @warmth[choice.fitting]) }
   choices.retain(choice => choice.gain > 0)
   choices.sort_with((a, b) => a.gain * b.watts > b.gain * a.watts)
