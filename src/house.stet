@@ -108,14 +108,28 @@ pub const large_patch_warning =
 
 pub fn House.has_large_patches(self) -> Bool { @patch_size > 1.0 }
 
-// Returns the floor patches that have their centres in a sleeping area.
-pub fn House.sleeping_patches(self) -> List<Size> {
+// Returns the floor patches that have their centres in one of these areas.
+fn House.patches_in(self, areas: [Area]) -> List<Size> {
   var found = List<Size>()
   for i, patch in @room.floor().pieces(@patch_size) {
-    if @sleeping.areas.any(area => area.holds(patch.centre().at)) { found.push(i) }
+    if areas.any(area => area.holds(patch.centre().at)) { found.push(i) }
   }
 
   found
+}
+
+pub fn House.sleeping_patches(self) -> List<Size> { @patches_in(@sleeping.areas) }
+
+// The floor patches that are slept on, on one kind of night, and what those guests are promised.
+pub data Guests { patches: List<Size>, target: Target, keep_percent: Percent }
+
+pub fn House.guests(self, night: Night) -> Guests {
+  areas = @sleeping.areas.filter(area => area.name is some(name) and night.areas.has(name))
+  Guests {
+    patches: @patches_in(areas),
+    target: night.target else @sleeping.target,
+    keep_percent: night.keep_percent,
+  }
 }
 
 // A mistake in the committee's file.

@@ -1,6 +1,6 @@
 import random
 import ./samples {
-  any_element, any_room, any_surface, between, ends, nights_file_with, small_file,
+  any_element, any_room, any_surface, between, ends, nights_file_with, nights_house, small_file,
   small_file_proposing, small_file_with, small_house,
 }
 
@@ -182,6 +182,16 @@ test "areas need no names, and an empty list of nights needn't add up" {
   area = `{"across": [0, 2], "along": [1, 5]}`
   expect mistake(area, "{area}, {area}") == "accepted"
   expect mistake(`"protected"`, `"nights": [], "protected"`) == "accepted"
+}
+
+test "a night's guests are on its own areas' patches, once each, with its own promise or the usual" {
+  given = nights_house()
+  left: List<Size> = [5, 6, 10, 11, 15, 16, 20, 21, 25, 26]
+  expect given.guests(given.nights[1]) == Guests { patches: left, target: 40, keep_percent: 90 }
+  expect given.guests(given.nights[2])
+    == Guests { patches: given.sleeping_patches(), target: 22, keep_percent: 90 }
+  expect given.guests(given.nights[3])
+    == Guests { patches: left[6..], target: 40, keep_percent: 80 }
 }
 
 test "a damaged file never causes a panic" (position: u16, new_byte: u8?) {

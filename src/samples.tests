@@ -2,7 +2,7 @@
 import math
 import random
 import ./geometry { Element, Line, Vec }
-import ./house { Heater, House, Mount, Position }
+import ./house { Guests, Heater, House, Mount, Position }
 import ./readings { Reading, Readings }
 import ./study { Exposure, Fitting, Layout, Study }
 import ./units { Flux }
@@ -301,4 +301,59 @@ pub fn best_scores_of_all(study: Study) -> List<(Int, Int, F64)> {
   }
 
   best[1..].reversed()
+}
+
+// Returns a layout that fills most of a made-up study's mounts, and gives the study a supply for
+// it. It may be over a limit.
+pub fn any_layout(edit rng: random.Rng, edit study: Study) -> Layout {
+  var layout = Layout()
+  for mount in 0..study.house.mounts.size {
+    allowed = List
+      .filled_by(study.fittings.size, f => Size(f))
+      .filter(f => study.fittings[f].mount == mount)
+    if rng.choice(allowed) is some(f) { layout.push(f) }
+  }
+
+  study.house.supply_watts = max(score(study, layout).0, 1)
+  layout
+}
+
+// Returns guests on some of a made-up study's patches. Their target is often above the house's.
+pub fn any_guests(edit rng: random.Rng, study: Study, scale: Int) -> Guests {
+  var patches = copy study.sleeping
+  rng.shuffle(edit patches)
+  patches.truncate(1 + rng.below(patches.size))
+  Guests {
+    patches,
+    target: Flux.units(1 + rng.below(min(4 * scale, 60_000))),
+    keep_percent: [1, 50, 90, 100, 1 + rng.below(100), 1 + rng.below(100)][rng.below(6)],
+  }
+}
+
+// How a choice of heaters does on one night.
+pub data NightScore { is_warm_enough: Bool, watts: Int, shortfall: Int, strain: F64 }
+
+// Scores a choice straight from the definitions.
+pub fn night_score(study: Study, layout: [Size], guests: Guests, on: [Size]) -> NightScore {
+  (watts, _, strain) = score(study, on)
+  var is_warm_enough = true, shortfall = 0
+  for patch in guests.patches {
+    (heat, whole) = (on.sum(f => study.floors[f][patch]), layout.sum(f => study.floors[f][patch]))
+    if 100 * heat < guests.keep_percent * min(guests.target.units, whole) { is_warm_enough = false }
+    shortfall += max(guests.target.units - heat, 0)
+  }
+
+  NightScore { is_warm_enough, watts, shortfall, strain }
+}
+
+// Returns the score of the best choice, by trying every one.
+pub fn best_night_score(study: Study, layout: [Size], guests: Guests) -> NightScore {
+  var choices: List<Layout> = [[]]
+  for f in layout { choices.append(choices.map(on => on + [f])) }
+
+  safe = choices.map(on => night_score(study, layout, guests, on)).filter(s => s.strain <= 1.0)
+  warm = safe.filter(s => s.is_warm_enough)
+  warm.min_by(s => (s.watts, s.shortfall, s.strain))
+    else safe.min_by(s => (s.shortfall, s.watts, s.strain))
+    else panic("it's safe to leave every heater off")
 }

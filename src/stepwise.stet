@@ -28,7 +28,8 @@ type Search {
   is_complete: Bool = true,
 }
 
-simd fn gain_from(need: [u16], warmth: [u16]) -> Int {
+// Returns how much of a need some warmth meets, added up over the patches.
+pub simd fn gain_from(need: [u16], warmth: [u16]) -> Int {
   require need.size == warmth.size, need.size <= 1 << 16
 
   simd512.enable()

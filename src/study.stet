@@ -11,7 +11,7 @@ import ./readings { Block, Reading, Readings, block_size, max_reading }
 import ./rows { Row, zeros }
 import ./scene { Scene, Source }
 import ./surface { Surface }
-import ./units { Flux }
+import ./units { Flux, Target }
 
 // One of the house's heaters at one of its mounts.
 pub data Fitting { mount: Size, heater: Size }
@@ -295,7 +295,17 @@ pub fn Study.layout_of(self, proposal: Proposal) -> Layout {
   layout
 }
 
-// Returns how far the sleeping patches are below the target, added up.
+// Returns the heat at one floor patch.
+pub fn Study.heat_on(self, patch: Size, layout: [Size]) -> Int {
+  layout.sum(f => @floors[f][patch])
+}
+
+// Returns how far some patches are below a target, added up.
+pub fn Study.shortfall_on(self, patches: [Size], target: Target, layout: [Size]) -> Int {
+  patches.sum(patch => max(target.units - @heat_on(patch, layout), 0))
+}
+
+// Returns the shortfall of a full house.
 pub fn Study.shortfall(self, layout: [Size]) -> Int {
-  @sleeping.sum(patch => max(@house.sleeping.target.units - layout.sum(f => @floors[f][patch]), 0))
+  @shortfall_on(@sleeping, @house.sleeping.target, layout)
 }

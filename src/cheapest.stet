@@ -1,0 +1,170 @@
+// Finds which of a layout's heaters keep one night's guests warm enough, for the fewest watts.
+//
+// Each heater is tried on, and then off. Few of the patches decide whether a choice is warm enough,
+// so the search watches only those that a choice has left too cold. It reads the rest when the
+// watched ones are all warm enough.
+import cpu/simd512
+import ./house { Guests }
+import ./rules
+import ./stepwise { gain_from }
+import ./study { Layout, Outcome, Study }
+import ./watchlist { Watchlist }
+
+// Ties in watts go to the smaller shortfall, and then to the smaller strain.
+data Found { on: Layout, watts: Int, shortfall: Int, strain: F64 }
+
+// A heater that may yet be switched on, and how much of the watched patches' need it would meet.
+data Candidate { fitting: Size, watts: Int, gain: Int = 0 }
+
+// The heat that some patches need, and what each fitting gives them, as far as the target.
+data Patches { need: List<u16>, warmth: List<List<u16>> }
+
+// Returns what each patch still needs with these heaters on.
+simd fn Patches.need_with(self, on: [Size]) -> List<u16> {
+  simd512.enable()
+  var need = copy @need
+  for f in on {
+    for p, heat in @warmth[f][..need.size] { need[p] = need[p].saturating_sub(heat) }
+  }
+
+  need
+}
+
+// Returns the patch that needs the largest share of all that the candidates could give it, or none
+// if one needs more than that.
+simd fn Patches.hardest(self, need: [u16], candidates: [Candidate]) -> Size? {
+  simd512.enable()
+  var most = List.filled(need.size, F32(0))
+  for candidate in candidates {
+    for p, heat in @warmth[candidate.fitting][..need.size] { most[p] += F32(heat) }
+  }
+
+  // The sums are exact until they're far above any need.
+  var hardest: Size = 0, largest = F32(0)
+  for p, missing in need {
+    if F32(missing) > most[p] { return none }
+    if F32(missing) > largest * most[p] { (hardest, largest) = (p, F32(missing) / most[p]) }
+  }
+
+  hardest
+}
+
+// Returns whether some of the candidates might meet a total need within a budget. It supposes that
+// gains add up, and that part of a heater can be switched on. The best value has to come first.
+fn has_hope(candidates: [Candidate], need: Int, budget: Int) -> Bool {
+  var missing = need, watts_left = budget
+  for candidate in candidates {
+    if candidate.gain >= missing or candidate.watts >= watts_left {
+      return missing * candidate.watts <= watts_left * candidate.gain
+    }
+
+    missing -= candidate.gain
+    watts_left -= candidate.watts
+  }
+
+  false
+}
+
+type Search {
+  study: read Study,
+  guests: read Guests,
+  layout: [Size],
+  all: Patches,
+  watched: Patches,
+  gauges: Watchlist = Watchlist(),
+  best: Found? = none,
+  trials_left: Int,
+}
+
+fn Search.new(study: Study, layout: [Size], guests: Guests, max_trials: Size) -> Search {
+  target = guests.target.units
+  need = guests.patches.map(patch => {
+    u16((guests.keep_percent * min(target, study.heat_on(patch, layout))).ceil_div(100))
+  })
+
+  watched = Patches { need: [], warmth: List.filled(study.fittings.size, []) }
+  var all = Patches { need, warmth: watched.warmth }
+  for f in layout {
+    all.warmth[f] = guests.patches.map(patch => u16(min(study.floors[f][patch], target)))
+  }
+
+  Search { study, guests, layout, all, watched, trials_left: max_trials }
+}
+
+// Starts to watch the patch that a choice leaves farthest from warm enough. Returns false if the
+// choice is warm enough everywhere.
+fn Search.watch_coldest(edit self, on: [Size]) -> Bool {
+  need = @all.need_with(on)
+  coldest = need.find_max_by(missing => missing) else panic("a night has a patch that's slept on")
+  if need[coldest] == 0 { return false }
+
+  @watched.need.push(@all.need[coldest])
+  for f in @layout { @watched.warmth[f].push(@all.warmth[f][coldest]) }
+  true
+}
+
+// Keeps a choice that's warm enough, if it's safe and better than the best so far.
+fn Search.offer(edit self, on: [Size]) {
+  watts = rules.watts(@study, on)
+  shortfall = @study.shortfall_on(@guests.patches, @guests.target, on)
+  var to_beat = F64.infinity()
+  if @best is some(rival) {
+    if (watts, shortfall) > (rival.watts, rival.shortfall) { return }
+    if (watts, shortfall) == (rival.watts, rival.shortfall) { to_beat = rival.strain }
+  }
+
+  strain = @gauges.strain(@study, on, to_beat) else return
+  @best = Found { on: on.sorted(), watts, shortfall, strain }
+}
+
+// Drops the candidates that would cost too much or be too hot, and returns the position of the one
+// to try next. Returns none if they can't meet the need as cheaply as the best choice does.
+fn Search.next(self, on: [Size], need: [u16], edit candidates: List<Candidate>) -> Size? {
+  budget = (@best?.watts else @study.house.supply_watts) - rules.watts(@study, on)
+  candidates.retain(candidate => candidate.watts <= budget)
+  @gauges.keep_possible(on, edit candidates, candidate => candidate.fitting)
+  hardest = try @watched.hardest(need, candidates)
+
+  for edit candidate in candidates {
+    candidate.gain = gain_from(need, @watched.warmth[candidate.fitting])
+  }
+
+  candidates.sort_with((a, b) => a.gain * b.watts > b.gain * a.watts)
+  if not has_hope(candidates, need.sum(missing => Int(missing)), budget) { return none }
+  candidates.find_max_by(candidate => @watched.warmth[candidate.fitting][hardest])
+}
+
+// Offers the choices that add some of the candidates to those that are on, unless the trials run
+// out. Once a choice is warm enough, another heater would only cost more.
+fn Search.explore(edit self, edit on: Layout, take candidates: List<Candidate>) {
+  loop {
+    @trials_left -= @layout.size
+    if @trials_left < 0 { return }
+
+    need = @watched.need_with(on)
+    if need.all(missing => missing == 0) {
+      if @watch_coldest(on) { continue }
+      @offer(on)
+      return
+    }
+
+    next = @next(on, need, edit candidates) else return
+    on.push(candidates.remove(next).fitting)
+    @explore(edit on, candidates)
+    _ = on.pop()
+  }
+}
+
+// The outcome has the best choice that's safe and warm enough, if any was found. The layout has to
+// keep every rule but the surfaces' limits. A trial is one heater that's considered for one choice.
+pub fn propose(study: Study, layout: [Size], guests: Guests, max_trials: Size) -> Outcome {
+  var search = Search(study, layout, guests, max_trials), on = Layout()
+
+  // The whole layout is always warm enough, so even a short search has an answer if that's safe.
+  search.offer(layout)
+  search.explore(edit on, layout.map(f => Candidate { fitting: f, watts: rules.watts(study, [f]) }))
+  Outcome {
+    layouts: if search.best is some(best) { [best.on] } else { [] },
+    is_complete: search.trials_left >= 0,
+  }
+}

@@ -1,0 +1,33 @@
+import random
+import ./samples { any_guests, any_layout, any_study, best_night_score, night_score, small_house }
+
+test "finds what trying every choice finds, whether or not the layout is safe" (seed: u32) {
+  var rng = random.new(seed)
+  for scale in [2, 5, 30_000] {
+    mount_count = rng.below(9)
+    var study = any_study(edit rng, mount_count, scale)
+    layout = any_layout(edit rng, edit study)
+    guests = any_guests(edit rng, study, scale)
+    (outcome, best) =
+      (propose(study, layout, guests, 1_000_000), best_night_score(study, layout, guests))
+    expect outcome.is_complete
+    expect outcome.layouts.map(on => night_score(study, layout, guests, on))
+      == if best.is_warm_enough { [best] } else { [] }
+  }
+}
+
+test "exactly the promised share is enough, and a hundredth less isn't" {
+  // The two lamps give 10.00 and 10.01 W/m² together, of which 90% is 9.00 and 9.009.
+  (other, expected) = each((100, 1), (101, 2))
+  var study = Study(small_house())
+  (study.floors[0][0], study.floors[2][0]) = (900, other)
+  guests = Guests { patches: [0], target: 30, keep_percent: 90 }
+  expect propose(study, [0, 2], guests, 1000).layouts[0].size == expected
+}
+
+test "everything stays off if the layout gives the guests nothing" {
+  var study = Study(small_house())
+  (study.floors[0][0], study.floors[2][0]) = (0, 0)
+  guests = Guests { patches: [0], target: 30, keep_percent: 100 }
+  expect propose(study, [0, 2], guests, 1000) == Outcome { layouts: [[]], is_complete: true }
+}
