@@ -1,0 +1,75 @@
+// Chooses which of a layout's heaters to switch on for one kind of night. The searches only
+// propose, and proved checks decide whether a choice is safe, and whether it falls short.
+import ./cheapest
+import ./house { Guests, House }
+import ./rules
+import ./search
+import ./study { Exposure, Layout, Study }
+
+// `is_complete` says whether its searches were sure to find the best.
+pub data Choice { on: Layout, falls_short: Bool, is_complete: Bool }
+
+// Every guest gets the promised share of the target, or of what the whole layout gives if that's
+// less.
+pub spec fn is_warm_enough(study: Study, layout: [Size], guests: Guests, on: [Size]) -> Bool {
+  every patch in guests.patches {
+    whole = layout.sum(f => study.floors[f][patch])
+    100 * on.sum(f => study.floors[f][patch])
+      >= guests.keep_percent * min(guests.target.units, whole)
+  }
+}
+
+// A choice has only the layout's own heaters, is safe, and says truly whether it falls short.
+pub spec fn is_sound(study: Study, layout: [Size], guests: Guests, choice: Choice) -> Bool {
+  choice.on.all(f => layout.has(f))
+    and rules.is_safe(study, choice.on)
+    and choice.falls_short == not is_warm_enough(study, layout, guests, choice.on)
+}
+
+fn falls_short(study: Study, layout: [Size], guests: Guests, on: [Size]) -> Bool {
+  claim result == not is_warm_enough(study, layout, guests, on)
+
+  guests.patches.any(patch => {
+    due = guests.keep_percent * min(guests.target.units, study.heat_on(patch, layout))
+    100 * study.heat_on(patch, on) < due
+  })
+}
+
+// Returns a study that has only this layout's fittings, and only these guests to warm.
+fn narrowed(study: Study, layout: [Size], guests: Guests) -> Study {
+  var house = House { ..study.house, layouts: [], nights: [] }
+  house.sleeping.target = guests.target
+  Study {
+    house,
+    fittings: layout.map(f => study.fittings[f]),
+    floors: layout.map(f => study.floors[f]),
+    sleeping: guests.patches,
+    exposures: study.exposures.map(exposure => Exposure {
+      gauge_count: exposure.gauge_count,
+      readings: layout.map(f => exposure.readings[f]),
+      means: [],  // No search reads these.
+    }),
+  }
+}
+
+// Returns the cheapest choice that's warm enough, or else the warmest, and whether that's certain.
+fn propose(study: Study, layout: [Size], guests: Guests, max_trials: Size) -> (Layout, Bool) {
+  enough = cheapest.propose(study, layout, guests, max_trials)
+  if enough.layouts.first() is some(on) { return (on, enough.is_complete) }
+
+  warmest = search.recommend(narrowed(study, layout, guests), 1, max_trials)
+  on = if warmest.layouts.first() is some(found) { found.map(i => layout[i]) } else { Layout() }
+  (on, enough.is_complete and warmest.is_complete)
+}
+
+// The layout has to keep every rule but the surfaces' limits. Each search stops after `max_trials`.
+pub fn choose(study: Study, layout: [Size], guests: Guests, max_trials: Size) -> Choice {
+  claim is_sound(study, layout, guests, result)
+
+  (on, is_complete) = propose(study, layout, guests, max_trials)
+  if not on.all(f => layout.has(f)) or rules.breach(study, on) is not none {
+    panic("the search proposed an unsafe choice")
+  }
+
+  Choice { on, falls_short: falls_short(study, layout, guests, on), is_complete }
+}

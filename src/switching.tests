@@ -1,0 +1,47 @@
+import random
+import ./samples {
+  any_guests, any_layout, any_study, best_night_score, night_score, score, small_house,
+}
+
+test "chooses what trying every choice does, and says if that falls short" (seed: u32) {
+  var rng = random.new(seed)
+  for scale in [2, 5, 30_000] {
+    mount_count = rng.below(9)
+    var study = any_study(edit rng, mount_count, scale)
+    layout = any_layout(edit rng, edit study)
+    guests = any_guests(edit rng, study, scale)
+    (choice, best) =
+      (choose(study, layout, guests, 1_000_000), best_night_score(study, layout, guests))
+    expect choice.is_complete and choice.falls_short == not best.is_warm_enough
+    expect night_score(study, layout, guests, choice.on) == best
+  }
+}
+
+test "a search that runs out of trials says so, and still keeps its promises" (
+  seed: u32,
+  trials: u8,
+) {
+  var rng = random.new(seed)
+  var study = any_study(edit rng, 6, 100)
+  if each(false, true) {
+    for edit surface in study.house.protected { surface.limit = 1000 }
+  }
+
+  layout = any_layout(edit rng, edit study)
+  guests = any_guests(edit rng, study, 100)
+  choice = choose(study, layout, guests, trials)
+  found = night_score(study, layout, guests, choice.on)
+  expect found.strain <= 1.0 and choice.on.all(f => layout.has(f))
+  expect choice.falls_short == not found.is_warm_enough
+  if score(study, layout).2 <= 1.0 { expect found.is_warm_enough }
+  if choice.is_complete { expect found == best_night_score(study, layout, guests) }
+}
+
+test "with no trials at all, a safe layout is left on, and one that's too hot is left off" {
+  study = Study(small_house())
+  guests = Guests { patches: study.sleeping, target: 30, keep_percent: 10 }
+  expect choose(study, [1, 2], guests, 0)
+    == Choice { on: [1, 2], falls_short: false, is_complete: false }
+  expect choose(study, [0, 3], guests, 0)
+    == Choice { on: [], falls_short: true, is_complete: false }
+}
