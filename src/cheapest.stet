@@ -150,7 +150,7 @@ fn Search.explore(edit self, edit on: Layout, take candidates: List<Candidate>) 
 
     next = @next(on, need, edit candidates) else return
     on.push(candidates.remove(next).fitting)
-    @explore(edit on, candidates)
+    @explore(edit on, copy candidates)
     _ = on.pop()
   }
 }

@@ -36,13 +36,14 @@ fn read_house(file: cli.FileOrDash) -> House {
 }
 
 fn compare(take supplied: House, options: Compare) -> Answer {
-  claim last report.comparison(_, outcome) returned text
+  claim last report.comparison(_, outcome, _) returned text
     and result.text == text
     and result.is_good == not outcome.layouts.is_empty()
 
   study = Study(supplied)
-  outcome = search.recommend(study, options.layouts, options.effort * 1_000_000)
-  text = report.comparison(study, outcome)
+  max_trials = options.effort * 1_000_000
+  outcome = search.recommend(study, options.layouts, max_trials)
+  text = report.comparison(study, outcome, max_trials)
   Answer { text, is_good: not outcome.layouts.is_empty() }
 }
 

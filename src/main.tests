@@ -1,7 +1,7 @@
 // These tests run the real main on a simulated machine.
 import json
 import server/scenarios { CommandResult, run_command }
-import ./house { Heater, Mount, Position, Proposal }
+import ./house { Heater, Mount, Night, Position, Proposal }
 import ./room { Reflectances }
 import ./samples {
   nights_house, patch_warning, small_file, small_file_proposing, small_file_with, small_house,
@@ -251,5 +251,92 @@ test "both commands refuse a night in an unknown area, and nights that don't add
   with_tool(() => {
     expect_refusal(porch, `night "Wānanga" uses "porch", which isn't one of the sleeping areas`)
     expect_refusal(too_few, "the nights add up to 50, but nights_per_year is 60")
+  })
+}
+
+// Returns the lines of every table of nights.
+fn night_lines(printed: Str) -> List<Text> {
+  printed.split_text("\n\n")
+    .filter(part => part.starts_with("     Kind of night"))
+    .flat_map(part => part.lines().map(line => Text(line.trim_prefix("     "))))
+}
+
+test "each layout says what to switch on for each kind of night" with scenarios {
+  with_tool(() => {
+    result = run_on("compare", nights_house())
+    expect result.exit_code == 0
+    expect night_lines(result.stdout) == [
+      "Kind of night  Nights  Watts  Warmth  Coldest  A night   A year  Switch on",
+      "Tangihanga          7  3,500  100.0%    40.30    $9.56   $66.92  1 2 3 4 5",
+      "Wānanga            31  2,300   98.7%    37.13    $6.28  $194.74  1 2 5",
+      "Mild hui            9  2,400  100.0%    31.66    $6.56   $59.00  1 2 3 4",
+      "Whānau             13  1,700   96.2%    34.01    $4.64   $60.36  2 5",
+      "Kind of night  Nights  Watts  Warmth  Coldest  A night   A year  Switch on",
+      "Tangihanga          7  3,000   99.0%    36.67    $8.19   $57.36  1 2 3 4 5",
+      "Wānanga            31  2,400   97.8%    35.41    $6.56  $203.21  1 2 4 5",
+      "Mild hui            9  2,400  100.0%    31.66    $6.56   $59.00  1 2 3 4",
+      "Whānau             13  1,800   94.8%    33.49    $4.92   $63.91  2 4 5",
+      "Kind of night  Nights  Watts  Warmth  Coldest  A night   A year  Switch on",
+      "Tangihanga          7  2,400   93.4%    31.66    $6.56   $45.89  1 2 3 4",
+      "Wānanga            31  2,400   93.3%    31.96    $6.56  $203.21  1 2 3 4",
+      "Mild hui            9  2,400  100.0%    31.66    $6.56   $59.00  1 2 3 4",
+      "Whānau             13  1,800   88.6%    30.37    $4.92   $63.91  1 2 4",
+    ]
+  })
+}
+
+// Returns a house with two layouts of its own, which are both over a limit.
+fn too_hot_house() -> House {
+  var given = nights_house()
+  given.protected[0].limit = 45
+  given.nights = [
+    Night { name: "Tangihanga", count: 20, areas: ["left", "right"] },
+    Night { name: "Wānanga", count: 40, areas: ["left"], keep_percent: 80 },
+  ]
+
+  three: Map<Text, Text> =
+    Map.of_pairs([("left front", "strip"), ("left back", "strip"), ("right back", "strip")])
+  given.layouts = [
+    Proposal { name: "What we have", heaters: three },
+    Proposal { name: "One strip", heaters: Map.of_pairs([("right back", "strip")]) },
+  ]
+
+  given
+}
+
+test "a layout that's over a limit is switched safely, even if that falls short" with scenarios {
+  with_tool(() => {
+    result = run_on("compare --layouts 1", too_hot_house())
+    expect result.exit_code == 0
+    expect night_lines(result.stdout) == [
+      "Kind of night  Nights  Watts  Warmth  Coldest  A night   A year  Switch on",
+      "Tangihanga         20  2,900   97.6%    34.12    $7.92  $158.41  1 2 3 4",
+      "Wānanga            40  2,300   97.8%    32.67    $6.28  $251.28  1 2 4",
+      "Kind of night  Nights  Watts  Warmth  Coldest  A night   A year  Switch on",
+      "Tangihanga         20  2,200   67.6%     9.14    $6.01  $120.18  1 2        falls short",
+      "Wānanga            40  2,200  100.0%    45.16    $6.01  $240.35  1 2",
+      "Kind of night  Nights  Watts  Warmth  Coldest  A night  A year  Switch on",
+      "Tangihanga         20      0    0.0%     0.00    $0.00   $0.00  none       falls short",
+      "Wānanga            40      0    0.0%     0.00    $0.00   $0.00  none       falls short",
+    ]
+  })
+}
+
+test "a night may keep all of its warmth or little of it, and may never happen" with scenarios {
+  var given = nights_house()
+  given.nights = [
+    Night { name: "No colder", count: 25, areas: ["left"], keep_percent: 100 },
+    Night { name: "Mild, no colder", count: 35, areas: ["left"], keep_percent: 100, target: 25 },
+    Night { name: "Thrifty", count: 0, areas: ["left"], keep_percent: 5 },
+  ]
+
+  with_tool(() => {
+    printed = run_on("compare --layouts 1", given).stdout
+    expect night_lines(printed) == [
+      "Kind of night    Nights  Watts  Warmth  Coldest  A night   A year  Switch on",
+      "No colder            25  3,500  100.0%    42.72    $9.56  $238.98  1 2 3 4 5",
+      "Mild, no colder      35  1,200  100.0%    26.37    $3.28  $114.71  1 2",
+      "Thrifty               0    600   37.9%     3.32    $1.64    $0.00  2",
+    ]
   })
 }

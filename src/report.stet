@@ -5,8 +5,9 @@ import ./floor_map
 import ./house { large_patch_warning }
 import ./rules
 import ./study { Layout, Outcome, Study }
+import ./switching { Choice, are_sound }
 import ./tariff { Dollars }
-import ./units { Flux }
+import ./units { Flux, Target }
 
 table Verdict | words: Str {
   recommended | "recommended"
@@ -15,7 +16,8 @@ table Verdict | words: Str {
   own_too_hot | "your own, and OVER A LIMIT"
 }
 
-data Entry { title: Text, layout: Layout, verdict: Verdict }
+// `choices` has what to switch on for each kind of night.
+data Entry { title: Text, layout: Layout, verdict: Verdict, choices: List<Choice> }
 
 // These words are only true of a layout that breaks a limit, and any others only of a safe one.
 spec fn is_true_of(study: Study, layout: [Size], words: [u8]) -> Bool {
@@ -33,16 +35,22 @@ fn indented(text: Str) -> Text { text.lines().map(line => "     {line}\n").join(
 // `tenths` of a percent of the target are met. It's rounded down, so 100% means every patch.
 data Comfort { tenths: Int, coldest: Int, mean: Int }
 
-fn comfort(study: Study, layout: Layout) -> Comfort {
-  floor = study.floor_heat(layout)
-  heats = study.sleeping.map(patch => floor[patch])
-  wanted = study.shortfall([])
+fn comfort_on(study: Study, patches: [Size], target: Target, layout: Layout) -> Comfort {
+  heats = patches.map(patch => study.heat_on(patch, layout))
+  wanted = study.shortfall_on(patches, target, [])
   Comfort {
-    tenths: 1000 * (wanted - study.shortfall(layout)) / wanted,
+    tenths: 1000 * (wanted - study.shortfall_on(patches, target, layout)) / wanted,
     coldest: heats.min() else panic("a house is checked to have a sleeping patch"),
     mean: heats.sum() / heats.size,
   }
 }
+
+// Returns the comfort of a full house.
+fn comfort(study: Study, layout: Layout) -> Comfort {
+  comfort_on(study, study.sleeping, study.house.sleeping.target, layout)
+}
+
+fn Comfort.warmth(self) -> Text { "{@tenths / 10}.{@tenths % 10}%" }
 
 fn introduction(study: Study) -> Text {
   (house, room) = (study.house, study.house.room)
@@ -77,7 +85,7 @@ fn summary_row(study: Study, entry: Entry) -> List<Text> {
   [
     entry.title,
     watts.with_commas(),
-    "{felt.tenths / 10}.{felt.tenths % 10}%",
+    felt.warmth(),
     flux(felt.coldest),
     flux(felt.mean),
     dollars(tariff.cost(watts, 1)),
@@ -171,8 +179,63 @@ fn exposure_table(study: Study, layout: Layout) -> Text {
   unicode.format_table(rows, [:left, :right, :right, :right, :right])
 }
 
+fn switch_list(study: Study, on: Layout) -> Text {
+  if on.is_empty() { return "none" }
+  on.map(f => study.fittings[f].mount + 1).sorted().map(number => "{number}").join(" ")
+}
+
+fn night_row(study: Study, entry: Entry, n: Size) -> List<Text> {
+  require n < study.guests.size
+  proved require are_sound(study, entry.layout, entry.choices)
+
+  // The row has its own night's choice, with that choice's watts and their costs. It says "falls
+  // short" exactly when a guest gets less than the night promises.
+  spec on = entry.choices[n].on
+  spec total = rules.total_watts(study, on)
+  spec running = study.house.running
+  claim result.size == 9 and result[0] == study.house.nights[n].name
+  claim result[2] == decimal_with_commas(total)
+  claim result[5] == dollars(running.cost(total, 1))
+  claim result[6] == dollars(running.cost(total, study.house.nights[n].count))
+  claim result[7] == switch_list(study, on)
+  claim (result[8] == "falls short")
+    == not switching.is_warm_enough(study, entry.layout, study.guests[n], on)
+
+  (night, guests, choice) = (study.house.nights[n], study.guests[n], entry.choices[n])
+  tariff = study.house.running
+  watts = rules.watts(study, choice.on)
+  felt = comfort_on(study, guests.patches, guests.target, choice.on)
+  [
+    night.name,
+    "{night.count}",
+    watts.with_commas(),
+    felt.warmth(),
+    flux(felt.coldest),
+    dollars(tariff.cost(watts, 1)),
+    dollars(tariff.cost(watts, night.count)),
+    switch_list(study, choice.on),
+    if choice.falls_short { "falls short" } else { "" },
+  ]
+}
+
+fn night_table(study: Study, entry: Entry) -> Text {
+  proved require are_sound(study, entry.layout, entry.choices)
+  claim before unicode.format_table(rows, _) {
+    rows.size == study.guests.size + 1
+      and every n in 0..study.guests.size { rows[n + 1] == night_row(study, entry, n) }
+  }
+
+  var rows: List<List<Text>> = [
+    ["Kind of night", "Nights", "Watts", "Warmth", "Coldest", "A night", "A year", "Switch on"],
+  ]
+
+  for n in 0..study.guests.size { rows.push(night_row(study, entry, n)) }
+  unicode.format_table(rows, [:left, :right, :right, :right, :right, :right, :right])
+}
+
 fn details(study: Study, entry: Entry) -> Text {
   proved require is_true_of(study, entry.layout, entry.verdict.words)
+  proved require are_sound(study, entry.layout, entry.choices)
 
   // The tables are of the layout that the heading's verdict is about.
   claim result.starts_with("{entry.title}: {entry.verdict.words}\n")
@@ -181,19 +244,34 @@ fn details(study: Study, entry: Entry) -> Text {
   claim before exposure_table(_, layout) { layout == entry.layout }
 
   mounts = entry.layout.map(f => study.fittings[f].mount)
-  [
+  var parts: List<Text> = [
     "{entry.title}: {entry.verdict.words}\n",
     floor_map.warmth(study.house, study.floor_heat(entry.layout), mounts),
     indented(heater_table(study, entry.layout)),
     indented(exposure_table(study, entry.layout)),
-  ].join("\n")
+  ]
+
+  if not entry.choices.is_empty() { parts.push(indented(night_table(study, entry))) }
+  parts.join("\n")
 }
 
-fn search_caution(study: Study, outcome: Outcome) -> Text {
-  if not outcome.is_complete {
-    return "The search was cut short, so there may be better layouts. Try a higher --effort.\n"
+fn search_caution(outcome: Outcome, entries: [Entry]) -> Text {
+  // Whichever search was cut short, the report says so.
+  claim result.is_empty()
+    == (outcome.is_complete and every entry in entries {
+      every choice in entry.choices { choice.is_complete }
+    })
+
+  if outcome.is_complete and entries.all(entry => entry.choices.all(choice => choice.is_complete)) {
+    return ""
   }
 
+  "The search was cut short, so there may be better layouts. Try a higher --effort.\n"
+}
+
+// Only a complete search for layouts can show that nothing is warmer.
+fn warmth_caution(study: Study, outcome: Outcome) -> Text {
+  if not outcome.is_complete { return "" }
   warmest = outcome.layouts.first()
     else return "No heater can warm the guests within the supply and the limits.\n"
   if comfort(study, warmest).tenths < 1000 {
@@ -203,9 +281,9 @@ fn search_caution(study: Study, outcome: Outcome) -> Text {
   }
 }
 
-fn cautions(study: Study, outcome: Outcome) -> Text {
+fn cautions(study: Study, outcome: Outcome, entries: [Entry]) -> Text {
   warning = if study.house.has_large_patches() { large_patch_warning } else { "" }
-  search_caution(study, outcome) + warning
+  search_caution(outcome, entries) + warmth_caution(study, outcome) + warning
 }
 
 fn own_verdict(study: Study, layout: Layout) -> Verdict {
@@ -236,9 +314,10 @@ fn next_number(study: Study, last: Int) -> Int {
 }
 
 // Returns the layouts that the search found, and then all of the committee's own.
-fn entries_for(study: Study, found: [Layout]) -> List<Entry> {
+fn entries_for(study: Study, found: [Layout], max_trials: Size) -> List<Entry> {
   proved require every layout in found { rules.is_safe(study, layout) }
   claim every entry in result { is_true_of(study, entry.layout, entry.verdict.words) }
+  claim every entry in result { are_sound(study, entry.layout, entry.choices) }
   claim result.size == found.size + study.house.layouts.size
   claim every i, layout in found {
     result[i].layout == layout and (result[i].verdict is :recommended) == (i == 0)
@@ -258,26 +337,30 @@ fn entries_for(study: Study, found: [Layout]) -> List<Entry> {
 
   var entries = List<Entry>(), number = 0
   for i, layout in found {
+    choices = switching.choose_all(study, layout, max_trials)
     verdict: Verdict = if i == 0 { :recommended } else { :cheaper }
     number = next_number(study, number)
-    entries.push(Entry { title: numbered(number), layout, verdict })
+    entries.push(Entry { title: numbered(number), layout, verdict, choices })
   }
 
   for proposal in study.house.layouts {
     layout = study.layout_of(proposal)
-    entries.push(Entry { title: proposal.name, layout, verdict: own_verdict(study, layout) })
+    verdict = own_verdict(study, layout)
+    choices = switching.choose_all(study, layout, max_trials)
+    entries.push(Entry { title: proposal.name, layout, verdict, choices })
   }
 
   entries
 }
 
-// Compares the layouts that the search found, and all of the committee's own.
-pub fn comparison(study: Study, outcome: Outcome) -> Text {
+// Compares the layouts that the search found, and all of the committee's own. Each search for
+// what to switch on stops after `max_trials`.
+pub fn comparison(study: Study, outcome: Outcome, max_trials: Size) -> Text {
   proved require every layout in outcome.layouts { rules.is_safe(study, layout) }
 
-  entries = entries_for(study, outcome.layouts)
+  entries = entries_for(study, outcome.layouts, max_trials)
   overview = if entries.is_empty() { "" } else { summary(study, entries) }
-  var sections: List<Text> = [introduction(study), overview + cautions(study, outcome)]
+  var sections: List<Text> = [introduction(study), overview + cautions(study, outcome, entries)]
   sections.append(parallel.map(entries, entry => details(study, entry)))
   sections.join("\n")
 }

@@ -1,10 +1,10 @@
 import random
 import ./house { House, Proposal }
-import ./samples { patch_warning, small_house }
+import ./samples { nights_house, patch_warning, small_house }
 import ./search
 
 test "a search that was cut short doesn't say that nothing better exists" {
-  printed = comparison(Study(small_house()), Outcome { layouts: [[0]], is_complete: false })
+  printed = comparison(Study(small_house()), Outcome { layouts: [[0]], is_complete: false }, 0)
   expect printed.contains("The search was cut short") and not printed.contains("No safe layout")
 }
 
@@ -22,7 +22,7 @@ test "patches above 1 m get a warning after any other caution, whatever the sear
   ]
 
   for (outcome, before) in outcomes {
-    printed = comparison(study, outcome)
+    printed = comparison(study, outcome, 0)
     expect "{printed}\n".contains("{before}\n{warning}\n")
     expect printed.count(patch_warning) == warning.count(patch_warning)
   }
@@ -103,7 +103,7 @@ test "every figure is that of the heaters that are listed with it" {
 
   study = Study(small)
   outcome = search.recommend(study, 3, 10_000)
-  printed = comparison(study, outcome)
+  printed = comparison(study, outcome, 0)
   rows = rows_under(printed, "A year").filter(row => row.size == 8)
   expect rows.size == outcome.layouts.size + 1
   for row in rows { expect_true_figures(study, printed, row) }
@@ -111,4 +111,14 @@ test "every figure is that of the heaters that are listed with it" {
   ours = printed.cut_text("\nOurs: ").1 else panic("no such section")
   expect rows_under(ours, "Mounting place ").map(row => "{row[1]} {row[2]}")
     == ["front {front}", "back {back}"]
+}
+
+test "however many searches are cut short, the caution appears once" {
+  (is_complete, max_trials) = (each(true, false), each(0, 1000))
+  study = Study(nights_house())
+  printed = comparison(study, Outcome { layouts: [[0, 2, 4], [0, 2]], is_complete }, max_trials)
+  expect printed.count("The search was cut short")
+    == if is_complete and max_trials > 0 { 0 } else { 1 }
+  expect printed.contains("No safe layout reaches the target") == is_complete
+  expect not printed.contains("falls short")
 }

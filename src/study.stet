@@ -5,7 +5,7 @@ import cpu/simd512
 import ./exchange
 import ./exposure { Emitters, Measured, Tile, gauges_per_tile }
 import ./geometry { Line, Vec }
-import ./house { House, Proposal, clash, min_clearance }
+import ./house { Guests, House, Proposal, clash, min_clearance }
 import ./probes
 import ./readings { Block, Reading, Readings, block_size, max_reading }
 import ./rows { Row, zeros }
@@ -33,8 +33,10 @@ pub data Study {
   floors: List<List<Int>>,    // For each fitting, the heat at each floor patch.
   sleeping: List<Size>,       // The floor patches that guests sleep on.
   exposures: List<Exposure>,  // One for each protected surface.
+  guests: List<Guests> = [],  // One for each kind of night.
 }
   where exposures.size == house.protected.size
+    and guests.size == house.nights.size
     and every exposure in exposures { exposure.readings.size == fittings.size }
     and every fitting in fittings {
       fitting.mount < house.mounts.size and fitting.heater < house.heaters.size
@@ -226,7 +228,8 @@ pub fn Study.new(take house: House) -> Study {
   })
 
   sleeping = house.sleeping_patches()
-  Study { house, fittings: model.fittings, floors, sleeping, exposures }
+  guests = house.nights.map(night => house.guests(night))
+  Study { house, fittings: model.fittings, floors, sleeping, exposures, guests }
 }
 
 // Returns the fittings that a search has to choose among. Of heaters that are alike, it needs only

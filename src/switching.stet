@@ -1,5 +1,6 @@
 // Chooses which of a layout's heaters to switch on for one kind of night. The searches only
 // propose, and proved checks decide whether a choice is safe, and whether it falls short.
+import parallel
 import ./cheapest
 import ./house { Guests, House }
 import ./rules
@@ -63,7 +64,7 @@ fn propose(study: Study, layout: [Size], guests: Guests, max_trials: Size) -> (L
 }
 
 // The layout has to keep every rule but the surfaces' limits. Each search stops after `max_trials`.
-pub fn choose(study: Study, layout: [Size], guests: Guests, max_trials: Size) -> Choice {
+fn choose(study: Study, layout: [Size], guests: Guests, max_trials: Size) -> Choice {
   claim is_sound(study, layout, guests, result)
 
   (on, is_complete) = propose(study, layout, guests, max_trials)
@@ -72,4 +73,16 @@ pub fn choose(study: Study, layout: [Size], guests: Guests, max_trials: Size) ->
   }
 
   Choice { on, falls_short: falls_short(study, layout, guests, on), is_complete }
+}
+
+// There's a sound choice for each kind of night, in the file's order.
+pub spec fn are_sound(study: Study, layout: [Size], choices: [Choice]) -> Bool {
+  choices.size == study.guests.size
+    and every n, choice in choices { is_sound(study, layout, study.guests[n], choice) }
+}
+
+pub fn choose_all(study: Study, layout: [Size], max_trials: Size) -> List<Choice> {
+  claim are_sound(study, layout, result)
+
+  parallel.map(study.guests, guests => choose(study, layout, guests, max_trials))
 }

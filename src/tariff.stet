@@ -1,6 +1,5 @@
 // What it costs to run the heaters, which stay fully on for all the hours of use.
 import json { Json }
-import ./units { Watts }
 
 pub type Dollars = Decimal(2)
 type FinePrice = Decimal(4)
@@ -10,6 +9,9 @@ pub type Price = FinePrice where 0 <= it <= 100, "must be 0 to 100 dollars"
 pub type Hours = Quantity where 0 <= it <= 24, "must be 0 to 24"
 pub type Nights = Int where 0 <= it <= 366
 
+// What the heaters that are on draw together. They may all be off.
+type Load = Int where 0 <= it <= 1_000_000
+
 pub data Tariff { price_per_kwh: Price, hours_per_night: Hours, nights_per_year: Nights }
 
 pub Tariff is Json
@@ -17,7 +19,7 @@ pub Tariff is Json
 // Watts, hundredths of an hour and hundredths of a cent per kWh multiply to this many to a cent.
 const parts_per_cent = 1000 * 100 * 100
 
-pub fn Tariff.cost(self, watts: Watts, nights: Nights) -> Dollars {
+pub fn Tariff.cost(self, watts: Load, nights: Nights) -> Dollars {
   claim never panics
 
   // It's the exact cost to the nearest cent, and half a cent goes up.
