@@ -261,6 +261,39 @@ fn night_lines(printed: Str) -> List<Text> {
     .flat_map(part => part.lines().map(line => Text(line.trim_prefix("     "))))
 }
 
+fn summary_lines(printed: Str) -> List<Text> {
+  printed.lines()
+    .filter(line => line.contains("$") and not line.starts_with(" "))
+    .map(line => Text(line))
+}
+
+test "an alternative is called cheaper only if it is once it's switched" with scenarios {
+  with_tool(() => {
+    printed = run_on("compare", nights_house()).stdout
+    expect summary_lines(printed) == [
+      "Layout 1  3,500  100.0%    40.30  57.31    $9.56  $573.56   $381.02  recommended",
+      "Layout 2  3,000   99.0%    36.67  49.49    $8.19  $491.63   $383.48  safe, but no cheaper",
+      "Layout 3  2,400   93.4%    31.66  38.57    $6.56  $393.30   $372.01  safe, and cheaper",
+    ]
+
+    expect printed.contains("\nLayout 2: safe, but no cheaper\n")
+    expect printed.contains("\nLayout 3: safe, and cheaper\n")
+  })
+}
+
+test "an empty list of nights changes nothing" with scenarios {
+  input = small_file_with(`"protected"`, `"nights": [], "protected"`)
+  with_tool(() => {
+    expect run_command("compare - --layouts 2", input: input)
+      == CommandResult { stdout: small_report.utf8_lossy() }
+    expect_layouts(House { ..nights_house(), nights: [] }, [
+      "Layout 1  3,500  100.0%    40.30  57.31    $9.56  $573.56  recommended",
+      "Layout 2  3,000   99.0%    36.67  49.49    $8.19  $491.63  safe, and cheaper",
+      "Layout 3  2,400   93.4%    31.66  38.57    $6.56  $393.30  safe, and cheaper",
+    ])
+  })
+}
+
 test "each layout says what to switch on for each kind of night" with scenarios {
   with_tool(() => {
     result = run_on("compare", nights_house())
@@ -308,6 +341,12 @@ test "a layout that's over a limit is switched safely, even if that falls short"
   with_tool(() => {
     result = run_on("compare --layouts 1", too_hot_house())
     expect result.exit_code == 0
+    expect summary_lines(result.stdout) == [
+      "Layout 1      2,900   97.6%    34.12  45.35    $7.92  $475.24   $409.69  recommended",
+      "What we have  3,300   90.5%    14.50  49.27    $9.01  $540.79   $360.53  your own, and OVER A LIMIT",
+      "One strip     1,100   39.5%     2.61  16.34    $3.00  $180.26     $0.00  your own, and OVER A LIMIT",
+    ]
+
     expect night_lines(result.stdout) == [
       "Kind of night  Nights  Watts  Warmth  Coldest  A night   A year  Switch on",
       "Tangihanga         20  2,900   97.6%    34.12    $7.92  $158.41  1 2 3 4",
@@ -332,6 +371,9 @@ test "a night may keep all of its warmth or little of it, and may never happen" 
 
   with_tool(() => {
     printed = run_on("compare --layouts 1", given).stdout
+    expect summary_lines(printed)
+      == ["Layout 1  3,500  100.0%    40.30  57.31    $9.56  $573.56   $353.69  recommended"]
+
     expect night_lines(printed) == [
       "Kind of night    Nights  Watts  Warmth  Coldest  A night   A year  Switch on",
       "No colder            25  3,500  100.0%    42.72    $9.56  $238.98  1 2 3 4 5",

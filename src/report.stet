@@ -12,6 +12,7 @@ import ./units { Flux, Target }
 table Verdict | words: Str {
   recommended | "recommended"
   cheaper     | "safe, and cheaper"
+  no_cheaper  | "safe, but no cheaper"
   own_safe    | "your own, and safe"
   own_too_hot | "your own, and OVER A LIMIT"
 }
@@ -67,22 +68,36 @@ fn introduction(study: Study) -> Text {
 
 fn dollars(amount: Dollars) -> Text { "${amount.text().with_commas()}" }
 
+// Returns the cost of all the year's nights of one kind, with the heaters that are chosen for it.
+fn yearly_cost(study: Study, choices: [Choice], n: Size) -> Dollars {
+  study.house.running.cost(rules.watts(study, choices[n].on), study.house.nights[n].count)
+}
+
+// Adds up those costs, each of which is rounded as it's printed.
+fn switched_cost(study: Study, choices: [Choice]) -> Dollars {
+  var total: Dollars = 0
+  for n in 0..choices.size { total += yearly_cost(study, choices, n) }
+  total
+}
+
 fn summary_row(study: Study, entry: Entry) -> List<Text> {
   proved require is_true_of(study, entry.layout, entry.verdict.words)
 
   // The row has the layout's own watts, their costs and a true verdict.
   spec total = rules.total_watts(study, entry.layout)
   spec running = study.house.running
-  claim result.size == 8 and result[0] == entry.title
+  spec has_nights = not study.house.nights.is_empty()
+  claim result.size == (if has_nights { 9 } else { 8 }) and result[0] == entry.title
   claim result[1] == decimal_with_commas(total)
   claim result[5] == dollars(running.cost(total, 1))
   claim result[6] == dollars(running.cost(total, running.nights_per_year))
-  claim is_true_of(study, entry.layout, result[7])
+  claim if has_nights { result[7] == dollars(switched_cost(study, entry.choices)) }
+  claim is_true_of(study, entry.layout, result[result.size - 1])
 
   tariff = study.house.running
   watts = rules.watts(study, entry.layout)
   felt = comfort(study, entry.layout)
-  [
+  var row: List<Text> = [
     entry.title,
     watts.with_commas(),
     felt.warmth(),
@@ -90,8 +105,11 @@ fn summary_row(study: Study, entry: Entry) -> List<Text> {
     flux(felt.mean),
     dollars(tariff.cost(watts, 1)),
     dollars(tariff.cost(watts, tariff.nights_per_year)),
-    entry.verdict.words,
   ]
+
+  if not study.house.nights.is_empty() { row.push(dollars(switched_cost(study, entry.choices))) }
+  row.push(entry.verdict.words)
+  row
 }
 
 fn summary(study: Study, entries: [Entry]) -> Text {
@@ -101,10 +119,19 @@ fn summary(study: Study, entries: [Entry]) -> Text {
       and every i, entry in entries { rows[i + 1] == summary_row(study, entry) }
   }
 
-  var rows: List<List<Text>> = [["", "Watts", "Warmth", "Coldest", "Mean", "A night", "A year"]]
+  var headings: List<Text> = ["", "Watts", "Warmth", "Coldest", "Mean", "A night", "A year"]
+  var key =
+    "Warmth is how much of the target the sleeping areas get. At 100%, all of them reach it.\n"
+  if not study.house.nights.is_empty() {
+    headings.push("Switched")
+    key.add("Switched is a year's cost with only the heaters that each kind of night needs.\n")
+  }
+
+  var rows: List<List<Text>> = [headings]
   for entry in entries { rows.push(summary_row(study, entry)) }
-  unicode.format_table(rows, [:left, :right, :right, :right, :right, :right, :right])
-    + "Warmth is how much of the target the sleeping areas get. At 100%, all of them reach it.\n"
+  alignments: List<unicode.Align> =
+    headings.map(heading => if heading.is_empty() { :left } else { :right })
+  unicode.format_table(rows, alignments) + key
 }
 
 fn heater_table(study: Study, layout: Layout) -> Text {
@@ -212,7 +239,7 @@ fn night_row(study: Study, entry: Entry, n: Size) -> List<Text> {
     felt.warmth(),
     flux(felt.coldest),
     dollars(tariff.cost(watts, 1)),
-    dollars(tariff.cost(watts, night.count)),
+    dollars(yearly_cost(study, entry.choices, n)),
     switch_list(study, choice.on),
     if choice.falls_short { "falls short" } else { "" },
   ]
@@ -286,6 +313,22 @@ fn cautions(study: Study, outcome: Outcome, entries: [Entry]) -> Text {
   search_caution(outcome, entries) + warmth_caution(study, outcome) + warning
 }
 
+// With everything on, an alternative always draws less than the layouts above it. Once they're
+// switched for each kind of night, it may not cost less.
+fn found_verdict(study: Study, choices: [Choice], above: [Entry]) -> Verdict {
+  claim result is :recommended | :cheaper | :no_cheaper
+  claim (result is :recommended) == above.is_empty()
+
+  if above.is_empty() { return :recommended }
+  if study.house.nights.is_empty() { return :cheaper }
+  cost = switched_cost(study, choices)
+  if above.all(entry => cost < switched_cost(study, entry.choices)) {
+    :cheaper
+  } else {
+    :no_cheaper
+  }
+}
+
 fn own_verdict(study: Study, layout: Layout) -> Verdict {
   claim result is :own_safe | :own_too_hot
   claim is_true_of(study, layout, result.words)
@@ -336,9 +379,9 @@ fn entries_for(study: Study, found: [Layout], max_trials: Size) -> List<Entry> {
   }
 
   var entries = List<Entry>(), number = 0
-  for i, layout in found {
+  for layout in found {
     choices = switching.choose_all(study, layout, max_trials)
-    verdict: Verdict = if i == 0 { :recommended } else { :cheaper }
+    verdict = found_verdict(study, choices, entries)
     number = next_number(study, number)
     entries.push(Entry { title: numbered(number), layout, verdict, choices })
   }
