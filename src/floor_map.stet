@@ -1,6 +1,7 @@
 // Draws the floor from above, with the door at the left and the left wall at the top.
 import ./geometry { Vec, step_count }
 import ./house { House }
+import ./units { Target }
 
 // The most characters that a map has along the house.
 const max_columns = 56
@@ -76,13 +77,13 @@ table shade(percent_of_target: Int) -> Char {
   else      => '█'
 }
 
-// Draws the heat at each floor patch, and the numbers of the mounts in use.
-pub fn warmth(house: House, heat: [Int], mounts: [Size]) -> Text {
+// Draws the heat at each floor patch as a share of a target, and the numbers of the mounts in use.
+pub fn warmth(house: House, heat: [Int], target: Target, mounts: [Size]) -> Text {
   room = house.room
   (across, along) = room.floor().grid(house.patch_size)
   map = draw(house, numbered(house, mounts), point => {
     patch = step_at(point.y, room.length, along) * across + step_at(point.x, room.width, across)
-    shade(heat[patch] * 100 / house.sleeping.target.units)
+    shade(heat[patch] * 100 / target.units)
   })
 
   map + "     Share of the target:  · 25%+  ░ 50%+  ▒ 75%+  ▓ 100%+  █ 150%+\n"

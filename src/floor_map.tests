@@ -24,7 +24,7 @@ test "each patch is shaded by its share of the target" {
   var heat = List.filled(4 * 28, 0)
   for along, units in [749, 750, 1500, 2999, 3000, 4500] { heat[4 * along] = units }
   heat[3] = 3000
-  expect inside(warmth(long_house(), heat, [1])) == [
+  expect inside(warmth(long_house(), heat, 30, [1])) == [
     "     │  ··░░▒▒▓▓██",
     "     │        2",
     "door │",

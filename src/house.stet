@@ -132,8 +132,14 @@ pub fn House.guests(self, night: Night) -> Guests {
   }
 }
 
-// A mistake in the committee's file.
+// A mistake in the committee's file, or in what's asked about it.
 pub data Mistake { message: Text }
+
+// Returns the position of the kind of night that has this name.
+pub fn House.find_night(self, name: Str) -> Size {
+  @nights.find_where(night => night.name == name)
+    else fail Mistake { message: "there's no night named \"{name}\"" }
+}
 
 fn check_names(kind: Str, names: [Text]) {
   var seen = Set<Text>()

@@ -19,10 +19,11 @@ type Count = Int where 1 <= it <= 1_000_000
 data Compare {
   layouts: Count = 3,  // show up to N of the layouts that are found
   effort: Count = 50,  // cut each search short after N million trials
+  night: Text?,        // show each layout as it's switched for this kind of night
 }
 
 Command is cli.Cli
-Compare is cli.Cli
+Compare is cli.Cli { night as "--night NAME" }
 
 // What a command prints, and whether that's good news.
 data Answer { text: Text, is_good: Bool }
@@ -36,14 +37,19 @@ fn read_house(file: cli.FileOrDash) -> House {
 }
 
 fn compare(take supplied: House, options: Compare) -> Answer {
-  claim last report.comparison(_, outcome, _) returned text
-    and result.text == text
-    and result.is_good == not outcome.layouts.is_empty()
+  claim fails
+    == (options.night is some(name) and not (old supplied).nights.any(night => night.name == name))
+  claim if succeeds {
+    last report.comparison(_, outcome, _, _) returned text
+      and result.text == text
+      and result.is_good == not outcome.layouts.is_empty()
+  }
 
+  night: Size? = if options.night is some(name) { supplied.find_night(name) } else { none }
   study = Study(supplied)
   max_trials = options.effort * 1_000_000
   outcome = search.recommend(study, options.layouts, max_trials)
-  text = report.comparison(study, outcome, max_trials)
+  text = report.comparison(study, outcome, max_trials, night)
   Answer { text, is_good: not outcome.layouts.is_empty() }
 }
 

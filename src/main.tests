@@ -382,3 +382,36 @@ test "a night may keep all of its warmth or little of it, and may never happen" 
     ]
   })
 }
+
+const mild_report: [u8] = embed "../test/mild_hui.out"
+
+test "the whole report for one kind of night" with scenarios {
+  with_tool(() => {
+    expect run_on(`compare --layouts 1 --night "Mild hui"`, nights_house())
+      == CommandResult { stdout: mild_report.utf8_lossy() }
+  })
+}
+
+test "--night shows a choice that has nothing on, and leaves the rest of the report"
+    with scenarios {
+  with_tool(() => {
+    usual = run_on("compare", too_hot_house()).stdout
+    printed = run_on("compare --night Wānanga", too_hot_house()).stdout
+    expect printed.cut_text("\nLayout 1: ").0 == usual.cut_text("\nLayout 1: ").0
+    expect night_lines(printed) == night_lines(usual) and not printed.contains("%  OVER")
+
+    section = printed.cut_text("\nOne strip: switched for Wānanga\n\n").1 else panic("no section")
+    [map, heaters, surfaces, _] = section.split_text("\n\n").list() else panic("not four parts")
+    expect map.count("│{" ".repeat(56)}│") == 20
+    expect heaters == "       Mounting place  Heater  Watts"
+    expect surfaces.ends_with("Tukutuku           0.00  0.00  45.00        0%")
+  })
+}
+
+test "--night has to name one of the nights" with scenarios {
+  given = each(nights_house(), small_house())
+  with_tool(() => {
+    expect run_on("compare --night Kura", given)
+      == CommandResult { exit_code: 2, stderr: "warmth: there's no night named \"Kura\"\n" }
+  })
+}

@@ -260,22 +260,36 @@ fn night_table(study: Study, entry: Entry) -> Text {
   unicode.format_table(rows, [:left, :right, :right, :right, :right, :right, :right])
 }
 
-fn details(study: Study, entry: Entry) -> Text {
+// Shows a layout with everything on, or else as it's switched for one kind of night.
+fn details(study: Study, entry: Entry, night: Size?) -> Text {
+  require if night is some(n) { n < study.guests.size }
   proved require is_true_of(study, entry.layout, entry.verdict.words)
   proved require are_sound(study, entry.layout, entry.choices)
 
-  // The tables are of the layout that the heading's verdict is about.
-  claim result.starts_with("{entry.title}: {entry.verdict.words}\n")
-  claim heater_table called and exposure_table called
-  claim before heater_table(_, layout) { layout == entry.layout }
-  claim before exposure_table(_, layout) { layout == entry.layout }
+  // The tables are of the heaters that the heading is about.
+  spec shown = if night is some(n) { entry.choices[n].on } else { entry.layout }
+  claim match night {
+    none => result.starts_with("{entry.title}: {entry.verdict.words}\n")
+    some(n) => result.starts_with("{entry.title}: switched for {study.house.nights[n].name}\n")
+  }
 
-  mounts = entry.layout.map(f => study.fittings[f].mount)
+  claim heater_table called and exposure_table called
+  claim before heater_table(_, layout) { layout == shown }
+  claim before exposure_table(_, layout) { layout == shown }
+
+  var heading = "{entry.title}: {entry.verdict.words}\n", on = copy entry.layout
+  var target = study.house.sleeping.target
+  if night is some(n) {
+    heading = "{entry.title}: switched for {study.house.nights[n].name}\n"
+    (on, target) = (entry.choices[n].on, study.guests[n].target)
+  }
+
+  mounts = on.map(f => study.fittings[f].mount)
   var parts: List<Text> = [
-    "{entry.title}: {entry.verdict.words}\n",
-    floor_map.warmth(study.house, study.floor_heat(entry.layout), mounts),
-    indented(heater_table(study, entry.layout)),
-    indented(exposure_table(study, entry.layout)),
+    heading,
+    floor_map.warmth(study.house, study.floor_heat(on), target, mounts),
+    indented(heater_table(study, on)),
+    indented(exposure_table(study, on)),
   ]
 
   if not entry.choices.is_empty() { parts.push(indented(night_table(study, entry))) }
@@ -397,13 +411,14 @@ fn entries_for(study: Study, found: [Layout], max_trials: Size) -> List<Entry> {
 }
 
 // Compares the layouts that the search found, and all of the committee's own. Each search for
-// what to switch on stops after `max_trials`.
-pub fn comparison(study: Study, outcome: Outcome, max_trials: Size) -> Text {
+// what to switch on stops after `max_trials`. With a `night`, each layout is shown as it's switched
+// for that one.
+pub fn comparison(study: Study, outcome: Outcome, max_trials: Size, night: Size? = none) -> Text {
   proved require every layout in outcome.layouts { rules.is_safe(study, layout) }
 
   entries = entries_for(study, outcome.layouts, max_trials)
   overview = if entries.is_empty() { "" } else { summary(study, entries) }
   var sections: List<Text> = [introduction(study), overview + cautions(study, outcome, entries)]
-  sections.append(parallel.map(entries, entry => details(study, entry)))
+  sections.append(parallel.map(entries, entry => details(study, entry, night)))
   sections.join("\n")
 }
