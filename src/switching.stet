@@ -10,14 +10,24 @@ import ./study { Exposure, Layout, Study }
 // `is_complete` says whether its searches were sure to find the best.
 pub data Choice { on: Layout, falls_short: Bool, is_complete: Bool }
 
+// Whether the study has each of these heaters' heat at each guest's patch.
+spec fn is_known(study: Study, guests: Guests, heaters: [Size]) -> Bool {
+  every f in heaters {
+    f < study.floors.size and every patch in guests.patches { patch < study.floors[f].size }
+  }
+}
+
 // Every guest gets the promised share of the target, or of what the whole layout gives if that's
 // less.
 pub spec fn is_warm_enough(study: Study, layout: [Size], guests: Guests, on: [Size]) -> Bool {
-  every patch in guests.patches {
-    whole = layout.sum(f => study.floors[f][patch])
-    100 * on.sum(f => study.floors[f][patch])
-      >= guests.keep_percent * min(guests.target.units, whole)
-  }
+  opaque
+  is_known(study, guests, layout)
+    and is_known(study, guests, on)
+    and every patch in guests.patches {
+      whole = layout.sum(f => study.floors[f][patch])
+      100 * on.sum(f => study.floors[f][patch])
+        >= guests.keep_percent * min(guests.target.units, whole)
+    }
 }
 
 // A choice has only the layout's own heaters, is safe, and says truly whether it falls short.
@@ -28,6 +38,8 @@ pub spec fn is_sound(study: Study, layout: [Size], guests: Guests, choice: Choic
 }
 
 fn falls_short(study: Study, layout: [Size], guests: Guests, on: [Size]) -> Bool {
+  require guests.patches.all(patch => study.floors.all(floor => patch < floor.size))
+  require layout.all(f => f < study.floors.size), on.all(f => f < study.floors.size)
   claim result == not is_warm_enough(study, layout, guests, on)
 
   guests.patches.any(patch => {
