@@ -14,7 +14,7 @@ Layout 3          8,700   90.9%    16.93  38.92   $25.06  $1,503.36  safe, and c
 Four big strips   7,200   81.1%     7.05  37.27   $20.74  $1,244.16  your own, and OVER A LIMIT
 ```
 
-- `compare` shows three layouts, or `--layouts N`, and any of the committee's own. [test/small.out](test/small.out) is a whole report. With more than about 25 mounting places, or with heaters that are nearly alike, the search may be cut short. The report then says so, and `--effort 500` searches ten times as long.
+- `compare` shows three layouts, or `--layouts N`, and any of the committee's own. [test/small.out](test/small.out) is a whole report. With more than about 25 mounting places, or with heaters that are nearly alike, the search may be cut short. So may the search for [what to switch on](#kinds-of-night), in a layout of more than about 30 heaters. The report then says so, and `--effort 500` searches ten times as long.
 - `check` repeats the radiant exchange by a slow, plain calculation. **The tolerance is 0.1% of each total, plus 0.001 W/m² for each radiant kilowatt.**
 - Both warn that the patches are too large to trust if `patch_size` is **above 1**. `check` also warns if its printed figure for the absorbed heat is **above 5.00%**. The warning changes no exit code.
 
@@ -31,14 +31,44 @@ Lengths are in metres. Looking in from the door, `across` is measured from the l
 | `room` | `width`, `length`, `wall_height` and `ridge_height`, and the `reflectance` of the `floor`, `walls` and `roof` for the heaters' infrared |
 | `supply_watts` | The most that the heaters may draw together |
 | `running` | `price_per_kwh` in dollars, `hours_per_night` and `nights_per_year` |
-| `sleeping` | The `target` heat, and the `areas` where guests sleep |
+| `sleeping` | The `target` heat, and the `areas` where guests sleep. Each has `across` and `along`, and may have a `name` |
 | `heaters` | Each kind's `name`, `watts`, the `radiant_share` of those watts, and its `length` if it's a strip |
 | `mounts` | Each permitted place's `name`, where it's `at`, the `heaters` allowed there, and a point to `aim` at, unless it faces straight down |
 | `protected` | Each surface's `name`, its `limit`, and what it's `on`: `left_wall`, `right_wall`, `front_wall`, `back_wall`, `roof`, `floor`, or `block` for a post or beam. `across`, `along` and `up` are each `[from, to]`, or the whole room if left out |
 | `layouts` | Optional. Layouts of your own, each with a `name`, and `heaters` that gives a heater for each mount it uses |
+| `nights` | Optional. The [kinds of night](#kinds-of-night) in a year |
 | `patch_size` | Optional. The longest side of a patch, 0.25 by default. Larger patches can hide cold spots, and misjudge the reflected heat |
 
 A heater takes up a straight line of its whole length, centred on its mount. All of that line has to be at least 5 cm from the room's faces and from protected blocks, or the file is refused. Mounts may be close or share a position, so to let the command choose an aim, list the mount once for each. Two heaters whose lines come less than 5 cm apart *clash*. No layout that's found has a clash, and one in a layout of your own is a mistake in the file.
+
+## Kinds of night
+The house is seldom full, so `nights` can list the kinds of night that a year has. These are from [examples/nights.json](examples/nights.json):
+
+```json
+"nights": [
+  {"name": "Tangihanga", "count": 7, "areas": ["left", "right"]},
+  {"name": "Wānanga", "count": 31, "areas": ["left", "back corner"]},
+  {"name": "Mild hui", "count": 9, "areas": ["right", "left"], "target": 22},
+  {"name": "Whānau", "count": 13, "areas": ["back corner"], "keep_percent": 80}
+]
+```
+
+Each has a `name`, its `count` in a year, and the names of the `areas` that are slept in. The counts have to add up to `nights_per_year`. A night's `target` is the house's unless it has its own, and its `keep_percent` (1 to 100) is 90 by default.
+
+Layouts are still found and ranked for a full house with everything on. Each then ends with what to switch on:
+
+```
+Kind of night  Nights  Watts  Warmth  Coldest  A night   A year  Switch on
+Tangihanga          7  3,500  100.0%    40.30    $9.56   $66.92  1 2 3 4 5
+Wānanga            31  2,300   98.7%    37.13    $6.28  $194.74  1 2 5
+Mild hui            9  2,400  100.0%    31.66    $6.56   $59.00  1 2 3 4
+Whānau             13  1,700   96.2%    34.01    $4.64   $60.36  2 5
+```
+
+- A choice of heaters is *warm enough* if every patch that's slept on gets at least `keep_percent` of the night's target, or of what the whole layout gives it if that's less. The row has the safe choice that's warm enough for the fewest watts.
+- A layout of your own that's over a limit may have no such choice. The row then has its warmest safe one, and says `falls short`.
+- The summary's `Switched` column adds up a layout's yearly costs from this table. An alternative is `safe, but no cheaper` unless that figure is below those of all the layouts above it.
+- `compare examples/nights.json --night "Mild hui"` shows each layout's map, heaters and exposures as they are on that night. [test/mild_hui.out](test/mild_hui.out) is that report, for one layout.
 
 ## The model
 Heaters and surfaces spread heat by the cosine law, so a heater with a focusing reflector will be hotter in its beam than is shown. Every patch exchanges heat with every other, and reflections are followed until they die away. Air temperature, humidity, and heat that's absorbed and later given off are left out. Posts, beams and guests cast no shadows and reflect nothing. A heater's width and its fire clearances are for the installer to check.
@@ -46,11 +76,12 @@ Heaters and surfaces spread heat by the cosine law, so a heater with a focusing 
 A surface's peak is meant as a ceiling for all of it, edges included, so it has a margin for the heat between the points where it's calculated. That's about 2% of the reflected heat, and about 1% of the direct heat where a heater faces the surface. Toward the edge of a heater's light it grows, to as much as half of the little direct heat there. Where the reflected heat changes fast, as it can near another face of the room, there are more points (src/spots.stet), and its margin grows to about 10%, or now and then more with large patches.
 
 ## Speed
-On four cores with AVX-512, the example (6,640 patches, 15 mounts) takes about 0.12 s to compare and 45 s to check. [examples/large.json](examples/large.json) (30,650 patches, 22 mounts, 70 surfaces) takes about 0.3 s and 65 MB to compare. A check at that size needs 8 GB.
+On four cores with AVX-512, the example (6,640 patches, 15 mounts) takes about 0.12 s to compare and 45 s to check. [examples/large.json](examples/large.json) (30,650 patches, 22 mounts, 70 surfaces) takes about 0.3 s and 65 MB to compare, and ten kinds of night add about 0.1 s. A check at that size needs 8 GB.
 
 - **Between patches,** every pair is exchanged with its own view factor, but no matrix is kept. The room's symmetry leaves a quarter of the pairs (src/quarter.stet). Those on the floor, side walls and roof repeat along the house, and are summed as waves (src/lengthwise.stet). The gables' are worked out as they're needed (src/gables.stet).
 - **At a protected surface,** the heat that distant patches reflect is interpolated, well within the tolerance (src/probes.stet). `check` covers this too.
 - **The search** groups neighbouring mounts into zones, and rules out ways of filling each (src/branch.stet). A second search, which adds a heater at a time, takes the houses that suit it and any that the first can't finish.
+- **For each kind of night,** a third search tries heaters on and off, and watches only the few patches that have been too cold (src/cheapest.stet).
 
 ## What's proved, and what's tested
 **Proved**
@@ -61,14 +92,17 @@ The proofs start from the house as it was read, and from each heater's *readings
 - A layout that the report recommends, or calls safe, passes that check. One that it calls over a limit has readings that are over one.
 - The cells of the report's tables are those of the layout that was checked: its heaters and their mounts, its watts, its costs to the nearest cent, and each surface's peak, limit and `OVER`. A peak is the highest total of the surface's readings. This stops at the cells: setting them out on the page is only tested.
 - Each alternative draws at least a tenth less than the layout before it.
+- Whatever a night's row says to switch on belongs to that layout, and passes the safety check, even if the whole layout doesn't. The row has that choice's watts and costs, and `--night` has its heaters and peaks. Writing its mounts' numbers is only tested.
+- A night's row says `falls short` exactly when one of its patches gets less than `keep_percent` promises. Finding the night's patches, target and `keep_percent` in the file is only tested.
 
 **Checked on every run**
-- The search isn't proved to propose only safe layouts. Each one that's to be shown goes through the safety check, and the program stops if one fails. It's proved that none skips the check.
+- The searches aren't proved to propose only safe layouts, or safe choices of a layout's own heaters. Each one that's to be shown goes through the safety check, and the program stops if one fails. It's proved that none skips the check.
 
 **Only tested**
 - The heat itself. The SIMD totals are compared with the plain calculation's in generated rooms, in bright passages and across narrow gaps, and the plain one with published formulas. The heat absorbed is within 1% of the heat radiated in a sample room, and within 0.01% in generated rooms that reflect nothing. It can be out by 6% in a bright room with a heater in a corner, and by far more if the patches are longer than the room is high or wide. `check` prints that figure, and warns above 5.00%, but doesn't fail for it.
 - That a peak covers the heat between the points. The margin on direct heat is derived by hand, and the one on reflected heat was set by trial, so it's no guarantee. Peaks are compared with the plain calculation along the edges of generated surfaces, and beside a single bright patch. A peak can fall short in the last micrometre of a post or a beam that stands a few micrometres from a wall or the floor.
 - That a complete search finds the best layouts, or finds one whenever there is one. Both searches are compared with trying every one, in small generated cases, and with each other in larger ones, with and without clashes.
+- That a complete search finds the best choice for a night, and that a safe layout's never falls short, even if its search is cut short. Choices are compared with trying every one, in generated layouts of up to eight heaters, safe and unsafe.
 - Measuring the 5 cm, and refusing a file for it. Clashes are compared with a separate formula among crowded mounts, and clearances with points all along generated strips.
 - Reading the file, placing surfaces in the room, and working out each heater's readings from its own rating and place.
-- The rest of the report: its maps, its cautions, the warning about patches, and the figures for warmth, means and shares of a limit. A test reads the printed tables back, and works each figure out again.
+- The rest of the report: its maps, its cautions, the warning about patches, adding up `Switched` and calling a layout cheaper by it, and the figures for warmth, means and shares of a limit. A test reads the printed tables back, and works each figure out again. The nights' figures are compared with worked cases.
