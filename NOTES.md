@@ -1,7 +1,7 @@
 # Notes
 
 ## Open questions about the spec
-None.
+- **What should happen if a night's `always_on` heaters are over a limit by themselves?** That can only be so in a layout of your own that's over a limit. The ticket has them on in every layout, but rule 8 says that nothing we're told to switch on breaks a limit. For now rule 8 wins. They're taken in the order of `mounts`, each stays on if it's safe with those kept before it, and the report names the ones that are left off. Would you rather choose which gives way?
 
 ## Rules that must always hold
 1. A heater goes only at a mounting place where we allow that heater, and no place gets two.
@@ -13,7 +13,9 @@ None.
 7. No layout that's recommended or called safe has a heater less than 5 cm from another, from the room's faces or from a protected block.
 8. Whatever we're told to switch on belongs to that layout and keeps every surface within its limit, even if the whole layout doesn't.
 9. No guest gets less than that night's `keep_percent` promises, unless its row says `falls short`. The promise is that share of the lesser of the night's target and what the whole layout gives the guest's patch.
-10. No safe choice of heaters that's warm enough draws fewer watts than the one we're given, unless the report says that its search was cut short.
+10. We never pay for a heater that the night neither asks for nor needs, unless the report says that its search was cut short. So no safe choice that's warm enough, and keeps the same `always_on` heaters on, draws fewer watts than the one we're given.
+11. A layout's heaters at a night's `always_on` mounts are on that night, even if a search is cut short, unless together they'd break rule 8. The report then names each that's left off.
+12. A row's watts and costs count every heater that it says to switch on.
 
 ## Other rules that a user would notice
 - A surface's limit is the most radiant heat, in W/m², that the heaters may add at any point of it. It isn't a temperature, a humidity or a dose over the night.
@@ -24,6 +26,7 @@ None.
 - Each alternative that's shown is the warmest that costs at least a tenth less than the one before, for a full house with everything on.
 - `--effort` limits each of two searches. If both are cut short, the report has the best that either found.
 - Of a night's choices that are warm enough and draw the same watts, the warmer wins, by that night's patches and target, and then the one whose most exposed surface gets the smaller share of its limit. A choice that falls short is ranked as layouts are, by that night's patches and target.
+- In a layout that's over a limit, the `always_on` heaters come before the other guests' warmth. They stay on even if the row then falls short, and wouldn't without them.
 - Each layout's search for each night gets the whole `--effort`, and so do the two searches for a choice that falls short. However many are cut short, the caution appears once, and a safe layout's choices are still warm enough. With a layout that's over a limit, a cut-short search may miss a choice that's warm enough.
 - If only a night's search is cut short, the report still says when no safe layout reaches the target, or none can be recommended.
 - If no safe layout reaches the target, the warmest is still recommended, the report says so, and the exit code is 0.
@@ -40,5 +43,5 @@ None.
 - The part of a protected surface that would be above the roof is cut off.
 - A map leaves out a mount's number if it would run into another.
 - Unknown fields and repeated names are refused. Any number of sleeping areas may have no name.
-- A night's areas, and `--night`, have to match a name exactly. A mistake in one night is reported before a wrong total of nights.
+- A night's areas, its `always_on` mounts and `--night` have to match a name exactly. A mistake in a night's areas is reported before one in its `always_on`, and both before a wrong total of nights.
 - The ranges are: room dimensions of 1 to 100 m, reflectances to 0.95, a target to 600 W/m², watts and limits to a million, a price to $100 a kWh, and at most 32,000 patches.
