@@ -75,12 +75,14 @@ pub fn Area.holds(self, point: Vec) -> Bool {
 }
 
 // A kind of night, how many of them a year has, and the names of the areas that are slept in.
+// `always_on` names the mounts whose heaters stay on, whether or not they're needed.
 pub data Night {
   name: Name,
   count: Nights,
   areas: List<Text>,
   target: Target? = none,
   keep_percent: Percent = 90,
+  always_on: List<Text> = [],
 }
 
 // A layout of the committee's own. It gives the name of a heater for the name of each mount it
@@ -121,7 +123,12 @@ fn House.patches_in(self, areas: [Area]) -> List<Size> {
 pub fn House.sleeping_patches(self) -> List<Size> { @patches_in(@sleeping.areas) }
 
 // The floor patches that are slept on, on one kind of night, and what those guests are promised.
-pub data Guests { patches: List<Size>, target: Target, keep_percent: Percent }
+pub data Guests {
+  patches: List<Size>,
+  target: Target,
+  keep_percent: Percent,
+  always_on: List<Size> = [],  // Positions in the house's `mounts`.
+}
 
 pub fn House.guests(self, night: Night) -> Guests {
   areas = @sleeping.areas.filter(area => area.name is some(name) and night.areas.has(name))
@@ -129,6 +136,9 @@ pub fn House.guests(self, night: Night) -> Guests {
     patches: @patches_in(areas),
     target: night.target else @sleeping.target,
     keep_percent: night.keep_percent,
+    always_on: List
+      .filled_by(@mounts.size, m => Size(m))
+      .filter(m => night.always_on.has(@mounts[m].name)),
   }
 }
 
@@ -171,6 +181,14 @@ fn House.night_fault(self, night: Night) -> Text? {
     }
 
     if night.areas[..i].has(name) { return "uses \"{name}\" twice" }
+  }
+
+  for i, name in night.always_on {
+    if not @mounts.any(mount => mount.name == name) {
+      return "keeps \"{name}\" on, which isn't one of the mounts"
+    }
+
+    if night.always_on[..i].has(name) { return "keeps \"{name}\" on twice" }
   }
 
   none

@@ -194,6 +194,15 @@ test "a night's guests are on its own areas' patches, once each, with its own pr
     == Guests { patches: left[6..], target: 40, keep_percent: 80 }
 }
 
+test "a night keeps on the mounts that it names, in any order" {
+  (names, mounts) =
+    each(("", ""), (`"middle", "left back"`, "1 4"), (`"left back", "middle"`, "1 4"))
+
+  given = parse(nights_file_with(`"count": 7`, `"count": 7, "always_on": [` + names + "]"))
+  expect given.guests(given.nights[0]).always_on.map(m => "{m}").join(" ") == mounts
+  expect given.guests(given.nights[1]).always_on.is_empty()
+}
+
 test "a damaged file never causes a panic" (position: u16, new_byte: u8?) {
   var source = small_file().into_bytes()
   index = Int(position) % source.size

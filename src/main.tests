@@ -415,3 +415,13 @@ test "--night has to name one of the nights" with scenarios {
       == CommandResult { exit_code: 2, stderr: "warmth: there's no night named \"Kura\"\n" }
   })
 }
+
+test "both commands refuse a night that keeps on an unknown mount, or one twice" with scenarios {
+  var porch = nights_house(), twice = nights_house()
+  porch.nights[1].always_on = ["middle", "porch"]
+  twice.nights[1].always_on = ["middle", "left back", "middle"]
+  with_tool(() => {
+    expect_refusal(porch, `night "Wānanga" keeps "porch" on, which isn't one of the mounts`)
+    expect_refusal(twice, `night "Wānanga" keeps "middle" on twice`)
+  })
+}
