@@ -155,14 +155,22 @@ fn Search.explore(edit self, edit on: Layout, take candidates: List<Candidate>) 
   }
 }
 
-// The outcome has the best choice that's safe and warm enough, if any was found. The layout has to
-// keep every rule but the surfaces' limits. A trial is one heater that's considered for one choice.
-pub fn propose(study: Study, layout: [Size], guests: Guests, max_trials: Size) -> Outcome {
-  var search = Search(study, layout, guests, max_trials), on = Layout()
+// The outcome has the best choice that's safe and warm enough and has the `kept` heaters on, if any
+// was found. The layout has to keep every rule but the surfaces' limits. A trial is one heater
+// that's considered for one choice.
+pub fn propose(
+  study: Study,
+  layout: [Size],
+  guests: Guests,
+  max_trials: Size,
+  kept: [Size] = [],
+) -> Outcome {
+  var search = Search(study, layout, guests, max_trials), on = kept.list()
 
   // The whole layout is always warm enough, so even a short search has an answer if that's safe.
   search.offer(layout)
-  search.explore(edit on, layout.map(f => Candidate { fitting: f, watts: rules.watts(study, [f]) }))
+  others = layout.filter(f => not kept.has(f))
+  search.explore(edit on, others.map(f => Candidate { fitting: f, watts: rules.watts(study, [f]) }))
   Outcome {
     layouts: if search.best is some(best) { [best.on] } else { [] },
     is_complete: search.trials_left >= 0,

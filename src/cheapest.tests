@@ -1,5 +1,7 @@
 import random
-import ./samples { any_guests, any_layout, any_study, best_night_score, night_score, small_house }
+import ./samples {
+  any_guests, any_layout, any_safe_part, any_study, best_night_score, night_score, small_house,
+}
 
 test "finds what trying every choice finds, whether or not the layout is safe" (seed: u32) {
   var rng = random.new(seed)
@@ -11,6 +13,24 @@ test "finds what trying every choice finds, whether or not the layout is safe" (
     (outcome, best) =
       (propose(study, layout, guests, 1_000_000), best_night_score(study, layout, guests))
     expect outcome.is_complete
+    expect outcome.layouts.map(on => night_score(study, layout, guests, on))
+      == if best.is_warm_enough { [best] } else { [] }
+  }
+}
+
+test "so it does among the choices that keep some heaters on" (seed: u32) {
+  var rng = random.new(seed)
+  for scale in [2, 5, 30_000] {
+    mount_count = rng.below(9)
+    var study = any_study(edit rng, mount_count, scale)
+    layout = any_layout(edit rng, edit study)
+    guests = any_guests(edit rng, study, scale)
+    kept = any_safe_part(edit rng, study, layout)
+    (outcome, best) = (
+      propose(study, layout, guests, 1_000_000, kept),
+      best_night_score(study, layout, guests, kept),
+    )
+    expect outcome.is_complete and outcome.layouts.all(on => kept.all(f => on.has(f)))
     expect outcome.layouts.map(on => night_score(study, layout, guests, on))
       == if best.is_warm_enough { [best] } else { [] }
   }

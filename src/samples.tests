@@ -346,14 +346,30 @@ pub fn night_score(study: Study, layout: [Size], guests: Guests, on: [Size]) -> 
   NightScore { is_warm_enough, watts, shortfall, strain }
 }
 
-// Returns the score of the best choice, by trying every one.
-pub fn best_night_score(study: Study, layout: [Size], guests: Guests) -> NightScore {
+// Returns some of a layout's heaters, which are safe together.
+pub fn any_safe_part(edit rng: random.Rng, study: Study, layout: [Size]) -> Layout {
+  var part = Layout()
+  for f in layout {
+    if rng.below(3) == 0 and score(study, part + [f]).2 <= 1.0 { part.push(f) }
+  }
+
+  part
+}
+
+// Returns the score of the best choice that has the `kept` heaters on, by trying every one.
+pub fn best_night_score(
+  study: Study,
+  layout: [Size],
+  guests: Guests,
+  kept: [Size] = [],
+) -> NightScore {
   var choices: List<Layout> = [[]]
   for f in layout { choices.append(choices.map(on => on + [f])) }
+  choices.retain(on => kept.all(f => on.has(f)))
 
   safe = choices.map(on => night_score(study, layout, guests, on)).filter(s => s.strain <= 1.0)
   warm = safe.filter(s => s.is_warm_enough)
   warm.min_by(s => (s.watts, s.shortfall, s.strain))
     else safe.min_by(s => (s.shortfall, s.watts, s.strain))
-    else panic("it's safe to leave every heater off")
+    else panic("it's safe to leave every other heater off")
 }
