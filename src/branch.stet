@@ -73,6 +73,10 @@ fn Watched.fill_next_lane(edit self, zones: Zones, load: fn(Int) -> u16) {
   added = List.filled_by(zones.warmth.size, load)
   for z, zone in zones.all {
     edit loads = @loads[z]
+    for f in zone.kept {
+      loads[bundle][lane] = loads[bundle][lane].saturating_add(added[f])
+    }
+
     for a in 1..zone.arrangements.size {
       arrangement = zone.arrangements[a]
       before = loads[arrangement.earlier * @bundles + bundle][lane]

@@ -288,13 +288,13 @@ pub fn score(study: Study, layout: [Size]) -> (Int, Int, F64) {
 }
 
 pub fn best_scores_of_all(study: Study) -> List<(Int, Int, F64)> {
-  var layouts: List<Layout> = [[]]
+  var layouts: List<Layout> = [study.kept]
   for f in 0..study.fittings.size {
     open = layouts.filter(layout => layout.all(used => go_together(study, used, f)))
     for layout in open { layouts.push(layout + [f]) }
   }
 
-  var best: List<(Int, Int, F64)> = [score(study, [])]
+  var best: List<(Int, Int, F64)> = [score(study, study.kept)]
   for (watts, shortfall, strain) in layouts.map(layout => score(study, layout)).sorted_by(s => s) {
     is_safe = watts <= study.house.supply_watts and strain <= 1.0
     if is_safe and shortfall < best[best.size - 1].1 { best.push((watts, shortfall, strain)) }
@@ -354,6 +354,23 @@ pub fn any_safe_part(edit rng: random.Rng, study: Study, layout: [Size]) -> Layo
   }
 
   part
+}
+
+// Returns a made-up study with at most one fitting at each mount, some of which are kept.
+pub fn any_study_keeping(edit rng: random.Rng, mount_count: Size, scale: Int) -> Study {
+  var study = any_study(edit rng, mount_count, scale)
+  layout = any_layout(edit rng, edit study)
+  narrow = Study {
+    ..study,
+    fittings: layout.map(f => study.fittings[f]),
+    floors: layout.map(f => study.floors[f]),
+    exposures: study.exposures.map(exposure => {
+      Exposure { ..exposure, readings: layout.map(f => exposure.readings[f]) }
+    }),
+  }
+
+  kept = any_safe_part(edit rng, narrow, List.filled_by(layout.size, f => Size(f)))
+  Study { ..narrow, kept }
 }
 
 // Returns the score of the best choice that has the `kept` heaters on, by trying every one.

@@ -63,7 +63,8 @@ fn propose(study: Study, count: Size, max_trials: Size) -> Outcome {
   Outcome { layouts: stepwise.propose(study, known, 0).layouts, is_complete: false }
 }
 
-// Finds up to `count` layouts. Each search stops after `max_trials`.
+// Finds up to `count` layouts that are warmer than the study's kept fittings alone. Each search
+// stops after `max_trials`.
 pub fn recommend(study: Study, count: Size, max_trials: Size) -> Outcome {
   claim every layout in result.layouts { rules.is_safe(study, layout) }
   claim get_cheaper(study, result.layouts)

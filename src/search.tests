@@ -3,8 +3,8 @@ import ./geometry { Element }
 import ./house { Heater, Mount, Position }
 import ./plain
 import ./samples {
-  any_room, any_study, best_scores_of_all, between, crowd, score, direct_heat, small_file_proposing,
-  small_house,
+  any_room, any_study, any_study_keeping, best_scores_of_all, between, crowd, score, direct_heat,
+  small_file_proposing, small_house,
 }
 import ./scene { Scene }
 import ./study { Exposure, Fitting }
@@ -47,6 +47,14 @@ test "and where many of the heaters clash" (seed: u32) {
     var study = any_study(edit rng, 6, scale)
     crowd(edit rng, edit study.house.mounts)
     expect_best_of_all(study)
+  }
+}
+
+test "and where some heaters have to be kept" (seed: u32) {
+  var rng = random.new(seed)
+  for scale in [2, 5, 30_000] {
+    mount_count = rng.below(9)
+    expect_best_of_all(any_study_keeping(edit rng, mount_count, scale))
   }
 }
 

@@ -19,10 +19,10 @@ type Search {
   // For each fitting, the heat at each sleeping patch, as far as the target.
   warmth: List<List<u16>>,
   clashes: List<Set<Size>>,
-  // Every layout's watts are a multiple of this.
+  // Layouts' watts differ by multiples of this.
   watt_step: Int,
   watchlist: Watchlist = Watchlist(),
-  // Each takes more watts than the one before, and is warmer. The first has no heaters.
+  // Each takes more watts than the one before, and is warmer. The first has only the kept heaters.
   best: List<Found>,
   trials_left: Int,
   is_complete: Bool = true,
@@ -155,8 +155,8 @@ fn Search.explore(
 // A trial is one heater that's considered for one layout.
 pub fn propose(study: Study, known: [Layout], max_trials: Size) -> Outcome {
   target = study.house.sleeping.target.units
-  need = List.filled(study.sleeping.size, u16(target))
-  shortfall = target * need.size
+  need = study.sleeping.map(patch => u16(max(target - study.heat_on(patch, study.kept), 0)))
+  (watts, shortfall) = (rules.watts(study, study.kept), study.shortfall(study.kept))
   candidates = study.distinct_fittings().map(f => {
     Choice { fitting: f, mount: study.fittings[f].mount, watts: rules.watts(study, [f]), gain: 0 }
   })
@@ -169,7 +169,7 @@ pub fn propose(study: Study, known: [Layout], max_trials: Size) -> Outcome {
     warmth: study.floors.map(floor => study.sleeping.map(patch => u16(min(floor[patch], target)))),
     clashes: study.clashes(),
     watt_step,
-    best: [Found { layout: [], watts: 0, shortfall, strain: 0.0 }],
+    best: [Found { layout: study.kept, watts, shortfall, strain: 0.0 }],
     trials_left: max_trials,
   }
 
@@ -180,10 +180,10 @@ pub fn propose(study: Study, known: [Layout], max_trials: Size) -> Outcome {
 
   // Narrow rounds come first. They find good layouts early, which lets later rounds skip more, and
   // leaves a good answer if the trials run out.
-  var layout = Layout(), detours = 0
+  var layout = copy study.kept, detours = 0
   loop {
     search.is_complete = true
-    search.explore(edit layout, 0, shortfall, need, candidates, detours)
+    search.explore(edit layout, watts, shortfall, need, candidates, detours)
     if search.is_complete or search.trials_left < 0 { break }
     detours = detours * 2 + 1
   }

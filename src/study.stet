@@ -34,6 +34,9 @@ pub data Study {
   sleeping: List<Size>,       // The floor patches that guests sleep on.
   exposures: List<Exposure>,  // One for each protected surface.
   guests: List<Guests> = [],  // One for each kind of night.
+  // The searches only add to these fittings, which are in order. They have to be safe together, to
+  // be in any layout of the committee's own, and to share no mount and no clash with the rest.
+  kept: Layout = [],
 }
   where exposures.size == house.protected.size
     and guests.size == house.nights.size
@@ -237,7 +240,7 @@ pub fn Study.new(take house: House) -> Study {
 pub fn Study.distinct_fittings(self) -> List<Size> {
   List.filled_by(@fittings.size, f => Size(f)).filter(f => {
     Fitting { mount, heater } = @fittings[f]
-    not @fittings[..f].any(earlier => {
+    not @kept.has(f) and not @fittings[..f].any(earlier => {
       earlier.mount == mount and @house.heaters[earlier.heater].is_like(@house.heaters[heater])
     })
   })

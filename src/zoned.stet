@@ -36,12 +36,12 @@ type Search {
   changes: Int = 0,
 }
 
-fn no_heaters(study: Study, zones: Zones) -> Found {
+fn only_kept(study: Study, zones: Zones) -> Found {
   Found {
-    layout: [],
+    layout: study.kept,
     picks: List.filled(zones.all.size, 0),
-    watts: 0,
-    shortfall: study.shortfall([]),
+    watts: rules.watts(study, study.kept),
+    shortfall: study.shortfall(study.kept),
   }
 }
 
@@ -53,7 +53,7 @@ fn Search.new(study: Study, take zones: Zones) -> Search {
   }
 
   watt_step = max(max(common, 1), min(dearest, study.house.supply_watts).ceil_div(max_watt_steps))
-  (watched, best) = (Watched(zones), no_heaters(study, zones))
+  (watched, best) = (Watched(zones), only_kept(study, zones))
   Search { study, zones, watched, watt_step, best }
 }
 
@@ -249,10 +249,10 @@ fn Search.polish(edit self, width: Size) {
 // guide the way. So this warms up a cheaper one, and keeps it if that gets there.
 fn Search.economize(edit self, width: Size) {
   budget = @budget
-  while @best.shortfall == 0 and @trials_left >= 0 {
+  while @best.shortfall == 0 and @best.layout != @study.kept and @trials_left >= 0 {
     met = copy @best
     @budget = met.watts - 1
-    @best = Found { ..no_heaters(@study, @zones), picks: met.picks }
+    @best = Found { ..only_kept(@study, @zones), picks: met.picks }
     @polish(width)
     if @best.shortfall > 0 {
       @best = met
@@ -266,7 +266,7 @@ fn Search.economize(edit self, width: Size) {
 // Returns whether the search was complete.
 fn Search.find_warmest(edit self, budget: Int, max_trials: Size) -> Bool {
   (@budget, @trials_left, @strain_to_match) = (budget, max_trials, none)
-  @best = no_heaters(@study, @zones)
+  @best = only_kept(@study, @zones)
 
   // The committee's own layouts go in first, so that even a short search does as well as they do.
   for proposal in @study.house.layouts { @offer_own(@study.layout_of(proposal)) }
@@ -299,7 +299,7 @@ pub fn propose(study: Study, count: Size, max_trials: Size) -> Outcome {
     allowed = if chosen.size + 1 < count { trials.ceil_div(2) } else { trials }
     if not search.find_warmest(budget, allowed) { is_complete = false }
     trials -= allowed - max(search.trials_left, 0)
-    if search.best.layout.is_empty() { break }
+    if search.best.layout == study.kept { break }
 
     // A search that was cut short can be beaten by the next, cheaper one.
     chosen.retain(dearer => dearer.shortfall < search.best.shortfall)

@@ -1,4 +1,4 @@
-import ./samples { any_study, best_scores_of_all, crowd, score }
+import ./samples { any_study, any_study_keeping, best_scores_of_all, crowd, score }
 
 // Small zones make these few mounts take the paths that a large house does.
 test "for every number of watts, it finds what trying every layout finds" (seed: u32) {
@@ -32,4 +32,18 @@ test "so it does with watts that have no common step, and more gauges than are w
   expect search.find_warmest(study.house.supply_watts, 1_000_000)
   expect score(study, search.best.layout)
     == (best_scores_of_all(study).first() else score(study, []))
+}
+
+test "so it does around heaters that are kept, even if those alone reach the target" (seed: u32) {
+  var rng = random.new(seed)
+  for scale in [2, 5, 30_000] {
+    study = any_study_keeping(edit rng, 8, scale)
+    best = best_scores_of_all(study).first() else score(study, study.kept)
+    for max_arrangements in [1, 4] {
+      var search = Search(study, Zones(study, max_arrangements))
+      expect search.find_warmest(study.house.supply_watts, 1_000_000)
+      expect score(study, search.best.layout) == best
+      expect study.kept.all(f => search.best.layout.has(f))
+    }
+  }
 }

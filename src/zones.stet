@@ -19,7 +19,7 @@ pub type Bundle = [u16; bundle_size]
 
 pub const empty_bundle = [u16(0); bundle_size]
 
-// An arrangement adds a fitting to an earlier one. A zone's first is empty.
+// An arrangement adds a fitting to an earlier one. A zone's first has only its `kept` ones.
 pub data Arrangement { earlier: Size, fitting: Size, watts: Int }
 
 fn has_any(arrangements: [Arrangement], arrangement: Size, fittings: Set<Size>) -> Bool {
@@ -30,13 +30,14 @@ fn has_any(arrangements: [Arrangement], arrangement: Size, fittings: Set<Size>) 
 }
 
 pub data Zone {
+  kept: Layout = [],
   arrangements: List<Arrangement>,
   // Each arrangement's heat at every cell of the house. No cell needs more than a u16 holds.
   heat: List<Bundle>,
 }
 
 pub fn Zone.fittings(self, arrangement: Size) -> Layout {
-  var fittings = Layout(), at = arrangement
+  var fittings = copy @kept, at = arrangement
   while at != 0 {
     fittings.push(@arrangements[at].fitting)
     at = @arrangements[at].earlier
@@ -191,6 +192,12 @@ simd fn arrange(
   Zone { arrangements, heat: sums }
 }
 
+// Returns a zone with just one arrangement, which has all the study's kept fittings.
+fn kept_zone(study: Study, take heat: List<Bundle>) -> Zone {
+  only = Arrangement { earlier: 0, fitting: 0, watts: rules.watts(study, study.kept) }
+  Zone { kept: study.kept, arrangements: [only], heat }
+}
+
 // Keeps just the clashes of a fitting in one zone with a fitting in another.
 fn between_zones(clashes: [Set<Size>], zones: [List<Place>]) -> List<Set<Size>> {
   members = zones.map(zone => Set.of(zone.flat_map(place => place.fittings)))
@@ -254,7 +261,12 @@ pub fn Zones.new(study: Study, max_arrangements: Size = 1024) -> Zones {
   lists = members.map(zone => zone.map(p => main[p]))
     + join(minor, max_arrangements).map(zone => zone.map(p => minor[p]))
   clashes = study.clashes()
-  all = parallel.map(lists, list => arrange(study, list, clashes, heat, need.size))
+  var all = parallel.map(lists, list => arrange(study, list, clashes, heat, need.size))
+  if not study.kept.is_empty() {
+    given = study.sleeping.map(patch => min(study.heat_on(patch, study.kept), target))
+    all.push(kept_zone(study, bundled(cells, cell => cell.sum(p => given[p]).ceil_div(unit))))
+  }
+
   Zones { all, warmth, clashes: between_zones(clashes, lists), need, bundles_each, unit }
 }
 
