@@ -261,6 +261,11 @@ fn night_lines(printed: Str) -> List<Text> {
     .flat_map(part => part.lines().map(line => Text(line.trim_prefix("     "))))
 }
 
+// Returns one kind of night's row from each table.
+fn rows_of(night: Str, printed: Str) -> List<Text> {
+  night_lines(printed).filter(line => line.starts_with(night))
+}
+
 fn summary_lines(printed: Str) -> List<Text> {
   printed.lines()
     .filter(line => line.contains("$") and not line.starts_with(" "))
@@ -423,5 +428,98 @@ test "both commands refuse a night that keeps on an unknown mount, or one twice"
   with_tool(() => {
     expect_refusal(porch, `night "Wānanga" keeps "porch" on, which isn't one of the mounts`)
     expect_refusal(twice, `night "Wānanga" keeps "middle" on twice`)
+  })
+}
+
+test "a night's other heaters are chosen around one that it keeps on" with scenarios {
+  var given = nights_house()
+  given.nights[3].always_on = ["left front"]
+  with_tool(() => {
+    printed = run_on("compare", given).stdout
+    expect summary_lines(printed) == [
+      "Layout 1  3,500  100.0%    40.30  57.31    $9.56  $573.56   $402.32  recommended",
+      "Layout 2  3,000   99.0%    36.67  49.49    $8.19  $491.63   $383.48  safe, and cheaper",
+      "Layout 3  2,400   93.4%    31.66  38.57    $6.56  $393.30   $372.01  safe, and cheaper",
+    ]
+
+    expect rows_of("Whānau", printed) == [
+      "Whānau             13  2,300   98.2%    37.13    $6.28   $81.66  1 2 5",
+      "Whānau             13  1,800   94.0%    32.61    $4.92   $63.91  1 2 5",
+      "Whānau             13  1,800   88.6%    30.37    $4.92   $63.91  1 2 4",
+    ]
+
+    usual = run_on("compare", nights_house()).stdout
+    for night in ["Tangihanga", "Wānanga", "Mild hui"] {
+      expect rows_of(night, printed) == rows_of(night, usual)
+    }
+  })
+}
+
+test "a heater is kept on though it isn't needed, and an empty mount is passed over"
+    with scenarios {
+  var given = nights_house()
+  (given.nights[1].always_on, given.nights[2].always_on) = (["right back"], ["middle"])
+  with_tool(() => {
+    printed = run_on("compare", given).stdout
+    expect summary_lines(printed) == [
+      "Layout 1  3,500  100.0%    40.30  57.31    $9.56  $573.56   $458.85  recommended",
+      "Layout 2  3,000   99.0%    36.67  49.49    $8.19  $491.63   $398.22  safe, and cheaper",
+      "Layout 3  2,400   93.4%    31.66  38.57    $6.56  $393.30   $372.01  safe, and cheaper",
+    ]
+
+    expect rows_of("Wānanga", printed) + rows_of("Mild hui", printed) == [
+      "Wānanga            31  2,900   99.8%    39.45    $7.92  $245.54  1 2 4 5",
+      "Wānanga            31  2,400   97.8%    35.41    $6.56  $203.21  1 2 4 5",
+      "Wānanga            31  2,400   93.3%    31.96    $6.56  $203.21  1 2 3 4",
+      "Mild hui            9  3,500  100.0%    40.30    $9.56   $86.03  1 2 3 4 5",
+      "Mild hui            9  3,000  100.0%    36.67    $8.19   $73.74  1 2 3 4 5",
+      "Mild hui            9  2,400  100.0%    31.66    $6.56   $59.00  1 2 3 4",
+    ]
+  })
+}
+
+test "--night shows the heaters that are kept on like any others" with scenarios {
+  var given = nights_house()
+  given.nights[3].always_on = ["right back", "right front"]
+  with_tool(() => {
+    printed = run_on("compare --layouts 1 --night Whānau", given).stdout
+    expect summary_lines(printed)
+      == ["Layout 1  3,500  100.0%    40.30  57.31    $9.56  $573.56   $423.63  recommended"]
+    tables = printed.cut_text("Mounting place  Heater  Watts\n").1 else panic("no heaters")
+    expect tables.lines().first_items(7) == [
+      "     2  left back       lamp      600",
+      "     3  right front     lamp      600",
+      "     4  right back      lamp      600",
+      "     5  middle          strip   1,100",
+      "",
+      "     Protected surface   Mean   Peak  Limit  Of limit",
+      "     Tukutuku           45.21  50.54  60.00       85%",
+    ]
+
+    expect rows_of("Whānau", printed)
+      == ["Whānau             13  2,900   99.7%    39.60    $7.92  $102.97  2 3 4 5"]
+  })
+}
+
+test "heaters are kept on in a layout of our own too" with scenarios {
+  var given = nights_house()
+  given.nights[2] = Night { ..given.nights[2], target: 6, always_on: ["middle", "left back"] }
+  given.nights[3] = Night { ..given.nights[3], target: 12, always_on: ["right front"] }
+  heaters: Map<Text, Text> =
+    Map.of_pairs([("left front", "strip"), ("left back", "strip"), ("right front", "lamp")])
+  given.layouts = [Proposal { name: "Ours", heaters }]
+  with_tool(() => {
+    printed = run_on("compare --layouts 1", given).stdout
+    expect summary_lines(printed) == [
+      "Layout 1  3,500  100.0%    40.30  57.31    $9.56  $573.56   $346.06  recommended",
+      "Ours      2,800   86.4%    12.91  42.78    $7.65  $458.85   $341.95  your own, and safe",
+    ]
+
+    expect rows_of("Mild hui", printed) + rows_of("Whānau", printed) == [
+      "Mild hui            9  1,700  100.0%    10.22    $4.64   $41.79  2 5",
+      "Mild hui            9  1,700  100.0%     9.41    $4.64   $41.79  2 3",
+      "Whānau             13  1,200  100.0%    24.84    $3.28   $42.61  2 3",
+      "Whānau             13  1,700  100.0%    41.33    $4.64   $60.36  2 3",
+    ]
   })
 }

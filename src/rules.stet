@@ -175,6 +175,16 @@ pub fn peak(exposure: Exposure, layout: [Size]) -> Peak {
   peak_above(exposure, layout, first.heat) else first
 }
 
+pub fn keeps_limits(study: Study, layout: [Size]) -> Bool {
+  for s, exposure in study.exposures {
+    if peak_above(exposure, layout, study.house.protected[s].limit.units) is not none {
+      return false
+    }
+  }
+
+  true
+}
+
 fn is_crowded(study: Study, layout: [Size]) -> Bool {
   require layout.all(f => f < study.fittings.size)
   claim result == not is_spaced(study, layout)

@@ -48,8 +48,28 @@ fn falls_short(study: Study, layout: [Size], guests: Guests, on: [Size]) -> Bool
   })
 }
 
+// Returns the layout's heaters that the night asks to keep on.
+pub fn asked_for(study: Study, layout: [Size], guests: Guests) -> Layout {
+  layout.filter(f => guests.always_on.has(study.fittings[f].mount))
+}
+
+// Returns those that do stay on. The limits come first, so if they're too hot together, each stays
+// on only if it's safe with those kept before it.
+fn kept_on(study: Study, layout: [Size], guests: Guests) -> Layout {
+  asked = asked_for(study, layout, guests)
+  if rules.keeps_limits(study, asked) { return asked }
+
+  var kept = Layout()
+  for f in asked.sorted_by(f => study.fittings[f].mount) {
+    kept.push(f)
+    if not rules.keeps_limits(study, kept) { _ = kept.pop() }
+  }
+
+  kept
+}
+
 // Returns a study that has only this layout's fittings, and only these guests to warm.
-fn narrowed(study: Study, layout: [Size], guests: Guests) -> Study {
+fn narrowed(study: Study, layout: [Size], guests: Guests, kept: [Size]) -> Study {
   var house = House { ..study.house, layouts: [], nights: [] }
   house.sleeping.target = guests.target
   Study {
@@ -62,16 +82,24 @@ fn narrowed(study: Study, layout: [Size], guests: Guests) -> Study {
       readings: layout.map(f => exposure.readings[f]),
       means: [],  // No search reads these.
     }),
+    kept: List.filled_by(layout.size, i => Size(i)).filter(i => kept.has(layout[i])),
   }
 }
 
 // Returns the cheapest choice that's warm enough, or else the warmest, and whether that's certain.
-fn propose(study: Study, layout: [Size], guests: Guests, max_trials: Size) -> (Layout, Bool) {
-  enough = cheapest.propose(study, layout, guests, max_trials)
+// Either has the `kept` heaters on.
+fn propose(
+  study: Study,
+  layout: [Size],
+  guests: Guests,
+  kept: Layout,
+  max_trials: Size,
+) -> (Layout, Bool) {
+  enough = cheapest.propose(study, layout, guests, max_trials, kept)
   if enough.layouts.first() is some(on) { return (on, enough.is_complete) }
 
-  warmest = search.recommend(narrowed(study, layout, guests), 1, max_trials)
-  on = if warmest.layouts.first() is some(found) { found.map(i => layout[i]) } else { Layout() }
+  warmest = search.recommend(narrowed(study, layout, guests, kept), 1, max_trials)
+  on = if warmest.layouts.first() is some(found) { found.map(i => layout[i]) } else { kept }
   (on, enough.is_complete and warmest.is_complete)
 }
 
@@ -79,10 +107,13 @@ fn propose(study: Study, layout: [Size], guests: Guests, max_trials: Size) -> (L
 fn choose(study: Study, layout: [Size], guests: Guests, max_trials: Size) -> Choice {
   claim is_sound(study, layout, guests, result)
 
-  (on, is_complete) = propose(study, layout, guests, max_trials)
+  kept = kept_on(study, layout, guests)
+  (on, is_complete) = propose(study, layout, guests, kept, max_trials)
   if not on.all(f => layout.has(f)) or rules.breach(study, on) is not none {
     panic("the search proposed an unsafe choice")
   }
+
+  if not kept.all(f => on.has(f)) { panic("the search switched off a heater that's kept on") }
 
   Choice { on, falls_short: falls_short(study, layout, guests, on), is_complete }
 }
