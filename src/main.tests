@@ -523,3 +523,65 @@ test "heaters are kept on in a layout of our own too" with scenarios {
     ]
   })
 }
+
+fn left_off_lines(printed: Str) -> List<Text> {
+  printed.lines().filter(line => line.contains("To stay within")).map(line => Text(line.trim()))
+}
+
+test "a heater that's too hot by itself is left off, and the report says so" with scenarios {
+  var given = too_hot_house()
+  given.nights[1].always_on = ["right back", "middle"]
+  with_tool(() => {
+    result = run_on("compare --layouts 1 --night Wānanga", given)
+    expect result.exit_code == 0 and not result.stdout.contains("%  OVER")
+    expect rows_of("Wānanga", result.stdout) == [
+      "Wānanga            40  2,300   97.8%    32.67    $6.28  $251.28  1 2 4",
+      "Wānanga            40  2,200  100.0%    45.16    $6.01  $240.35  1 2",
+      "Wānanga            40      0    0.0%     0.00    $0.00   $0.00  none       falls short",
+    ]
+
+    note = `To stay within the limits, Wānanga has to leave "right back" off.`
+    expect left_off_lines(result.stdout) == [note, note]
+    expect result.stdout.ends_with("falls short\n\n     {note}\n")
+  })
+}
+
+// Returns a house whose own layout has two strips on the left, each of which is safe only alone.
+fn either_strip_house() -> House {
+  var given = too_hot_house()
+  given.protected[0].limit = 10
+  given.layouts.truncate(1)
+  given.nights[1].keep_percent = 10
+  given
+}
+
+test "of heaters that are too hot together, the first in the order of the mounts stays on"
+    with scenarios {
+  var given = either_strip_house()
+  given.nights[1].always_on = ["right back", "left back", "left front"]
+  if each(false, true) { given.nights[1].always_on.reverse() }
+  with_tool(() => {
+    printed = run_on("compare --layouts 1", given).stdout
+    ours = printed.cut_text("\nWhat we have: ").1 else panic("no section")
+    expect rows_of("Wānanga", ours)
+      == ["Wānanga            40  1,100   61.2%     5.42    $3.00  $120.18  1"]
+    expect left_off_lines(printed)
+      == [`To stay within the limits, Wānanga has to leave "left back", "right back" off.`]
+  })
+}
+
+test "a row that falls short keeps its heater on, though another would be warmer" with scenarios {
+  var given = either_strip_house()
+  given.nights[1].keep_percent = 90
+  with_tool(() => {
+    usual = run_on("compare", given).stdout
+    expect rows_of("Wānanga", usual).last()
+      == "Wānanga            40  1,100   62.5%     5.76    $3.00  $120.18  2          falls short"
+
+    given.nights[1].always_on = ["left front"]
+    printed = run_on("compare", given).stdout
+    expect rows_of("Wānanga", printed).last()
+      == "Wānanga            40  1,100   61.2%     5.42    $3.00  $120.18  1          falls short"
+    expect left_off_lines(printed).is_empty()
+  })
+}

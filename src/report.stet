@@ -260,6 +260,25 @@ fn night_table(study: Study, entry: Entry) -> Text {
   unicode.format_table(rows, [:left, :right, :right, :right, :right, :right, :right])
 }
 
+// Returns the heaters that a night asks to keep on, but that its choice has off.
+fn left_off(study: Study, entry: Entry, n: Size) -> Layout {
+  switching.asked_for(study, entry.layout, study.guests[n])
+    .filter(f => not entry.choices[n].on.has(f))
+}
+
+// Has a line for each night that can't safely keep on all that it asks for.
+fn left_off_notes(study: Study, entry: Entry) -> Text {
+  var notes = ""
+  for n, night in study.house.nights {
+    off = left_off(study, entry, n)
+    if off.is_empty() { continue }
+    places = off.map(f => "\"{study.house.mounts[study.fittings[f].mount].name}\"").join(", ")
+    notes.add("To stay within the limits, {night.name} has to leave {places} off.\n")
+  }
+
+  notes
+}
+
 // Shows a layout with everything on, or else as it's switched for one kind of night.
 fn details(study: Study, entry: Entry, night: Size?) -> Text {
   require if night is some(n) { n < study.guests.size }
@@ -293,6 +312,8 @@ fn details(study: Study, entry: Entry, night: Size?) -> Text {
   ]
 
   if not entry.choices.is_empty() { parts.push(indented(night_table(study, entry))) }
+  notes = left_off_notes(study, entry)
+  if not notes.is_empty() { parts.push(indented(notes)) }
   parts.join("\n")
 }
 
