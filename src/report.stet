@@ -262,12 +262,22 @@ fn night_table(study: Study, entry: Entry) -> Text {
 
 // Returns the heaters that a night asks to keep on, but that its choice has off.
 fn left_off(study: Study, entry: Entry, n: Size) -> Layout {
+  require n < study.guests.size
+  proved require are_sound(study, entry.layout, entry.choices)
+
+  // None goes unmentioned, and none is mentioned unless those asked for are over a limit together.
+  spec asked = entry.layout.filter(f => study.guests[n].always_on.has(study.fittings[f].mount))
+  claim every f in asked { result.has(f) != entry.choices[n].on.has(f) }
+  claim result.is_empty() or not rules.is_within_limits(study, asked)
+
   switching.asked_for(study, entry.layout, study.guests[n])
     .filter(f => not entry.choices[n].on.has(f))
 }
 
 // Has a line for each night that can't safely keep on all that it asks for.
 fn left_off_notes(study: Study, entry: Entry) -> Text {
+  proved require are_sound(study, entry.layout, entry.choices)
+
   var notes = ""
   for n, night in study.house.nights {
     off = left_off(study, entry, n)

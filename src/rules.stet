@@ -176,6 +176,9 @@ pub fn peak(exposure: Exposure, layout: [Size]) -> Peak {
 }
 
 pub fn keeps_limits(study: Study, layout: [Size]) -> Bool {
+  require layout.all(f => f < study.fittings.size)
+  claim result == is_within_limits(study, layout)
+
   for s, exposure in study.exposures {
     if peak_above(exposure, layout, study.house.protected[s].limit.units) is not none {
       return false

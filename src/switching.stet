@@ -30,10 +30,22 @@ pub spec fn is_warm_enough(study: Study, layout: [Size], guests: Guests, on: [Si
     }
 }
 
-// A choice has only the layout's own heaters, is safe, and says truly whether it falls short.
+// The layout's heaters at the night's `always_on` mounts are all on, unless those alone are over a
+// limit.
+pub spec fn keeps_asked(study: Study, layout: [Size], guests: Guests, on: [Size]) -> Bool {
+  opaque
+  layout.all(f => f < study.fittings.size) and {
+    asked = layout.filter(f => guests.always_on.has(study.fittings[f].mount))
+    asked.all(f => on.has(f)) or not rules.is_within_limits(study, asked)
+  }
+}
+
+// A choice has only the layout's own heaters, is safe, keeps on those that the night asks for, and
+// says truly whether it falls short.
 pub spec fn is_sound(study: Study, layout: [Size], guests: Guests, choice: Choice) -> Bool {
   choice.on.all(f => layout.has(f))
     and rules.is_safe(study, choice.on)
+    and keeps_asked(study, layout, guests, choice.on)
     and choice.falls_short == not is_warm_enough(study, layout, guests, choice.on)
 }
 
@@ -50,12 +62,17 @@ fn falls_short(study: Study, layout: [Size], guests: Guests, on: [Size]) -> Bool
 
 // Returns the layout's heaters that the night asks to keep on.
 pub fn asked_for(study: Study, layout: [Size], guests: Guests) -> Layout {
+  require layout.all(f => f < study.fittings.size)
+  claim result == layout.filter(f => guests.always_on.has(study.fittings[f].mount))
+
   layout.filter(f => guests.always_on.has(study.fittings[f].mount))
 }
 
 // Returns those that do stay on. The limits come first, so if they're too hot together, each stays
 // on only if it's safe with those kept before it.
 fn kept_on(study: Study, layout: [Size], guests: Guests) -> Layout {
+  claim keeps_asked(study, layout, guests, result)
+
   asked = asked_for(study, layout, guests)
   if rules.keeps_limits(study, asked) { return asked }
 
