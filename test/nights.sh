@@ -26,3 +26,10 @@ test "$(grep -c '^  *Keep ' out)" = 27
 test "$(grep -c 'cut short\|falls short' out)" = 0
 grep -q '^  *Keep 30  *6  *8,700  *57.4% .*  1 3 5 8 11 14 17$' out
 grep -q '^  *Keep 50  *6  *12,000  *76.3% .*  2 3 4 5 8 10 12 13 15 17$' out
+
+# The same nights keep mounts 1 and 3 on. Keep 30 above had both on already, so it mustn't change.
+keeping=$(echo "$nights" | sed 's/"count": 6/&, "always_on": ["left 3", "left 1"]/g')
+with_nights large.json "$keeping" | "$PROGRAM" compare - --layouts 1 > out
+test "$(grep -c '\$.*  1 \(2 \)\?3\( \|$\)' out)" = 10
+test "$(grep -c 'cut short\|falls short\|To stay within' out)" = 0
+grep -q '^  *Keep 30  *6  *8,700  *57.4% .*  1 3 5 8 11 14 17$' out
