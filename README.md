@@ -53,7 +53,7 @@ The house is seldom full, so `nights` can list the kinds of night that a year ha
 ]
 ```
 
-Each has a `name`, its `count` in a year, and the names of the `areas` that are slept in. The counts have to add up to `nights_per_year`. A night's `target` is the house's unless it has its own, and its `keep_percent` (1 to 100) is 90 by default.
+Each has a `name`, its `count` in a year, and the names of the `areas` that are slept in. The counts have to add up to `nights_per_year`. A night's `target` is the house's unless it has its own, and its `keep_percent` (1 to 100) is 90 by default. It may also [keep some heaters on](#heaters-that-stay-on).
 
 Layouts are still found and ranked for a full house with everything on. Each then ends with what to switch on:
 
@@ -69,6 +69,21 @@ Whānau             13  1,700   96.2%    34.01    $4.64   $60.36  2 5
 - A layout of your own that's over a limit may have no such choice. The row then has its warmest safe one, and says `falls short`.
 - The summary's `Switched` column adds up a layout's yearly costs from this table. An alternative is `safe, but no cheaper` unless that figure is below those of all the layouts above it.
 - `compare examples/nights.json --night "Mild hui"` shows each layout's map, heaters and exposures as they are on that night. [test/mild_hui.out](test/mild_hui.out) is that report, for one layout.
+
+### Heaters that stay on
+A night's `always_on` lists mounts by name, in any order, such as the one over the kaumātua's mattresses:
+
+```json
+{"name": "Whānau", "count": 13, "areas": ["back corner"], "keep_percent": 80, "always_on": ["left front"]}
+```
+
+Wherever a layout has a heater at one of those mounts, it's on that night, even if the guests would be warm enough without it. A mount that the layout leaves empty is passed over. The night's choice is made as above, but among the choices that have those heaters on, and their heat, watts and costs count like any other's. So the Whānau row above becomes `1 2 5`, for 2,300 W. A name that isn't one of the mounts, or is listed twice, is a mistake in the file.
+
+**The limits come first.** In a layout of your own that's over a limit, those heaters may be over one by themselves. They're then taken in the order of `mounts`, and each stays on only if it's safe with those kept before it. A line below the table names the rest:
+
+```
+To stay within the limits, Wānanga has to leave "right back" off.
+```
 
 ## The model
 Heaters and surfaces spread heat by the cosine law, so a heater with a focusing reflector will be hotter in its beam than is shown. Every patch exchanges heat with every other, and reflections are followed until they die away. Air temperature, humidity, and heat that's absorbed and later given off are left out. Posts, beams and guests cast no shadows and reflect nothing. A heater's width and its fire clearances are for the installer to check.
@@ -94,15 +109,17 @@ The proofs start from the house as it was read, and from each heater's *readings
 - Each alternative draws at least a tenth less than the layout before it.
 - Whatever a night's row says to switch on belongs to that layout, and passes the safety check, even if the whole layout doesn't. The row has that choice's watts and costs, and `--night` has its heaters and peaks. Writing its mounts' numbers is only tested.
 - A night's row says `falls short` exactly when one of its patches gets less than `keep_percent` promises. Finding the night's patches, target and `keep_percent` in the file is only tested.
+- The heaters that are listed as left off are exactly those that the night asks for and its choice has off. There are none unless those that it asks for are over a limit together. Finding the `always_on` mounts by name, and writing the line, are only tested.
 
 **Checked on every run**
 - The searches aren't proved to propose only safe layouts, or safe choices of a layout's own heaters. Each one that's to be shown goes through the safety check, and the program stops if one fails. It's proved that none skips the check.
+- Nor are they proved to keep a night's `always_on` heaters on. Each choice is checked, and the program stops if one fails. It's proved that any choice that's shown has them all on, unless they're over a limit together.
 
 **Only tested**
 - The heat itself. The SIMD totals are compared with the plain calculation's in generated rooms, in bright passages and across narrow gaps, and the plain one with published formulas. The heat absorbed is within 1% of the heat radiated in a sample room, and within 0.01% in generated rooms that reflect nothing. It can be out by 6% in a bright room with a heater in a corner, and by far more if the patches are longer than the room is high or wide. `check` prints that figure, and warns above 5.00%, but doesn't fail for it.
 - That a peak covers the heat between the points. The margin on direct heat is derived by hand, and the one on reflected heat was set by trial, so it's no guarantee. Peaks are compared with the plain calculation along the edges of generated surfaces, and beside a single bright patch. A peak can fall short in the last micrometre of a post or a beam that stands a few micrometres from a wall or the floor.
 - That a complete search finds the best layouts, or finds one whenever there is one. Both searches are compared with trying every one, in small generated cases, and with each other in larger ones, with and without clashes.
-- That a complete search finds the best choice for a night, and that a safe layout's never falls short, even if its search is cut short. Choices are compared with trying every one, in generated layouts of up to eight heaters, safe and unsafe.
+- That a complete search finds the best choice for a night, and that a safe layout's never falls short, even if its search is cut short. Choices are compared with trying every one, in generated layouts of up to eight heaters, safe and unsafe, with and without `always_on`. The same tests show that no heater is on that's neither asked for nor needed, and which ones stay on when those asked for are over a limit.
 - Measuring the 5 cm, and refusing a file for it. Clashes are compared with a separate formula among crowded mounts, and clearances with points all along generated strips.
 - Reading the file, placing surfaces in the room, and working out each heater's readings from its own rating and place.
 - The rest of the report: its maps, its cautions, the warning about patches, adding up `Switched` and calling a layout cheaper by it, and the figures for warmth, means and shares of a limit. A test reads the printed tables back, and works each figure out again. The nights' figures are compared with worked cases.
