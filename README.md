@@ -101,19 +101,22 @@ On four cores with AVX-512, the example (6,640 patches, 15 mounts) takes about 0
 ## What's proved, and what's tested
 **Proved**
 
-The proofs start from the house as it was read, and from each heater's *readings*: its calculated heat, margin included, at the points of each protected surface. They also take the measuring of distances as given.
-- The safety check accepts a layout exactly when each heater has a mount of its own that allows it, none is measured as less than 5 cm from another, from the room's faces or from a protected block, the watts are within the supply, and the heaters' readings add up to no more than the limit at each point of each protected surface.
-- Packing gives back every reading as it was calculated. No point is left out, and each surface's readings are held to its own limit.
-- A layout that the report recommends, or calls safe, passes that check. One that it calls over a limit has readings that are over one.
-- The cells of the report's tables are those of the layout that was checked: its heaters and their mounts, its watts, its costs to the nearest cent, and each surface's peak, limit and `OVER`. A peak is the highest total of the surface's readings. This stops at the cells: setting them out on the page is only tested.
+The proofs take the house as it was read, the distances as they were measured, and the heat as it was calculated. On the floor, that's one figure for each patch. A protected surface has a *reading* at each of a grid of points, which includes the margin. The proofs end at the cells of the report's tables.
+- The safety check accepts a layout exactly when:
+  - each heater has a mount of its own that allows it
+  - none is less than 5 cm from another, from the room's faces or from a protected block
+  - the watts are within the supply
+  - the heaters' readings add up to no more than the surface's limit, at every point of its grid.
+- No reading is changed or dropped on being stored.
+- A layout that the report recommends, or calls safe, passes the safety check. One that it calls over a limit has readings that are over one.
+- A layout's tables have its own heaters, mounts and watts, its costs to the nearest cent, and each surface's peak, limit and `OVER`. A peak is the highest total of the readings at any one point.
 - Each alternative draws at least a tenth less than the layout before it.
-- Whatever a night's row says to switch on belongs to that layout, and passes the safety check, even if the whole layout doesn't. The row has that choice's watts and costs, and `--night` has its heaters and peaks. Writing its mounts' numbers is only tested.
-- A night's row says `falls short` exactly when one of its patches gets less than `keep_percent` promises. Finding the night's patches, target and `keep_percent` in the file is only tested.
-- The heaters that are listed as left off are exactly those that the night asks for and its choice has off. There are none unless those that it asks for are over a limit together. Finding the `always_on` mounts by name, and writing the line, are only tested.
+- Whatever a night's row says to switch on belongs to that layout, and passes the safety check, even if the whole layout doesn't. The row has that choice's watts and costs, and `--night` has its heaters and peaks.
+- A night's row says `falls short` exactly when one of its patches gets less than `keep_percent` promises.
+- A night's `always_on` heaters are all on, unless they're over a limit together. Any that's off is among those listed as left off. That no other heater is listed is only tested.
 
 **Checked on every run**
-- The searches aren't proved to propose only safe layouts, or safe choices of a layout's own heaters. Each one that's to be shown goes through the safety check, and the program stops if one fails. It's proved that none skips the check.
-- Nor are they proved to keep a night's `always_on` heaters on. Each choice is checked, and the program stops if one fails. It's proved that any choice that's shown has them all on, unless they're over a limit together.
+- The searches aren't proved to find only safe layouts and choices, to use only a layout's own heaters, or to keep the `always_on` ones on. Those rules hold because each answer is checked before it's shown, and the program stops if one fails. It's proved that none skips the check.
 
 **Only tested**
 - The heat itself. The SIMD totals are compared with the plain calculation's in generated rooms, in bright passages and across narrow gaps, and the plain one with published formulas. The heat absorbed is within 1% of the heat radiated in a sample room, and within 0.01% in generated rooms that reflect nothing. It can be out by 6% in a bright room with a heater in a corner, and by far more if the patches are longer than the room is high or wide. `check` prints that figure, and warns above 5.00%, but doesn't fail for it.
@@ -121,5 +124,7 @@ The proofs start from the house as it was read, and from each heater's *readings
 - That a complete search finds the best layouts, or finds one whenever there is one. Both searches are compared with trying every one, in small generated cases, and with each other in larger ones, with and without clashes.
 - That a complete search finds the best choice for a night, and that a safe layout's never falls short, even if its search is cut short. Choices are compared with trying every one, in generated layouts of up to eight heaters, safe and unsafe, with and without `always_on`. The same tests show that no heater is on that's neither asked for nor needed, and which ones stay on when those asked for are over a limit.
 - Measuring the 5 cm, and refusing a file for it. Clashes are compared with a separate formula among crowded mounts, and clearances with points all along generated strips.
-- Reading the file, placing surfaces in the room, and working out each heater's readings from its own rating and place.
+- Reading the file, placing each surface and its grid in the room, and working out each heater's heat from its own rating and place.
+- Finding a night's patches, target, `keep_percent` and `always_on` mounts, and the night that `--night` names.
+- Setting the tables out on the page, and writing costs as dollars, the numbers under `Switch on`, and the line about heaters that are left off.
 - The rest of the report: its maps, its cautions, the warning about patches, adding up `Switched` and calling a layout cheaper by it, and the figures for warmth, means and shares of a limit. A test reads the printed tables back, and works each figure out again. The nights' figures are compared with worked cases.
