@@ -1,7 +1,7 @@
 # Notes
 
 ## Open questions about the spec
-- **What should happen if a night's `always_on` heaters are over a limit by themselves?** That can only be so in a layout of your own that's over a limit. The ticket has them on in every layout, but rule 8 says that nothing we're told to switch on breaks a limit. For now rule 8 wins. They're taken in the order of `mounts`, each stays on if it's safe with those kept before it, and the report names the ones that are left off. Would you rather choose which gives way?
+None.
 
 ## Rules that must always hold
 1. A heater goes only at a mounting place where we allow that heater, and no place gets two.
@@ -16,6 +16,7 @@
 10. We never pay for a heater that the night neither asks for nor needs, unless the report says that its search was cut short. So no safe choice that's warm enough, and keeps the same `always_on` heaters on, draws fewer watts than the one we're given.
 11. A layout's heaters at a night's `always_on` mounts are on that night, even if a search is cut short, unless together they'd break rule 8. The report then names each that's left off.
 12. A row's watts and costs count every heater that it says to switch on.
+13. If anything is protected, and a heater may hang nearer to a wall than `patch_size`, we're warned.
 
 ## Other rules that a user would notice
 - A surface's limit is the most radiant heat, in W/m², that the heaters may add at any point of it. It isn't a temperature, a humidity or a dose over the night.
@@ -38,6 +39,7 @@
 - A floor patch is slept on if its centre is in a sleeping area, and every area has to hold such a centre.
 - A heater takes up a straight line of its whole length, centred on its mount, or a point if it has no length. It lies level and square to its aim, or along the house if it faces straight down. Its heat comes from a row of points, at most 10 cm apart.
 - The whole line of every heater that a mount allows has to be 5 cm clear of the room's faces and of protected blocks, or the file is refused. If it's too near several, the message names the room's faces, or else the first such block in `protected`.
+- For the warning about a heater near a wall, the distance is measured level, as `across` and `along` are, even from a heater that's above the eaves. The roof, the floor and blocks aren't walls.
 - Two heaters clash if the lines that they take up come less than 5 cm apart anywhere. Exactly 5 cm is allowed, give or take a nanometre for rounding. Mounts may be close, or share a position.
 - A clash in a layout of the committee's own is a mistake in the file, which is reported after any other in that layout. It names the first mount in `mounts` that has a clash, and the first that it clashes with.
 - The part of a protected surface that would be above the roof is cut off.
