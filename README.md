@@ -17,6 +17,7 @@ Four big strips   7,200   81.1%     7.05  37.27   $20.74  $1,244.16  your own, a
 - `compare` shows three layouts, or `--layouts N`, and any of the committee's own. [test/small.out](test/small.out) is a whole report. With more than about 25 mounting places, or with heaters that are nearly alike, the search may be cut short. So may the search for [what to switch on](#kinds-of-night), in a layout of more than about 30 heaters. The report then says so, and `--effort 500` searches ten times as long.
 - `check` repeats the radiant exchange by a slow, plain calculation. **The tolerance is 0.1% of each total, plus 0.001 W/m² for each radiant kilowatt.**
 - Both warn that the patches are too large to trust if `patch_size` is **above 1**. `check` also warns if its printed figure for the absorbed heat is **above 5.00%**. The warning changes no exit code.
+- Otherwise, both warn if anything is protected and a mount allows a heater whose line comes **less than `patch_size` from one of the four walls**, whether or not a layout uses it. The peaks may then be far too high or too low. The warning names the first such mount, and changes no figure or exit code. **It's a rule of thumb,** so a peak can be out with no warning. If one is close to its limit, try a smaller `patch_size`.
 
 The exit code is 1 if no layout can be recommended or the check fails, 2 for a bad file or option, and 3 if output was lost.
 

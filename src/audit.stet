@@ -52,9 +52,10 @@ fn Audit.is_out_of_balance(self) -> Bool {
   percent(@imbalance).trim_suffix("%").to_float() is some(printed) and printed > 5.0
 }
 
-pub fn Audit.summary(self, has_large_patches: Bool) -> Text {
+// `patch_warning` is the house's own. It gives way if the heat is out of balance.
+pub fn Audit.summary(self, patch_warning: Str) -> Text {
   (relative, absolute) = (percent(relative_tolerance), 1000.0 * absolute_tolerance)
-  warning = if has_large_patches or @is_out_of_balance() { large_patch_warning } else { "" }
+  warning = if @is_out_of_balance() { large_patch_warning } else { patch_warning }
   verdict = if @outside == 0 { "They all match." } else { "MISMATCHES: {@outside.with_commas()}" }
   """
     Compared {@compared.with_commas()} exchange totals with the plain calculation's.

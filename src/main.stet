@@ -56,7 +56,7 @@ fn compare(take supplied: House, options: Compare) -> Answer {
 fn check(supplied: House) -> Answer {
   scene = Model(supplied).probing(supplied.protected)
   result = Audit(scene.patches(), exchange.solve(scene), plain.solve(scene))
-  Answer { text: result.summary(supplied.has_large_patches()), is_good: result.outside == 0 }
+  Answer { text: result.summary(supplied.patch_warning()), is_good: result.outside == 0 }
 }
 
 fn run(command: Command) -> Answer {

@@ -5,8 +5,10 @@ import ./house { Heater, Mount, Night, Position, Proposal }
 import ./room { Reflectances }
 import ./samples {
   nights_house, patch_warning, small_file, small_file_proposing, small_file_with, small_house,
+  wall_warning,
 }
 import ./surface { Surface }
+import ./units { Limit }
 
 fn with_tool(scene: fn()) {
   scenarios.run(main, autostart: false, files: [("small.json", small_file())], scene)
@@ -165,10 +167,13 @@ test "short strips are recommended where long ones would overlap" with scenarios
 
 test "strips may be exactly 5 cm from each other, and from a wall" with scenarios {
   given = house_with([overhead("front", 0.75, ["long"]), overhead("back", 2.2, ["long"])])
-  with_tool(() => expect_layouts(given, [
-    "Layout 1  1,800   76.4%    13.97  34.48    $5.18  $311.04  recommended",
-    "Layout 2    900   52.2%     9.96  20.91    $2.59  $155.52  safe, and cheaper",
-  ]))
+  with_tool(() => {
+    expect_layouts(given, [
+      "Layout 1  1,800   76.4%    13.97  34.48    $5.18  $311.04  recommended",
+      "Layout 2    900   52.2%     9.96  20.91    $2.59  $155.52  safe, and cheaper",
+    ])
+    expect run_on("compare", given).stdout.contains("everywhere.\n{wall_warning("front")}\n")
+  })
 }
 
 fn expect_refusal(given: House, message: Str) {
@@ -227,7 +232,9 @@ test "check warns of 1 m patches that misjudge a bright corner, and still passes
   ])
 
   given.room.reflectance = Reflectances { floor: 0.9, walls: 0.9, roof: 0.9 }
-  given.protected.clear()
+
+  // With something protected, this warning takes the place of the one about the wall.
+  if each(true, false) { given.protected.clear() }
   with_tool(() => {
     result = run_on("check", given)
     expect result.exit_code == 0
@@ -241,6 +248,58 @@ test "check warns once of patches above 1 m, however well the heat adds up" {
   given.room.reflectance = Reflectances { floor: share, walls: share, roof: share }
   answer = check(given)
   expect answer.is_good and answer.text.ends_with("%.\n{patch_warning}They all match.\n")
+}
+
+// Returns a house with one lamp, which hangs just below the eaves.
+fn eave_house(across: F64, along: F64, patch_size: F64) -> House {
+  eave = Mount { name: "eave", at: Position { across, along, up: 1.9 }, heaters: ["lamp"] }
+  House { ..nights_house(), patch_size, mounts: [eave], nights: [] }
+}
+
+fn whole_roof(limit: Limit) -> Surface { Surface { name: "Kōwhaiwhai", on: :roof, limit } }
+
+test "compare warns of a lamp near a wall, even if that's ruled out" with scenarios {
+  set_time_limit(120s)
+  given = House { ..eave_house(4.9, 3.125, 0.25), protected: [whole_roof(60)] }
+  with_tool(() => {
+    result = run_on("compare", given)
+    expect result.exit_code == 1
+    expect result.stdout.ends_with("the supply and the limits.\n{wall_warning("eave")}")
+  })
+}
+
+test "it names just the first mount that's near a wall, though no layout uses it" with scenarios {
+  var given = House {
+    ..eave_house(0.15, 3.0, 1.0),
+    supply_watts: 1000,
+    protected: [whole_roof(10)],
+  }
+
+  clear = Position { across: 1.0, along: 2.0, up: 2.3 }
+  back = Position { across: 2.5, along: 5.8, up: 2.3 }
+  given.mounts.insert(0, Mount { name: "clear", at: clear, heaters: ["strip"] })
+  given.mounts.insert(1, Mount { name: "back", at: back, heaters: ["lamp", "strip"] })
+  with_tool(() => {
+    result = run_on("compare --layouts 1", given)
+    expect result.exit_code == 0 and result.stdout.count("too near") == 1
+    expect result.stdout.contains("everywhere.\n{wall_warning("back")}\nLayout 1:")
+    expect result.stdout.ends_with("Kōwhaiwhai         1.51  8.69  10.00       87%\n")
+  })
+}
+
+test "check warns of a lamp near a wall too, and still passes" {
+  answer = check(eave_house(0.4, 3.0, 0.5))
+  expect answer.is_good
+  expect answer.text.ends_with("within 0.03%.\n{wall_warning("eave")}They all match.\n")
+}
+
+test "neither command warns of a wall as well as of large patches" with scenarios {
+  with_tool(() => {
+    for command in ["compare", "check"] {
+      printed = run_on(command, eave_house(0.4, 3.0, 1.5)).stdout
+      expect printed.count(patch_warning) == 1 and not printed.contains("too near")
+    }
+  })
 }
 
 test "both commands refuse a night in an unknown area, and nights that don't add up"

@@ -2,7 +2,6 @@
 import parallel
 import unicode
 import ./floor_map
-import ./house { large_patch_warning }
 import ./rules
 import ./study { Layout, Outcome, Study }
 import ./switching { Choice, are_sound }
@@ -354,8 +353,7 @@ fn warmth_caution(study: Study, outcome: Outcome) -> Text {
 }
 
 fn cautions(study: Study, outcome: Outcome, entries: [Entry]) -> Text {
-  warning = if study.house.has_large_patches() { large_patch_warning } else { "" }
-  search_caution(outcome, entries) + warmth_caution(study, outcome) + warning
+  search_caution(outcome, entries) + warmth_caution(study, outcome) + study.house.patch_warning()
 }
 
 // With everything on, an alternative always draws less than the layouts above it. Once they're

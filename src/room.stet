@@ -82,3 +82,11 @@ pub fn Room.clearance(self, point: Vec) -> F64 {
 pub fn Room.crowds(self, line: Line, margin: F64) -> Bool {
   min(@clearance(line.point(-line.reach)), @clearance(line.point(line.reach))) < margin
 }
+
+// Returns the level distance from a line to the nearest of the four walls.
+pub fn Room.wall_distance(self, line: Line) -> F64 {
+  (start, end) = (line.point(-line.reach), line.point(line.reach))
+  across = min(min(start.x, end.x), @width - max(start.x, end.x))
+  along = min(min(start.y, end.y), @length - max(start.y, end.y))
+  min(across, along)
+}

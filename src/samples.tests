@@ -79,6 +79,10 @@ pub fn any_surface(edit rng: random.Rng, room: Room, on: Site) -> Surface {
 pub const patch_warning =
   "The patches are too large to trust these figures. Try a smaller patch_size.\n"
 
+pub fn wall_warning(mount: Str) -> Text {
+  "Mount \"{mount}\" is too near a wall to trust the peaks. Try a smaller patch_size.\n"
+}
+
 const small_bytes: [u8] = embed "../test/small.json"
 
 pub fn small_file() -> Text { small_bytes.utf8_lossy() }
