@@ -7,7 +7,7 @@ import ./samples {
   nights_house, patch_warning, small_file, small_file_proposing, small_file_with, small_house,
   wall_warning,
 }
-import ./surface { Surface }
+import ./surface { Span, Surface }
 import ./units { Limit }
 
 fn with_tool(scene: fn()) {
@@ -299,6 +299,32 @@ test "neither command warns of a wall as well as of large patches" with scenario
       printed = run_on(command, eave_house(0.4, 3.0, 1.5)).stdout
       expect printed.count(patch_warning) == 1 and not printed.contains("too near")
     }
+  })
+}
+
+fn block(name: Str, across: Span, along: Span, up: Span) -> Surface {
+  Surface { name, on: :block, across, along, up, limit: 200 }
+}
+
+test "a block's mean leaves out the faces that are against a wall" with scenarios {
+  set_time_limit(120s)
+  var given = eave_house(1.1, 3.1, 0.25)
+  given.mounts[0].at.up = 2.3
+  given.mounts[0].heaters = ["strip"]
+  given.protected = [
+    block("Poupou", (0.0, 0.05), (3.0, 3.6), (0.0, 1.9)),
+    block("Corner post", (0.0, 0.2), (6.8, 7.0), (0.0, 1.8)),
+    block("Beam", (2.4, 2.6), (0.0, 7.0), (2.0, 2.2)),
+    block("Free panel", (0.01, 0.06), (2.0, 2.6), (0.0, 1.9)),
+  ]
+
+  with_tool(() => {
+    expect run_on("compare", given).stdout.lines().last_items(4) == [
+      "     Poupou             40.59  77.65  200.00       39%",
+      "     Corner post         4.14   7.31  200.00        4%",
+      "     Beam                3.67  35.93  200.00       18%",
+      "     Free panel         20.04  60.28  200.00       31%",
+    ]
   })
 }
 
