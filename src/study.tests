@@ -6,7 +6,7 @@ import ./plain
 import ./room { Reflectances, Room }
 import ./rules
 import ./samples { any_element, any_room, any_surface, between, direct_heat, lamp_at, small_house }
-import ./surface { Site }
+import ./surface { Site, Span }
 
 test "there's a fitting for each heater that a mount allows, and for no other" {
   pairs = Model(small_house()).fittings.map(fitting => (fitting.mount, fitting.heater))
@@ -67,6 +67,47 @@ test "each surface's readings cover the plain calculation's heat, reflections in
       }
     }
   }
+}
+
+// Returns a span at one end of a length, which is either flush with that end or stands off from it.
+fn span_at_end(edit rng: random.Rng, whole: F64) -> Span {
+  (size, gap) = (between(edit rng, 0.05, 0.6), [0.0, 0.0, 0.0, 1e-12, 1e-7, 0.01][rng.below(6)])
+  if rng.below(2) == 0 { (gap, size) } else { (whole - size, whole - gap) }
+}
+
+// Returns the plain calculation's mean heat over some faces, for each radiant watt of one source.
+fn plain_mean(scene: Scene, faces: [Quad]) -> F64 {
+  pieces = faces.flat_map(face => face.split(8, 8))
+  points = pieces.map(piece => piece.centre())
+  reflected = plain.solve(Scene { ..scene, probes: [points] })[0].probes
+  var power = 0.0
+  for p, piece in pieces {
+    power += piece.area() * (reflected[p] + direct_heat(scene.sources[0], points[p]))
+  }
+
+  power / pieces.sum(piece => piece.area())
+}
+
+test "a block's mean is that of the faces that have any room in front of them" {
+  set_time_limit(120s)
+  var rng = random.new(each(0..40)), small = small_house()
+  (small.room.wall_height, small.room.ridge_height) = (3.0, 3.0)
+  small.mounts = [small.mounts[2]]
+  (across, along, up) =
+    (span_at_end(edit rng, 4.0), span_at_end(edit rng, 6.0), span_at_end(edit rng, 3.0))
+  post = Surface { name: "Post", on: :block, across, along, up, limit: 1 }
+  small.protected = [post]
+  small.heaters[0].watts = 100_000  // So that rounding up to 0.01 W/m² hides nothing.
+
+  exposed = post.faces(small.room).filter(face => {
+    Element { at, normal } = face.centre()
+    ahead = at.plus(normal.times(1e-13))
+    0.0 < ahead.x < 4.0 and 0.0 < ahead.y < 6.0 and 0.0 < ahead.z < 3.0
+  })
+
+  // The margins on direct and reflected heat come to a few percent.
+  mean = 100.0 * 80_000.0 * plain_mean(Model(small).scene, exposed)
+  expect 0.99 * mean < F64(Study(small).exposures[0].means[0]) < 1.05 * mean
 }
 
 // Returns points all round a face's edge, which crowd toward its corners, and some within it.
