@@ -91,6 +91,8 @@ Heaters and surfaces spread heat by the cosine law, so a heater with a focusing 
 
 A surface's peak is meant as a ceiling for all of it, edges included, so it has a margin for the heat between the points where it's calculated. That's about 2% of the reflected heat, and about 1% of the direct heat where a heater faces the surface. Toward the edge of a heater's light it grows, to as much as half of the little direct heat there. Where the reflected heat changes fast, as it can near another face of the room, there are more points (src/spots.stet), and its margin grows to about 10%, or now and then more with large patches.
 
+A block's mean is over its exposed faces only. One that's flush with a wall, the floor or the roof doesn't count, but one that stands off by any gap does.
+
 ## Speed
 On four cores with AVX-512, the example (6,640 patches, 15 mounts) takes about 0.12 s to compare and 45 s to check. [examples/large.json](examples/large.json) (30,650 patches, 22 mounts, 70 surfaces) takes about 0.3 s and 65 MB to compare, and ten kinds of night add about 0.1 s. A check at that size needs 8 GB.
 
@@ -122,6 +124,7 @@ The proofs take the house as it was read, the distances as they were measured, a
 **Only tested**
 - The heat itself. The SIMD totals are compared with the plain calculation's in generated rooms, in bright passages and across narrow gaps, and the plain one with published formulas. The heat absorbed is within 1% of the heat radiated in a sample room, and within 0.01% in generated rooms that reflect nothing. It can be out by 6% in a bright room with a heater in a corner, and by far more if the patches are longer than the room is high or wide. `check` prints that figure, and warns above 5.00%, but doesn't fail for it.
 - That a peak covers the heat between the points. The margin on direct heat is derived by hand, and the one on reflected heat was set by trial, so it's no guarantee. Peaks are compared with the plain calculation along the edges of generated surfaces, and beside a single bright patch. A peak can fall short in the last micrometre of a post or a beam that stands a few micrometres from a wall or the floor.
+- That a block's mean leaves out just its hidden faces. It's compared with the plain calculation's, for blocks that touch or nearly touch each face of the room.
 - That a complete search finds the best layouts, or finds one whenever there is one. Both searches are compared with trying every one, in small generated cases, and with each other in larger ones, with and without clashes.
 - That a complete search finds the best choice for a night, and that a safe layout's never falls short, even if its search is cut short. Choices are compared with trying every one, in generated layouts of up to eight heaters, safe and unsafe, with and without `always_on`. The same tests show that no heater is on that's neither asked for nor needed, and which ones stay on when those asked for are over a limit.
 - Measuring the 5 cm, and refusing a file for it. Clashes are compared with a separate formula among crowded mounts, and clearances with points all along generated strips.

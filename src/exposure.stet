@@ -84,7 +84,8 @@ fn is_beside(gauge: Int, share: F64) -> Bool { (share * F64(side - 1) - F64(gaug
 pub type Tile {
   pub readonly quad: Quad,
   pub readonly centre: Element,
-  pub readonly area: F64,
+  // A tile that's hidden against a wall has none, and so doesn't count toward a mean.
+  pub readonly exposed_area: F64,
   // The gauges' offsets from the centre.
   x: Row,
   y: Row,
@@ -94,7 +95,7 @@ pub type Tile {
   spot_probes: List<SpotProbe>,
 }
 
-simd fn Tile.new(quad: Quad, take spot_probes: List<SpotProbe>) -> Tile {
+simd fn Tile.new(quad: Quad, room: Room, take spot_probes: List<SpotProbe>) -> Tile {
   centre = quad.centre()
   var x = zeros, y = zeros, z = zeros
   for c in 0..4 {
@@ -116,7 +117,8 @@ simd fn Tile.new(quad: Quad, take spot_probes: List<SpotProbe>) -> Tile {
     }
   }
 
-  Tile { quad, centre, area: quad.area(), x, y, z, spacing: 2.0 * squared.sqrt(), spot_probes }
+  exposed_area = if room.hides(centre) { 0.0 } else { quad.area() }
+  Tile { quad, centre, exposed_area, x, y, z, spacing: 2.0 * squared.sqrt(), spot_probes }
 }
 
 fn probes_near(seams: Seams, quad: Quad) -> List<SpotProbe> {
@@ -133,13 +135,19 @@ pub fn tiles(faces: [Quad], room: Room, patch_size: F64, emitters: [Vec]) -> Lis
     // No emitter that's farther than this can make a tile too large.
     (bounds, reach) = (Bounds.around(face.corners), 1.01 * patch_size / sharpness)
     near = emitters.filter(at => bounds.distance(Bounds { low: at, high: at }) <= reach)
-    cover(face.pieces(patch_size), near, Seams(room, patch_size, face), edit done)
+    cover(face.pieces(patch_size), near, room, Seams(room, patch_size, face), edit done)
   }
 
   done
 }
 
-fn cover(take pieces: List<Quad>, emitters: [Vec], seams: Seams, edit done: List<Tile>) {
+fn cover(
+  take pieces: List<Quad>,
+  emitters: [Vec],
+  room: Room,
+  seams: Seams,
+  edit done: List<Tile>,
+) {
   var waiting = pieces
   while waiting.pop() is some(quad) {
     middle = quad.point(0.5, 0.5)
@@ -154,7 +162,7 @@ fn cover(take pieces: List<Quad>, emitters: [Vec], seams: Seams, edit done: List
 
     (wide, high) = quad.extent()
     if max(wide, high) <= sharpness * nearest {
-      done.push(Tile(quad, probes_near(seams, quad)))
+      done.push(Tile(quad, room, probes_near(seams, quad)))
     } else {
       waiting.append(if wide > high { quad.split(2, 1) } else { quad.split(1, 2) })
     }

@@ -121,7 +121,7 @@ inline fn Radiator.heat_at(self, tiles: [Tile], measured: Measured, tile: Size) 
   TileHeat { readings, estimates }
 }
 
-// Returns one heater's readings at a surface's gauges, and its mean heat there.
+// Returns one heater's readings at a surface's gauges, and its mean heat where that's exposed.
 simd fn read_gauges(tiles: [Tile], measured: Measured, heater: Radiator) -> (Readings, Int) {
   claim result.0.tops.size == (tiles.size * gauges_per_tile).ceil_div(block_size)
   claim every gauge in 0..tiles.size * gauges_per_tile {
@@ -149,10 +149,10 @@ simd fn read_gauges(tiles: [Tile], measured: Measured, heater: Radiator) -> (Rea
 
     heat = heater.heat_at(tiles, measured, i)
     for k in 0..gauges_per_tile {
-      powers[k] = F64(heat.estimates[k]).mul_add(tile.area, powers[k])
+      powers[k] = F64(heat.estimates[k]).mul_add(tile.exposed_area, powers[k])
     }
 
-    area += tile.area
+    area += tile.exposed_area
 
     place = i % tiles_per_block * gauges_per_tile
     for k in 0..gauges_per_tile { block[place + k] = heat.readings[k] }

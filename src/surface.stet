@@ -4,7 +4,7 @@ import ./geometry { Line, Quad, Vec }
 import ./room { Room }
 import ./units { Limit, Name }
 
-// A block is a post or a beam, which stands clear of the walls and is exposed on every side.
+// A block is a post or a beam. It's exposed on every side that isn't flush with the room's faces.
 pub table Site | has_across: Bool | has_along: Bool | has_up: Bool {
   left_wall    | false            | true            | true
   right_wall   | false            | true            | true
@@ -79,7 +79,8 @@ fn sheet(left: Vec, right: Vec, back: F64) -> Quad {
   Quad(left, right, Vec { ..right, y: back }, Vec { ..left, y: back })
 }
 
-// Returns the exposed faces. Whatever would be above the roof is cut off.
+// Returns the faces, but for a block's that lie on the floor or the roof. Whatever would be above
+// the roof is cut off.
 pub fn Surface.faces(self, room: Room) -> List<Quad> {
   (low, high) = @bounds(room)
   var faces = List<Quad?>()
