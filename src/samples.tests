@@ -210,6 +210,11 @@ pub fn any_study(edit rng: random.Rng, mount_count: Size, scale: Int) -> Study {
   Study { house, fittings, floors, sleeping: List.filled_by(patches, i => i), exposures }
 }
 
+// Returns the same study, with nothing protected.
+pub fn unprotected(study: Study) -> Study {
+  Study { ..study, house: House { ..study.house, protected: [] }, exposures: [] }
+}
+
 // Moves the mounts close together, and turns some. They're on a grid, so that many heaters touch,
 // or are exactly 5 cm apart.
 pub fn crowd(edit rng: random.Rng, edit mounts: [Mount]) {

@@ -4,7 +4,7 @@ import ./house { Heater, Mount, Position }
 import ./plain
 import ./samples {
   any_room, any_study, any_study_keeping, best_scores_of_all, between, crowd, score, direct_heat,
-  small_file_proposing, small_house,
+  small_file_proposing, small_house, unprotected,
 }
 import ./scene { Scene }
 import ./study { Exposure, Fitting }
@@ -55,6 +55,14 @@ test "and where some heaters have to be kept" (seed: u32) {
   for scale in [2, 5, 30_000] {
     mount_count = rng.below(9)
     expect_best_of_all(any_study_keeping(edit rng, mount_count, scale))
+  }
+}
+
+test "and where nothing is protected" (seed: u32) {
+  var rng = random.new(seed)
+  for scale in [2, 5, 30_000] {
+    mount_count = rng.below(7)
+    expect_best_of_all(unprotected(any_study(edit rng, mount_count, scale)))
   }
 }
 

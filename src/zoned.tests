@@ -1,4 +1,4 @@
-import ./samples { any_study, any_study_keeping, best_scores_of_all, crowd, score }
+import ./samples { any_study, any_study_keeping, best_scores_of_all, crowd, score, unprotected }
 
 // Small zones make these few mounts take the paths that a large house does.
 test "for every number of watts, it finds what trying every layout finds" (seed: u32) {
@@ -46,4 +46,24 @@ test "so it does around heaters that are kept, even if those alone reach the tar
       expect study.kept.all(f => search.best.layout.has(f))
     }
   }
+}
+
+fn trials_taken(study: Study) -> Int {
+  var search = Search(study, Zones(study))
+  expect search.find_warmest(study.house.supply_watts, 10_000_000)
+  10_000_000 - search.trials_left
+}
+
+// Any three of the heaters reach the target, and no two do, so thousands of layouts tie.
+test "with nothing protected, it takes about as few trials as with limits that rule nothing out" {
+  var rng = random.new(each(0..5))
+  var study = any_study(edit rng, 24, 1000)
+  for edit heater in study.house.heaters { heater.watts = 100 }
+  for edit floor in study.floors {
+    for edit heat in floor { heat = 1000 + rng.below(400) }
+  }
+
+  (study.house.supply_watts, study.house.sleeping.target) = (1000, 30)
+  for edit surface in study.house.protected { surface.limit = 100 }
+  expect trials_taken(unprotected(study)) <= 2 * trials_taken(study)
 }

@@ -37,3 +37,16 @@ expect_quick
 grep -q '^Layout 1  15,900   99.9%    36.59  60.28 .* recommended$' out
 grep -q '^Layout 2  14,250   99.7%    31.55  57.57 ' out
 grep -q '^Layout 3  12,750   99.0%    29.16  52.07 ' out
+
+# Both examples, with fine patches and kinds of night, and targets that are hard or easy to meet.
+nights='{"name": "Left", "count": 20, "areas": ["left"], "keep_percent": 50}'
+nights="$nights, {\"name\": \"Full\", \"count\": 40, \"areas\": [\"left\", \"right\"]}"
+for example in wharenui.json large.json; do
+  for target in 40 10; do
+    sed -e '/"patch_size"/d' -e "s/\"target\": 40/\"target\": $target/" \
+      -e 's/"across": \[0.25,/"name": "left", &/' -e 's/"across": \[[57].75,/"name": "right", &/' \
+      -e "s/\"supply_watts\"/\"patch_size\": 0.15, \"nights\": [$nights], &/" \
+      "$examples/$example" > house.json
+    expect_quick
+  done
+done
