@@ -22,7 +22,7 @@ None.
 - A surface's limit is the most radiant heat, in W/m², that the heaters may add at any point of it. It isn't a temperature, a humidity or a dose over the night.
 - Ratings are whole numbers of watts, and all of a rating counts against the supply, not just the radiant part.
 - One layout is warmer than another if the sleeping patches' shortfalls below the target add up to less. Heat above the target earns nothing, and guests have no upper limit.
-- Of equally warm layouts the cheaper wins, and then the one whose most exposed surface gets the smaller share of its limit. If that ties too, as mirror images can, either may be shown, but the same file always gives the same report.
+- Of equally warm layouts the cheaper wins, and then the one whose most exposed surface gets the smaller share of its limit. If that ties too, as mirror images can, or nothing is protected, either may be shown, but the same file always gives the same report.
 - Of heaters that differ only in name, the search uses the first in `heaters` that the mount allows.
 - Each alternative that's shown is the warmest that costs at least a tenth less than the one before, for a full house with everything on.
 - `--effort` limits each of two searches. If both are cut short, the report has the best that either found.

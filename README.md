@@ -94,7 +94,7 @@ A surface's peak is meant as a ceiling for all of it, edges included, so it has 
 A block's mean is over its exposed faces only. One that's flush with a wall, the floor or the roof doesn't count, but one that stands off by any gap does.
 
 ## Speed
-On four cores with AVX-512, the example (6,640 patches, 15 mounts) takes about 0.12 s to compare and 45 s to check. [examples/large.json](examples/large.json) (30,650 patches, 22 mounts, 70 surfaces) takes about 0.3 s and 65 MB to compare, and ten kinds of night add about 0.1 s. A check at that size needs 8 GB.
+On four cores with AVX-512, the example (6,640 patches, 15 mounts) takes about 0.12 s to compare and 45 s to check. [examples/large.json](examples/large.json) (30,650 patches, 22 mounts, 70 surfaces) takes about 0.3 s and 65 MB to compare, and ten kinds of night add about 0.1 s. A check at that size needs 8 GB. A house with nothing protected is about as quick as it is with a limit that rules nothing out.
 
 - **Between patches,** every pair is exchanged with its own view factor, but no matrix is kept. The room's symmetry leaves a quarter of the pairs (src/quarter.stet). Those on the floor, side walls and roof repeat along the house, and are summed as waves (src/lengthwise.stet). The gables' are worked out as they're needed (src/gables.stet).
 - **At a protected surface,** the heat that distant patches reflect is interpolated, well within the tolerance (src/probes.stet). `check` covers this too.

@@ -37,13 +37,9 @@ fn shortlist(study: Study, layouts: [Layout], count: Size) -> List<Layout> {
   chosen
 }
 
-// With nothing protected, no strain settles ties, and the stepwise search's order of trying does.
 fn suits_stepwise(study: Study) -> Bool {
   house = study.house
-  house.protected.is_empty()
-    or house.heaters.all(
-      heater => sparse * (house.supply_watts / heater.watts) <= house.mounts.size
-    )
+  house.heaters.all(heater => sparse * (house.supply_watts / heater.watts) <= house.mounts.size)
 }
 
 fn propose(study: Study, count: Size, max_trials: Size) -> Outcome {

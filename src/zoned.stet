@@ -281,7 +281,9 @@ fn Search.find_warmest(edit self, budget: Int, max_trials: Size) -> Bool {
   }
 
   @explore(Branch(@zones), -1)
-  if @best.shortfall == 0 {
+
+  // With nothing protected, none of the best layout's equals has less strain.
+  if @best.shortfall == 0 and not @study.exposures.is_empty() {
     @strain_to_match = @strain(@best.layout)
     @explore(Branch(@zones), -1)
   }
