@@ -670,3 +670,35 @@ test "a row that falls short keeps its heater on, though another would be warmer
     expect left_off_lines(printed).is_empty()
   })
 }
+
+// Returns a house that has a macron in every kind of name, and in every place that refers to one.
+fn macron_file() -> Text {
+  var given = nights_house()
+  given.nights[3].always_on = ["left front"]
+  given.protected.push(whole_roof(1000))
+  heaters: Map<Text, Text> = Map.of_pairs([("left front", "lamp"), ("left back", "strip")])
+  given.layouts = [Proposal { name: "Tō mātou", heaters }]
+  json.pretty(json.encode(given))
+    .replace("back corner", "kaumātua")
+    .replace("left front", "tūpuna")
+    .replace("lamp", "rama pō")
+}
+
+test "--night finds a night however its macron is stored" with scenarios {
+  with_tool(() => {
+    result = run_command("compare - --layouts 1 --night Wha\u{304}nau", input: macron_file())
+    expect result.exit_code == 0
+    expect summary_lines(result.stdout) == [
+      "Layout 1  3,500  100.0%    40.30  57.31    $9.56  $573.56   $402.32  recommended",
+      "Tō mātou  1,700   61.3%     6.47  26.15    $4.64  $278.59   $278.59  your own, and safe",
+    ]
+
+    expect result.stdout.contains("\nLayout 1: switched for Whānau\n")
+  })
+}
+
+test "two nights can't have the same name, however its macron is stored" with scenarios {
+  var given = nights_house()
+  given.nights[0].name = "Wa\u{304}nanga"
+  with_tool(() => expect_refusal(given, `two nights are named "Wānanga"`))
+}
