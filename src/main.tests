@@ -1,5 +1,6 @@
 // These tests run the real main on a simulated machine.
 import json
+import random
 import server/scenarios { CommandResult, run_command }
 import ./house { Heater, Mount, Night, Position, Proposal }
 import ./room { Reflectances }
@@ -701,4 +702,59 @@ test "two nights can't have the same name, however its macron is stored" with sc
   var given = nights_house()
   given.nights[0].name = "Wa\u{304}nanga"
   with_tool(() => expect_refusal(given, `two nights are named "Wānanga"`))
+}
+
+// Stores each macron at random: with its vowel or after it, and as it is or as an escape.
+fn respelled(edit rng: random.Rng, file: Str) -> Text {
+  var text = ""
+  for c in file.chars {
+    spellings: List<Text> = match c {
+      'ā' => ["ā", "a\u{304}", `\u0101`, `a\u0304`]
+      'ō' => ["ō", "o\u{304}", `\u014d`, `\u006f` + "\u{304}"]
+      'ū' => ["ū", "u\u{304}", `\u016B`, `\u0075\u0304`]
+      else => ["{c}"]
+    }
+
+    text.add(spellings[rng.below(spellings.size)])
+  }
+
+  text
+}
+
+// Returns all that compare says of a file, whether that's a report or a refusal.
+fn said_of(file: Str, night: Str) -> Text {
+  compare(house.parse(file), Compare { layouts: 1, night }).text catch e { e.message }
+}
+
+test "how the accents are stored changes no report, and no refusal" {
+  set_time_limit(120s)
+  (before, after, expected) = each(
+    ("Whare moe", `Te \"Rā\" \\`, "Te \"Rā\" \\\n"),
+    ("Tangihanga", "Wānanga", "two nights are named"),
+    (`"right"`, `"kaumātua"`, "two sleeping areas are named"),
+    ("middle", "tūpuna", "two mounts are named"),
+    ("Tukutuku", "Kōwhaiwhai", "two protected surfaces are named"),
+    (`"name": "strip"`, `"name": "rama pō"`, "two heaters are named"),
+    (`"layouts": [`, `"layouts": [{"name": "Tō mātou", "heaters": {}},`, "two layouts are named"),
+    (`"always_on": []`, `"always_on": ["tūpuna", "tūpuna"]`, `keeps "tūpuna" on twice`),
+    ("\"left\",\n        \"k", `"kaumātua", "k`, `uses "kaumātua" twice`),
+    (`"left back": "strip"`, `"tūpuna": "strip"`, "layouts[0].heaters"),
+    (`"keep_percent"`, `"pō"`, "line 172: "),
+  )
+
+  file = macron_file().replace(before, after)
+  said = said_of(file, "Whānau")
+  expect said.contains(expected)
+  var rng = random.new(1)
+  for _ in 0..6 {
+    night = ["Whānau", "Wha\u{304}nau"][rng.below(2)]
+    expect said_of(respelled(edit rng, file), night) == said
+  }
+}
+
+test "a name with other accents, letters or spaces is another name" {
+  other = each("Wananga", "wānanga", "Wánanga", "Wānanga ", "\u{ff37}ānanga")
+  expect said_of(macron_file(), other) == "there's no night named \"{other}\""
+  expect said_of(macron_file().replace("Tangihanga", other), other)
+    .contains("switched for {other}\n")
 }
