@@ -17,6 +17,7 @@ None.
 11. A layout's heaters at a night's `always_on` mounts are on that night, even if a search is cut short, unless together they'd break rule 8. The report then names each that's left off.
 12. A row's watts and costs count every heater that it says to switch on.
 13. If anything is protected, and a heater may hang nearer to a wall than `patch_size`, we're warned.
+14. How a name's accents are stored never changes a layout, a figure or a refusal.
 
 ## Other rules that a user would notice
 - A surface's limit is the most radiant heat, in W/m², that the heaters may add at any point of it. It isn't a temperature, a humidity or a dose over the night.
@@ -45,5 +46,6 @@ None.
 - The part of a protected surface that would be above the roof is cut off.
 - A map leaves out a mount's number if it would run into another.
 - Unknown fields and repeated names are refused. Any number of sleeping areas may have no name.
-- A night's areas, its `always_on` mounts and `--night` have to match a name exactly. A mistake in a night's areas is reported before one in its `always_on`, and both before a wrong total of nights.
+- Names are printed with their accents composed, as Unicode's NFC has them.
+- A mistake in a night's areas is reported before one in its `always_on`, and both before a wrong total of nights.
 - The ranges are: room dimensions of 1 to 100 m, reflectances to 0.95, a target to 600 W/m², watts and limits to a million, a price to $100 a kWh, and at most 32,000 patches.

@@ -40,6 +40,8 @@ Lengths are in metres. Looking in from the door, `across` is measured from the l
 | `nights` | Optional. The [kinds of night](#kinds-of-night) in a year |
 | `patch_size` | Optional. The longest side of a patch, 0.25 by default. Larger patches can hide cold spots, and misjudge the reflected heat |
 
+Names that Unicode calls canonically equivalent are the same name, in the file and in `--night`. So an ā may be stored as one character, or as an a and then a macron. Nothing else is forgiven: `Wananga` and `wānanga` aren't `Wānanga`.
+
 A heater takes up a straight line of its whole length, centred on its mount. All of that line has to be at least 5 cm from the room's faces and from protected blocks, or the file is refused. Mounts may be close or share a position, so to let the command choose an aim, list the mount once for each. Two heaters whose lines come less than 5 cm apart *clash*. No layout that's found has a clash, and one in a layout of your own is a mistake in the file.
 
 ## Kinds of night
@@ -129,6 +131,7 @@ The proofs take the house as it was read, the distances as they were measured, a
 - That a complete search finds the best choice for a night, and that a safe layout's never falls short, even if its search is cut short. Choices are compared with trying every one, in generated layouts of up to eight heaters, safe and unsafe, with and without `always_on`. The same tests show that no heater is on that's neither asked for nor needed, and which ones stay on when those asked for are over a limit.
 - Measuring the 5 cm, and refusing a file for it. Clashes are compared with a separate formula among crowded mounts, and clearances with points all along generated strips.
 - Reading the file, placing each surface and its grid in the room, and working out each heater's heat from its own rating and place.
+- That the way an accent is stored changes nothing. Reports and refusals are compared for files whose macrons are stored at random.
 - Finding a night's patches, target, `keep_percent` and `always_on` mounts, and the night that `--night` names.
 - Setting the tables out on the page, and writing costs as dollars, the numbers under `Switch on`, and the line about heaters that are left off.
 - The rest of the report: its maps, its cautions, the warning about patches, adding up `Switched` and calling a layout cheaper by it, and the figures for warmth, means and shares of a limit. A test reads the printed tables back, and works each figure out again. The nights' figures are compared with worked cases.

@@ -1,9 +1,11 @@
 // All that the committee supplies, and the reading of its file.
 import json { Json }
 import scan
+import unicode
 import ./geometry { Element, Line, Vec, step_count }
 import ./room { Room }
 import ./scene { Source }
+import ./spelling
 import ./surface { Span, Surface }
 import ./tariff { Nights, Tariff }
 import ./units { Name, Target, Watts }
@@ -171,8 +173,9 @@ pub fn House.guests(self, night: Night) -> Guests {
 // A mistake in the committee's file, or in what's asked about it.
 pub data Mistake { message: Text }
 
-// Returns the position of the kind of night that has this name.
-pub fn House.find_night(self, name: Str) -> Size {
+// Returns the position of the kind of night that has this name, however its accents are stored.
+pub fn House.find_night(self, typed: Str) -> Size {
+  name = unicode.nfc(typed)
   @nights.find_where(night => night.name == name)
     else fail Mistake { message: "there's no night named \"{name}\"" }
 }
@@ -329,7 +332,8 @@ fn House.check(self) {
 
 // Reads the committee's file. A misspelled field is refused, since it might have held a limit.
 pub fn parse(source: [u8]) -> House {
-  text = source.utf8() else fail Mistake { message: "the file isn't UTF-8 text" }
+  stored = source.utf8() else fail Mistake { message: "the file isn't UTF-8 text" }
+  text = spelling.composed(stored)
   house = json.decode_strict<House>(text) catch e {
     place = if e.offset is some(offset) { "line {scan.position(text, offset).line}: " } else { "" }
     fail Mistake { message: "{place}{e}" }

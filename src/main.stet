@@ -1,6 +1,7 @@
 import cli
 import io
 import system
+import unicode
 import ./audit { Audit }
 import ./exchange
 import ./house { House }
@@ -38,7 +39,8 @@ fn read_house(file: cli.FileOrDash) -> House {
 
 fn compare(take supplied: House, options: Compare) -> Answer {
   claim fails
-    == (options.night is some(name) and not (old supplied).nights.any(night => night.name == name))
+    == (options.night is some(name)
+      and not (old supplied).nights.any(night => night.name == unicode.nfc(name)))
   claim if succeeds {
     last report.comparison(_, outcome, _, _) returned text
       and result.text == text
