@@ -329,6 +329,15 @@ test "a block's mean leaves out the faces that are against a wall" with scenario
   })
 }
 
+test "check passes a post that ends just under a roof that's almost flat" {
+  set_time_limit(120s)
+  var given = eave_house(1.1, 3.0, 0.5)
+  given.room.ridge_height = 2.000001
+  given.protected = [block("Post", (0.0, 0.2), (3.0, 3.2), (0.0, 2.0))]
+  answer = check(given)
+  expect answer.is_good and answer.text.ends_with("%.\nThey all match.\n")
+}
+
 test "both commands refuse a night in an unknown area, and nights that don't add up"
     with scenarios {
   var porch = nights_house(), too_few = nights_house()
