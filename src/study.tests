@@ -230,3 +230,22 @@ test "so are those at the tips of a beam that a low-pitched roof cuts off" {
   scene = Model(small).probing([beam])
   expect Audit(scene.patches(), exchange.solve(scene), plain.solve(scene)).outside == 0
 }
+
+// The top of a block may end at the eaves, be cut by the roof, or stop a hair short of either.
+test "so are those on and under a roof, however slight its slope" {
+  set_time_limit(120s)
+  (on, digits) = (each(Site.roof, Site.block), each(4..16))
+  var rng = random.new(digits), small = small_house()
+  small.mounts = [Mount { ..small.mounts[2], at: Position { across: 3.0, along: 3.0, up: 1.5 } }]
+  small.patch_size = 2.0
+  for _ in 0..5 {
+    rise = F64(1 + rng.below(9)) / F64(10).powi(digits)
+    small.room.ridge_height = 2.0 + rise
+    across: Span = [(0.0, 0.2), (1.9, 2.1), (1.0, 4.0)][rng.below(3)]
+    var surface = Surface { name: "Under the roof", on, across, along: (1.9, 2.1), limit: 1 }
+    top = 2.0 + rise * [0.0, 0.5, 1.0, rng.float()][rng.below(4)] - [0.0, 1e-13][rng.below(2)]
+    if on is :block { surface.up = (1.9, top) }
+    scene = Model(small).probing([surface])
+    expect Audit(scene.patches(), exchange.solve(scene), plain.solve(scene)).outside == 0
+  }
+}
