@@ -34,7 +34,7 @@ None.
 - If no safe layout reaches the target, the warmest is still recommended, the report says so, and the exit code is 0.
 - A layout may use exactly the supply, and reach exactly a limit. Each heater's heat is rounded to 0.01 W/m², up at a protected surface and down on the floor.
 - A surface's mean includes the usual margins on direct and reflected heat, but not the larger one that its peak gets where the heat changes fast.
-- A block's face that's flush with the room's gets no heat. Across any gap, however narrow, it gets what the room's face reflects there, since blocks cast no shadows.
+- A block's face that's flush with the room's gets no heat. Across any gap, however narrow, it gets what the room's face reflects there, since blocks cast no shadows. The exception is an even gap of under a nanometre, which gets none, but still counts toward the mean.
 - A layout of the committee's own that's empty, uses a heater where it isn't allowed or exceeds the supply is a mistake in the file. One that breaks a limit is shown and flagged.
 - The layouts that are found are numbered in order, but skip any number that the committee has used in a name such as "Layout 1".
 - A floor patch is slept on if its centre is in a sleeping area, and every area has to hold such a centre.

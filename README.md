@@ -124,7 +124,7 @@ The proofs take the house as it was read, the distances as they were measured, a
 - The searches aren't proved to find only safe layouts and choices, to use only a layout's own heaters, or to keep the `always_on` ones on. Those rules hold because each answer is checked before it's shown, and the program stops if one fails. It's proved that none skips the check.
 
 **Only tested**
-- The heat itself. The SIMD totals are compared with the plain calculation's in generated rooms, in bright passages and across narrow gaps, and the plain one with published formulas. The heat absorbed is within 1% of the heat radiated in a sample room, and within 0.01% in generated rooms that reflect nothing. It can be out by 6% in a bright room with a heater in a corner, and by far more if the patches are longer than the room is high or wide. `check` prints that figure, and warns above 5.00%, but doesn't fail for it.
+- The heat itself. The SIMD totals are compared with the plain calculation's in generated rooms, in bright passages, across narrow gaps and at roofs that are almost flat, and the plain one with published formulas. The heat absorbed is within 1% of the heat radiated in a sample room, and within 0.01% in generated rooms that reflect nothing. It can be out by 6% in a bright room with a heater in a corner, and by far more if the patches are longer than the room is high or wide. `check` prints that figure, and warns above 5.00%, but doesn't fail for it.
 - That a peak covers the heat between the points. The margin on direct heat is derived by hand, and the one on reflected heat was set by trial, so it's no guarantee. Peaks are compared with the plain calculation along the edges of generated surfaces, and beside a single bright patch. A peak can fall short in the last micrometre of a post or a beam that stands a few micrometres from a wall or the floor.
 - That a block's mean leaves out just its hidden faces. It's compared with the plain calculation's, for blocks that touch or nearly touch each face of the room.
 - That a complete search finds the best layouts, or finds one whenever there is one. Both searches are compared with trying every one, in small generated cases, and with each other in larger ones, with and without clashes.

@@ -42,6 +42,10 @@ const grazing = 0.5
 const probe_inset = 0.2
 const inner_probes = 4
 
+// In metres. If the gap over a probe is narrower than this, rounding decides what it sees of the
+// roof.
+const least_headroom = 1e-8
+
 // These allow for the reflected heat's bulge between probes. Heat that changes fast also bends
 // fast: if it grows exponentially, and the four probes spread over a share s of it, their slope
 // falls short at an edge by about 0.22 s² of it.
@@ -285,16 +289,25 @@ pub inline fn Tile.direct(self, emitters: Emitters) -> Row {
   sums
 }
 
+// Returns the probe for a point of a tile. On the top of a block, it's lowered if it all but
+// touches a roof that slopes. A flat roof's height has no rounding.
+fn Tile.probe(self, at: Vec, room: Room) -> Element {
+  is_cramped = @centre.normal.z > 0.5
+    and room.ridge_height > room.wall_height
+    and room.roof_height(at.x) - at.z < least_headroom
+  Element { ..@centre, at: if is_cramped { Vec { ..at, z: at.z - least_headroom } } else { at } }
+}
+
 // A tile's inner probes go round it as its corners do, and those at its spots follow.
-pub fn probes(covering: [Tile]) -> List<Element> {
+pub fn probes(covering: [Tile], room: Room) -> List<Element> {
   (near, far) = (probe_inset, 1.0 - probe_inset)
   var all = List<Element>()
   for tile in covering {
     for (u, v) in [(near, near), (far, near), (far, far), (near, far)] {
-      all.push(Element { ..tile.centre, at: tile.quad.point(u, v) })
+      all.push(tile.probe(tile.quad.point(u, v), room))
     }
 
-    for probe in tile.spot_probes { all.push(Element { ..tile.centre, at: probe.at }) }
+    for probe in tile.spot_probes { all.push(tile.probe(probe.at, room)) }
   }
 
   all

@@ -122,7 +122,7 @@ fn expect_tight_ceiling(face: Quad, lit_near: Vec, focus: Spot) {
     .map(patch => patch.quad)
     .sorted_by(quad => quad.centre().at.distance(lit_near))[0]
   covering = tiles([face], hall, 1.0, [])
-  heats = probes(covering).map(probe => [F32(plain.view_factor(probe, lit)); lanes])
+  heats = probes(covering, hall).map(probe => [F32(plain.view_factor(probe, lit)); lanes])
   measured = Measured(covering, heats, 1)
   var highest = 0.0, hottest = 0.0, rng = random.new(1)
   for tile in 0..covering.size {
@@ -182,7 +182,7 @@ test "it covers the end of a beam, where the tip of a gable's bright patch shows
 test "it covers heat that curves upward, on a tile that's too far from the seams to have spots" {
   face = side_at(0.0, (5.3, 5.7), (0.7, 1.1))
   (covering, rate) = (tiles([face], hall, 1.0, []), each(-2.0, 0.5, 2.0))
-  heats = probes(covering).map(probe => [F32((rate * (probe.at.y - 5.5)).exp()); lanes])
+  heats = probes(covering, hall).map(probe => [F32((rate * (probe.at.y - 5.5)).exp()); lanes])
   expect heats.size == 4
   for k, heat in Measured(covering, heats, 1).at_gauges(0, 0).ceiling {
     expect F64(heat) >= (rate * (0.4 * F64(k % 4) / 3.0 - 0.2)).exp()

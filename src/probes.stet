@@ -33,9 +33,12 @@ fn Plane.new(origin: Element) -> Plane {
   Plane { origin, u, v: origin.normal.cross(u) }
 }
 
+// A probe is measured as if it were in this plane. That mustn't move or tilt it so far that a patch
+// which it's flush with could rise above its horizon, even one that's 50 m wide.
 fn Plane.holds(self, probe: Element) -> Bool {
   turn = probe.normal.minus(@origin.normal)
-  turn.dot(turn) < 1e-16 and probe.at.minus(@origin.at).dot(@origin.normal).abs() < 1e-8
+  offset = probe.at.minus(@origin.at).dot(@origin.normal)
+  turn.dot(turn) < 1e-22 and offset.abs() < 0.1 * flush
 }
 
 // A probe's number, or a node's, and where it is in its plane.

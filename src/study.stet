@@ -86,7 +86,7 @@ fn Model.tiles(self, surface: Surface) -> List<Tile> {
 
 // Returns the scene with the probes of each of these surfaces.
 pub fn Model.probing(self, surfaces: [Surface]) -> Scene {
-  Scene { ..@scene, probes: surfaces.map(surface => exposure.probes(@tiles(surface))) }
+  Scene { ..@scene, probes: surfaces.map(surface => exposure.probes(@tiles(surface), @scene.room)) }
 }
 
 const units_per_watt = F64(Flux(1).units)
@@ -226,7 +226,7 @@ pub fn Study.new(take house: House) -> Study {
 
   exposures = each_surface(house.protected, surface => {
     tiles = model.tiles(surface)
-    at_probes = probes.measure(reflections, exposure.probes(tiles))
+    at_probes = probes.measure(reflections, exposure.probes(tiles, house.room))
     Exposure(tiles, Measured(tiles, at_probes, reflections.groups()), heaters)
   })
 
