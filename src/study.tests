@@ -249,3 +249,34 @@ test "so are those on and under a roof, however slight its slope" {
     expect Audit(scene.patches(), exchange.solve(scene), plain.solve(scene)).outside == 0
   }
 }
+
+test "so are those on a strip of roof that ends a few micrometres past the ridge" {
+  set_time_limit(120s)
+  var rng = random.new(each(0..12)), small = small_house()
+  wall_height = between(edit rng, 20.0, 90.0)
+  ridge_height = wall_height + between(edit rng, -20.0, 1.0).exp()
+  small.room = Room { ..small.room, width: 100.0, length: 100.0, wall_height, ridge_height }
+  small.patch_size = 50.0
+  small.mounts.truncate(1)
+  strips = List.filled_by(20, _ => {
+    across: Span = (49.9, 50.0 + between(edit rng, 1e-6, 4e-6))
+    Surface { name: "Tāhuhu", on: :roof, across, along: (60.0, 60.2), limit: 1 }
+  })
+
+  scene = Model(small).probing(strips)
+  expect Audit(scene.patches(), exchange.solve(scene), plain.solve(scene)).outside == 0
+}
+
+// That's just where a gap stops counting as flush, so both calculations have to round it alike.
+test "and those on a block that's exactly a nanometre from the floor or a wall" {
+  set_time_limit(120s)
+  var rng = random.new(each(0..12)), small = small_house()
+  small.patch_size = 2.0
+  small.mounts.truncate(1)
+  small.mounts[0].at = Position { across: 3.5, along: 1.0, up: 1.0 }
+  across: Span = (1e-9, between(edit rng, 0.5, 3.0))
+  along: Span = (1e-9, between(edit rng, 0.5, 3.0))
+  chest = Surface { name: "Chest", on: :block, across, along, up: (1e-9, 0.3), limit: 1 }
+  scene = Model(small).probing([chest])
+  expect Audit(scene.patches(), exchange.solve(scene), plain.solve(scene)).outside == 0
+}
