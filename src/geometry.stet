@@ -10,7 +10,12 @@ pub fn Vec.times(self, scale: F64) -> Vec { Vec(@x * scale, @y * scale, @z * sca
 pub fn Vec.dot(self, other: Vec) -> F64 { @x * other.x + @y * other.y + @z * other.z }
 pub fn Vec.length(self) -> F64 { @dot(self).sqrt() }
 pub fn Vec.distance(self, other: Vec) -> F64 { @minus(other).length() }
-pub fn Vec.unit(self) -> Vec { @times(1.0 / @length()) }
+
+// Dividing makes one that's along an axis exact, so every tile of a block's face has one normal.
+pub fn Vec.unit(self) -> Vec {
+  length = @length()
+  Vec(@x / length, @y / length, @z / length)
+}
 
 pub fn Vec.cross(self, other: Vec) -> Vec {
   Vec(@y * other.z - @z * other.y, @z * other.x - @x * other.z, @x * other.y - @y * other.x)

@@ -11,6 +11,9 @@ pub fn view_factor(from: Element, quad: Quad) -> F64 {
   corners = quad.corners.map(corner => corner.minus(from.at))
   if corners.all(corner => corner.dot(from.normal) < 1e-9) { return 0.0 }
 
+  // An element doesn't see a quad that faces its own way, however rounding has tilted the two.
+  if quad.centre().normal.distance(from.normal) < 1e-7 { return 0.0 }
+
   // Keep the part that's in front of the element.
   var outline = List<Vec>()
   for i, corner in corners {
