@@ -31,7 +31,7 @@ fn end_of_string(source: Str, start: Size) -> Size? {
 
 // The string is decoded first, since an accent may be written as an escape.
 fn composed_string(quoted: Str) -> Text {
-  text = json.unquote(quoted) else return quoted
+  text = json.decode_strict<Text>(quoted) catch _ { return quoted }
   normal = unicode.nfc(text)
   if normal == text { quoted } else { json.quote(normal) }
 }
@@ -39,3 +39,4 @@ fn composed_string(quoted: Str) -> Text {
 expect composed(`{"a\u0304": ["\\", "\"o\u0304"]}`) == `{"ā": ["\\", "\"ō"]}`
 expect composed("\"\\n\u{303}\"") == "\"\\n\u{303}\""  // The n of an escape takes no accent.
 expect composed(`["\x", "a\u0304\`) == `["\x", "a\u0304\`
+expect composed(`"a\u0304\ud800"`) == `"a\u0304\ud800"`  // That's half of a character.
