@@ -119,6 +119,7 @@ The proofs take the house as it was read, the distances as they were measured, a
 - Whatever a night's row says to switch on belongs to that layout, and passes the safety check, even if the whole layout doesn't. The row has that choice's watts and costs, and `--night` has its heaters and peaks.
 - A night's row says `falls short` exactly when one of its patches gets less than `keep_percent` promises.
 - A night's `always_on` heaters are all on, unless they're over a limit together. Any that's off is among those listed as left off. That no other heater is listed is only tested.
+- A house has a warning about its patches exactly when `patch_size` is above 1, or something is protected and a mount allows a heater less than `patch_size` from a wall. Measuring that distance, choosing the warning and the mount that it names, and printing it are only tested.
 
 **Checked on every run**
 - The searches aren't proved to find only safe layouts and choices, to use only a layout's own heaters, or to keep the `always_on` ones on. Those rules hold because each answer is checked before it's shown, and the program stops if one fails. It's proved that none skips the check.
@@ -127,11 +128,11 @@ The proofs take the house as it was read, the distances as they were measured, a
 - The heat itself. The SIMD totals are compared with the plain calculation's in generated rooms, in bright passages, across narrow gaps and at roofs that are almost flat, and the plain one with published formulas. The heat absorbed is within 1% of the heat radiated in a sample room, and within 0.01% in generated rooms that reflect nothing. It can be out by 6% in a bright room with a heater in a corner, and by far more if the patches are longer than the room is high or wide. `check` prints that figure, and warns above 5.00%, but doesn't fail for it.
 - That a peak covers the heat between the points. The margin on direct heat is derived by hand, and the one on reflected heat was set by trial, so it's no guarantee. Peaks are compared with the plain calculation along the edges of generated surfaces, and beside a single bright patch. A peak can fall short in the last micrometre of a post or a beam that stands a few micrometres from a wall or the floor.
 - That a block's mean leaves out just its hidden faces. It's compared with the plain calculation's, for blocks that touch or nearly touch each face of the room.
-- That a complete search finds the best layouts, or finds one whenever there is one. Both searches are compared with trying every one, in small generated cases, and with each other in larger ones, with and without clashes.
+- That a complete search finds the best layouts, or finds one whenever there is one. Both searches are compared with trying every one, in small generated cases, and with each other in larger ones, with and without clashes. A script times houses with nothing protected against those with a loose limit.
 - That a complete search finds the best choice for a night, and that a safe layout's never falls short, even if its search is cut short. Choices are compared with trying every one, in generated layouts of up to eight heaters, safe and unsafe, with and without `always_on`. The same tests show that no heater is on that's neither asked for nor needed, and which ones stay on when those asked for are over a limit.
 - Measuring the 5 cm, and refusing a file for it. Clashes are compared with a separate formula among crowded mounts, and clearances with points all along generated strips.
 - Reading the file, placing each surface and its grid in the room, and working out each heater's heat from its own rating and place.
 - That the way an accent is stored changes nothing. Reports and refusals are compared for files whose macrons are stored at random.
 - Finding a night's patches, target, `keep_percent` and `always_on` mounts, and the night that `--night` names.
 - Setting the tables out on the page, and writing costs as dollars, the numbers under `Switch on`, and the line about heaters that are left off.
-- The rest of the report: its maps, its cautions, the warning about patches, adding up `Switched` and calling a layout cheaper by it, and the figures for warmth, means and shares of a limit. A test reads the printed tables back, and works each figure out again. The nights' figures are compared with worked cases.
+- The rest of the report: its maps, its cautions, adding up `Switched` and calling a layout cheaper by it, and the figures for warmth, means and shares of a limit. A test reads the printed tables back, and works each figure out again. The nights' figures are compared with worked cases.
