@@ -14,7 +14,7 @@ Layout 3          8,700   90.9%    16.93  38.92   $25.06  $1,503.36  safe, and c
 Four big strips   7,200   81.1%     7.05  37.27   $20.74  $1,244.16  your own, and OVER A LIMIT
 ```
 
-- `compare` shows three layouts, or `--layouts N`, and any of the committee's own. [test/small.out](test/small.out) is a whole report. With more than about 25 mounting places, or with heaters that are nearly alike, the search may be cut short. So may the search for [what to switch on](#kinds-of-night), in a layout of more than about 30 heaters. The report then says so, and `--effort 500` searches ten times as long.
+- `compare` shows three layouts, or `--layouts N`, and any of the committee's own. [test/small.out](test/small.out) is a whole report. The search [may be cut short](#known-limits). So may the search for [what to switch on](#kinds-of-night), in a layout of more than about 30 heaters. The report then says so, and `--effort 500` searches ten times as long.
 - `check` repeats the radiant exchange by a slow, plain calculation. **The tolerance is 0.1% of each total, plus 0.001 W/m² for each radiant kilowatt.**
 - Both warn that the patches are too large to trust if `patch_size` is **above 1**. `check` also warns if its printed figure for the absorbed heat is **above 5.00%**. The warning changes no exit code.
 - Otherwise, both warn if anything is protected and a mount allows a heater whose line comes **less than `patch_size` from one of the four walls**, whether or not a layout uses it. The peaks may then be far too high or too low. The warning names the first such mount, and changes no figure or exit code. **It's a rule of thumb,** so a peak can be out with no warning. If one is close to its limit, try a smaller `patch_size`.
@@ -94,6 +94,12 @@ Heaters and surfaces spread heat by the cosine law, so a heater with a focusing 
 A surface's peak is meant as a ceiling for all of it, edges included, so it has a margin for the heat between the points where it's calculated. That's about 2% of the reflected heat, and about 1% of the direct heat where a heater faces the surface. Toward the edge of a heater's light it grows, to as much as half of the little direct heat there. Where the reflected heat changes fast, as it can near another face of the room, there are more points (src/spots.stet), and its margin grows to about 10%, or now and then more with large patches.
 
 A block's mean is over its exposed faces only. One that's flush with a wall, the floor or the roof doesn't count, but one that stands off by any gap does.
+
+## Known limits
+- **A search can be cut short.** That's likely with more than about 25 mounts, or with heaters that are nearly alike, but it can happen with fewer. With guests on the whole floor and nothing protected, the search of the large example's 22 mounts is cut short after more than a minute.
+- **Guests have no upper limit,** and the report doesn't show how hot the hottest bed gets. To give them a limit, and see their peak, protect the `floor` where they sleep.
+- **A mount that a layout doesn't use can move that layout's peaks a little,** and so change its verdict. That's because a surface is measured more closely near every place where a heater may hang.
+- **Don't copy the 1 m patches in examples/nights.json.** They get no warning, but they hide cold spots. They show a coldest patch of 40.30 W/m², where the default size gives the same heaters about 29.
 
 ## Speed
 On four cores with AVX-512, the example (6,640 patches, 15 mounts) takes about 0.12 s to compare and 45 s to check. [examples/large.json](examples/large.json) (30,650 patches, 22 mounts, 70 surfaces) takes about 0.3 s and 65 MB to compare, and ten kinds of night add about 0.1 s. A check at that size needs 8 GB. A house with nothing protected is about as quick as it is with a limit that rules nothing out.
