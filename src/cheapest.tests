@@ -1,7 +1,7 @@
 import random
-import ./samples {
-  any_guests, any_layout, any_safe_part, any_study, best_night_score, night_score, small_house,
-}
+import ./generators { any_guests, any_layout, any_safe_part, any_study }
+import ./samples { small_house }
+import ./slow_models { best_night_score, night_score }
 
 test "finds what trying every choice finds, whether or not the layout is safe" (seed: u32) {
   var rng = random.new(seed)

@@ -1,5 +1,6 @@
 import random
-import ./samples { any_element, hall }
+import ./generators { any_element }
+import ./samples { hall }
 
 test "from far enough, a cluster's nodes give its patches' heat, even if one has it all" {
   var rng = random.new(each(0..10))

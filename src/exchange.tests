@@ -1,8 +1,9 @@
 import random
+import ./generators { any_element, any_room, between }
 import ./geometry { Element, Vec }
 import ./plain
 import ./room { Reflectances, Room }
-import ./samples { any_element, any_room, between, hall }
+import ./samples { hall }
 
 // The tolerance is written out as README.md states it, so that the code can't loosen it.
 fn expect_within_tolerance(fast: [F64], expected: [F64]) {

@@ -1,6 +1,8 @@
 import random
+import ./generators { between }
 import ./plain
-import ./samples { between, direct_heat, hall }
+import ./samples { hall }
+import ./slow_models { direct_heat }
 
 // A panel on the left wall, with a sloping top.
 const panel = Quad(Vec(0.0, 0.0, 0.0), Vec(0.0, 1.0, 0.0), Vec(0.0, 1.0, 0.4), Vec(0.0, 0.0, 1.0))

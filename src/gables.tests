@@ -1,6 +1,8 @@
 import random
+import ./generators { any_pattern, any_room, between }
 import ./room { Room }
-import ./samples { any_pattern, any_room, between, expect_plain_reflection, hall }
+import ./samples { hall }
+import ./slow_models { expect_plain_reflection }
 
 fn expect_sums_over_pairs(edit rng: random.Rng, room: Room, side: F64) {
   (quarter, patches) = (Quarter(room, side), room.patches(side))

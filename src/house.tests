@@ -1,8 +1,10 @@
 import random
+import ./generators { any_element, any_room, any_surface, between }
 import ./samples {
-  any_element, any_room, any_surface, between, ends, nights_file_with, nights_house, small_file,
-  small_file_proposing, small_file_with, small_house, wall_warning,
+  nights_file_with, nights_house, patch_warning, small_file, small_file_proposing, small_file_with,
+  small_house, wall_warning,
 }
+import ./slow_models { ends }
 
 fn mistake(before: Str, after: Str) -> Text {
   _ = parse(small_file_with(before, after)) catch e { return e.message }

@@ -1,8 +1,9 @@
 // The plain calculation is the judge of the fast one, so here it's held to known physics.
 import math { pi }
 import random
+import ./generators { any_element, any_room }
 import ./room { Reflectances, Room }
-import ./samples { any_element, any_room, hall }
+import ./samples { hall }
 
 const upward = Element { at: Vec(0.0, 0.0, 0.0), normal: Vec(0.0, 0.0, 1.0) }
 

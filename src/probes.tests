@@ -1,7 +1,7 @@
 import random
-import ./quarter { Quarter }
+import ./generators { any_element, any_room, between }
 import ./plain
-import ./samples { any_element, any_room, between }
+import ./quarter { Quarter }
 import ./scene { Scene, Source }
 import ./surface { Site, Surface }
 

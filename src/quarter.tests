@@ -1,5 +1,6 @@
 import random
-import ./samples { any_room, between, hall }
+import ./generators { any_room, between }
+import ./samples { hall }
 
 fn expect_same_patches(room: Room, side: F64) {
   quarter = Quarter(room, side)

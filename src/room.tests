@@ -1,5 +1,6 @@
 import random
-import ./samples { any_room, hall }
+import ./generators { any_room }
+import ./samples { hall }
 
 test "the patches cover the floor, the walls and the roof, each with its own reflectance" {
   patches = hall.patches(each(0.3, 1.0, 20.0))

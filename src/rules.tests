@@ -1,7 +1,9 @@
 import random
+import ./generators { any_study, crowd }
 import ./house { Position }
-import ./readings { Reading, Readings }
-import ./samples { any_study, crowd, go_together, small_house }
+import ./readings { Readings }
+import ./samples { small_house }
+import ./slow_models { go_together }
 import ./units { Flux }
 
 // The small house's fittings.

@@ -1,5 +1,6 @@
 import random
-import ./samples { any_element, any_room, between, hall }
+import ./generators { any_element, any_room, between }
+import ./samples { hall }
 
 test "the nearest edge of any patch is found if it's in view, and none is found that isn't" (
   seed: u32,

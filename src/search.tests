@@ -1,13 +1,12 @@
 import random
+import ./generators { any_room, any_study, any_study_keeping, between, crowd, unprotected }
 import ./geometry { Element }
 import ./house { Heater, Mount, Position }
 import ./plain
-import ./samples {
-  any_room, any_study, any_study_keeping, best_scores_of_all, between, crowd, score, direct_heat,
-  small_file_proposing, small_house, unprotected,
-}
+import ./samples { small_file_proposing, small_house }
 import ./scene { Scene }
-import ./study { Exposure, Fitting }
+import ./slow_models { best_scores_of_all, direct_heat, score }
+import ./study { Fitting }
 import ./surface { Surface }
 import ./units { Flux }
 

@@ -1,11 +1,13 @@
 import random
 import ./audit { Audit }
-import ./geometry { Element, Quad, Vec }
+import ./generators { any_element, any_room, any_surface, between }
+import ./geometry { Element, Quad }
 import ./house { Heater, Mount, Position }
 import ./plain
 import ./room { Reflectances, Room }
 import ./rules
-import ./samples { any_element, any_room, any_surface, between, direct_heat, lamp_at, small_house }
+import ./samples { lamp_at, small_house }
+import ./slow_models { direct_heat }
 import ./surface { Site, Span }
 
 test "there's a fitting for each heater that a mount allows, and for no other" {

@@ -1,7 +1,7 @@
 import random
-import ./samples {
-  any_guests, any_layout, any_study, best_night_score, night_score, score, small_house,
-}
+import ./generators { any_guests, any_layout, any_study }
+import ./samples { small_house }
+import ./slow_models { best_night_score, night_score, score }
 
 test "chooses what trying every choice does, and says if that falls short" (seed: u32) {
   var rng = random.new(seed)

@@ -1,7 +1,8 @@
 import random
+import ./generators { any_element, any_room, between }
 import ./plain
 import ./room { Room }
-import ./samples { any_element, any_room, between, hall }
+import ./samples { hall }
 
 fn expect_plain_view(quads: List<Quad>, from: Element) {
   shares = quads.chunks(lanes)

@@ -1,4 +1,5 @@
-import ./samples { any_study, any_study_keeping, best_scores_of_all, crowd, score, unprotected }
+import ./generators { any_study, any_study_keeping, crowd, unprotected }
+import ./slow_models { best_scores_of_all, score }
 
 // Small zones make these few mounts take the paths that a large house does.
 test "for every number of watts, it finds what trying every layout finds" (seed: u32) {

@@ -1,5 +1,5 @@
 import random
-import ./samples { any_study }
+import ./generators { any_study }
 
 test "the zones hold every allowed layout once" (seed: u32) {
   var rng = random.new(seed)
