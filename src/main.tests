@@ -2,17 +2,62 @@
 import json
 import random
 import server/scenarios { CommandResult, run_command }
-import ./house { Heater, Mount, Night, Position, Proposal }
+import ./house { Mount, Night, Position, Proposal }
 import ./room { Reflectances }
 import ./samples {
-  nights_house, patch_warning, small_file, small_file_proposing, small_file_with, small_house,
-  wall_warning,
+  block, eave_house, either_strip_house, house_with, nights_house, overhead, patch_warning,
+  small_file, small_file_proposing, small_file_with, small_house, too_hot_house, wall_warning,
+  whole_roof,
 }
-import ./surface { Span, Surface }
-import ./units { Limit }
+import ./surface { Surface }
 
 fn with_tool(scene: fn()) {
   scenarios.run(main, autostart: false, files: [("small.json", small_file())], scene)
+}
+
+fn run_on(command: Str, given: House) -> CommandResult {
+  run_command("{command} -", input: json.encode(given))
+}
+
+fn expect_refusal(given: House, message: Str) {
+  for command in ["compare", "check"] {
+    expect run_on(command, given) == CommandResult { exit_code: 2, stderr: "warmth: {message}\n" }
+  }
+}
+
+// Returns the row of each layout, from the table at the top of a report.
+fn summary_lines(printed: Str) -> List<Text> {
+  printed.lines()
+    .filter(line => line.contains("$") and not line.starts_with(" "))
+    .map(line => Text(line))
+}
+
+// Expects a house that has no nights to get a recommendation, and these rows in its summary.
+fn expect_layouts(given: House, rows: [Text]) {
+  result = run_on("compare", given)
+  expect result.exit_code == 0
+  expect summary_lines(result.stdout) == rows and night_lines(result.stdout).is_empty()
+}
+
+// Returns the lines of every table of nights.
+fn night_lines(printed: Str) -> List<Text> {
+  printed.split_text("\n\n")
+    .filter(part => part.starts_with("     Kind of night"))
+    .flat_map(part => part.lines().map(line => Text(line.trim_prefix("     "))))
+}
+
+// Returns one kind of night's row from each table.
+fn rows_of(night: Str, printed: Str) -> List<Text> {
+  night_lines(printed).filter(line => line.starts_with(night))
+}
+
+fn left_off_lines(printed: Str) -> List<Text> {
+  printed.lines().filter(line => line.contains("To stay within")).map(line => Text(line.trim()))
+}
+
+// Returns all that compare says of a file, whether that's a report or a refusal.
+fn said_of(file: Str, night: Str) -> Text {
+  compare(house.parse(file), Compare { layouts: 1, night }).text catch e { e.message }
 }
 
 const small_report: [u8] = embed "../test/small.out"
@@ -117,31 +162,6 @@ test "a bad file or option exits with 2, and says why" with scenarios {
   })
 }
 
-// Returns the small house with other mounts, two lengths of strip, and a need for more heat.
-fn house_with(take mounts: List<Mount>) -> House {
-  var small = House { ..small_house(), mounts }
-  small.heaters[1] = Heater { name: "short", watts: 500, radiant_share: 0.7, length: 0.6 }
-  small.heaters.push(Heater { name: "long", watts: 900, radiant_share: 0.7, length: 1.4 })
-  small.sleeping.target = 40
-  small.protected.truncate(1)
-  small.protected[0].limit = 60
-  small
-}
-
-fn overhead(name: Str, along: F64, take heaters: List<Text>) -> Mount {
-  Mount { name, at: Position { across: 1.5, along, up: 2.5 }, heaters }
-}
-
-fn run_on(command: Str, given: House) -> CommandResult {
-  run_command("{command} -", input: json.encode(given))
-}
-
-fn expect_layouts(given: House, rows: [Str]) {
-  result = run_on("compare", given)
-  expect result.exit_code == 0
-  expect result.stdout.lines().filter(line => line.contains("$")) == rows
-}
-
 test "of two aims at one place, only the better is recommended" with scenarios {
   var given = house_with([
     overhead("front down", 2.0, ["lamp"]),
@@ -175,12 +195,6 @@ test "strips may be exactly 5 cm from each other, and from a wall" with scenario
     ])
     expect run_on("compare", given).stdout.contains("everywhere.\n{wall_warning("front")}\n")
   })
-}
-
-fn expect_refusal(given: House, message: Str) {
-  for command in ["compare", "check"] {
-    expect run_on(command, given) == CommandResult { exit_code: 2, stderr: "warmth: {message}\n" }
-  }
 }
 
 test "a layout of our own whose strips cross is a mistake" with scenarios {
@@ -251,14 +265,6 @@ test "check warns once of patches above 1 m, however well the heat adds up" {
   expect answer.is_good and answer.text.ends_with("%.\n{patch_warning}They all match.\n")
 }
 
-// Returns a house with one lamp, which hangs just below the eaves.
-fn eave_house(across: F64, along: F64, patch_size: F64) -> House {
-  eave = Mount { name: "eave", at: Position { across, along, up: 1.9 }, heaters: ["lamp"] }
-  House { ..nights_house(), patch_size, mounts: [eave], nights: [] }
-}
-
-fn whole_roof(limit: Limit) -> Surface { Surface { name: "Kōwhaiwhai", on: :roof, limit } }
-
 test "compare warns of a lamp near a wall, even if that's ruled out" with scenarios {
   set_time_limit(120s)
   given = House { ..eave_house(4.9, 3.125, 0.25), protected: [whole_roof(60)] }
@@ -303,10 +309,6 @@ test "neither command warns of a wall as well as of large patches" with scenario
   })
 }
 
-fn block(name: Str, across: Span, along: Span, up: Span) -> Surface {
-  Surface { name, on: :block, across, along, up, limit: 200 }
-}
-
 test "a block's mean leaves out the faces that are against a wall" with scenarios {
   set_time_limit(120s)
   var given = eave_house(1.1, 3.1, 0.25)
@@ -347,24 +349,6 @@ test "both commands refuse a night in an unknown area, and nights that don't add
     expect_refusal(porch, `night "Wānanga" uses "porch", which isn't one of the sleeping areas`)
     expect_refusal(too_few, "the nights add up to 50, but nights_per_year is 60")
   })
-}
-
-// Returns the lines of every table of nights.
-fn night_lines(printed: Str) -> List<Text> {
-  printed.split_text("\n\n")
-    .filter(part => part.starts_with("     Kind of night"))
-    .flat_map(part => part.lines().map(line => Text(line.trim_prefix("     "))))
-}
-
-// Returns one kind of night's row from each table.
-fn rows_of(night: Str, printed: Str) -> List<Text> {
-  night_lines(printed).filter(line => line.starts_with(night))
-}
-
-fn summary_lines(printed: Str) -> List<Text> {
-  printed.lines()
-    .filter(line => line.contains("$") and not line.starts_with(" "))
-    .map(line => Text(line))
 }
 
 test "an alternative is called cheaper only if it is once it's switched" with scenarios {
@@ -416,25 +400,6 @@ test "each layout says what to switch on for each kind of night" with scenarios 
       "Whānau             13  1,800   88.6%    30.37    $4.92   $63.91  1 2 4",
     ]
   })
-}
-
-// Returns a house with two layouts of its own, which are both over a limit.
-fn too_hot_house() -> House {
-  var given = nights_house()
-  given.protected[0].limit = 45
-  given.nights = [
-    Night { name: "Tangihanga", count: 20, areas: ["left", "right"] },
-    Night { name: "Wānanga", count: 40, areas: ["left"], keep_percent: 80 },
-  ]
-
-  three: Map<Text, Text> =
-    Map.of_pairs([("left front", "strip"), ("left back", "strip"), ("right back", "strip")])
-  given.layouts = [
-    Proposal { name: "What we have", heaters: three },
-    Proposal { name: "One strip", heaters: Map.of_pairs([("right back", "strip")]) },
-  ]
-
-  given
 }
 
 test "a layout that's over a limit is switched safely, even if that falls short" with scenarios {
@@ -619,10 +584,6 @@ test "heaters are kept on in a layout of our own too" with scenarios {
   })
 }
 
-fn left_off_lines(printed: Str) -> List<Text> {
-  printed.lines().filter(line => line.contains("To stay within")).map(line => Text(line.trim()))
-}
-
 test "a heater that's too hot by itself is left off, and the report says so" with scenarios {
   var given = too_hot_house()
   given.nights[1].always_on = ["right back", "middle"]
@@ -639,15 +600,6 @@ test "a heater that's too hot by itself is left off, and the report says so" wit
     expect left_off_lines(result.stdout) == [note, note]
     expect result.stdout.ends_with("falls short\n\n     {note}\n")
   })
-}
-
-// Returns a house whose own layout has two strips on the left, each of which is safe only alone.
-fn either_strip_house() -> House {
-  var given = too_hot_house()
-  given.protected[0].limit = 10
-  given.layouts.truncate(1)
-  given.nights[1].keep_percent = 10
-  given
 }
 
 test "of heaters that are too hot together, the first in the order of the mounts stays on"
@@ -728,11 +680,6 @@ fn respelled(edit rng: random.Rng, file: Str) -> Text {
   }
 
   text
-}
-
-// Returns all that compare says of a file, whether that's a report or a refusal.
-fn said_of(file: Str, night: Str) -> Text {
-  compare(house.parse(file), Compare { layouts: 1, night }).text catch e { e.message }
 }
 
 test "how the accents are stored changes no report, and no refusal" {

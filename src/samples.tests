@@ -1,7 +1,9 @@
 // Fixed rooms, houses and messages that the tests of several modules share.
 import ./geometry { Line, Vec }
-import ./house { House, Mount }
+import ./house { Heater, House, Mount, Night, Position, Proposal }
 import ./room { Reflectances, Room }
+import ./surface { Span, Surface }
+import ./units { Limit }
 
 // Each slope of its roof is 5 m from eave to ridge.
 pub const hall = Room {
@@ -57,4 +59,59 @@ pub fn nights_file_with(before: Str, after: Str) -> Text {
   require nights_bytes.utf8_lossy().count(before) == 1
 
   nights_bytes.utf8_lossy().replace(before, after)
+}
+
+// Returns the small house with other mounts, two lengths of strip, and a need for more heat.
+pub fn house_with(take mounts: List<Mount>) -> House {
+  var small = House { ..small_house(), mounts }
+  small.heaters[1] = Heater { name: "short", watts: 500, radiant_share: 0.7, length: 0.6 }
+  small.heaters.push(Heater { name: "long", watts: 900, radiant_share: 0.7, length: 1.4 })
+  small.sleeping.target = 40
+  small.protected.truncate(1)
+  small.protected[0].limit = 60
+  small
+}
+
+pub fn overhead(name: Str, along: F64, take heaters: List<Text>) -> Mount {
+  Mount { name, at: Position { across: 1.5, along, up: 2.5 }, heaters }
+}
+
+// Returns a house with one lamp, which hangs just below the eaves.
+pub fn eave_house(across: F64, along: F64, patch_size: F64) -> House {
+  eave = Mount { name: "eave", at: Position { across, along, up: 1.9 }, heaters: ["lamp"] }
+  House { ..nights_house(), patch_size, mounts: [eave], nights: [] }
+}
+
+// Returns a house with two layouts of its own, which are both over a limit.
+pub fn too_hot_house() -> House {
+  var given = nights_house()
+  given.protected[0].limit = 45
+  given.nights = [
+    Night { name: "Tangihanga", count: 20, areas: ["left", "right"] },
+    Night { name: "Wānanga", count: 40, areas: ["left"], keep_percent: 80 },
+  ]
+
+  three: Map<Text, Text> =
+    Map.of_pairs([("left front", "strip"), ("left back", "strip"), ("right back", "strip")])
+  given.layouts = [
+    Proposal { name: "What we have", heaters: three },
+    Proposal { name: "One strip", heaters: Map.of_pairs([("right back", "strip")]) },
+  ]
+
+  given
+}
+
+// Returns a house whose own layout has two strips on the left, each of which is safe only alone.
+pub fn either_strip_house() -> House {
+  var given = too_hot_house()
+  given.protected[0].limit = 10
+  given.layouts.truncate(1)
+  given.nights[1].keep_percent = 10
+  given
+}
+
+pub fn whole_roof(limit: Limit) -> Surface { Surface { name: "Kōwhaiwhai", on: :roof, limit } }
+
+pub fn block(name: Str, across: Span, along: Span, up: Span) -> Surface {
+  Surface { name, on: :block, across, along, up, limit: 200 }
 }
