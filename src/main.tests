@@ -32,6 +32,13 @@ pub fn expect_layouts(given: House, rows: [Text]) {
   expect summary_lines(result.stdout) == rows and night_lines(result.stdout).is_empty()
 }
 
+// Returns the rows of every table in the layouts' sections that has this heading.
+pub fn table_lines(printed: Str, heading: Str) -> List<Text> {
+  printed.split_text("\n\n")
+    .filter(part => part.trim_start().starts_with(heading))
+    .flat_map(part => part.lines()[1..].map(line => Text(line.trim())))
+}
+
 // Returns the lines of every table of nights.
 pub fn night_lines(printed: Str) -> List<Text> {
   printed.split_text("\n\n")

@@ -1,7 +1,7 @@
 // End-to-end tests of the heaters that a night keeps on.
 import server/scenarios
 import ./house { Night, Proposal }
-import ./main { left_off_lines, rows_of, run_on, summary_lines, with_tool }
+import ./main { left_off_lines, rows_of, run_on, summary_lines, table_lines, with_tool }
 import ./samples { either_strip_house, nights_house, too_hot_house }
 
 test "a night's other heaters are chosen around one that it keeps on" with scenarios {
@@ -143,5 +143,52 @@ test "a row that falls short keeps its heater on, though another would be warmer
     expect rows_of("Wānanga", printed).last()
       == "Wānanga            40  1,100   61.2%     5.42    $3.00  $120.18  1          falls short"
     expect left_off_lines(printed).is_empty()
+  })
+}
+
+test "--night has on a heater that's kept, and not one that's left off" with scenarios {
+  var given = too_hot_house()
+  given.layouts.truncate(1)
+  given.nights[1].always_on = ["right back", "left back"]
+  with_tool(() => {
+    printed = run_on("compare --layouts 1 --night Wānanga", given).stdout
+    expect table_lines(printed, "Mounting place") == [
+      "1  left front      strip   1,100",
+      "2  left back       lamp      600",
+      "4  right back      lamp      600",
+      "1  left front      strip   1,100",
+      "2  left back       strip   1,100",
+    ]
+
+    expect table_lines(printed, "Protected surface") == [
+      "Tukutuku           36.06  42.71  45.00       95%",
+      "Tukutuku           10.16  12.15  45.00       27%",
+    ]
+
+    expect rows_of("Wānanga", printed) == [
+      "Wānanga            40  2,300   97.8%    32.67    $6.28  $251.28  1 2 4",
+      "Wānanga            40  2,200  100.0%    45.16    $6.01  $240.35  1 2",
+    ]
+
+    expect left_off_lines(printed)
+      == [`To stay within the limits, Wānanga has to leave "right back" off.`]
+  })
+}
+
+test "a row can both fall short and leave off heaters that it asks for" with scenarios {
+  var given = either_strip_house()
+  given.nights[1].keep_percent = 90
+  given.nights[1].always_on = ["right back", "left back", "left front"]
+  with_tool(() => {
+    printed = run_on("compare --layouts 1", given).stdout
+    expect table_lines(printed, "Kind of night") == [
+      "Tangihanga         20  1,700   60.9%     6.14    $4.64   $92.86  1 3",
+      "Wānanga            40  1,700   65.9%     7.01    $4.64  $185.73  1 3",
+      "Tangihanga         20  1,100   40.4%     2.72    $3.00   $60.09  2          falls short",
+      "Wānanga            40  1,100   61.2%     5.42    $3.00  $120.18  1          falls short",
+    ]
+
+    expect left_off_lines(printed)
+      == [`To stay within the limits, Wānanga has to leave "left back", "right back" off.`]
   })
 }

@@ -1,8 +1,10 @@
 // End-to-end tests of which layouts are recommended, and of the committee's own.
 import server/scenarios { run_command }
-import ./house { Position }
-import ./main { expect_layouts, run_on, with_tool }
-import ./samples { house_with, overhead, small_file_proposing, small_file_with, wall_warning }
+import ./house { Heater, House, Position, Proposal }
+import ./main { expect_layouts, run_on, summary_lines, table_lines, with_tool }
+import ./samples {
+  house_with, nights_house, overhead, small_file_proposing, small_file_with, wall_warning,
+}
 
 test "a lower limit or supply changes what's recommended" with scenarios {
   input = each(small_file_with(`"limit": 40`, `"limit": 31`), small_file_with("2400", "1799"))
@@ -58,6 +60,37 @@ test "strips may be exactly 5 cm from each other, and from a wall" with scenario
       "Layout 2    900   52.2%     9.96  20.91    $2.59  $155.52  safe, and cheaper",
     ])
     expect run_on("compare", given).stdout.contains("everywhere.\n{wall_warning("front")}\n")
+  })
+}
+
+test "of two brands of one lamp, a mount gets the first in heaters that it allows" with scenarios {
+  var given = House { ..nights_house(), nights: [] }
+  given.heaters.push(Heater { ..given.heaters[0], name: "other lamp" })
+  given.mounts.truncate(4)
+  for edit mount in given.mounts[..3] { mount.heaters = ["other lamp", "lamp"] }
+  given.mounts[3].heaters = ["other lamp"]
+  given.layouts = [
+    Proposal { name: "Layout 1", heaters: Map.of_pairs([("left back", "other lamp")]) },
+  ]
+
+  with_tool(() => {
+    printed = run_on("compare --layouts 2", given).stdout
+    expect summary_lines(printed) == [
+      "Layout 2  2,400   93.4%    31.66  38.57    $6.56  $393.30  recommended",
+      "Layout 3  1,800   72.5%     9.02  29.05    $4.92  $294.98  safe, and cheaper",
+      "Layout 1    600   24.3%     1.58   9.72    $1.64   $98.33  your own, and safe",
+    ]
+
+    expect table_lines(printed, "Mounting place") == [
+      "1  left front      lamp          600",
+      "2  left back       lamp          600",
+      "3  right front     lamp          600",
+      "4  right back      other lamp    600",
+      "1  left front      lamp      600",
+      "2  left back       lamp      600",
+      "3  right front     lamp      600",
+      "2  left back       other lamp    600",
+    ]
   })
 }
 

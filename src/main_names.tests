@@ -55,6 +55,15 @@ test "two nights can't have the same name, however its macron is stored" with sc
   with_tool(() => expect_refusal(given, `two nights are named "Wānanga"`))
 }
 
+test "a layout can't name one mount twice, however its macron is stored" with scenarios {
+  input = macron_file().replace(`"left back": "strip"`, "\"tu\u{304}puna\": \"strip\"")
+  with_tool(() => {
+    result = run_command("compare -", input: input)
+    expect result.exit_code == 2 and result.stdout.is_empty()
+    expect result.stderr.contains("layouts[0].heaters")
+  })
+}
+
 test "how the accents are stored changes no report, and no refusal" {
   set_time_limit(120s)
   (before, after, expected) = each(

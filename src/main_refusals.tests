@@ -34,6 +34,12 @@ test "so is one whose end is 4 cm from a wall" with scenarios {
   with_tool(() => expect_refusal(given, message))
 }
 
+test "a surface that's wholly above the roof is refused" with scenarios {
+  var given = nights_house()
+  given.protected.push(Surface { name: "Heke", on: :left_wall, up: (2.0, 3.0), limit: 20 })
+  with_tool(() => expect_refusal(given, `protected surface "Heke" is wholly above the roof`))
+}
+
 test "both commands refuse a night in an unknown area, and nights that don't add up"
     with scenarios {
   var porch = nights_house(), too_few = nights_house()

@@ -1,7 +1,9 @@
 // End-to-end tests of the peaks and means of protected surfaces, and of check.
 import server/scenarios { run_command }
-import ./main { passing_check, run_on, with_tool }
-import ./samples { block, eave_house, small_file_with }
+import ./house { House, Position, Proposal }
+import ./main { passing_check, run_on, summary_lines, table_lines, with_tool }
+import ./samples { block, eave_house, nights_house, small_file_with }
+import ./surface { Surface }
 
 const drawn_file: [u8] = embed "../test/drawn.json"
 
@@ -30,6 +32,59 @@ test "a beam that's just above the heaters doesn't rule them out" with scenarios
     expect result.stdout.contains(
       "Layout 1  2,100  100.0%    31.05  44.87    $6.05  $362.88  recommended"
     )
+  })
+}
+
+test "protecting the floor limits the heat that guests get" with scenarios {
+  set_time_limit(120s)
+  var given = House { ..nights_house(), nights: [] }
+  given.mounts[0].at.up = 1.2
+  given.protected.push(Surface {
+    name: "Beds",
+    on: :floor,
+    across: (0.0, 2.0),
+    along: (1.0, 6.0),
+    limit: 100,
+  })
+
+  heaters: Map<Text, Text> = Map.of_pairs([("left front", "lamp"), ("right back", "lamp")])
+  given.layouts = [Proposal { name: "Low lamp", heaters }]
+  with_tool(() => {
+    printed = run_on("compare --layouts 1", given).stdout
+    expect summary_lines(printed) == [
+      "Layout 1  3,900   96.7%    23.14  61.85   $10.65  $639.11  recommended",
+      "Low lamp  1,200   50.8%     4.96  24.30    $3.28  $196.65  your own, and OVER A LIMIT",
+    ]
+
+    expect table_lines(printed, "Protected surface") == [
+      "Tukutuku           50.07  55.00   60.00       92%",
+      "Beds               57.40  98.73  100.00       99%",
+      "Tukutuku           29.56   37.40   60.00       63%",
+      "Beds               31.81  110.47  100.00      111%  OVER",
+    ]
+  })
+}
+
+test "both gables, and a post that reaches the roof, are held to their limits" with scenarios {
+  set_time_limit(120s)
+  var given = House { ..nights_house(), nights: [] }
+  given.mounts = [given.mounts[0], given.mounts[3], given.mounts[4]]
+  given.mounts[2].aim = Position { across: 2.4, along: 7.0, up: 0.5 }
+  given.protected = [
+    Surface { name: "Front gable", on: :front_wall, up: (2.5, 3.8), limit: 20 },
+    Surface { name: "Poutuarongo", on: :back_wall, across: (2.2, 2.8), limit: 30 },
+    Surface { name: "Poutokomanawa", on: :block, across: (2.3, 2.7), along: (1.0, 1.3), limit: 60 },
+  ]
+
+  with_tool(() => {
+    printed = run_on("compare --layouts 1", given).stdout
+    expect summary_lines(printed)
+      == ["Layout 1  2,300   75.7%     9.97  31.98    $6.28  $376.91  recommended"]
+    expect table_lines(printed, "Protected surface") == [
+      "Front gable         3.35   4.13  20.00       21%",
+      "Poutuarongo        19.42  26.71  30.00       90%",
+      "Poutokomanawa       9.32  44.95  60.00       75%",
+    ]
   })
 }
 
@@ -68,5 +123,13 @@ test "check passes a post that ends just under a roof that's almost flat" {
   var given = eave_house(1.1, 3.0, 0.5)
   given.room.ridge_height = 2.000001
   given.protected = [block("Post", (0.0, 0.2), (3.0, 3.2), (0.0, 2.0))]
-  expect passing_check(given).ends_with("%.\nThey all match.\n")
+
+  // The count includes the probes on the post's face that's flush with the wall.
+  expect passing_check(given).lines() == [
+    "Compared 3,264 exchange totals with the plain calculation's.",
+    "The tolerance is 0.10%, plus 0.001 W/m² for each radiant kilowatt.",
+    "The largest difference is 1.57% of its tolerance.",
+    "The room absorbs what each heater radiates to within 0.08%.",
+    "They all match.",
+  ]
 }
