@@ -3,29 +3,17 @@ import ./generators { any_guests, any_layout, any_safe_part, any_study }
 import ./samples { small_house }
 import ./slow_models { best_night_score, night_score }
 
-test "finds what trying every choice finds, whether or not the layout is safe" (seed: u32) {
+test "the cheapest choice is what trying every one finds, in any layout and around any kept heaters" (
+  seed: u32,
+) {
   var rng = random.new(seed)
+  is_keeping = each(false, true)
   for scale in [2, 5, 30_000] {
     mount_count = rng.below(9)
     var study = any_study(edit rng, mount_count, scale)
     layout = any_layout(edit rng, edit study)
     guests = any_guests(edit rng, study, scale)
-    (outcome, best) =
-      (propose(study, layout, guests, 1_000_000), best_night_score(study, layout, guests))
-    expect outcome.is_complete
-    expect outcome.layouts.map(on => night_score(study, layout, guests, on))
-      == if best.is_warm_enough { [best] } else { [] }
-  }
-}
-
-test "so it does among the choices that keep some heaters on" (seed: u32) {
-  var rng = random.new(seed)
-  for scale in [2, 5, 30_000] {
-    mount_count = rng.below(9)
-    var study = any_study(edit rng, mount_count, scale)
-    layout = any_layout(edit rng, edit study)
-    guests = any_guests(edit rng, study, scale)
-    kept = any_safe_part(edit rng, study, layout)
+    kept: Layout = if is_keeping { any_safe_part(edit rng, study, layout) } else { [] }
     (outcome, best) = (
       propose(study, layout, guests, 1_000_000, kept),
       best_night_score(study, layout, guests, kept),

@@ -1,51 +1,62 @@
 import random
 import ./generators { any_element, any_room, any_surface, between }
 import ./samples {
-  nights_file_with, nights_house, patch_warning, small_file, small_file_proposing, small_file_with,
+  block, changed, nights_file, nights_house, patch_warning, small_file, small_file_proposing,
   small_house, wall_warning,
 }
 import ./slow_models { ends }
 
-fn mistake(before: Str, after: Str) -> Text {
-  _ = parse(small_file_with(before, after)) catch e { return e.message }
+// Returns why a file is refused, once one change has been made to it.
+fn mistake(file: Str, before: Str, after: Str) -> Text {
+  _ = parse(changed(file, before, after)) catch e { return e.message }
   "accepted"
 }
 
 test "a value that's out of range, misspelled or missing is refused" {
-  expect mistake(`"width": 4`, `"width": 4000`) == `line 4: "room.width": must be 1 to 100 metres`
-  expect mistake(`"watts": 600`, `"watts": 600.5`).contains("heaters[0].watts")
-  expect mistake(`"watts": 600`, `"watts": -600`).contains("heaters[0].watts")
-  expect mistake(`"ridge_height": 3.5`, `"ridge_height": 1.5`).contains("ridge below its walls")
-  expect mistake(`"roof": 0.3`, `"roof": 1`).contains("must be 0 to 0.95")
-  expect mistake(`"roof": 0.3`, `"roof": "NaN"`).contains("room.reflectance.roof")
-  expect mistake(`[3.8, 4.2]`, `[4.2, 3.8]`).contains("must be [from, to]")
-  expect mistake("Whare iti", `\u001b[2J`).contains("control characters")
-  expect mistake(`"patch_size"`, `"patch_sise"`).contains("patch_sise")
-  expect mistake(`, "limit": 40`, "").contains("protected[0].limit")
-  expect mistake(`, "heaters": ["lamp"]`, "").contains("mounts[2].heaters")
+  small = small_file()
+  expect mistake(small, `"width": 4`, `"width": 4000`)
+    == `line 4: "room.width": must be 1 to 100 metres`
+  expect mistake(small, `"watts": 600`, `"watts": 600.5`).contains("heaters[0].watts")
+  expect mistake(small, `"watts": 600`, `"watts": -600`).contains("heaters[0].watts")
+  expect mistake(small, `"ridge_height": 3.5`, `"ridge_height": 1.5`)
+    .contains("ridge below its walls")
+  expect mistake(small, `"roof": 0.3`, `"roof": 1`).contains("must be 0 to 0.95")
+  expect mistake(small, `"roof": 0.3`, `"roof": "NaN"`).contains("room.reflectance.roof")
+  expect mistake(small, `[3.8, 4.2]`, `[4.2, 3.8]`).contains("must be [from, to]")
+  expect mistake(small, "Whare iti", `\u001b[2J`).contains("control characters")
+  expect mistake(small, `"patch_size"`, `"patch_sise"`).contains("patch_sise")
+  expect mistake(small, `, "limit": 40`, "").contains("protected[0].limit")
+  expect mistake(small, `, "heaters": ["lamp"]`, "").contains("mounts[2].heaters")
 }
 
 test "parts that don't fit together are refused" {
-  expect mistake(`"name": "back"`, `"name": "front"`) == `two mounts are named "front"`
-  expect mistake(`"name": "strip"`, `"name": "lamp"`) == `two heaters are named "lamp"`
-  expect mistake(`["lamp"]`, `["fan"]`)
+  small = small_file()
+  expect mistake(small, `"name": "back"`, `"name": "front"`) == `two mounts are named "front"`
+  expect mistake(small, `"name": "strip"`, `"name": "lamp"`) == `two heaters are named "lamp"`
+  expect mistake(small, `["lamp"]`, `["fan"]`)
     == `mount "side" allows "fan", which isn't one of the heaters`
-  expect mistake(`[3.8, 4.2]`, `[3.8, 7]`)
+  expect mistake(small, `[3.8, 4.2]`, `[3.8, 7]`)
     == `protected surface "Tukutuku" reaches outside the room`
-  expect mistake(`[1, 5]`, `[1, 7]`) == "sleeping area 1 reaches outside the room"
-  expect mistake(`[1, 5]`, `[1, 1.2]`) == "sleeping area 1 needs a smaller patch_size"
-  expect mistake(`"patch_size": 1`, `"patch_size": 0.05`)
+  expect mistake(small, `[1, 5]`, `[1, 7]`) == "sleeping area 1 reaches outside the room"
+  expect mistake(small, `[1, 5]`, `[1, 1.2]`) == "sleeping area 1 needs a smaller patch_size"
+  expect mistake(small, `"patch_size": 1`, `"patch_size": 0.05`)
     == "patch_size gives 45,200 patches, but the most is 32,000"
 }
 
 test "a heater has to hang clear of everything" {
+  small = small_file()
   side = `"across": 3, "along": 3, "up": 2.2`
-  expect mistake(side, `"across": 3, "along": 3, "up": 3`) == `mount "side" is outside the room`
-  expect mistake(side, `"across": 3.95, "along": 3, "up": 1`) == "accepted"
-  expect mistake(side, `"across": 3.96, "along": 3, "up": 1`).contains("within 5 cm of the roof")
-  expect mistake(side, `"across": 2, "along": 5.5, "up": 0.3`).contains(`within 5 cm of "Pou"`)
-  expect mistake(`"across": 1, "along": 3, "up": 0`, side) == `mount "side" is aimed at itself`
-  expect mistake(`"length": 0.3`, `"length": 5`).starts_with(`mount "front" puts "strip" within`)
+  expect mistake(small, side, `"across": 3, "along": 3, "up": 3`)
+    == `mount "side" is outside the room`
+  expect mistake(small, side, `"across": 3.95, "along": 3, "up": 1`) == "accepted"
+  expect mistake(small, side, `"across": 3.96, "along": 3, "up": 1`)
+    .contains("within 5 cm of the roof")
+  expect mistake(small, side, `"across": 2, "along": 5.5, "up": 0.3`)
+    .contains(`within 5 cm of "Pou"`)
+  expect mistake(small, `"across": 1, "along": 3, "up": 0`, side)
+    == `mount "side" is aimed at itself`
+  expect mistake(small, `"length": 0.3`, `"length": 5`)
+    .starts_with(`mount "front" puts "strip" within`)
 }
 
 // Returns how far a point is from the room's faces or a block, whichever is nearer.
@@ -181,47 +192,46 @@ test "sleeping areas that overlap count each patch once" {
   expect small.sleeping_patches() == [4, 5, 6, 8, 9, 12, 13, 16, 17]
 }
 
-fn night_mistake(before: Str, after: Str) -> Text {
-  _ = parse(nights_file_with(before, after)) catch e { return e.message }
-  "accepted"
-}
-
 test "a night's count, target and share have their ranges" {
+  nights = nights_file()
   for count in ["-1", "367", "7.5"] {
-    expect night_mistake(`"count": 7`, `"count": ` + count).contains("nights[0].count")
+    expect mistake(nights, `"count": 7`, `"count": ` + count).contains("nights[0].count")
   }
 
   for target in ["0", "600.01"] {
-    expect night_mistake("22", target).contains("nights[2].target")
+    expect mistake(nights, "22", target).contains("nights[2].target")
   }
 
   for share in ["0", "101", "80.5"] {
-    expect night_mistake("80", share).contains("nights[3].keep_percent")
+    expect mistake(nights, "80", share).contains("nights[3].keep_percent")
   }
 
   for (before, after) in [("22", "0.01"), ("22", "600"), ("80", "1"), ("80", "100")] {
-    expect night_mistake(before, after) == "accepted"
+    expect mistake(nights, before, after) == "accepted"
   }
 
-  expect night_mistake("keep_percent", "keep").contains("keep")
+  expect mistake(nights, "keep_percent", "keep").contains("keep")
 }
 
 test "nights that don't fit the house are refused" {
-  expect night_mistake(`["back corner"]`, "[]") == `night "Whānau" has no areas`
-  expect night_mistake(`["right", "left"]`, `["right", "left", "right"]`)
+  nights = nights_file()
+  expect mistake(nights, `["back corner"]`, "[]") == `night "Whānau" has no areas`
+  expect mistake(nights, `["right", "left"]`, `["right", "left", "right"]`)
     == `night "Mild hui" uses "right" twice`
-  expect night_mistake(`"name": "right", `, "")
+  expect mistake(nights, `"name": "right", `, "")
     == `night "Tangihanga" uses "right", which isn't one of the sleeping areas`
-  expect night_mistake("Whānau", "Wānanga") == `two nights are named "Wānanga"`
-  expect night_mistake(`"name": "right"`, `"name": "left"`) == `two sleeping areas are named "left"`
-  expect night_mistake(`"count": 7`, `"count": 366`)
+  expect mistake(nights, "Whānau", "Wānanga") == `two nights are named "Wānanga"`
+  expect mistake(nights, `"name": "right"`, `"name": "left"`)
+    == `two sleeping areas are named "left"`
+  expect mistake(nights, `"count": 7`, `"count": 366`)
     == "the nights add up to 419, but nights_per_year is 60"
 }
 
 test "areas need no names, and an empty list of nights needn't add up" {
+  small = small_file()
   area = `{"across": [0, 2], "along": [1, 5]}`
-  expect mistake(area, "{area}, {area}") == "accepted"
-  expect mistake(`"protected"`, `"nights": [], "protected"`) == "accepted"
+  expect mistake(small, area, "{area}, {area}") == "accepted"
+  expect mistake(small, `"protected"`, `"nights": [], "protected"`) == "accepted"
 }
 
 test "a night's guests are on its own areas' patches, once each, with its own promise or the usual" {
@@ -238,7 +248,7 @@ test "a night keeps on the mounts that it names, in any order" {
   (names, mounts) =
     each(("", ""), (`"middle", "left back"`, "1 4"), (`"left back", "middle"`, "1 4"))
 
-  given = parse(nights_file_with(`"count": 7`, `"count": 7, "always_on": [` + names + "]"))
+  given = parse(changed(nights_file(), `"count": 7`, `"count": 7, "always_on": [` + names + "]"))
   expect given.guests(given.nights[0]).always_on.map(m => "{m}").join(" ") == mounts
   expect given.guests(given.nights[1]).always_on.is_empty()
 }

@@ -24,6 +24,12 @@ pub fn wall_warning(mount: Str) -> Text {
   "Mount \"{mount}\" is too near a wall to trust the peaks. Try a smaller patch_size.\n"
 }
 
+pub fn changed(file: Str, before: Str, after: Str) -> Text {
+  require file.count(before) == 1
+
+  file.replace(before, after)
+}
+
 const small_bytes: [u8] = embed "../test/small.json"
 
 pub fn small_file() -> Text { small_bytes.utf8_lossy() }
@@ -33,11 +39,7 @@ pub fn small_house() -> House {
 }
 
 // Returns the small house's file with one change.
-pub fn small_file_with(before: Str, after: Str) -> Text {
-  require small_file().count(before) == 1
-
-  small_file().replace(before, after)
-}
+pub fn small_file_with(before: Str, after: Str) -> Text { changed(small_file(), before, after) }
 
 // Returns the small house's file with one layout of the committee's own.
 pub fn small_file_proposing(heaters: Str) -> Text {
@@ -49,16 +51,11 @@ pub fn small_file_proposing(heaters: Str) -> Text {
 
 const nights_bytes: [u8] = embed "../examples/nights.json"
 
+pub fn nights_file() -> Text { nights_bytes.utf8_lossy() }
+
 // Returns a house with five mounts, and four kinds of night.
 pub fn nights_house() -> House {
   house.parse(nights_bytes) catch e { panic("{e.message}") }
-}
-
-// Returns that house's file with one change.
-pub fn nights_file_with(before: Str, after: Str) -> Text {
-  require nights_bytes.utf8_lossy().count(before) == 1
-
-  nights_bytes.utf8_lossy().replace(before, after)
 }
 
 // Returns the small house with other mounts, two lengths of strip, and a need for more heat.

@@ -30,39 +30,30 @@ fn expect_best_of_all(study: Study) {
   expect stepwise.propose(study, [], 1_000_000).layouts.map(layout => score(study, layout)) == best
 }
 
-test "finds what trying every layout finds" (seed: u32) {
-  var rng = random.new(seed)
-  for scale in [2, 5, 30_000] {
-    mount_count = rng.below(7)
-    expect_best_of_all(any_study(edit rng, mount_count, scale))
+type Kind = usual | crowded | keeping | nothing_protected
+
+fn any_study_of(edit rng: random.Rng, kind: Kind, scale: Int) -> Study {
+  mount_count = if kind is :crowded {
+    6
+  } else {
+    rng.below(if kind is :keeping { 9 } else { 7 })
   }
+
+  if kind is :keeping { return any_study_keeping(edit rng, mount_count, scale) }
+
+  var study = any_study(edit rng, mount_count, scale)
+  if kind is :crowded { crowd(edit rng, edit study.house.mounts) }
+  if kind is :nothing_protected { unprotected(study) } else { study }
 }
 
-test "and does so in a real house" { expect_best_of_all(Study(small_house())) }
-
-test "and where many of the heaters clash" (seed: u32) {
+test "in every kind of study, the searches find what trying every layout finds" (seed: u32) {
   var rng = random.new(seed)
-  for scale in [2, 5, 30_000] {
-    var study = any_study(edit rng, 6, scale)
-    crowd(edit rng, edit study.house.mounts)
-    expect_best_of_all(study)
-  }
+  kind = each(Kind.all)
+  for scale in [2, 5, 30_000] { expect_best_of_all(any_study_of(edit rng, kind, scale)) }
 }
 
-test "and where some heaters have to be kept" (seed: u32) {
-  var rng = random.new(seed)
-  for scale in [2, 5, 30_000] {
-    mount_count = rng.below(9)
-    expect_best_of_all(any_study_keeping(edit rng, mount_count, scale))
-  }
-}
-
-test "and where nothing is protected" (seed: u32) {
-  var rng = random.new(seed)
-  for scale in [2, 5, 30_000] {
-    mount_count = rng.below(7)
-    expect_best_of_all(unprotected(any_study(edit rng, mount_count, scale)))
-  }
+test "in a real house, the searches find what trying every layout finds" {
+  expect_best_of_all(Study(small_house()))
 }
 
 test "the two searches agree on houses with too many layouts to try" (seed: u32) {

@@ -201,6 +201,11 @@ test "it covers the very end of a long, thin border, in a corner of the room" {
   expect 100.0 * 80_000.0 * heat <= F64(rules.peak(Study(small).exposures[0], [0]).heat)
 }
 
+fn expect_probes_within_tolerance(given: House, surfaces: [Surface]) {
+  scene = Model(given).probing(surfaces)
+  expect Audit(scene.patches(), exchange.solve(scene), plain.solve(scene)).outside == 0
+}
+
 test "the probes at a surface's very edges are within the tolerance too" {
   set_time_limit(120s)
   on = each(Site.all)
@@ -211,8 +216,7 @@ test "the probes at a surface's very edges are within the tolerance too" {
 
   if on.has_along { surface.along = (5.5, 6.0) }
   small.mounts.truncate(1)
-  scene = Model(small).probing([surface])
-  expect Audit(scene.patches(), exchange.solve(scene), plain.solve(scene)).outside == 0
+  expect_probes_within_tolerance(small, [surface])
 }
 
 test "so are those at the tips of a beam that a low-pitched roof cuts off" {
@@ -229,8 +233,7 @@ test "so are those at the tips of a beam that a low-pitched roof cuts off" {
   at = Position { across: 3.58, along: 3.74, up: 13.62 }
   small.mounts = [Mount { name: "m", at, aim: Position { ..at, along: 0.13 }, heaters: ["lamp"] }]
   beam = Surface { name: "Beam", on: :block, along: (0.0, 0.11), up: (16.876, 17.016), limit: 1 }
-  scene = Model(small).probing([beam])
-  expect Audit(scene.patches(), exchange.solve(scene), plain.solve(scene)).outside == 0
+  expect_probes_within_tolerance(small, [beam])
 }
 
 // The top of a block may end at the eaves, be cut by the roof, or stop a hair short of either.
@@ -247,8 +250,7 @@ test "so are those on and under a roof, however slight its slope" {
     var surface = Surface { name: "Under the roof", on, across, along: (1.9, 2.1), limit: 1 }
     top = 2.0 + rise * [0.0, 0.5, 1.0, rng.float()][rng.below(4)] - [0.0, 1e-13][rng.below(2)]
     if on is :block { surface.up = (1.9, top) }
-    scene = Model(small).probing([surface])
-    expect Audit(scene.patches(), exchange.solve(scene), plain.solve(scene)).outside == 0
+    expect_probes_within_tolerance(small, [surface])
   }
 }
 
@@ -265,8 +267,7 @@ test "so are those on a strip of roof that ends a few micrometres past the ridge
     Surface { name: "Tāhuhu", on: :roof, across, along: (60.0, 60.2), limit: 1 }
   })
 
-  scene = Model(small).probing(strips)
-  expect Audit(scene.patches(), exchange.solve(scene), plain.solve(scene)).outside == 0
+  expect_probes_within_tolerance(small, strips)
 }
 
 // That's just where a gap stops counting as flush, so both calculations have to round it alike.
@@ -279,6 +280,5 @@ test "and those on a block that's exactly a nanometre from the floor or a wall" 
   across: Span = (1e-9, between(edit rng, 0.5, 3.0))
   along: Span = (1e-9, between(edit rng, 0.5, 3.0))
   chest = Surface { name: "Chest", on: :block, across, along, up: (1e-9, 0.3), limit: 1 }
-  scene = Model(small).probing([chest])
-  expect Audit(scene.patches(), exchange.solve(scene), plain.solve(scene)).outside == 0
+  expect_probes_within_tolerance(small, [chest])
 }

@@ -3,40 +3,6 @@ import ./generators { any_guests, any_layout, any_study }
 import ./samples { small_house }
 import ./slow_models { best_night_score, night_score, score }
 
-test "chooses what trying every choice does, and says if that falls short" (seed: u32) {
-  var rng = random.new(seed)
-  for scale in [2, 5, 30_000] {
-    mount_count = rng.below(9)
-    var study = any_study(edit rng, mount_count, scale)
-    layout = any_layout(edit rng, edit study)
-    guests = any_guests(edit rng, study, scale)
-    (choice, best) =
-      (choose(study, layout, guests, 1_000_000), best_night_score(study, layout, guests))
-    expect choice.is_complete and choice.falls_short == not best.is_warm_enough
-    expect night_score(study, layout, guests, choice.on) == best
-  }
-}
-
-test "a search that runs out of trials says so, and still keeps its promises" (
-  seed: u32,
-  trials: u8,
-) {
-  var rng = random.new(seed)
-  var study = any_study(edit rng, 6, 100)
-  if each(false, true) {
-    for edit surface in study.house.protected { surface.limit = 1000 }
-  }
-
-  layout = any_layout(edit rng, edit study)
-  guests = any_guests(edit rng, study, 100)
-  choice = choose(study, layout, guests, trials)
-  found = night_score(study, layout, guests, choice.on)
-  expect found.strain <= 1.0 and choice.on.all(f => layout.has(f))
-  expect choice.falls_short == not found.is_warm_enough
-  if score(study, layout).2 <= 1.0 { expect found.is_warm_enough }
-  if choice.is_complete { expect found == best_night_score(study, layout, guests) }
-}
-
 // Returns guests who ask for about a third of the mounts, some of which may be empty.
 fn any_guests_asking(edit rng: random.Rng, study: Study, scale: Int) -> Guests {
   var guests = any_guests(edit rng, study, scale)
@@ -58,19 +24,41 @@ fn due_on(study: Study, layout: [Size], guests: Guests) -> Layout {
   due
 }
 
-test "with heaters to keep on, it chooses what trying every choice that has them does" (seed: u32) {
+test "a night gets what trying every choice does, with or without heaters to keep on" (seed: u32) {
   var rng = random.new(seed)
+  is_asking = each(false, true)
   for scale in [2, 5, 30_000] {
     mount_count = rng.below(9)
     var study = any_study(edit rng, mount_count, scale)
     layout = any_layout(edit rng, edit study)
-    guests = any_guests_asking(edit rng, study, scale)
+    var guests = any_guests_asking(edit rng, study, scale)
+    if not is_asking { guests.always_on.clear() }
     (choice, due) = (choose(study, layout, guests, 1_000_000), due_on(study, layout, guests))
     best = best_night_score(study, layout, guests, due)
     expect choice.is_complete and choice.falls_short == not best.is_warm_enough
     expect night_score(study, layout, guests, choice.on) == best
     expect due.all(f => choice.on.has(f))
   }
+}
+
+test "a search that runs out of trials says so, and still keeps its promises" (
+  seed: u32,
+  trials: u8,
+) {
+  var rng = random.new(seed)
+  var study = any_study(edit rng, 6, 100)
+  if each(false, true) {
+    for edit surface in study.house.protected { surface.limit = 1000 }
+  }
+
+  layout = any_layout(edit rng, edit study)
+  guests = any_guests(edit rng, study, 100)
+  choice = choose(study, layout, guests, trials)
+  found = night_score(study, layout, guests, choice.on)
+  expect found.strain <= 1.0 and choice.on.all(f => layout.has(f))
+  expect choice.falls_short == not found.is_warm_enough
+  if score(study, layout).2 <= 1.0 { expect found.is_warm_enough }
+  if choice.is_complete { expect found == best_night_score(study, layout, guests) }
 }
 
 test "no heater that's asked for is off unless it's too hot, and no other is on for nothing" (
