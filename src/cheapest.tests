@@ -3,7 +3,7 @@ import ./generators { any_guests, any_layout, any_safe_part, any_study }
 import ./samples { small_house }
 import ./slow_models { best_night_score, night_score }
 
-test "the cheapest choice is what trying every one finds, in any layout and around any kept heaters" (
+test "the cheapest choice is what trying every one finds, with or without kept heaters" (
   seed: u32,
 ) {
   var rng = random.new(seed)

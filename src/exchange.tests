@@ -39,12 +39,12 @@ test "the totals match the plain calculation's" (seed: u32) {
   expect_plain_totals(any_scene(edit rng, room, side, 2))
 }
 
-test "they match however the sources fill the lanes" {
+test "the totals match however the sources fill the lanes" {
   var rng = random.new(1)
   expect_plain_totals(any_scene(edit rng, hall, 3.0, each(0, 1, 15, 16, 17, 33)))
 }
 
-test "they match in the darkest room, and in the brightest" {
+test "the totals match in the darkest room, and in the brightest" {
   var rng = random.new(2)
   all = each(0.0, 0.95)
   room = Room { ..hall, reflectance: Reflectances { floor: all, walls: all, roof: all } }
@@ -58,14 +58,14 @@ fn probing(room: Room, patch_size: F64, probe: Element) -> Scene {
 }
 
 // The patch that fills the probe's view rises only 0.08 mm above the plane of the beam's side.
-test "they match on the side of a beam, just below where a very steep roof cuts it" {
+test "the totals match on the side of a beam, just below where a very steep roof cuts it" {
   room = Room { ..hall, width: 1.0, length: 1.0, wall_height: 1.0, ridge_height: 61.0 }
   probe = Element { at: Vec(0.25008, 0.5, 31.005), normal: Vec(-1.0, 0.0, 0.0) }
   expect_plain_totals(probing(room, 31.0, probe))
 }
 
 // This is nearer to the corner of one of the gable's patches than a 32-bit float can tell.
-test "they match on a tall roof, a micrometre from where two patches meet it" {
+test "the totals match on a tall roof, a micrometre from where two patches meet it" {
   room = Room { ..hall, width: 93.2, length: 5.2, wall_height: 8.2, ridge_height: 64.5 }
   normal = Vec(56.3, 0.0, -46.6).unit()
   probe = Element {
@@ -82,13 +82,13 @@ test "they match on a tall roof, a micrometre from where two patches meet it" {
   })
 }
 
-test "they match on the side of a post, however narrow its gap to a wall" {
+test "the totals match on the side of a post, however narrow its gap to a wall" {
   gap = each(0.0, 1e-12, 1e-8, 1e-6, 5e-5, 1e-4, 2e-4, 0.01)
   probe = Element { at: Vec(hall.width - gap, 3.3, 1.5), normal: Vec(1.0, 0.0, 0.0) }
   expect_plain_totals(probing(hall, 3.0, probe))
 }
 
-test "they match at a patch of which a lamp lights only a sliver" {
+test "the totals match at a patch of which a lamp lights only a sliver" {
   room = Room { ..hall, width: 1.0, length: 1.0, wall_height: 1.0, ridge_height: 1.0 }
   black = Room { ..room, reflectance: Reflectances { floor: 0.0, walls: 0.0, roof: 0.0 } }
   lamp = Element { at: Vec(0.05, 0.55, 0.50009), normal: Vec(0.0, 0.0, -1.0) }
@@ -131,7 +131,7 @@ test "in a black room of any shape, the patches get all that a heater radiates" 
 
 // A patch and its mirror image are added up together, and here they differ by seven orders of
 // magnitude.
-test "they match at the far end of a passage, from a lamp that's 5 cm from a corner" {
+test "the totals match at the far end of a passage, from a lamp that's 5 cm from a corner" {
   set_time_limit(120s)
   reflectance = Reflectances { floor: 0.9, walls: 0.1, roof: 0.1 }
   room = Room { width: 1.0, length: 12.0, wall_height: 1.0, ridge_height: 1.0, reflectance }
@@ -155,7 +155,7 @@ test "they match at the far end of a passage, from a lamp that's 5 cm from a cor
 
 // With so few patches, every lane's heat soon has the same shape, and the best shortcut through the
 // reflections is a large difference between lanes, which magnifies their rounding.
-test "they match in a bright passage that has only a few long patches" {
+test "the totals match in a bright passage that has only a few long patches" {
   var rng = random.new(each(0..20))
   reflectance = Reflectances { floor: 0.95, walls: 0.95, roof: 0.95 }
   room = Room { width: 1.0, length: 100.0, wall_height: 1.0, ridge_height: 1.0, reflectance }

@@ -157,7 +157,7 @@ test "the ceiling covers the foot of a panel that ends near a bright patch of fl
   expect_tight_ceiling(foot, Vec(0.5, 3.5, 0.0), Spot { u: 1.0, v: 0.0 })
 }
 
-test "it covers a face of any proportions, right into the corner where it meets a bright patch" {
+test "the ceiling covers a face of any proportions, right into its corner with a bright patch" {
   set_time_limit(120s)
   sizes = [0.001, 0.003, 0.03, 1.0]
   face = side_at(0.0, (0.0, sizes[each(0..4)]), (0.0, sizes[each(0..4)]))
@@ -165,23 +165,23 @@ test "it covers a face of any proportions, right into the corner where it meets 
   expect_tight_ceiling(face, Vec(0.5, 0.5, 0.0), Spot { u: 1.0, v: 0.0 })
 }
 
-test "it covers the middle of a face that looks at a bright patch from nearby" {
+test "the ceiling covers the middle of a face that looks at a bright patch from nearby" {
   face = side_at(hall.width - 0.001 - 0.1 * F64(each(0..25)), (3.0, 4.0), (1.0, 2.0))
   expect_tight_ceiling(face, Vec(hall.width, 3.5, 1.5), Spot { u: 0.5, v: 0.5 })
 }
 
-test "it covers the corner of a post that sees only a thin strip of a bright patch" {
+test "the ceiling covers the corner of a post that sees only a thin strip of a bright patch" {
   short = each(0.0001, 0.001, 0.004)
   face = side_at(3.0 - short, (2.3, 3.0 - short), (0.0, 0.9))
   expect_tight_ceiling(face, Vec(2.5, 3.5, 0.0), Spot { u: 1.0, v: 0.0 })
 }
 
-test "it covers the end of a beam, where the tip of a gable's bright patch shows above it" {
+test "the ceiling covers the end of a beam, where a gable's bright patch just shows above it" {
   top = Quad(Vec(1.2, 0.0, 1.917), Vec(2.2, 0.0, 1.917), Vec(2.2, 1.0, 1.917), Vec(1.2, 1.0, 1.917))
   expect_tight_ceiling(top, Vec(1.2, 0.0, 1.45), Spot { u: 0.397, v: 0.0 })
 }
 
-test "it covers heat that curves upward, on a tile that's too far from the seams to have spots" {
+test "the ceiling covers heat that curves upward, on a tile that has no spots" {
   face = side_at(0.0, (5.3, 5.7), (0.7, 1.1))
   (covering, rate) = (tiles([face], hall, 1.0, []), each(-2.0, 0.5, 2.0))
   heats = probes(covering, hall).map(probe => [F32((rate * (probe.at.y - 5.5)).exp()); lanes])

@@ -34,7 +34,7 @@ test "the gables send and receive the plain sum over every pair" (seed: u32) {
   expect_sums_over_pairs(edit rng, room, side)
 }
 
-test "they do where most patches are far apart, and where the gables are close together" {
+test "the gables give the plain sum where most patches are far apart, and where they're close" {
   var rng = random.new(1)
   expect_sums_over_pairs(edit rng, Room { ..hall, length: each(1.0, 12.0) }, each(0.35, 0.36))
 }

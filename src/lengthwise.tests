@@ -23,7 +23,7 @@ test "the waves give the plain sum over every pair" (seed: u32) {
   expect_sum_over_pairs(edit rng, room, side, pattern)
 }
 
-test "they do with more strips and rows than there are lanes" {
+test "the waves give the plain sum with more strips and rows than there are lanes" {
   var rng = random.new(1)
   expect_sum_over_pairs(edit rng, hall, each(0.35, 0.36), each(0..4))
 }

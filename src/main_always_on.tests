@@ -74,7 +74,7 @@ test "--night shows the heaters that are kept on like any others" with scenarios
   })
 }
 
-test "heaters are kept on in a layout of our own too" with scenarios {
+test "heaters are kept on in a layout of our own" with scenarios {
   var given = nights_house()
   given.nights[2] = Night { ..given.nights[2], target: 6, always_on: ["middle", "left back"] }
   given.nights[3] = Night { ..given.nights[3], target: 12, always_on: ["right front"] }

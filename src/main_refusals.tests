@@ -28,7 +28,7 @@ test "a strip whose end touches a beam is refused" with scenarios {
   with_tool(() => expect_refusal(given, `mount "front" puts "long" within 5 cm of "Beam"`))
 }
 
-test "so is one whose end is 4 cm from a wall" with scenarios {
+test "a strip whose end is 4 cm from a wall is refused" with scenarios {
   given = house_with([overhead("front", each(0.74, 5.26), ["long"])])
   message = `mount "front" puts "long" within 5 cm of the roof, a wall or the floor`
   with_tool(() => expect_refusal(given, message))

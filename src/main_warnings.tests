@@ -55,7 +55,8 @@ test "compare warns of a lamp near a wall, even if that's ruled out" with scenar
   })
 }
 
-test "it names just the first mount that's near a wall, though no layout uses it" with scenarios {
+test "compare names just the first mount that's near a wall, though no layout uses it"
+    with scenarios {
   var given = House {
     ..eave_house(0.15, 3.0, 1.0),
     supply_watts: 1000,
@@ -74,7 +75,7 @@ test "it names just the first mount that's near a wall, though no layout uses it
   })
 }
 
-test "check warns of a lamp near a wall too, and still passes" {
+test "check warns of a lamp near a wall, and still passes" {
   expect passing_check(eave_house(0.4, 3.0, 0.5))
     .ends_with("within 0.03%.\n{wall_warning("eave")}They all match.\n")
 }

@@ -7,7 +7,7 @@ import ./samples { hall }
 
 const upward = Element { at: Vec(0.0, 0.0, 0.0), normal: Vec(0.0, 0.0, 1.0) }
 
-test "matches the published formula for a parallel rectangle with a corner overhead" {
+test "a view factor matches the published formula for a parallel rectangle with a corner overhead" {
   (a, b) = (each(0.1, 1.0, 7.0), each(0.5, 3.0))
   quad = Quad(Vec(0.0, 0.0, 1.0), Vec(0.0, b, 1.0), Vec(a, b, 1.0), Vec(a, 0.0, 1.0))
   (p, q) = (a.hypot(1.0), b.hypot(1.0))
@@ -15,7 +15,7 @@ test "matches the published formula for a parallel rectangle with a corner overh
   expect view_factor(upward, quad).is_near(expected, 1e-12)
 }
 
-test "matches it for an upright square, however far that reaches below the horizon" {
+test "a view factor matches the formula for an upright square, however far it's below the horizon" {
   low = each(0.0, -0.3, -5.0)
   quad = Quad(Vec(1.0, 0.0, low), Vec(1.0, 0.0, 1.0), Vec(1.0, 1.0, 1.0), Vec(1.0, 1.0, low))
   root_half = F64(0.5).sqrt()

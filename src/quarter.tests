@@ -25,7 +25,7 @@ test "the quarter's images are the room's patches" (seed: u32) {
   expect_same_patches(room, between(edit rng, 0.7, 10.0))
 }
 
-test "so they are under the steepest roof" {
+test "the quarter's images are the room's patches under the steepest roof" {
   expect_same_patches(Room { ..hall, width: 1.0, wall_height: 1.0, ridge_height: 100.0 }, 7.0)
 }
 

@@ -128,7 +128,10 @@ test "each layout that's shown saves at least a tenth on the one before" {
   expect recommend(study, 1, 1000).layouts.size == 1
 }
 
-test "a search that runs out of trials says so, unless it has the best" (seed: u32, trials: u8) {
+test "a search for layouts that runs out of trials says so, unless it has the best" (
+  seed: u32,
+  trials: u8,
+) {
   var rng = random.new(seed)
   var study = any_study(edit rng, 5, 100)
   if each(false, true) { crowd(edit rng, edit study.house.mounts) }

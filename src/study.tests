@@ -173,7 +173,7 @@ test "a peak covers every point of its surface, right to the edges, with little 
   expect_tight_peaks(edit rng, drawn, [[0], [1], [0, 1]])
 }
 
-test "so it does for each of more heaters than there are lanes" {
+test "a peak covers its surface for each of more heaters than there are lanes" {
   set_time_limit(120s)
   var rng = random.new(1)
   var drawn = any_house(edit rng, :floor, 35)
@@ -181,7 +181,7 @@ test "so it does for each of more heaters than there are lanes" {
   expect_tight_peaks(edit rng, drawn, List.filled_by(35, f => List.filled(1, Size(f))))
 }
 
-test "it covers the very end of a long, thin border, in a corner of the room" {
+test "a peak covers the very end of a long, thin border, in a corner of the room" {
   var small = small_house()
   small.room.reflectance = Reflectances { floor: 0.0, walls: 0.5, roof: 0.0 }
   small.heaters[0].watts = 100_000
@@ -206,7 +206,7 @@ fn expect_probes_within_tolerance(given: House, surfaces: [Surface]) {
   expect Audit(scene.patches(), exchange.solve(scene), plain.solve(scene)).outside == 0
 }
 
-test "the probes at a surface's very edges are within the tolerance too" {
+test "the probes at a surface's very edges are within the tolerance" {
   set_time_limit(120s)
   on = each(Site.all)
   var small = small_house(), surface = Surface { name: "In a corner", on, limit: 1 }
@@ -219,7 +219,7 @@ test "the probes at a surface's very edges are within the tolerance too" {
   expect_probes_within_tolerance(small, [surface])
 }
 
-test "so are those at the tips of a beam that a low-pitched roof cuts off" {
+test "the probes at the tips of a beam that a low-pitched roof cuts off are within the tolerance" {
   set_time_limit(120s)
   var small = small_house()
   small.room = Room {
@@ -237,7 +237,7 @@ test "so are those at the tips of a beam that a low-pitched roof cuts off" {
 }
 
 // The top of a block may end at the eaves, be cut by the roof, or stop a hair short of either.
-test "so are those on and under a roof, however slight its slope" {
+test "the probes on and under a roof are within the tolerance, however slight its slope" {
   set_time_limit(120s)
   (on, digits) = (each(Site.roof, Site.block), each(4..16))
   var rng = random.new(digits), small = small_house()
@@ -254,7 +254,7 @@ test "so are those on and under a roof, however slight its slope" {
   }
 }
 
-test "so are those on a strip of roof that ends a few micrometres past the ridge" {
+test "the probes on a strip of roof that ends micrometres past the ridge are within the tolerance" {
   set_time_limit(120s)
   var rng = random.new(each(0..12)), small = small_house()
   wall_height = between(edit rng, 20.0, 90.0)
@@ -271,7 +271,7 @@ test "so are those on a strip of roof that ends a few micrometres past the ridge
 }
 
 // That's just where a gap stops counting as flush, so both calculations have to round it alike.
-test "and those on a block that's exactly a nanometre from the floor or a wall" {
+test "the probes on a block that's a nanometre from the floor or a wall are within the tolerance" {
   set_time_limit(120s)
   var rng = random.new(each(0..12)), small = small_house()
   small.patch_size = 2.0

@@ -41,7 +41,7 @@ test "a night gets what trying every choice does, with or without heaters to kee
   }
 }
 
-test "a search that runs out of trials says so, and still keeps its promises" (
+test "a night's search that runs out of trials says so, and still keeps its promises" (
   seed: u32,
   trials: u8,
 ) {

@@ -26,7 +26,7 @@ test "the view from a patch, or from mid-air, is the plain one" (seed: u32) {
   expect_plain_view(quads, any_element(edit rng, room))
 }
 
-test "so is the view from any distance to a patch's corner, to a tenth of the tolerance" (
+test "the view from any distance to a patch's corner is within a tenth of the tolerance" (
   seed: u32,
 ) {
   var rng = random.new(seed)
@@ -42,14 +42,14 @@ test "so is the view from any distance to a patch's corner, to a tenth of the to
   }
 }
 
-test "so it is from just above a patch's edge, where the horizon cuts that" {
+test "the view from just above a patch's edge, where the horizon cuts that, is the plain one" {
   quad =
     Quad(Vec(0.0, 2.1, 0.0), Vec(2.8, 2.1, 0.0), Vec(2.8, 4.2746165, 0.0), Vec(0.0, 4.2746165, 0.0))
   from = Element { at: Vec(1.39, 4.2746159, 3.5e-6), normal: Vec(-0.162, 0.753, 0.638).unit() }
   expect F64(Viewers([from]).view_of(quad)[0]).is_near(plain.view_factor(from, quad), 1e-6)
 }
 
-test "so is the view in the largest room, even if its roof is nearly flat" {
+test "the view in the largest room is the plain one, even if its roof is nearly flat" {
   ridge_height = each(50.0, 50.0001, 50.01, 100.0)
   room = Room { ..hall, width: 100.0, length: 100.0, wall_height: 50.0, ridge_height }
   quads = room.patches(7.0).map(patch => patch.quad)

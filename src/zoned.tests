@@ -2,7 +2,9 @@ import ./generators { any_study, any_study_keeping, crowd, unprotected }
 import ./slow_models { best_scores_of_all, score }
 
 // Small zones make these few mounts take the paths that a large house does.
-test "for every number of watts, it finds what trying every layout finds" (seed: u32) {
+test "for every number of watts, the zoned search finds what trying every layout finds" (
+  seed: u32,
+) {
   var rng = random.new(seed)
   is_crowded = each(false, true)
   for scale in [2, 5, 30_000] {
@@ -21,7 +23,7 @@ test "for every number of watts, it finds what trying every layout finds" (seed:
   }
 }
 
-test "so it does with watts that have no common step, and more gauges than are watched together" (
+test "the zoned search finds the best with uneven watts, and more gauges than fill a bundle" (
   seed: u32,
 ) {
   var rng = random.new(seed)
@@ -35,7 +37,9 @@ test "so it does with watts that have no common step, and more gauges than are w
     == (best_scores_of_all(study).first() else score(study, []))
 }
 
-test "so it does around heaters that are kept, even if those alone reach the target" (seed: u32) {
+test "the zoned search finds the best around kept heaters, even if those reach the target" (
+  seed: u32,
+) {
   var rng = random.new(seed)
   for scale in [2, 5, 30_000] {
     study = any_study_keeping(edit rng, 8, scale)
@@ -56,7 +60,7 @@ fn trials_taken(study: Study) -> Int {
 }
 
 // Any three of the heaters reach the target, and no two do, so thousands of layouts tie.
-test "with nothing protected, it takes about as few trials as with limits that rule nothing out" {
+test "the zoned search takes about as few trials with nothing protected as with loose limits" {
   var rng = random.new(each(0..5))
   var study = any_study(edit rng, 24, 1000)
   for edit heater in study.house.heaters { heater.watts = 100 }
