@@ -5,13 +5,11 @@
 // watched ones are all warm enough.
 import cpu/simd512
 import ./house { Guests }
+import ./ranking { Found, Score }
 import ./rules
 import ./stepwise { gain_from }
 import ./study { Layout, Outcome, Study }
 import ./watchlist { Watchlist }
-
-// Ties in watts go to the smaller shortfall, and then to the smaller strain.
-data Found { on: Layout, watts: Int, shortfall: Int, strain: F64 }
 
 // A heater that may yet be switched on, and how much of the watched patches' need it would meet.
 data Candidate { fitting: Size, watts: Int, gain: Int = 0 }
@@ -71,7 +69,7 @@ type Search {
   layout: [Size],
   all: Patches,
   watched: Patches,
-  gauges: Watchlist = Watchlist(),
+  watchlist: Watchlist = Watchlist(),
   best: Found? = none,
   trials_left: Int,
 }
@@ -105,24 +103,17 @@ fn Search.watch_coldest(edit self, on: [Size]) -> Bool {
 
 // Keeps a choice that's warm enough, if it's safe and better than the best so far.
 fn Search.offer(edit self, on: [Size]) {
-  watts = rules.watts(@study, on)
   shortfall = @study.shortfall_on(@guests.patches, @guests.target, on)
-  var to_beat = F64.infinity()
-  if @best is some(rival) {
-    if (watts, shortfall) > (rival.watts, rival.shortfall) { return }
-    if (watts, shortfall) == (rival.watts, rival.shortfall) { to_beat = rival.strain }
-  }
-
-  strain = @gauges.strain(@study, on, to_beat) else return
-  @best = Found { on: on.sorted(), watts, shortfall, strain }
+  score = Score { watts: rules.watts(@study, on), shortfall }
+  if @watchlist.challenge(@study, on, score, @best?.score, :cost) is some(found) { @best = found }
 }
 
 // Drops the candidates that would cost too much or be too hot, and returns the position of the one
 // to try next. Returns none if they can't meet the need as cheaply as the best choice does.
 fn Search.next(self, on: [Size], need: [u16], edit candidates: List<Candidate>) -> Size? {
-  budget = (@best?.watts else @study.house.supply_watts) - rules.watts(@study, on)
+  budget = (@best?.score.watts else @study.house.supply_watts) - rules.watts(@study, on)
   candidates.retain(candidate => candidate.watts <= budget)
-  @gauges.keep_possible(on, edit candidates, candidate => candidate.fitting)
+  @watchlist.keep_possible(on, edit candidates, candidate => candidate.fitting)
   hardest = try @watched.hardest(need, candidates)
 
   for edit candidate in candidates {
@@ -172,7 +163,7 @@ pub fn propose(
   others = layout.filter(f => not kept.has(f))
   search.explore(edit on, others.map(f => Candidate { fitting: f, watts: rules.watts(study, [f]) }))
   Outcome {
-    layouts: if search.best is some(best) { [best.on] } else { [] },
+    layouts: if search.best is some(best) { [best.layout] } else { [] },
     is_complete: search.trials_left >= 0,
   }
 }

@@ -2,6 +2,7 @@
 //
 // The zoned search is far quicker, unless the supply allows only a few heaters among very many
 // mounts. The stepwise one suits those houses. If one is cut short, the other is tried too.
+import ./ranking
 import ./rules
 import ./stepwise
 import ./study { Layout, Outcome, Study }
@@ -17,8 +18,7 @@ spec fn get_cheaper(study: Study, layouts: [Layout]) -> Bool {
   }
 }
 
-// Returns the warmest layout, and then each time the warmest that saves a tenth or more. Layouts
-// that are closer in cost than that are hardly different choices.
+// Returns the warmest layout, and then each time the warmest that saves a tenth or more.
 fn shortlist(study: Study, layouts: [Layout], count: Size) -> List<Layout> {
   require layouts.all(layout => layout.all(f => f < study.fittings.size))
   claim every layout in result { layouts.has(layout) }
@@ -28,7 +28,7 @@ fn shortlist(study: Study, layouts: [Layout], count: Size) -> List<Layout> {
   for layout in layouts {
     if chosen.size == count { break }
     if chosen.last() is some(dearer) {
-      if 10 * rules.watts(study, layout) > 9 * rules.watts(study, dearer) { continue }
+      if rules.watts(study, layout) > ranking.next_budget(rules.watts(study, dearer)) { continue }
     }
 
     chosen.push(layout)

@@ -1,15 +1,12 @@
 // Finds the warmest safe layout for each running cost, by adding one heater at a time.
 //
-// A layout's shortfall is how far the sleeping patches are below the target, added up. Two facts
-// let the search skip most layouts. Adding a heater never mends a broken rule. And a heater takes
-// no more off the shortfall in a layout than it would in any part of that layout.
+// Two facts let the search skip most layouts. Adding a heater never mends a broken rule. And a
+// heater takes no more off the shortfall in a layout than it would in any part of that layout.
 import cpu/simd512
+import ./ranking { Found, Score }
 import ./rules
 import ./study { Layout, Outcome, Study }
 import ./watchlist { Watchlist }
-
-// `strain` is the largest share of its limit that any surface gets. It settles ties.
-data Found { layout: Layout, watts: Int, shortfall: Int, strain: F64 }
 
 // A heater that could be added next, and what it would take off the shortfall.
 data Choice { fitting: Size, mount: Size, watts: Int, gain: Int }
@@ -48,15 +45,11 @@ simd fn still_needed(need: [u16], warmth: [u16]) -> List<u16> {
 
 // Keeps a layout if it's safe, and none that's kept is as cheap and as good.
 fn Search.offer(edit self, layout: [Size], watts: Int, shortfall: Int) {
-  rival = @best[@best.partition_point(found => found.watts <= watts) - 1]
-  is_tie = rival.watts == watts and rival.shortfall == shortfall
-  if rival.shortfall <= shortfall and not is_tie { return }
-
-  to_beat = if is_tie { rival.strain } else { F64.infinity() }
-  strain = @watchlist.strain(@study, layout, to_beat) else return
-  @best.retain(found => found.watts < watts or found.shortfall < shortfall)
-  position = @best.partition_point(found => found.watts < watts)
-  @best.insert(position, Found { layout: layout.sorted(), watts, shortfall, strain })
+  rival = @best[@best.partition_point(kept => kept.score.watts <= watts) - 1].score
+  found =
+    @watchlist.challenge(@study, layout, Score { watts, shortfall }, rival, :warmth) else return
+  @best.retain(kept => kept.score.watts < watts or kept.score.shortfall < shortfall)
+  @best.insert(@best.partition_point(kept => kept.score.watts < watts), found)
 }
 
 // Returns the candidates that would help this layout and may be safe in it, best value first.
@@ -94,9 +87,9 @@ fn Search.has_hope(self, watts: Int, shortfall: Int, choices: [Choice]) -> Bool 
   var counted = List.filled(@study.house.mounts.size, 0), next = 0, spent = watts, gained = 0
   for i, rival in @best {
     budget = if @best.get(i + 1) is some(dearer) {
-      dearer.watts - @watt_step
-    } else if rival.shortfall == 0 {
-      rival.watts
+      dearer.score.watts - @watt_step
+    } else if rival.score.shortfall == 0 {
+      rival.score.watts
     } else {
       @study.house.supply_watts
     }
@@ -117,7 +110,7 @@ fn Search.has_hope(self, watts: Int, shortfall: Int, choices: [Choice]) -> Bool 
       next += 1
     }
 
-    if shortfall - gained - partial <= rival.shortfall { return true }
+    if shortfall - gained - partial <= rival.score.shortfall { return true }
   }
 
   false
@@ -169,7 +162,7 @@ pub fn propose(study: Study, known: [Layout], max_trials: Size) -> Outcome {
     warmth: study.floors.map(floor => study.sleeping.map(patch => u16(min(floor[patch], target)))),
     clashes: study.clashes(),
     watt_step,
-    best: [Found { layout: study.kept, watts, shortfall, strain: 0.0 }],
+    best: [Found { layout: study.kept, score: Score { watts, shortfall } }],
     trials_left: max_trials,
   }
 

@@ -1,6 +1,6 @@
 // The gauges that have ruled a layout out. A few of these rule out nearly all that the rest would,
 // so the rest are read only for a layout that's about to be kept.
-import ./rules
+import ./ranking { Found, Priority, Score, share_of_limit }
 import ./study { Study }
 
 // A gauge, with its reading for each fitting.
@@ -8,38 +8,44 @@ data Watch { limit: Int, readings: List<Int> }
 
 fn Watch.heat(self, layout: [Size]) -> Int { layout.sum(f => @readings[f]) }
 
-pub type Watchlist { watched: List<Watch> = [] }
+pub type Watchlist { gauges: List<Watch> = [] }
 
 pub fn Watchlist.new() -> Watchlist { Watchlist {} }
 
-fn share(heat: Int, limit: Int) -> F64 { F64(heat) / F64(limit) }
-
-fn is_ruled_out(heat: Int, limit: Int, to_beat: F64) -> Bool {
-  heat > limit or share(heat, limit) >= to_beat
+// Returns whether a layout that has at least this strain is over a limit, or no better than its
+// rival.
+fn loses(score: Score, strain: F64, rival: Score?, priority: Priority) -> Bool {
+  strain > 1.0 or (rival is some(other) and not Score { ..score, strain }.beats(other, priority))
 }
 
-// Returns a layout's strain, which is the largest share of its limit that any surface gets, or none
-// if it breaks a limit or has no less strain than `to_beat`.
-pub fn Watchlist.strain(edit self, study: Study, layout: [Size], to_beat: F64) -> F64? {
-  if @watched.any(watch => is_ruled_out(watch.heat(layout), watch.limit, to_beat)) { return none }
-
-  var strain = 0.0
-  for s, exposure in study.exposures {
-    limit = study.house.protected[s].limit.units
-    peak = rules.peak(exposure, layout)
-    if is_ruled_out(peak.heat, limit, to_beat) {
-      @watched.push(Watch {
-        limit,
-        readings: exposure.readings.map(gauges => gauges.at(peak.gauge)),
-      })
-
+// Returns a layout with its whole score, if it keeps every limit and beats its rival. The strain in
+// `score` needn't have been read.
+pub fn Watchlist.challenge(
+  edit self,
+  study: Study,
+  layout: [Size],
+  score: Score,
+  rival: Score?,
+  priority: Priority,
+) -> Found? {
+  if loses(score, 0.0, rival, priority) { return none }
+  for watch in @gauges {
+    if loses(score, share_of_limit(watch.heat(layout), watch.limit), rival, priority) {
       return none
     }
-
-    strain = max(strain, share(peak.heat, limit))
   }
 
-  if strain < to_beat { strain } else { none }
+  worst = ranking.most_strained(study, layout, strain => loses(score, strain, rival, priority))
+  if worst is some(hot) and loses(score, hot.share, rival, priority) {
+    @gauges.push(Watch {
+      limit: study.house.protected[hot.surface].limit.units,
+      readings: study.exposures[hot.surface].readings.map(readings => readings.at(hot.gauge)),
+    })
+
+    return none
+  }
+
+  Found { layout: layout.sorted(), score: Score { ..score, strain: worst?.share else 0.0 } }
 }
 
 // Drops each candidate whose fitting would put the layout over a limit at a watched gauge.
@@ -49,7 +55,7 @@ pub inline fn Watchlist.keep_possible<T>(
   edit candidates: List<T>,
   fitting_of: fn(T) -> Size,
 ) {
-  for watch in @watched {
+  for watch in @gauges {
     if candidates.is_empty() { break }
     headroom = watch.limit - watch.heat(layout)
     candidates.retain(candidate => watch.readings[fitting_of(candidate)] <= headroom)

@@ -1,19 +1,13 @@
 // Finds the warmest safe layout for a number of watts, by dividing and narrowing the zones'
 // arrangements.
-//
-// A layout's shortfall is how far the sleeping patches are below the target, added up. Of equally
-// warm layouts the cheaper is better, and then the one with less *strain*, which is the largest
-// share of its limit that any surface gets.
 import parallel
 import random
 import cpu/simd512
 import ./branch { Branch, Goal, Watched, full_load }
-import ./rules { Peak }
+import ./ranking { Found, HotGauge, Score }
+import ./rules
 import ./study { Layout, Outcome, Study }
 import ./zones { Zones }
-
-// `picks` has the layout's arrangement in each zone.
-data Found { layout: Layout, picks: List<Size>, watts: Int, shortfall: Int, is_own: Bool = false }
 
 // Watts are compared in at most this many steps.
 const max_watt_steps = 255
@@ -29,6 +23,9 @@ type Search {
   // The rest are for one number of watts.
   budget: Int = 0,
   best: Found,
+  // The best layout's arrangement in each zone, and whether it's one of the committee's own.
+  picks: List<Size> = [],
+  is_best_own: Bool = false,
   // Once the best layout reaches the target, cheaper ones are sought first, and then its equals.
   strain_to_match: F64? = none,
   trials_left: Int = 0,
@@ -36,13 +33,9 @@ type Search {
   changes: Int = 0,
 }
 
-fn only_kept(study: Study, zones: Zones) -> Found {
-  Found {
-    layout: study.kept,
-    picks: List.filled(zones.all.size, 0),
-    watts: rules.watts(study, study.kept),
-    shortfall: study.shortfall(study.kept),
-  }
+fn only_kept(study: Study) -> Found {
+  score = Score { watts: rules.watts(study, study.kept), shortfall: study.shortfall(study.kept) }
+  Found { layout: study.kept, score }
 }
 
 fn Search.new(study: Study, take zones: Zones) -> Search {
@@ -53,20 +46,20 @@ fn Search.new(study: Study, take zones: Zones) -> Search {
   }
 
   watt_step = max(max(common, 1), min(dearest, study.house.supply_watts).ceil_div(max_watt_steps))
-  (watched, best) = (Watched(zones), only_kept(study, zones))
+  (watched, best) = (Watched(zones), only_kept(study))
   Search { study, zones, watched, watt_step, best }
 }
 
 fn Search.goal(self) -> Goal {
   var goal = Goal {
-    watts: if @best.shortfall == 0 { @best.watts - 1 } else { @budget },
-    shortfall: @best.shortfall / @zones.unit,
+    watts: if @best.score.shortfall == 0 { @best.score.watts - 1 } else { @budget },
+    shortfall: @best.score.shortfall / @zones.unit,
     load: full_load,
     watt_step: @watt_step,
   }
 
   if @strain_to_match is some(strain) {
-    goal.watts = @best.watts
+    goal.watts = @best.score.watts
     goal.load = u16((strain * F64(full_load)).ceil().to_int() else panic("a strain is a share"))
   }
 
@@ -87,15 +80,7 @@ simd fn shortfall(zones: Zones, target: u16, patches: Size, layout: [Size]) -> I
   total
 }
 
-// A surface's hottest gauge, and the share of its limit that it reads.
-data Spot { surface: Size, gauge: Size, share: F64 }
-
-fn spot(study: Study, surface: Size, peak: Peak) -> Spot {
-  limit = study.house.protected[surface].limit.units
-  Spot { surface, gauge: peak.gauge, share: F64(peak.heat) / F64(limit) }
-}
-
-fn Search.watch(edit self, hot: Spot) {
+fn Search.watch(edit self, hot: HotGauge) {
   readings = @study.exposures[hot.surface].readings
   limit = @study.house.protected[hot.surface].limit.units
   @watched.add(@zones, (hot.surface, hot.gauge), limit, f => readings[f].at(hot.gauge))
@@ -108,9 +93,9 @@ fn Search.keeps_limits(edit self, layout: [Size]) -> Bool {
     rules.peak_above(study.exposures[s], layout, study.house.protected[s].limit.units)
   })
 
-  var too_hot = List<Spot>()
+  var too_hot = List<HotGauge>()
   for s, peak in peaks {
-    if peak is some(hottest) { too_hot.push(spot(study, s, hottest)) }
+    if peak is some(hottest) { too_hot.push(HotGauge(study, s, hottest)) }
   }
 
   too_hot.sort_by(hot => -hot.share)
@@ -118,14 +103,11 @@ fn Search.keeps_limits(edit self, layout: [Size]) -> Bool {
   too_hot.is_empty()
 }
 
+// Returns a layout's strain, and watches the gauge that has it.
 fn Search.strain(edit self, layout: [Size]) -> F64 {
-  spots = List.filled_by(@study.exposures.size, s => {
-    spot(@study, s, rules.peak(@study.exposures[s], layout))
-  })
-
-  hottest = spots.max_by(hot => hot.share) else return 0.0
-  @watch(hottest)
-  hottest.share
+  worst = ranking.most_strained(@study, layout, _ => false) else return 0.0
+  @watch(worst)
+  worst.share
 }
 
 // Keeps a layout if it's safe, and better than the best so far. Of two that are just as good, the
@@ -136,27 +118,18 @@ fn Search.offer(edit self, take layout: Layout, take picks: List<Size>, is_own: 
   if watts > @budget or layout == @best.layout { return }
 
   target = u16(@study.house.sleeping.target.units)
-  found = Found {
-    layout,
-    picks,
-    watts,
-    is_own,
-    shortfall: shortfall(@zones, target, @study.sleeping.size, layout),
-  }
-
-  merit = (found.shortfall, watts)
-  to_beat = (@best.shortfall, @best.watts)
-  if merit > to_beat or not @keeps_limits(found.layout) { return }
-  if merit == to_beat {
-    (strain, rival) = (@strain(found.layout), @strain(@best.layout))
-    if strain > rival or strain == rival and (@best.is_own or found.layout > @best.layout) {
-      return
-    }
-
+  var score = Score { watts, shortfall: shortfall(@zones, target, @study.sleeping.size, layout) }
+  if @best.score.beats(score, :warmth) or not @keeps_limits(layout) { return }
+  if score.ties_with(@best.score) {
+    (strain, rival_strain) = (@strain(layout), @strain(@best.layout))
+    score.strain = strain
+    rival = Score { ..@best.score, strain: rival_strain }
+    if rival.beats(score, :warmth) { return }
+    if rival == score and (@is_best_own or layout > @best.layout) { return }
     if @strain_to_match is not none { @strain_to_match = strain }
   }
 
-  @best = found
+  (@best, @picks, @is_best_own) = (Found { layout, score }, picks, is_own)
   @changes += 1
 }
 
@@ -182,7 +155,7 @@ fn Search.narrow(edit self, edit branch: Branch, first: Size) -> Bool {
 // last narrowed after this many `changes`.
 fn Search.explore(edit self, take branch: Branch, changes: Int) {
   if changes != @changes {
-    branch.expect_cold_as_in(@zones, @best.picks)
+    branch.expect_cold_as_in(@zones, @picks)
     if not @narrow(edit branch, 0) { return }
   }
 
@@ -211,7 +184,7 @@ fn Search.explore(edit self, take branch: Branch, changes: Int) {
 // Explores the layouts that differ from the best only in some zones, for up to `max_trials`.
 fn Search.vary(edit self, whole: Branch, free: [Size], max_trials: Int) {
   var branch = copy whole
-  for z, pick in @best.picks {
+  for z, pick in @picks {
     if not free.has(z) { branch.fix(z, @zones, pick) }
   }
 
@@ -233,10 +206,10 @@ fn Search.polish(edit self, width: Size) {
         rng.shuffle(edit order)
         var free: List<Size> = [one, other]
         free.extend(order.filter(z => z != one and z != other).first_items(width - 2))
-        before = (@best.shortfall, @best.watts)
+        before = @best.score
         @vary(whole, free, allowance)
         idle += 1
-        if (@best.shortfall, @best.watts) == before { continue }
+        if @best.score.ties_with(before) { continue }
 
         idle = 1
         if not @narrow(edit whole, 0) { return }
@@ -249,13 +222,14 @@ fn Search.polish(edit self, width: Size) {
 // guide the way. So this warms up a cheaper one, and keeps it if that gets there.
 fn Search.economize(edit self, width: Size) {
   budget = @budget
-  while @best.shortfall == 0 and @best.layout != @study.kept and @trials_left >= 0 {
-    met = copy @best
-    @budget = met.watts - 1
-    @best = Found { ..only_kept(@study, @zones), picks: met.picks }
+  while @best.score.shortfall == 0 and @best.layout != @study.kept and @trials_left >= 0 {
+    // The picks stay as they are, so it's the layout that met the target that's varied.
+    met = (@best, @picks, @is_best_own)
+    @budget = @best.score.watts - 1
+    (@best, @is_best_own) = (only_kept(@study), false)
     @polish(width)
-    if @best.shortfall > 0 {
-      @best = met
+    if @best.score.shortfall > 0 {
+      (@best, @picks, @is_best_own) = met
       break
     }
   }
@@ -266,7 +240,7 @@ fn Search.economize(edit self, width: Size) {
 // Returns whether the search was complete.
 fn Search.find_warmest(edit self, budget: Int, max_trials: Size) -> Bool {
   (@budget, @trials_left, @strain_to_match) = (budget, max_trials, none)
-  @best = only_kept(@study, @zones)
+  (@best, @picks, @is_best_own) = (only_kept(@study), List.filled(@zones.all.size, 0), false)
 
   // The committee's own layouts go in first, so that even a short search does as well as they do.
   for proposal in @study.house.layouts { @offer_own(@study.layout_of(proposal)) }
@@ -283,7 +257,7 @@ fn Search.find_warmest(edit self, budget: Int, max_trials: Size) -> Bool {
   @explore(Branch(@zones), -1)
 
   // With nothing protected, none of the best layout's equals has less strain.
-  if @best.shortfall == 0 and not @study.exposures.is_empty() {
+  if @best.score.shortfall == 0 and not @study.exposures.is_empty() {
     @strain_to_match = @strain(@best.layout)
     @explore(Branch(@zones), -1)
   }
@@ -304,9 +278,9 @@ pub fn propose(study: Study, count: Size, max_trials: Size) -> Outcome {
     if search.best.layout == study.kept { break }
 
     // A search that was cut short can be beaten by the next, cheaper one.
-    chosen.retain(dearer => dearer.shortfall < search.best.shortfall)
+    chosen.retain(dearer => dearer.score.shortfall < search.best.score.shortfall)
     chosen.push(search.best)
-    budget = search.best.watts * 9 / 10
+    budget = ranking.next_budget(search.best.score.watts)
   }
 
   Outcome { layouts: chosen.map(found => found.layout), is_complete }
