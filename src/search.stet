@@ -2,6 +2,7 @@
 //
 // The zoned search is far quicker, unless the supply allows only a few heaters among very many
 // mounts. The stepwise one suits those houses. If one is cut short, the other is tried too.
+import ./frontier { Frontier }
 import ./ranking
 import ./rules
 import ./stepwise
@@ -46,7 +47,7 @@ fn propose(study: Study, count: Size, max_trials: Size) -> Outcome {
   var known = List<Layout>()
   for is_stepwise in [suits_stepwise(study), not suits_stepwise(study)] {
     found = if is_stepwise {
-      stepwise.propose(study, [], max_trials)
+      stepwise.propose(study, max_trials)
     } else {
       zoned.propose(study, count, max_trials)
     }
@@ -55,8 +56,9 @@ fn propose(study: Study, count: Size, max_trials: Size) -> Outcome {
     known.extend(found.layouts)
   }
 
-  // With no trials, this only keeps the best of what both found.
-  Outcome { layouts: stepwise.propose(study, known, 0).layouts, is_complete: false }
+  var best_of_both = Frontier(study)
+  best_of_both.offer_all(known)
+  Outcome { layouts: best_of_both.layouts(), is_complete: false }
 }
 
 // Finds up to `count` layouts that are warmer than the study's kept fittings alone. Each search

@@ -27,7 +27,7 @@ fn expect_best_of_all(study: Study) {
   expect outcome.is_complete
   expect outcome.layouts.map(layout => score(study, layout)) == spaced(best)
 
-  expect stepwise.propose(study, [], 1_000_000).layouts.map(layout => score(study, layout)) == best
+  expect stepwise.propose(study, 1_000_000).layouts.map(layout => score(study, layout)) == best
 }
 
 type Kind = usual | crowded | keeping | nothing_protected
@@ -61,8 +61,7 @@ test "the two searches agree on houses with too many layouts to try" (seed: u32)
   var study = any_study(edit rng, 16, 3000)
   if each(false, true) { crowd(edit rng, edit study.house.mounts) }
   study.house.supply_watts += 200
-  (by_zones, by_steps) =
-    (zoned.propose(study, 3, 10_000_000), stepwise.propose(study, [], 10_000_000))
+  (by_zones, by_steps) = (zoned.propose(study, 3, 10_000_000), stepwise.propose(study, 10_000_000))
   expect by_zones.is_complete and by_steps.is_complete
   expect by_zones.layouts.map(layout => score(study, layout))
     == shortlist(study, by_steps.layouts, 3).map(layout => score(study, layout))
@@ -113,7 +112,7 @@ test "other names for the same heaters change neither search's answer, nor its t
   for _ in 0..4 { branded = with_brand(edit rng, branded) }
   for trials in [30, 300, 3000, 30_000] {
     expect zoned.propose(branded, 3, trials) == zoned.propose(study, 3, trials)
-    expect stepwise.propose(branded, [], trials) == stepwise.propose(study, [], trials)
+    expect stepwise.propose(branded, trials) == stepwise.propose(study, trials)
   }
 }
 

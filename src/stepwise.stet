@@ -3,10 +3,10 @@
 // Two facts let the search skip most layouts. Adding a heater never mends a broken rule. And a
 // heater takes no more off the shortfall in a layout than it would in any part of that layout.
 import cpu/simd512
-import ./ranking { Found, Score }
+import ./frontier { Frontier }
+import ./ranking { Score }
 import ./rules
 import ./study { Layout, Outcome, Study }
-import ./watchlist { Watchlist }
 
 // A heater that could be added next, and what it would take off the shortfall.
 data Choice { fitting: Size, mount: Size, watts: Int, gain: Int }
@@ -18,9 +18,7 @@ type Search {
   clashes: List<Set<Size>>,
   // Layouts' watts differ by multiples of this.
   watt_step: Int,
-  watchlist: Watchlist = Watchlist(),
-  // Each takes more watts than the one before, and is warmer. The first has only the kept heaters.
-  best: List<Found>,
+  frontier: Frontier,
   trials_left: Int,
   is_complete: Bool = true,
 }
@@ -43,15 +41,6 @@ simd fn still_needed(need: [u16], warmth: [u16]) -> List<u16> {
   left
 }
 
-// Keeps a layout if it's safe, and none that's kept is as cheap and as good.
-fn Search.offer(edit self, layout: [Size], watts: Int, shortfall: Int) {
-  rival = @best[@best.partition_point(kept => kept.score.watts <= watts) - 1].score
-  found =
-    @watchlist.challenge(@study, layout, Score { watts, shortfall }, rival, :warmth) else return
-  @best.retain(kept => kept.score.watts < watts or kept.score.shortfall < shortfall)
-  @best.insert(@best.partition_point(kept => kept.score.watts < watts), found)
-}
-
 // Returns the candidates that would help this layout and may be safe in it, best value first.
 fn Search.choices(
   edit self,
@@ -71,7 +60,7 @@ fn Search.choices(
     choices.retain(choice => not @clashes[newest].has(choice.fitting))
   }
 
-  @watchlist.keep_possible(layout, edit choices, choice => choice.fitting)
+  @frontier.watchlist.keep_possible(layout, edit choices, choice => choice.fitting)
   for edit choice in choices { choice.gain = gain_from(need, @warmth[choice.fitting]) }
   choices.retain(choice => choice.gain > 0)
   choices.sort_with((a, b) => a.gain * b.watts > b.gain * a.watts)
@@ -85,8 +74,8 @@ fn Search.choices(
 // enough to match it, with fewer watts than the next one takes.
 fn Search.has_hope(self, watts: Int, shortfall: Int, choices: [Choice]) -> Bool {
   var counted = List.filled(@study.house.mounts.size, 0), next = 0, spent = watts, gained = 0
-  for i, rival in @best {
-    budget = if @best.get(i + 1) is some(dearer) {
+  for i, rival in @frontier.best {
+    budget = if @frontier.best.get(i + 1) is some(dearer) {
       dearer.score.watts - @watt_step
     } else if rival.score.shortfall == 0 {
       rival.score.watts
@@ -137,16 +126,16 @@ fn Search.explore(
 
     layout.push(choice.fitting)
     (more_watts, less_short) = (watts + choice.watts, shortfall - choice.gain)
-    @offer(layout, more_watts, less_short)
+    @frontier.offer(layout, Score { watts: more_watts, shortfall: less_short })
     left = still_needed(need, @warmth[choice.fitting])
     @explore(edit layout, more_watts, less_short, left, choices[i + 1..], detours - i)
     _ = layout.pop()
   }
 }
 
-// Each layout is cheaper and cooler than the one before, and none is worse than one that's `known`.
-// A trial is one heater that's considered for one layout.
-pub fn propose(study: Study, known: [Layout], max_trials: Size) -> Outcome {
+// Each layout is cheaper and cooler than the one before. A trial is one heater that's considered
+// for one layout.
+pub fn propose(study: Study, max_trials: Size) -> Outcome {
   target = study.house.sleeping.target.units
   need = study.sleeping.map(patch => u16(max(target - study.heat_on(patch, study.kept), 0)))
   (watts, shortfall) = (rules.watts(study, study.kept), study.shortfall(study.kept))
@@ -162,13 +151,8 @@ pub fn propose(study: Study, known: [Layout], max_trials: Size) -> Outcome {
     warmth: study.floors.map(floor => study.sleeping.map(patch => u16(min(floor[patch], target)))),
     clashes: study.clashes(),
     watt_step,
-    best: [Found { layout: study.kept, score: Score { watts, shortfall } }],
+    frontier: Frontier(study),
     trials_left: max_trials,
-  }
-
-  // The committee's own layouts go in first, so that even a short search does as well as they do.
-  for layout in study.house.layouts.map(proposal => study.layout_of(proposal)) + known {
-    search.offer(layout, rules.watts(study, layout), study.shortfall(layout))
   }
 
   // Narrow rounds come first. They find good layouts early, which lets later rounds skip more, and
@@ -181,8 +165,5 @@ pub fn propose(study: Study, known: [Layout], max_trials: Size) -> Outcome {
     detours = detours * 2 + 1
   }
 
-  Outcome {
-    layouts: search.best[1..].map(found => found.layout).reversed(),
-    is_complete: search.is_complete,
-  }
+  Outcome { layouts: search.frontier.layouts(), is_complete: search.is_complete }
 }
