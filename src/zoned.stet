@@ -151,10 +151,11 @@ fn Search.narrow(edit self, edit branch: Branch, first: Size) -> Bool {
   branch.narrow(first, @zones, @watched, @goal(), edit @trials_left)
 }
 
-// Offers every layout of a branch that might be better, unless the trials run out. The branch was
-// last narrowed after this many `changes`.
-fn Search.explore(edit self, take branch: Branch, changes: Int) {
-  if changes != @changes {
+// Offers every layout of a branch that might be better, unless the trials run out. If the branch
+// has been narrowed, `narrowed_at` is what `changes` was then, and it's narrowed again only if
+// there have been more.
+fn Search.explore(edit self, take branch: Branch, narrowed_at: Int? = none) {
+  if narrowed_at != @changes {
     branch.expect_cold_as_in(@zones, @picks)
     if not @narrow(edit branch, 0) { return }
   }
@@ -176,9 +177,9 @@ fn Search.explore(edit self, take branch: Branch, changes: Int) {
     swap(edit is_open, edit is_other_open)
   }
 
-  narrowed_at = @changes
-  if is_open { @explore(branch, narrowed_at) }
-  if is_other_open { @explore(other, narrowed_at) }
+  changes = @changes
+  if is_open { @explore(branch, narrowed_at: changes) }
+  if is_other_open { @explore(other, narrowed_at: changes) }
 }
 
 // Explores the layouts that differ from the best only in some zones, for up to `max_trials`.
@@ -190,7 +191,7 @@ fn Search.vary(edit self, whole: Branch, free: [Size], max_trials: Int) {
 
   saved = max(@trials_left - max_trials, 0)
   @trials_left -= saved
-  @explore(branch, -1)
+  @explore(branch)
   @trials_left += saved
 }
 
@@ -254,12 +255,12 @@ fn Search.find_warmest(edit self, budget: Int, max_trials: Size) -> Bool {
     width *= 2
   }
 
-  @explore(Branch(@zones), -1)
+  @explore(Branch(@zones))
 
   // With nothing protected, none of the best layout's equals has less strain.
   if @best.score.shortfall == 0 and not @study.exposures.is_empty() {
     @strain_to_match = @strain(@best.layout)
-    @explore(Branch(@zones), -1)
+    @explore(Branch(@zones))
   }
 
   @trials_left >= 0
