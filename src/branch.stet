@@ -70,7 +70,7 @@ fn Watched.fill_next_lane(edit self, zones: Zones, load: fn(Int) -> u16) {
     }
   }
 
-  added = List.filled_by(zones.warmth.size, load)
+  added = List.filled_by(zones.fitting_count(), load)
   for z, zone in zones.all {
     edit loads = @loads[z]
     for f in zone.kept {

@@ -4,11 +4,12 @@
 // so the search watches only those that a choice has left too cold. It reads the rest when the
 // watched ones are all warm enough.
 import cpu/simd512
-import ./house { Guests }
-import ./ranking { Found, Score }
+import ./brief { Brief, need_left }
+import ./house { Percent }
+import ./ranking { Found }
 import ./rules
 import ./stepwise { gain_from }
-import ./study { Layout, Outcome, Study }
+import ./study { Layout, Outcome }
 import ./watchlist { Watchlist }
 
 // A heater that may yet be switched on, and how much of the watched patches' need it would meet.
@@ -16,17 +17,6 @@ data Candidate { fitting: Size, watts: Int, gain: Int = 0 }
 
 // The heat that some patches need, and what each fitting gives them, as far as the target.
 data Patches { need: List<u16>, warmth: List<List<u16>> }
-
-// Returns what each patch still needs with these heaters on.
-simd fn Patches.need_with(self, on: [Size]) -> List<u16> {
-  simd512.enable()
-  var need = copy @need
-  for f in on {
-    for p, heat in @warmth[f][..need.size] { need[p] = need[p].saturating_sub(heat) }
-  }
-
-  need
-}
 
 // Returns the patch that needs the largest share of all that the candidates could give it, or none
 // if one needs more than that.
@@ -64,54 +54,48 @@ fn has_hope(candidates: [Candidate], need: Int, budget: Int) -> Bool {
 }
 
 type Search {
-  study: read Study,
-  guests: read Guests,
-  layout: [Size],
-  all: Patches,
+  brief: read Brief,
+  // The heat that each patch is promised.
+  due: List<u16>,
   watched: Patches,
   watchlist: Watchlist = Watchlist(),
   best: Found? = none,
   trials_left: Int,
 }
 
-fn Search.new(study: Study, layout: [Size], guests: Guests, max_trials: Size) -> Search {
-  target = guests.target.units
-  need = guests.patches.map(patch => {
-    u16((guests.keep_percent * min(target, study.heat_on(patch, layout))).ceil_div(100))
+fn Search.new(brief: Brief, keep_percent: Percent, max_trials: Size) -> Search {
+  due = brief.need_with(brief.fittings).map(missing => {
+    u16((keep_percent * (brief.target.units - missing)).ceil_div(100))
   })
 
-  watched = Patches { need: [], warmth: List.filled(study.fittings.size, []) }
-  var all = Patches { need, warmth: watched.warmth }
-  for f in layout {
-    all.warmth[f] = guests.patches.map(patch => u16(min(study.floors[f][patch], target)))
-  }
-
-  Search { study, guests, layout, all, watched, trials_left: max_trials }
+  watched = Patches { need: [], warmth: List.filled(brief.warmth.size, []) }
+  Search { brief, due, watched, trials_left: max_trials }
 }
 
 // Starts to watch the patch that a choice leaves farthest from warm enough. Returns false if the
 // choice is warm enough everywhere.
 fn Search.watch_coldest(edit self, on: [Size]) -> Bool {
-  need = @all.need_with(on)
+  need = need_left(@due, @brief.warmth, on)
   coldest = need.find_max_by(missing => missing) else panic("a night has a patch that's slept on")
   if need[coldest] == 0 { return false }
 
-  @watched.need.push(@all.need[coldest])
-  for f in @layout { @watched.warmth[f].push(@all.warmth[f][coldest]) }
+  @watched.need.push(@due[coldest])
+  for f in @brief.fittings { @watched.warmth[f].push(@brief.warmth[f][coldest]) }
   true
 }
 
 // Keeps a choice that's warm enough, if it's safe and better than the best so far.
 fn Search.offer(edit self, on: [Size]) {
-  shortfall = @study.shortfall_on(@guests.patches, @guests.target, on)
-  score = Score { watts: rules.watts(@study, on), shortfall }
-  if @watchlist.challenge(@study, on, score, @best?.score, :cost) is some(found) { @best = found }
+  score = @brief.score(on)
+  if @watchlist.challenge(@brief.study, on, score, @best?.score, :cost) is some(found) {
+    @best = found
+  }
 }
 
 // Drops the candidates that would cost too much or be too hot, and returns the position of the one
 // to try next. Returns none if they can't meet the need as cheaply as the best choice does.
 fn Search.next(self, on: [Size], need: [u16], edit candidates: List<Candidate>) -> Size? {
-  budget = (@best?.score.watts else @study.house.supply_watts) - rules.watts(@study, on)
+  budget = (@best?.score.watts else @brief.study.house.supply_watts) - rules.watts(@brief.study, on)
   candidates.retain(candidate => candidate.watts <= budget)
   @watchlist.keep_possible(on, edit candidates, candidate => candidate.fitting)
   hardest = try @watched.hardest(need, candidates)
@@ -129,10 +113,10 @@ fn Search.next(self, on: [Size], need: [u16], edit candidates: List<Candidate>) 
 // out. Once a choice is warm enough, another heater would only cost more.
 fn Search.explore(edit self, edit on: Layout, take candidates: List<Candidate>) {
   loop {
-    @trials_left -= @layout.size
+    @trials_left -= @brief.fittings.size
     if @trials_left < 0 { return }
 
-    need = @watched.need_with(on)
+    need = need_left(copy @watched.need, @watched.warmth, on)
     if need.all(missing => missing == 0) {
       if @watch_coldest(on) { continue }
       @offer(on)
@@ -146,22 +130,16 @@ fn Search.explore(edit self, edit on: Layout, take candidates: List<Candidate>) 
   }
 }
 
-// The outcome has the best choice that's safe and warm enough and has the `kept` heaters on, if any
-// was found. The layout has to keep every rule but the surfaces' limits. A trial is one heater
-// that's considered for one choice.
-pub fn propose(
-  study: Study,
-  layout: [Size],
-  guests: Guests,
-  max_trials: Size,
-  kept: [Size] = [],
-) -> Outcome {
-  var search = Search(study, layout, guests, max_trials), on = kept.list()
+// The outcome has the best choice that's safe and warm enough, if any was found. A trial is one
+// heater that's considered for one choice.
+pub fn propose(brief: Brief, keep_percent: Percent, max_trials: Size) -> Outcome {
+  var search = Search(brief, keep_percent, max_trials), on = copy brief.kept
 
   // The whole layout is always warm enough, so even a short search has an answer if that's safe.
-  search.offer(layout)
-  others = layout.filter(f => not kept.has(f))
-  search.explore(edit on, others.map(f => Candidate { fitting: f, watts: rules.watts(study, [f]) }))
+  search.offer(brief.fittings)
+  candidates =
+    brief.addable().map(f => Candidate { fitting: f, watts: rules.watts(brief.study, [f]) })
+  search.explore(edit on, candidates)
   Outcome {
     layouts: if search.best is some(best) { [best.layout] } else { [] },
     is_complete: search.trials_left >= 0,

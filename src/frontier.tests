@@ -7,7 +7,8 @@ test "a frontier has just the safe layouts that no other is as cheap and as warm
   var study = any_study(edit rng, 6, 5)
   whole = any_layout(edit rng, edit study)
   offered = List.filled_by(8, _ => any_safe_part(edit rng, study, whole)) + [whole]
-  var frontier = Frontier(study)
+  brief = Brief.for_house(study)
+  var frontier = Frontier(brief)
   frontier.offer_all(offered)
 
   var best = List<(Int, Int, F64)>(), to_beat = score(study, []).1

@@ -115,7 +115,7 @@ pub fn any_study(edit rng: random.Rng, mount_count: Size, scale: Int) -> Study {
   exposures = List.filled_by(2, _ => {
     readings =
       numbers(edit rng, fittings.size, 3, scale).map(row => Readings.of(row.map(n => Reading(n))))
-    Exposure { gauge_count: 3, readings, means: [] }
+    Exposure { gauge_count: 3, readings, means: List.filled(fittings.size, 0) }
   })
 
   Study { house, fittings, floors, sleeping: List.filled_by(patches, i => i), exposures }
@@ -172,6 +172,11 @@ pub fn any_guests(edit rng: random.Rng, study: Study, scale: Int) -> Guests {
   }
 }
 
+// Returns the guests of a night on which a made-up study's house is full.
+pub fn full_house(study: Study) -> Guests {
+  Guests { patches: study.sleeping, target: study.house.sleeping.target, keep_percent: 100 }
+}
+
 // Returns some of a layout's heaters, which are safe together.
 pub fn any_safe_part(edit rng: random.Rng, study: Study, layout: [Size]) -> Layout {
   var part = Layout()
@@ -180,21 +185,4 @@ pub fn any_safe_part(edit rng: random.Rng, study: Study, layout: [Size]) -> Layo
   }
 
   part
-}
-
-// Returns a made-up study with at most one fitting at each mount, some of which are kept.
-pub fn any_study_keeping(edit rng: random.Rng, mount_count: Size, scale: Int) -> Study {
-  var study = any_study(edit rng, mount_count, scale)
-  layout = any_layout(edit rng, edit study)
-  narrow = Study {
-    ..study,
-    fittings: layout.map(f => study.fittings[f]),
-    floors: layout.map(f => study.floors[f]),
-    exposures: study.exposures.map(exposure => {
-      Exposure { ..exposure, readings: layout.map(f => exposure.readings[f]) }
-    }),
-  }
-
-  kept = any_safe_part(edit rng, narrow, List.filled_by(layout.size, f => Size(f)))
-  Study { ..narrow, kept }
 }

@@ -3,6 +3,7 @@ import io
 import system
 import unicode
 import ./audit { Audit }
+import ./brief { Brief }
 import ./exchange
 import ./house { House }
 import ./plain
@@ -50,7 +51,7 @@ fn compare(take supplied: House, options: Compare) -> Answer {
   night: Size? = if options.night is some(name) { supplied.find_night(name) } else { none }
   study = Study(supplied)
   max_trials = options.effort * 1_000_000
-  outcome = search.recommend(study, options.layouts, max_trials)
+  outcome = search.recommend(Brief.for_house(study), options.layouts, max_trials)
   text = report.comparison(study, outcome, max_trials, night)
   Answer { text, is_good: not outcome.layouts.is_empty() }
 }

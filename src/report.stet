@@ -374,7 +374,7 @@ fn found_verdict(study: Study, choices: [Choice], above: [Entry]) -> Verdict {
 
 fn own_verdict(study: Study, layout: Layout) -> Verdict {
   claim result is :own_safe | :own_too_hot
-  claim is_true_of(study, layout, result.words)
+  claim is_true_of(study, layout, result.words) and rules.can_be_hung(study, layout)
 
   match rules.breach(study, layout) {
     none => :own_safe

@@ -1,4 +1,5 @@
 import random
+import ./brief { Brief }
 import ./house { House, Proposal }
 import ./samples { nights_house, patch_warning, small_house }
 import ./search
@@ -102,7 +103,7 @@ test "every figure is that of the heaters that are listed with it" {
   ]
 
   study = Study(small)
-  outcome = search.recommend(study, 3, 10_000)
+  outcome = search.recommend(Brief.for_house(study), 3, 10_000)
   printed = comparison(study, outcome, 0)
   rows = rows_under(printed, "A year").filter(row => row.size == 8)
   expect rows.size == outcome.layouts.size + 1

@@ -45,12 +45,16 @@ pub spec fn is_within_limits(study: Study, layout: [Size]) -> Bool {
   }
 }
 
-pub spec fn is_safe(study: Study, layout: [Size]) -> Bool {
+// The layout keeps every rule but the surfaces' limits.
+pub spec fn can_be_hung(study: Study, layout: [Size]) -> Bool {
   layout.all(f => f < study.fittings.size)
     and is_allowed(study, layout)
     and is_spaced(study, layout)
     and is_within_supply(study, layout)
-    and is_within_limits(study, layout)
+}
+
+pub spec fn is_safe(study: Study, layout: [Size]) -> Bool {
+  can_be_hung(study, layout) and is_within_limits(study, layout)
 }
 
 pub fn watts(study: Study, layout: [Size]) -> Int {
@@ -213,7 +217,7 @@ pub type Breach = not_allowed | too_close | over_supply | too_hot(surface: Size,
 pub fn breach(study: Study, layout: [Size]) -> Breach? {
   claim (result is none) == is_safe(study, layout)
   claim if result is some(:too_hot(_, _)) {
-    layout.all(f => f < study.fittings.size) and not is_within_limits(study, layout)
+    can_be_hung(study, layout) and not is_within_limits(study, layout)
   }
 
   house = study.house

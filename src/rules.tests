@@ -65,7 +65,7 @@ test "the peak is the first gauge with the highest total" (seed: u32) {
   var rng = random.new(seed)
   (gauge_count, scale) = (1 + rng.below(300), 1 << rng.below(40))
   all = List.filled_by(3, _ => List.filled_by(gauge_count, _ => Reading(rng.below(scale))))
-  exposure = Exposure { gauge_count, readings: all.map(row => Readings.of(row)), means: [] }
+  exposure = Exposure { gauge_count, readings: all.map(row => Readings.of(row)), means: [0, 0, 0] }
   totals = List.filled_by(gauge_count, gauge => all[0][gauge] + all[2][gauge])
   hottest = peak(exposure, [0, 2])
   expect hottest.heat == totals.max() and hottest.gauge == totals.find(hottest.heat)

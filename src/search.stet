@@ -2,7 +2,9 @@
 //
 // The zoned search is far quicker, unless the supply allows only a few heaters among very many
 // mounts. The stepwise one suits those houses. If one is cut short, the other is tried too.
+import ./brief { Brief }
 import ./frontier { Frontier }
+import ./house
 import ./ranking
 import ./rules
 import ./stepwise
@@ -43,31 +45,31 @@ fn suits_stepwise(study: Study) -> Bool {
   house.heaters.all(heater => sparse * (house.supply_watts / heater.watts) <= house.mounts.size)
 }
 
-fn propose(study: Study, count: Size, max_trials: Size) -> Outcome {
+fn propose(brief: Brief, count: Size, max_trials: Size) -> Outcome {
   var known = List<Layout>()
-  for is_stepwise in [suits_stepwise(study), not suits_stepwise(study)] {
+  for is_stepwise in [suits_stepwise(brief.study), not suits_stepwise(brief.study)] {
     found = if is_stepwise {
-      stepwise.propose(study, max_trials)
+      stepwise.propose(brief, max_trials)
     } else {
-      zoned.propose(study, count, max_trials)
+      zoned.propose(brief, count, max_trials)
     }
 
     if found.is_complete { return found }
     known.extend(found.layouts)
   }
 
-  var best_of_both = Frontier(study)
+  var best_of_both = Frontier(brief)
   best_of_both.offer_all(known)
   Outcome { layouts: best_of_both.layouts(), is_complete: false }
 }
 
-// Finds up to `count` layouts that are warmer than the study's kept fittings alone. Each search
-// stops after `max_trials`.
-pub fn recommend(study: Study, count: Size, max_trials: Size) -> Outcome {
-  claim every layout in result.layouts { rules.is_safe(study, layout) }
-  claim get_cheaper(study, result.layouts)
+// Finds up to `count` layouts that are warmer than the kept heaters alone. Each search stops after
+// `max_trials`.
+pub fn recommend(brief: Brief, count: Size, max_trials: Size) -> Outcome {
+  claim every layout in result.layouts { rules.is_safe(brief.study, layout) }
+  claim get_cheaper(brief.study, result.layouts)
 
-  found = propose(study, count, max_trials)
+  (study, found) = (brief.study, propose(brief, count, max_trials))
   outcome = Outcome { ..found, layouts: shortlist(study, found.layouts, count) }
   for layout in outcome.layouts {
     if rules.breach(study, layout) is not none { panic("the search proposed an unsafe layout") }

@@ -1,12 +1,14 @@
 import random
-import ./generators { any_room, any_study, any_study_keeping, between, crowd, unprotected }
+import ./generators {
+  any_layout, any_room, any_safe_part, any_study, between, crowd, full_house, unprotected,
+}
 import ./geometry { Element }
 import ./house { Heater, Mount, Position }
 import ./plain
 import ./samples { small_file_proposing, small_house }
 import ./scene { Scene }
 import ./slow_models { best_scores_of_all, direct_heat, score }
-import ./study { Fitting }
+import ./study { Exposure, Fitting }
 import ./surface { Surface }
 import ./units { Flux }
 
@@ -21,35 +23,50 @@ fn spaced(scores: [(Int, Int, F64)]) -> List<(Int, Int, F64)> {
   chosen
 }
 
-fn expect_best_of_all(study: Study) {
-  best = best_scores_of_all(study)
-  outcome = recommend(study, 1000, 1_000_000)
+fn expect_best(brief: Brief, best: [(Int, Int, F64)]) {
+  outcome = recommend(brief, 1000, 1_000_000)
   expect outcome.is_complete
-  expect outcome.layouts.map(layout => score(study, layout)) == spaced(best)
+  expect outcome.layouts.map(layout => score(brief.study, layout)) == spaced(best)
+  expect stepwise.propose(brief, 1_000_000).layouts.map(layout => score(brief.study, layout))
+    == best
+}
 
-  expect stepwise.propose(study, 1_000_000).layouts.map(layout => score(study, layout)) == best
+fn expect_best_of_all(study: Study) {
+  expect_best(Brief.for_house(study), best_scores_of_all(study))
+}
+
+fn recommend_for(study: Study, count: Size, max_trials: Size) -> Outcome {
+  recommend(Brief.for_house(study), count, max_trials)
 }
 
 type Kind = usual | crowded | keeping | nothing_protected
 
-fn any_study_of(edit rng: random.Rng, kind: Kind, scale: Int) -> Study {
-  mount_count = if kind is :crowded {
-    6
-  } else {
-    rng.below(if kind is :keeping { 9 } else { 7 })
-  }
-
-  if kind is :keeping { return any_study_keeping(edit rng, mount_count, scale) }
-
-  var study = any_study(edit rng, mount_count, scale)
-  if kind is :crowded { crowd(edit rng, edit study.house.mounts) }
-  if kind is :nothing_protected { unprotected(study) } else { study }
-}
-
 test "in every kind of study, the searches find what trying every layout finds" (seed: u32) {
   var rng = random.new(seed)
   kind = each(Kind.all)
-  for scale in [2, 5, 30_000] { expect_best_of_all(any_study_of(edit rng, kind, scale)) }
+  for scale in [2, 5, 30_000] {
+    mount_count = if kind is :crowded {
+      6
+    } else {
+      rng.below(if kind is :keeping { 9 } else { 7 })
+    }
+
+    var study = any_study(edit rng, mount_count, scale)
+    match kind {
+      :usual => expect_best_of_all(study)
+      :nothing_protected => expect_best_of_all(unprotected(study))
+      :crowded => {
+        crowd(edit rng, edit study.house.mounts)
+        expect_best_of_all(study)
+      }
+      :keeping => {
+        layout = any_layout(edit rng, edit study)
+        kept = any_safe_part(edit rng, study, layout)
+        brief = Brief.for_night(study, layout, full_house(study), kept)
+        expect_best(brief, best_scores_of_all(study, among: layout, kept))
+      }
+    }
+  }
 }
 
 test "in a real house, the searches find what trying every layout finds" {
@@ -61,7 +78,8 @@ test "the two searches agree on houses with too many layouts to try" (seed: u32)
   var study = any_study(edit rng, 16, 3000)
   if each(false, true) { crowd(edit rng, edit study.house.mounts) }
   study.house.supply_watts += 200
-  (by_zones, by_steps) = (zoned.propose(study, 3, 10_000_000), stepwise.propose(study, 10_000_000))
+  brief = Brief.for_house(study)
+  (by_zones, by_steps) = (zoned.propose(brief, 3, 10_000_000), stepwise.propose(brief, 10_000_000))
   expect by_zones.is_complete and by_steps.is_complete
   expect by_zones.layouts.map(layout => score(study, layout))
     == shortlist(study, by_steps.layouts, 3).map(layout => score(study, layout))
@@ -72,7 +90,7 @@ test "a few heaters among very many mounts take few trials" {
   var study = any_study(edit rng, 100, 3000)
   for edit heater in study.house.heaters { heater.watts = 100 }
   study.house.supply_watts = 200
-  expect recommend(study, 3, 100_000).is_complete
+  expect recommend_for(study, 3, 100_000).is_complete
 }
 
 test "three brands of the same lamp don't cut the search short" {
@@ -84,7 +102,7 @@ test "three brands of the same lamp don't cut the search short" {
     heaters: ["a", "b", "c"],
   })
 
-  expect recommend(Study(small), 3, 10_000).is_complete
+  expect recommend_for(Study(small), 3, 10_000).is_complete
 }
 
 // Allows one of the heaters under a second name too, at about half of its mounts.
@@ -99,7 +117,10 @@ fn with_brand(edit rng: random.Rng, study: Study) -> Study {
     house.mounts[fitting.mount].heaters.push(name)
     fittings.push(Fitting { ..fitting, heater })
     floors.push(floors[f])
-    for edit exposure in exposures { exposure.readings.push(exposure.readings[f]) }
+    for edit exposure in exposures {
+      (readings, means) = (exposure.readings + [exposure.readings[f]], exposure.means + [0])
+      exposure = Exposure { ..exposure, readings, means }
+    }
   }
 
   Study { house, fittings, floors, sleeping: study.sleeping, exposures }
@@ -110,9 +131,10 @@ test "other names for the same heaters change neither search's answer, nor its t
   study = any_study(edit rng, 8, 3000)
   var branded = copy study
   for _ in 0..4 { branded = with_brand(edit rng, branded) }
+  (with_brands, without) = (Brief.for_house(branded), Brief.for_house(study))
   for trials in [30, 300, 3000, 30_000] {
-    expect zoned.propose(branded, 3, trials) == zoned.propose(study, 3, trials)
-    expect stepwise.propose(branded, trials) == stepwise.propose(study, trials)
+    expect zoned.propose(with_brands, 3, trials) == zoned.propose(without, 3, trials)
+    expect stepwise.propose(with_brands, trials) == stepwise.propose(without, trials)
   }
 }
 
@@ -121,10 +143,11 @@ test "each layout that's shown saves at least a tenth on the one before" {
   for edit surface in study.house.protected { surface.limit = 1000 }
   study.house.supply_watts = 1500
   study.house.heaters[0].watts = 1351
-  expect recommend(study, 3, 1000).layouts.map(layout => rules.watts(study, layout)) == [1500]
+  expect recommend_for(study, 3, 1000).layouts.map(layout => rules.watts(study, layout)) == [1500]
   study.house.heaters[0].watts = 1350
-  expect recommend(study, 3, 1000).layouts.map(layout => rules.watts(study, layout)) == [1500, 1350]
-  expect recommend(study, 1, 1000).layouts.size == 1
+  expect recommend_for(study, 3, 1000).layouts.map(layout => rules.watts(study, layout))
+    == [1500, 1350]
+  expect recommend_for(study, 1, 1000).layouts.size == 1
 }
 
 test "a search for layouts that runs out of trials says so, unless it has the best" (
@@ -134,20 +157,20 @@ test "a search for layouts that runs out of trials says so, unless it has the be
   var rng = random.new(seed)
   var study = any_study(edit rng, 5, 100)
   if each(false, true) { crowd(edit rng, edit study.house.mounts) }
-  outcome = recommend(study, 1000, trials)
+  outcome = recommend_for(study, 1000, trials)
   scores = outcome.layouts.map(layout => score(study, layout))
   expect scores.all(((watts, _, strain)) => watts <= study.house.supply_watts and strain <= 1.0)
   if outcome.is_complete { expect scores == spaced(best_scores_of_all(study)) }
 }
 
-expect not recommend(Study(small_house()), 3, 6).is_complete
+expect not recommend_for(Study(small_house()), 3, 6).is_complete
 
 test "with no trials at all, the committee's own layout is recommended only if it's safe" {
   safe = Study(house.parse(small_file_proposing(`"back": "lamp", "front": "strip"`)))
-  expect recommend(safe, 3, 0).layouts == [[1, 2]]
+  expect recommend_for(safe, 3, 0).layouts == [[1, 2]]
 
   too_hot = Study(house.parse(small_file_proposing(`"back": "strip", "front": "lamp"`)))
-  expect recommend(too_hot, 3, 0).layouts.is_empty()
+  expect recommend_for(too_hot, 3, 0).layouts.is_empty()
 }
 
 // Returns the hottest of many points on a surface, by the plain calculation. It uses no tile or
@@ -195,12 +218,12 @@ test "wherever heaters hang and point, no part of a carving gets more than its l
   // Each limit is lowered until the warmest layout only just keeps it.
   for edit surface in small.protected { surface.limit = 10_000 }
   var study = Study(small)
-  warmest = recommend(study, 1, 1000).layouts[0]
+  warmest = recommend_for(study, 1, 1000).layouts[0]
   for s, exposure in copy study.exposures {
     study.house.protected[s].limit = Flux.units(rules.peak(exposure, warmest).heat)
   }
 
-  expect recommend(study, 1, 1000).layouts[0] == warmest
+  expect recommend_for(study, 1, 1000).layouts[0] == warmest
   for s, surface in study.house.protected {
     expect 100.0 * hottest_point(edit rng, study, warmest, s) <= F64(surface.limit.units)
   }

@@ -104,14 +104,21 @@ pub fn score(study: Study, layout: [Size]) -> (Int, Int, F64) {
   (watts, shortfall, strain)
 }
 
-pub fn best_scores_of_all(study: Study) -> List<(Int, Int, F64)> {
-  var layouts: List<Layout> = [study.kept]
+// Returns the best score at each cost, warmest first, by trying every layout that has the `kept`
+// fittings. With `among`, it tries only those fittings.
+pub fn best_scores_of_all(
+  study: Study,
+  among: Layout? = none,
+  kept: Layout = [],
+) -> List<(Int, Int, F64)> {
+  var layouts: List<Layout> = [kept]
   for f in 0..study.fittings.size {
+    if among is some(usable) and not usable.has(f) { continue }
     open = layouts.filter(layout => layout.all(used => go_together(study, used, f)))
     for layout in open { layouts.push(layout + [f]) }
   }
 
-  var best: List<(Int, Int, F64)> = [score(study, study.kept)]
+  var best: List<(Int, Int, F64)> = [score(study, kept)]
   for (watts, shortfall, strain) in layouts.map(layout => score(study, layout)).sorted_by(s => s) {
     is_safe = watts <= study.house.supply_watts and strain <= 1.0
     if is_safe and shortfall < best[best.size - 1].1 { best.push((watts, shortfall, strain)) }

@@ -3,18 +3,17 @@
 // Two facts let the search skip most layouts. Adding a heater never mends a broken rule. And a
 // heater takes no more off the shortfall in a layout than it would in any part of that layout.
 import cpu/simd512
+import ./brief { Brief }
 import ./frontier { Frontier }
 import ./ranking { Score }
 import ./rules
-import ./study { Layout, Outcome, Study }
+import ./study { Layout, Outcome }
 
 // A heater that could be added next, and what it would take off the shortfall.
 data Choice { fitting: Size, mount: Size, watts: Int, gain: Int }
 
 type Search {
-  study: read Study,
-  // For each fitting, the heat at each sleeping patch, as far as the target.
-  warmth: List<List<u16>>,
+  brief: read Brief,
   clashes: List<Set<Size>>,
   // Layouts' watts differ by multiples of this.
   watt_step: Int,
@@ -51,8 +50,8 @@ fn Search.choices(
 ) -> List<Choice> {
   @trials_left -= candidates.size
   var choices = candidates.filter(choice => {
-    watts + choice.watts <= @study.house.supply_watts
-      and layout.all(f => @study.fittings[f].mount != choice.mount)
+    watts + choice.watts <= @brief.study.house.supply_watts
+      and layout.all(f => @brief.study.fittings[f].mount != choice.mount)
   })
 
   // The candidates are already clear of the earlier heaters.
@@ -61,7 +60,7 @@ fn Search.choices(
   }
 
   @frontier.watchlist.keep_possible(layout, edit choices, choice => choice.fitting)
-  for edit choice in choices { choice.gain = gain_from(need, @warmth[choice.fitting]) }
+  for edit choice in choices { choice.gain = gain_from(need, @brief.warmth[choice.fitting]) }
   choices.retain(choice => choice.gain > 0)
   choices.sort_with((a, b) => a.gain * b.watts > b.gain * a.watts)
   choices
@@ -73,14 +72,14 @@ fn Search.choices(
 // counts only for what it gains beyond the first. For each kept layout, it then asks whether that's
 // enough to match it, with fewer watts than the next one takes.
 fn Search.has_hope(self, watts: Int, shortfall: Int, choices: [Choice]) -> Bool {
-  var counted = List.filled(@study.house.mounts.size, 0), next = 0, spent = watts, gained = 0
+  var counted = List.filled(@brief.study.house.mounts.size, 0), next = 0, spent = watts, gained = 0
   for i, rival in @frontier.best {
     budget = if @frontier.best.get(i + 1) is some(dearer) {
       dearer.score.watts - @watt_step
     } else if rival.score.shortfall == 0 {
       rival.score.watts
     } else {
-      @study.house.supply_watts
+      @brief.study.house.supply_watts
     }
 
     if budget <= watts { continue }
@@ -127,7 +126,7 @@ fn Search.explore(
     layout.push(choice.fitting)
     (more_watts, less_short) = (watts + choice.watts, shortfall - choice.gain)
     @frontier.offer(layout, Score { watts: more_watts, shortfall: less_short })
-    left = still_needed(need, @warmth[choice.fitting])
+    left = still_needed(need, @brief.warmth[choice.fitting])
     @explore(edit layout, more_watts, less_short, left, choices[i + 1..], detours - i)
     _ = layout.pop()
   }
@@ -135,11 +134,9 @@ fn Search.explore(
 
 // Each layout is cheaper and cooler than the one before. A trial is one heater that's considered
 // for one layout.
-pub fn propose(study: Study, max_trials: Size) -> Outcome {
-  target = study.house.sleeping.target.units
-  need = study.sleeping.map(patch => u16(max(target - study.heat_on(patch, study.kept), 0)))
-  (watts, shortfall) = (rules.watts(study, study.kept), study.shortfall(study.kept))
-  candidates = study.distinct_fittings().map(f => {
+pub fn propose(brief: Brief, max_trials: Size) -> Outcome {
+  (study, need, start) = (brief.study, brief.need_with(brief.kept), brief.score(brief.kept))
+  candidates = brief.addable().map(f => {
     Choice { fitting: f, mount: study.fittings[f].mount, watts: rules.watts(study, [f]), gain: 0 }
   })
 
@@ -147,20 +144,19 @@ pub fn propose(study: Study, max_trials: Size) -> Outcome {
   for choice in candidates { watt_step = watt_step.gcd(choice.watts) }
 
   var search = Search {
-    study,
-    warmth: study.floors.map(floor => study.sleeping.map(patch => u16(min(floor[patch], target)))),
-    clashes: study.clashes(),
+    brief,
+    clashes: study.clashes(brief.fittings),
     watt_step,
-    frontier: Frontier(study),
+    frontier: Frontier(brief),
     trials_left: max_trials,
   }
 
   // Narrow rounds come first. They find good layouts early, which lets later rounds skip more, and
   // leaves a good answer if the trials run out.
-  var layout = copy study.kept, detours = 0
+  var layout = copy brief.kept, detours = 0
   loop {
     search.is_complete = true
-    search.explore(edit layout, watts, shortfall, need, candidates, detours)
+    search.explore(edit layout, start.watts, start.shortfall, need, candidates, detours)
     if search.is_complete or search.trials_left < 0 { break }
     detours = detours * 2 + 1
   }

@@ -25,6 +25,7 @@ pub data Outcome { layouts: List<Layout>, is_complete: Bool }
 // The heat at one protected surface. Both lists have an item for each fitting.
 pub data Exposure { gauge_count: Size, readings: List<Readings>, means: List<Int> }
   where gauge_count > 0
+    and means.size == readings.size
     and every gauges in readings { gauges.tops.size == gauge_count.ceil_div(block_size) }
 
 pub data Study {
@@ -34,9 +35,6 @@ pub data Study {
   sleeping: List<Size>,       // The floor patches that guests sleep on.
   exposures: List<Exposure>,  // One for each protected surface.
   guests: List<Guests> = [],  // One for each kind of night.
-  // The searches only add to these fittings, which are in order. They have to be safe together, to
-  // be in any layout of the committee's own, and to share no mount and no clash with the rest.
-  kept: Layout = [],
 }
   where exposures.size == house.protected.size
     and guests.size == house.nights.size
@@ -235,34 +233,21 @@ pub fn Study.new(take house: House) -> Study {
   Study { house, fittings: model.fittings, floors, sleeping, exposures, guests }
 }
 
-// Returns the fittings that a search has to choose among. Of heaters that are alike, it needs only
-// the first at each mount.
-pub fn Study.distinct_fittings(self) -> List<Size> {
-  List.filled_by(@fittings.size, f => Size(f)).filter(f => {
-    Fitting { mount, heater } = @fittings[f]
-    not @kept.has(f) and not @fittings[..f].any(earlier => {
-      earlier.mount == mount and @house.heaters[earlier.heater].is_like(@house.heaters[heater])
-    })
-  })
-}
-
 pub fn Study.line(self, f: Size) -> Line {
   @house.mounts[@fittings[f].mount].line(@house.heaters[@fittings[f].heater])
 }
 
-// Returns, for each fitting, those at other mounts that it clashes with.
-pub fn Study.clashes(self) -> List<Set<Size>> {
-  lines = List.filled_by(@fittings.size, f => @line(f))
-  var clashes = List.filled(lines.size, Set<Size>())
+// Returns, for each fitting, those at other mounts that it clashes with. It looks only `among` some
+// of them.
+pub fn Study.clashes(self, among: [Size]) -> List<Set<Size>> {
+  var clashes = List.filled(@fittings.size, Set<Size>())
 
   // Going from the front of the house, a line is compared only with those that may start beside it.
-  fronts = lines.map(line => line.centre.y - line.reach)
-  order = fronts.sorted_indexes((a, b) => a < b)
-  for i, f in order {
-    line = lines[f]
-    for g in order[i + 1..] {
-      if fronts[g] > line.centre.y + line.reach + 2.0 * min_clearance { break }
-      if @fittings[f].mount == @fittings[g].mount or not clash(line, lines[g]) { continue }
+  lines = among.map(f => (f, @line(f))).sorted_by(((_, line)) => line.centre.y - line.reach)
+  for i, (f, line) in lines {
+    for (g, other) in lines[i + 1..] {
+      if other.centre.y - other.reach > line.centre.y + line.reach + 2.0 * min_clearance { break }
+      if @fittings[f].mount == @fittings[g].mount or not clash(line, other) { continue }
       clashes[f].add(g)
       clashes[g].add(f)
     }
@@ -309,9 +294,4 @@ pub fn Study.heat_on(self, patch: Size, layout: [Size]) -> Int {
 // Returns how far some patches are below a target, added up.
 pub fn Study.shortfall_on(self, patches: [Size], target: Target, layout: [Size]) -> Int {
   patches.sum(patch => max(target.units - @heat_on(patch, layout), 0))
-}
-
-// Returns the shortfall of a full house.
-pub fn Study.shortfall(self, layout: [Size]) -> Int {
-  @shortfall_on(@sleeping, @house.sleeping.target, layout)
 }

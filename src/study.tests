@@ -2,34 +2,17 @@ import random
 import ./audit { Audit }
 import ./generators { any_element, any_room, any_surface, between }
 import ./geometry { Element, Quad }
-import ./house { Heater, Mount, Position }
+import ./house { Mount, Position }
 import ./plain
 import ./room { Reflectances, Room }
 import ./rules
-import ./samples { lamp_at, small_house }
+import ./samples { block, lamp_at, small_house }
 import ./slow_models { direct_heat }
 import ./surface { Site, Span }
 
 test "there's a fitting for each heater that a mount allows, and for no other" {
   pairs = Model(small_house()).fittings.map(fitting => (fitting.mount, fitting.heater))
   expect pairs == [(0, 0), (0, 1), (1, 0), (1, 1), (2, 0)]
-}
-
-test "a search passes over a heater only where one just like it is allowed too" {
-  var small = small_house()
-  lamp = copy small.heaters[0]
-  small.heaters = [
-    lamp,
-    Heater { ..lamp, name: "same" },
-    Heater { ..lamp, name: "watts", watts: 601 },
-    Heater { ..lamp, name: "share", radiant_share: 0.81 },
-    Heater { ..lamp, name: "length", length: 0.2 },
-  ]
-
-  small.mounts.truncate(2)
-  small.mounts[0].heaters = ["lamp", "same", "watts", "share", "length"]
-  small.mounts[1].heaters = ["same"]
-  expect Study(small).distinct_fittings() == [0, 2, 3, 4, 5]
 }
 
 test "in a black room, the floor below a lamp gets what the inverse-square law says" {

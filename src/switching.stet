@@ -1,11 +1,12 @@
 // Chooses which of a layout's heaters to switch on for one kind of night. The searches only
 // propose, and proved checks decide whether a choice is safe, and whether it falls short.
 import parallel
+import ./brief { Brief }
 import ./cheapest
-import ./house { Guests, House }
+import ./house { Guests, Percent }
 import ./rules
 import ./search
-import ./study { Exposure, Layout, Study }
+import ./study { Layout, Study }
 
 // `is_complete` says whether its searches were sure to find the best.
 pub data Choice { on: Layout, falls_short: Bool, is_complete: Bool }
@@ -72,60 +73,37 @@ pub fn asked_for(study: Study, layout: [Size], guests: Guests) -> Layout {
 // on only if it's safe with those kept before it.
 fn kept_on(study: Study, layout: [Size], guests: Guests) -> Layout {
   claim keeps_asked(study, layout, guests, result)
+  claim result.all(f => layout.has(f)) and rules.is_within_limits(study, result)
 
   asked = asked_for(study, layout, guests)
   if rules.keeps_limits(study, asked) { return asked }
 
   var kept = Layout()
   for f in asked.sorted_by(f => study.fittings[f].mount) {
-    kept.push(f)
-    if not rules.keeps_limits(study, kept) { _ = kept.pop() }
+    with_it = kept + [f]
+    if rules.keeps_limits(study, with_it) { kept = with_it }
   }
 
   kept
 }
 
-// Returns a study that has only this layout's fittings, and only these guests to warm.
-fn narrowed(study: Study, layout: [Size], guests: Guests, kept: [Size]) -> Study {
-  var house = House { ..study.house, layouts: [], nights: [] }
-  house.sleeping.target = guests.target
-  Study {
-    house,
-    fittings: layout.map(f => study.fittings[f]),
-    floors: layout.map(f => study.floors[f]),
-    sleeping: guests.patches,
-    exposures: study.exposures.map(exposure => Exposure {
-      gauge_count: exposure.gauge_count,
-      readings: layout.map(f => exposure.readings[f]),
-      means: [],  // No search reads these.
-    }),
-    kept: List.filled_by(layout.size, i => Size(i)).filter(i => kept.has(layout[i])),
-  }
-}
-
 // Returns the cheapest choice that's warm enough, or else the warmest, and whether that's certain.
-// Either has the `kept` heaters on.
-fn propose(
-  study: Study,
-  layout: [Size],
-  guests: Guests,
-  kept: Layout,
-  max_trials: Size,
-) -> (Layout, Bool) {
-  enough = cheapest.propose(study, layout, guests, max_trials, kept)
+fn propose(brief: Brief, keep_percent: Percent, max_trials: Size) -> (Layout, Bool) {
+  enough = cheapest.propose(brief, keep_percent, max_trials)
   if enough.layouts.first() is some(on) { return (on, enough.is_complete) }
 
-  warmest = search.recommend(narrowed(study, layout, guests, kept), 1, max_trials)
-  on = if warmest.layouts.first() is some(found) { found.map(i => layout[i]) } else { kept }
-  (on, enough.is_complete and warmest.is_complete)
+  warmest = search.recommend(brief, 1, max_trials)
+  (warmest.layouts.first() else brief.kept, enough.is_complete and warmest.is_complete)
 }
 
-// The layout has to keep every rule but the surfaces' limits. Each search stops after `max_trials`.
+// Each search stops after `max_trials`.
 fn choose(study: Study, layout: [Size], guests: Guests, max_trials: Size) -> Choice {
+  proved require rules.can_be_hung(study, layout)
   claim is_sound(study, layout, guests, result)
 
   kept = kept_on(study, layout, guests)
-  (on, is_complete) = propose(study, layout, guests, kept, max_trials)
+  brief = Brief.for_night(study, layout, guests, kept)
+  (on, is_complete) = propose(brief, guests.keep_percent, max_trials)
   if not on.all(f => layout.has(f)) or rules.breach(study, on) is not none {
     panic("the search proposed an unsafe choice")
   }
@@ -142,6 +120,7 @@ pub spec fn are_sound(study: Study, layout: [Size], choices: [Choice]) -> Bool {
 }
 
 pub fn choose_all(study: Study, layout: [Size], max_trials: Size) -> List<Choice> {
+  proved require rules.can_be_hung(study, layout)
   claim are_sound(study, layout, result)
 
   parallel.map(study.guests, guests => choose(study, layout, guests, max_trials))

@@ -2,11 +2,11 @@
 // arrangements.
 import parallel
 import random
-import cpu/simd512
 import ./branch { Branch, Goal, Watched, full_load }
+import ./brief { Brief }
 import ./ranking { Found, HotGauge, Score }
 import ./rules
-import ./study { Layout, Outcome, Study }
+import ./study { Layout, Outcome }
 import ./zones { Zones }
 
 // Watts are compared in at most this many steps.
@@ -16,7 +16,7 @@ const max_watt_steps = 255
 const watched_at_once = 3
 
 type Search {
-  study: read Study,
+  brief: read Brief,
   zones: Zones,
   watched: Watched,
   watt_step: Int,
@@ -33,21 +33,17 @@ type Search {
   changes: Int = 0,
 }
 
-fn only_kept(study: Study) -> Found {
-  score = Score { watts: rules.watts(study, study.kept), shortfall: study.shortfall(study.kept) }
-  Found { layout: study.kept, score }
-}
-
-fn Search.new(study: Study, take zones: Zones) -> Search {
+fn Search.new(brief: Brief, take zones: Zones) -> Search {
   var common = 0, dearest = 0
   for zone in zones.all {
     for arrangement in zone.arrangements { common = common.gcd(arrangement.watts) }
     dearest += zone.arrangements.map(arrangement => arrangement.watts).max() else 0
   }
 
-  watt_step = max(max(common, 1), min(dearest, study.house.supply_watts).ceil_div(max_watt_steps))
-  (watched, best) = (Watched(zones), only_kept(study))
-  Search { study, zones, watched, watt_step, best }
+  most_watts = min(dearest, brief.study.house.supply_watts)
+  watt_step = max(max(common, 1), most_watts.ceil_div(max_watt_steps))
+  watched = Watched(zones)
+  Search { brief, zones, watched, watt_step, best: brief.only_kept() }
 }
 
 fn Search.goal(self) -> Goal {
@@ -66,29 +62,15 @@ fn Search.goal(self) -> Goal {
   goal
 }
 
-simd fn shortfall(zones: Zones, target: u16, patches: Size, layout: [Size]) -> Int {
-  require patches <= 1 << 16
-
-  simd512.enable()
-  var need = List.filled(patches, target)
-  for f in layout {
-    for p, heat in zones.warmth[f][..patches] { need[p] = need[p].saturating_sub(heat) }
-  }
-
-  var total: u32 = 0
-  for missing in need { total = total +% u32(missing) }  // So few can't overflow.
-  total
-}
-
 fn Search.watch(edit self, hot: HotGauge) {
-  readings = @study.exposures[hot.surface].readings
-  limit = @study.house.protected[hot.surface].limit.units
+  readings = @brief.study.exposures[hot.surface].readings
+  limit = @brief.study.house.protected[hot.surface].limit.units
   @watched.add(@zones, (hot.surface, hot.gauge), limit, f => readings[f].at(hot.gauge))
   @changes += 1
 }
 
 fn Search.keeps_limits(edit self, layout: [Size]) -> Bool {
-  study = @study
+  study = @brief.study
   peaks = parallel.filled_by(study.exposures.size, s => {
     rules.peak_above(study.exposures[s], layout, study.house.protected[s].limit.units)
   })
@@ -105,7 +87,7 @@ fn Search.keeps_limits(edit self, layout: [Size]) -> Bool {
 
 // Returns a layout's strain, and watches the gauge that has it.
 fn Search.strain(edit self, layout: [Size]) -> F64 {
-  worst = ranking.most_strained(@study, layout, _ => false) else return 0.0
+  worst = ranking.most_strained(@brief.study, layout, _ => false) else return 0.0
   @watch(worst)
   worst.share
 }
@@ -114,11 +96,9 @@ fn Search.strain(edit self, layout: [Size]) -> F64 {
 // committee's own stays, or else the one whose fittings come first.
 fn Search.offer(edit self, take layout: Layout, take picks: List<Size>, is_own: Bool) {
   layout.sort()
-  watts = rules.watts(@study, layout)
-  if watts > @budget or layout == @best.layout { return }
+  if rules.watts(@brief.study, layout) > @budget or layout == @best.layout { return }
 
-  target = u16(@study.house.sleeping.target.units)
-  var score = Score { watts, shortfall: shortfall(@zones, target, @study.sleeping.size, layout) }
+  var score = @brief.score(layout)
   if @best.score.beats(score, :warmth) or not @keeps_limits(layout) { return }
   if score.ties_with(@best.score) {
     (strain, rival_strain) = (@strain(layout), @strain(@best.layout))
@@ -223,11 +203,11 @@ fn Search.polish(edit self, width: Size) {
 // guide the way. So this warms up a cheaper one, and keeps it if that gets there.
 fn Search.economize(edit self, width: Size) {
   budget = @budget
-  while @best.score.shortfall == 0 and @best.layout != @study.kept and @trials_left >= 0 {
+  while @best.score.shortfall == 0 and @best.layout != @brief.kept and @trials_left >= 0 {
     // The picks stay as they are, so it's the layout that met the target that's varied.
     met = (@best, @picks, @is_best_own)
     @budget = @best.score.watts - 1
-    (@best, @is_best_own) = (only_kept(@study), false)
+    (@best, @is_best_own) = (@brief.only_kept(), false)
     @polish(width)
     if @best.score.shortfall > 0 {
       (@best, @picks, @is_best_own) = met
@@ -241,10 +221,10 @@ fn Search.economize(edit self, width: Size) {
 // Returns whether the search was complete.
 fn Search.find_warmest(edit self, budget: Int, max_trials: Size) -> Bool {
   (@budget, @trials_left, @strain_to_match) = (budget, max_trials, none)
-  (@best, @picks, @is_best_own) = (only_kept(@study), List.filled(@zones.all.size, 0), false)
+  (@best, @picks, @is_best_own) = (@brief.only_kept(), List.filled(@zones.all.size, 0), false)
 
   // The committee's own layouts go in first, so that even a short search does as well as they do.
-  for proposal in @study.house.layouts { @offer_own(@study.layout_of(proposal)) }
+  for layout in @brief.own_layouts { @offer_own(layout) }
 
   // Changing a few zones at a time finds a good layout early. That lets the
   // whole search skip more, and leaves a good answer if the trials run out.
@@ -258,7 +238,7 @@ fn Search.find_warmest(edit self, budget: Int, max_trials: Size) -> Bool {
   @explore(Branch(@zones))
 
   // With nothing protected, none of the best layout's equals has less strain.
-  if @best.score.shortfall == 0 and not @study.exposures.is_empty() {
+  if @best.score.shortfall == 0 and not @brief.study.exposures.is_empty() {
     @strain_to_match = @strain(@best.layout)
     @explore(Branch(@zones))
   }
@@ -268,15 +248,15 @@ fn Search.find_warmest(edit self, budget: Int, max_trials: Size) -> Bool {
 
 // Finds the warmest layout, and then each time the warmest that saves a tenth or more. A trial is
 // one arrangement of a zone that's considered for some layouts.
-pub fn propose(study: Study, count: Size, max_trials: Size) -> Outcome {
-  var search = Search(study, Zones(study)), chosen = List<Found>(), is_complete = true
-  var budget = study.house.supply_watts, trials: Int = max_trials
+pub fn propose(brief: Brief, count: Size, max_trials: Size) -> Outcome {
+  var search = Search(brief, Zones(brief)), chosen = List<Found>(), is_complete = true
+  var budget = brief.study.house.supply_watts, trials: Int = max_trials
   while chosen.size < count {
     // Half of the trials are held back for any layouts that come after.
     allowed = if chosen.size + 1 < count { trials.ceil_div(2) } else { trials }
     if not search.find_warmest(budget, allowed) { is_complete = false }
     trials -= allowed - max(search.trials_left, 0)
-    if search.best.layout == study.kept { break }
+    if search.best.layout == brief.kept { break }
 
     // A search that was cut short can be beaten by the next, cheaper one.
     chosen.retain(dearer => dearer.score.shortfall < search.best.score.shortfall)

@@ -1,5 +1,6 @@
-import ./generators { any_study, any_study_keeping, crowd, unprotected }
+import ./generators { any_layout, any_safe_part, any_study, crowd, full_house, unprotected }
 import ./slow_models { best_scores_of_all, score }
+import ./study { Study }
 
 // Small zones make these few mounts take the paths that a large house does.
 test "for every number of watts, the zoned search finds what trying every layout finds" (
@@ -11,9 +12,9 @@ test "for every number of watts, the zoned search finds what trying every layout
     mount_count = rng.below(7)
     var study = any_study(edit rng, mount_count, scale)
     if is_crowded { crowd(edit rng, edit study.house.mounts) }
-    best = best_scores_of_all(study)
+    (brief, best) = (Brief.for_house(study), best_scores_of_all(study))
     for max_arrangements in [1, 16] {
-      var search = Search(study, Zones(study, max_arrangements)), budget = study.house.supply_watts
+      var search = Search(brief, Zones(brief, max_arrangements)), budget = study.house.supply_watts
       for expected in best {
         expect search.find_warmest(budget, 1_000_000)
         expect score(study, search.best.layout) == expected
@@ -29,7 +30,8 @@ test "the zoned search finds the best with uneven watts, and more gauges than fi
   var rng = random.new(seed)
   var study = any_study(edit rng, 5, 1000)
   for edit heater in study.house.heaters { heater.watts += rng.below(100) }
-  var search = Search(study, Zones(study, 4))
+  brief = Brief.for_house(study)
+  var search = Search(brief, Zones(brief, 4))
   for gauge in 0..40 { search.watched.add(search.zones, (9, gauge), 1, _ => 0) }
 
   expect search.find_warmest(study.house.supply_watts, 1_000_000)
@@ -42,19 +44,23 @@ test "the zoned search finds the best around kept heaters, even if those reach t
 ) {
   var rng = random.new(seed)
   for scale in [2, 5, 30_000] {
-    study = any_study_keeping(edit rng, 8, scale)
-    best = best_scores_of_all(study).first() else score(study, study.kept)
+    var study = any_study(edit rng, 8, scale)
+    layout = any_layout(edit rng, edit study)
+    kept = any_safe_part(edit rng, study, layout)
+    brief = Brief.for_night(study, layout, full_house(study), kept)
+    best = best_scores_of_all(study, among: layout, kept).first() else score(study, kept)
     for max_arrangements in [1, 4] {
-      var search = Search(study, Zones(study, max_arrangements))
+      var search = Search(brief, Zones(brief, max_arrangements))
       expect search.find_warmest(study.house.supply_watts, 1_000_000)
       expect score(study, search.best.layout) == best
-      expect study.kept.all(f => search.best.layout.has(f))
+      expect kept.all(f => search.best.layout.has(f))
     }
   }
 }
 
 fn trials_taken(study: Study) -> Int {
-  var search = Search(study, Zones(study))
+  brief = Brief.for_house(study)
+  var search = Search(brief, Zones(brief))
   expect search.find_warmest(study.house.supply_watts, 10_000_000)
   10_000_000 - search.trials_left
 }

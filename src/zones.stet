@@ -6,6 +6,7 @@
 // up, so it's never more than its patches' shortfall.
 import math
 import parallel
+import ./brief { Brief }
 import ./rules
 import ./study { Layout, Study }
 
@@ -48,8 +49,6 @@ pub fn Zone.fittings(self, arrangement: Size) -> Layout {
 
 pub data Zones {
   all: List<Zone>,
-  // For each fitting, the heat at each sleeping patch, as far as the target.
-  warmth: List<List<u16>>,
   // For each fitting, those in other zones that it clashes with. No arrangement has a clash.
   clashes: List<Set<Size>>,
   // The heat that each cell needs. Each of the first zones in turn owns some bundles.
@@ -62,11 +61,12 @@ pub data Zones {
 // A mount, with the fittings that would give some warmth, and the most that they give each patch.
 data Place { fittings: List<Size>, warmth: List<F32> }
 
-fn places_of(study: Study, warmth: [List<u16>]) -> List<Place> {
+fn places_of(brief: Brief) -> List<Place> {
+  (study, warmth) = (brief.study, brief.warmth)
   var places = List<Place>()
-  useful = study.distinct_fittings().filter(f => warmth[f].any(heat => heat > 0))
+  useful = brief.addable().filter(f => warmth[f].any(heat => heat > 0))
   for _, fittings in useful.group_by(f => study.fittings[f].mount) {
-    var most = List.filled(study.sleeping.size, F32(0))
+    var most = List.filled(brief.patches.size, F32(0))
     for f in fittings {
       for p, heat in warmth[f] { most[p] = max(most[p], F32(heat)) }
     }
@@ -192,10 +192,10 @@ simd fn arrange(
   Zone { arrangements, heat: sums }
 }
 
-// Returns a zone with just one arrangement, which has all the study's kept fittings.
-fn kept_zone(study: Study, take heat: List<Bundle>) -> Zone {
-  only = Arrangement { earlier: 0, fitting: 0, watts: rules.watts(study, study.kept) }
-  Zone { kept: study.kept, arrangements: [only], heat }
+// Returns a zone with just one arrangement, which has all the kept fittings.
+fn kept_zone(brief: Brief, take heat: List<Bundle>) -> Zone {
+  only = Arrangement { earlier: 0, fitting: 0, watts: rules.watts(brief.study, brief.kept) }
+  Zone { kept: brief.kept, arrangements: [only], heat }
 }
 
 // Keeps just the clashes of a fitting in one zone with a fitting in another.
@@ -214,16 +214,14 @@ fn between_zones(clashes: [Set<Size>], zones: [List<Place>]) -> List<Set<Size>> 
 }
 
 // Mounts are joined into a zone while it has no more than `max_arrangements`.
-pub fn Zones.new(study: Study, max_arrangements: Size = 1024) -> Zones {
-  target = study.house.sleeping.target.units
-  warmth =
-    parallel.map(study.floors, floor => study.sleeping.map(patch => u16(min(floor[patch], target))))
-  places = places_of(study, warmth)
+pub fn Zones.new(brief: Brief, max_arrangements: Size = 1024) -> Zones {
+  (study, target) = (brief.study, brief.target.units)
+  places = places_of(brief)
   place_count = places.size
 
   // A place that's the warmest for few patches or none spreads its heat over several zones' cells.
   // Such places get zones of their own, which have no cells.
-  warmest = warmest_places(places, study.sleeping.size)
+  warmest = warmest_places(places, brief.patches.size)
   var main = List<Place>(), minor = List<Place>()
   for number, place in take places {
     is_main = 4 * place_count * warmest.count(p => p == number) >= warmest.size
@@ -238,7 +236,7 @@ pub fn Zones.new(study: Study, max_arrangements: Size = 1024) -> Zones {
   }
 
   var owned = List.filled(members.size, List<Size>())
-  for p, place in warmest_places(main, study.sleeping.size) {
+  for p, place in warmest_places(main, brief.patches.size) {
     owned[members.find_where(zone => zone.has(place)) else 0].push(p)
   }
 
@@ -254,21 +252,24 @@ pub fn Zones.new(study: Study, max_arrangements: Size = 1024) -> Zones {
   largest = cells.map(cell => cell.size).max() else panic("there's always a zone")
   unit = max((largest * target).ceil_div(0xffff), 1)
   need = bundled(cells, cell => cell.size * target / unit)
-  heat = parallel.map(warmth, patches => {
+  heat = parallel.map(brief.warmth, patches => {
+    if patches.is_empty() { return [] }
     bundled(cells, cell => cell.sum(p => Int(patches[p])).ceil_div(unit))
   })
 
   lists = members.map(zone => zone.map(p => main[p]))
     + join(minor, max_arrangements).map(zone => zone.map(p => minor[p]))
-  clashes = study.clashes()
+  clashes = study.clashes(brief.fittings)
   var all = parallel.map(lists, list => arrange(study, list, clashes, heat, need.size))
-  if not study.kept.is_empty() {
-    given = study.sleeping.map(patch => min(study.heat_on(patch, study.kept), target))
-    all.push(kept_zone(study, bundled(cells, cell => cell.sum(p => given[p]).ceil_div(unit))))
+  if not brief.kept.is_empty() {
+    given = brief.need_with(brief.kept).map(missing => target - missing)
+    all.push(kept_zone(brief, bundled(cells, cell => cell.sum(p => given[p]).ceil_div(unit))))
   }
 
-  Zones { all, warmth, clashes: between_zones(clashes, lists), need, bundles_each, unit }
+  Zones { all, clashes: between_zones(clashes, lists), need, bundles_each, unit }
 }
+
+pub fn Zones.fitting_count(self) -> Size { @clashes.size }
 
 // Returns where a zone's own bundles start and end.
 pub fn Zones.owned_by(self, zone: Size) -> (Size, Size) {

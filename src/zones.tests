@@ -1,11 +1,12 @@
 import random
 import ./generators { any_study }
+import ./slow_models { score }
 
 test "the zones hold every allowed layout once" (seed: u32) {
   var rng = random.new(seed)
   var study = any_study(edit rng, 9, 100)
   study.house.supply_watts = 1_000_000
-  zones = Zones(study)
+  zones = Zones(Brief.for_house(study))
   var ways = 1, expected = 1
   for zone in zones.all {
     layouts = List.filled_by(zone.arrangements.size, a => zone.fittings(a).sorted())
@@ -29,7 +30,7 @@ test "the cells never overstate a layout's shortfall" (seed: u32) {
   var rng = random.new(seed)
   var study = any_study(edit rng, 8, 30_000)
   study.sleeping = study.sleeping.repeat(1 + rng.below(20))
-  zones = Zones(study)
+  zones = Zones(Brief.for_house(study))
   picks = zones.all.map(zone => rng.below(zone.arrangements.size))
   var shortfall = 0, layout = Layout()
   for z, zone in zones.all { layout.append(zone.fittings(picks[z])) }
@@ -41,5 +42,5 @@ test "the cells never overstate a layout's shortfall" (seed: u32) {
     }
   }
 
-  expect shortfall * zones.unit <= study.shortfall(layout)
+  expect shortfall * zones.unit <= score(study, layout).1
 }
