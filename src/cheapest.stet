@@ -5,15 +5,12 @@
 // watched ones are all warm enough.
 import cpu/simd512
 import ./brief { Brief, need_left }
+import ./candidates { Candidate, candidates_for, find_gains, sort_by_value }
 import ./house { Percent }
 import ./ranking { Found }
 import ./rules
-import ./stepwise { gain_from }
 import ./study { Layout, Outcome }
 import ./watchlist { Watchlist }
-
-// A heater that may yet be switched on, and how much of the watched patches' need it would meet.
-data Candidate { fitting: Size, watts: Int, gain: Int = 0 }
 
 // The heat that some patches need, and what each fitting gives them, as far as the target.
 data Patches { need: List<u16>, warmth: List<List<u16>> }
@@ -97,14 +94,11 @@ fn Search.offer(edit self, on: [Size]) {
 fn Search.next(self, on: [Size], need: [u16], edit candidates: List<Candidate>) -> Size? {
   budget = (@best?.score.watts else @brief.study.house.supply_watts) - rules.watts(@brief.study, on)
   candidates.retain(candidate => candidate.watts <= budget)
-  @watchlist.keep_possible(on, edit candidates, candidate => candidate.fitting)
+  @watchlist.keep_possible(on, edit candidates)
   hardest = try @watched.hardest(need, candidates)
 
-  for edit candidate in candidates {
-    candidate.gain = gain_from(need, @watched.warmth[candidate.fitting])
-  }
-
-  candidates.sort_with((a, b) => a.gain * b.watts > b.gain * a.watts)
+  find_gains(edit candidates, need, @watched.warmth)
+  sort_by_value(edit candidates)
   if not has_hope(candidates, need.sum(missing => Int(missing)), budget) { return none }
   candidates.find_max_by(candidate => @watched.warmth[candidate.fitting][hardest])
 }
@@ -137,9 +131,7 @@ pub fn propose(brief: Brief, keep_percent: Percent, max_trials: Size) -> Outcome
 
   // The whole layout is always warm enough, so even a short search has an answer if that's safe.
   search.offer(brief.fittings)
-  candidates =
-    brief.addable().map(f => Candidate { fitting: f, watts: rules.watts(brief.study, [f]) })
-  search.explore(edit on, candidates)
+  search.explore(edit on, candidates_for(brief))
   Outcome {
     layouts: if search.best is some(best) { [best.layout] } else { [] },
     is_complete: search.trials_left >= 0,

@@ -1,5 +1,6 @@
 // The gauges that have ruled a layout out. A few of these rule out nearly all that the rest would,
 // so the rest are read only for a layout that's about to be kept.
+import ./candidates { Candidate }
 import ./ranking { Found, Priority, Score, share_of_limit }
 import ./study { Study }
 
@@ -48,16 +49,11 @@ pub fn Watchlist.challenge(
   Found { layout: layout.sorted(), score: Score { ..score, strain: worst?.share else 0.0 } }
 }
 
-// Drops each candidate whose fitting would put the layout over a limit at a watched gauge.
-pub inline fn Watchlist.keep_possible<T>(
-  self,
-  layout: [Size],
-  edit candidates: List<T>,
-  fitting_of: fn(T) -> Size,
-) {
+// Drops each candidate that would put the layout over a limit at a watched gauge.
+pub inline fn Watchlist.keep_possible(self, layout: [Size], edit candidates: List<Candidate>) {
   for watch in @gauges {
     if candidates.is_empty() { break }
     headroom = watch.limit - watch.heat(layout)
-    candidates.retain(candidate => watch.readings[fitting_of(candidate)] <= headroom)
+    candidates.retain(candidate => watch.readings[candidate.fitting] <= headroom)
   }
 }
