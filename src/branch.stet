@@ -16,23 +16,24 @@ import ./zones { Bundle, Zones, bundle_size, empty_bundle }
 // A load is the heat at a gauge, rounded down, on a scale that has its limit at this.
 pub const full_load = 60_000
 
-// The gauges that have ruled a layout out. A few of them rule out nearly all that the rest would.
+// Each arrangement's load at the gauges that have ruled a layout out. It does for zones what a
+// Watchlist does for single heaters.
 //
 // Clashes between zones are watched in the same way, in the first lanes. A fitting fills a lane of
 // its own, which leaves no room for the slight load of any that it clashes with.
-pub type Watched {
+pub type Loads {
   clash_lanes: Size = 0,
   gauges: Set<(Size, Size)> = Set(),
   bundles: Size = 0,
   // For each zone, each arrangement's load at each gauge.
-  loads: List<List<Bundle>>,
+  by_zone: List<List<Bundle>>,
 }
 
-pub fn Watched.new(zones: Zones) -> Watched {
-  var watched = Watched { loads: List.filled(zones.all.size, []) }
+pub fn Loads.new(zones: Zones) -> Loads {
+  var loads = Loads { by_zone: List.filled(zones.all.size, []) }
   for own, others in zones.clashes {
     if others.is_empty() { continue }
-    watched.fill_next_lane(zones, f => if f == own {
+    loads.fill_next_lane(zones, f => if f == own {
       full_load
     } else if others.has(f) {
       1
@@ -40,21 +41,21 @@ pub fn Watched.new(zones: Zones) -> Watched {
       0
     })
 
-    watched.clash_lanes += 1
+    loads.clash_lanes += 1
   }
 
-  watched
+  loads
 }
 
 // Starts to watch a surface's gauge. `heat` gives a fitting's reading there.
-pub fn Watched.add(edit self, zones: Zones, gauge: (Size, Size), limit: Int, heat: fn(Int) -> Int) {
+pub fn Loads.add(edit self, zones: Zones, gauge: (Size, Size), limit: Int, heat: fn(Int) -> Int) {
   if @gauges.has(gauge) { return }
   @fill_next_lane(zones, f => u16(min(min(heat(f), 2 * limit) * full_load / limit, 0xffff)))
   @gauges.add(gauge)
 }
 
 // `load` gives a fitting's load in that lane.
-fn Watched.fill_next_lane(edit self, zones: Zones, load: fn(Int) -> u16) {
+fn Loads.fill_next_lane(edit self, zones: Zones, load: fn(Int) -> u16) {
   used = @clash_lanes + @gauges.size
   (bundle, lane) = (used / bundle_size, used % bundle_size)
   if bundle == @bundles {
@@ -62,17 +63,17 @@ fn Watched.fill_next_lane(edit self, zones: Zones, load: fn(Int) -> u16) {
     for z, zone in zones.all {
       var wider = List<Bundle>()
       for a in 0..zone.arrangements.size {
-        wider.extend(@loads[z].chunk(a, bundle))
+        wider.extend(@by_zone[z].chunk(a, bundle))
         wider.push(empty_bundle)
       }
 
-      @loads[z] = wider
+      @by_zone[z] = wider
     }
   }
 
   added = List.filled_by(zones.fitting_count(), load)
   for z, zone in zones.all {
-    edit loads = @loads[z]
+    edit loads = @by_zone[z]
     for f in zone.kept {
       loads[bundle][lane] = loads[bundle][lane].saturating_add(added[f])
     }
@@ -86,7 +87,7 @@ fn Watched.fill_next_lane(edit self, zones: Zones, load: fn(Int) -> u16) {
 }
 
 // Returns the most that a layout may have in each lane, if it may have `load` at a gauge.
-inline fn Watched.room(self, load: u16) -> List<Bundle> {
+inline fn Loads.room(self, load: u16) -> List<Bundle> {
   var room = List.filled(@bundles, [load; bundle_size])
   for lane in 0..@clash_lanes { room[lane / bundle_size][lane % bundle_size] = full_load }
   room
@@ -203,8 +204,8 @@ inline fn subtract(edit from: [Bundle], amounts: [Bundle]) {
   }
 }
 
-inline fn Branch.left_to(self, zone: Size, zones: Zones, watched: Watched, goal: Goal) -> Left? {
-  var need = copy zones.need, room = watched.room(goal.load)
+inline fn Branch.left_to(self, zone: Size, zones: Zones, loads: Loads, goal: Goal) -> Left? {
+  var need = copy zones.need, room = loads.room(goal.load)
   var need_at_worst = copy zones.need, watts = goal.watts
   for z, open in @open {
     if z == zone { continue }
@@ -288,22 +289,22 @@ inline fn raise_to(edit most: [Bundle], values: [Bundle]) {
 
 // Closes the arrangements of one zone that can't meet the goal. Returns false if that's all of
 // them.
-simd fn Branch.sift(edit self, z: Size, zones: Zones, watched: Watched, goal: Goal) -> Bool {
+simd fn Branch.sift(edit self, z: Size, zones: Zones, loads: Loads, goal: Goal) -> Bool {
   simd512.enable()
-  left = @left_to(z, zones, watched, goal) else return false
-  (zone, loads) = (zones.all[z], watched.loads[z])
+  left = @left_to(z, zones, loads, goal) else return false
+  (zone, own_loads) = (zones.all[z], loads.by_zone[z])
   (fixed, wanted) = @charges(z, zones, left)
   edit open = @open[z]
   open.most_heat.fill(empty_bundle)
   open.least_heat.fill([0xffff; bundle_size])
-  open.least_load.grow_to(watched.bundles, empty_bundle)
+  open.least_load.grow_to(loads.bundles, empty_bundle)
   open.least_load.fill([0xffff; bundle_size])
 
   var kept = List<(Int, u32)>(), bound = Int.max_value()
   for i in 0..open.arrangements.size {
     a = open.arrangements[i]
     watts = zone.arrangements[a].watts
-    load = loads.chunk(a, left.room.size)
+    load = own_loads.chunk(a, left.room.size)
     if watts > left.watts or not fits(load, left.room) { continue }
 
     heat = zone.heat.chunk(a, left.need.size)
@@ -348,7 +349,7 @@ pub fn Branch.narrow(
   edit self,
   first: Size,
   zones: Zones,
-  watched: Watched,
+  loads: Loads,
   goal: Goal,
   edit trials: Int,
 ) -> Bool {
@@ -357,7 +358,7 @@ pub fn Branch.narrow(
   for step in 0..rounds * @open.size {
     z = (first + step) % @open.size
     trials -= @open[z].arrangements.size + @open.size
-    if not @sift(z, zones, watched, goal) { return false }
+    if not @sift(z, zones, loads, goal) { return false }
   }
 
   true

@@ -1,8 +1,8 @@
 // Finds which of a layout's heaters keep one night's guests warm enough, for the fewest watts.
 //
 // Each heater is tried on, and then off. Few of the patches decide whether a choice is warm enough,
-// so the search watches only those that a choice has left too cold. It reads the rest when the
-// watched ones are all warm enough.
+// so the search goes by the *cold* ones, which some choice has left too cold. It reads the rest
+// only when those are all warm enough.
 import cpu/simd512
 import ./brief { Brief, need_left }
 import ./candidates { Candidate, candidates_for, find_gains, sort_by_value }
@@ -54,7 +54,7 @@ type Search {
   brief: read Brief,
   // The heat that each patch is promised.
   due: List<u16>,
-  watched: Patches,
+  cold: Patches,
   watchlist: Watchlist = Watchlist(),
   best: Found? = none,
   trials_left: Int,
@@ -65,19 +65,19 @@ fn Search.new(brief: Brief, keep_percent: Percent, max_trials: Size) -> Search {
     u16((keep_percent * (brief.target.units - missing)).ceil_div(100))
   })
 
-  watched = Patches { need: [], warmth: List.filled(brief.warmth.size, []) }
-  Search { brief, due, watched, trials_left: max_trials }
+  cold = Patches { need: [], warmth: List.filled(brief.warmth.size, []) }
+  Search { brief, due, cold, trials_left: max_trials }
 }
 
-// Starts to watch the patch that a choice leaves farthest from warm enough. Returns false if the
-// choice is warm enough everywhere.
-fn Search.watch_coldest(edit self, on: [Size]) -> Bool {
+// Adds to the cold patches the one that a choice leaves farthest from warm enough. Returns false if
+// the choice is warm enough everywhere.
+fn Search.add_coldest(edit self, on: [Size]) -> Bool {
   need = need_left(@due, @brief.warmth, on)
   coldest = need.find_max_by(missing => missing) else panic("a night has a patch that's slept on")
   if need[coldest] == 0 { return false }
 
-  @watched.need.push(@due[coldest])
-  for f in @brief.fittings { @watched.warmth[f].push(@brief.warmth[f][coldest]) }
+  @cold.need.push(@due[coldest])
+  for f in @brief.fittings { @cold.warmth[f].push(@brief.warmth[f][coldest]) }
   true
 }
 
@@ -95,12 +95,12 @@ fn Search.next(self, on: [Size], need: [u16], edit candidates: List<Candidate>) 
   budget = (@best?.score.watts else @brief.study.house.supply_watts) - rules.watts(@brief.study, on)
   candidates.retain(candidate => candidate.watts <= budget)
   @watchlist.keep_possible(on, edit candidates)
-  hardest = try @watched.hardest(need, candidates)
+  hardest = try @cold.hardest(need, candidates)
 
-  find_gains(edit candidates, need, @watched.warmth)
+  find_gains(edit candidates, need, @cold.warmth)
   sort_by_value(edit candidates)
   if not has_hope(candidates, need.sum(missing => Int(missing)), budget) { return none }
-  candidates.find_max_by(candidate => @watched.warmth[candidate.fitting][hardest])
+  candidates.find_max_by(candidate => @cold.warmth[candidate.fitting][hardest])
 }
 
 // Offers the choices that add some of the candidates to those that are on, unless the trials run
@@ -110,9 +110,9 @@ fn Search.explore(edit self, edit on: Layout, take candidates: List<Candidate>) 
     @trials_left -= @brief.fittings.size
     if @trials_left < 0 { return }
 
-    need = need_left(copy @watched.need, @watched.warmth, on)
+    need = need_left(copy @cold.need, @cold.warmth, on)
     if need.all(missing => missing == 0) {
-      if @watch_coldest(on) { continue }
+      if @add_coldest(on) { continue }
       @offer(on)
       return
     }

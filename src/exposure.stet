@@ -28,7 +28,7 @@ const corner_gauges = [0, side - 1, gauges_per_tile - side, gauges_per_tile - 1]
 const sharpness = 0.15
 
 // This covers the rounding of 32-bit floats, even over a thousand emitters.
-const rounding_allowance = 1.0002
+const rounding_factor = 1.0002
 
 // Rounding puts out how far a gauge is in front of an emitter by less than this share of their
 // offset, added up over the three directions.
@@ -284,7 +284,7 @@ pub inline fn Tile.direct(self, emitters: Emitters) -> Row {
     }
   }
 
-  scale = F32(rounding_allowance / pi) / F32(emitters.count)
+  scale = F32(rounding_factor / pi) / F32(emitters.count)
   for k in 0..lanes { sums[k] *= scale }
   sums
 }

@@ -14,10 +14,10 @@ import ./units { Name, Target, Watts }
 const max_patches = 32_000
 
 // A heater that's exactly far enough from something mustn't count as nearer because of rounding.
-const rounding_allowance = 1e-9
+const length_slack = 1e-9
 
 // The least distance from a heater to another, or to any surface, in metres.
-pub const min_clearance = 0.05 - rounding_allowance
+pub const min_clearance = 0.05 - length_slack
 
 // The longest piece of a heater that one emitter stands for, in metres.
 const emitter_spacing = 0.1
@@ -116,7 +116,7 @@ pub const large_patch_warning =
 fn House.is_near_wall(self, mount: Mount) -> Bool {
   @heaters.any(heater => {
     mount.heaters.has(heater.name)
-      and @room.wall_distance(mount.line(heater)) < @patch_size - rounding_allowance
+      and @room.wall_distance(mount.line(heater)) < @patch_size - length_slack
   })
 }
 

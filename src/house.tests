@@ -1,8 +1,7 @@
 import random
 import ./generators { any_element, any_room, any_surface, between }
 import ./samples {
-  block, changed, nights_file, nights_house, patch_warning, small_file, small_file_proposing,
-  small_house, wall_warning,
+  changed, nights_file, nights_house, small_file, small_file_proposing, small_house, wall_warning,
 }
 import ./slow_models { ends }
 

@@ -42,7 +42,7 @@ fn Plane.holds(self, probe: Element) -> Bool {
 }
 
 // A probe's number, or a node's, and where it is in its plane.
-data Spot { number: Size, u: F64, v: F64 }
+data PlanePoint { number: Size, u: F64, v: F64 }
 
 fn Plane.element(self, u: F64, v: F64) -> Element {
   Element { ..@origin, at: @origin.at.plus(@u.times(u)).plus(@v.times(v)) }
@@ -51,10 +51,10 @@ fn Plane.element(self, u: F64, v: F64) -> Element {
 // One direction of a rectangle.
 data Span { middle: F64, half: F64 }
 
-inline fn span_of(spots: [Spot], position: fn(Spot) -> F64) -> Span {
+inline fn span_of(points: [PlanePoint], position: fn(PlanePoint) -> F64) -> Span {
   var low = F64.infinity(), high = -F64.infinity()
-  for spot in spots {
-    (low, high) = (min(low, position(spot)), max(high, position(spot)))
+  for point in points {
+    (low, high) = (min(low, position(point)), max(high, position(point)))
   }
 
   // A single line of probes still needs a width to divide by.
@@ -74,11 +74,11 @@ fn Span.nodes(self, distance: F64) -> read Nodes {
 // The heat that has been measured over a rectangle. `heats` has each group's nodes in turn.
 data Grid { u: Span, v: Span, u_nodes: read Nodes, v_nodes: read Nodes, heats: List<Heat> }
 
-// Adds the grid's heat at up to sixteen spots within it.
-simd fn Grid.add_heat(self, spots: [Spot], edit sums: [Heat]) {
+// Adds the grid's heat at up to sixteen points within it.
+simd fn Grid.add_heat(self, points: [PlanePoint], edit sums: [Heat]) {
   simd512.enable()
-  us = row_of(0, spots.size, k => @u.share(spots[k].u))
-  vs = row_of(0, spots.size, k => @v.share(spots[k].v))
+  us = row_of(0, points.size, k => @u.share(points[k].u))
+  vs = row_of(0, points.size, k => @v.share(points[k].v))
   (columns, rows) = (@u_nodes.at.size, @v_nodes.at.size)
   var along = [zeros; max_nodes], shares = [zeros; max_nodes * max_nodes]
   for b in 0..rows { along[b] = @v_nodes.weights(b, vs) }
@@ -175,36 +175,36 @@ fn Survey.sort(self, waiting: [Parts], u: Span, v: Span, reach: F64) -> (List<Pa
   (far, near)
 }
 
-// Gives `put` each spot's number, each group, and the heat there from the grid and the parts.
+// Gives `put` each point's number, each group, and the heat there from the grid and the parts.
 inline fn Survey.measure(
   self,
-  spots: [Spot],
+  points: [PlanePoint],
   far: [Parts],
   above: Grid?,
   put: fn(Size, Size, Heat),
 ) {
   groups = @reflections.groups()
-  var sums = List.filled(row_count(spots.size) * groups * lanes, zeros)
+  var sums = List.filled(row_count(points.size) * groups * lanes, zeros)
   if above is some(grid) {
-    for b, band in spots.chunks(lanes) { grid.add_heat(band, edit sums.chunk(b, groups * lanes)) }
+    for b, band in points.chunks(lanes) { grid.add_heat(band, edit sums.chunk(b, groups * lanes)) }
   }
 
   for image, parts in far {
-    if not parts.is_empty() { @add_parts(spots, image, parts, edit sums) }
+    if not parts.is_empty() { @add_parts(points, image, parts, edit sums) }
   }
 
-  for i, spot in spots {
+  for i, point in points {
     for g in 0..groups {
-      put(spot.number, g, sums[(i / lanes * groups + g) * lanes + i % lanes])
+      put(point.number, g, sums[(i / lanes * groups + g) * lanes + i % lanes])
     }
   }
 }
 
 fn Parts.is_empty(self) -> Bool { @clusters.is_empty() and @patches.is_empty() }
 
-fn Survey.add_parts(self, spots: [Spot], image: Size, parts: Parts, edit sums: [Heat]) {
-  bands = spots.chunks(lanes).map(band => {
-    Viewers(band.map(spot => @reflections.quarter.mirror(@plane.element(spot.u, spot.v), image)))
+fn Survey.add_parts(self, points: [PlanePoint], image: Size, parts: Parts, edit sums: [Heat]) {
+  bands = points.chunks(lanes).map(band => {
+    Viewers(band.map(point => @reflections.quarter.mirror(@plane.element(point.u, point.v), image)))
   })
 
   for cluster in parts.clusters {
@@ -218,12 +218,18 @@ fn Survey.add_parts(self, spots: [Spot], image: Size, parts: Parts, edit sums: [
 }
 
 // Sets the heat at some probes to that of the grid above them, plus that of the waiting parts.
-fn Survey.cover(self, edit spots: [Spot], waiting: [Parts], above: Grid?, edit heats: [Heat]) {
+fn Survey.cover(
+  self,
+  edit points: [PlanePoint],
+  waiting: [Parts],
+  above: Grid?,
+  edit heats: [Heat],
+) {
   groups = @reflections.groups()
-  (u, v) = (span_of(spots, spot => spot.u), span_of(spots, spot => spot.v))
+  (u, v) = (span_of(points, point => point.u), span_of(points, point => point.v))
   reach = 2.0 * max(u.half, v.half) * far_enough
-  if spots.size <= few_probes or waiting.all(parts => parts.is_empty()) or reach < 1e-6 {
-    @measure(spots, @sort(waiting, u, v, 0.0).0, above, (number, g, heat) => {
+  if points.size <= few_probes or waiting.all(parts => parts.is_empty()) or reach < 1e-6 {
+    @measure(points, @sort(waiting, u, v, 0.0).0, above, (number, g, heat) => {
       heats[number * groups + g] = heat
     })
 
@@ -232,10 +238,10 @@ fn Survey.cover(self, edit spots: [Spot], waiting: [Parts], above: Grid?, edit h
 
   (far, near) = @sort(waiting, u, v, reach)
   (u_nodes, v_nodes) = (u.nodes(reach), v.nodes(reach))
-  var nodes = List<Spot>()
+  var nodes = List<PlanePoint>()
   for a in u_nodes.at {
     for b in v_nodes.at {
-      nodes.push(Spot { number: nodes.size, u: u.at(a), v: v.at(b) })
+      nodes.push(PlanePoint { number: nodes.size, u: u.at(a), v: v.at(b) })
     }
   }
 
@@ -244,15 +250,15 @@ fn Survey.cover(self, edit spots: [Spot], waiting: [Parts], above: Grid?, edit h
   grid: Grid? = Grid { u, v, u_nodes, v_nodes, heats: at_nodes }
 
   var lower = 0
-  for i in 0..spots.size {
-    if if u.half > v.half { spots[i].u < u.middle } else { spots[i].v < v.middle } {
-      spots.swap(i, lower)
+  for i in 0..points.size {
+    if if u.half > v.half { points[i].u < u.middle } else { points[i].v < v.middle } {
+      points.swap(i, lower)
       lower += 1
     }
   }
 
-  @cover(edit spots[..lower], near, grid, edit heats)
-  @cover(edit spots[lower..], near, grid, edit heats)
+  @cover(edit points[..lower], near, grid, edit heats)
+  @cover(edit points[lower..], near, grid, edit heats)
 }
 
 // Returns the reflected heat at each probe, for each group of sources in turn. It's quickest if
@@ -276,12 +282,12 @@ pub fn measure(reflections: Reflections, probes: [Element]) -> List<Heat> {
   var heats = List.filled(probes.size * groups, zeros)
   parallel.parts(edit heats, starts.map(start => start * groups), (run, edit part) => {
     plane = planes[run]
-    var spots = List.filled_by(starts[run + 1] - starts[run], number => {
+    var points = List.filled_by(starts[run + 1] - starts[run], number => {
       offset = probes[starts[run] + number].at.minus(plane.origin.at)
-      Spot { number, u: offset.dot(plane.u), v: offset.dot(plane.v) }
+      PlanePoint { number, u: offset.dot(plane.u), v: offset.dot(plane.v) }
     })
 
-    Survey { reflections, plane }.cover(edit spots, everything, none, edit part)
+    Survey { reflections, plane }.cover(edit points, everything, none, edit part)
   })
 
   heats

@@ -2,7 +2,7 @@
 // arrangements.
 import parallel
 import random
-import ./branch { Branch, Goal, Watched, full_load }
+import ./branch { Branch, Goal, Loads, full_load }
 import ./brief { Brief }
 import ./ranking { Found, HotGauge, Score }
 import ./rules
@@ -18,7 +18,7 @@ const watched_at_once = 3
 type Search {
   brief: read Brief,
   zones: Zones,
-  watched: Watched,
+  loads: Loads,
   watt_step: Int,
   // The rest are for one number of watts.
   budget: Int = 0,
@@ -42,8 +42,8 @@ fn Search.new(brief: Brief, take zones: Zones) -> Search {
 
   most_watts = min(dearest, brief.study.house.supply_watts)
   watt_step = max(max(common, 1), most_watts.ceil_div(max_watt_steps))
-  watched = Watched(zones)
-  Search { brief, zones, watched, watt_step, best: brief.only_kept() }
+  loads = Loads(zones)
+  Search { brief, zones, loads, watt_step, best: brief.only_kept() }
 }
 
 fn Search.goal(self) -> Goal {
@@ -65,7 +65,7 @@ fn Search.goal(self) -> Goal {
 fn Search.watch(edit self, hot: HotGauge) {
   readings = @brief.study.exposures[hot.surface].readings
   limit = @brief.study.house.protected[hot.surface].limit.units
-  @watched.add(@zones, (hot.surface, hot.gauge), limit, f => readings[f].at(hot.gauge))
+  @loads.add(@zones, (hot.surface, hot.gauge), limit, f => readings[f].at(hot.gauge))
   @changes += 1
 }
 
@@ -128,7 +128,7 @@ fn Search.offer_own(edit self, layout: Layout) {
 }
 
 fn Search.narrow(edit self, edit branch: Branch, first: Size) -> Bool {
-  branch.narrow(first, @zones, @watched, @goal(), edit @trials_left)
+  branch.narrow(first, @zones, @loads, @goal(), edit @trials_left)
 }
 
 // Offers every layout of a branch that might be better, unless the trials run out. If the branch

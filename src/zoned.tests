@@ -32,7 +32,7 @@ test "the zoned search finds the best with uneven watts, and more gauges than fi
   for edit heater in study.house.heaters { heater.watts += rng.below(100) }
   brief = Brief.for_house(study)
   var search = Search(brief, Zones(brief, 4))
-  for gauge in 0..40 { search.watched.add(search.zones, (9, gauge), 1, _ => 0) }
+  for gauge in 0..40 { search.loads.add(search.zones, (9, gauge), 1, _ => 0) }
 
   expect search.find_warmest(study.house.supply_watts, 1_000_000)
   expect score(study, search.best.layout)
