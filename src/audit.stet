@@ -1,8 +1,8 @@
 // Sets the fast calculation's totals beside the plain one's, for the committee's own house.
 import ./exchange { absolute_tolerance, relative_tolerance }
-import ./house { large_patch_warning }
 import ./room { Patch }
 import ./scene { Totals }
+import ./warnings { Warning }
 
 pub data Audit {
   compared: Int = 0,
@@ -52,17 +52,17 @@ fn Audit.is_out_of_balance(self) -> Bool {
   percent(@imbalance).trim_suffix("%").to_float() is some(printed) and printed > 5.0
 }
 
-// `patch_warning` is the house's own. It gives way if the heat is out of balance.
-pub fn Audit.summary(self, patch_warning: Str) -> Text {
+// `house_warning` is the house's own. It gives way if the heat is out of balance.
+pub fn Audit.summary(self, house_warning: Warning?) -> Text {
   (relative, absolute) = (percent(relative_tolerance), 1000.0 * absolute_tolerance)
-  warning = if @is_out_of_balance() { large_patch_warning } else { patch_warning }
+  warning: Warning? = if @is_out_of_balance() { :large_patches } else { house_warning }
   verdict = if @outside == 0 { "They all match." } else { "MISMATCHES: {@outside.with_commas()}" }
   """
     Compared {@compared.with_commas()} exchange totals with the plain calculation's.
     The tolerance is {relative}, plus {absolute} W/m² for each radiant kilowatt.
     The largest difference is {percent(@worst)} of its tolerance.
     The room absorbs what each heater radiates to within {percent(@imbalance)}.
-    {warning}{verdict}
+    {warnings.line(warning)}{verdict}
 
     """
 }

@@ -13,8 +13,9 @@ import ./units { Name, Target, Watts }
 // The plain calculation's view factors between this many patches take 8 GB.
 const max_patches = 32_000
 
-// A heater that's exactly far enough from something mustn't count as nearer because of rounding.
-const length_slack = 1e-9
+// In metres. A heater that's exactly far enough from something mustn't count as nearer because of
+// rounding.
+pub const length_slack = 1e-9
 
 // The least distance from a heater to another, or to any surface, in metres.
 pub const min_clearance = 0.05 - length_slack
@@ -108,35 +109,6 @@ pub data House {
 }
 
 pub House is Json
-
-pub const large_patch_warning =
-  "The patches are too large to trust these figures. Try a smaller patch_size.\n"
-
-// Returns whether a mount allows a heater that comes less than a patch from a wall.
-fn House.is_near_wall(self, mount: Mount) -> Bool {
-  @heaters.any(heater => {
-    mount.heaters.has(heater.name)
-      and @room.wall_distance(mount.line(heater)) < @patch_size - length_slack
-  })
-}
-
-// Returns a line that says why the patches may be too large for this house, or else nothing.
-pub fn House.patch_warning(self) -> Text {
-  // Any heater that may hang near a wall brings a warning, unless nothing is protected.
-  claim result.is_empty()
-    == (@patch_size <= 1.0
-      and (@protected.is_empty() or every mount in @mounts {
-        every heater in @heaters {
-          not (mount.heaters.has(heater.name)
-            and @room.wall_distance(mount.line(heater)) < @patch_size - 1e-9)
-        }
-      }))
-
-  if @patch_size > 1.0 { return large_patch_warning }
-  if @protected.is_empty() { return "" }
-  near = @mounts.first_where(mount => @is_near_wall(mount)) else return ""
-  "Mount \"{near.name}\" is too near a wall to trust the peaks. Try a smaller patch_size.\n"
-}
 
 // Returns the floor patches that have their centres in one of these areas.
 fn House.patches_in(self, areas: [Area]) -> List<Size> {

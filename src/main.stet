@@ -10,6 +10,7 @@ import ./plain
 import ./report
 import ./search
 import ./study { Model, Study }
+import ./warnings
 
 // Compares radiant heater layouts for a meeting house.
 type Command =
@@ -59,7 +60,7 @@ fn compare(take supplied: House, options: Compare) -> Answer {
 fn check(supplied: House) -> Answer {
   scene = Model(supplied).probing(supplied.protected)
   result = Audit(scene.patches(), exchange.solve(scene), plain.solve(scene))
-  Answer { text: result.summary(supplied.patch_warning()), is_good: result.outside == 0 }
+  Answer { text: result.summary(warnings.for_house(supplied)), is_good: result.outside == 0 }
 }
 
 fn run(command: Command) -> Answer {

@@ -4,7 +4,7 @@ import ./house { House, Mount, Position }
 import ./main { expect_layouts, passing_check, run_on, with_tool }
 import ./room { Reflectances }
 import ./samples {
-  eave_house, house_with, overhead, patch_warning, small_house, wall_warning, whole_roof,
+  eave_house, house_with, overhead, large_patch_warning, small_house, wall_warning, whole_roof,
 }
 
 test "compare warns of 2 m patches" with scenarios {
@@ -13,7 +13,7 @@ test "compare warns of 2 m patches" with scenarios {
     expect_layouts(given, [
       "Layout 1    600   33.2%     5.21  13.31    $1.73  $103.68  recommended",
     ])
-    expect run_on("compare", given).stdout.contains("everywhere.\n{patch_warning}\nLayout 1:")
+    expect run_on("compare", given).stdout.contains("everywhere.\n{large_patch_warning}\nLayout 1:")
   })
 }
 
@@ -34,7 +34,7 @@ test "check warns of 1 m patches that misjudge a bright corner, and still passes
   with_tool(() => {
     result = run_on("check", given)
     expect result.exit_code == 0
-    expect result.stdout.ends_with("to within 6.40%.\n{patch_warning}They all match.\n")
+    expect result.stdout.ends_with("to within 6.40%.\n{large_patch_warning}They all match.\n")
   })
 }
 
@@ -42,7 +42,7 @@ test "check warns once of patches above 1 m, however well the heat adds up" {
   var given = House { ..small_house(), patch_size: each(1.000001, 2.5), protected: [] }
   share = each(0.0, 0.95)
   given.room.reflectance = Reflectances { floor: share, walls: share, roof: share }
-  expect passing_check(given).ends_with("%.\n{patch_warning}They all match.\n")
+  expect passing_check(given).ends_with("%.\n{large_patch_warning}They all match.\n")
 }
 
 test "compare warns of a lamp near a wall, even if that's ruled out" with scenarios {
@@ -84,7 +84,7 @@ test "neither command warns of a wall as well as of large patches" with scenario
   with_tool(() => {
     for command in ["compare", "check"] {
       printed = run_on(command, eave_house(0.4, 3.0, 1.5)).stdout
-      expect printed.count(patch_warning) == 1 and not printed.contains("too near")
+      expect printed.count(large_patch_warning) == 1 and not printed.contains("too near")
     }
   })
 }

@@ -7,6 +7,7 @@ import ./study { Layout, Outcome, Study }
 import ./switching { Choice, are_sound }
 import ./tariff { Dollars }
 import ./units { Flux, Target }
+import ./warnings
 
 table Verdict | words: Str {
   recommended | "recommended"
@@ -353,7 +354,8 @@ fn warmth_caution(study: Study, outcome: Outcome) -> Text {
 }
 
 fn cautions(study: Study, outcome: Outcome, entries: [Entry]) -> Text {
-  search_caution(outcome, entries) + warmth_caution(study, outcome) + study.house.patch_warning()
+  warning = warnings.line(warnings.for_house(study.house))
+  search_caution(outcome, entries) + warmth_caution(study, outcome) + warning
 }
 
 // With everything on, an alternative always draws less than the layouts above it. Once they're

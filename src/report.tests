@@ -1,7 +1,7 @@
 import random
 import ./brief { Brief }
 import ./house { House, Proposal }
-import ./samples { nights_house, patch_warning, small_house }
+import ./samples { nights_house, large_patch_warning, small_house }
 import ./search
 
 test "a search that was cut short doesn't say that nothing better exists" {
@@ -11,7 +11,7 @@ test "a search that was cut short doesn't say that nothing better exists" {
 
 test "patches above 1 m get a warning after any other caution, whatever the search found" {
   (patch_size, warning) =
-    each((0.99, ""), (1.0, ""), (1.000001, patch_warning), (2.0, patch_warning))
+    each((0.99, ""), (1.0, ""), (1.000001, large_patch_warning), (2.0, large_patch_warning))
   var study = Study(House { ..small_house(), patch_size })
   study.house.sleeping.target = 15  // The first layout reaches this with any of these patches.
   outcomes = [
@@ -25,7 +25,7 @@ test "patches above 1 m get a warning after any other caution, whatever the sear
   for (outcome, before) in outcomes {
     printed = comparison(study, outcome, 0)
     expect "{printed}\n".contains("{before}\n{warning}\n")
-    expect printed.count(patch_warning) == warning.count(patch_warning)
+    expect printed.count(large_patch_warning) == warning.count(large_patch_warning)
   }
 }
 

@@ -17,7 +17,7 @@ pub const hall = Room {
 // Returns the line of a heater that has no length.
 pub fn lamp_at(centre: Vec) -> Line { Line { centre, direction: Vec(0.0, 1.0, 0.0), reach: 0.0 } }
 
-pub const patch_warning =
+pub const large_patch_warning =
   "The patches are too large to trust these figures. Try a smaller patch_size.\n"
 
 pub fn wall_warning(mount: Str) -> Text {
