@@ -1,7 +1,7 @@
 // What a search is asked for: whom to warm, which heaters it may use, and which have to stay on.
 import parallel
 import cpu/simd512
-import ./house { Guests }
+import ./guests { Guests }
 import ./ranking { Found, Score }
 import ./rules
 import ./study { Layout, Study }

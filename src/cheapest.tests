@@ -1,6 +1,6 @@
 import random
 import ./generators { any_guests, any_layout, any_safe_part, any_study }
-import ./house { Guests }
+import ./guests { Guests }
 import ./samples { small_house }
 import ./slow_models { best_night_score, night_score }
 import ./study { Study }

@@ -1,7 +1,8 @@
 // Random rooms, surfaces, studies and nights that the tests of several modules share.
 import random
 import ./geometry { Element, Vec }
-import ./house { Guests, Heater, House, Mount, Position }
+import ./guests { Guests }
+import ./house { Heater, House, Mount, Position }
 import ./quarter { Quarter }
 import ./readings { Reading, Readings }
 import ./room { Reflectances, Room }

@@ -6,6 +6,7 @@ import ./audit { Audit }
 import ./brief { Brief }
 import ./exchange
 import ./house { House }
+import ./house_file
 import ./plain
 import ./report
 import ./search
@@ -36,7 +37,7 @@ claim before io.write_stdout(printed) { last run returned answer and printed == 
 claim never uses Stdout except [io.write_stdout, cli.read, cli.report]
 
 fn read_house(file: cli.FileOrDash) -> House {
-  house.parse(io.reader_or_stdin(file.path()).read_all())
+  house_file.parse(io.reader_or_stdin(file.path()).read_all())
 }
 
 fn compare(take supplied: House, options: Compare) -> Answer {
@@ -49,7 +50,12 @@ fn compare(take supplied: House, options: Compare) -> Answer {
       and result.is_good == not outcome.layouts.is_empty()
   }
 
-  night: Size? = if options.night is some(name) { supplied.find_night(name) } else { none }
+  night: Size? = if options.night is some(name) {
+    house_file.find_night(supplied, name)
+  } else {
+    none
+  }
+
   study = Study(supplied)
   max_trials = options.effort * 1_000_000
   outcome = search.recommend(Brief.for_house(study), options.layouts, max_trials)
@@ -74,7 +80,7 @@ fn main() -> u8 {
   command = cli.read<Command>("warmth") catch e { return cli.report(e) }
   answer = run(command) catch e {
     return match e {
-      house.Mistake(mistake) => io.report(2, "warmth: {system.unquoted_line(mistake.message)}")
+      house_file.Mistake(mistake) => io.report(2, "warmth: {system.unquoted_line(mistake.message)}")
       io.Error(reason) => io.report(2, "warmth: {reason}")
     }
   }

@@ -64,7 +64,7 @@ pub fn passing_check(given: House) -> Text {
 
 // Returns all that compare says of a file, whether that's a report or a refusal.
 pub fn said_of(file: Str, night: Str) -> Text {
-  compare(house.parse(file), Compare { layouts: 1, night }).text catch e { e.message }
+  compare(house_file.parse(file), Compare { layouts: 1, night }).text catch e { e.message }
 }
 
 const small_report: [u8] = embed "../test/small.out"

@@ -1,6 +1,7 @@
 // Fixed rooms, houses and messages that the tests of several modules share.
 import ./geometry { Line, Vec }
 import ./house { Heater, House, Mount, Night, Position, Proposal }
+import ./house_file
 import ./room { Reflectances, Room }
 import ./surface { Span, Surface }
 import ./units { Limit }
@@ -35,7 +36,7 @@ const small_bytes: [u8] = embed "../test/small.json"
 pub fn small_file() -> Text { small_bytes.utf8_lossy() }
 
 pub fn small_house() -> House {
-  house.parse(small_bytes) catch e { panic("{e.message}") }
+  house_file.parse(small_bytes) catch e { panic("{e.message}") }
 }
 
 // Returns the small house's file with one change.
@@ -55,7 +56,7 @@ pub fn nights_file() -> Text { nights_bytes.utf8_lossy() }
 
 // Returns a house with five mounts, and four kinds of night.
 pub fn nights_house() -> House {
-  house.parse(nights_bytes) catch e { panic("{e.message}") }
+  house_file.parse(nights_bytes) catch e { panic("{e.message}") }
 }
 
 // Returns the small house with other mounts, two lengths of strip, and a need for more heat.

@@ -4,6 +4,7 @@ import ./generators {
 }
 import ./geometry { Element }
 import ./house { Heater, Mount, Position }
+import ./house_file
 import ./plain
 import ./samples { small_file_proposing, small_house }
 import ./scene { Scene }
@@ -166,10 +167,10 @@ test "a search for layouts that runs out of trials says so, unless it has the be
 expect not recommend_for(Study(small_house()), 3, 6).is_complete
 
 test "with no trials at all, the committee's own layout is recommended only if it's safe" {
-  safe = Study(house.parse(small_file_proposing(`"back": "lamp", "front": "strip"`)))
+  safe = Study(house_file.parse(small_file_proposing(`"back": "lamp", "front": "strip"`)))
   expect recommend_for(safe, 3, 0).layouts == [[1, 2]]
 
-  too_hot = Study(house.parse(small_file_proposing(`"back": "strip", "front": "lamp"`)))
+  too_hot = Study(house_file.parse(small_file_proposing(`"back": "strip", "front": "lamp"`)))
   expect recommend_for(too_hot, 3, 0).layouts.is_empty()
 }
 

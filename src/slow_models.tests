@@ -2,7 +2,8 @@
 // the definitions, and mustn't call the code that they check.
 import math
 import ./geometry { Element, Vec }
-import ./house { Guests, Heater, Mount }
+import ./guests { Guests }
+import ./house { Heater, Mount }
 import ./plain
 import ./quarter { Quarter }
 import ./room { Patch }

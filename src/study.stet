@@ -5,7 +5,8 @@ import cpu/simd512
 import ./exchange
 import ./exposure { Emitters, Measured, Tile, gauges_per_tile }
 import ./geometry { Line, Vec }
-import ./house { Guests, House, Proposal, clash, min_clearance }
+import ./guests { Guests, sleeping_patches }
+import ./house { House, Proposal, clash, min_clearance }
 import ./probes
 import ./readings { Block, Reading, Readings, block_size, max_reading }
 import ./rows { Row, zeros }
@@ -228,8 +229,8 @@ pub fn Study.new(take house: House) -> Study {
     Exposure(tiles, Measured(tiles, at_probes, reflections.groups()), heaters)
   })
 
-  sleeping = house.sleeping_patches()
-  guests = house.nights.map(night => house.guests(night))
+  sleeping = sleeping_patches(house)
+  guests = house.nights.map(night => Guests(house, night))
   Study { house, fittings: model.fittings, floors, sleeping, exposures, guests }
 }
 

@@ -3,7 +3,8 @@
 import parallel
 import ./brief { Brief }
 import ./cheapest
-import ./house { Guests, Percent }
+import ./guests { Guests }
+import ./house { Percent }
 import ./rules
 import ./search
 import ./study { Layout, Study }
