@@ -5,7 +5,6 @@ import unicode
 import ./geometry { Line }
 import ./house { House, Mount, Night, Proposal, clash, min_clearance }
 import ./spelling
-import ./surface
 
 // The plain calculation's view factors between this many patches take 8 GB.
 const max_patches = 32_000

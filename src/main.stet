@@ -4,6 +4,7 @@ import system
 import unicode
 import ./audit { Audit }
 import ./brief { Brief }
+import ./comparison
 import ./exchange
 import ./house { House }
 import ./house_file
@@ -45,7 +46,7 @@ fn compare(take supplied: House, options: Compare) -> Answer {
     == (options.night is some(name)
       and not (old supplied).nights.any(night => night.name == unicode.nfc(name)))
   claim if succeeds {
-    last report.comparison(_, outcome, _, _) returned text
+    last report.render(_, outcome, _, _) returned text
       and result.text == text
       and result.is_good == not outcome.layouts.is_empty()
   }
@@ -59,7 +60,8 @@ fn compare(take supplied: House, options: Compare) -> Answer {
   study = Study(supplied)
   max_trials = options.effort * 1_000_000
   outcome = search.recommend(Brief.for_house(study), options.layouts, max_trials)
-  text = report.comparison(study, outcome, max_trials, night)
+  entries = comparison.entries_for(study, outcome.layouts, max_trials)
+  text = report.render(study, outcome, entries, night)
   Answer { text, is_good: not outcome.layouts.is_empty() }
 }
 

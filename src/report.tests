@@ -1,11 +1,15 @@
 import random
 import ./brief { Brief }
 import ./house { House, Proposal }
-import ./samples { nights_house, large_patch_warning, small_house }
+import ./samples { large_patch_warning, nights_house, small_house }
 import ./search
 
+fn report_on(study: Study, outcome: Outcome, max_trials: Size) -> Text {
+  render(study, outcome, comparison.entries_for(study, outcome.layouts, max_trials))
+}
+
 test "a search that was cut short doesn't say that nothing better exists" {
-  printed = comparison(Study(small_house()), Outcome { layouts: [[0]], is_complete: false }, 0)
+  printed = report_on(Study(small_house()), Outcome { layouts: [[0]], is_complete: false }, 0)
   expect printed.contains("The search was cut short") and not printed.contains("No safe layout")
 }
 
@@ -23,7 +27,7 @@ test "patches above 1 m get a warning after any other caution, whatever the sear
   ]
 
   for (outcome, before) in outcomes {
-    printed = comparison(study, outcome, 0)
+    printed = report_on(study, outcome, 0)
     expect "{printed}\n".contains("{before}\n{warning}\n")
     expect printed.count(large_patch_warning) == warning.count(large_patch_warning)
   }
@@ -104,7 +108,7 @@ test "every figure is that of the heaters that are listed with it" {
 
   study = Study(small)
   outcome = search.recommend(Brief.for_house(study), 3, 10_000)
-  printed = comparison(study, outcome, 0)
+  printed = report_on(study, outcome, 0)
   rows = rows_under(printed, "A year").filter(row => row.size == 8)
   expect rows.size == outcome.layouts.size + 1
   for row in rows { expect_true_figures(study, printed, row) }
@@ -117,26 +121,9 @@ test "every figure is that of the heaters that are listed with it" {
 test "however many searches are cut short, the caution appears once" {
   (is_complete, max_trials) = (each(true, false), each(0, 1000))
   study = Study(nights_house())
-  printed = comparison(study, Outcome { layouts: [[0, 2, 4], [0, 2]], is_complete }, max_trials)
+  printed = report_on(study, Outcome { layouts: [[0, 2, 4], [0, 2]], is_complete }, max_trials)
   expect printed.count("The search was cut short")
     == if is_complete and max_trials > 0 { 0 } else { 1 }
   expect printed.contains("No safe layout reaches the target") == is_complete
   expect not printed.contains("falls short")
-}
-
-fn switched(take on: Layout) -> Entry {
-  choice = Choice { on, falls_short: false, is_complete: true }
-  Entry { title: "", layout: on, verdict: :recommended, choices: [choice] }
-}
-
-test "an alternative has to cost less than every layout above it, and not just the last" {
-  var given = nights_house()
-  given.nights.truncate(1)
-  study = Study(given)
-
-  // Fitting 0 is a lamp, 1 a strip, and 2 another lamp.
-  above = [switched([1]), switched([1, 2])]
-  expect found_verdict(study, switched([0]).choices, above) == :cheaper
-  expect found_verdict(study, switched([1]).choices, above) == :no_cheaper
-  expect found_verdict(study, switched([0, 2]).choices, above) == :no_cheaper
 }
