@@ -3,7 +3,7 @@
 import parallel
 import cpu/simd512
 import ./exchange
-import ./exposure { Emitters, Measured, Tile, gauges_per_tile }
+import ./gauges { Emitters, Measured, Tile, gauges_per_tile }
 import ./geometry { Line, Vec }
 import ./guests { Guests, sleeping_patches }
 import ./house { House, Proposal, clash, min_clearance }
@@ -27,7 +27,7 @@ pub data Outcome { layouts: List<Layout>, is_complete: Bool }
 pub data Exposure { gauge_count: Size, readings: List<Readings>, means: List<Int> }
   where gauge_count > 0
     and means.size == readings.size
-    and every gauges in readings { gauges.tops.size == gauge_count.ceil_div(block_size) }
+    and every packed in readings { packed.tops.size == gauge_count.ceil_div(block_size) }
 
 pub data Study {
   house: House,
@@ -80,12 +80,12 @@ pub fn Model.new(house: House) -> Model {
 }
 
 fn Model.tiles(self, surface: Surface) -> List<Tile> {
-  exposure.tiles(surface.faces(@scene.room), @scene.room, @scene.patch_size, @emitters)
+  gauges.tiles(surface.faces(@scene.room), @scene.room, @scene.patch_size, @emitters)
 }
 
 // Returns the scene with the probes of each of these surfaces.
 pub fn Model.probing(self, surfaces: [Surface]) -> Scene {
-  Scene { ..@scene, probes: surfaces.map(surface => exposure.probes(@tiles(surface), @scene.room)) }
+  Scene { ..@scene, probes: surfaces.map(surface => gauges.probes(@tiles(surface), @scene.room)) }
 }
 
 const units_per_watt = F64(Flux(1).units)
@@ -225,7 +225,7 @@ pub fn Study.new(take house: House) -> Study {
 
   exposures = each_surface(house.protected, surface => {
     tiles = model.tiles(surface)
-    at_probes = probes.measure(reflections, exposure.probes(tiles, house.room))
+    at_probes = probes.measure(reflections, gauges.probes(tiles, house.room))
     Exposure(tiles, Measured(tiles, at_probes, reflections.groups()), heaters)
   })
 
