@@ -1,5 +1,6 @@
 // Random rooms, surfaces, studies and nights that the tests of several modules share.
 import random
+import ./exposure { Exposure }
 import ./geometry { Element, Vec }
 import ./guests { Guests }
 import ./house { Heater, House, Mount, Position }
@@ -9,7 +10,7 @@ import ./room { Reflectances, Room }
 import ./rows { Heat, lanes, row_of }
 import ./samples { small_house }
 import ./slow_models { score }
-import ./study { Exposure, Fitting, Layout, Study }
+import ./study { Fitting, Layout, Study }
 import ./surface { Site, Span, Surface }
 import ./units { Flux }
 

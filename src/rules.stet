@@ -1,7 +1,8 @@
 // The committee's rules for a layout, and the proved check of them. The search only proposes.
+import ./exposure { Exposure }
 import ./house { clash, min_clearance }
 import ./readings { Reading, block_size }
-import ./study { Exposure, Study }
+import ./study { Study }
 
 // Each heater is at a mount that allows it, and no mount has two.
 pub spec fn is_allowed(study: Study, layout: [Size]) -> Bool {

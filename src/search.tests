@@ -1,4 +1,5 @@
 import random
+import ./exposure { Exposure }
 import ./generators {
   any_layout, any_room, any_safe_part, any_study, between, crowd, full_house, unprotected,
 }
@@ -9,7 +10,7 @@ import ./plain
 import ./samples { small_file_proposing, small_house }
 import ./scene { Scene }
 import ./slow_models { best_scores_of_all, direct_heat, score }
-import ./study { Exposure, Fitting }
+import ./study { Fitting }
 import ./surface { Surface }
 import ./units { Flux }
 

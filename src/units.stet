@@ -16,3 +16,12 @@ pub type Limit = Flux where 0 < it <= 1_000_000, "must be above 0, and at most 1
 
 // The search counts hundredths in 16 bits. 600 W/m² is over half of the midday sun's heat.
 pub type Target = Flux where 0 < it <= 600, "must be above 0, and at most 600"
+
+pub const units_per_watt = F64(Flux(1).units)
+
+// Rounds some heat up to whole units.
+pub fn units_above(heat: F64) -> Int {
+  (heat * units_per_watt).ceil().to_int() else panic("heat is finite, away from a heater")
+}
+
+pub fn units_below(heat: F64) -> Int { -units_above(-heat) }
