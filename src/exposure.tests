@@ -1,4 +1,3 @@
-// Returns a span at one end of a length, which is either flush with that end or stands off from it.
 import random
 import ./generators { any_element, any_room, any_surface, between }
 import ./geometry { Element, Quad, Vec }
@@ -6,12 +5,13 @@ import ./house { House, Mount, Position }
 import ./plain
 import ./room { Reflectances }
 import ./rules
-import ./samples { lamp_at, small_house }
+import ./samples { lamp_at, quads_of, small_house }
 import ./scene { Scene }
 import ./slow_models { direct_heat }
 import ./study { Layout, Model, Study }
 import ./surface { Site, Span }
 
+// Returns a span at one end of a length, which is either flush with that end or stands off from it.
 fn span_at_end(edit rng: random.Rng, whole: F64) -> Span {
   (size, gap) = (between(edit rng, 0.05, 0.6), [0.0, 0.0, 0.0, 1e-12, 1e-7, 0.01][rng.below(6)])
   if rng.below(2) == 0 { (gap, size) } else { (whole - size, whole - gap) }
@@ -70,7 +70,7 @@ fn any_house(edit rng: random.Rng, on: Site, lamps: Size) -> House {
 
 fn expect_tight_peaks(edit rng: random.Rng, drawn: House, layouts: [Layout]) {
   (study, scene) = (Study(drawn), Model(drawn).scene)
-  points = drawn.protected[0].faces(drawn.room).flat_map(face => points_on(edit rng, face))
+  points = quads_of(drawn.protected[0], drawn.room).flat_map(face => points_on(edit rng, face))
   totals = plain.solve(Scene { ..scene, probes: [points] })
   for layout in layouts {
     var hottest = 0.0
@@ -88,7 +88,7 @@ test "each surface's readings cover the plain calculation's heat, reflections in
   (study, model) = (Study(small), Model(small))
   var rng = random.new(3)
   for s, surface in small.protected {
-    probes = surface.faces(small.room).flat_map(face => {
+    probes = quads_of(surface, small.room).flat_map(face => {
       List.filled_by(30, _ => Element { ..face.centre(), at: face.point(rng.float(), rng.float()) })
     })
 
@@ -158,7 +158,7 @@ test "a block's mean is that of the faces that have any room in front of them" {
   small.protected = [post]
   small.heaters[0].watts = 100_000  // So that rounding up to 0.01 W/m² hides nothing.
 
-  exposed = post.faces(small.room).filter(face => {
+  exposed = quads_of(post, small.room).filter(face => {
     Element { at, normal } = face.centre()
     ahead = at.plus(normal.times(1e-13))
     0.0 < ahead.x < 4.0 and 0.0 < ahead.y < 6.0 and 0.0 < ahead.z < 3.0

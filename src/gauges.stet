@@ -18,6 +18,7 @@ import ./rows { Heat, Row, add_scaled, lanes, row_of, zeros }
 import ./scene { Source }
 import ./seams { Seams }
 import ./spots { Spot }
+import ./surface { Face }
 
 const side = 4
 pub const gauges_per_tile = side * side
@@ -88,7 +89,7 @@ fn is_beside(gauge: Int, share: F64) -> Bool { (share * F64(side - 1) - F64(gaug
 pub type Tile {
   pub readonly quad: Quad,
   pub readonly centre: Element,
-  // A tile that's hidden against a wall has none, and so doesn't count toward a mean.
+  // A tile of a face that isn't exposed has none, and so doesn't count toward a mean.
   pub readonly exposed_area: F64,
   // The gauges' offsets from the centre.
   x: Row,
@@ -99,7 +100,7 @@ pub type Tile {
   spot_probes: List<SpotProbe>,
 }
 
-simd fn Tile.new(quad: Quad, room: Room, take spot_probes: List<SpotProbe>) -> Tile {
+simd fn Tile.new(quad: Quad, is_exposed: Bool, take spot_probes: List<SpotProbe>) -> Tile {
   centre = quad.centre()
   var x = zeros, y = zeros, z = zeros
   for c in 0..4 {
@@ -121,7 +122,7 @@ simd fn Tile.new(quad: Quad, room: Room, take spot_probes: List<SpotProbe>) -> T
     }
   }
 
-  exposed_area = if room.hides(centre) { 0.0 } else { quad.area() }
+  exposed_area = if is_exposed { quad.area() } else { 0.0 }
   Tile { quad, centre, exposed_area, x, y, z, spacing: 2.0 * squared.sqrt(), spot_probes }
 }
 
@@ -133,13 +134,14 @@ fn probes_near(seams: Seams, quad: Quad) -> List<SpotProbe> {
 }
 
 // Covers the faces with tiles that are no larger than the room's patches may be.
-pub fn tiles(faces: [Quad], room: Room, patch_size: F64, emitters: [Vec]) -> List<Tile> {
+pub fn tiles(faces: [Face], room: Room, patch_size: F64, emitters: [Vec]) -> List<Tile> {
   var done = List<Tile>()
   for face in reverse faces {
     // No emitter that's farther than this can make a tile too large.
-    (bounds, reach) = (Bounds.around(face.corners), 1.01 * patch_size / sharpness)
+    (bounds, reach) = (Bounds.around(face.quad.corners), 1.01 * patch_size / sharpness)
     near = emitters.filter(at => bounds.distance(Bounds { low: at, high: at }) <= reach)
-    cover(face.pieces(patch_size), near, room, Seams(room, patch_size, face), edit done)
+    seams = Seams(room, patch_size, face.quad)
+    cover(face.quad.pieces(patch_size), face.backing.is_exposed, near, seams, edit done)
   }
 
   done
@@ -147,8 +149,8 @@ pub fn tiles(faces: [Quad], room: Room, patch_size: F64, emitters: [Vec]) -> Lis
 
 fn cover(
   take pieces: List<Quad>,
+  is_exposed: Bool,
   emitters: [Vec],
-  room: Room,
   seams: Seams,
   edit done: List<Tile>,
 ) {
@@ -166,7 +168,7 @@ fn cover(
 
     (wide, high) = quad.extent()
     if max(wide, high) <= sharpness * nearest {
-      done.push(Tile(quad, room, probes_near(seams, quad)))
+      done.push(Tile(quad, is_exposed, probes_near(seams, quad)))
     } else {
       waiting.append(if wide > high { quad.split(2, 1) } else { quad.split(1, 2) })
     }

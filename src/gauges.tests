@@ -8,7 +8,12 @@ import ./slow_models { direct_heat }
 const panel = Quad(Vec(0.0, 0.0, 0.0), Vec(0.0, 1.0, 0.0), Vec(0.0, 1.0, 0.4), Vec(0.0, 0.0, 1.0))
 
 fn panel_tiles(sources: [Source]) -> List<Tile> {
-  tiles([panel], hall, 1.0, sources.flat_map(source => source.emitters.map(emitter => emitter.at)))
+  tiles(
+    [Face { quad: panel }],
+    hall,
+    1.0,
+    sources.flat_map(source => source.emitters.map(emitter => emitter.at)),
+  )
 }
 
 fn ceiling(tile: Tile, sources: [Source]) -> F64 {
@@ -123,7 +128,7 @@ fn expect_tight_ceiling(face: Quad, lit_near: Vec, focus: Spot) {
   lit = hall.patches(1.0)
     .map(patch => patch.quad)
     .sorted_by(quad => quad.centre().at.distance(lit_near))[0]
-  covering = tiles([face], hall, 1.0, [])
+  covering = tiles([Face { quad: face }], hall, 1.0, [])
   heats = probes(covering, hall).map(probe => [F32(plain.view_factor(probe, lit)); lanes])
   measured = Measured(covering, heats, 1)
   var highest = 0.0, hottest = 0.0, rng = random.new(1)
@@ -183,7 +188,7 @@ test "the ceiling covers the end of a beam, where a gable's bright patch just sh
 
 test "the ceiling covers heat that curves upward, on a tile that has no spots" {
   face = side_at(0.0, (5.3, 5.7), (0.7, 1.1))
-  (covering, rate) = (tiles([face], hall, 1.0, []), each(-2.0, 0.5, 2.0))
+  (covering, rate) = (tiles([Face { quad: face }], hall, 1.0, []), each(-2.0, 0.5, 2.0))
   heats = probes(covering, hall).map(probe => [F32((rate * (probe.at.y - 5.5)).exp()); lanes])
   expect heats.size == 4
   for k, heat in Measured(covering, heats, 1).at_gauges(0, 0).ceiling {

@@ -2,6 +2,7 @@ import random
 import ./generators { any_element, any_room, between }
 import ./plain
 import ./quarter { Quarter }
+import ./samples { quads_of }
 import ./scene { Scene, Source }
 import ./surface { Site, Surface }
 
@@ -35,7 +36,7 @@ test "many probes on a surface get the plain sum over every patch" {
     limit: 1,
   }
 
-  at = surface.faces(room).flat_map(face => {
+  at = quads_of(surface, room).flat_map(face => {
     List.filled_by(600, _ => Element { ..face.centre(), at: face.point(rng.float(), rng.float()) })
   })
 

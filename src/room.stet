@@ -1,7 +1,7 @@
 // The inside of the house: a rectangular floor, under a roof whose ridge runs along the middle.
 // It's convex, so every patch has a clear view of every other.
 import json { Json }
-import ./geometry { Element, Line, Quad, Vec }
+import ./geometry { Line, Quad, Vec }
 
 // The vector code's 32-bit floats place a corner to a hundredth of a millimetre in this range.
 pub type Dimension = F64 where 1.0 <= it <= 100.0, "must be 1 to 100 metres"
@@ -89,13 +89,4 @@ pub fn Room.wall_distance(self, line: Line) -> F64 {
   across = min(min(start.x, end.x), @width - max(start.x, end.x))
   along = min(min(start.y, end.y), @length - max(start.y, end.y))
   min(across, along)
-}
-
-// Returns whether an element looks straight into a wall that it's flush with, with no gap at all.
-pub fn Room.hides(self, element: Element) -> Bool {
-  Element { at, normal } = element
-  (at.x == 0.0 and normal.x < 0.0)
-    or (at.x == @width and normal.x > 0.0)
-    or (at.y == 0.0 and normal.y < 0.0)
-    or (at.y == @length and normal.y > 0.0)
 }

@@ -1,5 +1,5 @@
 // Fixed rooms, houses and messages that the tests of several modules share.
-import ./geometry { Line, Vec }
+import ./geometry { Line, Quad, Vec }
 import ./house { Heater, House, Mount, Night, Position, Proposal }
 import ./house_file
 import ./room { Reflectances, Room }
@@ -112,4 +112,8 @@ pub fn whole_roof(limit: Limit) -> Surface { Surface { name: "Kōwhaiwhai", on: 
 
 pub fn block(name: Str, across: Span, along: Span, up: Span) -> Surface {
   Surface { name, on: :block, across, along, up, limit: 200 }
+}
+
+pub fn quads_of(surface: Surface, room: Room) -> List<Quad> {
+  surface.faces(room).map(face => face.quad)
 }

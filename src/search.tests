@@ -7,7 +7,7 @@ import ./geometry { Element }
 import ./house { Heater, Mount, Position }
 import ./house_file
 import ./plain
-import ./samples { small_file_proposing, small_house }
+import ./samples { quads_of, small_file_proposing, small_house }
 import ./scene { Scene }
 import ./slow_models { best_scores_of_all, direct_heat, score }
 import ./study { Fitting }
@@ -179,7 +179,7 @@ test "with no trials at all, the committee's own layout is recommended only if i
 // gauge.
 fn hottest_point(edit rng: random.Rng, study: Study, layout: Layout, surface: Size) -> F64 {
   house = study.house
-  probes = house.protected[surface].faces(house.room).flat_map(face => {
+  probes = quads_of(house.protected[surface], house.room).flat_map(face => {
     List.filled_by(40, _ => Element { ..face.centre(), at: face.point(rng.float(), rng.float()) })
   })
 

@@ -31,6 +31,20 @@ pub data Surface {
 
 pub Surface is Json
 
+// What a face is flush with, with no gap at all. Only a block's can be. Such a face gets no heat,
+// so it doesn't count toward the mean, and can't have the peak.
+//
+// One that's on a wall has gauges all the same, for no reason of physics. Their probes are among
+// the totals that `check` compares, so dropping them would change the count that it prints, and so
+// would giving gauges to the others.
+pub table Backing | is_exposed: Bool | has_gauges: Bool {
+  nothing         | true             | true
+  wall            | false            | true
+  floor_or_roof   | false            | false
+}
+
+pub data Face { quad: Quad, backing: Backing = :nothing }
+
 // Narrower strips than this, in metres, come only from rounding.
 const sliver = 1e-6
 
@@ -79,48 +93,71 @@ fn sheet(left: Vec, right: Vec, back: F64) -> Quad {
   Quad(left, right, Vec { ..right, y: back }, Vec { ..left, y: back })
 }
 
-// Returns the faces, but for a block's that lie on the floor or the roof. Whatever would be above
-// the roof is cut off.
-pub fn Surface.faces(self, room: Room) -> List<Quad> {
-  (low, high) = @bounds(room)
-  var faces = List<Quad?>()
-  if @on is :left_wall | :block {
-    x = if @on is :block { high.x } else { 0.0 }
-    faces.push(upright(room, (x, low.y), (x, high.y), low.z, high.z))
+// Returns the quads of a surface that's on a wall, the floor or the roof.
+fn lining(room: Room, on: Site, low: Vec, high: Vec) -> List<Quad> {
+  var quads = List<Quad?>()
+  (width, length) = (room.width, room.length)
+  if on is :left_wall {
+    quads.push(upright(room, (0.0, low.y), (0.0, high.y), low.z, high.z))
   }
 
-  if @on is :right_wall | :block {
-    x = if @on is :block { low.x } else { room.width }
-    faces.push(upright(room, (x, high.y), (x, low.y), low.z, high.z))
+  if on is :right_wall {
+    quads.push(upright(room, (width, high.y), (width, low.y), low.z, high.z))
   }
 
   for (left, right) in strips(room, low, high) {
-    match @on {
-      :left_wall | :right_wall => {}
-      :front_wall => faces.push(upright(room, (right, 0.0), (left, 0.0), low.z, high.z))
-      :back_wall => {
-        faces.push(upright(room, (left, room.length), (right, room.length), low.z, high.z))
-      }
-      :floor => faces.push(sheet(Vec(left, low.y, 0.0), Vec(right, low.y, 0.0), high.y))
+    match on {
+      :left_wall | :right_wall | :block => {}
+      :front_wall => quads.push(upright(room, (right, 0.0), (left, 0.0), low.z, high.z))
+      :back_wall => quads.push(upright(room, (left, length), (right, length), low.z, high.z))
+      :floor => quads.push(sheet(Vec(left, low.y, 0.0), Vec(right, low.y, 0.0), high.y))
       :roof => {
         (left_z, right_z) = (room.roof_height(left), room.roof_height(right))
-        faces.push(sheet(Vec(left, low.y, left_z), Vec(right, low.y, right_z), high.y).flipped())
-      }
-      :block => {
-        faces.push(upright(room, (left, low.y), (right, low.y), low.z, high.z))
-        faces.push(upright(room, (right, high.y), (left, high.y), low.z, high.z))
-        if low.z > 0.0 {
-          faces.push(sheet(Vec(left, low.y, low.z), Vec(right, low.y, low.z), high.y).flipped())
-        }
-
-        if high.z < room.roof_height((left + right) / 2.0) {
-          faces.push(sheet(Vec(left, low.y, high.z), Vec(right, low.y, high.z), high.y))
-        }
+        quads.push(sheet(Vec(left, low.y, left_z), Vec(right, low.y, right_z), high.y).flipped())
       }
     }
   }
 
+  quads.filter_map(quad => quad)
+}
+
+fn side(quad: Quad?, backing: Backing, is_flush: Bool) -> Face? {
+  Face { quad: try quad, backing: if is_flush { backing } else { :nothing } }
+}
+
+// Returns all of a block's faces. Its top counts as flush wherever the roof cuts it off.
+fn block_faces(room: Room, low: Vec, high: Vec) -> List<Face> {
+  right_side = upright(room, (high.x, low.y), (high.x, high.y), low.z, high.z)
+  left_side = upright(room, (low.x, high.y), (low.x, low.y), low.z, high.z)
+  var faces: List<Face?> = [
+    side(right_side, :wall, is_flush: high.x == room.width),
+    side(left_side, :wall, is_flush: low.x == 0.0),
+  ]
+
+  for (left, right) in strips(room, low, high) {
+    front = upright(room, (left, low.y), (right, low.y), low.z, high.z)
+    back = upright(room, (right, high.y), (left, high.y), low.z, high.z)
+    bottom = sheet(Vec(left, low.y, low.z), Vec(right, low.y, low.z), high.y).flipped()
+    top = sheet(Vec(left, low.y, high.z), Vec(right, low.y, high.z), high.y)
+    faces.extend([
+      side(front, :wall, is_flush: low.y == 0.0),
+      side(back, :wall, is_flush: high.y == room.length),
+      side(bottom, :floor_or_roof, is_flush: low.z == 0.0),
+      side(top, :floor_or_roof, is_flush: high.z >= room.roof_height((left + right) / 2.0)),
+    ])
+  }
+
   faces.filter_map(face => face)
+}
+
+// Returns the faces that have gauges. Whatever would be above the roof is cut off.
+pub fn Surface.faces(self, room: Room) -> List<Face> {
+  (low, high) = @bounds(room)
+  if @on is not :block {
+    return lining(room, @on, low, high).map(quad => Face { quad })
+  }
+
+  block_faces(room, low, high).filter(face => face.backing.has_gauges)
 }
 
 // Returns why this can't be in the room, if it can't.

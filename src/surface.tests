@@ -1,10 +1,10 @@
-import ./samples { hall, lamp_at }
+import ./samples { hall, lamp_at, quads_of }
 
 fn whole(on: Site) -> Surface { Surface { name: "taonga", on, limit: 10 } }
 
 fn expect_area(surface: Surface, area: F64) {
   expect surface.fault(hall) is none
-  expect surface.faces(hall).sum(face => face.area()).is_near(area, 1e-9)
+  expect quads_of(surface, hall).sum(face => face.area()).is_near(area, 1e-9)
 }
 
 test "a whole face lies on the room's own, and looks inward" {
@@ -18,17 +18,29 @@ test "a whole face lies on the room's own, and looks inward" {
   )
 
   expect_area(whole(on), area)
-  for face in whole(on).faces(hall) {
+  for face in quads_of(whole(on), hall) {
     centre = face.centre()
     expect hall.clearance(centre.at.plus(centre.normal.times(0.01))).is_near(0.01, 1e-9)
   }
 }
 
 test "left, right, front and back are as seen from the door" {
-  expect whole(:left_wall).faces(hall)[0].centre().at == Vec(0.0, 6.0, 1.0)
-  expect whole(:right_wall).faces(hall)[0].centre().at == Vec(8.0, 6.0, 1.0)
-  expect whole(:front_wall).faces(hall)[0].centre().at.y == 0.0
-  expect whole(:back_wall).faces(hall)[0].centre().at.y == 12.0
+  expect quads_of(whole(:left_wall), hall)[0].centre().at == Vec(0.0, 6.0, 1.0)
+  expect quads_of(whole(:right_wall), hall)[0].centre().at == Vec(8.0, 6.0, 1.0)
+  expect quads_of(whole(:front_wall), hall)[0].centre().at.y == 0.0
+  expect quads_of(whole(:back_wall), hall)[0].centre().at.y == 12.0
+}
+
+test "a block's face that's flush with the room's isn't exposed, but has gauges if it's on a wall" {
+  // Its right side, left side, front and back come first, and then its bottom and its top.
+  post = Surface { ..whole(:block), across: (0.0, 0.2), along: (11.8, 12.0) }
+  expect post.faces(hall).map(face => face.backing) == [:nothing, :wall, :nothing, :wall]
+
+  chest = Surface { ..whole(:block), across: (7.0, 8.0), along: (0.0, 1.0), up: (0.0, 0.5) }
+  expect chest.faces(hall).map(face => face.backing) == [:wall, :nothing, :wall, :nothing, :nothing]
+
+  clear = Surface { ..chest, across: (1e-12, 1.0), along: (1e-12, 1.0), up: (1e-12, 0.5) }
+  expect clear.faces(hall).count(face => face.backing.is_exposed) == 6
 }
 
 test "the roof trims a panel" {
@@ -43,7 +55,7 @@ test "a post has four sides, and a beam has six, which all look outward" {
 
   beam = Surface { ..post, up: (3.0, 3.5) }
   expect_area(beam, 2.0 * (0.8 + 0.4 + 0.5))
-  for face in post.faces(hall) + beam.faces(hall) {
+  for face in quads_of(post, hall) + quads_of(beam, hall) {
     expect face.centre().at.minus(Vec(4.0, 5.5, 3.2)).dot(face.centre().normal) > 0.0
   }
 
