@@ -71,7 +71,8 @@ fn Loads.fill_next_lane(edit self, zones: Zones, load: fn(Int) -> u16) {
     }
   }
 
-  added = List.filled_by(zones.fitting_count(), load)
+  var added = List.filled(zones.clashes.size, u16(0))
+  for f in zones.fittings { added[f] = load(f) }
   for z, zone in zones.all {
     edit loads = @by_zone[z]
     for f in zone.kept {

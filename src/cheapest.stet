@@ -84,9 +84,7 @@ fn Search.add_coldest(edit self, on: [Size]) -> Bool {
 // Keeps a choice that's warm enough, if it's safe and better than the best so far.
 fn Search.offer(edit self, on: [Size]) {
   score = @brief.score(on)
-  if @watchlist.challenge(@brief.study, on, score, @best?.score, :cost) is some(found) {
-    @best = found
-  }
+  if @watchlist.challenge(@brief, on, score, @best?.score, :cost) is some(found) { @best = found }
 }
 
 // Drops the candidates that would cost too much or be too hot, and returns the position of the one

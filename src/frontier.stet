@@ -21,7 +21,7 @@ pub fn Frontier.new(brief: Brief) -> Frontier {
 // Takes a layout if it's safe, and none that's here is as cheap and as good.
 pub fn Frontier.offer(edit self, layout: [Size], score: Score) {
   rival = @best[@best.partition_point(other => other.score.watts <= score.watts) - 1].score
-  found = @watchlist.challenge(@brief.study, layout, score, rival, :warmth) else return
+  found = @watchlist.challenge(@brief, layout, score, rival, :warmth) else return
   @best.retain(other => other.score.watts < score.watts or other.score.shortfall < score.shortfall)
   @best.insert(@best.partition_point(other => other.score.watts < score.watts), found)
 }

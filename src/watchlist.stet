@@ -1,11 +1,18 @@
 // The gauges that have ruled a layout out. A few of these rule out nearly all that the rest would,
 // so the rest are read only for a layout that's about to be kept.
+import ./brief { Brief }
 import ./candidates { Candidate }
-import ./ranking { Found, Priority, Score, share_of_limit }
-import ./study { Study }
+import ./ranking { Found, HotGauge, Priority, Score, share_of_limit }
 
-// A gauge, with its reading for each fitting.
+// A gauge, with its reading for each fitting. That's 0 for one that a layout may not have.
 data Watch { limit: Int, readings: List<Int> }
+
+fn Watch.new(brief: Brief, hot: HotGauge) -> Watch {
+  (study, exposure) = (brief.study, brief.study.exposures[hot.surface])
+  var readings = List.filled(study.fittings.size, 0)
+  for f in brief.fittings { readings[f] = exposure.readings[f].at(hot.gauge) }
+  Watch { limit: study.house.protected[hot.surface].limit.units, readings }
+}
 
 fn Watch.heat(self, layout: [Size]) -> Int { layout.sum(f => @readings[f]) }
 
@@ -23,7 +30,7 @@ fn loses(score: Score, strain: F64, rival: Score?, priority: Priority) -> Bool {
 // `score` needn't have been read.
 pub fn Watchlist.challenge(
   edit self,
-  study: Study,
+  brief: Brief,
   layout: [Size],
   score: Score,
   rival: Score?,
@@ -36,13 +43,10 @@ pub fn Watchlist.challenge(
     }
   }
 
-  worst = ranking.most_strained(study, layout, strain => loses(score, strain, rival, priority))
+  worst =
+    ranking.most_strained(brief.study, layout, strain => loses(score, strain, rival, priority))
   if worst is some(hot) and loses(score, hot.share, rival, priority) {
-    @gauges.push(Watch {
-      limit: study.house.protected[hot.surface].limit.units,
-      readings: study.exposures[hot.surface].readings.map(readings => readings.at(hot.gauge)),
-    })
-
+    @gauges.push(Watch(brief, hot))
     return none
   }
 

@@ -49,7 +49,10 @@ pub fn Zone.fittings(self, arrangement: Size) -> Layout {
 
 pub data Zones {
   all: List<Zone>,
-  // For each fitting, those in other zones that it clashes with. No arrangement has a clash.
+  // The fittings that a layout may have.
+  fittings: List<Size>,
+  // For each of the study's fittings, those in other zones that it clashes with. No arrangement has
+  // a clash.
   clashes: List<Set<Size>>,
   // The heat that each cell needs. Each of the first zones in turn owns some bundles.
   need: List<Bundle>,
@@ -266,10 +269,15 @@ pub fn Zones.new(brief: Brief, max_arrangements: Size = 1024) -> Zones {
     all.push(kept_zone(brief, bundled(cells, cell => cell.sum(p => given[p]).ceil_div(unit))))
   }
 
-  Zones { all, clashes: between_zones(clashes, lists), need, bundles_each, unit }
+  Zones {
+    all,
+    fittings: brief.fittings,
+    clashes: between_zones(clashes, lists),
+    need,
+    bundles_each,
+    unit,
+  }
 }
-
-pub fn Zones.fitting_count(self) -> Size { @clashes.size }
 
 // Returns where a zone's own bundles start and end.
 pub fn Zones.owned_by(self, zone: Size) -> (Size, Size) {
