@@ -67,13 +67,19 @@ fn own_verdict(study: Study, layout: Layout) -> Verdict {
 
 fn numbered(number: Int) -> Text { "Layout {number}" }
 
+// A title can't be taken for the name of any of the committee's layouts.
+spec fn is_unlike_own(study: Study, title: Str) -> Bool {
+  opaque
+  every own in study.house.layouts { unicode.name_key(title) != unicode.name_key(own.name) }
+}
+
 fn is_own_name(study: Study, title: Str) -> Bool {
   study.house.layouts.any(own => unicode.name_key(own.name) == unicode.name_key(title))
 }
 
 // Skips any number that the committee has named a layout of its own by.
 fn next_number(study: Study, last: Int) -> Int {
-  claim result > last and not is_own_name(study, numbered(result))
+  claim result > last and is_unlike_own(study, numbered(result))
 
   var number = last + 1
   while is_own_name(study, numbered(number)) { number += 1 }
@@ -97,14 +103,12 @@ pub fn entries_for(study: Study, found: [Layout], max_trials: Size) -> List<Entr
   }
 
   // None that the search found can be taken for one of the committee's, whatever those are named.
-  claim every i in 0..found.size {
-    every proposal in study.house.layouts {
-      unicode.name_key(result[i].title) != unicode.name_key(proposal.name)
-    }
-  }
+  claim every i in 0..found.size { is_unlike_own(study, result[i].title) }
 
   var entries = List<Entry>(), number = 0
   for layout in found {
+    invariant every entry in entries { is_unlike_own(study, entry.title) }
+
     choices = switching.choose_all(study, layout, max_trials)
     verdict = found_verdict(study, choices, entries)
     number = next_number(study, number)
@@ -112,6 +116,8 @@ pub fn entries_for(study: Study, found: [Layout], max_trials: Size) -> List<Entr
   }
 
   for proposal in study.house.layouts {
+    invariant every i in 0..found.size { is_unlike_own(study, entries[i].title) }
+
     layout = study.layout_of(proposal)
     verdict = own_verdict(study, layout)
     choices = switching.choose_all(study, layout, max_trials)

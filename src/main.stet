@@ -51,6 +51,13 @@ fn compare(take supplied: House, options: Compare) -> Answer {
       and result.is_good == not outcome.layouts.is_empty()
   }
 
+  // The report is of all that the search found, and of nothing else but the committee's own.
+  claim before report.render(_, outcome, entries, _) {
+    last comparison.entries_for(_, found, _) returned listed
+      and found == outcome.layouts
+      and listed == entries
+  }
+
   night: Size? = if options.night is some(name) {
     house_file.find_night(supplied, name)
   } else {
