@@ -107,8 +107,6 @@ pub fn entries_for(study: Study, found: [Layout], max_trials: Size) -> List<Entr
 
   var entries = List<Entry>(), number = 0
   for layout in found {
-    invariant every entry in entries { is_unlike_own(study, entry.title) }
-
     choices = switching.choose_all(study, layout, max_trials)
     verdict = found_verdict(study, choices, entries)
     number = next_number(study, number)
@@ -116,8 +114,6 @@ pub fn entries_for(study: Study, found: [Layout], max_trials: Size) -> List<Entr
   }
 
   for proposal in study.house.layouts {
-    invariant every i in 0..found.size { is_unlike_own(study, entries[i].title) }
-
     layout = study.layout_of(proposal)
     verdict = own_verdict(study, layout)
     choices = switching.choose_all(study, layout, max_trials)

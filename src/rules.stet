@@ -88,6 +88,7 @@ pub fn peak_above(exposure: Exposure, layout: [Size], floor: Int) -> Peak? {
     prove every gauge in block * block_size..(block + 1) * block_size {
       heat_at(exposure, layout, gauge) <= ceiling
     } by {
+      // No drop is negative, so no total is above the ceiling.
       below_ceiling(exposure, layout, block, gauge)
     }
 
@@ -236,6 +237,9 @@ pub fn breach(study: Study, layout: [Size]) -> Breach? {
 
   if is_crowded(study, layout) { return :too_close }
   if watts(study, layout) > house.supply_watts { return :over_supply }
+
+  // Only the limits are left, so a layout that's too hot breaks no other rule.
+  prove can_be_hung(study, layout)
   for surface, exposure in study.exposures {
     if peak_above(exposure, layout, house.protected[surface].limit.units) is some(hottest) {
       return :too_hot(surface, hottest.gauge)

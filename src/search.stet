@@ -4,7 +4,6 @@
 // mounts. The stepwise one suits those houses. If one is cut short, the other is tried too.
 import ./brief { Brief }
 import ./frontier { Frontier }
-import ./house
 import ./ranking
 import ./rules
 import ./stepwise

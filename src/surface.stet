@@ -32,7 +32,7 @@ pub data Surface {
 pub Surface is Json
 
 // What a face is flush with, with no gap at all. Only a block's can be. Such a face gets no heat,
-// so it doesn't count toward the mean, and can't have the peak.
+// and doesn't count toward the mean.
 //
 // One that's on a wall has gauges all the same, for no reason of physics. Their probes are among
 // the totals that `check` compares, so dropping them would change the count that it prints, and so
